@@ -1,0 +1,35 @@
+# Notes
+
+## Open questions
+- **Is a run that has begun a "future" clearance?** We say yes. A screening counts as still to come until its last day is over everywhere on Earth, which is noon UTC on the day after.
+- **What country is an online screening in?** A student can ask for "Worldwide" in place of a country, and only a worldwide permission covers that.
+- **May a film that lists nothing be cleared?** We say yes, and the adviser is warned that the list is empty.
+- **Who may join?** Anyone with an email address, as a student. A school that wants invitations only changes share/joining.stet.
+
+## Rules that must always hold
+Who may see and do what:
+- A **student** adds their own films, lists what each one borrows, and asks about screenings. They see their films' permissions, gaps, decisions and history, and nothing of anyone else's film.
+- An **adviser** sees every film. They record permissions, clear or decline screenings, keep notes, and invite students. They don't change a student's list, or ask in a student's name.
+- An **admin** is an adviser who also gives out roles.
+- Nobody advises on their own film. A student who becomes an adviser is still the student there.
+
+Clearances:
+- A screening is cleared only when each borrowed item has one permission that covers its country, its kind and all of its dates. Two permissions are never added together.
+- Every item that falls short is named, and no other.
+- Adding an item reopens every clearance of that film that's still to come.
+- No screening that's still to come stays cleared once a permission that it needs is gone.
+- An adviser can't clear a screening from an outdated list.
+- Only an adviser records a permission, or clears or declines a screening.
+- A permission is never carried over to a different work, nor a clearance to a different event.
+- A screening that's over is never changed.
+
+Privacy:
+- A student never sees an adviser's notes, and can't change them.
+
+## Other rules that a user would notice
+- A permission's first and last days both count. It may have no last day.
+- An item can be edited until a permission is recorded for it. After that, the student cuts it and lists the new one.
+- Cutting an item leaves clearances as they are. The item and its permissions stay on record.
+- A screening's details can't be edited. The student withdraws it and asks afresh.
+- A screening can't be asked for once its first day has passed.
+- Declining takes a reason, which the student sees. An adviser can decline a screening that was cleared, and clear one that was declined.
