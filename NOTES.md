@@ -33,3 +33,5 @@ Privacy:
 - A screening's details can't be edited. The student withdraws it and asks afresh.
 - A screening can't be asked for once its first day has passed.
 - Declining takes a reason, which the student sees. An adviser can decline a screening that was cleared, and clear one that was declined.
+- A film can be deleted only until it has an item or a screening.
+- A film lists up to 500 items, counting those that were cut.

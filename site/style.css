@@ -8,6 +8,9 @@
 .account { display: flex; align-items: center; gap: 0.5rem; color: inherit; text-decoration: none }
 .form-dialog { width: min(38rem, 100vw - 2rem) }
 .form-dialog > h2 { margin-block-end: 1rem }
+.field-pair { display: grid; grid-template-columns: repeat(auto-fit, minmax(12rem, 1fr)); gap: 1rem; align-items: start }
+.eyebrow { font-size: 0.8rem; font-weight: 600; letter-spacing: 0.04em; color: var(--primary-text) }
+.typed { white-space: pre-line; overflow-wrap: anywhere }
 .short-form { max-width: 32rem }
 
 .sign-in { width: 100%; max-width: 24rem; margin-inline: auto }
@@ -17,3 +20,11 @@
 .sign-in-again > .row { order: -1 }
 .sign-in-again::backdrop { background: var(--background) }
 fieldset[name=code] { display: contents }
+
+/* Borrowed items */
+.item { display: grid; gap: 0.75rem }
+.item-heading { display: grid; grid-template-columns: auto minmax(0, 1fr) auto; gap: 0.75rem; align-items: start }
+.item-heading h3 { overflow-wrap: anywhere }
+.item-heading p { font-size: 0.875rem }
+.item-heading > .row { --gap: 0.25rem; justify-content: end }
+.medium { display: grid; place-items: center; width: 2.25rem; height: 2.25rem; border-radius: var(--radius); background: var(--muted); color: var(--primary-text) }

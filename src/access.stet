@@ -1,7 +1,7 @@
 // Who may see and do what. Queries and mutations get their rows from these functions, and don't
 // test the user themselves.
 import calls
-import server/backend { User }
+import server/backend { Tx, User }
 import server/private_rows { Private }
 import ./model/film { Film }
 import ./roles { Role }
@@ -32,6 +32,23 @@ pub fn read_film(db: State, user_id: Str, rank: Int, id: Str) -> OpenFilm? {
   side = try side_of(user_id, rank, stored.owner)
   film = try stored.read(private_rows.read_as(stored.owner))
   OpenFilm { id, student_id: stored.owner, side, film }
+}
+
+// A stranger is told that there's no such film, so that they can't learn what exists.
+pub fn film(db: State, user: User, id: Str) -> OpenFilm {
+  read_film(db, user.id, user.role, id) else fail calls.not_found()
+}
+
+// Opens a film for a change that only one side may make.
+pub fn film_to_change(db: State, tx: Tx, id: Str, side: Side) -> OpenFilm {
+  open = read_film(db, tx.user_id, tx.role, id) else fail calls.not_found()
+  if open.side != side { fail calls.forbidden(only_for(side)) }
+  open
+}
+
+table only_for(side: Side) -> Str {
+  :student => "Only the film's student can do that."
+  :adviser => "Only a rights adviser can do that, and not on their own film."
 }
 
 // An adviser sees every film, and a student sees their own. The newest comes first.

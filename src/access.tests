@@ -1,7 +1,9 @@
 import server/access_test { Customer }
-import server/scenarios { anonymous }
+import server/scenarios { TestClient, anonymous }
 import server/two_worlds
 import ./account { joined, signed_in }
+import ./films { add_film }
+import ./items { add_item, retitle, shown_item }
 import ./main { play }
 import ./people { invited }
 
@@ -43,6 +45,7 @@ fn set_up_users(name: Str) -> Customer {
   expect signed_out.post("/_calls/sign_out", "").status() == 204
   ((clerk, _), (leaver, leaver_id)) =
     (invited("clerk-{name}", :adviser), invited("left-{name}", :adviser))
+  use_every_route(user, name)
   Customer {
     people: [user],
     staff: [copy admin, copy clerk],  // They may see every user's data.
@@ -50,4 +53,11 @@ fn set_up_users(name: Str) -> Customer {
     refused: [(signed_out, "/_calls/account/my_name"), (clerk, only_for_admins)],
     leavers: [(leaver, admin.new_call(Server.people.set_disabled(leaver_id, true)))],
   }
+}
+
+// The test copies these calls, since it can't guess the numbers in them.
+fn use_every_route(student: TestClient, name: Str) {
+  film = add_film(student, "{name}'s film")
+  add_item(student, film, "{name}'s tune")
+  retitle(student, shown_item(student, film, 0), "{name}'s song")
 }

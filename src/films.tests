@@ -35,7 +35,7 @@ test "a film is added once, even if it's sent again after the server is killed" 
   })
 }
 
-test "a student adds a film, but not without a title" with test_tabs {
+test "a student adds a film, though not without a title, and renames it" with test_tabs {
   play(() => {
     tab = joined("ann").open_tab("/")
     expect tab.is_visible("Start with your film")
@@ -45,6 +45,12 @@ test "a student adds a film, but not without a title" with test_tabs {
     expect tab.is_visible("Fill this in, with up to 200 characters.")
     tab.type("Title", "Low Tide")
     tab.click("Add film")
-    expect tab.texts(css("h2")) == ["Low Tide"]
+    expect tab.texts(css("h1")) == ["Low Tide"]
+
+    tab.click("Edit film")
+    tab.type("Title", "High Tide")
+    tab.click("Save")
+    tab.visit("/")
+    expect tab.texts(css("h2")) == ["High Tide"]
   })
 }

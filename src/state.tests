@@ -1,6 +1,6 @@
 // These tests break each rule in `State.rules` on purpose. The mutations never do, so nothing else
 // would notice if a rule were weakened or removed.
-import ./model/film { FilmDetails }
+import ../share/details { FilmDetails }
 
 fn new_film(title: Str) -> Film { Film { details: FilmDetails { title } } }
 

@@ -2,7 +2,8 @@
 import icons { Icon }
 import ../../src/account
 import ../../src/films
-import ./layout { Field, FormButtons, FormDialog, LongField, Shell }
+import ./film_screen { NewFilmDialog }
+import ./layout { Shell }
 
 view FilmsScreen() at "/" in Shell {
   live listed = await Server.films.list()
@@ -23,24 +24,9 @@ view FilmsScreen() at "/" in Shell {
   }
   for film in @listed {
     <article class="card stack">
-      <h2>{film.details.title}</h2>
+      <h2><a href="/films/{film.id}">{film.details.title}</a></h2>
       <p class="muted">{film.details.logline}</p>
     </article>
   }
   if @is_adding { <NewFilmDialog on.close={@is_adding = false}/> }
-}
-
-view NewFilmDialog(on.close) {
-  <FormDialog title="Add a film" on.close={on.close()}>
-    <form
-      on.submit={
-        _ = await Server.films.add(form)
-        on.close()
-      }
-    >
-      <Field label="Title" name="title" required autofocus autocomplete="off"/>
-      <LongField label="Logline (optional)" name="logline"/>
-      <FormButtons label="Add film" on.cancel={on.close()}/>
-    </form>
-  </FormDialog>
 }

@@ -1,0 +1,18 @@
+// What people fill in. The server saves these as they are, so they hold nothing that it decides.
+import ./text_limits { Name, OptionalName, Remark }
+
+pub data FilmDetails { title: Name, logline: Remark = "" }
+
+pub table Medium | label: Str {
+  music          | "Music"
+  footage        | "Footage"
+  artwork        | "Artwork"
+}
+
+// `holder` is whoever owns the rights, if the student knows, and `usage` is how the film uses it.
+pub data ItemDetails {
+  medium: Medium = :music,
+  title: Name,
+  holder: OptionalName = "",
+  usage: Remark = "",
+}

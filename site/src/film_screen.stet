@@ -1,0 +1,97 @@
+// One film, as its student or an adviser sees it.
+import editing { Draft }
+import icons { Icon }
+import router
+import widgets/dialog
+import ../../share/details { FilmDetails }
+import ../../src/films { FilmPage }
+import ./item_list { ItemList }
+import ./layout { Field, FormButtons, FormDialog, LongField, Shell }
+import ../../src/items
+
+view FilmScreen(id: Text) at "/films/{id}" in Shell {
+  live film = await Server.films.one(id)
+  live items = await Server.items.list(id)
+
+  <title>{@film.details.title}</title>
+  <FilmHeader film={@film}/>
+  <div class="columns">
+    <ItemList film_id={id} side={@film.side} items={@items}/>
+  </div>
+}
+
+view FilmHeader(film: FilmPage) {
+  var is_editing = false
+
+  fn delete() {
+    if await dialog.confirm(
+      "Delete {film.details.title}?",
+      accept: "Delete",
+      is_destructive: true,
+    ) {
+      await Server.films.delete(film.id)
+      router.replace("/")
+    }
+  }
+
+  <header>
+    <hgroup>
+      <p class="eyebrow">"A film by {film.student}"</p>
+      <h1>{film.details.title}</h1>
+      if not film.details.logline.is_blank() { <p class="typed">{film.details.logline}</p> }
+    </hgroup>
+    if film.side is :student {
+      <div class="row">
+        if film.is_empty {
+          <button class="ghost" on.click={await delete()}>"Delete film"</button>
+        }
+        <button class="ghost" on.click={@is_editing = true}>
+          <Icon name={icons.pencil}/>
+          "Edit film"
+        </button>
+      </div>
+    }
+  </header>
+  if @is_editing { <FilmEditor film={film} on.close={@is_editing = false}/> }
+}
+
+view FilmEditor(film: FilmPage, on.close) {
+  var draft = Draft.of(film.details)
+
+  <FormDialog title="Edit film" on.close={on.close()}>
+    <form
+      edits={edit @draft}
+      key={film.id}
+      on.submit={
+        await Server.films.update(film.id, form)
+        on.close()
+      }
+    >
+      <FilmFields film={edit @draft}/>
+      <FormButtons label="Save" on.cancel={on.close()}/>
+    </form>
+  </FormDialog>
+}
+
+pub view NewFilmDialog(on.close) {
+  var draft = Draft<FilmDetails>.blank()
+
+  <FormDialog title="Add a film" on.close={on.close()}>
+    <form
+      edits={edit @draft}
+      key={1}
+      on.submit={
+        id = await Server.films.add(form)
+        router.push("/films/{id}")
+      }
+    >
+      <FilmFields film={edit @draft}/>
+      <FormButtons label="Add film" on.cancel={on.close()}/>
+    </form>
+  </FormDialog>
+}
+
+view FilmFields(edit film: Draft<FilmDetails>) {
+  <Field label="Title" value={edit @film.title} required autofocus autocomplete="off"/>
+  <LongField label="Logline (optional)" value={edit @film.logline}/>
+}

@@ -1,0 +1,94 @@
+import test_tabs { css }
+import server/scenarios { TestClient }
+import ./account { joined, signed_in }
+import ./films { add_film }
+import ./main { play }
+
+with scenarios
+
+pub fn add_item(student: TestClient, film_id: Str, title: Str) {
+  student.send(Server.items.add(film_id, ItemDetails { title }))
+}
+
+pub fn shown_item(user: TestClient, film_id: Str, number: Int) -> ShownItem {
+  copy user.send(Server.items.list(film_id))[number].item
+}
+
+pub fn retitle(student: TestClient, item: ShownItem, title: Str) {
+  change = Edit.of(item.details, ItemDetails { ..item.details, title })
+  _ = student.send(Server.items.update(item.film_id, item.number, change))
+}
+
+test "a student lists, corrects and cuts an item" with test_tabs {
+  play(() => {
+    ann = joined("ann")
+    tab = ann.open_tab("/films/{add_film(ann, "Low Tide")}")
+    expect tab.is_visible("Nothing is listed")
+    tab.click("List an item")
+    tab.type("Title", "Harbor, 1962")
+    tab.type("What it is", "footage")
+    tab.type("Who owns it, if you know", "Coast Archive")
+    tab.click("Add to the list")
+    expect tab.texts(css(".item .byline")) == ["Footage · Coast Archive"]
+
+    tab.click("Edit Harbor, 1962")
+    tab.type("Title", "Harbor, 1963")
+    tab.click("Save")
+    expect tab.texts(css(".item h3")) == ["Harbor, 1963"]
+
+    tab.click("Cut Harbor, 1963")
+    tab.click("Cut it")
+    expect tab.is_visible("Nothing is listed") and tab.is_visible("Cut from the film (1)")
+  })
+}
+
+test "only its student changes a film's list, and a stranger can't tell that it exists" {
+  play(() => {
+    ann = joined("ann")
+    film = add_film(ann, "Low Tide")
+    add_item(ann, film, "Blue Hour")
+    item = shown_item(ann, film, 0)
+    for (other, kind) in [
+      (joined("bo"), calls.CallErrorKind.not_found),
+      (signed_in("admin"), calls.CallErrorKind.forbidden),
+    ] {
+      expect add_item(other, film, "Theirs") fails e and e.kind == kind
+      expect retitle(other, item, "Theirs") fails e and e.kind == kind
+      expect other.send(Server.items.cut(Seen.of(item))) fails e and e.kind == kind
+    }
+  })
+}
+
+test "an item isn't cut or edited from a screen that's behind" {
+  play(() => {
+    ann = joined("ann")
+    film = add_film(ann, "Low Tide")
+    add_item(ann, film, "Blue Hour")
+    old_item = shown_item(ann, film, 0)
+    retitle(ann, old_item, "Red Hour")
+    expect ann.send(Server.items.cut(Seen.of(old_item))) fails e and e.code == "changed_elsewhere"
+    expect retitle(ann, old_item, "Green Hour") fails e and e.code == "changed_elsewhere"
+
+    item = shown_item(ann, film, 0)
+    ann.send(Server.items.cut(Seen.of(item)))
+    expect retitle(ann, item, "Green Hour") fails e
+      and e.message == "That item has been cut from the film."
+    expect retitle(ann, ShownItem { ..item, number: each(-1, 1) }, "X") fails e
+      and e.kind is :not_found
+  })
+}
+
+test "a film can be deleted only until it lists something" with test_tabs {
+  play(() => {
+    ann = joined("ann")
+    (kept, mistake) = (add_film(ann, "Low Tide"), add_film(ann, "Oops"))
+    add_item(ann, kept, "Blue Hour")
+    expect not ann.open_tab("/films/{kept}").is_visible("Delete film")
+    expect ann.send(Server.films.delete(kept)) fails e and e.message.contains("has a record")
+
+    tab = ann.open_tab("/films/{mistake}")
+    tab.click("Delete film")
+    tab.click("Delete")
+    expect tab.texts(css("h2")) == ["Low Tide"]
+  })
+}
