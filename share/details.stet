@@ -1,4 +1,5 @@
 // What people fill in. The server saves these as they are, so they hold nothing that it decides.
+import ./coverage { Scope }
 import ./text_limits { Name, OptionalName, Remark }
 
 pub data FilmDetails { title: Name, logline: Remark = "" }
@@ -16,3 +17,6 @@ pub data ItemDetails {
   holder: OptionalName = "",
   usage: Remark = "",
 }
+
+// What a permission says. The student sees all of it, so a fee belongs in the adviser's notes.
+pub data Terms { grantor: Name, scope: Scope, conditions: Remark = "" }

@@ -28,3 +28,18 @@ fieldset[name=code] { display: contents }
 .item-heading p { font-size: 0.875rem }
 .item-heading > .row { --gap: 0.25rem; justify-content: end }
 .medium { display: grid; place-items: center; width: 2.25rem; height: 2.25rem; border-radius: var(--radius); background: var(--muted); color: var(--primary-text) }
+
+/* Permissions */
+.permission { display: grid; gap: 0.25rem; padding-block-start: 0.75rem; border-block-start: 1px solid var(--border); font-size: 0.875rem }
+.permission h4 { font: inherit; font-weight: 600; overflow-wrap: anywhere }
+.permission > .row { --gap: 0.25rem }
+.facts { display: flex; flex-wrap: wrap; gap: 0.25rem 1.25rem; margin: 0; padding: 0; list-style: none }
+.facts li { display: flex; gap: 0.4rem; margin: 0 }
+.facts svg { flex: none; margin-block-start: 0.15em; color: var(--muted-foreground) }
+.conditions { color: var(--muted-foreground) }
+.choices { display: grid; grid-template-columns: repeat(auto-fit, minmax(9rem, 1fr)); gap: 0.5rem }
+.labeled { display: grid; gap: 0.375rem }
+
+@media (width > 40rem) {
+  .permission { margin-inline-start: 3rem }
+}

@@ -6,6 +6,7 @@ import ./films { add_film }
 import ./items { add_item, retitle, shown_item }
 import ./main { play }
 import ./people { invited }
+import ./permissions { first_permission, permit, rescope, scope }
 
 // This fails if a user can see or change what's another's, or use what's only for advisers. It
 // finds each export by itself.
@@ -45,19 +46,24 @@ fn set_up_users(name: Str) -> Customer {
   expect signed_out.post("/_calls/sign_out", "").status() == 204
   ((clerk, _), (leaver, leaver_id)) =
     (invited("clerk-{name}", :adviser), invited("left-{name}", :adviser))
-  use_every_route(user, name)
+  use_every_route(user, admin, name)
   Customer {
     people: [user],
     staff: [copy admin, copy clerk],  // They may see every user's data.
-    staff_only: ["/_calls/people/*"],
+    staff_only: ["/_calls/people/*", "/_calls/permissions/*"],
     refused: [(signed_out, "/_calls/account/my_name"), (clerk, only_for_admins)],
     leavers: [(leaver, admin.new_call(Server.people.set_disabled(leaver_id, true)))],
   }
 }
 
 // The test copies these calls, since it can't guess the numbers in them.
-fn use_every_route(student: TestClient, name: Str) {
+fn use_every_route(student: TestClient, adviser: TestClient, name: Str) {
   film = add_film(student, "{name}'s film")
   add_item(student, film, "{name}'s tune")
   retitle(student, shown_item(student, film, 0), "{name}'s song")
+  add_item(student, film, "{name}'s clip")
+  permit(adviser, film, 1, scope([:france]))
+  rescope(adviser, first_permission(adviser, film, 1), scope([:worldwide]))
+  permit(adviser, film, 1, scope([:worldwide]))
+  adviser.send(Server.permissions.withdraw(calls.Seen.of(first_permission(adviser, film, 1))))
 }

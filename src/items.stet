@@ -1,24 +1,45 @@
 // A film's list of borrowed items, which its student keeps.
 import calls { Edit, Seen }
 import server/backend { Tx, User }
-import ../share/details { ItemDetails }
+import ../share/details { ItemDetails, Terms }
 import ./access
 import ./filing
 import ./model/film { Film }
+import ./model/item { Item }
 import ./state { State }
 
 // An item as someone saw it. They pass this back in place of an id, so that what they do can't
 // land on an item that has changed since.
 pub data ShownItem { film_id: Text, key number: Int, details: ItemDetails }
 
-pub data ListedItem { item: ShownItem, is_cut: Bool }
+pub data ShownPermission { film_id: Text, item_number: Int, key number: Int, terms: Terms }
+
+pub data ListedItem {
+  item: ShownItem,
+  permissions: List<ShownPermission>,  // those in force
+  is_cut: Bool,
+  is_locked: Bool,
+}
 
 export query list(user: User, db: State, film_id: Text) -> List<ListedItem> {
   items = access.film(db, user, film_id).film.items
-  List.filled_by(items.size, number => ListedItem {
-    item: ShownItem { film_id, number, details: items[number].details },
-    is_cut: not items[number].is_in_film(),
-  })
+  List.filled_by(items.size, number => listed(film_id, number, items[number]))
+}
+
+fn listed(film_id: Str, item_number: Int, item: Item) -> ListedItem {
+  var permissions = List<ShownPermission>()
+  for number, permission in item.permissions {
+    if permission.is_in_force() {
+      permissions.push(ShownPermission { film_id, item_number, number, terms: permission.terms })
+    }
+  }
+
+  ListedItem {
+    item: ShownItem { film_id, number: item_number, details: item.details },
+    permissions,
+    is_cut: not item.is_in_film(),
+    is_locked: item.is_locked(),
+  }
 }
 
 export mutation add(edit db: State, edit tx: Tx, film_id: Text, details: ItemDetails) {

@@ -5,6 +5,7 @@ import server/private_rows { Private }
 import server/saved_state
 import server/store
 import ./model/film { Film }
+import ./model/film_rules
 import ./roles { Role }
 
 pub type UserName = Text
@@ -56,5 +57,40 @@ pub State is saved_state.Stored {
 
     only_own_films = films.all_old_rows(before.films, row => row.owner == tx.user_id or is_adviser)
     tx.guard_rule("a student changes only their own films", only_own_films)
+
+    by_student = all_film_changes(before, after, (owner, was, is_now) => {
+      owner == tx.user_id or film_rules.keeps_list(was, is_now)
+    })
+
+    tx.guard_rule("only its student changes a film's list", by_student)
+
+    by_adviser = all_film_changes(before, after, (owner, was, is_now) => {
+      (is_adviser and owner != tx.user_id) or film_rules.keeps_permissions(was, is_now)
+    })
+
+    tx.guard_rule("only an adviser records a permission, and not on their own film", by_adviser)
+
+    same_works = all_film_changes(before, after, (_, was, is_now) => {
+      film_rules.keeps_licensed_items(was, is_now)
+    })
+
+    tx.guard_rule("a permission is never carried over to a different work", same_works)
   }
 }
+
+// Tests each film that changed, giving `rule` its student's id, and the film before and after. A
+// film counts as empty before it's added and after it's removed.
+fn all_film_changes(before: State, after: State, rule: fn(Text, Film, Film) -> Bool) -> Bool {
+  after.films.all_changes(before.films, (_, old_row, new_row) => match (old_row, new_row) {
+    (some(was), some(is_now)) => rule(was.owner, inside(was), inside(is_now))
+    (none, some(added)) => rule(added.owner, emptied(inside(added)), inside(added))
+    (some(removed), none) => rule(removed.owner, inside(removed), emptied(inside(removed)))
+    (none, none) => true
+  })
+}
+
+fn inside(stored: Private<Film>) -> Film {
+  stored.read(private_rows.read_as(stored.owner)) else panic("its owner can read it")
+}
+
+fn emptied(film: Film) -> Film { Film { details: film.details } }

@@ -1,34 +1,79 @@
 // These tests break each rule in `State.rules` on purpose. The mutations never do, so nothing else
 // would notice if a rule were weakened or removed.
-import ../share/details { FilmDetails }
+import ../share/coverage { day }
+import ../share/details { FilmDetails, ItemDetails, Terms }
+import ./model/item { Item, Permission }
+import ./permissions { scope }
 
-fn new_film(title: Str) -> Film { Film { details: FilmDetails { title } } }
+fn song(title: Str) -> Item {
+  Item { details: ItemDetails { title }, listed_on: day("2027-01-01") }
+}
 
-// Returns the name of the rule that refuses this edit, starting from a State in which Ann has a
-// film. Rita is the adviser.
-fn broken_rule(user_id: Str, make_edit: fn(edit State)) -> Text? {
-  role = if user_id == "rita" { Role.adviser } else { Role.student }
+fn permission() -> Permission {
+  terms = Terms { grantor: "Tern Records", scope: scope([:france]) }
+  Permission { terms, recorded_on: day("2027-01-01") }
+}
+
+// Its one song may play at French festivals in 2027.
+fn low_tide() -> Film {
+  licensed = Item { ..song("Blue Hour"), permissions: [permission()] }
+  Film { details: FilmDetails { title: "Low Tide" }, items: [licensed] }
+}
+
+// Returns the name of the rule that refuses this edit, or "". It starts from a State in which Ann
+// has Low Tide. Rita is an adviser, and so is Ann, which mustn't help her with her own film.
+fn broken_rule(user_id: Str, make_edit: fn(edit State)) -> Text {
+  role = if user_id == "bo" { Role.student } else { Role.adviser }
   var before = State {}
-  before.films.insert("1", Private("ann", new_film("Low Tide")))
-  var after = copy before, tx = saved_state.fake_tx(user_id, Moment.epoch(), role.rank())
+  before.films.insert("1", Private("ann", low_tide()))
+  var after = copy before
+  var tx = saved_state.fake_tx(user_id, day("2027-03-01").start_of_day(), role.rank())
   make_edit(edit after)
   saved_state.run_rules(before, after, edit tx)
-  tx.broken_rule.map(rule => "{rule.text()}")
+  tx.broken_rule.map(rule => "{rule.text()}") else ""
+}
+
+// The same, for an edit of Low Tide, which is counted in its list's revision.
+fn rule_against(user_id: Str, make_edit: fn(edit Film)) -> Text {
+  var film = low_tide()
+  make_edit(edit film)
+  if film.items != low_tide().items { film.list_revision += 1 }
+  broken_rule(user_id, db => db.films.put("1", Private("ann", film)))
 }
 
 test "only an adviser can set someone else's name" {
-  expect broken_rule(each("ann", "rita"), db => db.names.put("ann", "Ann")) is none
-  expect broken_rule("bo", db => db.names.put("ann", "Ann")) is not none
+  expect broken_rule("bo", db => db.names.put("bo", "Bo")) == ""
+  expect broken_rule("rita", db => db.names.put("bo", "Bo")) == ""
+  expect broken_rule("bo", db => db.names.put("ann", "Ann")).contains("someone else's name")
 }
 
 test "nobody puts a film in someone else's name" {
-  anns = Private("ann", new_film("Salt"))
-  expect broken_rule("ann", db => db.films.put("2", anns)) is none
-  expect broken_rule(each("bo", "rita"), db => db.films.put("2", anns)) is not none
+  bos = Private("bo", emptied(low_tide()))
+  expect broken_rule("bo", db => db.films.put("2", bos)) == ""
+  expect broken_rule("rita", db => db.films.put("2", bos)).contains("someone else's name")
 }
 
 test "a student changes only their own films" {
-  expect broken_rule("ann", db => db.films.put("1", Private("ann", new_film("Salt")))) is none
-  taken = Private(each("ann", "bo"), new_film("Salt"))
-  expect broken_rule("bo", db => db.films.put("1", taken)) is not none
+  expect broken_rule("bo", db => db.films.put("1", Private("bo", low_tide()))).contains("own films")
+}
+
+test "only its student changes a film's list" {
+  expect rule_against("ann", film => film.items[0].cut_on = day("2027-03-01")) == ""
+  rule = "only its student"
+  expect rule_against("rita", film => film.items[0].cut_on = day("2027-03-01")).contains(rule)
+  expect rule_against("rita", film => film.items.push(song("Red Hour"))).contains(rule)
+  expect rule_against("rita", film => film.details.title = "High Tide").contains(rule)
+}
+
+test "only an adviser records a permission, and not on their own film" {
+  expect rule_against("rita", film => film.items[0].permissions.push(permission())) == ""
+  rule = "only an adviser records"
+  expect rule_against("ann", film => film.items[0].permissions.push(permission())).contains(rule)
+  expect rule_against("ann", film => film.items.push(copy film.items[0])).contains(rule)
+  expect broken_rule("bo", db => db.films.put("2", Private("bo", low_tide()))).contains(rule)
+  expect broken_rule("ann", db => db.films.remove("1")).contains(rule)
+}
+
+test "a permission is never carried over to a different work" {
+  expect rule_against("ann", film => film.items[0].details.title = "Hit").contains("different work")
 }

@@ -6,6 +6,8 @@ import ../../share/details { ItemDetails }
 import ../../src/access { Side }
 import ../../src/items { ListedItem }
 import ./item_forms { ItemEditor, NewItemDialog }
+import ./permission_forms { RecordButton }
+import ./permission_row { PermissionRow }
 
 pub view ItemList(film_id: Text, side: Side, items: List<ListedItem>) {
   live in_film = items.filter(listed => not listed.is_cut)
@@ -42,6 +44,7 @@ pub view ItemList(film_id: Text, side: Side, items: List<ListedItem>) {
 
 view ItemCard(listed: ListedItem, side: Side) {
   live title = listed.item.details.title
+  live may_advise = side is :adviser and not listed.is_cut
   live decision = calls.deciding_on(listed.item)
   var is_editing = false
 
@@ -60,12 +63,21 @@ view ItemCard(listed: ListedItem, side: Side) {
   <article class="card item">
     <ItemHeading details={listed.item.details}>
       if side is :student and not listed.is_cut {
-        <button class="ghost small" aria-label="Edit {@title}" on.click={@is_editing = true}>
-          "Edit"
-        </button>
+        if not listed.is_locked {
+          <button class="ghost small" aria-label="Edit {@title}" on.click={@is_editing = true}>
+            "Edit"
+          </button>
+        }
         <button class="ghost small" aria-label="Cut {@title}" on.click={await cut()}>"Cut"</button>
       }
+      if @may_advise { <RecordButton item={listed.item}/> }
     </ItemHeading>
+    for permission in listed.permissions {
+      <PermissionRow permission={permission} may_change={@may_advise}/>
+    }
+    if listed.permissions.is_empty() and not listed.is_cut {
+      <p class="permission"><span class="status warning">"No permission on record"</span></p>
+    }
   </article>
   if @is_editing {
     <ItemEditor item={listed.item} on.close={@is_editing = false}/>

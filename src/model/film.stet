@@ -1,9 +1,9 @@
 // A student's film, with all that a clearance depends on. It's saved as one row, so a rule can
 // judge a change by comparing the film before and after.
 import calls
-import ../../share/details { FilmDetails, ItemDetails }
+import ../../share/details { FilmDetails, ItemDetails, Terms }
 import ./calendar { today }
-import ./item { Item }
+import ./item { EarlierTerms, Item, Permission }
 
 // Nothing is ever taken out of a film's lists, so a position in one serves as an id.
 pub data Film {
@@ -34,11 +34,49 @@ pub fn Film.add_item(edit self, details: ItemDetails, now: Moment) {
 }
 
 pub fn Film.edit_item(edit self, number: Int, details: ItemDetails) {
-  @put_item(number, Item { ..@item(number), details })
+  saved = @item(number)
+  if saved.is_locked() {
+    fail calls.invalid(
+      "A permission has been recorded for this item. Cut it, and list the new one."
+    )
+  }
+
+  @put_item(number, Item { ..saved, details })
 }
 
 pub fn Film.cut_item(edit self, number: Int, now: Moment) {
   @put_item(number, Item { ..@item(number), cut_on: today(now) })
+}
+
+pub fn Film.record_permission(edit self, item_number: Int, terms: Terms, now: Moment) {
+  var changed = @item(item_number)
+  changed.permissions.push(Permission { terms, recorded_on: today(now) })
+  @put_item(item_number, changed)
+}
+
+pub fn Film.correct_permission(
+  edit self,
+  item_number: Int,
+  number: Int,
+  terms: Terms,
+  now: Moment,
+) {
+  var changed = @item(item_number)
+  var permission = changed.permission(number)
+  permission.earlier.push(EarlierTerms { terms: permission.terms, corrected_on: today(now) })
+  permission.terms = terms
+  changed.permissions[number] = permission
+  @put_item(item_number, changed)
+}
+
+pub fn Film.withdraw_permission(edit self, item_number: Int, number: Int, now: Moment) {
+  var changed = @item(item_number)
+  changed.permissions[number] = Permission {
+    ..changed.permission(number),
+    withdrawn_on: today(now),
+  }
+
+  @put_item(item_number, changed)
 }
 
 fn Film.put_item(edit self, number: Int, take changed: Item) {

@@ -1,8 +1,35 @@
-// Something that a film borrows.
+// Something that a film borrows, and the permissions that have been obtained for it.
+import calls
 import time { Date }
-import ../../share/details { ItemDetails }
+import ../../share/details { ItemDetails, Terms }
 
 // An item that's cut from the film stays on record, since an earlier screening may have had it.
-pub data Item { details: ItemDetails, listed_on: Date, cut_on: Date? = none }
+pub data Item {
+  details: ItemDetails,
+  listed_on: Date,
+  cut_on: Date? = none,
+  permissions: List<Permission> = [],
+}
+
+// So does a permission that's withdrawn, and what one said before each correction.
+pub data Permission {
+  terms: Terms,
+  recorded_on: Date,
+  withdrawn_on: Date? = none,
+  earlier: List<EarlierTerms> = [],
+}
+
+pub data EarlierTerms { terms: Terms, corrected_on: Date }
 
 pub fn Item.is_in_film(self) -> Bool { @cut_on is none }
+pub fn Permission.is_in_force(self) -> Bool { @withdrawn_on is none }
+
+// Otherwise a student could get permission for one song, and then rename it to another.
+pub fn Item.is_locked(self) -> Bool { not @permissions.is_empty() }
+
+// Returns a permission that's still in force.
+pub fn Item.permission(self, number: Int) -> Permission {
+  found = @permissions.get(number) else fail calls.not_found()
+  if not found.is_in_force() { fail calls.invalid("That permission has been withdrawn.") }
+  found
+}

@@ -1,0 +1,104 @@
+// The forms in which an adviser records a permission, and corrects one.
+import calls
+import editing { Draft }
+import widgets/combobox
+import ../../share/coverage { Showing, Territories }
+import ../../share/details { Terms }
+import ../../share/territory { Territory }
+import ../../share/text_limits { Name }
+import ../../src/items { ShownItem, ShownPermission }
+import ../../src/permissions
+import ./layout { Field, FormButtons, FormDialog, LongField }
+import ./territory_options
+
+pub view RecordButton(item: ShownItem) {
+  live title = item.details.title
+  live decision = calls.deciding_on(item)
+  var is_open = false
+
+  <button class="small" aria-label="Record a permission for {@title}" on.click={@is_open = true}>
+    "Record a permission"
+  </button>
+  if @is_open {
+    <NewPermissionDialog item={item} seen={@decision.seen} on.close={@is_open = false}/>
+  }
+}
+
+view NewPermissionDialog(item: ShownItem, seen: calls.Seen<ShownItem>, on.close) {
+  var draft = Draft<Terms>.blank().preset((edit new) => {
+    if Name.of(item.details.holder) is some(holder) { new.grantor.set(holder) }
+  })
+
+  <FormDialog title="Permission for {item.details.title}" on.close={on.close()}>
+    <form
+      edits={edit @draft}
+      key={item.number}
+      on.submit={
+        await Server.permissions.record(seen, form)
+        on.close()
+      }
+    >
+      <TermsFields terms={edit @draft}/>
+      <FormButtons label="Record permission" on.cancel={on.close()}/>
+    </form>
+  </FormDialog>
+}
+
+pub view PermissionEditor(permission: ShownPermission, on.close) {
+  var draft = Draft.of(permission.terms)
+
+  <FormDialog title="Correct this permission" on.close={on.close()}>
+    <form
+      edits={edit @draft}
+      key={permission.number}
+      on.submit={
+        ShownPermission { film_id, item_number, number, .. } = permission
+        await Server.permissions.correct(film_id, item_number, number, form)
+        on.close()
+      }
+    >
+      <TermsFields terms={edit @draft}/>
+      <FormButtons label="Save" on.cancel={on.close()}/>
+    </form>
+  </FormDialog>
+}
+
+view TermsFields(edit terms: Draft<Terms>) {
+  <Field label="Granted by" value={edit @terms.grantor} required autofocus autocomplete="off"/>
+  <TerritoriesField chosen={edit @terms.scope.territories}/>
+  <fieldset class="choices" form-part={edit @terms.scope.showings}>
+    <legend>"Kinds of showing"</legend>
+    for showing in Showing.all {
+      <label>
+        <input type="checkbox" value={showing.name} checked={edit @terms.scope.showings}/>
+        {showing.label}
+      </label>
+    }
+  </fieldset>
+  <div class="field-pair">
+    <Field label="First day" type="date" value={edit @terms.scope.first_day} required/>
+    <Field label="Last day, if it ends" type="date" value={edit @terms.scope.last_day}/>
+  </div>
+  <LongField
+    label="Conditions, which the student sees"
+    value={edit @terms.conditions}
+    placeholder="A credit line, or the agreement's reference"
+  />
+}
+
+view TerritoriesField(edit chosen: Draft<Territories>) {
+  var typed = ""
+  live listed = @chosen.value() else []
+
+  <div class="labeled" form-part={edit @chosen}>
+    <label for="territories">"Countries"</label>
+    <combobox.MultiSelect
+      id="territories"
+      placeholder="Type a country, or Worldwide"
+      chosen={@listed.map(territory_options.option)}
+      options={territory_options.matching(@typed)}
+      on.search={@typed = value}
+      on.change={@chosen.set(value.filter_map(it => Territory.from_name(it.value)))}
+    />
+  </div>
+}

@@ -1,0 +1,65 @@
+// One permission, under its item.
+import calls
+import icons { Icon }
+import widgets/dialog
+import ../../share/coverage { Scope }
+import ../../src/items { ShownPermission }
+import ../../src/permissions
+import ./permission_forms { PermissionEditor }
+import ./wording
+
+pub view PermissionRow(permission: ShownPermission, may_change: Bool) {
+  live grantor = permission.terms.grantor
+  live decision = calls.deciding_on(permission)
+  var is_editing = false
+
+  fn withdraw() {
+    if await dialog.confirm(
+      "Withdraw the permission from {@grantor}?",
+      detail: "Any clearance to come that depends on it will be reopened.",
+      accept: "Withdraw it",
+      is_destructive: true,
+    ) {
+      await Server.permissions.withdraw(@decision.seen)
+    }
+  }
+
+  <div class="permission">
+    <div class="row">
+      <h4>"Permission from {@grantor}"</h4>
+      if may_change {
+        <button
+          class="ghost small end"
+          aria-label="Correct the permission from {@grantor}"
+          on.click={@is_editing = true}
+        >
+          "Correct"
+        </button>
+        <button
+          class="ghost small"
+          aria-label="Withdraw the permission from {@grantor}"
+          on.click={await withdraw()}
+        >
+          "Withdraw"
+        </button>
+      }
+    </div>
+    <ScopeFacts scope={permission.terms.scope}/>
+    <Conditions text={permission.terms.conditions}/>
+  </div>
+  if @is_editing {
+    <PermissionEditor permission={permission} on.close={@is_editing = false}/>
+  }
+}
+
+view ScopeFacts(scope: Scope) {
+  <ul class="facts">
+    <li><Icon name={icons.globe}/>{wording.territories(scope.territories)}</li>
+    <li><Icon name={icons.projector}/>{wording.showings(scope.showings)}</li>
+    <li><Icon name={icons.calendar}/>{wording.period(scope)}</li>
+  </ul>
+}
+
+pub view Conditions(text: Str) {
+  if not text.is_blank() { <p class="conditions typed">"Conditions: {text}"</p> }
+}

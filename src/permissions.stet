@@ -1,0 +1,43 @@
+// The permissions that an adviser has obtained for a film's items.
+import calls { Edit, Seen }
+import server/backend { Tx }
+import ../share/details { Terms }
+import ./access
+import ./filing
+import ./items { ShownItem, ShownPermission }
+import ./state { State }
+
+// The adviser passes the item that they saw, since its student may be changing it to another work.
+export mutation record(edit db: State, edit tx: Tx, seen: Seen<ShownItem>, terms: Terms) {
+  var open = access.film_to_change(db, tx, seen.value.film_id, :adviser)
+  items.check_unchanged(seen, open.film)
+  open.film.record_permission(seen.value.number, terms, tx.now)
+  filing.save(edit db, open)
+}
+
+export mutation correct(
+  edit db: State,
+  edit tx: Tx,
+  film_id: Text,
+  item_number: Int,
+  number: Int,
+  change: Edit<Terms>,
+) -> Terms {
+  var open = access.film_to_change(db, tx, film_id, :adviser)
+  saved = open.film.item(item_number).permission(number).terms
+  terms = change.over(saved)
+  if terms == saved { return terms }
+
+  open.film.correct_permission(item_number, number, terms, tx.now)
+  filing.save(edit db, open)
+  terms
+}
+
+export mutation withdraw(edit db: State, edit tx: Tx, seen: Seen<ShownPermission>) {
+  ShownPermission { film_id, item_number, number, .. } = seen.value
+  var open = access.film_to_change(db, tx, film_id, :adviser)
+  terms = open.film.item(item_number).permission(number).terms
+  seen.check_unchanged(ShownPermission { ..seen.value, terms })
+  open.film.withdraw_permission(item_number, number, tx.now)
+  filing.save(edit db, open)
+}
