@@ -8,8 +8,9 @@
 .account { display: flex; align-items: center; gap: 0.5rem; color: inherit; text-decoration: none }
 .form-dialog { width: min(38rem, 100vw - 2rem) }
 .form-dialog > h2 { margin-block-end: 1rem }
-.field-pair { display: grid; grid-template-columns: repeat(auto-fit, minmax(12rem, 1fr)); gap: 1rem; align-items: start }
+.field-pair { display: grid; grid-template-columns: repeat(auto-fit, minmax(9rem, 1fr)); gap: 1rem; align-items: start }
 .eyebrow { font-size: 0.8rem; font-weight: 600; letter-spacing: 0.04em; color: var(--primary-text) }
+.eyebrow a { display: inline-flex; align-items: center; gap: 0.25rem; text-decoration: none }
 .typed { white-space: pre-line; overflow-wrap: anywhere }
 .short-form { max-width: 32rem }
 
@@ -43,3 +44,22 @@ fieldset[name=code] { display: contents }
 @media (width > 40rem) {
   .permission { margin-inline-start: 3rem }
 }
+
+/* A main column with a narrower one beside it */
+.with-aside { display: grid; grid-template-columns: minmax(0, 1fr); gap: 2rem; align-items: start }
+
+@media (width > 56rem) {
+  .with-aside { grid-template-columns: minmax(0, 1fr) 22rem }
+  .with-aside.aside-first { grid-template-columns: 24rem minmax(0, 1fr) }
+}
+
+/* A screening's findings. The tally is a strip of film with one frame for each item. */
+.tally { display: flex; flex-wrap: wrap; align-items: center; justify-content: space-between; gap: 0.5rem 1rem }
+.frames { display: flex; flex-wrap: wrap; gap: 3px; padding: 2px 4px; border-block: 3px dotted #fff; outline: 2px solid #24222e; border-radius: 1px; background: #24222e }
+.frames:empty { display: none }
+.frames span { width: 1.5rem; height: 1rem; border-radius: 2px; background: #4cc38a }
+.frames .gap { background: #f2655f }
+.item.gap { border-inline-start: 3px solid var(--destructive) }
+.mark { display: flex; gap: 0.3rem }
+.mark svg { flex: none; margin-block-start: 0.15em; color: var(--success) }
+.mark.unmet, .mark.unmet svg { color: var(--destructive); font-weight: 600 }

@@ -1,22 +1,13 @@
 // These tests break each rule in `State.rules` on purpose. The mutations never do, so nothing else
 // would notice if a rule were weakened or removed.
 import ../share/coverage { day }
-import ../share/details { FilmDetails, ItemDetails, Terms }
-import ./model/item { Item, Permission }
+import ../share/details { FilmDetails }
+import ./model/findings { permission, song }
 import ./permissions { scope }
-
-fn song(title: Str) -> Item {
-  Item { details: ItemDetails { title }, listed_on: day("2027-01-01") }
-}
-
-fn permission() -> Permission {
-  terms = Terms { grantor: "Tern Records", scope: scope([:france]) }
-  Permission { terms, recorded_on: day("2027-01-01") }
-}
 
 // Its one song may play at French festivals in 2027.
 fn low_tide() -> Film {
-  licensed = Item { ..song("Blue Hour"), permissions: [permission()] }
+  licensed = song("Blue Hour", [scope([:france])])
   Film { details: FilmDetails { title: "Low Tide" }, items: [licensed] }
 }
 
@@ -66,9 +57,10 @@ test "only its student changes a film's list" {
 }
 
 test "only an adviser records a permission, and not on their own film" {
-  expect rule_against("rita", film => film.items[0].permissions.push(permission())) == ""
+  world = permission(scope([:worldwide]))
+  expect rule_against("rita", film => film.items[0].permissions.push(world)) == ""
   rule = "only an adviser records"
-  expect rule_against("ann", film => film.items[0].permissions.push(permission())).contains(rule)
+  expect rule_against("ann", film => film.items[0].permissions.push(world)).contains(rule)
   expect rule_against("ann", film => film.items.push(copy film.items[0])).contains(rule)
   expect broken_rule("bo", db => db.films.put("2", Private("bo", low_tide()))).contains(rule)
   expect broken_rule("ann", db => db.films.remove("1")).contains(rule)

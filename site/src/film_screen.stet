@@ -40,8 +40,8 @@ view FilmHeader(film: FilmPage) {
       <h1>{film.details.title}</h1>
       if not film.details.logline.is_blank() { <p class="typed">{film.details.logline}</p> }
     </hgroup>
-    if film.side is :student {
-      <div class="row">
+    <div class="row">
+      if film.side is :student {
         if film.is_empty {
           <button class="ghost" on.click={await delete()}>"Delete film"</button>
         }
@@ -49,8 +49,9 @@ view FilmHeader(film: FilmPage) {
           <Icon name={icons.pencil}/>
           "Edit film"
         </button>
-      </div>
-    }
+      }
+      <a class="button primary" href="/films/{film.id}/check">"Can I screen it there?"</a>
+    </div>
   </header>
   if @is_editing { <FilmEditor film={film} on.close={@is_editing = false}/> }
 }

@@ -60,6 +60,10 @@ view NavLink(to: Href, section: Str, label: Str, children: view()) {
   </a>
 }
 
+pub view BackLink(to: Href, label: Str) {
+  <p class="eyebrow"><a href={to}><Icon name={icons.arrow_left}/>{label}</a></p>
+}
+
 // An input and its label. If what's typed is refused, Stet puts the reason after the label, inside
 // the div.
 pub view Field(label: Str, ...input) {<div><label>{label} <input .../></label></div>}
