@@ -34,4 +34,5 @@ Privacy:
 - A screening can't be asked for once its first day has passed.
 - Declining takes a reason, which the student sees. An adviser can decline a screening that was cleared, and clear one that was declined.
 - A film can be deleted only until it has an item or a screening.
-- A film lists up to 500 items, counting those that were cut.
+- A film lists up to 500 items, counting those that were cut, and 500 screenings.
+- The same event, country, kind and dates can't be asked about twice. A student can ask again about a screening that was declined or withdrawn.

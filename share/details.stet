@@ -1,5 +1,5 @@
 // What people fill in. The server saves these as they are, so they hold nothing that it decides.
-import ./coverage { Scope }
+import ./coverage { Occasion, Scope }
 import ./text_limits { Name, OptionalName, Remark }
 
 pub data FilmDetails { title: Name, logline: Remark = "" }
@@ -20,3 +20,5 @@ pub data ItemDetails {
 
 // What a permission says. The student sees all of it, so a fee belongs in the adviser's notes.
 pub data Terms { grantor: Name, scope: Scope, conditions: Remark = "" }
+
+pub data Request { event: Name, occasion: Occasion, message: Remark = "" }

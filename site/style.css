@@ -51,6 +51,12 @@ fieldset[name=code] { display: contents }
 @media (width > 56rem) {
   .with-aside { grid-template-columns: minmax(0, 1fr) 22rem }
   .with-aside.aside-first { grid-template-columns: 24rem minmax(0, 1fr) }
+  .item > .remedy { margin-inline-start: 3rem }
+}
+
+@media (width <= 56rem) {
+  .aside-on-top > aside { display: contents }
+  .aside-on-top .standing { order: -1 }
 }
 
 /* A screening's findings. The tally is a strip of film with one frame for each item. */

@@ -1,3 +1,4 @@
+import calls { Seen }
 import server/access_test { Customer }
 import server/scenarios { TestClient, anonymous }
 import server/two_worlds
@@ -7,6 +8,7 @@ import ./items { add_item, retitle, shown_item }
 import ./main { play }
 import ./people { invited }
 import ./permissions { first_permission, permit, rescope, scope }
+import ./screenings { report, request, spring_festival }
 
 // This fails if a user can see or change what's another's, or use what's only for advisers. It
 // finds each export by itself.
@@ -65,5 +67,9 @@ fn use_every_route(student: TestClient, adviser: TestClient, name: Str) {
   permit(adviser, film, 1, scope([:france]))
   rescope(adviser, first_permission(adviser, film, 1), scope([:worldwide]))
   permit(adviser, film, 1, scope([:worldwide]))
-  adviser.send(Server.permissions.withdraw(calls.Seen.of(first_permission(adviser, film, 1))))
+  adviser.send(Server.permissions.withdraw(Seen.of(first_permission(adviser, film, 1))))
+
+  _ = request(student, film, "{name}'s festival", spring_festival())
+  student.send(Server.screenings.withdraw(Seen.of(report(student, film).screening)))
+  student.send(Server.screenings.ask_again(Seen.of(report(student, film).screening)))
 }

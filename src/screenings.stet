@@ -1,11 +1,106 @@
-// Checking a screening against a film's permissions.
-import server/backend { User }
+// A film's screenings: checking one, asking about it, and showing where it stands.
+import calls { Seen }
+import server/backend { Now, Tx, User }
 import ../share/coverage { Occasion }
-import ./access
+import ../share/details { Request }
+import ../share/status { Status }
+import ./access { OpenFilm, Side }
+import ./account
+import ./filing
+import ./model/calendar { today }
 import ./model/findings { Finding }
 import ./state { State }
+
+// A screening as someone saw it. Its request never changes, so that's left out.
+pub data ShownScreening { film_id: Text, number: Int, status: Status, since: Moment }
+
+pub data ScreeningReport {
+  screening: ShownScreening,
+  film_title: Text,
+  student: Text,
+  side: Side,
+  request: Request,
+  remark: Text,
+  is_over: Bool,
+  findings: List<Finding>,
+}
+
+// A screening as a row in a list.
+pub data ScreeningSummary {
+  film_id: Text,
+  key number: Int,
+  event: Text,
+  occasion: Occasion,
+  status: Status,
+  is_over: Bool,
+  gap_count: Int,
+}
 
 // Says what would fall short, without asking anyone.
 export query try_out(user: User, db: State, film_id: Text, occasion: Occasion) -> List<Finding> {
   findings.check(access.film(db, user, film_id).film.items, occasion)
+}
+
+export query one(user: User, db: State, now: Now, film_id: Text, number: Int) -> ScreeningReport {
+  open = access.film(db, user, film_id)
+  screening = open.film.screenings.get(number) else fail calls.not_found()
+  ScreeningReport {
+    screening: shown(open, number),
+    film_title: open.film.details.title,
+    student: account.name_of(db, open.student_id),
+    side: open.side,
+    request: screening.request,
+    remark: screening.remark,
+    is_over: screening.is_over(today(now)),
+    findings: open.film.findings_for(screening),
+  }
+}
+
+export query list(user: User, db: State, now: Now, film_id: Text) -> List<ScreeningSummary> {
+  summaries(access.film(db, user, film_id), now)
+}
+
+// The soonest comes first.
+pub fn summaries(open: OpenFilm, now: Moment) -> List<ScreeningSummary> {
+  var rows = List<ScreeningSummary>()
+  for number, screening in open.film.screenings {
+    rows.push(ScreeningSummary {
+      film_id: open.id,
+      number,
+      event: screening.request.event,
+      occasion: screening.request.occasion,
+      status: screening.status,
+      is_over: screening.is_over(today(now)),
+      gap_count: open.film.findings_for(screening).count(it => it.verdict is :gap(_)),
+    })
+  }
+
+  rows.sorted_by(row => row.occasion.first_day)
+}
+
+pub fn shown(open: OpenFilm, number: Int) -> ShownScreening {
+  screening = open.film.screenings.get(number) else fail calls.not_found()
+  ShownScreening { film_id: open.id, number, status: screening.status, since: screening.since }
+}
+
+// Returns the new screening's number.
+export mutation ask(edit db: State, edit tx: Tx, film_id: Text, request: Request) -> Int {
+  var open = access.film_to_change(db, tx, film_id, :student)
+  number = open.film.ask(request, tx.now)
+  filing.save(edit db, open)
+  number
+}
+
+export mutation withdraw(edit db: State, edit tx: Tx, seen: Seen<ShownScreening>) {
+  var open = access.film_to_change(db, tx, seen.value.film_id, :student)
+  seen.check_unchanged(shown(open, seen.value.number))
+  open.film.withdraw_screening(seen.value.number, tx.now)
+  filing.save(edit db, open)
+}
+
+export mutation ask_again(edit db: State, edit tx: Tx, seen: Seen<ShownScreening>) {
+  var open = access.film_to_change(db, tx, seen.value.film_id, :student)
+  seen.check_unchanged(shown(open, seen.value.number))
+  open.film.ask_again(seen.value.number, tx.now)
+  filing.save(edit db, open)
 }

@@ -1,11 +1,27 @@
 import test_tabs { BrowserTab, css, role }
-import server/scenarios
-import ../share/coverage { Scope, day }
+import server/scenarios { TestClient, wait }
+import ../share/coverage { Scope, day, festival }
 import ./items { add_item }
 import ./main { play }
 import ./permissions { film_with_song, permit, scope }
 
 with scenarios
+
+// A French festival, a week after a scene begins.
+pub fn spring_festival() -> Occasion { festival(:france, "2027-03-08", "2027-03-10") }
+
+// Returns the screening's number.
+pub fn request(student: TestClient, film_id: Str, event: Str, occasion: Occasion) -> Int {
+  student.send(Server.screenings.ask(film_id, Request { event, occasion }))
+}
+
+pub fn report(user: TestClient, film_id: Str, number: Int = 0) -> ScreeningReport {
+  user.send(Server.screenings.one(film_id, number))
+}
+
+pub fn statuses(user: TestClient, film_id: Str) -> List<Status> {
+  user.send(Server.screenings.list(film_id)).sorted_by(it => it.number).map(it => it.status)
+}
 
 fn fill_in(tab: BrowserTab, country: Str, first_day: Str, last_day: Str) {
   tab.type("Country", country)
@@ -53,5 +69,81 @@ test "dates that run backward get no answer" with test_tabs {
     fill_in(tab, "France", "2027-06-12", "2027-06-10")
     expect tab.is_visible("The last day can't be before the first.")
     expect tab.count(css(".tally")) == 0
+  })
+}
+
+test "a student asks, withdraws the request, and asks again" with test_tabs {
+  play(() => {
+    (ann, _, film) = film_with_song()
+    tab = ann.open_tab("/films/{film}/check")
+    fill_in(tab, "France", "2027-02-20", "2027-06-12")
+    tab.type("Kind of showing", "gallery")
+    tab.type("Event", "Nuit Courte")
+    tab.click("Ask for clearance")
+    expect tab.is_visible("That day has already passed.")
+
+    tab.type("First day", "2027-06-10")
+    tab.click("Ask for clearance")
+    expect tab.address() == "/films/{film}/screenings/0"
+    expect tab.is_visible("France · Gallery · Jun 10 – Jun 12, 2027")
+    expect tab.texts(css(".standing .badge")) == ["Waiting"]
+
+    tab.click("Withdraw request")
+    tab.click("Withdraw it")
+    expect tab.texts(css(".standing .badge")) == ["Withdrawn"]
+    tab.click("Ask again")
+    expect statuses(ann, film) == [:waiting]
+  })
+}
+
+test "a film lists its screenings by date, with their gaps, and sets past ones aside"
+    with test_tabs {
+  play(() => {
+    (ann, adviser, film) = film_with_song()
+    permit(adviser, film, 0, scope([:france]))
+    _ = request(ann, film, "Kyoto Shorts", festival(:japan, "2027-09-01", "2027-09-01"))
+    _ = request(ann, film, "Nuit Courte", spring_festival())
+    _ = request(ann, film, "Tonight", festival(:france, "2027-03-01", "2027-03-01"))
+    wait(48h)
+    tab = ann.open_tab("/films/{film}")
+    expect tab.texts(css("section > .screenings a")) == ["Nuit Courte", "Kyoto Shorts"]
+    expect tab.texts(css("section > .screenings .status")) == ["No gaps", "1 gap"]
+    tab.click("Past screenings (1)")
+    expect tab.texts(css("details .badge")) == ["Not cleared in time"]
+    expect ann.send(Server.screenings.withdraw(Seen.of(report(ann, film, 2).screening))) fails e
+      and e.message == "That screening's dates have passed."
+  })
+}
+
+test "a screening is asked about once, whatever the network does" with test_tabs {
+  play(() => {
+    (ann, _, film) = film_with_song()
+    tab = ann.open_tab("/films/{film}/check")
+    fill_in(tab, "France", "2027-03-08", "2027-03-10")
+    tab.type("Event", "Nuit Courte")
+    tab.set_network(each(:lost_request(1), :lost_reply(1)))
+    tab.click("Ask for clearance")
+    wait(45s)
+    expect tab.address() == "/films/{film}/screenings/0"
+    expect request(ann, film, "Nuit Courte", spring_festival()) fails e
+      and e.message.contains("already asked")
+    expect statuses(ann, film) == [:waiting]
+  })
+}
+
+test "an adviser doesn't ask or withdraw for a student, and nothing is asked twice over" {
+  play(() => {
+    (ann, adviser, film) = film_with_song()
+    _ = request(ann, film, "Nuit Courte", spring_festival())
+    seen = Seen.of(report(ann, film).screening)
+    expect request(adviser, film, "Other", spring_festival()) fails e and e.kind is :forbidden
+    expect adviser.send(Server.screenings.withdraw(seen)) fails e and e.kind is :forbidden
+    expect ann.send(Server.screenings.ask_again(seen)) fails e and e.kind is :invalid
+
+    ann.send(Server.screenings.withdraw(seen))
+    withdrawn = Seen.of(report(ann, film).screening)
+    expect adviser.send(Server.screenings.ask_again(withdrawn)) fails e and e.kind is :forbidden
+    ann.send(Server.screenings.ask_again(withdrawn))
+    expect ann.send(Server.screenings.withdraw(seen)) fails e and e.code == "changed_elsewhere"
   })
 }

@@ -1,34 +1,49 @@
 // The app's own question. As an event's details are filled in, it shows what would fall short.
+import calls
 import editing { Draft }
 import icons { Icon }
+import router
 import time { Date }
 import widgets/combobox
 import ../../share/coverage { Occasion, Showing }
+import ../../share/details { Request }
 import ../../share/territory { Territory }
+import ../../share/text_limits { Name, Remark }
 import ../../src/films
 import ../../src/screenings
 import ./findings_list { FindingsList }
-import ./layout { BackLink, Field, Shell }
+import ./layout { BackLink, Field, LongField, Shell }
 import ./territory_options
 
 // With no last day, the screening is on its first day alone.
-data OccasionForm {
+data RequestForm {
   territory: Text?,
   showing: Showing = :festival,
   first_day: Date,
   last_day: Date?,
+  event: Name,
+  message: Remark = "",
 }
 
-fn OccasionForm.occasion(self) -> Occasion? {
-  territory = try Territory.from_name(try @territory)
-  last_day = @last_day else @first_day
-  if last_day < @first_day { return none }
-  Occasion { territory, showing: @showing, first_day: @first_day, last_day }
+// Returns none until the form says where and when, whatever the rest of it holds.
+fn occasion_in(draft: Draft<RequestForm>) -> Occasion? {
+  territory = try Territory.from_name(try draft.territory.value())
+  first_day = try draft.first_day.value()
+  last_day = draft.last_day.value() else first_day
+  if last_day < first_day { return none }
+  Occasion { territory, showing: try draft.showing.value(), first_day, last_day }
 }
 
 view CheckScreen(id: Text) at "/films/{id}/check" in Shell {
   live film = await Server.films.one(id)
-  var draft = Draft<OccasionForm>.blank()
+  var draft = Draft<RequestForm>.blank()
+
+  fn ask(filled: RequestForm) {
+    occasion = occasion_in(@draft) else fail calls.invalid("Check the country and the dates.")
+    request = Request { event: filled.event, occasion, message: filled.message }
+    number = await Server.screenings.ask(id, request)
+    router.replace("/films/{id}/screenings/{number}")
+  }
 
   <title>"Can I screen it there?"</title>
   <header>
@@ -38,24 +53,31 @@ view CheckScreen(id: Text) at "/films/{id}/check" in Shell {
     </hgroup>
   </header>
   <div class="with-aside aside-first">
-    <form class="card" edits={edit @draft} key={id} on.submit={}>
+    <form class="card" edits={edit @draft} key={id} on.submit={await ask(form)}>
       <OccasionFields occasion={edit @draft}/>
+      if @film.side is :student {
+        <hr/>
+        <Field label="Event" value={edit @draft.event} required autocomplete="off"/>
+        <LongField label="Message to the adviser (optional)" value={edit @draft.message}/>
+        <button class="primary">"Ask for clearance"</button>
+        <small class="muted">"You can ask even if something falls short."</small>
+      }
     </form>
     <div class="stack">
-      if @draft.value()?.occasion() is some(occasion) {
+      if occasion_in(@draft) is some(occasion) {
         <Answer film_id={id} occasion={occasion}/>
       } else {
         <div class="empty">
           <Icon name={icons.scan_search}/>
           <strong>"Say where and when"</strong>
-          <p>"Each borrowed item is checked as you go, and nothing is sent."</p>
+          <p>"Each borrowed item is checked as you go, without troubling anyone."</p>
         </div>
       }
     </div>
   </div>
 }
 
-view OccasionFields(edit occasion: Draft<OccasionForm>) {
+view OccasionFields(edit occasion: Draft<RequestForm>) {
   var typed = ""
   live is_backward = @occasion.first_day.value() is some(first)
     and @occasion.last_day.value() is some(last)

@@ -5,18 +5,24 @@ import router
 import widgets/dialog
 import ../../share/details { FilmDetails }
 import ../../src/films { FilmPage }
+import ../../src/screenings
 import ./item_list { ItemList }
 import ./layout { Field, FormButtons, FormDialog, LongField, Shell }
+import ./screening_list { ScreeningsSection }
 import ../../src/items
 
 view FilmScreen(id: Text) at "/films/{id}" in Shell {
   live film = await Server.films.one(id)
   live items = await Server.items.list(id)
+  live planned = await Server.screenings.list(id)
 
   <title>{@film.details.title}</title>
   <FilmHeader film={@film}/>
-  <div class="columns">
+  <div class="with-aside">
     <ItemList film_id={id} side={@film.side} items={@items}/>
+    <aside class="stack">
+      <ScreeningsSection screenings={@planned}/>
+    </aside>
   </div>
 }
 

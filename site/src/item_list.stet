@@ -14,7 +14,7 @@ pub view ItemList(film_id: Text, side: Side, items: List<ListedItem>) {
   live cut = items.filter(listed => listed.is_cut)
   var is_adding = false
 
-  <section class="wide">
+  <section>
     <header>
       <h2>"Borrowed items"</h2>
       if side is :student {

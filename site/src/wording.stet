@@ -2,7 +2,7 @@
 import locale
 import messages
 import time { Date }
-import ../../share/coverage { Scope, Showing }
+import ../../share/coverage { Occasion, Scope, Showing }
 import ../../share/territory { Territory }
 
 pub fn territories(listed: [Territory]) -> Text {
@@ -24,4 +24,8 @@ pub fn days(first: Date, last: Date) -> Text {
 pub fn period(scope: Scope) -> Text {
   last = scope.last_day else return "From {locale.date(scope.first_day)}, with no end"
   days(scope.first_day, last)
+}
+
+pub fn occasion(planned: Occasion) -> Text {
+  "{planned.territory.label} · {planned.showing.label} · {days(planned.first_day, planned.last_day)}"
 }

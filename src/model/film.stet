@@ -1,21 +1,30 @@
 // A student's film, with all that a clearance depends on. It's saved as one row, so a rule can
 // judge a change by comparing the film before and after.
+part requests
+
 import calls
-import ../../share/details { FilmDetails, ItemDetails, Terms }
+import ../../share/details { FilmDetails, ItemDetails, Request, Terms }
 import ./calendar { today }
+import ./findings { Finding }
 import ./item { EarlierTerms, Item, Permission }
+import ./screening { Screening }
 
 // Nothing is ever taken out of a film's lists, so a position in one serves as an id.
 pub data Film {
   details: FilmDetails,
   items: List<Item> = [],
   list_revision: Int = 0,  // This goes up with each change to `items`.
+  screenings: List<Screening> = [],
 }
 
 // Each change rewrites the film's whole row, so one student mustn't be able to make it huge.
 pub const max_items = 500
 
-pub fn Film.is_empty(self) -> Bool { @items.is_empty() }
+pub fn Film.is_empty(self) -> Bool { @items.is_empty() and @screenings.is_empty() }
+
+pub fn Film.findings_for(self, screening: Screening) -> List<Finding> {
+  findings.check(@items, screening.request.occasion)
+}
 
 // Returns an item that's still in the film.
 pub fn Film.item(self, number: Int) -> Item {

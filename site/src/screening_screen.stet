@@ -1,0 +1,88 @@
+// One screening: where it stands, and how each borrowed item measures up to it.
+import calls
+import widgets/dialog
+import widgets/relative_time { RelativeTime }
+import ../../src/items { ShownItem }
+import ../../src/screenings { ScreeningReport }
+import ./findings_list { FindingsList }
+import ./layout { BackLink, Shell }
+import ./permission_forms { RecordButton }
+import ./screening_list { StatusBadge }
+import ./wording
+
+view ScreeningScreen(id: Text, number: Int) at "/films/{id}/screenings/{number}" in Shell {
+  live report = await Server.screenings.one(id, number)
+
+  <title>"{@report.film_title} at {@report.request.event}"</title>
+  <header>
+    <hgroup>
+      <BackLink to="/films/{id}" label="{@report.film_title}, by {@report.student}"/>
+      <h1>{@report.request.event}</h1>
+      <p>{wording.occasion(@report.request.occasion)}</p>
+    </hgroup>
+  </header>
+  <div class="with-aside aside-on-top">
+    <div class="stack">
+      <FindingsList findings={@report.findings} occasion={@report.request.occasion}>
+        view remedy(finding) {
+          if @report.side is :adviser and not @report.is_over {
+            item = ShownItem { film_id: id, number: finding.number, details: finding.details }
+            <div class="remedy"><RecordButton item={item}/></div>
+          }
+        }
+      </FindingsList>
+    </div>
+    <aside class="stack">
+      <div class="card stack standing">
+        <Standing report={@report}/>
+        if @report.side is :student and not @report.is_over { <StudentActions report={@report}/> }
+      </div>
+    </aside>
+  </div>
+}
+
+view Standing(report: ScreeningReport) {
+  <div class="row">
+    <StatusBadge status={report.screening.status} is_over={report.is_over}/>
+    <small class="muted end"><RelativeTime at={report.screening.since} is_past={true}/></small>
+  </div>
+  <p class="explanation">{explanation(report)}</p>
+  if not report.remark.is_blank() {
+    <blockquote class="typed remark">{report.remark}</blockquote>
+  }
+  if not report.request.message.is_blank() {
+    <p class="muted typed">"{report.student} wrote: {report.request.message}"</p>
+  }
+}
+
+fn explanation(report: ScreeningReport) -> Text {
+  match report.screening.status {
+    :waiting | :reopened if report.is_over => "Its dates passed without a clearance."
+    :waiting => "This isn't cleared yet. It's with the rights adviser."
+    :reopened => "This is no longer cleared, and is back with the rights adviser."
+    :cleared => "The rights adviser cleared this screening."
+    :declined => "The rights adviser declined this screening."
+    :withdrawn => "{report.student} withdrew this request."
+  }
+}
+
+view StudentActions(report: ScreeningReport) {
+  live decision = calls.deciding_on(report.screening)
+
+  fn withdraw() {
+    if await dialog.confirm(
+      "Withdraw this request?",
+      detail: "You can ask again later, but it will need a new decision.",
+      accept: "Withdraw it",
+      is_destructive: true,
+    ) {
+      await Server.screenings.withdraw(@decision.seen)
+    }
+  }
+
+  if report.screening.status is :declined | :withdrawn {
+    <button on.click={await Server.screenings.ask_again(@decision.seen)}>"Ask again"</button>
+  } else {
+    <button on.click={await withdraw()}>"Withdraw request"</button>
+  }
+}

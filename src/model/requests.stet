@@ -1,0 +1,49 @@
+// What a student does about a film's screenings.
+part of film
+
+pub const max_screenings = 500
+
+// Returns a screening that isn't over, since one that is can't be changed.
+pub fn Film.upcoming(self, number: Int, now: Moment) -> Screening {
+  found = @screenings.get(number) else fail calls.not_found()
+  if found.is_over(today(now)) { fail calls.invalid("That screening's dates have passed.") }
+  found
+}
+
+// Returns the new screening's number.
+pub fn Film.ask(edit self, request: Request, now: Moment) -> Int {
+  if request.occasion.first_day < today(now) {
+    fail calls.invalid("That day has already passed.", field: "first_day")
+  }
+
+  if @screenings.any(
+    it => it.request.event == request.event and it.request.occasion == request.occasion
+  ) {
+    fail calls.invalid("You've already asked about that screening. It's on the film's page.")
+  }
+
+  if @screenings.size >= max_screenings {
+    fail calls.invalid("A film can have up to {max_screenings} screenings.")
+  }
+
+  @screenings.push(Screening { request, status: :waiting, since: now })
+  @screenings.size - 1
+}
+
+pub fn Film.withdraw_screening(edit self, number: Int, now: Moment) {
+  screening = @upcoming(number, now)
+  if screening.status is :declined | :withdrawn {
+    fail calls.invalid("That screening is already off.")
+  }
+
+  @screenings[number] = screening.moved(:withdrawn, now)
+}
+
+pub fn Film.ask_again(edit self, number: Int, now: Moment) {
+  screening = @upcoming(number, now)
+  if screening.status is not (:declined | :withdrawn) {
+    fail calls.invalid("You can only ask again about a screening that was declined or withdrawn.")
+  }
+
+  @screenings[number] = screening.moved(:waiting, now)
+}
