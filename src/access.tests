@@ -3,6 +3,7 @@ import server/access_test { Customer }
 import server/scenarios { TestClient, anonymous }
 import server/two_worlds
 import ./account { joined, signed_in }
+import ./decisions { send_clear, send_decline }
 import ./films { add_film }
 import ./items { add_item, retitle, shown_item }
 import ./main { play }
@@ -52,7 +53,7 @@ fn set_up_users(name: Str) -> Customer {
   Customer {
     people: [user],
     staff: [copy admin, copy clerk],  // They may see every user's data.
-    staff_only: ["/_calls/people/*", "/_calls/permissions/*"],
+    staff_only: ["/_calls/people/*", "/_calls/permissions/*", "/_calls/decisions/*"],
     refused: [(signed_out, "/_calls/account/my_name"), (clerk, only_for_admins)],
     leavers: [(leaver, admin.new_call(Server.people.set_disabled(leaver_id, true)))],
   }
@@ -70,6 +71,9 @@ fn use_every_route(student: TestClient, adviser: TestClient, name: Str) {
   adviser.send(Server.permissions.withdraw(Seen.of(first_permission(adviser, film, 1))))
 
   _ = request(student, film, "{name}'s festival", spring_festival())
-  student.send(Server.screenings.withdraw(Seen.of(report(student, film).screening)))
-  student.send(Server.screenings.ask_again(Seen.of(report(student, film).screening)))
+  student.send(Server.screenings.withdraw(Seen.of(report(student, film).review.screening)))
+  student.send(Server.screenings.ask_again(Seen.of(report(student, film).review.screening)))
+  permit(adviser, film, 0, scope([:france]))
+  send_clear(adviser, film)
+  send_decline(adviser, film, "{name}'s reason")
 }

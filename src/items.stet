@@ -60,7 +60,7 @@ export mutation update(
   details = change.over(saved)
   if details == saved { return details }
 
-  open.film.edit_item(number, details)
+  open.film.edit_item(number, details, tx.now)
   filing.save(edit db, open)
   details
 }

@@ -14,13 +14,17 @@ import ./state { State }
 // A screening as someone saw it. Its request never changes, so that's left out.
 pub data ShownScreening { film_id: Text, number: Int, status: Status, since: Moment }
 
+// All that an adviser's decision depends on.
+pub data Review { screening: ShownScreening, list_revision: Int }
+
 pub data ScreeningReport {
-  screening: ShownScreening,
+  review: Review,
   film_title: Text,
   student: Text,
   side: Side,
   request: Request,
   remark: Text,
+  decided_by: Text,  // "" unless it's cleared or declined
   is_over: Bool,
   findings: List<Finding>,
 }
@@ -45,12 +49,13 @@ export query one(user: User, db: State, now: Now, film_id: Text, number: Int) ->
   open = access.film(db, user, film_id)
   screening = open.film.screenings.get(number) else fail calls.not_found()
   ScreeningReport {
-    screening: shown(open, number),
+    review: review(open, number),
     film_title: open.film.details.title,
     student: account.name_of(db, open.student_id),
     side: open.side,
     request: screening.request,
     remark: screening.remark,
+    decided_by: account.name_of(db, screening.decision?.adviser_id else ""),
     is_over: screening.is_over(today(now)),
     findings: open.film.findings_for(screening),
   }
@@ -78,7 +83,11 @@ pub fn summaries(open: OpenFilm, now: Moment) -> List<ScreeningSummary> {
   rows.sorted_by(row => row.occasion.first_day)
 }
 
-pub fn shown(open: OpenFilm, number: Int) -> ShownScreening {
+pub fn review(open: OpenFilm, number: Int) -> Review {
+  Review { screening: shown(open, number), list_revision: open.film.list_revision }
+}
+
+fn shown(open: OpenFilm, number: Int) -> ShownScreening {
   screening = open.film.screenings.get(number) else fail calls.not_found()
   ShownScreening { film_id: open.id, number, status: screening.status, since: screening.since }
 }

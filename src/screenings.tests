@@ -110,8 +110,9 @@ test "a film lists its screenings by date, with their gaps, and sets past ones a
     expect tab.texts(css("section > .screenings .status")) == ["No gaps", "1 gap"]
     tab.click("Past screenings (1)")
     expect tab.texts(css("details .badge")) == ["Not cleared in time"]
-    expect ann.send(Server.screenings.withdraw(Seen.of(report(ann, film, 2).screening))) fails e
-      and e.message == "That screening's dates have passed."
+    expect ann.send(
+      Server.screenings.withdraw(Seen.of(report(ann, film, 2).review.screening))
+    ) fails e and e.message == "That screening's dates have passed."
   })
 }
 
@@ -135,13 +136,13 @@ test "an adviser doesn't ask or withdraw for a student, and nothing is asked twi
   play(() => {
     (ann, adviser, film) = film_with_song()
     _ = request(ann, film, "Nuit Courte", spring_festival())
-    seen = Seen.of(report(ann, film).screening)
+    seen = Seen.of(report(ann, film).review.screening)
     expect request(adviser, film, "Other", spring_festival()) fails e and e.kind is :forbidden
     expect adviser.send(Server.screenings.withdraw(seen)) fails e and e.kind is :forbidden
     expect ann.send(Server.screenings.ask_again(seen)) fails e and e.kind is :invalid
 
     ann.send(Server.screenings.withdraw(seen))
-    withdrawn = Seen.of(report(ann, film).screening)
+    withdrawn = Seen.of(report(ann, film).review.screening)
     expect adviser.send(Server.screenings.ask_again(withdrawn)) fails e and e.kind is :forbidden
     ann.send(Server.screenings.ask_again(withdrawn))
     expect ann.send(Server.screenings.withdraw(seen)) fails e and e.code == "changed_elsewhere"

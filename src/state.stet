@@ -4,6 +4,7 @@ import server/members
 import server/private_rows { Private }
 import server/saved_state
 import server/store
+import ./model/calendar
 import ./model/film { Film }
 import ./model/film_rules
 import ./roles { Role }
@@ -48,6 +49,7 @@ pub State is saved_state.Stored {
   fn rules(before: State, after: State, edit tx: saved_state.Tx) {
     State { names, films } = after
     is_adviser = tx.role >= Role.adviser.rank()
+    today = calendar.today(tx.now)
 
     only_own_name = names.all_changes(before.names, (member_id, _, _) => member_id == tx.user_id)
     tx.guard_rule("only an adviser can set someone else's name", only_own_name or is_adviser)
@@ -62,7 +64,7 @@ pub State is saved_state.Stored {
       owner == tx.user_id or film_rules.keeps_list(was, is_now)
     })
 
-    tx.guard_rule("only its student changes a film's list", by_student)
+    tx.guard_rule("only its student changes a film's list, or asks to screen it", by_student)
 
     by_adviser = all_film_changes(before, after, (owner, was, is_now) => {
       (is_adviser and owner != tx.user_id) or film_rules.keeps_permissions(was, is_now)
@@ -75,6 +77,42 @@ pub State is saved_state.Stored {
     })
 
     tx.guard_rule("a permission is never carried over to a different work", same_works)
+
+    decided_by_adviser = all_film_changes(before, after, (owner, was, is_now) => {
+      (is_adviser and owner != tx.user_id) or film_rules.decides_nothing(was, is_now)
+    })
+
+    tx.guard_rule("only an adviser decides, and not on their own film", decided_by_adviser)
+
+    licensed = all_film_changes(before, after, (_, was, is_now) => {
+      film_rules.clears_only_licensed(was, is_now)
+    })
+
+    tx.guard_rule("a screening is cleared only if one permission covers each item", licensed)
+
+    current_list = all_film_changes(before, after, (_, was, is_now) => {
+      film_rules.clears_only_from_current_list(was, is_now)
+    })
+
+    tx.guard_rule("no screening is cleared from an outdated list", current_list)
+
+    reopened = all_film_changes(before, after, (_, was, is_now) => {
+      film_rules.reopens_for_new_item(was, is_now, today)
+    })
+
+    tx.guard_rule("adding an item reopens the clearances to come", reopened)
+
+    still_licensed = all_film_changes(before, after, (_, was, is_now) => {
+      film_rules.leaves_no_unlicensed_clearance(was, is_now, today)
+    })
+
+    tx.guard_rule("no clearance to come outlives a permission that it needs", still_licensed)
+
+    same_events = all_film_changes(before, after, (_, was, is_now) => {
+      film_rules.keeps_screenings(was, is_now, today)
+    })
+
+    tx.guard_rule("a screening stays the same event, and is final once it's over", same_events)
   }
 }
 

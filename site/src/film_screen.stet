@@ -15,11 +15,12 @@ view FilmScreen(id: Text) at "/films/{id}" in Shell {
   live film = await Server.films.one(id)
   live items = await Server.items.list(id)
   live planned = await Server.screenings.list(id)
+  live clearances = @planned.count(it => it.status is :cleared and not it.is_over)
 
   <title>{@film.details.title}</title>
   <FilmHeader film={@film}/>
   <div class="with-aside">
-    <ItemList film_id={id} side={@film.side} items={@items}/>
+    <ItemList film_id={id} side={@film.side} items={@items} clearances={@clearances}/>
     <aside class="stack">
       <ScreeningsSection screenings={@planned}/>
     </aside>

@@ -4,7 +4,8 @@ import ../../share/details { ItemDetails, Medium }
 import ../../src/items { ShownItem }
 import ./layout { Field, FormButtons, FormDialog, LongField }
 
-pub view NewItemDialog(film_id: Text, on.close) {
+// `clearances` counts those that are still to come.
+pub view NewItemDialog(film_id: Text, clearances: Int, on.close) {
   var draft = Draft<ItemDetails>.blank()
 
   <FormDialog title="List a borrowed item" on.close={on.close()}>
@@ -17,6 +18,11 @@ pub view NewItemDialog(film_id: Text, on.close) {
       }
     >
       <ItemFields item={edit @draft}/>
+      if clearances > 0 {
+        <p class="alert warning">
+          "This will reopen {clearances.with_noun("cleared screening", "cleared screenings")}."
+        </p>
+      }
       <FormButtons label="Add to the list" on.cancel={on.close()}/>
     </form>
   </FormDialog>

@@ -9,7 +9,7 @@ import ./item_forms { ItemEditor, NewItemDialog }
 import ./permission_forms { RecordButton }
 import ./permission_row { PermissionRow }
 
-pub view ItemList(film_id: Text, side: Side, items: List<ListedItem>) {
+pub view ItemList(film_id: Text, side: Side, items: List<ListedItem>, clearances: Int) {
   live in_film = items.filter(listed => not listed.is_cut)
   live cut = items.filter(listed => listed.is_cut)
   var is_adding = false
@@ -38,7 +38,7 @@ pub view ItemList(film_id: Text, side: Side, items: List<ListedItem>) {
     }
   </section>
   if @is_adding {
-    <NewItemDialog film_id={film_id} on.close={@is_adding = false}/>
+    <NewItemDialog film_id={film_id} clearances={clearances} on.close={@is_adding = false}/>
   }
 }
 

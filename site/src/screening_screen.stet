@@ -4,6 +4,7 @@ import widgets/dialog
 import widgets/relative_time { RelativeTime }
 import ../../src/items { ShownItem }
 import ../../src/screenings { ScreeningReport }
+import ./decision_form { DecisionForm }
 import ./findings_list { FindingsList }
 import ./layout { BackLink, Shell }
 import ./permission_forms { RecordButton }
@@ -35,7 +36,12 @@ view ScreeningScreen(id: Text, number: Int) at "/films/{id}/screenings/{number}"
     <aside class="stack">
       <div class="card stack standing">
         <Standing report={@report}/>
-        if @report.side is :student and not @report.is_over { <StudentActions report={@report}/> }
+        match @report.side {
+          _ if @report.is_over => {}
+          :student => <StudentActions report={@report}/>
+          :adviser if @report.review.screening.status is :withdrawn => {}
+          :adviser => <DecisionForm report={@report}/>
+        }
       </div>
     </aside>
   </div>
@@ -43,8 +49,10 @@ view ScreeningScreen(id: Text, number: Int) at "/films/{id}/screenings/{number}"
 
 view Standing(report: ScreeningReport) {
   <div class="row">
-    <StatusBadge status={report.screening.status} is_over={report.is_over}/>
-    <small class="muted end"><RelativeTime at={report.screening.since} is_past={true}/></small>
+    <StatusBadge status={report.review.screening.status} is_over={report.is_over}/>
+    <small class="muted end">
+      <RelativeTime at={report.review.screening.since} is_past={true}/>
+    </small>
   </div>
   <p class="explanation">{explanation(report)}</p>
   if not report.remark.is_blank() {
@@ -56,18 +64,18 @@ view Standing(report: ScreeningReport) {
 }
 
 fn explanation(report: ScreeningReport) -> Text {
-  match report.screening.status {
+  match report.review.screening.status {
     :waiting | :reopened if report.is_over => "Its dates passed without a clearance."
     :waiting => "This isn't cleared yet. It's with the rights adviser."
     :reopened => "This is no longer cleared, and is back with the rights adviser."
-    :cleared => "The rights adviser cleared this screening."
-    :declined => "The rights adviser declined this screening."
+    :cleared => "{report.decided_by} cleared this screening."
+    :declined => "{report.decided_by} declined this screening."
     :withdrawn => "{report.student} withdrew this request."
   }
 }
 
 view StudentActions(report: ScreeningReport) {
-  live decision = calls.deciding_on(report.screening)
+  live decision = calls.deciding_on(report.review.screening)
 
   fn withdraw() {
     if await dialog.confirm(
@@ -80,7 +88,7 @@ view StudentActions(report: ScreeningReport) {
     }
   }
 
-  if report.screening.status is :declined | :withdrawn {
+  if report.review.screening.status is :declined | :withdrawn {
     <button on.click={await Server.screenings.ask_again(@decision.seen)}>"Ask again"</button>
   } else {
     <button on.click={await withdraw()}>"Withdraw request"</button>

@@ -1,6 +1,7 @@
 // Something that a film borrows, and the permissions that have been obtained for it.
 import calls
 import time { Date }
+import ../../share/coverage { Occasion }
 import ../../share/details { ItemDetails, Terms }
 
 // An item that's cut from the film stays on record, since an earlier screening may have had it.
@@ -23,6 +24,11 @@ pub data EarlierTerms { terms: Terms, corrected_on: Date }
 
 pub fn Item.is_in_film(self) -> Bool { @cut_on is none }
 pub fn Permission.is_in_force(self) -> Bool { @withdrawn_on is none }
+
+// One permission has to cover all of the occasion.
+pub fn Item.is_covered(self, occasion: Occasion) -> Bool {
+  @permissions.any(it => it.is_in_force() and it.terms.scope.covers(occasion))
+}
 
 // Otherwise a student could get permission for one song, and then rename it to another.
 pub fn Item.is_locked(self) -> Bool { not @permissions.is_empty() }

@@ -1,8 +1,6 @@
 // What a student does about a film's screenings.
 part of film
 
-pub const max_screenings = 500
-
 // Returns a screening that isn't over, since one that is can't be changed.
 pub fn Film.upcoming(self, number: Int, now: Moment) -> Screening {
   found = @screenings.get(number) else fail calls.not_found()

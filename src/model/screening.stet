@@ -3,8 +3,16 @@ import time { Date }
 import ../../share/details { Request }
 import ../../share/status { Status }
 
-// `remark` is what the adviser said to the student, or why the screening was reopened.
-pub data Screening { request: Request, status: Status, since: Moment, remark: Text = "" }
+pub data Screening {
+  request: Request,
+  status: Status,
+  since: Moment,
+  remark: Text = "",           // what the adviser told the student, or why it was reopened
+  decision: Decision? = none,  // while it's cleared or declined
+}
+
+// Who decided, and which revision of the film's list they were looking at.
+pub data Decision { adviser_id: Text, list_revision: Int }
 
 // A run that has begun isn't over, since it still has days to come.
 pub fn Screening.is_over(self, today: Date) -> Bool { @request.occasion.last_day < today }

@@ -1,0 +1,64 @@
+// Clearing and declining a screening, and reopening a clearance.
+part of film
+
+pub fn Film.clear(edit self, number: Int, decision: Decision, remark: Str, now: Moment) {
+  // The rules would all hold if nothing were ever cleared, so this claims exactly when it works.
+  claim succeeds
+    == (old @screenings.get(number) is some(asked)
+      and asked.status is :waiting | :reopened | :declined
+      and today(now) <= asked.request.occasion.last_day
+      and film_rules.is_licensed(old @items, asked.request.occasion))
+  claim if succeeds { @screenings[number].status is :cleared }
+
+  screening = @to_decide(number, :cleared, now)
+  if not covers(@items, screening.request.occasion) {
+    fail calls.invalid(
+      "This can't be cleared, since no one permission covers {@name_gaps(screening)}."
+    )
+  }
+
+  @screenings[number] = Screening { ..screening.moved(:cleared, now, remark: remark), decision }
+}
+
+pub fn Film.decline(edit self, number: Int, decision: Decision, reason: Str, now: Moment) {
+  screening = @to_decide(number, :declined, now)
+  if reason.is_blank() { fail calls.invalid("Tell the student why.", field: "remark") }
+  @screenings[number] = Screening { ..screening.moved(:declined, now, remark: reason), decision }
+}
+
+fn Film.to_decide(self, number: Int, outcome: Status, now: Moment) -> Screening {
+  screening = @upcoming(number, now)
+  if screening.status is :withdrawn {
+    fail calls.invalid("The student has withdrawn this request.")
+  }
+
+  if screening.status == outcome { fail calls.invalid("That has already been {outcome.name}.") }
+  screening
+}
+
+fn Film.name_gaps(self, screening: Screening) -> Text {
+  gaps = findings.check(@items, screening.request.occasion).filter(it => it.verdict is :gap(_))
+  gaps.map(gap => Text("“{gap.details.title}”")).join(" or ")
+}
+
+fn covers(items: [Item], occasion: Occasion) -> Bool {
+  items.all(it => not it.is_in_film() or it.is_covered(occasion))
+}
+
+// Every change to the list ends with this. It puts the screens that show the list out of date, and
+// reopens each clearance to come that the list no longer supports. A new item has no permission, so
+// adding one reopens them all.
+fn Film.revise_list(edit self, take items: List<Item>, cause: Str, now: Moment) {
+  @screenings = @screenings.map(screening => rechecked(screening, items, cause, now))
+  @items = items
+  @list_revision += 1
+}
+
+fn rechecked(screening: Screening, items: [Item], cause: Str, now: Moment) -> Screening {
+  is_in_use = screening.status is :cleared and not screening.is_over(today(now))
+  if is_in_use and not covers(items, screening.request.occasion) {
+    screening.moved(:reopened, now, remark: cause)
+  } else {
+    screening
+  }
+}

@@ -1,0 +1,71 @@
+// Changes to a film's list: its items, and their permissions.
+part of film
+
+// Returns an item that's still in the film.
+pub fn Film.item(self, number: Int) -> Item {
+  found = @items.get(number) else fail calls.not_found()
+  if not found.is_in_film() { fail calls.invalid("That item has been cut from the film.") }
+  found
+}
+
+pub fn Film.add_item(edit self, details: ItemDetails, now: Moment) {
+  if @items.size >= max_items {
+    fail calls.invalid("A film can list up to {max_items} items.")
+  }
+
+  var items = @items
+  items.push(Item { details, listed_on: today(now) })
+  @revise_list(items, "“{details.title}” was added to the film.", now)
+}
+
+pub fn Film.edit_item(edit self, number: Int, details: ItemDetails, now: Moment) {
+  saved = @item(number)
+  if saved.is_locked() {
+    fail calls.invalid(
+      "A permission has been recorded for this item. Cut it, and list the new one."
+    )
+  }
+
+  @put_item(number, Item { ..saved, details }, now)
+}
+
+pub fn Film.cut_item(edit self, number: Int, now: Moment) {
+  @put_item(number, Item { ..@item(number), cut_on: today(now) }, now)
+}
+
+pub fn Film.record_permission(edit self, item_number: Int, terms: Terms, now: Moment) {
+  var changed = @item(item_number)
+  changed.permissions.push(Permission { terms, recorded_on: today(now) })
+  @put_item(item_number, changed, now)
+}
+
+pub fn Film.correct_permission(
+  edit self,
+  item_number: Int,
+  number: Int,
+  terms: Terms,
+  now: Moment,
+) {
+  var changed = @item(item_number)
+  var permission = changed.permission(number)
+  permission.earlier.push(EarlierTerms { terms: permission.terms, corrected_on: today(now) })
+  permission.terms = terms
+  changed.permissions[number] = permission
+  @put_item(item_number, changed, now)
+}
+
+pub fn Film.withdraw_permission(edit self, item_number: Int, number: Int, now: Moment) {
+  var changed = @item(item_number)
+  changed.permissions[number] = Permission {
+    ..changed.permission(number),
+    withdrawn_on: today(now),
+  }
+
+  @put_item(item_number, changed, now)
+}
+
+fn Film.put_item(edit self, number: Int, changed: Item, now: Moment) {
+  var items = @items
+  items[number] = changed
+  @revise_list(items, "No permission covers “{changed.details.title}” for it any more.", now)
+}
