@@ -1,11 +1,15 @@
+import tasks
 import test_tabs { css }
-import server/scenarios { TestClient }
-import ../share/coverage { festival }
+import server/scenarios { TestClient, becomes_true, kill, start, wait }
+import ../share/coverage { Occasion, festival }
+import ../share/details { ItemDetails }
+import ../share/territory { Territory }
 import ./account { joined, signed_in }
 import ./films { add_film }
-import ./items { add_item }
+import ./items { add_item, shown_item }
 import ./main { play }
-import ./permissions { film_with_song, permit, scope }
+import ./people { id_of, invited }
+import ./permissions { film_with_song, first_permission, permit, rescope, scope }
 import ./screenings { report, request, spring_festival, statuses }
 
 with scenarios
@@ -91,5 +95,165 @@ test "an adviser is warned before clearing a film that lists nothing" with test_
     expect desk.is_visible("The list is empty. Make sure that the film borrows nothing.")
     desk.click("Clear screening")
     expect statuses(ann, film) == [:cleared]
+  })
+}
+
+test "losing a permission reopens just the clearances that nothing else covers" {
+  play(() => {
+    (ann, adviser, film) = film_with_song()
+    permit(adviser, film, 0, scope([:france, :spain, :italy]))
+    permit(adviser, film, 0, scope([:italy]))
+    for number, territory in [Territory.france, :spain, :italy] {
+      _ = request(ann, film, "Shorts", Occasion { ..spring_festival(), territory })
+      send_clear(adviser, film, number: number)
+    }
+
+    rescope(adviser, first_permission(adviser, film, 0), scope([:spain, :italy]))
+    expect statuses(ann, film) == [:reopened, :cleared, :cleared]
+    adviser.send(Server.permissions.withdraw(Seen.of(first_permission(adviser, film, 0))))
+    expect statuses(ann, film) == [:reopened, :reopened, :cleared]
+    ann.send(Server.items.cut(Seen.of(shown_item(ann, film, 0))))
+    expect statuses(ann, film) == [:reopened, :reopened, :cleared]
+  })
+}
+
+test "a run is reopened until its last day is over everywhere, and is then final" {
+  play(() => {
+    (ann, adviser, film) = film_with_song()
+    permit(adviser, film, 0, scope([:worldwide]))
+    for number, last_day in ["2027-03-01", "2027-03-02"] {
+      _ = request(ann, film, "Shorts", festival(:american_samoa, "2027-03-01", last_day))
+      send_clear(adviser, film, number: number)
+    }
+
+    wait(48h)  // It's now 09:00 UTC on the 3rd, which is the evening of the 2nd there.
+    add_item(ann, film, "Harbor")
+    expect statuses(ann, film) == [:cleared, :reopened]
+    expect send_decline(adviser, film, "Too late") fails e
+      and e.message == "That screening's dates have passed."
+
+    permit(adviser, film, 1, scope([:worldwide]))
+    wait(4h)
+    expect send_clear(adviser, film, number: 1) fails e
+      and e.message == "That screening's dates have passed."
+  })
+}
+
+// ## Between people
+
+test "an adviser can't clear from an outdated list, even if the new one is covered too" {
+  play(() => {
+    (ann, adviser, film) = ready_to_clear()
+    seen = Seen.of(report(adviser, film).review)
+    match each(0..3) {
+      0 => {
+        add_item(ann, film, "Harbor")
+        permit(adviser, film, 1, scope([:worldwide]))
+      }
+      1 => ann.send(Server.items.cut(Seen.of(shown_item(ann, film, 0))))
+      else => rescope(adviser, first_permission(adviser, film, 0), scope([:worldwide]))
+    }
+
+    expect adviser.send(Server.decisions.clear(seen, "")) fails e
+      and e.message.starts_with("The film's list has changed since you saw it.")
+    expect statuses(ann, film) == [:waiting]
+    send_clear(adviser, film)
+  })
+}
+
+test "an item that overtakes a slow Clear stops it, and the adviser sees the item" with test_tabs {
+  play(() => {
+    (ann, adviser, film) = ready_to_clear()
+    desk = adviser.open_tab("/films/{film}/screenings/0")
+    desk.set_network(:late_request(2s))
+    desk.click("Clear screening")
+    add_item(ann, film, "Harbor")
+    expect becomes_true(20s, () => desk.texts(css(".gap h3")) == ["Harbor"])
+    wait(10s)
+    expect desk.has_text(css("body"), "The film's list has changed since you saw it.")
+    expect statuses(ann, film) == [:waiting]
+  })
+}
+
+test "a list that changes under the adviser's eyes stops their next Clear, once" with test_tabs {
+  play(() => {
+    (ann, adviser, film) = ready_to_clear()
+    desk = adviser.open_tab("/films/{film}/screenings/0")
+    ann.send(Server.items.cut(Seen.of(shown_item(ann, film, 0))))
+    expect becomes_true(5s, () => desk.is_visible("This film lists nothing borrowed"))
+    desk.click("Clear screening")
+    expect desk.has_text(css("body"), "has changed since") and statuses(ann, film) == [:waiting]
+    desk.click("Clear screening")
+    expect statuses(ann, film) == [:cleared]
+  })
+}
+
+test "when a Clear and a new item race, the screening doesn't end up cleared" {
+  play(() => {
+    simulate(only: [], () => {
+      (ann, adviser, film) = ready_to_clear()
+      clearing = Server.decisions.clear(Seen.of(report(adviser, film).review), "")
+      adding = Server.items.add(film, ItemDetails { title: "Harbor" })
+      replies = tasks.map_index(2, i => {
+        if i == 0 { adviser.post_call(clearing) } else { ann.post_call(adding) }
+      })
+
+      expect replies[1].status() == 200
+      expect statuses(ann, film) == [if replies[0].status() == 200 { :reopened } else { :waiting }]
+    })
+  })
+}
+
+test "of two advisers who decide at once, exactly one is heard" {
+  play(() => {
+    simulate(only: [], () => {
+      ((ann, adviser, film), (rita, _)) = (ready_to_clear(), invited("rita", :adviser))
+      seen = Seen.of(report(adviser, film).review)
+      (clearing, declining) =
+        (Server.decisions.clear(seen, ""), Server.decisions.decline(seen, "No"))
+      replies = tasks.map_index(2, i => {
+        if i == 0 { adviser.post_call(clearing) } else { rita.post_call(declining) }
+      })
+
+      expect replies.count(reply => reply.status() == 200) == 1
+      expect statuses(ann, film) == [if replies[0].status() == 200 { :cleared } else { :declined }]
+    })
+  })
+}
+
+test "a request that was withdrawn can't be decided" {
+  play(() => {
+    (ann, adviser, film) = ready_to_clear()
+    review = report(adviser, film).review
+    ann.send(Server.screenings.withdraw(Seen.of(review.screening)))
+    expect adviser.send(Server.decisions.clear(Seen.of(review), "")) fails e
+      and e.message.starts_with("Someone has just changed this screening.")
+    expect send_clear(adviser, film) fails e and e.message.contains("has withdrawn")
+    expect send_decline(adviser, film, "No") fails e and e.message.contains("has withdrawn")
+  })
+}
+
+test "a student can't decide on their own film, even once they're an adviser" {
+  play(() => {
+    (ann, admin, film) = ready_to_clear()
+    if each(false, true) {
+      admin.send(Server.people.set_role(id_of(admin, "ann"), :adviser))
+    }
+
+    expect send_clear(ann, film) fails e and e.kind is :forbidden
+    expect send_decline(ann, film, "No") fails e and e.kind is :forbidden
+    expect permit(ann, film, 0, scope([:worldwide])) fails e and e.kind is :forbidden
+  })
+}
+
+test "a crash or a failing disk never saves a new item without its reopening" {
+  play(() => {
+    (ann, adviser, film) = ready_to_clear()
+    send_clear(adviser, film)
+    _ = simulate(() => ann.post_call(Server.items.add(film, ItemDetails { title: "Harbor" })))
+    kill()
+    start([])
+    is_saved = ann.send(Server.items.list(film)).size == 2
+    expect statuses(ann, film) == [if is_saved { :reopened } else { :cleared }]
   })
 }

@@ -1,14 +1,39 @@
 // These tests break each rule in `State.rules` on purpose. The mutations never do, so nothing else
 // would notice if a rule were weakened or removed.
-import ../share/coverage { day }
-import ../share/details { FilmDetails }
+import ../share/coverage { Occasion, day, festival }
+import ../share/details { FilmDetails, Request }
+import ../share/status { Status }
 import ./model/findings { permission, song }
+import ./model/screening { Decision, Screening }
 import ./permissions { scope }
 
-// Its one song may play at French festivals in 2027.
+fn screening(status: Status, occasion: Occasion) -> Screening {
+  Screening { request: Request { event: "Shorts", occasion }, status, since: Moment.epoch() }
+}
+
+const over = 0
+const cleared = 1
+const covered = 2
+const uncovered = 3
+
+// Its one song may play at French festivals in 2027. The constants above name its screenings.
 fn low_tide() -> Film {
-  licensed = song("Blue Hour", [scope([:france])])
-  Film { details: FilmDetails { title: "Low Tide" }, items: [licensed] }
+  Film {
+    details: FilmDetails { title: "Low Tide" },
+    items: [song("Blue Hour", [scope([:france])])],
+    screenings: [
+      screening(:cleared, festival(:france, "2027-02-01", "2027-02-01")),
+      screening(:cleared, festival(:france, "2027-02-20", "2027-06-01")),
+      screening(:waiting, festival(:france, "2027-07-01", "2027-07-01")),
+      screening(:waiting, festival(:japan, "2027-07-01", "2027-07-01")),
+    ],
+  }
+}
+
+// Clears a screening without any of `Film.clear`'s checks.
+fn force_clear(edit film: Film, number: Int, list_revision: Int = 0) {
+  film.screenings[number].status = :cleared
+  film.screenings[number].decision = Decision { adviser_id: "rita", list_revision }
 }
 
 // Returns the name of the rule that refuses this edit, or "". It starts from a State in which Ann
@@ -54,6 +79,8 @@ test "only its student changes a film's list" {
   expect rule_against("rita", film => film.items[0].cut_on = day("2027-03-01")).contains(rule)
   expect rule_against("rita", film => film.items.push(song("Red Hour"))).contains(rule)
   expect rule_against("rita", film => film.details.title = "High Tide").contains(rule)
+  expect rule_against("rita", film => film.screenings.push(copy film.screenings[covered]))
+    .contains(rule)
 }
 
 test "only an adviser records a permission, and not on their own film" {
@@ -68,4 +95,47 @@ test "only an adviser records a permission, and not on their own film" {
 
 test "a permission is never carried over to a different work" {
   expect rule_against("ann", film => film.items[0].details.title = "Hit").contains("different work")
+}
+
+test "only an adviser decides, and not on their own film" {
+  expect rule_against("rita", film => force_clear(edit film, covered)) == ""
+  rule = "only an adviser decides"
+  expect rule_against("ann", film => force_clear(edit film, covered)).contains(rule)
+  expect rule_against("ann", film => film.screenings[covered].status = :declined).contains(rule)
+  expect rule_against("ann", film => film.screenings[cleared].remark = "Anywhere").contains(rule)
+}
+
+test "a screening is cleared only if one permission covers each item" {
+  expect rule_against("rita", film => force_clear(edit film, uncovered)).contains("cleared only if")
+}
+
+test "no screening is cleared from an outdated list" {
+  rule = "outdated list"
+  expect rule_against("rita", film => force_clear(edit film, covered, list_revision: -1))
+    .contains(rule)
+  expect rule_against("rita", film => film.list_revision = -1).contains(rule)
+
+  var unannounced = low_tide()
+  unannounced.items[0].permissions.push(permission(scope([:spain])))
+  expect broken_rule("rita", db => db.films.put("1", Private("ann", unannounced))).contains(rule)
+}
+
+test "adding an item reopens the clearances to come" {
+  expect rule_against("ann", film => film.items.push(song("Harbor"))).contains("adding an item")
+  expect rule_against("ann", film => {
+    film.items.push(song("Harbor"))
+    film.screenings[cleared].status = :reopened
+  }) == ""
+}
+
+test "no clearance to come outlives a permission that it needs" {
+  expect rule_against("rita", film => film.items[0].permissions.clear()).contains("outlives")
+}
+
+test "a screening stays the same event, and is final once it's over" {
+  rule = "the same event"
+  expect rule_against("ann", film => film.screenings[covered].request.event = "Other")
+    .contains(rule)
+  expect rule_against("ann", film => film.screenings[over].status = :withdrawn).contains(rule)
+  expect rule_against("ann", film => film.screenings.truncate(uncovered)).contains(rule)
 }
