@@ -32,6 +32,7 @@ Privacy:
 - Cutting an item leaves clearances as they are. The item and its permissions stay on record.
 - A screening's details can't be edited. The student withdraws it and asks afresh.
 - A screening can't be asked for once its first day has passed.
+- A screening that's over shows the list and the permissions as they stood on its last day.
 - Declining takes a reason, which the student sees. An adviser can decline a screening that was cleared, and clear one that was declined.
 - A film can be deleted only until it has an item or a screening.
 - A film lists up to 500 items, counting those that were cut, and 500 screenings.

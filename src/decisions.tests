@@ -257,3 +257,28 @@ test "a crash or a failing disk never saves a new item without its reopening" {
     expect statuses(ann, film) == [if is_saved { :reopened } else { :cleared }]
   })
 }
+
+test "a past screening keeps the list and the permissions of its last day" with test_tabs {
+  play(() => {
+    (ann, adviser, film) = ready_to_clear()
+    for title in ["Harbor", "Dropped"] { add_item(ann, film, title) }
+    permit(adviser, film, 1, scope([:spain]))
+    wait(228h)  // It's now the evening of the festival's last day.
+    rescope(adviser, first_permission(adviser, film, 1), scope([:worldwide]))
+    ann.send(Server.items.cut(Seen.of(shown_item(ann, film, 2))))
+    send_clear(adviser, film)
+
+    wait(24h)
+    rescope(adviser, first_permission(adviser, film, 1), scope([:japan]))
+    permit(adviser, film, 1, scope([:france]))
+    adviser.send(Server.permissions.withdraw(Seen.of(first_permission(adviser, film, 0))))
+    ann.send(Server.items.cut(Seen.of(shown_item(ann, film, 0))))
+    add_item(ann, film, "Later")
+
+    tab = ann.open_tab("/films/{film}/screenings/0")
+    expect tab.texts(css(".standing .badge")) == ["Cleared"] and tab.count(css("main button")) == 0
+    expect tab.texts(css(".tally h2")) == ["All 2 items are covered"]
+    expect tab.texts(css(".item h3")) == ["Blue Hour", "Harbor"]
+    expect tab.texts(css(".facts li:first-child")) == ["France", "Worldwide"]
+  })
+}

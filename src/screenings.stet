@@ -57,7 +57,7 @@ export query one(user: User, db: State, now: Now, film_id: Text, number: Int) ->
     remark: screening.remark,
     decided_by: account.name_of(db, screening.decision?.adviser_id else ""),
     is_over: screening.is_over(today(now)),
-    findings: open.film.findings_for(screening),
+    findings: open.film.findings_for(screening, now),
   }
 }
 
@@ -76,7 +76,7 @@ pub fn summaries(open: OpenFilm, now: Moment) -> List<ScreeningSummary> {
       occasion: screening.request.occasion,
       status: screening.status,
       is_over: screening.is_over(today(now)),
-      gap_count: open.film.findings_for(screening).count(it => it.verdict is :gap(_)),
+      gap_count: open.film.findings_for(screening, now).count(it => it.verdict is :gap(_)),
     })
   }
 

@@ -32,6 +32,7 @@ view ScreeningScreen(id: Text, number: Int) at "/films/{id}/screenings/{number}"
           }
         }
       </FindingsList>
+      if @report.is_over { <p class="muted">"This is the list as it stood on the last day."</p> }
     </div>
     <aside class="stack">
       <div class="card stack standing">

@@ -28,6 +28,9 @@ const max_screenings = 500
 
 pub fn Film.is_empty(self) -> Bool { @items.is_empty() and @screenings.is_empty() }
 
-pub fn Film.findings_for(self, screening: Screening) -> List<Finding> {
-  findings.check(@items, screening.request.occasion)
+// A screening that's over is judged by the list of its last day, whatever has changed since.
+pub fn Film.findings_for(self, screening: Screening, now: Moment) -> List<Finding> {
+  occasion = screening.request.occasion
+  if not screening.is_over(today(now)) { return findings.check(@items, occasion) }
+  findings.check(item.as_on(@items, occasion.last_day), occasion)
 }

@@ -39,3 +39,26 @@ pub fn Item.permission(self, number: Int) -> Permission {
   if not found.is_in_force() { fail calls.invalid("That permission has been withdrawn.") }
   found
 }
+
+// Returns the items as they stood at the end of a day, each in its usual position. One that was
+// listed later counts as cut.
+pub fn as_on(items: [Item], day: Date) -> List<Item> {
+  items.map(item => Item {
+    ..item,
+    cut_on: if day < item.listed_on { day } else { if_by(item.cut_on, day) },
+    permissions: item.permissions.filter(it => it.recorded_on <= day).map(it => it.as_on(day)),
+  })
+}
+
+fn Permission.as_on(self, day: Date) -> Permission {
+  Permission {
+    terms: @earlier.first_where(it => day < it.corrected_on)?.terms else @terms,
+    recorded_on: @recorded_on,
+    withdrawn_on: if_by(@withdrawn_on, day),
+  }
+}
+
+// Gives the date of something only if it had happened by the end of `day`.
+fn if_by(happened: Date?, day: Date) -> Date? {
+  if happened is some(date) and date <= day { date } else { none }
+}
