@@ -69,3 +69,9 @@ fieldset[name=code] { display: contents }
 .mark { display: flex; gap: 0.3rem }
 .mark svg { flex: none; margin-block-start: 0.15em; color: var(--success) }
 .mark.unmet, .mark.unmet svg { color: var(--destructive); font-weight: 600 }
+
+/* Notes look like a legal pad, so that nobody mistakes them for what the student sees. */
+.card.notes { background: var(--warning-soft) }
+.notes h2 { display: flex; align-items: center; gap: 0.4rem }
+.note-controls { display: grid; grid-template-columns: minmax(0, 1fr) auto; gap: 0.5rem }
+.note { display: grid; gap: 0.125rem; padding-block-start: 0.75rem; border-block-start: 1px solid var(--border); font-size: 0.875rem }

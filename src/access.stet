@@ -5,7 +5,7 @@ import server/backend { Tx, User }
 import server/private_rows { Private }
 import ./model/film { Film }
 import ./roles { Role }
-import ./state { State }
+import ./state { Note, State }
 
 // The part that someone plays for one film.
 pub type Side = student | adviser
@@ -64,4 +64,28 @@ pub fn films(db: State, user: User) -> List<OpenFilm> {
 
 pub fn check_may_add_film(user: User) {
   if user.role >= Role.adviser.rank() { fail calls.forbidden("Only a student can add a film.") }
+}
+
+// ## Notes
+
+pub data OpenNote { id: Text, author_id: Text, note: Note }
+
+// The oldest comes first.
+pub fn read_notes(db: State, user: User, film_id: Str) -> List<OpenNote> {
+  claim if succeeds {
+    user.role >= Role.adviser.rank() and db.films.row(film_id) is some(row) and row.owner != user.id
+  }
+
+  if film(db, user, film_id).side is :student { fail calls.forbidden(only_for(:adviser)) }
+  db.notes.all().under(film_id).to_list().map((((_, id), stored)) => OpenNote {
+    id,
+    author_id: stored.owner,
+    note: stored.read(private_rows.read_as(stored.owner)) else panic("its owner can read it"),
+  })
+}
+
+pub fn check_may_delete_note(db: State, tx: Tx, film_id: Str, id: Str) {
+  _ = film_to_change(db, tx, film_id, :adviser)
+  stored = db.notes.get((film_id, id)) else fail calls.not_found("That note has been deleted.")
+  if stored.owner != tx.user_id { fail calls.forbidden("Only its author can delete a note.") }
 }

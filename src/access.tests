@@ -10,6 +10,7 @@ import ./main { play }
 import ./people { invited }
 import ./permissions { first_permission, permit, rescope, scope }
 import ./screenings { report, request, spring_festival }
+import ./notes
 
 // This fails if a user can see or change what's another's, or use what's only for advisers. It
 // finds each export by itself.
@@ -53,7 +54,9 @@ fn set_up_users(name: Str) -> Customer {
   Customer {
     people: [user],
     staff: [copy admin, copy clerk],  // They may see every user's data.
-    staff_only: ["/_calls/people/*", "/_calls/permissions/*", "/_calls/decisions/*"],
+    staff_only: [
+      "/_calls/people/*", "/_calls/permissions/*", "/_calls/decisions/*", "/_calls/notes/*",
+    ],
     refused: [(signed_out, "/_calls/account/my_name"), (clerk, only_for_admins)],
     leavers: [(leaver, admin.new_call(Server.people.set_disabled(leaver_id, true)))],
   }
@@ -76,4 +79,5 @@ fn use_every_route(student: TestClient, adviser: TestClient, name: Str) {
   permit(adviser, film, 0, scope([:france]))
   send_clear(adviser, film)
   send_decline(adviser, film, "{name}'s reason")
+  adviser.send(Server.notes.add(film, 0, "{name}'s fee"))
 }

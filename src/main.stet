@@ -17,8 +17,12 @@ import ./people
 import ./routes
 import ./state { database }
 
-// Only these can look inside a saved film. This doesn't cover a copy that they give out.
-claim never uses private_rows.read_as except [access.read_film, state.State.rules]
+// Only these can look inside a saved film or note. This doesn't cover a copy that they give out.
+claim never uses private_rows.read_as except [
+  access.read_film,
+  access.read_notes,
+  state.State.rules,
+]
 
 fn main() {
   system.private_file_modes()  // so that this machine's other users can't read what it saves

@@ -6,6 +6,7 @@ import ./account_mail
 import ./decisions
 import ./films
 import ./items
+import ./notes
 import ./people
 import ./permissions
 import ./reset
@@ -25,6 +26,7 @@ pub fn add(edit router: backend.Router) {
   decisions.add_routes(edit router)
   films.add_routes(edit router)
   items.add_routes(edit router)
+  notes.add_routes(edit router)
   people.add_routes(edit router)
   permissions.add_routes(edit router)
   reset.add_routes(edit router)

@@ -4,6 +4,7 @@ import server/members
 import server/private_rows { Private }
 import server/saved_state
 import server/store
+import ../share/text_limits { NoteText }
 import ./model/calendar
 import ./model/film { Film }
 import ./model/film_rules
@@ -11,6 +12,9 @@ import ./roles { Role }
 
 pub type UserName = Text
   where not it.is_blank() and it.char_count() <= 100, "Enter a name of up to 100 characters."
+
+// An adviser's note on a film, or on one of its items.
+pub data Note { item_number: Int?, text: NoteText, written_at: Moment }
 
 pub data FilmIndexes { student: store.Index<Text> }
 
@@ -24,6 +28,9 @@ pub type State {
 
   // By id. A film's owner is its student.
   pub films: store.Table<Text, Private<Film>, store.InMemory, FilmIndexes> = store.Table(),
+
+  // By film and id. A note's owner is its author.
+  pub notes: store.Table<(Text, Text), Private<Note>> = store.Table(),
 }
 
 pub State is store.Tables
@@ -47,12 +54,21 @@ pub State is saved_state.Stored {
   // This runs after every change, whichever mutation, job or sign-up made it. If a rule is broken,
   // nothing is saved.
   fn rules(before: State, after: State, edit tx: saved_state.Tx) {
-    State { names, films } = after
+    State { names, films, notes } = after
     is_adviser = tx.role >= Role.adviser.rank()
     today = calendar.today(tx.now)
 
     only_own_name = names.all_changes(before.names, (member_id, _, _) => member_id == tx.user_id)
     tx.guard_rule("only an adviser can set someone else's name", only_own_name or is_adviser)
+
+    own_notes = notes.all_changes(before.notes, ((film_id, _), old_row, new_row) => {
+      is_adviser
+        and films.get(film_id)?.owner != tx.user_id
+        and (old_row is not some(was) or was.owner == tx.user_id)
+        and (new_row is not some(is_now) or is_now.owner == tx.user_id)
+    })
+
+    tx.guard_rule("a note is changed only by the adviser who wrote it", own_notes)
 
     in_own_name = films.all_new_values(before.films, row => row.owner, id => id == tx.user_id)
     tx.guard_rule("nobody puts a film in someone else's name", in_own_name)

@@ -37,11 +37,12 @@ fn force_clear(edit film: Film, number: Int, list_revision: Int = 0) {
 }
 
 // Returns the name of the rule that refuses this edit, or "". It starts from a State in which Ann
-// has Low Tide. Rita is an adviser, and so is Ann, which mustn't help her with her own film.
+// has Low Tide. Rita and Sam are advisers, and so is Ann, which mustn't help her with her own film.
 fn broken_rule(user_id: Str, make_edit: fn(edit State)) -> Text {
   role = if user_id == "bo" { Role.student } else { Role.adviser }
   var before = State {}
   before.films.insert("1", Private("ann", low_tide()))
+  before.notes.insert(("1", "a"), note_by("rita"))
   var after = copy before
   var tx = saved_state.fake_tx(user_id, day("2027-03-01").start_of_day(), role.rank())
   make_edit(edit after)
@@ -61,6 +62,21 @@ test "only an adviser can set someone else's name" {
   expect broken_rule("bo", db => db.names.put("bo", "Bo")) == ""
   expect broken_rule("rita", db => db.names.put("bo", "Bo")) == ""
   expect broken_rule("bo", db => db.names.put("ann", "Ann")).contains("someone else's name")
+}
+
+fn note_by(author_id: Str) -> Private<Note> {
+  Private(author_id, Note { item_number: none, text: "They want 400.", written_at: Moment.epoch() })
+}
+
+test "a note is changed only by the adviser who wrote it" {
+  rule = "a note is changed only"
+  expect broken_rule("rita", db => db.notes.put(("1", "b"), note_by("rita"))) == ""
+  expect broken_rule("rita", db => db.notes.remove(("1", "a"))) == ""
+  expect broken_rule("sam", db => db.notes.remove(("1", "a"))).contains(rule)
+  expect broken_rule("sam", db => db.notes.put(("1", "b"), note_by("rita"))).contains(rule)
+  for student in ["ann", "bo"] {
+    expect broken_rule(student, db => db.notes.put(("1", "b"), note_by(student))).contains(rule)
+  }
 }
 
 test "nobody puts a film in someone else's name" {

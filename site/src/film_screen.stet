@@ -8,6 +8,7 @@ import ../../src/films { FilmPage }
 import ../../src/screenings
 import ./item_list { ItemList }
 import ./layout { Field, FormButtons, FormDialog, LongField, Shell }
+import ./notes_panel { NotesPanel }
 import ./screening_list { ScreeningsSection }
 import ../../src/items
 
@@ -23,6 +24,7 @@ view FilmScreen(id: Text) at "/films/{id}" in Shell {
     <ItemList film_id={id} side={@film.side} items={@items} clearances={@clearances}/>
     <aside class="stack">
       <ScreeningsSection screenings={@planned}/>
+      if @film.side is :adviser and not @film.is_empty { <NotesPanel film_id={id}/> }
     </aside>
   </div>
 }

@@ -7,6 +7,7 @@ import ../../src/screenings { ScreeningReport }
 import ./decision_form { DecisionForm }
 import ./findings_list { FindingsList }
 import ./layout { BackLink, Shell }
+import ./notes_panel { NotesPanel }
 import ./permission_forms { RecordButton }
 import ./screening_list { StatusBadge }
 import ./wording
@@ -32,7 +33,9 @@ view ScreeningScreen(id: Text, number: Int) at "/films/{id}/screenings/{number}"
           }
         }
       </FindingsList>
-      if @report.is_over { <p class="muted">"This is the list as it stood on the last day."</p> }
+      if @report.is_over {
+        <p class="muted">"This is the list as it stood on the last day."</p>
+      }
     </div>
     <aside class="stack">
       <div class="card stack standing">
@@ -44,6 +47,7 @@ view ScreeningScreen(id: Text, number: Int) at "/films/{id}/screenings/{number}"
           :adviser => <DecisionForm report={@report}/>
         }
       </div>
+      if @report.side is :adviser { <NotesPanel film_id={id}/> }
     </aside>
   </div>
 }

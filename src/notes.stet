@@ -1,0 +1,63 @@
+// The advisers' notes on negotiations, which a film's student never sees. Writing one doesn't touch
+// the film's row, so it leaves no trace there.
+import calls
+import server/backend { Tx, User }
+import server/private_rows { Private }
+import ../share/text_limits { NoteText }
+import ./access
+import ./account
+import ./state { Note, State }
+
+pub data ListedNote {
+  key id: Text,
+  text: Text,
+  about: Text?,  // an item's title
+  author: Text,
+  written_at: Moment,
+  may_delete: Bool,
+}
+
+// An item that a new note could be about.
+pub data Subject { key number: Int, title: Text }
+
+pub data Notebook { notes: List<ListedNote>, subjects: List<Subject> }
+
+// The newest note comes first.
+export query list(user: User, db: State, film_id: Text) -> Notebook {
+  items = access.film(db, user, film_id).film.items
+  notes = access.read_notes(db, user, film_id).reversed().map(open => ListedNote {
+    id: open.id,
+    text: open.note.text,
+    about: items.get(open.note.item_number else -1)?.details.title,
+    author: account.name_of(db, open.author_id),
+    written_at: open.note.written_at,
+    may_delete: open.author_id == user.id,
+  })
+
+  var subjects = List<Subject>()
+  for number, item in items {
+    if item.is_in_film() { subjects.push(Subject { number, title: item.details.title }) }
+  }
+
+  Notebook { notes, subjects }
+}
+
+export mutation add(edit db: State, edit tx: Tx, film_id: Text, item_number: Int?, text: NoteText) {
+  film = access.film_to_change(db, tx, film_id, :adviser).film
+
+  // A student may delete an empty film, and that mustn't lose a note or depend on one.
+  if film.is_empty() {
+    fail calls.invalid("This film has no items or screenings to write about.")
+  }
+
+  if item_number is some(number) { _ = film.item(number) }
+
+  note = Note { item_number, text, written_at: tx.now }
+  db.notes.insert((film_id, tx.new_id()), Private(tx.user_id, note))
+}
+
+// A note never changes, so its id is enough to say which was meant.
+export mutation delete(edit db: State, edit tx: Tx, film_id: Text, id: Text) {
+  access.check_may_delete_note(db, tx, film_id, id)
+  db.notes.remove((film_id, id))
+}
