@@ -8,3 +8,4 @@ pub table Status | label: Str {
 }
 
 pub fn Status.needs_decision(self) -> Bool { self is :waiting | :reopened }
+pub fn Status.is_off(self) -> Bool { self is :declined | :withdrawn }

@@ -12,6 +12,8 @@
 .eyebrow { font-size: 0.8rem; font-weight: 600; letter-spacing: 0.04em; color: var(--primary-text) }
 .eyebrow a { display: inline-flex; align-items: center; gap: 0.25rem; text-decoration: none }
 .typed { white-space: pre-line; overflow-wrap: anywhere }
+.two-lines { display: grid }
+.film-card { display: grid; grid-template-columns: repeat(auto-fit, minmax(min(20rem, 100%), 1fr)); gap: 1rem 3rem; align-items: start }
 .short-form { max-width: 32rem }
 
 .sign-in { width: 100%; max-width: 24rem; margin-inline: auto }

@@ -1,6 +1,7 @@
 // Who may see and do what. Queries and mutations get their rows from these functions, and don't
 // test the user themselves.
 import calls
+import time { Date }
 import server/backend { Tx, User }
 import server/private_rows { Private }
 import ./model/film { Film }
@@ -53,13 +54,23 @@ table only_for(side: Side) -> Str {
 
 // An adviser sees every film, and a student sees their own. The newest comes first.
 pub fn films(db: State, user: User) -> List<OpenFilm> {
-  ids = if user.role >= Role.adviser.rank() {
-    db.films.all().keys()
-  } else {
-    db.films.all_with_key(it => it.student, user.id).keys()
-  }
+  if user.role < Role.adviser.rank() { return own_films(db, user) }
+  open_each(db, user, db.films.all().reversed().keys())
+}
 
-  ids.reversed().filter_map(id => read_film(db, user.id, user.role, id))
+pub fn own_films(db: State, user: User) -> List<OpenFilm> {
+  open_each(db, user, db.films.all_with_key(it => it.student, user.id).reversed().keys())
+}
+
+// Other people's films that have a screening still to come. It's none for a student.
+pub fn films_to_advise(db: State, user: User, today: Date) -> List<OpenFilm>? {
+  if user.role < Role.adviser.rank() { return none }
+  ids = db.films.all_by(it => it.last_day).from(today).keys()
+  open_each(db, user, ids).filter(open => open.side is :adviser)
+}
+
+fn open_each(db: State, user: User, ids: [Text]) -> List<OpenFilm> {
+  ids.filter_map(id => read_film(db, user.id, user.role, id))
 }
 
 pub fn check_may_add_film(user: User) {

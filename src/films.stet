@@ -1,21 +1,52 @@
 // Films themselves, apart from what they borrow and where they play.
 import calls { Edit }
-import server/backend { Tx, User }
+import server/backend { Now, Tx, User }
 import server/private_rows { Private }
 import ../share/details { FilmDetails }
 import ./access { Side }
 import ./account
 import ./filing
+import ./model/calendar { today }
 import ./model/film { Film }
+import ./screenings { ScreeningSummary }
 import ./state { State }
 
-pub data FilmSummary { key id: Text, details: FilmDetails, student: Text }
+// These leave out items that were cut, and screenings that are over, declined or withdrawn.
+pub data FilmCounts { items: Int, without_permission: Int, upcoming: Int }
 
-export query list(user: User, db: State) -> List<FilmSummary> {
+fn FilmCounts.new(film: Film, now: Moment) -> FilmCounts {
+  in_film = film.items.filter(item => item.is_in_film())
+  FilmCounts {
+    items: in_film.size,
+    without_permission: in_film.count(item => not item.permissions.any(it => it.is_in_force())),
+    upcoming: film.screenings.count(it => not it.is_over(today(now)) and not it.status.is_off()),
+  }
+}
+
+pub data FilmSummary { key id: Text, title: Text, student: Text, counts: FilmCounts }
+
+export query list(user: User, db: State, now: Now) -> List<FilmSummary> {
   access.films(db, user).map(open => FilmSummary {
     id: open.id,
-    details: open.film.details,
+    title: open.film.details.title,
     student: account.name_of(db, open.student_id),
+    counts: FilmCounts(open.film, now),
+  })
+}
+
+pub data OwnFilm {
+  key id: Text,
+  details: FilmDetails,
+  counts: FilmCounts,
+  upcoming: List<ScreeningSummary>,
+}
+
+export query mine(user: User, db: State, now: Now) -> List<OwnFilm> {
+  access.own_films(db, user).map(open => OwnFilm {
+    id: open.id,
+    details: open.film.details,
+    counts: FilmCounts(open.film, now),
+    upcoming: screenings.summaries(open, now).filter(it => not it.is_over),
   })
 }
 

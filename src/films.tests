@@ -10,7 +10,7 @@ pub fn add_film(student: TestClient, title: Str) -> Text {
 }
 
 fn titles(user: TestClient) -> List<Text> {
-  user.send(Server.films.list()).map(listed => Text(listed.details.title))
+  user.send(Server.films.list()).map(listed => Text(listed.title))
 }
 
 test "a student sees their own films, and an adviser sees everyone's" {

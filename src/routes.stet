@@ -4,6 +4,7 @@ import server/http
 import ./account
 import ./account_mail
 import ./decisions
+import ./desk
 import ./films
 import ./items
 import ./notes
@@ -24,6 +25,7 @@ pub fn config() -> http.Config {
 pub fn add(edit router: backend.Router) {
   account.add_routes(edit router)
   decisions.add_routes(edit router)
+  desk.add_routes(edit router)
   films.add_routes(edit router)
   items.add_routes(edit router)
   notes.add_routes(edit router)

@@ -1,5 +1,6 @@
 // What the server saves, and the rules that it follows. Rows are held in memory, and each change is
 // synced to a log on disk before the reply is sent.
+import time { Date }
 import server/members
 import server/private_rows { Private }
 import server/saved_state
@@ -16,10 +17,15 @@ pub type UserName = Text
 // An adviser's note on a film, or on one of its items.
 pub data Note { item_number: Int?, text: NoteText, written_at: Moment }
 
-pub data FilmIndexes { student: store.Index<Text> }
+// `last_day` is that of a film's last screening, so that the desk can skip earlier years' films.
+pub data FilmIndexes { student: store.Index<Text>, last_day: store.Index<Date> }
 
 pub FilmIndexes is store.Indexes<Text, Private<Film>> {
-  fn add_keys(edit self, _id: Text, stored: Private<Film>) { @student.add(stored.owner) }
+  fn add_keys(edit self, _id: Text, stored: Private<Film>) {
+    @student.add(stored.owner)
+    days = stored.read_for_index(@last_day).screenings.map(it => it.request.occasion.last_day)
+    if days.max() is some(day) { @last_day.add(day) }
+  }
 }
 
 pub type State {

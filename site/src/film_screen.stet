@@ -7,7 +7,7 @@ import ../../share/details { FilmDetails }
 import ../../src/films { FilmPage }
 import ../../src/screenings
 import ./item_list { ItemList }
-import ./layout { Field, FormButtons, FormDialog, LongField, Shell }
+import ./layout { BackLink, Field, FormButtons, FormDialog, LongField, Shell }
 import ./notes_panel { NotesPanel }
 import ./screening_list { ScreeningsSection }
 import ../../src/items
@@ -45,7 +45,11 @@ view FilmHeader(film: FilmPage) {
 
   <header>
     <hgroup>
-      <p class="eyebrow">"A film by {film.student}"</p>
+      if film.side is :student {
+        <BackLink to="/" label="Your films"/>
+      } else {
+        <p class="eyebrow">"A film by {film.student}"</p>
+      }
       <h1>{film.details.title}</h1>
       if not film.details.logline.is_blank() { <p class="typed">{film.details.logline}</p> }
     </hgroup>

@@ -1,32 +1,50 @@
-// A list of films.
-import icons { Icon }
-import ../../src/account
+// Every film that the user may see, as a table. Advisers have a link to it.
+import fields
+import extra/data_table
 import ../../src/films
-import ./film_screen { NewFilmDialog }
 import ./layout { Shell }
 
-view FilmsScreen() at "/" in Shell {
-  live listed = await Server.films.list()
-  live is_adviser = await Server.account.is_adviser()
-  var is_adding = false
+// A table sorts and searches by these fields.
+data Line {
+  id: Text,
+  title: Text,
+  student: Text,
+  items: Int,
+  without_permission: Int,
+  upcoming: Int,
+}
 
-  <header>
-    <h1>"Films"</h1>
-    if not @is_adviser {
-      <button class="primary" on.click={@is_adding = true}>
-        <Icon name={icons.plus}/>
-        "Add a film"
-      </button>
+Line is fields.Fields
+
+view FilmsScreen() at "/films" in Shell {
+  live listed = await Server.films.list()
+  live lines = @listed.map(film => Line {
+    id: film.id,
+    title: film.title,
+    student: film.student,
+    items: film.counts.items,
+    without_permission: film.counts.without_permission,
+    upcoming: film.counts.upcoming,
+  })
+
+  live columns = [
+    data_table.column("title", "Film", cell_class: "wrap"),
+    data_table.column("student", "Student"),
+    data_table.column("items", "Borrowed items"),
+    data_table.column("without_permission", "With no permission"),
+    data_table.column("upcoming", "Screenings to come"),
+  ]
+  live table = data_table.table(@lines, line => line.id, @columns)
+
+  <title>"Films"</title>
+  <header><h1>"Films"</h1><data_table.Search table={@table}/></header>
+  <data_table.Table table={@table} label="Films" empty="No student has added a film yet.">
+    view cell(line, field) {
+      match field {
+        "title" => <a class="row-link" href="/films/{line.id}">{line.title}</a>
+        else => "{@table.cell_text(line, field)}"
+      }
     }
-  </header>
-  if @listed.is_empty() {
-    <div class="empty"><strong>"Start with your film"</strong></div>
-  }
-  for film in @listed {
-    <article class="card stack">
-      <h2><a href="/films/{film.id}">{film.details.title}</a></h2>
-      <p class="muted">{film.details.logline}</p>
-    </article>
-  }
-  if @is_adding { <NewFilmDialog on.close={@is_adding = false}/> }
+  </data_table.Table>
+  <data_table.Footer table={@table}/>
 }

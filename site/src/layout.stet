@@ -34,7 +34,8 @@ pub view Shell(children: view()) in Layout {
       <a class="brand" href="/"><Icon name={icons.clapperboard}/>"Can I Screen It There"</a>
       if @is_adviser {
         <nav>
-          <NavLink to="/" section="" label="Films"><Icon name={icons.film}/></NavLink>
+          <NavLink to="/" section="" label="Desk"><Icon name={icons.inbox}/></NavLink>
+          <NavLink to="/films" section="films" label="Films"><Icon name={icons.film}/></NavLink>
           <NavLink to="/people" section="people" label="People"><Icon name={icons.users}/></NavLink>
         </nav>
       }
@@ -62,6 +63,11 @@ view NavLink(to: Href, section: Str, label: Str, children: view()) {
 
 pub view BackLink(to: Href, label: Str) {
   <p class="eyebrow"><a href={to}><Icon name={icons.arrow_left}/>{label}</a></p>
+}
+
+// A table's cell, with a lesser fact under the main one.
+pub view TwoLines(first: Str, second: Str) {
+  <span class="two-lines">{first} <small class="muted">{second}</small></span>
 }
 
 // An input and its label. If what's typed is refused, Stet puts the reason after the label, inside

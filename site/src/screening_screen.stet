@@ -93,7 +93,7 @@ view StudentActions(report: ScreeningReport) {
     }
   }
 
-  if report.review.screening.status is :declined | :withdrawn {
+  if report.review.screening.status.is_off() {
     <button on.click={await Server.screenings.ask_again(@decision.seen)}>"Ask again"</button>
   } else {
     <button on.click={await withdraw()}>"Withdraw request"</button>

@@ -30,16 +30,14 @@ pub fn Film.ask(edit self, request: Request, now: Moment) -> Int {
 
 pub fn Film.withdraw_screening(edit self, number: Int, now: Moment) {
   screening = @upcoming(number, now)
-  if screening.status is :declined | :withdrawn {
-    fail calls.invalid("That screening is already off.")
-  }
+  if screening.status.is_off() { fail calls.invalid("That screening is already off.") }
 
   @screenings[number] = screening.moved(:withdrawn, now)
 }
 
 pub fn Film.ask_again(edit self, number: Int, now: Moment) {
   screening = @upcoming(number, now)
-  if screening.status is not (:declined | :withdrawn) {
+  if not screening.status.is_off() {
     fail calls.invalid("You can only ask again about a screening that was declined or withdrawn.")
   }
 

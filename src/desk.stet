@@ -1,0 +1,53 @@
+// The adviser's desk: every screening that's still to come, and the items that hold them up.
+import server/backend { Now, User }
+import ../share/coverage { Occasion }
+import ./access { OpenFilm }
+import ./account
+import ./items { ShownItem }
+import ./model/calendar { today }
+import ./screenings { ScreeningSummary }
+import ./state { State }
+
+pub data DeskEntry { screening: ScreeningSummary, film_title: Text, student: Text }
+
+// A screening that's waiting for a permission.
+pub data Need { key number: Int, event: Text, occasion: Occasion }
+
+// An item that falls short for at least one request that needs a decision.
+pub data Chase { item: ShownItem, film_title: Text, needs: List<Need> }
+
+// Each list has the most urgent first.
+pub data Desk { entries: List<DeskEntry> = [], chases: List<Chase> = [] }
+
+// Gives none to a student, who has no desk.
+export query overview(user: User, db: State, now: Now) -> Desk? {
+  var desk = Desk {}
+  for open in try access.films_to_advise(db, user, today(now)) {
+    upcoming = screenings.summaries(open, now).filter(it => not it.is_over)
+    student = account.name_of(db, open.student_id)
+    for screening in upcoming {
+      desk.entries.push(DeskEntry { screening, film_title: open.film.details.title, student })
+    }
+
+    desk.chases.append(chases(open, upcoming.filter(it => it.status.needs_decision())))
+  }
+
+  desk.entries.sort_by(entry => entry.screening.occasion.first_day)
+  desk.chases.sort_by(chase => chase.needs[0].occasion.first_day)
+  desk
+}
+
+fn chases(open: OpenFilm, undecided: [ScreeningSummary]) -> List<Chase> {
+  var found = List<Chase>()
+  for number, item in open.film.items {
+    held_up = undecided.filter(it => item.is_in_film() and not item.is_covered(it.occasion))
+    if held_up.is_empty() { continue }
+    found.push(Chase {
+      item: ShownItem { film_id: open.id, number, details: item.details },
+      film_title: open.film.details.title,
+      needs: held_up.map(it => Need { number: it.number, event: it.event, occasion: it.occasion }),
+    })
+  }
+
+  found
+}

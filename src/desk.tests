@@ -1,0 +1,90 @@
+import calls { Seen }
+import test_tabs { css }
+import server/scenarios { TestClient, wait }
+import ../share/coverage { festival }
+import ./account { joined, signed_in }
+import ./decisions { ready_to_clear, send_clear, send_decline }
+import ./films { add_film }
+import ./items { add_item, shown_item }
+import ./main { play }
+import ./people { id_of }
+import ./permissions { first_permission, permit, scope }
+import ./screenings { request }
+
+with scenarios
+
+// Returns Ann, Bo and an adviser, two days on, when "Gone" is over.
+fn busy_school() -> (TestClient, TestClient, TestClient) {
+  (ann, adviser, tide) = ready_to_clear()
+  _ = request(ann, tide, "Kyoto", festival(:japan, "2027-09-01", "2027-09-03"))
+  _ = request(ann, tide, "Lyon", festival(:france, "2027-05-01", "2027-05-01"))
+  _ = request(ann, tide, "Gone", festival(:peru, "2027-03-01", "2027-03-01"))
+  send_clear(adviser, tide, number: 2)
+
+  bo = joined("bo")
+  salt = add_film(bo, "Salt")
+  for title in ["Mural", "Newsreel", "Dropped", "Jingle"] { add_item(bo, salt, title) }
+  bo.send(Server.items.cut(Seen.of(shown_item(bo, salt, 2))))
+  permit(adviser, salt, 0, scope([:spain]))
+  permit(adviser, salt, 1, scope([:worldwide]))
+  adviser.send(Server.permissions.withdraw(Seen.of(first_permission(adviser, salt, 1))))
+  permit(adviser, salt, 3, scope([:worldwide]))
+  _ = request(bo, salt, "Oslo", festival(:norway, "2027-04-01", "2027-04-01"))
+  _ = request(bo, salt, "Rome", festival(:italy, "2027-08-01", "2027-08-01"))
+  _ = request(bo, salt, "Bilbao", festival(:spain, "2027-06-01", "2027-06-01"))
+  send_decline(adviser, salt, "Too soon")
+  wait(48h)
+  (ann, bo, adviser)
+}
+
+test "the desk counts and lists what's to come, soonest first" with test_tabs {
+  play(() => {
+    tab = busy_school().2.open_tab("/")
+    expect tab.texts(css(".stats dd")) == ["1", "3", "3", "1"]
+    expect tab.texts(css(".row-link")) == ["Nuit Courte", "Bilbao", "Rome", "Kyoto"]
+    expect tab.texts(css("td .status")) == ["No gaps", "1 gap", "2 gaps", "1 gap"]
+    expect tab.texts(css("td small"))[..4] == ["ann", "Festival", "bo", "Festival"]
+
+    tab.click("Settled")
+    expect tab.texts(css(".row-link")) == ["Oslo", "Lyon"]
+    expect tab.texts(css("td .badge")) == ["Declined", "Cleared"]
+  })
+}
+
+test "each item to chase says which requests wait for it" with test_tabs {
+  play(() => {
+    tab = busy_school().2.open_tab("/")
+    tab.click("To chase")
+    expect tab.texts(css(".item h3")) == ["Newsreel", "Mural", "Blue Hour"]
+    expect tab.texts(css(".need a")) == ["Bilbao", "Rome", "Rome", "Kyoto"]
+  })
+}
+
+test "the table of films and a student's cards count what's still in each film" with test_tabs {
+  play(() => {
+    (ann, bo, adviser) = busy_school()
+    expect adviser.open_tab("/films").texts(css("td"))
+      == ["Salt", "bo", "3", "1", "2", "Low Tide", "ann", "1", "0", "3"]
+    expect bo.open_tab("/").texts(css(".borrowed")) == ["3 borrowed items, 1 with no permission"]
+    expect ann.open_tab("/").texts(css(".screenings a")) == ["Nuit Courte", "Lyon", "Kyoto"]
+  })
+}
+
+test "a student has no desk, and an adviser's own film isn't on theirs" {
+  play(() => {
+    (ann, _, admin) = busy_school()
+    expect ann.send(Server.desk.overview()) is none
+    admin.send(Server.people.set_role(id_of(admin, "ann"), :adviser))
+    entries = ann.send(Server.desk.overview())?.entries else []
+    expect entries.map(it => copy it.screening.event) == ["Oslo", "Bilbao", "Rome"]
+  })
+}
+
+test "an empty desk says so" with test_tabs {
+  play(() => {
+    tab = signed_in("admin").open_tab("/")
+    expect tab.is_visible("No request is waiting for you.")
+    tab.click("To chase")
+    expect tab.is_visible("No request is held up by a missing permission.")
+  })
+}
