@@ -77,3 +77,8 @@ fieldset[name=code] { display: contents }
 .notes h2 { display: flex; align-items: center; gap: 0.4rem }
 .note-controls { display: grid; grid-template-columns: minmax(0, 1fr) auto; gap: 0.5rem }
 .note { display: grid; gap: 0.125rem; padding-block-start: 0.75rem; border-block-start: 1px solid var(--border); font-size: 0.875rem }
+
+/* A film's history */
+.history { margin: 0; padding: 0; max-width: 44rem; list-style: none }
+.history li { position: relative; margin: 0 0 0 0.25rem; padding: 0 0 1rem 1.25rem; border-inline-start: 1px solid var(--border) }
+.history li::before { content: ""; position: absolute; inset: 0.45em auto auto -5px; width: 9px; height: 9px; border-radius: 50%; background: var(--primary-text) }

@@ -4,9 +4,10 @@ import calls
 import time { Date }
 import server/backend { Tx, User }
 import server/private_rows { Private }
+import server/store
 import ./model/film { Film }
 import ./roles { Role }
-import ./state { Note, State }
+import ./state { Entry, Note, State }
 
 // The part that someone plays for one film.
 pub type Side = student | adviser
@@ -75,6 +76,26 @@ fn open_each(db: State, user: User, ids: [Text]) -> List<OpenFilm> {
 
 pub fn check_may_add_film(user: User) {
   if user.role >= Role.adviser.rank() { fail calls.forbidden("Only a student can add a film.") }
+}
+
+// Gives a page of a film's history, newest first.
+pub fn read_history(
+  db: State,
+  user: User,
+  film_id: Str,
+  cursor: Str,
+  size: Int,
+) -> store.Page<Entry> {
+  claim if succeeds {
+    db.films.row(film_id) is some(row)
+      and (row.owner == user.id or user.role >= Role.adviser.rank())
+  }
+
+  reader = private_rows.read_as(film(db, user, film_id).student_id)
+  db.history.all()
+    .under(film_id)
+    .reversed()
+    .page(cursor, size, (_, stored) => { stored.read(reader).map(entry => copy entry) })
 }
 
 // ## Notes

@@ -11,13 +11,15 @@ import ./state { State }
 export mutation clear(edit db: State, edit tx: Tx, seen: Seen<Review>, remark: Remark) {
   var open = open_as_seen(db, tx, seen)
   open.film.clear(seen.value.screening.number, decision(tx, seen), remark, tx.now)
-  filing.save(edit db, open)
+  event = screenings.event(open, seen.value.screening)
+  filing.save(edit db, edit tx, open, "Cleared {event}. {remark}".trim())
 }
 
 export mutation decline(edit db: State, edit tx: Tx, seen: Seen<Review>, remark: Remark) {
   var open = open_as_seen(db, tx, seen)
   open.film.decline(seen.value.screening.number, decision(tx, seen), remark, tx.now)
-  filing.save(edit db, open)
+  event = screenings.event(open, seen.value.screening)
+  filing.save(edit db, edit tx, open, "Declined {event}. {remark}".trim())
 }
 
 // Refuses if the film's list, or the screening's status, isn't what the adviser was shown.

@@ -79,9 +79,19 @@ export mutation update(
   change: Edit<FilmDetails>,
 ) -> FilmDetails {
   var open = access.film_to_change(db, tx, id, :student)
-  open.film.details = change.over(open.film.details)
-  filing.save(edit db, open)
-  open.film.details
+  saved = copy open.film.details
+  details = change.over(saved)
+  if details == saved { return details }
+
+  open.film.details = details
+  what: Text = if details.title == saved.title {
+    "Edited the logline."
+  } else {
+    "Renamed the film from “{saved.title}” to “{details.title}”."
+  }
+
+  filing.save(edit db, edit tx, open, what)
+  details
 }
 
 // This is for a film that was added by mistake.

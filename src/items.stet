@@ -45,7 +45,7 @@ fn listed(film_id: Str, item_number: Int, item: Item) -> ListedItem {
 export mutation add(edit db: State, edit tx: Tx, film_id: Text, details: ItemDetails) {
   var open = access.film_to_change(db, tx, film_id, :student)
   open.film.add_item(details, tx.now)
-  filing.save(edit db, open)
+  filing.save(edit db, edit tx, open, "Listed “{details.title}”.")
 }
 
 export mutation update(
@@ -61,7 +61,8 @@ export mutation update(
   if details == saved { return details }
 
   open.film.edit_item(number, details, tx.now)
-  filing.save(edit db, open)
+  former = if details.title == saved.title { "" } else { ", which was listed as “{saved.title}”" }
+  filing.save(edit db, edit tx, open, "Edited “{details.title}”{former}.")
   details
 }
 
@@ -69,7 +70,7 @@ export mutation cut(edit db: State, edit tx: Tx, seen: Seen<ShownItem>) {
   var open = access.film_to_change(db, tx, seen.value.film_id, :student)
   check_unchanged(seen, open.film)
   open.film.cut_item(seen.value.number, tx.now)
-  filing.save(edit db, open)
+  filing.save(edit db, edit tx, open, "Cut “{seen.value.details.title}” from the film.")
 }
 
 pub fn check_unchanged(seen: Seen<ShownItem>, film: Film) {

@@ -17,9 +17,10 @@ import ./people
 import ./routes
 import ./state { database }
 
-// Only these can look inside a saved film or note. This doesn't cover a copy that they give out.
+// Only these can look inside a private row. This doesn't cover a copy that they give out.
 claim never uses private_rows.read_as except [
   access.read_film,
+  access.read_history,
   access.read_notes,
   state.State.rules,
 ]

@@ -2,7 +2,7 @@
 import calls { Edit, Seen }
 import server/backend { Tx }
 import ../share/details { Terms }
-import ./access
+import ./access { OpenFilm }
 import ./filing
 import ./items { ShownItem, ShownPermission }
 import ./state { State }
@@ -12,7 +12,7 @@ export mutation record(edit db: State, edit tx: Tx, seen: Seen<ShownItem>, terms
   var open = access.film_to_change(db, tx, seen.value.film_id, :adviser)
   items.check_unchanged(seen, open.film)
   open.film.record_permission(seen.value.number, terms, tx.now)
-  filing.save(edit db, open)
+  filing.save(edit db, edit tx, open, "Recorded a {describe(open, seen.value.number, terms)}.")
 }
 
 export mutation correct(
@@ -29,7 +29,7 @@ export mutation correct(
   if terms == saved { return terms }
 
   open.film.correct_permission(item_number, number, terms, tx.now)
-  filing.save(edit db, open)
+  filing.save(edit db, edit tx, open, "Corrected the {describe(open, item_number, terms)}.")
   terms
 }
 
@@ -39,5 +39,9 @@ export mutation withdraw(edit db: State, edit tx: Tx, seen: Seen<ShownPermission
   terms = open.film.item(item_number).permission(number).terms
   seen.check_unchanged(ShownPermission { ..seen.value, terms })
   open.film.withdraw_permission(item_number, number, tx.now)
-  filing.save(edit db, open)
+  filing.save(edit db, edit tx, open, "Withdrew the {describe(open, item_number, terms)}.")
+}
+
+fn describe(open: OpenFilm, item_number: Int, terms: Terms) -> Text {
+  "permission from {terms.grantor} for “{open.film.item(item_number).details.title}”"
 }

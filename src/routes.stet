@@ -6,6 +6,7 @@ import ./account_mail
 import ./decisions
 import ./desk
 import ./films
+import ./history
 import ./items
 import ./notes
 import ./people
@@ -27,6 +28,7 @@ pub fn add(edit router: backend.Router) {
   decisions.add_routes(edit router)
   desk.add_routes(edit router)
   films.add_routes(edit router)
+  history.add_routes(edit router)
   items.add_routes(edit router)
   notes.add_routes(edit router)
   people.add_routes(edit router)

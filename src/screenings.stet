@@ -92,11 +92,15 @@ fn shown(open: OpenFilm, number: Int) -> ShownScreening {
   ShownScreening { film_id: open.id, number, status: screening.status, since: screening.since }
 }
 
+pub fn event(open: OpenFilm, screening: ShownScreening) -> Text {
+  open.film.screenings[screening.number].request.event
+}
+
 // Returns the new screening's number.
 export mutation ask(edit db: State, edit tx: Tx, film_id: Text, request: Request) -> Int {
   var open = access.film_to_change(db, tx, film_id, :student)
   number = open.film.ask(request, tx.now)
-  filing.save(edit db, open)
+  filing.save(edit db, edit tx, open, "Asked about {request.event}.")
   number
 }
 
@@ -104,12 +108,12 @@ export mutation withdraw(edit db: State, edit tx: Tx, seen: Seen<ShownScreening>
   var open = access.film_to_change(db, tx, seen.value.film_id, :student)
   seen.check_unchanged(shown(open, seen.value.number))
   open.film.withdraw_screening(seen.value.number, tx.now)
-  filing.save(edit db, open)
+  filing.save(edit db, edit tx, open, "Withdrew the request for {event(open, seen.value)}.")
 }
 
 export mutation ask_again(edit db: State, edit tx: Tx, seen: Seen<ShownScreening>) {
   var open = access.film_to_change(db, tx, seen.value.film_id, :student)
   seen.check_unchanged(shown(open, seen.value.number))
   open.film.ask_again(seen.value.number, tx.now)
-  filing.save(edit db, open)
+  filing.save(edit db, edit tx, open, "Asked again about {event(open, seen.value)}.")
 }

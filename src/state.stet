@@ -17,6 +17,9 @@ pub type UserName = Text
 // An adviser's note on a film, or on one of its items.
 pub data Note { item_number: Int?, text: NoteText, written_at: Moment }
 
+// A line of a film's history.
+pub data Entry { text: Text, user_id: Text, at: Moment }
+
 // `last_day` is that of a film's last screening, so that the desk can skip earlier years' films.
 pub data FilmIndexes { student: store.Index<Text>, last_day: store.Index<Date> }
 
@@ -37,6 +40,9 @@ pub type State {
 
   // By film and id. A note's owner is its author.
   pub notes: store.Table<(Text, Text), Private<Note>> = store.Table(),
+
+  // By film and position. An entry's owner is the film's student.
+  pub history: store.Table<(Text, Int), Private<Entry>> = store.Table(),
 }
 
 pub State is store.Tables
@@ -60,7 +66,7 @@ pub State is saved_state.Stored {
   // This runs after every change, whichever mutation, job or sign-up made it. If a rule is broken,
   // nothing is saved.
   fn rules(before: State, after: State, edit tx: saved_state.Tx) {
-    State { names, films, notes } = after
+    State { names, films, notes, history } = after
     is_adviser = tx.role >= Role.adviser.rank()
     today = calendar.today(tx.now)
 
@@ -75,6 +81,9 @@ pub State is saved_state.Stored {
     })
 
     tx.guard_rule("a note is changed only by the adviser who wrote it", own_notes)
+
+    history_is_fixed = history.all_old_rows(before.history, _ => false)
+    tx.guard_rule("a film's history is never rewritten", history_is_fixed)
 
     in_own_name = films.all_new_values(before.films, row => row.owner, id => id == tx.user_id)
     tx.guard_rule("nobody puts a film in someone else's name", in_own_name)

@@ -43,6 +43,7 @@ fn broken_rule(user_id: Str, make_edit: fn(edit State)) -> Text {
   var before = State {}
   before.films.insert("1", Private("ann", low_tide()))
   before.notes.insert(("1", "a"), note_by("rita"))
+  before.history.insert(("1", 0), listing())
   var after = copy before
   var tx = saved_state.fake_tx(user_id, day("2027-03-01").start_of_day(), role.rank())
   make_edit(edit after)
@@ -77,6 +78,16 @@ test "a note is changed only by the adviser who wrote it" {
   for student in ["ann", "bo"] {
     expect broken_rule(student, db => db.notes.put(("1", "b"), note_by(student))).contains(rule)
   }
+}
+
+fn listing(text: Str = "Listed “Blue Hour”.") -> Private<Entry> {
+  Private("ann", Entry { text, user_id: "ann", at: Moment.epoch() })
+}
+
+test "a film's history is never rewritten" {
+  expect broken_rule("ann", db => db.history.put(("1", 1), listing())) == ""
+  expect broken_rule("ann", db => db.history.put(("1", 0), listing(text: ""))).contains("history")
+  expect broken_rule("rita", db => db.history.remove(("1", 0))).contains("history")
 }
 
 test "nobody puts a film in someone else's name" {

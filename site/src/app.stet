@@ -7,6 +7,7 @@ import ./account_screen
 import ./check_screen
 import ./film_screen
 import ./films_screen
+import ./history_screen
 import ./home_screen
 import ./people_screen
 import ./reset_screens

@@ -63,6 +63,11 @@ view FilmHeader(film: FilmPage) {
           "Edit film"
         </button>
       }
+      if not film.is_empty {
+        <a class="button ghost" href="/films/{film.id}/history">
+          <Icon name={icons.history}/>"History"
+        </a>
+      }
       <a class="button primary" href="/films/{film.id}/check">"Can I screen it there?"</a>
     </div>
   </header>
