@@ -3,6 +3,7 @@ import server/backend { Tx }
 import server/private_rows { Private }
 import ./access { OpenFilm }
 import ./state { Entry, State }
+import ./status_mail
 
 // `what` says what the user did, as a sentence for the film's history.
 pub fn save(edit db: State, edit tx: Tx, open: OpenFilm, what: Str) {
@@ -14,8 +15,9 @@ pub fn save(edit db: State, edit tx: Tx, open: OpenFilm, what: Str) {
 
   record(edit db, edit tx, open, what)
   for number, screening in open.film.screenings {
-    is_moved = was.screenings.get(number)?.status != screening.status
-    if is_moved and screening.status is :reopened {
+    if was.screenings.get(number)?.status == screening.status { continue }
+    status_mail.queue(edit tx, open, number, screening.status)
+    if screening.status is :reopened {
       record(edit db, edit tx, open, "That reopened the clearance for {screening.request.event}.")
     }
   }

@@ -1,0 +1,72 @@
+// Mails a student when one of their screenings is cleared, declined or reopened. Without this, they
+// might show a film on the strength of a clearance that has since been taken back.
+import error
+import json { Json }
+import smtp
+import server/backend { Tx }
+import server/jobs
+import server/mail
+import ../share/status { Status }
+import ./access { OpenFilm }
+import ./mail_settings { Mailer }
+import ./model/screening { Screening }
+import ./roles { Role }
+import ./state { database }
+
+data Notice { student_id: Text, film_id: Text, number: Int, status: Status }
+
+Notice is Json { is_saved = true }
+
+data Notices {}
+
+Notices is jobs.Queue {
+  name = "status_mail"
+  Value = Notice
+}
+
+// Call this in the change that gives the screening its new status.
+pub fn queue(edit tx: Tx, open: OpenFilm, number: Int, status: Status) {
+  if status is :waiting | :withdrawn { return }  // The student did that themselves.
+
+  notice = Notice { student_id: open.student_id, film_id: open.id, number, status }
+  Notices {}.add(edit tx, open.student_id, notice)
+}
+
+// Runs until the server stops. `account_mail.send_links` logs what's wrong with the settings.
+pub fn send_queued() {
+  (mailer, site_url) = (mail_settings.mailer(), mail_settings.site_url()) catch _ { return }
+  Notices {}.run_calls(database, :one_peer, job => send(mailer, site_url, job.value))
+}
+
+fn send(mailer: Mailer, site_url: Href, notice: Notice) {
+  Notice { student_id, film_id, number, status } = notice
+  student = database.members().get(student_id) else return
+  open = access.read_film(database.state(), student_id, Role.student.rank(), film_id) else return
+  screening = open.film.screenings.get(number) else return
+
+  // Mail can be held up and tried again in any order, and a late "Cleared" would mislead.
+  if screening.status != status or student.disabled { return }
+
+  address = smtp.Address.parse_international(student.name)
+    else fail jobs.give_up(error.other("a student's address can't be read"))
+  link: Href = "{site_url}/films/{film_id}/screenings/{number}"
+  subject: Text = "{status.label}: {open.film.details.title} at {screening.request.event}"
+  message = smtp.Mail {
+    sender: smtp.Mailbox { name: "", address: mailer.sender },
+    to: [smtp.Mailbox { name: "", address }],
+    subject: subject.words().list().join(" "),  // A header can't have a line break.
+    text: "{summary(screening)}\n\nSee where it stands now:\n{link}\n",
+  }
+
+  with mail.Transport = mailer.relay { jobs.require_sent(mail.try_send("", message)) }
+}
+
+fn summary(screening: Screening) -> Text {
+  event = screening.request.event
+  news: Text = match screening.status {
+    :reopened => "Your film is no longer cleared for {event}, and needs a new decision."
+    else => "The rights adviser has {screening.status.name} your screening at {event}."
+  }
+
+  "{news}\n\n{screening.remark}".trim()
+}
