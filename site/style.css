@@ -82,3 +82,15 @@ fieldset[name=code] { display: contents }
 .history { margin: 0; padding: 0; max-width: 44rem; list-style: none }
 .history li { position: relative; margin: 0 0 0 0.25rem; padding: 0 0 1rem 1.25rem; border-inline-start: 1px solid var(--border) }
 .history li::before { content: ""; position: absolute; inset: 0.45em auto auto -5px; width: 9px; height: 9px; border-radius: 50%; background: var(--primary-text) }
+
+/* The letter of clearance */
+.card.letter { --gap: 1.25rem; width: 100%; max-width: 48rem; margin-inline: auto; padding: clamp(1rem, 5vw, 3rem) }
+.letter dl { display: grid; grid-template-columns: auto 1fr; gap: 0.375rem 2rem }
+.letter dt { color: var(--muted-foreground); font-weight: 400 }
+.letter dt, .letter dd { margin: 0 }
+.letter .permission { margin: 0; break-inside: avoid }
+
+@media print {
+  .screen-only, .shell > header { display: none }
+  .card.letter { padding: 0; border: 0; box-shadow: none }
+}

@@ -139,6 +139,25 @@ test "a run is reopened until its last day is over everywhere, and is then final
   })
 }
 
+test "the letter lists the permissions behind a clearance, and goes when that's reopened"
+    with test_tabs {
+  play(() => {
+    (ann, adviser, film) = ready_to_clear()
+    permit(adviser, film, 0, scope([:japan]))
+    send_clear(adviser, film)
+    tab = ann.open_tab("/films/{film}/screenings/0")
+    tab.click("Letter of clearance")
+    expect tab.texts(css(".letter dd"))
+      == ["Nuit Courte", "France", "Festival", "Mar 8 – Mar 10, 2027", "Admin, on Mar 1, 2027"]
+    expect tab.texts(css(".letter h3")) == ["Blue Hour (music), by permission of Tern Records"]
+    expect tab.texts(css(".letter li")) == ["France", "Festival", "Jan 1 – Dec 31, 2027"]
+
+    add_item(ann, film, "Harbor")
+    expect becomes_true(5s, () => tab.count(css(".letter")) == 0)
+    expect tab.is_visible("This screening isn't cleared, so it has no letter.")
+  })
+}
+
 // ## Between people
 
 test "an adviser can't clear from an outdated list, even if the new one is covered too" {

@@ -9,6 +9,7 @@ import ./film_screen
 import ./films_screen
 import ./history_screen
 import ./home_screen
+import ./letter_screen
 import ./people_screen
 import ./reset_screens
 import ./screening_screen

@@ -52,7 +52,7 @@ pub view PermissionRow(permission: ShownPermission, may_change: Bool) {
   }
 }
 
-view ScopeFacts(scope: Scope) {
+pub view ScopeFacts(scope: Scope) {
   <ul class="facts">
     <li><Icon name={icons.globe}/>{wording.territories(scope.territories)}</li>
     <li><Icon name={icons.projector}/>{wording.showings(scope.showings)}</li>

@@ -1,5 +1,6 @@
 // One screening: where it stands, and how each borrowed item measures up to it.
 import calls
+import icons { Icon }
 import widgets/dialog
 import widgets/relative_time { RelativeTime }
 import ../../src/items { ShownItem }
@@ -40,6 +41,12 @@ view ScreeningScreen(id: Text, number: Int) at "/films/{id}/screenings/{number}"
     <aside class="stack">
       <div class="card stack standing">
         <Standing report={@report}/>
+        if @report.review.screening.status is :cleared {
+          <a class="button" href="/films/{id}/screenings/{number}/letter">
+            <Icon name={icons.file_check}/>
+            "Letter of clearance"
+          </a>
+        }
         match @report.side {
           _ if @report.is_over => {}
           :student => <StudentActions report={@report}/>

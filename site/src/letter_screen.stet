@@ -1,0 +1,67 @@
+// A cleared screening as a page to print, for an event that asks for proof.
+import icons { Icon }
+import locale
+import ../../share/details { ItemDetails, Terms }
+import ../../src/screenings { ScreeningReport }
+import ./layout { BackLink, Shell }
+import ./permission_row { Conditions, ScopeFacts }
+import ./wording
+
+view LetterScreen(id: Text, number: Int) at "/films/{id}/screenings/{number}/letter" in Shell {
+  live report = await Server.screenings.one(id, number)
+  live is_cleared = @report.review.screening.status is :cleared
+
+  <title>"Clearance for {@report.film_title} at {@report.request.event}"</title>
+  <div class="row screen-only">
+    <BackLink to="/films/{id}/screenings/{number}" label={@report.request.event}/>
+    if @is_cleared {
+      <button class="primary end" on.click={Window.print()}>
+        <Icon name={icons.printer}/>
+        "Print or save as PDF"
+      </button>
+    }
+  </div>
+  if @is_cleared {
+    <Letter report={@report}/>
+  } else {
+    <p class="empty">"This screening isn't cleared, so it has no letter."</p>
+  }
+}
+
+view Letter(report: ScreeningReport) {
+  live occasion = report.request.occasion
+
+  <article class="card stack letter">
+    <hgroup>
+      <p class="eyebrow">"Letter of clearance"</p>
+      <h1>{report.film_title}</h1>
+      <p>"A film by {report.student}"</p>
+    </hgroup>
+    <dl>
+      <dt>"Event"</dt><dd>{report.request.event}</dd>
+      <dt>"Country"</dt><dd>{@occasion.territory.label}</dd>
+      <dt>"Kind of showing"</dt><dd>{@occasion.showing.label}</dd>
+      <dt>"Dates"</dt><dd>{wording.days(@occasion.first_day, @occasion.last_day)}</dd>
+      <dt>"Cleared by"</dt>
+      <dd>"{report.decided_by}, on {locale.moment_date(report.review.screening.since)}"</dd>
+    </dl>
+    if not report.remark.is_blank() { <blockquote class="typed">{report.remark}</blockquote> }
+    <h2>"Borrowed items and their permissions"</h2>
+    if report.findings.is_empty() { <p>"The film lists nothing borrowed."</p> }
+    for finding in report.findings {
+      if finding.verdict is :covered(terms) { <Credit details={finding.details} terms={terms}/> }
+    }
+    <small class="muted">
+      "This is for the event and the items above alone. It lapses if an item is added to the film, or if a permission that it needs is withdrawn."
+    </small>
+  </article>
+}
+
+view Credit(details: ItemDetails, terms: Terms) {
+  <div class="permission">
+    <h3>"{details.title} ({details.medium.name}), by permission of {terms.grantor}"</h3>
+    if not details.usage.is_blank() { <p class="muted typed">{details.usage}</p> }
+    <ScopeFacts scope={terms.scope}/>
+    <Conditions text={terms.conditions}/>
+  </div>
+}
