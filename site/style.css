@@ -24,6 +24,17 @@
 .sign-in-again::backdrop { background: var(--background) }
 fieldset[name=code] { display: contents }
 
+/* The visitor's screen */
+.welcome { display: grid; grid-template-columns: repeat(auto-fit, minmax(min(26rem, 100%), 1fr)); min-height: 100dvh }
+.welcome .sign-in { width: calc(100% - 2rem); margin: 2rem auto; align-self: center }
+.pitch { display: grid; align-content: center; gap: 1rem; padding: clamp(1.5rem, 7vw, 6rem); color: #f4f2ff; background: radial-gradient(120% 90% at 0 0, #4b47a8, #17152e 70%) }
+.pitch > * { margin: 0 }
+.pitch > svg { width: 3rem; height: 3rem; color: #f5c96b }
+.pitch h1 { font-size: clamp(2rem, 4vw, 3.25rem); line-height: 1.1 }
+.pitch p { font-size: 1.25rem }
+.pitch ol { display: grid; gap: 0.5rem; padding-inline-start: 1.25rem; font-size: 1rem }
+.pitch li::marker { color: #f5c96b; font-weight: 700 }
+
 /* Borrowed items */
 .item { display: grid; gap: 0.75rem }
 .item-heading { display: grid; grid-template-columns: auto minmax(0, 1fr) auto; gap: 0.75rem; align-items: start }

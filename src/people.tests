@@ -1,4 +1,4 @@
-import test_tabs { open_tab }
+import test_tabs { css, open_tab }
 import server/scenarios { TestClient, anonymous, checkpoint }
 import ./account { mailed_code, signed_in }
 import ./main { play }
@@ -23,6 +23,7 @@ test "an admin invites an adviser, demotes them, and disables them" with scenari
   play(() => {
     (office, since) = (signed_in("admin").open_tab("/"), checkpoint())
     office.click("People")
+    office.click("Invite someone")
     office.type("Their name", "ann")
     office.type("Their email", "ann@example.com")
     office.type("Their role", "adviser")
@@ -31,9 +32,13 @@ test "an admin invites an adviser, demotes them, and disables them" with scenari
 
     ann = signed_in("ann")
     expect ann.send(Server.people.list()).size == 2
-    office.click("Make ann@example.com student")
+    office.reload()
+    expect office.texts(css("td"))[5..9] == ["ann", "ann@example.com", "Adviser", "Active"]
+    office.click("Change ann@example.com")
+    office.click("Make student")
     expect ann.send(Server.people.list()) fails e and e.kind is :forbidden
-    office.click("Disable ann@example.com")
+    office.click("Change ann@example.com")
+    office.click("Disable")
     expect ann.send(Server.people.list()) fails e and e.kind is :signed_out
   })
 }
