@@ -38,5 +38,5 @@ Privacy:
 - A film lists up to 500 items, counting those that were cut, and 500 screenings.
 - The same event, country, kind and dates can't be asked about twice. A student can ask again about a screening that was declined or withdrawn.
 - Advisers read each other's notes. A note can't be edited, and only its author can delete it. A film with no items or screenings takes no notes.
-- A student can rename a film. Its clearances stand, and its history records the old title.
+- A student can rename a film. Its clearances stand, and their letters also give the title that was cleared.
 - A student is mailed when a screening is cleared, declined or reopened, unless its status has changed again before the mail can go.

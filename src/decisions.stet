@@ -22,14 +22,14 @@ export mutation decline(edit db: State, edit tx: Tx, seen: Seen<Review>, remark:
   filing.save(edit db, edit tx, open, "Declined {event}. {remark}".trim())
 }
 
-// Refuses if the film's list, or the screening's status, isn't what the adviser was shown.
+// Refuses if the film's list or title, or the screening's status, isn't what the adviser was shown.
 fn open_as_seen(db: State, tx: Tx, seen: Seen<Review>) -> OpenFilm {
   open = access.film_to_change(db, tx, seen.value.screening.film_id, :adviser)
   current = screenings.review(open, seen.value.screening.number)
   message = if current.list_revision != seen.value.list_revision {
     "The film's list has changed since you saw it. Look through it again before you decide."
   } else {
-    "Someone has just changed this screening. See where it stands before you decide."
+    "Someone has just changed this screening or its film. See where it stands before you decide."
   }
 
   seen.check_unchanged(current, message: message)
@@ -38,5 +38,6 @@ fn open_as_seen(db: State, tx: Tx, seen: Seen<Review>) -> OpenFilm {
 
 // This keeps the revision that the adviser sent, so that `State.rules` can compare it for itself.
 fn decision(tx: Tx, seen: Seen<Review>) -> Decision {
-  Decision { adviser_id: tx.user_id, list_revision: seen.value.list_revision }
+  Review { film_title, list_revision, .. } = seen.value
+  Decision { adviser_id: tx.user_id, film_title, list_revision }
 }

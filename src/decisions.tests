@@ -1,8 +1,9 @@
+import calls { Edit }
 import tasks
 import test_tabs { css }
 import server/scenarios { TestClient, becomes_true, kill, start, wait }
 import ../share/coverage { Occasion, festival }
-import ../share/details { ItemDetails }
+import ../share/details { FilmDetails, ItemDetails }
 import ../share/territory { Territory }
 import ./account { joined, signed_in }
 import ./films { add_film }
@@ -152,6 +153,12 @@ test "the letter lists the permissions behind a clearance, and goes when that's 
     expect tab.texts(css(".letter h3")) == ["Blue Hour (music), by permission of Tern Records"]
     expect tab.texts(css(".letter li")) == ["France", "Festival", "Jan 1 – Dec 31, 2027"]
 
+    renaming = Edit.of(FilmDetails { title: "Low Tide" }, FilmDetails { title: "Ebb" })
+    _ = ann.send(Server.films.update(film, renaming))
+    expect becomes_true(5s, () => tab.texts(css(".letter h1")) == ["Ebb"])
+    expect tab.is_visible("Cleared under the title")
+      and tab.texts(css(".letter dd"))[4] == "Low Tide"
+
     add_item(ann, film, "Harbor")
     expect becomes_true(5s, () => tab.count(css(".letter")) == 0)
     expect tab.is_visible("This screening isn't cleared, so it has no letter.")
@@ -246,7 +253,7 @@ test "a request that was withdrawn can't be decided" {
     review = report(adviser, film).review
     ann.send(Server.screenings.withdraw(Seen.of(review.screening)))
     expect adviser.send(Server.decisions.clear(Seen.of(review), "")) fails e
-      and e.message.starts_with("Someone has just changed this screening.")
+      and e.message.starts_with("Someone has just changed this screening")
     expect send_clear(adviser, film) fails e and e.message.contains("has withdrawn")
     expect send_decline(adviser, film, "No") fails e and e.message.contains("has withdrawn")
   })

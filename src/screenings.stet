@@ -15,16 +15,16 @@ import ./state { State }
 pub data ShownScreening { film_id: Text, number: Int, status: Status, since: Moment }
 
 // All that an adviser's decision depends on.
-pub data Review { screening: ShownScreening, list_revision: Int }
+pub data Review { screening: ShownScreening, film_title: Text, list_revision: Int }
 
 pub data ScreeningReport {
   review: Review,
-  film_title: Text,
   student: Text,
   side: Side,
   request: Request,
   remark: Text,
-  decided_by: Text,  // "" unless it's cleared or declined
+  decided_by: Text,     // "" unless it's cleared or declined
+  former_title: Text?,  // the film's title at that decision, if it has changed since
   is_over: Bool,
   findings: List<Finding>,
 }
@@ -48,14 +48,15 @@ export query try_out(user: User, db: State, film_id: Text, occasion: Occasion) -
 export query one(user: User, db: State, now: Now, film_id: Text, number: Int) -> ScreeningReport {
   open = access.film(db, user, film_id)
   screening = open.film.screenings.get(number) else fail calls.not_found()
+  decided_title = screening.decision?.film_title
   ScreeningReport {
     review: review(open, number),
-    film_title: open.film.details.title,
     student: account.name_of(db, open.student_id),
     side: open.side,
     request: screening.request,
     remark: screening.remark,
     decided_by: account.name_of(db, screening.decision?.adviser_id else ""),
+    former_title: if decided_title != open.film.details.title { decided_title } else { none },
     is_over: screening.is_over(today(now)),
     findings: open.film.findings_for(screening, now),
   }
@@ -84,7 +85,11 @@ pub fn summaries(open: OpenFilm, now: Moment) -> List<ScreeningSummary> {
 }
 
 pub fn review(open: OpenFilm, number: Int) -> Review {
-  Review { screening: shown(open, number), list_revision: open.film.list_revision }
+  Review {
+    screening: shown(open, number),
+    film_title: open.film.details.title,
+    list_revision: open.film.list_revision,
+  }
 }
 
 fn shown(open: OpenFilm, number: Int) -> ShownScreening {

@@ -11,7 +11,7 @@ view LetterScreen(id: Text, number: Int) at "/films/{id}/screenings/{number}/let
   live report = await Server.screenings.one(id, number)
   live is_cleared = @report.review.screening.status is :cleared
 
-  <title>"Clearance for {@report.film_title} at {@report.request.event}"</title>
+  <title>"Clearance for {@report.review.film_title} at {@report.request.event}"</title>
   <div class="row screen-only">
     <BackLink to="/films/{id}/screenings/{number}" label={@report.request.event}/>
     if @is_cleared {
@@ -34,7 +34,7 @@ view Letter(report: ScreeningReport) {
   <article class="card stack letter">
     <hgroup>
       <p class="eyebrow">"Letter of clearance"</p>
-      <h1>{report.film_title}</h1>
+      <h1>{report.review.film_title}</h1>
       <p>"A film by {report.student}"</p>
     </hgroup>
     <dl>
@@ -42,6 +42,7 @@ view Letter(report: ScreeningReport) {
       <dt>"Country"</dt><dd>{@occasion.territory.label}</dd>
       <dt>"Kind of showing"</dt><dd>{@occasion.showing.label}</dd>
       <dt>"Dates"</dt><dd>{wording.days(@occasion.first_day, @occasion.last_day)}</dd>
+      if report.former_title is some(title) { <dt>"Cleared under the title"</dt><dd>{title}</dd> }
       <dt>"Cleared by"</dt>
       <dd>"{report.decided_by}, on {locale.moment_date(report.review.screening.since)}"</dd>
     </dl>

@@ -16,10 +16,10 @@ import ./wording
 view ScreeningScreen(id: Text, number: Int) at "/films/{id}/screenings/{number}" in Shell {
   live report = await Server.screenings.one(id, number)
 
-  <title>"{@report.film_title} at {@report.request.event}"</title>
+  <title>"{@report.review.film_title} at {@report.request.event}"</title>
   <header>
     <hgroup>
-      <BackLink to="/films/{id}" label="{@report.film_title}, by {@report.student}"/>
+      <BackLink to="/films/{id}" label="{@report.review.film_title}, by {@report.student}"/>
       <h1>{@report.request.event}</h1>
       <p>{wording.occasion(@report.request.occasion)}</p>
     </hgroup>

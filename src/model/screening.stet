@@ -11,8 +11,9 @@ pub data Screening {
   decision: Decision? = none,  // while it's cleared or declined
 }
 
-// Who decided, and which revision of the film's list they were looking at.
-pub data Decision { adviser_id: Text, list_revision: Int }
+// Who decided, and what they were looking at. The title is kept so that a student can't get a
+// letter for another film by renaming this one.
+pub data Decision { adviser_id: Text, film_title: Text, list_revision: Int }
 
 // A run that has begun isn't over, since it still has days to come.
 pub fn Screening.is_over(self, today: Date) -> Bool { @request.occasion.last_day < today }
