@@ -14,6 +14,8 @@
 .typed { white-space: pre-line; overflow-wrap: anywhere }
 .two-lines { display: grid }
 .film-card { display: grid; grid-template-columns: repeat(auto-fit, minmax(min(20rem, 100%), 1fr)); gap: 1rem 3rem; align-items: start }
+.pairs { display: grid; grid-template-columns: auto minmax(0, 1fr); gap: 0.375rem 1.5rem; align-items: baseline }
+.pairs > * { margin: 0 }
 .short-form { max-width: 32rem }
 
 .sign-in { width: 100%; max-width: 24rem; margin-inline: auto }
@@ -96,9 +98,6 @@ fieldset[name=code] { display: contents }
 
 /* The letter of clearance */
 .card.letter { --gap: 1.25rem; width: 100%; max-width: 48rem; margin-inline: auto; padding: clamp(1rem, 5vw, 3rem) }
-.letter dl { display: grid; grid-template-columns: auto 1fr; gap: 0.375rem 2rem }
-.letter dt { color: var(--muted-foreground); font-weight: 400 }
-.letter dt, .letter dd { margin: 0 }
 .letter .permission { margin: 0; break-inside: avoid }
 
 @media print {

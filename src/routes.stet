@@ -11,6 +11,7 @@ import ./items
 import ./notes
 import ./people
 import ./permissions
+import ./reach
 import ./reset
 import ./screenings
 import ./state { database }
@@ -34,6 +35,7 @@ pub fn add(edit router: backend.Router) {
   notes.add_routes(edit router)
   people.add_routes(edit router)
   permissions.add_routes(edit router)
+  reach.add_routes(edit router)
   reset.add_routes(edit router)
   screenings.add_routes(edit router)
   backend.add_sign_out(edit router, database)

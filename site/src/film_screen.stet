@@ -1,21 +1,24 @@
 // One film, as its student or an adviser sees it.
-import editing { Draft }
 import icons { Icon }
+import locale
 import router
 import widgets/dialog
-import ../../share/details { FilmDetails }
 import ../../src/films { FilmPage }
+import ../../src/reach { Reach }
 import ../../src/screenings
+import ./film_forms { FilmEditor }
 import ./item_list { ItemList }
-import ./layout { BackLink, Field, FormButtons, FormDialog, LongField, Shell }
+import ./layout { BackLink, Shell }
 import ./notes_panel { NotesPanel }
 import ./screening_list { ScreeningsSection }
+import ./wording
 import ../../src/items
 
 view FilmScreen(id: Text) at "/films/{id}" in Shell {
   live film = await Server.films.one(id)
   live items = await Server.items.list(id)
   live planned = await Server.screenings.list(id)
+  live covered = await Server.reach.for_today(id)
   live clearances = @planned.count(it => it.status is :cleared and not it.is_over)
 
   <title>{@film.details.title}</title>
@@ -25,8 +28,28 @@ view FilmScreen(id: Text) at "/films/{id}" in Shell {
     <aside class="stack">
       <ScreeningsSection screenings={@planned}/>
       if @film.side is :adviser and not @film.is_empty { <NotesPanel film_id={id}/> }
+      if @items.any(it => not it.is_cut) { <ReachSection reach={@covered}/> }
     </aside>
   </div>
+}
+
+view ReachSection(reach: Reach) {
+  <section class="reach">
+    <hgroup>
+      <h2>"Where every item is covered"</h2>
+      <p>"On {locale.date(reach.day)}. Each screening still has to be cleared."</p>
+    </hgroup>
+    <dl class="pairs">
+      for kind in reach.kinds {
+        <dt>{kind.showing.label}</dt>
+        if kind.territories.is_empty() {
+          <dd class="muted">"Nowhere"</dd>
+        } else {
+          <dd class="success">{wording.territories(kind.territories)}</dd>
+        }
+      }
+    </dl>
+  </section>
 }
 
 view FilmHeader(film: FilmPage) {
@@ -72,45 +95,4 @@ view FilmHeader(film: FilmPage) {
     </div>
   </header>
   if @is_editing { <FilmEditor film={film} on.close={@is_editing = false}/> }
-}
-
-view FilmEditor(film: FilmPage, on.close) {
-  var draft = Draft.of(film.details)
-
-  <FormDialog title="Edit film" on.close={on.close()}>
-    <form
-      edits={edit @draft}
-      key={film.id}
-      on.submit={
-        await Server.films.update(film.id, form)
-        on.close()
-      }
-    >
-      <FilmFields film={edit @draft}/>
-      <FormButtons label="Save" on.cancel={on.close()}/>
-    </form>
-  </FormDialog>
-}
-
-pub view NewFilmDialog(on.close) {
-  var draft = Draft<FilmDetails>.blank()
-
-  <FormDialog title="Add a film" on.close={on.close()}>
-    <form
-      edits={edit @draft}
-      key={1}
-      on.submit={
-        id = await Server.films.add(form)
-        router.push("/films/{id}")
-      }
-    >
-      <FilmFields film={edit @draft}/>
-      <FormButtons label="Add film" on.cancel={on.close()}/>
-    </form>
-  </FormDialog>
-}
-
-view FilmFields(edit film: Draft<FilmDetails>) {
-  <Field label="Title" value={edit @film.title} required autofocus autocomplete="off"/>
-  <LongField label="Logline (optional)" value={edit @film.logline}/>
 }

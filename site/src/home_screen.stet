@@ -3,7 +3,7 @@ import icons { Icon }
 import ../../src/desk
 import ../../src/films { OwnFilm }
 import ./desk_view { DeskView, Tray }
-import ./film_screen { NewFilmDialog }
+import ./film_forms { NewFilmDialog }
 import ./layout { Shell }
 import ./screening_list { ScreeningList }
 

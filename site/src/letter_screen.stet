@@ -37,7 +37,7 @@ view Letter(report: ScreeningReport) {
       <h1>{report.review.film_title}</h1>
       <p>"A film by {report.student}"</p>
     </hgroup>
-    <dl>
+    <dl class="pairs">
       <dt>"Event"</dt><dd>{report.request.event}</dd>
       <dt>"Country"</dt><dd>{@occasion.territory.label}</dd>
       <dt>"Kind of showing"</dt><dd>{@occasion.showing.label}</dd>

@@ -11,7 +11,7 @@ pub fn Film.clear(edit self, number: Int, decision: Decision, remark: Str, now: 
   claim if succeeds { @screenings[number].status is :cleared }
 
   screening = @to_decide(number, :cleared, now)
-  if not covers(@items, screening.request.occasion) {
+  if not @is_covered(screening.request.occasion) {
     fail calls.invalid(
       "This can't be cleared, since no one permission covers {@name_gaps(screening)}."
     )
@@ -40,6 +40,8 @@ fn Film.name_gaps(self, screening: Screening) -> Text {
   gaps = findings.check(@items, screening.request.occasion).filter(it => it.verdict is :gap(_))
   gaps.map(gap => Text("“{gap.details.title}”")).join(" or ")
 }
+
+pub fn Film.is_covered(self, occasion: Occasion) -> Bool { covers(@items, occasion) }
 
 fn covers(items: [Item], occasion: Occasion) -> Bool {
   items.all(it => not it.is_in_film() or it.is_covered(occasion))

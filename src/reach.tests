@@ -1,0 +1,24 @@
+import test_tabs { css }
+import server/scenarios
+import ../share/coverage { Scope, day }
+import ./items { add_item }
+import ./main { play }
+import ./permissions { film_with_song, permit, scope }
+
+test "a film is covered today only where all of its items are" with scenarios, test_tabs {
+  play(() => {
+    (ann, adviser, film) = film_with_song()
+    add_item(ann, film, "Harbor")
+    permit(adviser, film, 0, scope([:worldwide], showings: [:festival, :online, :gallery]))
+    permit(adviser, film, 1, scope([:spain, :france], showings: [:festival, :cinema]))
+    permit(adviser, film, 1, scope([:japan]))
+    permit(adviser, film, 1, scope([:worldwide], showings: [:online]))
+    gallery = scope([:worldwide], showings: [:gallery])
+    permit(adviser, film, 1, Scope { ..gallery, first_day: day("2027-03-02") })
+
+    tab = ann.open_tab("/films/{film}")
+    expect tab.texts(css(".reach dt"))[..3] == ["Festival", "Online", "Cinema release"]
+    expect tab.texts(css(".reach dd"))
+      == ["France, Japan, Spain", "Worldwide", "Nowhere", "Nowhere", "Nowhere", "Nowhere"]
+  })
+}
