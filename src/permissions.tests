@@ -70,6 +70,21 @@ test "an adviser records, corrects and withdraws a permission, as the student wa
   })
 }
 
+test "the European Union is entered as its members, which can be removed again" with test_tabs {
+  play(() => {
+    (_, adviser, film) = film_with_song()
+    desk = adviser.open_tab("/films/{film}")
+    desk.click("Record a permission for Blue Hour")
+    desk.type("Countries", "Norway")
+    desk.click(role(:option, "Norway"))
+    desk.press_in("Countries", "backspace")
+    expect desk.count(css(".chip")) == 0
+    desk.type("Countries", "eu")
+    desk.click(role(:option, "European Union"))
+    expect desk.count(css(".chip")) == 27
+  })
+}
+
 test "the form says what a permission lacks" with test_tabs {
   play(() => {
     (_, adviser, film) = film_with_song()

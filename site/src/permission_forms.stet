@@ -90,15 +90,20 @@ view TerritoriesField(edit chosen: Draft<Territories>) {
   var typed = ""
   live listed = @chosen.value() else []
 
+  // `set` takes only a valid value, and the person may have removed every country.
+  fn choose(territories: List<Territory>) {
+    if Territories.of(territories) is some(valid) { @chosen.set(valid) } else { @chosen.clear() }
+  }
+
   <div class="labeled" form-part={edit @chosen}>
     <label for="territories">"Countries"</label>
     <combobox.MultiSelect
       id="territories"
-      placeholder="Type a country, or Worldwide"
+      placeholder="A country, EU or Worldwide"
       chosen={@listed.map(territory_options.option)}
-      options={territory_options.matching(@typed)}
+      options={territory_options.matching_with_union(@typed)}
       on.search={@typed = value}
-      on.change={@chosen.set(value.filter_map(it => Territory.from_name(it.value)))}
+      on.change={choose(territory_options.territories(value))}
     />
   </div>
 }
