@@ -13,7 +13,6 @@
 .eyebrow a { display: inline-flex; align-items: center; gap: 0.25rem; text-decoration: none }
 .typed { white-space: pre-line; overflow-wrap: anywhere }
 .two-lines { display: grid }
-.film-card { display: grid; grid-template-columns: repeat(auto-fit, minmax(min(20rem, 100%), 1fr)); gap: 1rem 3rem; align-items: start }
 .pairs { display: grid; grid-template-columns: auto minmax(0, 1fr); gap: 0.375rem 1.5rem; align-items: baseline }
 .pairs > * { margin: 0 }
 .short-form { max-width: 32rem }
@@ -37,27 +36,44 @@ fieldset[name=code] { display: contents }
 .pitch ol { display: grid; gap: 0.5rem; padding-inline-start: 1.25rem; font-size: 1rem }
 .pitch li::marker { color: #f5c96b; font-weight: 700 }
 
+/* A student's film, as a clapperboard */
+.card.film-card { display: grid; grid-template-columns: repeat(auto-fit, minmax(min(22rem, 100%), 1fr)); padding: 0; overflow: hidden }
+.film-card > * { margin: 0; padding: 1.5rem }
+.film-card h2 { font: 600 1.75rem/1.15 var(--font-heading); overflow-wrap: anywhere }
+.film-card h2 a { color: inherit; text-decoration: none }
+.slate { --gap: 0.75rem; align-content: start; color: #f4f2ff; background: #24222e }
+.slate .button:not(.primary) { background: #3c394c }
+.slate::before { content: ""; height: 1.25rem; margin: -1.5rem -1.5rem 0.5rem; background: repeating-linear-gradient(115deg, #f4f2ff 0 1.75rem, #24222e 1.75rem 3.5rem); border-block: 2px solid #111 }
+
 /* Borrowed items */
 .item { display: grid; gap: 0.75rem }
+.item > *, .item-heading :is(h3, p), .permission > *, .note > * { margin-block: 0 }
 .item-heading { display: grid; grid-template-columns: auto minmax(0, 1fr) auto; gap: 0.75rem; align-items: start }
-.item-heading h3 { overflow-wrap: anywhere }
+.item-heading h3 { font-size: 1rem; overflow-wrap: anywhere }
 .item-heading p { font-size: 0.875rem }
 .item-heading > .row { --gap: 0.25rem; justify-content: end }
 .medium { display: grid; place-items: center; width: 2.25rem; height: 2.25rem; border-radius: var(--radius); background: var(--muted); color: var(--primary-text) }
 
 /* Permissions */
-.permission { display: grid; gap: 0.25rem; padding-block-start: 0.75rem; border-block-start: 1px solid var(--border); font-size: 0.875rem }
+.permission { display: grid; gap: 0.25rem; max-width: none; padding-block-start: 0.75rem; border-block-start: 1px solid var(--border); font-size: 0.875rem }
 .permission h4 { font: inherit; font-weight: 600; overflow-wrap: anywhere }
-.permission > .row { --gap: 0.25rem }
+.permission > .row { --gap: 0.25rem; flex-wrap: nowrap; align-items: baseline }
+.permission > .row > button { flex: none }
 .facts { display: flex; flex-wrap: wrap; gap: 0.25rem 1.25rem; margin: 0; padding: 0; list-style: none }
 .facts li { display: flex; gap: 0.4rem; margin: 0 }
 .facts svg { flex: none; margin-block-start: 0.15em; color: var(--muted-foreground) }
 .conditions { color: var(--muted-foreground) }
 .choices { display: grid; grid-template-columns: repeat(auto-fit, minmax(9rem, 1fr)); gap: 0.5rem }
 .labeled { display: grid; gap: 0.375rem }
+.labeled > input { width: 100% }
+form > hr { margin: 0 }
 
 @media (width > 40rem) {
-  .permission { margin-inline-start: 3rem }
+  .item > :is(.permission, .remedy) { margin-inline-start: 3rem }
+}
+
+@media (width <= 40rem) {
+  .item-heading > .row:has(.record) { grid-column: 2 / -1; justify-content: start }
 }
 
 /* A main column with a narrower one beside it */
@@ -66,7 +82,6 @@ fieldset[name=code] { display: contents }
 @media (width > 56rem) {
   .with-aside { grid-template-columns: minmax(0, 1fr) 22rem }
   .with-aside.aside-first { grid-template-columns: 24rem minmax(0, 1fr) }
-  .item > .remedy { margin-inline-start: 3rem }
 }
 
 @media (width <= 56rem) {
@@ -80,7 +95,11 @@ fieldset[name=code] { display: contents }
 .frames:empty { display: none }
 .frames span { width: 1.5rem; height: 1rem; border-radius: 2px; background: #4cc38a }
 .frames .gap { background: #f2655f }
-.item.gap { border-inline-start: 3px solid var(--destructive) }
+.item.gap { border-color: color-mix(in oklab, var(--destructive) 45%, var(--border)) }
+.item.gap .medium { background: var(--destructive-soft); color: var(--destructive) }
+.tally h2 { margin: 0; font-size: 1.25rem }
+.standing > button { width: 100% }
+.standing blockquote { margin: 0; font-style: normal }
 .mark { display: flex; gap: 0.3rem }
 .mark svg { flex: none; margin-block-start: 0.15em; color: var(--success) }
 .mark.unmet, .mark.unmet svg { color: var(--destructive); font-weight: 600 }
@@ -94,11 +113,12 @@ fieldset[name=code] { display: contents }
 /* A film's history */
 .history { margin: 0; padding: 0; max-width: 44rem; list-style: none }
 .history li { position: relative; margin: 0 0 0 0.25rem; padding: 0 0 1rem 1.25rem; border-inline-start: 1px solid var(--border) }
+.history p { margin: 0 }
 .history li::before { content: ""; position: absolute; inset: 0.45em auto auto -5px; width: 9px; height: 9px; border-radius: 50%; background: var(--primary-text) }
 
 /* The letter of clearance */
 .card.letter { --gap: 1.25rem; width: 100%; max-width: 48rem; margin-inline: auto; padding: clamp(1rem, 5vw, 3rem) }
-.letter .permission { margin: 0; break-inside: avoid }
+.letter .permission { break-inside: avoid }
 
 @media print {
   .screen-only, .shell > header { display: none }

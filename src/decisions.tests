@@ -150,7 +150,7 @@ test "the letter lists the permissions behind a clearance, and goes when that's 
     tab.click("Letter of clearance")
     expect tab.texts(css(".letter dd"))
       == ["Nuit Courte", "France", "Festival", "Mar 8 – Mar 10, 2027", "Admin, on Mar 1, 2027"]
-    expect tab.texts(css(".letter h3")) == ["Blue Hour (music), by permission of Tern Records"]
+    expect tab.texts(css(".letter h3")) == ["Music: Blue Hour, by permission of Tern Records"]
     expect tab.texts(css(".letter li")) == ["France", "Festival", "Jan 1 – Dec 31, 2027"]
 
     renaming = Edit.of(FilmDetails { title: "Low Tide" }, FilmDetails { title: "Ebb" })

@@ -59,7 +59,7 @@ test "an adviser records, corrects and withdraws a permission, as the student wa
       == ["France, Spain", "Festival, Online", "From Feb 1, 2027, with no end"]
     expect home.texts(css(".item button")) == ["Cut"]
 
-    desk.click("Correct the permission from Tern Records")
+    desk.click("Edit the permission from Tern Records")
     desk.type("Last day, if it ends", "2028-01-31")
     desk.click("Save")
     expect desk.texts(facts)[2] == "Feb 1, 2027 – Jan 31, 2028"

@@ -99,7 +99,7 @@ view ScreeningTable(entries: List<DeskEntry>, empty: Str) {
   live table =
     data_table.table(@lines, it => "{it.film_id}/{it.number}", @columns, default_sort: "first_day")
 
-  <data_table.Search table={@table}/>
+  <div><data_table.Search table={@table}/></div>
   <data_table.Table table={@table} label="Screenings" empty={empty}>
     view cell(line, field) {
       match field {

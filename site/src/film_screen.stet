@@ -91,7 +91,9 @@ view FilmHeader(film: FilmPage) {
           <Icon name={icons.history}/>"History"
         </a>
       }
-      <a class="button primary" href="/films/{film.id}/check">"Can I screen it there?"</a>
+      <a class="button primary" href="/films/{film.id}/check">
+        if film.side is :student { "Can I screen it there?" } else { "Check an event" }
+      </a>
     </div>
   </header>
   if @is_editing { <FilmEditor film={film} on.close={@is_editing = false}/> }

@@ -44,7 +44,7 @@ view OwnFilms(own_films: List<OwnFilm>) {
 
 view FilmCard(film: OwnFilm) {
   <article class="card film-card">
-    <div class="stack">
+    <div class="slate stack dark">
       <h2><a href="/films/{film.id}">{film.details.title}</a></h2>
       if not film.details.logline.is_blank() { <p class="typed">{film.details.logline}</p> }
       <p class="muted borrowed">
@@ -55,13 +55,16 @@ view FilmCard(film: OwnFilm) {
       </p>
       <div class="row">
         <a class="button" href="/films/{film.id}">"Open the list"</a>
-        <a class="button" href="/films/{film.id}/check">"Can I screen it there?"</a>
+        <a class="button primary" href="/films/{film.id}/check">"Can I screen it there?"</a>
       </div>
     </div>
-    if film.upcoming.is_empty() {
-      <p class="muted">"No screening is coming up."</p>
-    } else {
-      <ScreeningList screenings={film.upcoming}/>
-    }
+    <div>
+      <h3>"Screenings to come"</h3>
+      if film.upcoming.is_empty() {
+        <p class="muted">"None yet. Check an event, and ask the adviser to clear it."</p>
+      } else {
+        <ScreeningList screenings={film.upcoming}/>
+      }
+    </div>
   </article>
 }

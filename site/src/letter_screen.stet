@@ -60,7 +60,7 @@ view Letter(report: ScreeningReport) {
 
 view Credit(details: ItemDetails, terms: Terms) {
   <div class="permission">
-    <h3>"{details.title} ({details.medium.name}), by permission of {terms.grantor}"</h3>
+    <h3>"{details.medium.label}: {details.title}, by permission of {terms.grantor}"</h3>
     if not details.usage.is_blank() { <p class="muted typed">{details.usage}</p> }
     <ScopeFacts scope={terms.scope}/>
     <Conditions text={terms.conditions}/>

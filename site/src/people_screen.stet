@@ -57,7 +57,7 @@ view PeopleScreen() at "/people" in Shell {
     <button class="primary" on.click={@is_inviting = true}>"Invite someone"</button>
   </header>
   <div class="stack">
-    <data_table.Search table={@table}/>
+    <div><data_table.Search table={@table}/></div>
     <data_table.Table table={@table} label="People">
       view cell(line, field) {
         if field != "actions" {

@@ -2,6 +2,7 @@
 import calls
 import editing { Draft }
 import widgets/combobox
+import widgets/toasts
 import ../../share/coverage { Showing, Territories }
 import ../../share/details { Terms }
 import ../../share/territory { Territory }
@@ -16,7 +17,11 @@ pub view RecordButton(item: ShownItem) {
   live decision = calls.deciding_on(item)
   var is_open = false
 
-  <button class="small" aria-label="Record a permission for {@title}" on.click={@is_open = true}>
+  <button
+    class="small record"
+    aria-label="Record a permission for {@title}"
+    on.click={@is_open = true}
+  >
     "Record a permission"
   </button>
   if @is_open {
@@ -35,6 +40,7 @@ view NewPermissionDialog(item: ShownItem, seen: calls.Seen<ShownItem>, on.close)
       key={item.number}
       on.submit={
         await Server.permissions.record(seen, form)
+        toasts.show("The permission has been recorded.", kind: :success)
         on.close()
       }
     >
@@ -91,7 +97,7 @@ view TerritoriesField(edit chosen: Draft<Territories>) {
   live listed = @chosen.value() else []
 
   // `set` takes only a valid value, and the person may have removed every country.
-  fn choose(territories: List<Territory>) {
+  fn choose(take territories: List<Territory>) {
     if Territories.of(territories) is some(valid) { @chosen.set(valid) } else { @chosen.clear() }
   }
 

@@ -30,10 +30,10 @@ pub view PermissionRow(permission: ShownPermission, may_change: Bool) {
       if may_change {
         <button
           class="ghost small end"
-          aria-label="Correct the permission from {@grantor}"
+          aria-label="Edit the permission from {@grantor}"
           on.click={@is_editing = true}
         >
-          "Correct"
+          "Edit"
         </button>
         <button
           class="ghost small"

@@ -78,8 +78,8 @@ view Standing(report: ScreeningReport) {
 fn explanation(report: ScreeningReport) -> Text {
   match report.review.screening.status {
     :waiting | :reopened if report.is_over => "Its dates passed without a clearance."
-    :waiting => "This isn't cleared yet. It's with the rights adviser."
-    :reopened => "This is no longer cleared, and is back with the rights adviser."
+    :waiting => "This isn't cleared yet, and needs an adviser's decision."
+    :reopened => "This is no longer cleared, and needs a new decision."
     :cleared => "{report.decided_by} cleared this screening."
     :declined => "{report.decided_by} declined this screening."
     :withdrawn => "{report.student} withdrew this request."
