@@ -8,7 +8,7 @@ import server/store
 import ../share/text_limits { NoteText }
 import ./model/calendar
 import ./model/film { Film }
-import ./model/film_rules
+import ./model/film_rules { Change }
 import ./roles { Role }
 
 pub type UserName = Text
@@ -64,14 +64,14 @@ pub State is saved_state.Stored {
   staff_role = Role.adviser.rank()  // The lowest rank for an export that takes `Staff`.
 
   // This runs after every change, whichever mutation, job or sign-up made it. If a rule is broken,
-  // nothing is saved.
+  // nothing is saved. Each `proved require` has `stet prove` show that no change can break it.
   fn rules(before: State, after: State, edit tx: saved_state.Tx) {
     State { names, films, notes, history } = after
     is_adviser = tx.role >= Role.adviser.rank()
-    today = calendar.today(tx.now)
 
     only_own_name = names.all_changes(before.names, (member_id, _, _) => member_id == tx.user_id)
-    tx.guard_rule("only an adviser can set someone else's name", only_own_name or is_adviser)
+    kept = tx.keeps_rule("only an adviser can set someone else's name", only_own_name or is_adviser)
+    proved require kept
 
     own_notes = notes.all_changes(before.notes, ((film_id, _), old_row, new_row) => {
       is_adviser
@@ -80,86 +80,92 @@ pub State is saved_state.Stored {
         and (new_row is not some(is_now) or is_now.owner == tx.user_id)
     })
 
-    tx.guard_rule("a note is changed only by the adviser who wrote it", own_notes)
+    kept_own_notes = tx.keeps_rule("a note is changed only by the adviser who wrote it", own_notes)
+    proved require kept_own_notes
 
     history_is_fixed = history.all_old_rows(before.history, _ => false)
-    tx.guard_rule("a film's history is never rewritten", history_is_fixed)
+    kept_history_is_fixed = tx.keeps_rule("a film's history is never rewritten", history_is_fixed)
+    proved require kept_history_is_fixed
 
     in_own_name = films.all_new_values(before.films, row => row.owner, id => id == tx.user_id)
-    tx.guard_rule("nobody puts a film in someone else's name", in_own_name)
+    kept_in_own_name = tx.keeps_rule("nobody puts a film in someone else's name", in_own_name)
+    proved require kept_in_own_name
 
     only_own_films = films.all_old_rows(before.films, row => row.owner == tx.user_id or is_adviser)
-    tx.guard_rule("a student changes only their own films", only_own_films)
+    kept_only_own_films = tx.keeps_rule("a student changes only their own films", only_own_films)
+    proved require kept_only_own_films
 
-    by_student = all_film_changes(before, after, (owner, was, is_now) => {
-      owner == tx.user_id or film_rules.keeps_list(was, is_now)
-    })
+    by_student = all_film_changes(before, after, tx, it => it.leaves_list_to_student())
+    kept_by_student =
+      tx.keeps_rule("only its student changes a film's list, or asks to screen it", by_student)
+    proved require kept_by_student
 
-    tx.guard_rule("only its student changes a film's list, or asks to screen it", by_student)
+    by_adviser = all_film_changes(before, after, tx, it => it.leaves_permissions_to_adviser())
+    kept_by_adviser =
+      tx.keeps_rule("only an adviser records a permission, and not on their own film", by_adviser)
+    proved require kept_by_adviser
 
-    by_adviser = all_film_changes(before, after, (owner, was, is_now) => {
-      (is_adviser and owner != tx.user_id) or film_rules.keeps_permissions(was, is_now)
-    })
+    same_works = all_film_changes(before, after, tx, it => it.keeps_licensed_items())
+    kept_same_works =
+      tx.keeps_rule("a permission is never carried over to a different work", same_works)
+    proved require kept_same_works
 
-    tx.guard_rule("only an adviser records a permission, and not on their own film", by_adviser)
+    decisions = all_film_changes(before, after, tx, it => it.leaves_decisions_to_adviser())
+    kept_decisions = tx.keeps_rule("only an adviser decides, and not on their own film", decisions)
+    proved require kept_decisions
 
-    same_works = all_film_changes(before, after, (_, was, is_now) => {
-      film_rules.keeps_licensed_items(was, is_now)
-    })
+    licensed = all_film_changes(before, after, tx, it => it.clears_only_licensed())
+    kept_licensed =
+      tx.keeps_rule("a screening is cleared only if one permission covers each item", licensed)
+    proved require kept_licensed
 
-    tx.guard_rule("a permission is never carried over to a different work", same_works)
+    current_list = all_film_changes(before, after, tx, it => it.clears_only_from_current_list())
+    kept_current_list = tx.keeps_rule("no screening is cleared from an outdated list", current_list)
+    proved require kept_current_list
 
-    decided_by_adviser = all_film_changes(before, after, (owner, was, is_now) => {
-      (is_adviser and owner != tx.user_id) or film_rules.decides_nothing(was, is_now)
-    })
+    reopened = all_film_changes(before, after, tx, it => it.reopens_for_new_item())
+    kept_reopened = tx.keeps_rule("adding an item reopens the clearances to come", reopened)
+    proved require kept_reopened
 
-    tx.guard_rule("only an adviser decides, and not on their own film", decided_by_adviser)
+    still_licensed = all_film_changes(before, after, tx, it => it.leaves_no_unlicensed_clearance())
+    kept_still_licensed =
+      tx.keeps_rule("no clearance to come outlives a permission that it needs", still_licensed)
+    proved require kept_still_licensed
 
-    licensed = all_film_changes(before, after, (_, was, is_now) => {
-      film_rules.clears_only_licensed(was, is_now)
-    })
-
-    tx.guard_rule("a screening is cleared only if one permission covers each item", licensed)
-
-    current_list = all_film_changes(before, after, (_, was, is_now) => {
-      film_rules.clears_only_from_current_list(was, is_now)
-    })
-
-    tx.guard_rule("no screening is cleared from an outdated list", current_list)
-
-    reopened = all_film_changes(before, after, (_, was, is_now) => {
-      film_rules.reopens_for_new_item(was, is_now, today)
-    })
-
-    tx.guard_rule("adding an item reopens the clearances to come", reopened)
-
-    still_licensed = all_film_changes(before, after, (_, was, is_now) => {
-      film_rules.leaves_no_unlicensed_clearance(was, is_now, today)
-    })
-
-    tx.guard_rule("no clearance to come outlives a permission that it needs", still_licensed)
-
-    same_events = all_film_changes(before, after, (_, was, is_now) => {
-      film_rules.keeps_screenings(was, is_now, today)
-    })
-
-    tx.guard_rule("a screening stays the same event, and is final once it's over", same_events)
+    same_events = all_film_changes(before, after, tx, it => it.keeps_screenings())
+    kept_same_events =
+      tx.keeps_rule("a screening stays the same event, and is final once it's over", same_events)
+    proved require kept_same_events
   }
 }
 
-// Tests each film that changed, giving `rule` its student's id, and the film before and after. A
-// film counts as empty before it's added and after it's removed.
-fn all_film_changes(before: State, after: State, rule: fn(Text, Film, Film) -> Bool) -> Bool {
+// Tests each film that changed. One counts as empty before it's added and after it's removed.
+fn all_film_changes(
+  before: State,
+  after: State,
+  tx: saved_state.Tx,
+  rule: fn(Change) -> Bool,
+) -> Bool {
   after.films.all_changes(before.films, (_, old_row, new_row) => match (old_row, new_row) {
-    (some(was), some(is_now)) => rule(was.owner, inside(was), inside(is_now))
-    (none, some(added)) => rule(added.owner, emptied(inside(added)), inside(added))
-    (some(removed), none) => rule(removed.owner, inside(removed), emptied(inside(removed)))
+    (some(was), some(row)) => rule(change(tx, was.owner, inside(was), inside(row)))
+    (none, some(row)) => rule(change(tx, row.owner, emptied(inside(row)), inside(row)))
+    (some(was), none) => rule(change(tx, was.owner, inside(was), emptied(inside(was))))
     (none, none) => true
   })
+}
+
+fn change(tx: saved_state.Tx, student_id: Str, take before: Film, take after: Film) -> Change {
+  Change {
+    before,
+    after,
+    today: calendar.today(tx.now),
+    is_by_student: tx.user_id == student_id,
+    is_by_adviser: tx.user_id != student_id and tx.role >= Role.adviser.rank(),
+  }
 }
 
 fn inside(stored: Private<Film>) -> Film {
   stored.read(private_rows.read_as(stored.owner)) else panic("its owner can read it")
 }
 
-fn emptied(film: Film) -> Film { Film { details: film.details } }
+fn emptied(film: Film) -> Film { Film { ..film, items: [], screenings: [] } }

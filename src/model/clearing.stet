@@ -44,6 +44,8 @@ fn Film.name_gaps(self, screening: Screening) -> Text {
 pub fn Film.is_covered(self, occasion: Occasion) -> Bool { covers(@items, occasion) }
 
 fn covers(items: [Item], occasion: Occasion) -> Bool {
+  claim result == film_rules.is_licensed(items, occasion)
+
   items.all(it => not it.is_in_film() or it.is_covered(occasion))
 }
 
@@ -51,6 +53,19 @@ fn covers(items: [Item], occasion: Occasion) -> Bool {
 // reopens each clearance to come that the list no longer supports. A new item has no permission, so
 // adding one reopens them all.
 fn Film.revise_list(edit self, take items: List<Item>, cause: Str, now: Moment) {
+  claim identical(@items, old items) and identical(@details, old @details)
+  claim @list_revision == old @list_revision + 1 and @screenings.size == old @screenings.size
+  claim every i in 0..@screenings.size {
+    was = old @screenings[i]
+    if was.status is :cleared
+        and today(now) <= was.request.occasion.last_day
+        and not film_rules.is_licensed(@items, was.request.occasion) {
+      @screenings[i].status is :reopened and identical(@screenings[i].request, was.request)
+    } else {
+      identical(@screenings[i], was)
+    }
+  }
+
   @screenings = @screenings.map(screening => rechecked(screening, items, cause, now))
   @items = items
   @list_revision += 1
