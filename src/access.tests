@@ -2,6 +2,7 @@ import calls { Seen }
 import server/access_test { Customer }
 import server/scenarios { TestClient, anonymous }
 import server/two_worlds
+import ../share/details { FilmDetails }
 import ./account { joined, signed_in }
 import ./decisions { send_clear, send_decline }
 import ./films { add_film }
@@ -34,6 +35,19 @@ test "only advisers can tell what a student's email address is" with scenarios {
       () => admin.post_call(Server.people.invite("Ann", "ann@example.com", :student)),
       () => admin.post_call(Server.people.invite("Ann", "amy@example.com", :student)),
     )
+  })
+}
+
+test "a student can't tell that another has a film, or anything about it" with scenarios {
+  set_time_limit(5m)
+  two_worlds.run(play, worlds => {
+    (ann, bo, adviser) = (joined("ann"), joined("bo"), signed_in("admin"))
+    _ = worlds.secretly(owner: ann, outsiders: [bo, anonymous()], () => {
+      use_every_route(ann, adviser, "ann")
+      ann.post_call(Server.films.add(FilmDetails { title: "Low Tide" }))
+    })
+
+    use_every_route(bo, adviser, "bo")
   })
 }
 

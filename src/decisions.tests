@@ -1,6 +1,6 @@
 import calls { Edit }
 import tasks
-import test_tabs { css }
+import test_tabs { css, role }
 import server/scenarios { TestClient, becomes_true, kill, start, wait }
 import ../share/coverage { Occasion, festival }
 import ../share/details { FilmDetails, ItemDetails }
@@ -40,6 +40,29 @@ test "a screening with a gap can't be cleared, and the refusal names each gap" w
     expect adviser.open_tab("/films/{film}/screenings/0").is_disabled("Clear screening")
     expect send_clear(adviser, film) fails e
       and e.message == "This can't be cleared, since no one permission covers “Harbor” or “Poster”."
+  })
+}
+
+test "an adviser fills a gap from the screening's own page, and clears it in one press"
+    with test_tabs {
+  play(() => {
+    (ann, adviser, film) = film_with_song()
+    _ = request(ann, film, "Nuit Courte", spring_festival())
+    desk = adviser.open_tab("/")
+    desk.click("Nuit Courte")
+    desk.click("Record a permission for Blue Hour")
+    desk.type("Granted by", "Tern Records")
+    desk.type("Countries", "France")
+    desk.click(role(:option, "France"))
+    desk.click("Festival")
+    desk.type("First day", "2027-03-08")
+    desk.click("Record permission")
+    expect desk.texts(css(".tally h2")) == ["Its one item is covered"]
+
+    desk.set_network(each(:ok, :lost_reply(1)))
+    desk.click("Clear screening")
+    wait(45s)
+    expect desk.is_visible("Admin cleared this screening.") and desk.count(css(".form-error")) == 0
   })
 }
 

@@ -8,6 +8,7 @@ import ./films { add_film }
 import ./items { add_item, shown_item }
 import ./main { play }
 import ./people { id_of, invited }
+import ./permissions { first_permission, rescope, scope }
 import ./screenings { report }
 
 with scenarios
@@ -56,6 +57,16 @@ test "a student can't read, add or delete a note, even once they're an adviser" 
   })
 }
 
+test "a note stays with its film, and is closed to an adviser who's demoted" {
+  play(() => {
+    ((ann, admin, film), (rita, rita_id)) = (ready_to_clear(), invited("rita", :adviser))
+    rita.send(Server.notes.add(film, none, "They want 400."))
+    expect rita.send(Server.notes.list(add_film(ann, "Salt"))).notes.is_empty()
+    admin.send(Server.people.set_role(rita_id, :student))
+    expect rita.send(Server.notes.list(film)) fails e and e.kind is :not_found
+  })
+}
+
 test "a note needs something to be about" {
   play(() => {
     (ann, adviser) = (joined("ann"), signed_in("admin"))
@@ -80,6 +91,9 @@ test "nothing that a student reads or does tells them that there's a note" {
 
     ann.send(Server.screenings.withdraw(Seen.of(report(ann, film).review.screening)))
     ann.send(Server.screenings.ask_again(Seen.of(report(ann, film).review.screening)))
+    permission = first_permission(ann, film, 0)
+    expect rescope(ann, permission, scope([:worldwide])) fails _
+    expect ann.send(Server.permissions.withdraw(Seen.of(permission))) fails _
     ann.send(Server.items.cut(Seen.of(shown_item(ann, film, 0))))
   })
 }

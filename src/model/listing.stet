@@ -56,10 +56,8 @@ pub fn Film.correct_permission(
 
 pub fn Film.withdraw_permission(edit self, item_number: Int, number: Int, now: Moment) {
   var changed = @item(item_number)
-  changed.permissions[number] = Permission {
-    ..changed.permission(number),
-    withdrawn_on: today(now),
-  }
+  saved = changed.permission(number)
+  changed.permissions[number] = Permission { ..saved, withdrawn_on: today(now) }
 
   @put_item(item_number, changed, now)
 }
