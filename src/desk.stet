@@ -13,8 +13,11 @@ pub data DeskEntry { screening: ScreeningSummary, film_title: Text, student: Tex
 // A screening that's waiting for a permission.
 pub data Need { key number: Int, event: Text, occasion: Occasion }
 
-// An item that falls short for at least one request that needs a decision.
-pub data Chase { item: ShownItem, film_title: Text, needs: List<Need> }
+// An item that falls short for at least one request that needs a decision. Only the soonest few
+// are listed, since a film with many items and requests would otherwise swamp the desk.
+pub data Chase { item: ShownItem, film_title: Text, needs: List<Need>, later_needs: Int }
+
+const max_needs = 3
 
 // Each list has the most urgent first.
 pub data Desk { entries: List<DeskEntry> = [], chases: List<Chase> = [] }
@@ -42,10 +45,12 @@ fn chases(open: OpenFilm, undecided: [ScreeningSummary]) -> List<Chase> {
   for number, item in open.film.items {
     held_up = undecided.filter(it => item.is_in_film() and not item.is_covered(it.occasion))
     if held_up.is_empty() { continue }
+    soonest = held_up[..min(held_up.size, max_needs)]
     found.push(Chase {
       item: ShownItem { film_id: open.id, number, details: item.details },
       film_title: open.film.details.title,
-      needs: held_up.map(it => Need { number: it.number, event: it.event, occasion: it.occasion }),
+      later_needs: held_up.size - soonest.size,
+      needs: soonest.map(it => Need { number: it.number, event: it.event, occasion: it.occasion }),
     })
   }
 

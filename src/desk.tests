@@ -60,6 +60,18 @@ test "each item to chase says which requests wait for it" with test_tabs {
   })
 }
 
+test "an item to chase lists the three soonest requests, and counts the rest" with test_tabs {
+  play(() => {
+    (ann, adviser, film) = ready_to_clear()
+    for month in [9, 5, 8, 6, 7] {
+      _ = request(ann, film, "{month}", festival(:peru, "2027-0{month}-01", "2027-0{month}-01"))
+    }
+
+    tab = adviser.open_tab("/?tray=to_chase")
+    expect tab.texts(css(".need a")) == ["5", "6", "7"] and tab.is_visible("And 2 later requests")
+  })
+}
+
 test "the table of films and a student's cards count what's still in each film" with test_tabs {
   play(() => {
     (ann, bo, adviser) = busy_school()

@@ -132,6 +132,11 @@ view ChaseList(chases: List<Chase>) {
             <span class="muted">" · {wording.occasion(need.occasion)}"</span>
           </p>
         }
+        if chase.later_needs > 0 {
+          <p class="muted">
+            "And {chase.later_needs.with_noun("later request", "later requests")}"
+          </p>
+        }
       </div>
     </article>
   }
