@@ -329,5 +329,9 @@ test "a past screening keeps the list and the permissions of its last day" with 
     expect tab.texts(css(".tally h2")) == ["All 2 items are covered"]
     expect tab.texts(css(".item h3")) == ["Blue Hour", "Harbor"]
     expect tab.texts(css(".facts li:first-child")) == ["France", "Worldwide"]
+
+    tab.visit("/films/{film}")
+    tab.click("List an item")
+    expect not tab.has_text(css("dialog"), "This will reopen")
   })
 }

@@ -44,6 +44,7 @@ test "the desk counts and lists what's to come, soonest first" with test_tabs {
     expect tab.texts(css(".row-link")) == ["Nuit Courte", "Bilbao", "Rome", "Kyoto"]
     expect tab.texts(css("td .status")) == ["No gaps", "1 gap", "2 gaps", "1 gap"]
     expect tab.texts(css("td small"))[..4] == ["ann", "Festival", "bo", "Festival"]
+    expect tab.texts(css("td"))[1..4] == ["Low Tide ann", "France Festival", "Mar 8 – Mar 10, 2027"]
 
     tab.click("Settled")
     expect tab.texts(css(".row-link")) == ["Oslo", "Lyon"]
@@ -89,6 +90,16 @@ test "a student has no desk, and an adviser's own film isn't on theirs" {
     admin.send(Server.people.set_role(id_of(admin, "ann"), :adviser))
     entries = ann.send(Server.desk.overview())?.entries else []
     expect entries.map(it => copy it.screening.event) == ["Oslo", "Bilbao", "Rome"]
+  })
+}
+
+test "a screening stays on the desk until its last day is over everywhere" {
+  play(() => {
+    (_, adviser, _) = ready_to_clear()
+    wait(242h)  // It's now 11:00 UTC on the day after its last.
+    expect adviser.send(Server.desk.overview())?.entries.size == 1
+    wait(2h)
+    expect adviser.send(Server.desk.overview())?.entries.size == 0
   })
 }
 

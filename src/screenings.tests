@@ -59,6 +59,9 @@ test "the check names each item that falls short, and how" with test_tabs {
     fill_in(tab, "France", "2027-06-11", "")
     expect tab.texts(css(".tally h2")) == ["1 of 4 items falls short"]
     expect tab.texts(css(".gap h3")) == ["Jingle"]
+
+    fill_in(tab, "Spain", "2026-12-31", "2028-01-01")
+    expect tab.texts(css(".unmet"))[0] == "Only Jan 1 – Dec 31, 2027"
   })
 }
 
