@@ -65,7 +65,7 @@ fieldset[name=code] { display: contents }
 .conditions { color: var(--muted-foreground) }
 .choices { display: grid; grid-template-columns: repeat(auto-fit, minmax(9rem, 1fr)); gap: 0.5rem }
 .labeled { display: grid; gap: 0.375rem }
-.labeled > input { width: 100% }
+#territory { width: 100% }
 form > hr { margin: 0 }
 
 @media (width > 40rem) {
@@ -99,7 +99,7 @@ form > hr { margin: 0 }
 .item.gap .medium { background: var(--destructive-soft); color: var(--destructive) }
 .tally h2 { margin: 0; font-size: 1.25rem }
 .standing > button { width: 100% }
-.standing blockquote { margin: 0; font-style: normal }
+.standing blockquote { margin: 0; padding: 0.75rem; border: 0; border-radius: var(--radius); background: var(--muted); color: inherit; font-style: normal }
 .mark { display: flex; gap: 0.3rem }
 .mark svg { flex: none; margin-block-start: 0.15em; color: var(--success) }
 .mark.unmet, .mark.unmet svg { color: var(--destructive); font-weight: 600 }

@@ -64,6 +64,7 @@ pub view PermissionEditor(permission: ShownPermission, on.close) {
       }
     >
       <TermsFields terms={edit @draft}/>
+      <p class="muted">"A clearance to come is reopened if this leaves it uncovered."</p>
       <FormButtons label="Save" on.cancel={on.close()}/>
     </form>
   </FormDialog>
