@@ -32,7 +32,8 @@ Privacy:
 - Cutting an item leaves clearances as they are. The item and its permissions stay on record.
 - A screening's details can't be edited. The student withdraws it and asks afresh.
 - A screening can't be asked for once its first day has passed.
-- A screening that's over shows the list and the permissions as they stood on its last day.
+- A screening that's over shows the list and the permissions as they stood on its last day. That includes an item that's edited later.
+- A film keeps up to 500 earlier wordings of its items for past screenings. After that, an item that a past screening shows as it reads now can't be edited, and the student cuts it and lists the new one.
 - Declining takes a reason, which the student sees. An adviser can decline a screening that was cleared, and clear one that was declined.
 - A film can be deleted only until it has an item or a screening.
 - A film lists up to 500 items, counting those that were cut, and 500 screenings.

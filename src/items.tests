@@ -1,8 +1,9 @@
 import test_tabs { css }
-import server/scenarios { TestClient }
+import server/scenarios { TestClient, wait }
 import ./account { joined, signed_in }
 import ./films { add_film }
 import ./main { play }
+import ./screenings { report, request, spring_festival }
 
 with scenarios
 
@@ -75,6 +76,21 @@ test "an item isn't cut or edited from a screen that's behind" {
       and e.message == "That item has been cut from the film."
     expect retitle(ann, ShownItem { ..item, number: each(-1, 1) }, "X") fails e
       and e.kind is :not_found
+  })
+}
+
+test "a past screening names an item as it was listed then, though it's edited later" {
+  play(() => {
+    ann = joined("ann")
+    film = add_film(ann, "Low Tide")
+    add_item(ann, film, "Blue Hour")
+    _ = request(ann, film, "Nuit Courte", spring_festival())
+    wait(252h)  // The festival's last day is now over everywhere.
+    for title in ["Another Song", "A Third Song"] {
+      retitle(ann, shown_item(ann, film, 0), title)
+      expect shown_item(ann, film, 0).details.title == title
+      expect report(ann, film).findings.map(it => Text(it.details.title)) == ["Blue Hour"]
+    }
   })
 }
 

@@ -11,7 +11,7 @@ import ../../share/status { Status }
 import ./calendar { today }
 import ./film_rules
 import ./findings { Finding }
-import ./item { EarlierTerms, Item, Permission }
+import ./item { EarlierDetails, EarlierTerms, Item, Permission }
 import ./screening { Decision, Screening }
 
 // Nothing is ever taken out of a film's lists, so a position in one serves as an id.
@@ -25,6 +25,7 @@ pub data Film {
 // Each change rewrites the film's whole row, so one student mustn't be able to make it huge.
 const max_items = 500
 const max_screenings = 500
+const max_earlier_details = 500
 
 pub fn Film.is_empty(self) -> Bool { @items.is_empty() and @screenings.is_empty() }
 

@@ -12,10 +12,11 @@ data Span { place: Place, start: Few, extra_days: Few }
 
 type Step =
   | add_item
+  | edit_item(Few)
   | cut_item(Few)
   | permit(Few, Span)
-  | correct(Few, Span)
-  | withdraw(Few)
+  | correct(Few, Few, Span)
+  | withdraw(Few, Few)
   | ask(Span)
   | clear(Few)
   | next_day
@@ -24,10 +25,15 @@ type Step =
 type Run = (Place, Int, Int)
 
 // An item is none once it's cut, and so is a permission once it's withdrawn.
-type PlainList = List<List<Run?>?>
+data PlainItem { title: Text, permissions: List<Run?> = [] }
+type PlainList = List<PlainItem?>
+
+// An item's position and title, and the latest permission that covers it, if any does.
+type Line = (Int, Text, Terms?)
 
 data Model {
   today: Int = 0,
+  steps_taken: Int = 0,
   list: PlainList = [],
   earlier_lists: List<PlainList> = [],
   screenings: List<(Run, Status)> = [],
@@ -37,34 +43,46 @@ fn Model.run(self, span: Span) -> Run {
   (span.place, @today + span.start, @today + span.start + span.extra_days)
 }
 
-// The positions of the items that fall short.
-fn Model.gaps(self, wanted: Run) -> List<Int> {
-  list = copy (@earlier_lists.get(wanted.2) else @list)
-  var found = List<Int>()
-  for number, entry in list {
-    permissions = entry else continue
-    is_covered = permissions.any(it => {
-      it is some(run) and run.0 == wanted.0 and run.1 <= wanted.1 and wanted.2 <= run.2
-    })
+fn Model.new_title(self) -> Text { "Song {@steps_taken}" }
 
-    if not is_covered { found.push(number) }
+fn Model.lines(self, wanted: Run) -> List<Line> {
+  list = copy (@earlier_lists.get(wanted.2) else @list)
+  var found = List<Line>()
+  for number, entry in list {
+    listed = entry else continue
+    var covering: Terms? = none
+    for permission in listed.permissions {
+      run = permission else continue
+      if run.0 == wanted.0 and run.1 <= wanted.1 and wanted.2 <= run.2 { covering = terms(run) }
+    }
+
+    found.push((number, listed.title, covering))
   }
 
   found
 }
 
-// A step that makes no sense does nothing. Only an item's first permission is ever changed.
+fn Model.has_gap(self, wanted: Run) -> Bool { @lines(wanted).any(line => line.2 is none) }
+
+// A step that makes no sense does nothing.
 fn Model.take_step(edit self, step: Step) {
+  title = @new_title()
+  @steps_taken += 1
   match step {
-    :add_item => @list.push(some([]))
+    :add_item => @list.push(PlainItem { title })
+    :edit_item(i) => if @item(i)?.permissions.size == 0 { @list[i] = PlainItem { title } }
     :cut_item(i) => if i < @list.size { @list[i] = none }
-    :permit(i, span) => @edit_permissions(i, some(@run(span)), is_new: true)
-    :correct(i, span) => @edit_permissions(i, some(@run(span)))
-    :withdraw(i) => @edit_permissions(i, none)
+    :permit(i, span) => {
+      var changed = @item(i) else return
+      changed.permissions.push(@run(span))
+      @list[i] = changed
+    }
+    :correct(i, j, span) => @replace_permission(i, j, @run(span))
+    :withdraw(i, j) => @replace_permission(i, j, none)
     :ask(span) => @screenings.push((@run(span), :waiting))
     :clear(i) => {
       (run, _) = copy (@screenings.get(i) else return)
-      if run.2 >= @today and @gaps(run).is_empty() { @screenings[i].1 = :cleared }
+      if run.2 >= @today and not @has_gap(run) { @screenings[i].1 = :cleared }
     }
     :next_day => {
       @earlier_lists.push(copy @list)
@@ -74,20 +92,20 @@ fn Model.take_step(edit self, step: Step) {
 
   for i in 0..@screenings.size {
     (run, status) = copy @screenings[i]
-    is_unsafe = step is :add_item or not @gaps(run).is_empty()
+    is_unsafe = step is :add_item or @has_gap(run)
     if status is :cleared and run.2 >= @today and is_unsafe { @screenings[i].1 = :reopened }
   }
 }
 
-fn Model.edit_permissions(edit self, i: Int, run: Run?, is_new: Bool = false) {
-  if i >= @list.size { return }
-  if edit @list[i] is some(permissions) {
-    if is_new {
-      permissions.push(run)
-    } else if not permissions.is_empty() and permissions[0] is not none {
-      permissions[0] = run
-    }
-  }
+fn Model.item(self, i: Int) -> PlainItem? {
+  if i < @list.size { @list[i] } else { none }
+}
+
+fn Model.replace_permission(edit self, i: Int, j: Int, run: Run?) {
+  var changed = @item(i) else return
+  if j >= changed.permissions.size or changed.permissions[j] is none { return }
+  changed.permissions[j] = run
+  @list[i] = changed
 }
 
 fn date(number: Int) -> Date {
@@ -110,11 +128,12 @@ fn evening(model: Model) -> Moment { date(model.today).start_of_day() + 20h }
 fn take_step(edit film: Film, model: Model, step: Step) {
   now = evening(model)
   match step {
-    :add_item => film.add_item(ItemDetails { title: "Song" }, now)
+    :add_item => film.add_item(ItemDetails { title: model.new_title() }, now)
+    :edit_item(i) => film.edit_item(i, ItemDetails { title: model.new_title() }, now)
     :cut_item(i) => film.cut_item(i, now)
     :permit(i, span) => film.record_permission(i, terms(model.run(span)), now)
-    :correct(i, span) => film.correct_permission(i, 0, terms(model.run(span)), now)
-    :withdraw(i) => film.withdraw_permission(i, 0, now)
+    :correct(i, j, span) => film.correct_permission(i, j, terms(model.run(span)), now)
+    :withdraw(i, j) => film.withdraw_permission(i, j, now)
     :ask(span) => {
       event: Text = "Event {film.screenings.size}"
       _ = film.ask(Request { event, occasion: occasion(model.run(span)) }, now)
@@ -127,23 +146,73 @@ fn take_step(edit film: Film, model: Model, step: Step) {
   }
 }
 
-test "each screening's status and gaps agree with a plain model, before and after it's over" (
-  steps: List<Step>,
-) {
-  tomorrow = Span { place: :home, start: 1, extra_days: 0 }
-  three_days = Span { place: :home, start: 0, extra_days: 2 }
-  opening: List<Step> = [:add_item, :permit(0, three_days), :ask(tomorrow), :clear(0)]
+fn line(finding: Finding) -> Line {
+  covering = if finding.verdict is :covered(named) { some(copy named) } else { none }
+  (finding.number, finding.details.title, covering)
+}
 
+const tonight = Span { place: :home, start: 0, extra_days: 0 }
+
+// This leaves tomorrow's screening cleared.
+const opening: List<Step> = [
+  :add_item,
+  :permit(0, Span { place: :home, start: 0, extra_days: 2 }),
+  :ask(Span { place: :home, start: 1, extra_days: 0 }),
+  :clear(0),
+]
+
+// This leaves a past screening that had an item with no permission.
+const later_opening: List<Step> = [:add_item, :ask(tonight), :next_day]
+
+fn compare_with_model(steps: [Step]) {
   var film = Film { details: FilmDetails { title: "Low Tide" } }, model = Model {}
-  for step in opening + steps {
+  for step in steps {
     take_step(edit film, model, step) catch _ {}
     model.take_step(step)
     expect film.screenings.map(it => it.status) == model.screenings.map(it => it.1)
     for i, screening in film.screenings {
-      gaps = film.findings_for(screening, evening(model)).filter(it => it.verdict is :gap(_))
-      expect gaps.map(it => it.number) == model.gaps(model.screenings[i].0)
+      lines = film.findings_for(screening, evening(model)).map(line)
+      expect lines == model.lines(model.screenings[i].0)
+
+      // Its letter would otherwise leave an item out.
+      expect screening.status is not :cleared or lines.all(it => it.2 is not none)
     }
   }
+}
+
+test "each screening's status and findings agree with a plain model, before and after it's over" (
+  steps: List<Step>,
+) {
+  compare_with_model(opening + steps)
+  compare_with_model(opening + later_opening + steps)
+}
+
+test "every order of edits, screenings and days agrees with the model" {
+  moves: List<Step> = [:edit_item(0), :ask(tonight), :next_day]
+  for order in 0..3.pow(7) {
+    steps = List.filled_by(7, i => copy moves[order / 3.pow(i) % 3])
+    compare_with_model([Step.add_item] + steps)
+  }
+}
+
+test "an item's earlier wording is kept only for a past screening, and a film keeps up to 500" {
+  var film = Film { details: FilmDetails { title: "Low Tide" } }, model = Model {}
+  for _ in 0..251 { take_step(edit film, model, :add_item) }
+  for days_past in 1..=2 {
+    take_step(edit film, model, :ask(tonight))
+    model.today = days_past
+    for number in 0..250 {
+      for title in ["First try", "Second try"] {
+        film.edit_item(number, ItemDetails { title }, evening(model))
+      }
+    }
+
+    expect film.items.sum(it => it.earlier.size) == 250 * days_past
+  }
+
+  hit = ItemDetails { title: "Hit" }
+  expect film.edit_item(250, hit, evening(model)) fails e and e.message.contains("Cut the item")
+  expect film.edit_item(0, hit, evening(model)) succeeds
 }
 
 test "a film has room for 500 items and 500 screenings" {

@@ -4,15 +4,19 @@ import time { Date }
 import ../../share/coverage { Occasion }
 import ../../share/details { ItemDetails, Terms }
 
-// An item that's cut from the film stays on record, since an earlier screening may have had it.
+// An item that's cut from the film stays on record, since an earlier screening may have had it. So
+// does what it said before an edit, if a screening that was over by then shows that.
 pub data Item {
   details: ItemDetails,
   listed_on: Date,
   cut_on: Date? = none,
   permissions: List<Permission> = [],
+  earlier: List<EarlierDetails> = [],
 }
 
-// So does a permission that's withdrawn, and what one said before each correction.
+pub data EarlierDetails { details: ItemDetails, edited_on: Date }
+
+// A permission that's withdrawn stays on record too, with what it said before each correction.
 pub data Permission {
   terms: Terms,
   recorded_on: Date,
@@ -33,6 +37,11 @@ pub fn Item.is_covered(self, occasion: Occasion) -> Bool {
 // Otherwise a student could get permission for one song, and then rename it to another.
 pub fn Item.is_locked(self) -> Bool { not @permissions.is_empty() }
 
+// Whether `as_on` gives the item's present details for that day.
+pub fn Item.reads_as_on(self, day: Date) -> Bool {
+  @listed_on <= day and @earlier.all(it => it.edited_on <= day)
+}
+
 // Returns a permission that's still in force.
 pub fn Item.permission(self, number: Int) -> Permission {
   found = @permissions.get(number) else fail calls.not_found()
@@ -44,7 +53,8 @@ pub fn Item.permission(self, number: Int) -> Permission {
 // listed later counts as cut.
 pub fn as_on(items: [Item], day: Date) -> List<Item> {
   items.map(item => Item {
-    ..item,
+    details: item.earlier.first_where(it => day < it.edited_on)?.details else item.details,
+    listed_on: item.listed_on,
     cut_on: if day < item.listed_on { day } else { if_by(item.cut_on, day) },
     permissions: item.permissions.filter(it => it.recorded_on <= day).map(it => it.as_on(day)),
   })

@@ -26,7 +26,23 @@ pub fn Film.edit_item(edit self, number: Int, details: ItemDetails, now: Moment)
     )
   }
 
-  @put_item(number, Item { ..saved, details }, now)
+  var changed = Item { ..saved, details }
+  if @is_shown_in_past(saved, now) {
+    if @items.sum(it => it.earlier.size) >= max_earlier_details {
+      fail calls.invalid(
+        "This film can't keep any more earlier wordings. Cut the item, and list the new one."
+      )
+    }
+
+    changed.earlier.push(EarlierDetails { details: saved.details, edited_on: today(now) })
+  }
+
+  @put_item(number, changed, now)
+}
+
+// Whether a screening that's over shows the item as it reads now.
+fn Film.is_shown_in_past(self, shown: Item, now: Moment) -> Bool {
+  @screenings.any(it => it.is_over(today(now)) and shown.reads_as_on(it.request.occasion.last_day))
 }
 
 pub fn Film.cut_item(edit self, number: Int, now: Moment) {
