@@ -136,6 +136,18 @@ pub State is saved_state.Stored {
     kept_same_events =
       tx.keeps_rule("a screening stays the same event, and is final once it's over", same_events)
     proved require kept_same_events
+
+    on_record = all_film_changes(before, after, tx, it => it.keeps_record())
+    kept_on_record = tx.keeps_rule("a list's record is never backdated or rewritten", on_record)
+    proved require kept_on_record
+
+    same_wording = all_film_changes(before, after, tx, it => it.keeps_past_wording())
+    kept_same_wording = tx.keeps_rule("a past screening keeps its items' wording", same_wording)
+    proved require kept_same_wording
+
+    in_time = all_film_changes(before, after, tx, it => it.asks_in_time())
+    kept_in_time = tx.keeps_rule("no screening is asked for after its first day", in_time)
+    proved require kept_in_time
   }
 }
 

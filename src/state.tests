@@ -1,15 +1,20 @@
 // These tests break each rule in `State.rules` on purpose. The mutations never do, so nothing else
 // would notice if a rule were weakened or removed.
 import ../share/coverage { Occasion, day, festival }
-import ../share/details { FilmDetails, Request }
+import ../share/details { FilmDetails, ItemDetails, Request }
 import ../share/status { Status }
 import ./model/findings { permission, song }
+import ./model/item { EarlierDetails, EarlierTerms, Item, Permission }
 import ./model/screening { Decision, Screening }
 import ./permissions { scope }
 
 fn screening(status: Status, occasion: Occasion) -> Screening {
   Screening { request: Request { event: "Shorts", occasion }, status, since: Moment.epoch() }
 }
+
+const today = day("2027-03-01")
+const yesterday = day("2027-02-28")
+const tomorrow = day("2027-03-02")
 
 const over = 0
 const cleared = 1
@@ -41,26 +46,32 @@ fn force_clear(edit film: Film, number: Int, list_revision: Int = 0) {
 }
 
 // Returns the name of the rule that refuses this edit, or "". It starts from a State in which Ann
-// has Low Tide. Rita and Sam are advisers, and so is Ann, which mustn't help her with her own film.
-fn broken_rule(user_id: Str, make_edit: fn(edit State)) -> Text {
+// has the film. Rita and Sam are advisers, and so is Ann, which mustn't help her with her own film.
+fn broken_rule(user_id: Str, make_edit: fn(edit State), start: Film = low_tide()) -> Text {
   role = if user_id == "bo" { Role.student } else { Role.adviser }
   var before = State {}
-  before.films.insert("1", Private("ann", low_tide()))
+  before.films.insert("1", Private("ann", start))
   before.notes.insert(("1", "a"), note_by("rita"))
   before.history.insert(("1", 0), listing())
   var after = copy before
-  var tx = saved_state.fake_tx(user_id, day("2027-03-01").start_of_day(), role.rank())
+  var tx = saved_state.fake_tx(user_id, today.start_of_day() + 20h, role.rank())
   make_edit(edit after)
   saved_state.run_rules(before, after, edit tx)
   tx.broken_rule.map(rule => "{rule.text()}") else ""
 }
 
-// The same, for an edit of Low Tide, which is counted in its list's revision.
-fn rule_against(user_id: Str, make_edit: fn(edit Film)) -> Text {
-  var film = low_tide()
+// The same, for an edit of the film, which is counted in its list's revision.
+fn rule_against(user_id: Str, make_edit: fn(edit Film), start: Film = low_tide()) -> Text {
+  var film = copy start
   make_edit(edit film)
-  if film.items != low_tide().items { film.list_revision += 1 }
-  broken_rule(user_id, db => db.films.put("1", Private("ann", film)))
+  if film.items != start.items { film.list_revision += 1 }
+  broken_rule(user_id, db => db.films.put("1", Private("ann", film)), start: start)
+}
+
+fn new_song(title: Str) -> Item { Item { ..song(title), listed_on: today } }
+
+fn new_permission() -> Permission {
+  Permission { ..permission(scope([:worldwide])), recorded_on: today }
 }
 
 test "only an adviser can set someone else's name" {
@@ -105,9 +116,9 @@ test "a student changes only their own films" {
 }
 
 test "only its student changes a film's list" {
-  expect rule_against("ann", film => film.items[0].cut_on = day("2027-03-01")) == ""
+  expect rule_against("ann", film => film.items[0].cut_on = today) == ""
   rule = "only its student"
-  expect rule_against("rita", film => film.items[0].cut_on = day("2027-03-01")).contains(rule)
+  expect rule_against("rita", film => film.items[0].cut_on = today).contains(rule)
   expect rule_against("rita", film => film.items.push(song("Red Hour"))).contains(rule)
   expect rule_against("rita", film => film.details.title = "High Tide").contains(rule)
   expect rule_against("rita", film => film.screenings.push(copy film.screenings[covered]))
@@ -115,7 +126,7 @@ test "only its student changes a film's list" {
 }
 
 test "only an adviser records a permission, and not on their own film" {
-  world = permission(scope([:worldwide]))
+  world = new_permission()
   expect rule_against("rita", film => film.items[0].permissions.push(world)) == ""
   rule = "only an adviser records"
   expect rule_against("ann", film => film.items[0].permissions.push(world)).contains(rule)
@@ -154,7 +165,7 @@ test "no screening is cleared from an outdated list" {
 test "adding an item reopens the clearances to come" {
   expect rule_against("ann", film => film.items.push(song("Harbor"))).contains("adding an item")
   expect rule_against("ann", film => {
-    film.items.push(song("Harbor"))
+    film.items.push(new_song("Harbor"))
     film.screenings[cleared].status = :reopened
   }) == ""
 }
@@ -169,4 +180,121 @@ test "a screening stays the same event, and is final once it's over" {
     .contains(rule)
   expect rule_against("ann", film => film.screenings[over].status = :withdrawn).contains(rule)
   expect rule_against("ann", film => film.screenings.truncate(uncovered)).contains(rule)
+}
+
+// Low Tide with nothing cleared that's still to come. It also lists Harbor, which has no
+// permission, and Dropped, which was cut and has a permission that was corrected and withdrawn.
+fn lived_in() -> Film {
+  var film = low_tide(), cut = song("Dropped", [scope([:japan])])
+  film.screenings[cleared].status = :waiting
+  cut.cut_on = day("2027-01-20")
+  cut.permissions[0].withdrawn_on = day("2027-01-15")
+  cut.permissions[0].earlier = [
+    EarlierTerms { terms: new_permission().terms, corrected_on: day("2027-01-10") },
+  ]
+
+  film.items.append([song("Harbor"), cut])
+  film
+}
+
+const blue_hour = 0
+const harbor = 1
+const dropped = 2
+
+fn is_rewriting(user_id: Str, make_edit: fn(edit Film)) -> Bool {
+  rule = rule_against(user_id, make_edit, start: lived_in())
+  expect rule == "" or rule.contains("backdated or rewritten")
+  rule != ""
+}
+
+test "whatever happens to a list is dated today" {
+  date = each(yesterday, today, tomorrow)
+  is_wrong = date != today
+  expect is_rewriting("ann", film => film.items.push(Item { ..song("New"), listed_on: date }))
+    == is_wrong
+  expect is_rewriting("ann", film => film.items[harbor].cut_on = date) == is_wrong
+  expect is_rewriting("rita", film => {
+    film.items[harbor].permissions.push(Permission { ..new_permission(), recorded_on: date })
+  }) == is_wrong
+
+  expect is_rewriting("rita", film => film.items[blue_hour].permissions[0].withdrawn_on = date)
+    == is_wrong
+  expect is_rewriting("rita", film => {
+    edit corrected = film.items[blue_hour].permissions[0]
+    corrected.earlier.push(EarlierTerms { terms: corrected.terms, corrected_on: date })
+    corrected.terms.grantor = "Gull Music"
+  }) == is_wrong
+}
+
+test "an item's record is never rewritten" {
+  expect is_rewriting(each("ann", "rita"), film => film.items[harbor].listed_on = today)
+  expect is_rewriting("ann", film => film.items[dropped].cut_on = today)
+  expect is_rewriting("ann", film => film.items[dropped].cut_on = none)
+  expect is_rewriting("ann", film => film.items.push(Item { ..new_song("New"), cut_on: yesterday }))
+  expect is_rewriting("ann", film => {
+    made_up = EarlierDetails { details: ItemDetails { title: "Old" }, edited_on: tomorrow }
+    film.items.push(Item { ..new_song("New"), earlier: [made_up] })
+  })
+}
+
+test "a permission's record is never rewritten" {
+  expect is_rewriting("rita", film => film.items[blue_hour].permissions[0].recorded_on = today)
+  expect is_rewriting("rita", film => film.items[blue_hour].permissions[0].terms.grantor = "Gull")
+  expect is_rewriting("rita", film => film.items[blue_hour].permissions.clear())
+  expect is_rewriting("rita", film => film.items[dropped].permissions[0].withdrawn_on = none)
+  expect is_rewriting("rita", film => film.items[dropped].permissions[0].earlier.clear())
+  expect is_rewriting("rita", film => {
+    edit corrected = film.items[dropped].permissions[0]
+    corrected.earlier.push(EarlierTerms { terms: corrected.terms, corrected_on: today })
+    corrected.earlier[each(0, 1)].terms.grantor = "Gull Music"
+  })
+
+  expect is_rewriting("rita", film => {
+    film.items[harbor].permissions.push(Permission { ..new_permission(), withdrawn_on: yesterday })
+  })
+
+  expect is_rewriting("rita", film => {
+    earlier = copy film.items[dropped].permissions[0].earlier
+    film.items[harbor].permissions.push(Permission { ..new_permission(), earlier })
+  })
+}
+
+// Renames Harbor, and keeps an earlier title if it's given one.
+fn rule_against_renaming(start: Film, kept: Text? = none, edited_on: Date = today) -> Text {
+  rule_against("ann", start: start, make_edit: film => {
+    film.items[harbor].details.title = "Docks"
+    if kept is some(title) {
+      film.items[harbor].earlier.push(EarlierDetails { details: ItemDetails { title }, edited_on })
+    }
+  })
+}
+
+test "a past screening keeps its items' wording" {
+  rule = "its items' wording"
+  expect rule_against_renaming(lived_in(), kept: "Harbor") == ""
+  expect rule_against_renaming(lived_in()).contains(rule)
+  expect rule_against_renaming(lived_in(), kept: "Pier").contains(rule)
+  expect rule_against_renaming(lived_in(), kept: "Harbor", edited_on: yesterday).contains(rule)
+
+  // The screening that's over was on the 1st of February.
+  for (date, is_shown) in [(day("2027-02-01"), true), (day("2027-02-02"), false)] {
+    var listed = lived_in(), edited = lived_in()
+    listed.items[harbor].listed_on = date
+    edited.items[harbor].earlier = [
+      EarlierDetails { details: ItemDetails { title: "Pier" }, edited_on: date },
+    ]
+
+    expect rule_against_renaming(listed).contains(rule) == is_shown
+    expect rule_against_renaming(edited).contains(rule) == is_shown
+    expect rule_against("ann", film => film.items[harbor].earlier.clear(), start: edited)
+      .contains(rule)
+  }
+}
+
+test "no screening is asked for after its first day" {
+  (late, prompt) =
+    (festival(:france, "2027-02-28", "2027-03-05"), festival(:france, "2027-03-01", "2027-03-05"))
+  expect rule_against("ann", film => film.screenings.push(screening(:waiting, prompt))) == ""
+  expect rule_against("ann", film => film.screenings.push(screening(:waiting, late)))
+    .contains("after its first day")
 }

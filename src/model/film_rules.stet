@@ -3,7 +3,7 @@
 import time { Date }
 import ../../share/coverage { Occasion }
 import ./film { Film }
-import ./item { Item }
+import ./item { EarlierDetails, EarlierTerms, Item, Permission }
 
 // `is_by_adviser` is false on an adviser's own film.
 pub data Change { before: Film, after: Film, today: Date, is_by_student: Bool, is_by_adviser: Bool }
@@ -72,6 +72,91 @@ pub fn Change.keeps_licensed_items(self) -> Bool {
   @after.items.size >= @before.items.size and every i in 0..@before.items.size {
     @before.items[i].permissions.is_empty() or @after.items[i].details == @before.items[i].details
   }
+}
+
+// ## The record
+// A past screening's list is worked out from the dates on record, so these keep those true.
+
+// What's new is dated today, and nothing that's on record is removed or given another date.
+pub fn Change.keeps_record(self) -> Bool {
+  @after.items.size >= @before.items.size and every i in 0..@after.items.size {
+    if i < @before.items.size {
+      keeps_item(@before.items[i], @after.items[i], @today)
+    } else {
+      is_new_item(@after.items[i], @today)
+    }
+  }
+}
+
+fn is_new_item(item: Item, today: Date) -> Bool {
+  item.listed_on == today
+    and item.cut_on is none
+    and item.earlier.is_empty()
+    and item.permissions.is_empty()
+}
+
+fn keeps_item(was: Item, item: Item, today: Date) -> Bool {
+  item.listed_on == was.listed_on
+    and is_kept_or_today(was.cut_on, item.cut_on, today)
+    and item.permissions.size >= was.permissions.size
+    and every j in 0..item.permissions.size {
+      if j < was.permissions.size {
+        keeps_permission(was.permissions[j], item.permissions[j], today)
+      } else {
+        is_new_permission(item.permissions[j], today)
+      }
+    }
+}
+
+fn is_new_permission(permission: Permission, today: Date) -> Bool {
+  permission.recorded_on == today
+    and permission.withdrawn_on is none
+    and permission.earlier.is_empty()
+}
+
+fn keeps_permission(was: Permission, permission: Permission, today: Date) -> Bool {
+  replaced = EarlierTerms { terms: was.terms, corrected_on: today }
+  permission.recorded_on == was.recorded_on
+    and is_kept_or_today(was.withdrawn_on, permission.withdrawn_on, today)
+    and ((permission.terms == was.terms and permission.earlier == was.earlier)
+      or is_extended(was.earlier, permission.earlier, replaced))
+}
+
+// An item is edited without a trace only if no past screening shows what it said.
+pub fn Change.keeps_past_wording(self) -> Bool {
+  @after.items.size >= @before.items.size and every i in 0..@before.items.size {
+    @keeps_wording(@before.items[i], @after.items[i])
+  }
+}
+
+fn Change.keeps_wording(self, was: Item, item: Item) -> Bool {
+  if item.earlier != was.earlier {
+    replaced = EarlierDetails { details: was.details, edited_on: @today }
+    return is_extended(was.earlier, item.earlier, replaced)
+  }
+
+  item.details == was.details or @before.screenings.all(screening => {
+    day = screening.request.occasion.last_day
+    @today <= day or day < was.listed_on or was.earlier.any(it => day < it.edited_on)
+  })
+}
+
+// Nobody makes up a screening after the fact.
+pub fn Change.asks_in_time(self) -> Bool {
+  every i in 0..@after.screenings.size {
+    i < @before.screenings.size or @today <= @after.screenings[i].request.occasion.first_day
+  }
+}
+
+fn is_kept_or_today(was: Date?, date: Date?, today: Date) -> Bool {
+  date == was or (was is none and date == today)
+}
+
+// Whether `longer` is `list` with just `last` added.
+fn is_extended<T: Equal>(list: [T], longer: [T], last: T) -> Bool {
+  longer.size == list.size + 1
+    and longer[list.size] == last
+    and every i in 0..list.size { longer[i] == list[i] }
 }
 
 // ## Who may change what
