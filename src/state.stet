@@ -83,6 +83,10 @@ pub State is saved_state.Stored {
     kept_own_notes = tx.keeps_rule("a note is changed only by the adviser who wrote it", own_notes)
     proved require kept_own_notes
 
+    same_notes = notes.all_changes(before.notes, (_, was, row) => was is none or row is none)
+    kept_same_notes = tx.keeps_rule("a note is never edited", same_notes)
+    proved require kept_same_notes
+
     history_is_fixed = history.all_old_rows(before.history, _ => false)
     kept_history_is_fixed = tx.keeps_rule("a film's history is never rewritten", history_is_fixed)
     proved require kept_history_is_fixed
@@ -94,6 +98,14 @@ pub State is saved_state.Stored {
     only_own_films = films.all_old_rows(before.films, row => row.owner == tx.user_id or is_adviser)
     kept_only_own_films = tx.keeps_rule("a student changes only their own films", only_own_films)
     proved require kept_only_own_films
+
+    same_student = films.all_changes(before.films, (_, old_row, new_row) => {
+      old_row is not some(was) or was.owner == (new_row?.owner else tx.user_id)
+    })
+
+    kept_same_student =
+      tx.keeps_rule("a film stays with its student, and nobody else deletes it", same_student)
+    proved require kept_same_student
 
     by_student = all_film_changes(before, after, tx, it => it.leaves_list_to_student())
     kept_by_student =
@@ -148,6 +160,14 @@ pub State is saved_state.Stored {
     in_time = all_film_changes(before, after, tx, it => it.asks_in_time())
     kept_in_time = tx.keeps_rule("no screening is asked for after its first day", in_time)
     proved require kept_in_time
+
+    requests = all_film_changes(before, after, tx, it => it.leaves_requests_to_student())
+    kept_requests = tx.keeps_rule("only its student withdraws or renews a request", requests)
+    proved require kept_requests
+
+    signed = all_film_changes(before, after, tx, it => it.signs_decisions())
+    kept_signed = tx.keeps_rule("a decision names its own adviser, and the film's title", signed)
+    proved require kept_signed
   }
 }
 
@@ -171,6 +191,7 @@ fn change(tx: saved_state.Tx, student_id: Str, take before: Film, take after: Fi
     before,
     after,
     today: calendar.today(tx.now),
+    user_id: tx.user_id,
     is_by_student: tx.user_id == student_id,
     is_by_adviser: tx.user_id != student_id and tx.role >= Role.adviser.rank(),
   }

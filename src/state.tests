@@ -80,8 +80,8 @@ test "only an adviser can set someone else's name" {
   expect broken_rule("bo", db => db.names.put("ann", "Ann")).contains("someone else's name")
 }
 
-fn note_by(author_id: Str) -> Private<Note> {
-  Private(author_id, Note { item_number: none, text: "They want 400.", written_at: Moment.epoch() })
+fn note_by(author_id: Str, text: NoteText = "They want 400.") -> Private<Note> {
+  Private(author_id, Note { item_number: none, text, written_at: Moment.epoch() })
 }
 
 test "a note is changed only by the adviser who wrote it" {
@@ -93,6 +93,11 @@ test "a note is changed only by the adviser who wrote it" {
   for student in ["ann", "bo"] {
     expect broken_rule(student, db => db.notes.put(("1", "b"), note_by(student))).contains(rule)
   }
+}
+
+test "a note is never edited, even by its author" {
+  rewritten = note_by("rita", text: "They want 40.")
+  expect broken_rule("rita", db => db.notes.put(("1", "a"), rewritten)).contains("never edited")
 }
 
 fn listing(text: Str = "Listed “Blue Hour”.") -> Private<Entry> {
@@ -113,6 +118,13 @@ test "nobody puts a film in someone else's name" {
 
 test "a student changes only their own films" {
   expect broken_rule("bo", db => db.films.put("1", Private("bo", low_tide()))).contains("own films")
+}
+
+test "a film stays with its student, and nobody else deletes it" {
+  (rule, empty) = ("stays with its student", emptied(low_tide()))
+  expect broken_rule("rita", db => db.films.put("1", Private("rita", low_tide()))).contains(rule)
+  expect broken_rule("ann", db => db.films.remove("1"), start: empty) == ""
+  expect broken_rule("rita", db => db.films.remove("1"), start: empty).contains(rule)
 }
 
 test "only its student changes a film's list" {
@@ -297,4 +309,34 @@ test "no screening is asked for after its first day" {
   expect rule_against("ann", film => film.screenings.push(screening(:waiting, prompt))) == ""
   expect rule_against("ann", film => film.screenings.push(screening(:waiting, late)))
     .contains("after its first day")
+}
+
+test "only its student withdraws or renews a request" {
+  rule = "withdraws or renews"
+  for (from, to) in [
+    (Status.waiting, Status.withdrawn),
+    (Status.cleared, Status.withdrawn),
+    (Status.withdrawn, Status.waiting),
+    (Status.declined, Status.waiting),
+  ] {
+    var start = low_tide()
+    start.screenings[covered].status = from
+    expect rule_against("ann", film => film.screenings[covered].status = to, start: start) == ""
+    expect rule_against("rita", film => film.screenings[covered].status = to, start: start)
+      .contains(rule)
+  }
+
+  var withdrawn = low_tide()
+  withdrawn.screenings[covered].status = :withdrawn
+  expect rule_against("rita", film => force_clear(edit film, covered), start: withdrawn)
+    .contains(rule)
+}
+
+test "a decision names its own adviser, and the film's title" {
+  rule = "names its own adviser"
+  expect rule_against("sam", film => force_clear(edit film, covered)).contains(rule)
+  expect rule_against("rita", film => film.screenings[covered].status = :declined).contains(rule)
+  renamed = Film { ..low_tide(), details: FilmDetails { title: "Ebb" } }
+  expect rule_against("rita", film => force_clear(edit film, covered), start: renamed)
+    .contains(rule)
 }

@@ -6,7 +6,14 @@ import ./film { Film }
 import ./item { EarlierDetails, EarlierTerms, Item, Permission }
 
 // `is_by_adviser` is false on an adviser's own film.
-pub data Change { before: Film, after: Film, today: Date, is_by_student: Bool, is_by_adviser: Bool }
+pub data Change {
+  before: Film,
+  after: Film,
+  today: Date,
+  user_id: Text,
+  is_by_student: Bool,
+  is_by_adviser: Bool,
+}
 
 // Whether the screening at this position was added, or altered in any way.
 fn Change.touches(self, i: Int) -> Bool {
@@ -186,5 +193,26 @@ pub fn Change.leaves_permissions_to_adviser(self) -> Bool {
 pub fn Change.leaves_decisions_to_adviser(self) -> Bool {
   @is_by_adviser or every i in 0..@after.screenings.size {
     @after.screenings[i].status is not (:cleared | :declined) or not @touches(i)
+  }
+}
+
+// Only the student withdraws a request or asks again, and nobody decides one that's withdrawn.
+pub fn Change.leaves_requests_to_student(self) -> Bool {
+  @is_by_student or every i in 0..@after.screenings.size {
+    not @touches(i)
+      or (i < @before.screenings.size
+        and @before.screenings[i].status is not :withdrawn
+        and @after.screenings[i].status is not (:waiting | :withdrawn))
+  }
+}
+
+// A letter of clearance prints the adviser's name, and the title that they cleared.
+pub fn Change.signs_decisions(self) -> Bool {
+  every i in 0..@after.screenings.size {
+    @after.screenings[i].status is not (:cleared | :declined)
+      or not @touches(i)
+      or (@after.screenings[i].decision is some(decision)
+        and decision.adviser_id == @user_id
+        and decision.film_title == @after.details.title)
   }
 }
