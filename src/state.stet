@@ -139,6 +139,11 @@ pub State is saved_state.Stored {
     kept_reopened = tx.keeps_rule("adding an item reopens the clearances to come", reopened)
     proved require kept_reopened
 
+    with_cause = all_film_changes(before, after, tx, it => it.reopens_only_with_cause())
+    kept_with_cause =
+      tx.keeps_rule("a clearance is reopened only by a new item or a gap", with_cause)
+    proved require kept_with_cause
+
     still_licensed = all_film_changes(before, after, tx, it => it.leaves_no_unlicensed_clearance())
     kept_still_licensed =
       tx.keeps_rule("no clearance to come outlives a permission that it needs", still_licensed)

@@ -182,6 +182,33 @@ test "adding an item reopens the clearances to come" {
   }) == ""
 }
 
+test "an item that comes back, or becomes another work, counts as added" {
+  // Its permission covers the clearance, so no other rule about clearances would object.
+  var start = low_tide()
+  start.items[0].cut_on = yesterday
+  expect rule_against("ann", film => film.items[0].cut_on = none, start: start)
+    .contains("adding an item")
+
+  start.items.push(new_song("Harbor"))
+  expect rule_against("ann", film => film.items[1].details.title = "Docks", start: start)
+    .contains("adding an item")
+}
+
+test "a clearance is reopened only by a new item or a gap" {
+  rule = "reopened only by"
+  expect rule_against("rita", film => {
+    film.items[0].permissions[0].withdrawn_on = today
+    film.screenings[cleared].status = :reopened
+  }) == ""
+
+  expect rule_against("ann", film => {
+    film.items[0].cut_on = today
+    film.screenings[cleared].status = :reopened
+  }).contains(rule)
+
+  expect rule_against("rita", film => film.screenings[uncovered].status = :reopened).contains(rule)
+}
+
 test "no clearance to come outlives a permission that it needs" {
   expect rule_against("rita", film => film.items[0].permissions.clear()).contains("outlives")
 }

@@ -52,10 +52,30 @@ pub fn Change.clears_only_from_current_list(self) -> Bool {
   }
 }
 
+// A work can come into the film as a new item, as one that's no longer cut, or by an edit.
+fn Change.brings_in_work(self) -> Bool {
+  @after.items.size > @before.items.size or any i in 0..@after.items.size {
+    @after.items[i].cut_on is none
+      and (@before.items[i].cut_on is not none
+        or @after.items[i].details != @before.items[i].details)
+  }
+}
+
 pub fn Change.reopens_for_new_item(self) -> Bool {
-  @after.items.size <= @before.items.size or @after.screenings.all(screening => {
+  not @brings_in_work() or @after.screenings.all(screening => {
     screening.status is not :cleared or screening.request.occasion.last_day < @today
   })
+}
+
+// The other rules would all hold if every change reopened everything.
+pub fn Change.reopens_only_with_cause(self) -> Bool {
+  every i in 0..@after.screenings.size {
+    @after.screenings[i].status is not :reopened
+      or not @touches(i)
+      or (@before.screenings.get(i)?.status == :cleared
+        and (not is_licensed(@after.items, @after.screenings[i].request.occasion)
+          or @brings_in_work()))
+  }
 }
 
 pub fn Change.leaves_no_unlicensed_clearance(self) -> Bool {
