@@ -151,9 +151,8 @@ fn keeps_permission(was: Permission, permission: Permission, today: Date) -> Boo
 
 // An item is edited without a trace only if no past screening shows what it said.
 pub fn Change.keeps_past_wording(self) -> Bool {
-  @after.items.size >= @before.items.size and every i in 0..@before.items.size {
-    @keeps_wording(@before.items[i], @after.items[i])
-  }
+  @after.items.size >= @before.items.size
+    and every i in 0..@before.items.size { @keeps_wording(@before.items[i], @after.items[i]) }
 }
 
 fn Change.keeps_wording(self, was: Item, item: Item) -> Bool {
@@ -235,4 +234,37 @@ pub fn Change.signs_decisions(self) -> Bool {
         and decision.adviser_id == @user_id
         and decision.film_title == @after.details.title)
   }
+}
+
+// ## All at once
+// A method that claims one of these spares each of its routes a long search for the same proof.
+
+pub spec fn student_may(before: Film, after: Film, today: Date) -> Bool {
+  every user_id: Text {
+    Change { before, after, today, user_id, is_by_student: true, is_by_adviser: false }.keeps_all()
+  }
+}
+
+pub spec fn adviser_may(before: Film, after: Film, today: Date) -> Bool {
+  every user_id: Text {
+    Change { before, after, today, user_id, is_by_student: false, is_by_adviser: true }.keeps_all()
+  }
+}
+
+spec fn Change.keeps_all(self) -> Bool {
+  @leaves_list_to_student()
+    and @leaves_permissions_to_adviser()
+    and @keeps_licensed_items()
+    and @leaves_decisions_to_adviser()
+    and @clears_only_licensed()
+    and @clears_only_from_current_list()
+    and @reopens_for_new_item()
+    and @reopens_only_with_cause()
+    and @leaves_no_unlicensed_clearance()
+    and @keeps_screenings()
+    and @keeps_record()
+    and @keeps_past_wording()
+    and @asks_in_time()
+    and @leaves_requests_to_student()
+    and @signs_decisions()
 }

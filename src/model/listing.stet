@@ -9,6 +9,8 @@ pub fn Film.item(self, number: Int) -> Item {
 }
 
 pub fn Film.add_item(edit self, details: ItemDetails, now: Moment) {
+  claim if succeeds { film_rules.student_may(old self, self, today(now)) }
+
   if @items.size >= max_items {
     fail calls.invalid("A film can list up to {max_items} items.")
   }
@@ -19,6 +21,8 @@ pub fn Film.add_item(edit self, details: ItemDetails, now: Moment) {
 }
 
 pub fn Film.edit_item(edit self, number: Int, details: ItemDetails, now: Moment) {
+  claim if succeeds { film_rules.student_may(old self, self, today(now)) }
+
   saved = @item(number)
   if saved.is_locked() {
     fail calls.invalid(
@@ -46,10 +50,14 @@ fn Film.is_shown_in_past(self, shown: Item, now: Moment) -> Bool {
 }
 
 pub fn Film.cut_item(edit self, number: Int, now: Moment) {
+  claim if succeeds { film_rules.student_may(old self, self, today(now)) }
+
   @put_item(number, Item { ..@item(number), cut_on: today(now) }, now)
 }
 
 pub fn Film.record_permission(edit self, item_number: Int, terms: Terms, now: Moment) {
+  claim if succeeds { film_rules.adviser_may(old self, self, today(now)) }
+
   var changed = @item(item_number)
   changed.permissions.push(Permission { terms, recorded_on: today(now) })
   @put_item(item_number, changed, now)
@@ -62,6 +70,8 @@ pub fn Film.correct_permission(
   terms: Terms,
   now: Moment,
 ) {
+  claim if succeeds { film_rules.adviser_may(old self, self, today(now)) }
+
   var changed = @item(item_number)
   var permission = changed.permission(number)
   permission.earlier.push(EarlierTerms { terms: permission.terms, corrected_on: today(now) })
@@ -71,6 +81,8 @@ pub fn Film.correct_permission(
 }
 
 pub fn Film.withdraw_permission(edit self, item_number: Int, number: Int, now: Moment) {
+  claim if succeeds { film_rules.adviser_may(old self, self, today(now)) }
+
   var changed = @item(item_number)
   saved = changed.permission(number)
   changed.permissions[number] = Permission { ..saved, withdrawn_on: today(now) }
