@@ -1,7 +1,7 @@
 // Lays a screening against each of a film's items, and says what falls short.
 import ../../share/coverage { Occasion, Shortfall }
 import ../../share/details { ItemDetails, Terms }
-import ./item { Item }
+import ./item { Item, Permission }
 
 // A permission that doesn't cover the screening, and why not.
 pub data Miss { terms: Terms, shortfalls: List<Shortfall> }
@@ -13,12 +13,7 @@ pub data Finding { key number: Int, details: ItemDetails, verdict: Verdict }
 
 // Gives a finding for each item that's in the film.
 pub fn check(items: [Item], occasion: Occasion) -> List<Finding> {
-  // No item is left out, and each is a gap just when none of its permissions covers the screening.
-  claim every i in 0..items.size {
-    items[i].cut_on is not none or result.any(found => found.number == i)
-  }
-
-  claim every found in result { is_true_of(found, items, occasion) }
+  claim is_check_of(result, items, occasion)
 
   var findings = List<Finding>()
   for number, item in items {
@@ -30,6 +25,16 @@ pub fn check(items: [Item], occasion: Occasion) -> List<Finding> {
   findings
 }
 
+// No item is left out or given twice, and all that's said of each is true.
+pub spec fn is_check_of(findings: [Finding], items: [Item], occasion: Occasion) -> Bool {
+  (every i in 0..items.size {
+    items[i].cut_on is not none or findings.any(found => found.number == i)
+  })
+    and (every i in 1..findings.size { findings[i - 1].number < findings[i].number })
+    and every found in findings { is_true_of(found, items, occasion) }
+}
+
+// An item is a gap just when none of its permissions covers the screening.
 spec fn is_true_of(found: Finding, items: [Item], occasion: Occasion) -> Bool {
   items.get(found.number) is some(item)
     and item.cut_on is none
@@ -37,9 +42,29 @@ spec fn is_true_of(found: Finding, items: [Item], occasion: Occasion) -> Bool {
     and (found.verdict is :gap(_)) == every permission in item.permissions {
       permission.withdrawn_on is not none or not permission.terms.scope.covers(occasion)
     }
+    and names_right_permissions(found.verdict, item.permissions, occasion)
+}
+
+// A letter of clearance prints the permission that's named for a covered item. A gap names each one
+// that's in force and no other, with just the ways in which it falls short.
+spec fn names_right_permissions(
+  verdict: Verdict,
+  permissions: [Permission],
+  occasion: Occasion,
+) -> Bool {
+  in_force = permissions.filter(it => it.withdrawn_on is none)
+  match verdict {
+    :covered(terms) => terms.scope.covers(occasion) and in_force.any(it => it.terms == terms)
+    :gap(misses) => misses.size == in_force.size and every i in 0..misses.size {
+      misses[i].terms == in_force[i].terms
+        and misses[i].shortfalls == misses[i].terms.scope.shortfalls(occasion)
+    }
+  }
 }
 
 fn judge(item: Item, occasion: Occasion) -> Verdict {
+  claim names_right_permissions(result, item.permissions, occasion)
+
   in_force = item.permissions.filter(permission => permission.is_in_force())
   if in_force.last_where(it => it.terms.scope.covers(occasion)) is some(covering) {
     return :covered(covering.terms)

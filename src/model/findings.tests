@@ -49,3 +49,11 @@ test "a withdrawn permission and a cut item don't count" {
   found = check([cut, withdrawn], festival(:france, "2027-06-10", "2027-06-20"))
   expect found.map(it => it.number) == [1]
 }
+
+test "a covered item names the latest permission that's in force and covers it" {
+  scopes = [scope([:france]), scope([:france, :spain]), scope([:worldwide]), scope([:japan])]
+  var item = song("Blue Hour", scopes)
+  item.permissions[2].withdrawn_on = day("2027-02-01")
+  found = check([item], festival(:france, "2027-06-10", "2027-06-20"))
+  expect found[0].verdict is :covered(terms) and terms.scope == scopes[1]
+}
