@@ -13,6 +13,7 @@ import server/http
 import server/private_rows
 import server/saved_state
 import ./access
+import ./model/past  // so that its proofs are part of the program
 import ./people
 import ./routes
 import ./state { database }

@@ -122,7 +122,7 @@ fn is_new_item(item: Item, today: Date) -> Bool {
     and item.permissions.is_empty()
 }
 
-fn keeps_item(was: Item, item: Item, today: Date) -> Bool {
+pub fn keeps_item(was: Item, item: Item, today: Date) -> Bool {
   item.listed_on == was.listed_on
     and is_kept_or_today(was.cut_on, item.cut_on, today)
     and item.permissions.size >= was.permissions.size
@@ -141,7 +141,7 @@ fn is_new_permission(permission: Permission, today: Date) -> Bool {
     and permission.earlier.is_empty()
 }
 
-fn keeps_permission(was: Permission, permission: Permission, today: Date) -> Bool {
+pub fn keeps_permission(was: Permission, permission: Permission, today: Date) -> Bool {
   replaced = EarlierTerms { terms: was.terms, corrected_on: today }
   permission.recorded_on == was.recorded_on
     and is_kept_or_today(was.withdrawn_on, permission.withdrawn_on, today)

@@ -45,8 +45,8 @@ spec fn is_true_of(found: Finding, items: [Item], occasion: Occasion) -> Bool {
     and names_right_permissions(found.verdict, item.permissions, occasion)
 }
 
-// A letter of clearance prints the permission that's named for a covered item. A gap names each one
-// that's in force and no other, with just the ways in which it falls short.
+// A covered item names the latest permission that's in force and covers it, which a letter of
+// clearance prints. A gap names each one that's in force, with just the ways that it falls short.
 spec fn names_right_permissions(
   verdict: Verdict,
   permissions: [Permission],
@@ -54,7 +54,7 @@ spec fn names_right_permissions(
 ) -> Bool {
   in_force = permissions.filter(it => it.withdrawn_on is none)
   match verdict {
-    :covered(terms) => terms.scope.covers(occasion) and in_force.any(it => it.terms == terms)
+    :covered(terms) => in_force.last_where(it => it.terms.scope.covers(occasion))?.terms == terms
     :gap(misses) => misses.size == in_force.size and every i in 0..misses.size {
       misses[i].terms == in_force[i].terms
         and misses[i].shortfalls == misses[i].terms.scope.shortfalls(occasion)
@@ -74,4 +74,33 @@ fn judge(item: Item, occasion: Occasion) -> Verdict {
     terms: it.terms,
     shortfalls: it.terms.scope.shortfalls(occasion),
   }))
+}
+
+// Two lists that have the same items in the film, in the same positions, get the same findings.
+pub proof fn checks_agree(
+  a: [Item],
+  b: [Item],
+  of_a: [Finding],
+  of_b: [Finding],
+  occasion: Occasion,
+) {
+  require is_check_of(of_a, a, occasion) and is_check_of(of_b, b, occasion)
+  require a.size <= b.size and every i in a.size..b.size { b[i].cut_on is not none }
+  require every i in 0..a.size { looks_same(a[i], b[i]) }
+
+  claim of_a == of_b
+
+  prove every x in of_a {
+    every y in of_b { x.number != y.number or identical(x, y) }
+  }
+
+  prove every x in of_a { of_b.has(x) }
+  prove every x in of_b { of_a.has(x) }
+
+  same_members_sorted(of_a, of_b, (x, y) => x.number < y.number)
+}
+
+pub spec fn looks_same(a: Item, b: Item) -> Bool {
+  if a.cut_on is not none { return b.cut_on is not none }
+  b.cut_on is none and a.details == b.details and identical(a.permissions, b.permissions)
 }

@@ -51,16 +51,22 @@ pub fn Item.permission(self, number: Int) -> Permission {
 
 // Returns the items as they stood at the end of a day, each in its usual position. One that was
 // listed later counts as cut.
-pub fn as_on(items: [Item], day: Date) -> List<Item> {
-  items.map(item => Item {
-    details: item.earlier.first_where(it => day < it.edited_on)?.details else item.details,
-    listed_on: item.listed_on,
-    cut_on: if day < item.listed_on { day } else { if_by(item.cut_on, day) },
-    permissions: item.permissions.filter(it => it.recorded_on <= day).map(it => it.as_on(day)),
-  })
+pub fn as_on(items: [Item], day: Date) -> List<Item> { items.map(item => item.as_on(day)) }
+
+pub fn Item.as_on(self, day: Date) -> Item {
+  Item {
+    details: @earlier.first_where(it => day < it.edited_on)?.details else @details,
+    listed_on: @listed_on,
+    cut_on: if day < @listed_on { day } else { if_by(@cut_on, day) },
+    permissions: permissions_on(@permissions, day),
+  }
 }
 
-fn Permission.as_on(self, day: Date) -> Permission {
+pub fn permissions_on(permissions: [Permission], day: Date) -> List<Permission> {
+  permissions.filter(it => it.recorded_on <= day).map(it => it.as_on(day))
+}
+
+pub fn Permission.as_on(self, day: Date) -> Permission {
   Permission {
     terms: @earlier.first_where(it => day < it.corrected_on)?.terms else @terms,
     recorded_on: @recorded_on,
