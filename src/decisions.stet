@@ -1,6 +1,7 @@
 // An adviser's answer to a request.
 import calls { Seen }
 import server/backend { Tx }
+import ../share/status { Status }
 import ../share/text_limits { Remark }
 import ./access { OpenFilm }
 import ./filing
@@ -9,6 +10,8 @@ import ./screenings { Review }
 import ./state { State }
 
 export mutation clear(edit db: State, edit tx: Tx, seen: Seen<Review>, remark: Remark) {
+  claim if succeeds { is_decided_as_seen(old db, db, seen.value, :cleared) }
+
   var open = open_as_seen(db, tx, seen)
   open.film.clear(seen.value.screening.number, decision(tx, seen), remark, tx.now)
   event = screenings.event(open, seen.value.screening)
@@ -16,10 +19,29 @@ export mutation clear(edit db: State, edit tx: Tx, seen: Seen<Review>, remark: R
 }
 
 export mutation decline(edit db: State, edit tx: Tx, seen: Seen<Review>, remark: Remark) {
+  claim if succeeds { is_decided_as_seen(old db, db, seen.value, :declined) }
+
   var open = open_as_seen(db, tx, seen)
   open.film.decline(seen.value.screening.number, decision(tx, seen), remark, tx.now)
   event = screenings.event(open, seen.value.screening)
   filing.save(edit db, edit tx, open, "Declined {event}. {remark}".trim())
+}
+
+// The list is at the revision that the adviser sent, and just the screening that they named
+// changes.
+spec fn is_decided_as_seen(before: State, after: State, seen: Review, outcome: Status) -> Bool {
+  was = before.film(seen.screening.film_id) else return false
+  film = after.film(seen.screening.film_id) else return false
+  decided = film.screenings.get(seen.screening.number) else return false
+  was.list_revision == seen.list_revision
+    and identical(film.items, was.items)
+    and decided.status == outcome
+    and decided.decision?.list_revision == seen.list_revision
+    and after.films.differs_only_at(before.films, seen.screening.film_id)
+    and film.screenings.size == was.screenings.size
+    and every i in 0..was.screenings.size {
+      i == seen.screening.number or identical(film.screenings[i], was.screenings[i])
+    }
 }
 
 // Refuses if the film's list or title, or the screening's status, isn't what the adviser was shown.
@@ -39,5 +61,5 @@ fn open_as_seen(db: State, tx: Tx, seen: Seen<Review>) -> OpenFilm {
 // This keeps the revision that the adviser sent, so that `State.rules` can compare it for itself.
 fn decision(tx: Tx, seen: Seen<Review>) -> Decision {
   Review { film_title, list_revision, .. } = seen.value
-  Decision { adviser_id: tx.user_id, film_title, list_revision }
+  Decision(tx.user_id, film_title, list_revision)
 }

@@ -7,6 +7,12 @@ import ./status_mail
 
 // `what` says what the user did, as a sentence for the film's history.
 pub fn save(edit db: State, edit tx: Tx, open: OpenFilm, what: Str) {
+  claim if succeeds {
+    db.film(open.id) is some(saved) and identical(saved, open.film)
+  }
+
+  claim db.films.differs_only_at(old db.films, open.id)
+
   was = access.film_to_change(db, tx, open.id, open.side).film
   db.films.put(open.id, Private(open.student_id, open.film))
 

@@ -1,6 +1,7 @@
 // Starts the server, which embeds the built page. Its settings are HOST, PORT, HOSTS, DATA,
 // STET_BEHIND_PROXY, ADMIN_EMAIL, ADMIN_PASSWORD and those in mail_settings.stet.
 
+import calls
 import cores
 import settings
 import system
@@ -13,7 +14,9 @@ import server/http
 import server/private_rows
 import server/saved_state
 import ./access
+import ./decisions
 import ./model/past  // so that its proofs are part of the program
+import ./model/screening
 import ./people
 import ./routes
 import ./state { database }
@@ -25,6 +28,11 @@ claim never uses private_rows.read_as except [
   access.read_notes,
   state.State.rules,
 ]
+
+// Only these make a decision, and each claims that it's for the list which the adviser sent. A
+// later mutation can't get past `State.rules` by filling in the film's current revision itself.
+claim never uses screening.Decision.new except [decisions.clear, decisions.decline]
+claim never uses calls.Seen.of
 
 fn main() {
   system.private_file_modes()  // so that this machine's other users can't read what it saves

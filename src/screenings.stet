@@ -8,7 +8,9 @@ import ./access { OpenFilm, Side }
 import ./account
 import ./filing
 import ./model/calendar { today }
+import ./model/film { Film }
 import ./model/findings { Finding }
+import ./model/item
 import ./state { State }
 
 // A screening as someone saw it. Its request never changes, so that's left out.
@@ -42,10 +44,20 @@ pub data ScreeningSummary {
 
 // Says what would fall short, without asking anyone.
 export query try_out(user: User, db: State, film_id: Text, occasion: Occasion) -> List<Finding> {
+  claim if succeeds {
+    db.film(film_id) is some(film) and findings.is_check_of(result, film.items, occasion)
+  }
+
   findings.check(access.film(db, user, film_id).film.items, occasion)
 }
 
 export query one(user: User, db: State, now: Now, film_id: Text, number: Int) -> ScreeningReport {
+  claim if succeeds {
+    db.film(film_id) is some(film) and is_report_on(result, film, number, now)
+  }
+
+  claim if succeeds { result.review.screening.film_id == film_id }
+
   open = access.film(db, user, film_id)
   screening = open.film.screenings.get(number) else fail calls.not_found()
   decided_title = screening.decision?.film_title
@@ -60,6 +72,24 @@ export query one(user: User, db: State, now: Now, film_id: Text, number: Int) ->
     is_over: screening.is_over(today(now)),
     findings: open.film.findings_for(screening, now),
   }
+}
+
+// The revision that an adviser sends back comes with the very list that it stands for. A letter of
+// clearance is printed from the same report.
+spec fn is_report_on(report: ScreeningReport, film: Film, number: Int, now: Moment) -> Bool {
+  screening = film.screenings.get(number) else return false
+  occasion = screening.request.occasion
+  list = if occasion.last_day < today(now) {
+    item.as_on(film.items, occasion.last_day)
+  } else {
+    film.items
+  }
+
+  report.review.list_revision == film.list_revision
+    and report.review.screening.number == number
+    and report.review.screening.status == screening.status
+    and report.request == screening.request
+    and findings.is_check_of(report.findings, list, occasion)
 }
 
 export query list(user: User, db: State, now: Now, film_id: Text) -> List<ScreeningSummary> {

@@ -47,6 +47,12 @@ pub type State {
 
 pub State is store.Tables
 
+// This is for claims. Code gets a film from access.stet.
+pub spec fn State.film(self, id: Str) -> Film? {
+  stored = try @films.row(id)
+  stored.read(private_rows.read_as(stored.owner))
+}
+
 pub const database = saved_state.Database<State>.new()
 
 // Users sign in with an email address that they've shown is theirs. Their session is in a cookie.

@@ -38,11 +38,7 @@ fn low_tide() -> Film {
 // Clears a screening without any of `Film.clear`'s checks.
 fn force_clear(edit film: Film, number: Int, list_revision: Int = 0) {
   film.screenings[number].status = :cleared
-  film.screenings[number].decision = Decision {
-    adviser_id: "rita",
-    film_title: "Low Tide",
-    list_revision,
-  }
+  film.screenings[number].decision = Decision("rita", "Low Tide", list_revision)
 }
 
 // Returns the name of the rule that refuses this edit, or "". It starts from a State in which Ann

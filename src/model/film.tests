@@ -138,10 +138,7 @@ fn take_step(edit film: Film, model: Model, step: Step) {
       event: Text = "Event {film.screenings.size}"
       _ = film.ask(Request { event, occasion: occasion(model.run(span)) }, now)
     }
-    :clear(i) => {
-      decision = Decision { adviser_id: "rita", film_title: "", list_revision: film.list_revision }
-      film.clear(i, decision, "", now)
-    }
+    :clear(i) => film.clear(i, Decision("rita", "", film.list_revision), "", now)
     :next_day => {}
   }
 }

@@ -52,6 +52,19 @@ pub fn Change.clears_only_from_current_list(self) -> Bool {
   }
 }
 
+// However many changes come between, a revision that's still current stands for the same list.
+pub proof fn same_revision_is_same_list(changes: [Change]) {
+  require changes.size > 0 and changes.all(it => it.clears_only_from_current_list())
+  require every i in 1..changes.size { identical(changes[i].before, changes[i - 1].after) }
+
+  spec first = changes[0].before
+  spec last = changes[changes.size - 1].after
+  claim first.list_revision <= last.list_revision
+  claim if first.list_revision == last.list_revision { first.items == last.items }
+
+  if changes.size > 1 { same_revision_is_same_list(changes[..changes.size - 1]) }
+}
+
 // A work can come into the film as a new item, as one that's no longer cut, or by an edit.
 fn Change.brings_in_work(self) -> Bool {
   @after.items.size > @before.items.size or any i in 0..@after.items.size {

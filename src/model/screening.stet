@@ -1,5 +1,6 @@
 // A student's request to show their film at one event.
 import time { Date }
+import server/store
 import ../../share/details { Request }
 import ../../share/status { Status }
 
@@ -13,7 +14,18 @@ pub data Screening {
 
 // Who decided, and what they were looking at. The title is kept so that a student can't get a
 // letter for another film by renaming this one.
-pub data Decision { adviser_id: Text, film_title: Text, list_revision: Int }
+pub type Decision {
+  pub readonly adviser_id: Text,
+  pub readonly film_title: Text,
+  pub readonly list_revision: Int,
+}
+
+pub Decision is store.Row
+
+// This is the only way to make one, and main.stet says who may call it.
+pub fn Decision.new(adviser_id: Str, film_title: Str, list_revision: Int) -> Decision {
+  Decision { adviser_id, film_title, list_revision }
+}
 
 // A run that has begun isn't over, since it still has days to come.
 pub fn Screening.is_over(self, today: Date) -> Bool { @request.occasion.last_day < today }
