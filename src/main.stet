@@ -15,9 +15,10 @@ import server/private_rows
 import server/saved_state
 import ./access
 import ./decisions
-import ./model/past  // so that its proofs are part of the program
+import ./model/past  // for its proofs
 import ./model/screening
 import ./people
+import ./privacy  // for its proofs
 import ./routes
 import ./state { database }
 
