@@ -109,7 +109,7 @@ pub fn read_notes(db: State, user: User, film_id: Str) -> List<OpenNote> {
   }
 
   if film(db, user, film_id).side is :student { fail calls.forbidden(only_for(:adviser)) }
-  db.notes.all().under(film_id).to_list().map((((_, id), stored)) => OpenNote {
+  db.secret_notes().all().under(film_id).to_list().map((((_, id), stored)) => OpenNote {
     id,
     author_id: stored.owner,
     note: stored.read(private_rows.read_as(stored.owner)) else panic("its owner can read it"),
@@ -118,6 +118,7 @@ pub fn read_notes(db: State, user: User, film_id: Str) -> List<OpenNote> {
 
 pub fn check_may_delete_note(db: State, tx: Tx, film_id: Str, id: Str) {
   _ = film_to_change(db, tx, film_id, :adviser)
-  stored = db.notes.get((film_id, id)) else fail calls.not_found("That note has been deleted.")
+  stored =
+    db.secret_notes().get((film_id, id)) else fail calls.not_found("That note has been deleted.")
   if stored.owner != tx.user_id { fail calls.forbidden("Only its author can delete a note.") }
 }

@@ -17,6 +17,7 @@ import ./access
 import ./decisions
 import ./model/past  // for its proofs
 import ./model/screening
+import ./notes
 import ./people
 import ./privacy  // for its proofs
 import ./routes
@@ -29,6 +30,11 @@ claim never uses private_rows.read_as except [
   access.read_notes,
   state.State.rules,
 ]
+
+// No other query, mutation or job can so much as count the notes, or ask the query that lists them.
+// privacy.stet proves that these three refuse a student.
+claim never uses state.State.secret_notes except [notes.list, notes.add, notes.delete]
+claim never uses notes.list except [notes.add_routes]
 
 // Only these make a decision, and each claims that it's for the list which the adviser sent. A
 // later mutation can't get past `State.rules` by filling in the film's current revision itself.

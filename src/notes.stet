@@ -53,11 +53,11 @@ export mutation add(edit db: State, edit tx: Tx, film_id: Text, item_number: Int
   if item_number is some(number) { _ = film.item(number) }
 
   note = Note { item_number, text, written_at: tx.now }
-  db.notes.insert((film_id, tx.new_id()), Private(tx.user_id, note))
+  db.add_note((film_id, tx.new_id()), Private(tx.user_id, note))
 }
 
 // A note never changes, so its id is enough to say which was meant.
 export mutation delete(edit db: State, edit tx: Tx, film_id: Text, id: Text) {
   access.check_may_delete_note(db, tx, film_id, id)
-  db.notes.remove((film_id, id))
+  db.remove_note((film_id, id))
 }

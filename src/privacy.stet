@@ -3,8 +3,6 @@
 import calls { CallError }
 import error
 import server/backend { Now, Tx, User }
-import server/private_rows { Private }
-import server/store
 import ../share/coverage { Occasion }
 import ../share/text_limits { NoteText }
 import ./account
@@ -17,9 +15,7 @@ import ./notes { Notebook }
 import ./reach { Reach }
 import ./roles { Role }
 import ./screenings { ScreeningReport, ScreeningSummary }
-import ./state { Note, State }
-
-type Notes = store.Table<(Text, Text), Private<Note>>
+import ./state { Notes, State }
 
 // A refusal can give a secret away too, so it's compared like a reply.
 type Outcome = replied(Reply) | refused(CallError) | failed(error.Error)
@@ -91,7 +87,7 @@ pub fn notes_change_no_query(
   claim result
 
   first = outcome(() => ask(db, user, now, film_id, query))
-  db.notes = other_notes
+  db.replace_notes(other_notes)
   second = outcome(() => ask(db, user, now, film_id, query))
   proof_only(identical(first, second))
 }
@@ -130,7 +126,7 @@ pub fn notes_are_refused_alike(
   if user.role >= Role.adviser.rank() and not is_own_film { return proof_only(true) }
 
   first = outcome(() => call_notes(edit db, edit tx, user, film_id, call))
-  db.notes = other_notes
+  db.replace_notes(other_notes)
   second = outcome(() => call_notes(edit db, edit tx, user, film_id, call))
   proof_only(first is :refused(_) and identical(first, second))
 }

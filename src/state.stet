@@ -39,13 +39,28 @@ pub type State {
   pub films: store.Table<Text, Private<Film>, store.InMemory, FilmIndexes> = store.Table(),
 
   // By film and id. A note's owner is its author.
-  pub notes: store.Table<(Text, Text), Private<Note>> = store.Table(),
+  notes: store.Table<(Text, Text), Private<Note>> = store.Table(),
 
   // By film and position. An entry's owner is the film's student.
   pub history: store.Table<(Text, Int), Private<Entry>> = store.Table(),
 }
 
 pub State is store.Tables
+
+pub type Notes = store.Table<(Text, Text), Private<Note>>
+
+// Even a count of the notes is secret, so this is the only way to read their table, and main.stet
+// says who may call it.
+pub fn State.secret_notes(self) -> read Notes { @notes }
+
+pub fn State.add_note(edit self, key: (Text, Text), take note: Private<Note>) {
+  @notes.insert(key, note)
+}
+
+pub fn State.remove_note(edit self, key: (Text, Text)) { @notes.remove(key) }
+
+// This is for the proofs in privacy.stet.
+pub fn State.replace_notes(edit self, take notes: Notes) { @notes = notes }
 
 // This is for claims. Code gets a film from access.stet.
 pub spec fn State.film(self, id: Str) -> Film? {
@@ -92,6 +107,15 @@ pub State is saved_state.Stored {
     same_notes = notes.all_changes(before.notes, (_, was, row) => was is none or row is none)
     kept_same_notes = tx.keeps_rule("a note is never edited", same_notes)
     proved require kept_same_notes
+
+    no_trace = notes.all_changes(before.notes, (_, _, _) => {
+      names.all_changes(before.names, (_, _, _) => false)
+        and films.all_changes(before.films, (_, _, _) => false)
+        and history.all_changes(before.history, (_, _, _) => false)
+    })
+
+    kept_no_trace = tx.keeps_rule("a note leaves no trace in another table", no_trace)
+    proved require kept_no_trace
 
     history_is_fixed = history.all_old_rows(before.history, _ => false)
     kept_history_is_fixed = tx.keeps_rule("a film's history is never rewritten", history_is_fixed)

@@ -96,6 +96,17 @@ test "a note is never edited, even by its author" {
   expect broken_rule("rita", db => db.notes.put(("1", "a"), rewritten)).contains("never edited")
 }
 
+test "a note leaves no trace in another table" {
+  expect broken_rule("rita", db => {
+    each(db.notes.put(("1", "b"), note_by("rita")), db.notes.remove(("1", "a")))
+    each(
+      db.history.put(("1", 1), listing(text: "Wrote a note.")),
+      db.films.put("1", Private("ann", Film { ..low_tide(), list_revision: 1 })),
+      db.names.put("rita", "Rita (1 note)"),
+    )
+  }).contains("no trace")
+}
+
 fn listing(text: Str = "Listed “Blue Hour”.") -> Private<Entry> {
   Private("ann", Entry { text, user_id: "ann", at: Moment.epoch() })
 }
