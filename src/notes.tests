@@ -3,12 +3,12 @@ import test_tabs { css }
 import server/scenarios { anonymous }
 import server/two_worlds
 import ./account { joined, signed_in }
-import ./decisions { ready_to_clear }
+import ./decisions { ready_to_clear, send_clear }
 import ./films { add_film }
 import ./items { add_item, shown_item }
 import ./main { play }
 import ./people { id_of, invited }
-import ./permissions { first_permission, rescope, scope }
+import ./permissions { first_permission, permit, rescope, scope }
 import ./screenings { report }
 
 with scenarios
@@ -95,5 +95,37 @@ test "nothing that a student reads or does tells them that there's a note" {
     expect rescope(ann, permission, scope([:worldwide])) fails _
     expect ann.send(Server.permissions.withdraw(Seen.of(permission))) fails _
     ann.send(Server.items.cut(Seen.of(shown_item(ann, film, 0))))
+    _ = add_film(ann, "Salt")  // Its id mustn't count the note's.
+  })
+}
+
+// An adviser may call far more than a student can, so there's more that could give it away.
+test "a student who has become an adviser can't tell what notes their film has had" {
+  set_time_limit(5m)
+  two_worlds.run(play, worlds => {
+    ((ann, admin, film), (rita, _)) = (ready_to_clear(), invited("rita", :adviser))
+    admin.send(Server.people.set_role(id_of(admin, "ann"), :adviser))
+    _ = worlds.secretly_either(
+      owner: admin,
+      outsiders: [ann],
+      () => admin.post_call(Server.notes.add(film, 0, "They want 400.")),
+      () => {
+        for text in ["Rang the label.", "No answer."] {
+          rita.send(Server.notes.add(film, none, text))
+        }
+
+        rita.send(Server.notes.delete(film, copy rita.send(Server.notes.list(film)).notes[0].id))
+        admin.post_call(Server.notes.add(film, none, "Free, if they're credited."))
+      },
+    )
+
+    // The outsider copies these calls, and then reads all that they wrote.
+    permit(admin, film, 0, scope([:france]))
+    rescope(admin, first_permission(admin, film, 0), scope([:worldwide]))
+    admin.send(Server.permissions.withdraw(Seen.of(first_permission(admin, film, 0))))
+    send_clear(admin, film)
+    add_item(ann, film, "Harbor")
+    ann.send(Server.screenings.withdraw(Seen.of(report(ann, film).review.screening)))
+    ann.send(Server.screenings.ask_again(Seen.of(report(ann, film).review.screening)))
   })
 }
