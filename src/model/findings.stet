@@ -94,9 +94,6 @@ pub proof fn checks_agree(
     every y in of_b { x.number != y.number or identical(x, y) }
   }
 
-  prove every x in of_a { of_b.has(x) }
-  prove every x in of_b { of_a.has(x) }
-
   same_members_sorted(of_a, of_b, (x, y) => x.number < y.number)
 }
 

@@ -17,8 +17,6 @@ pub proof fn last_day_is_as_it_stands(listed: Item, day: Date) {
     shown.permissions[j].terms == listed.permissions[j].terms
       and shown.permissions[j].withdrawn_on == listed.permissions[j].withdrawn_on
   }
-
-  filter_all(listed.permissions, it => it.recorded_on <= day)
 }
 
 spec fn has_nothing_after(listed: Item, day: Date) -> Bool {
@@ -47,7 +45,6 @@ pub proof fn past_findings_are_fixed(change: Change, number: Int, now: Moment) {
 
   occasion = change.before.screenings[number].request.occasion
   day = occasion.last_day
-  prove identical(change.after.screenings[number].request.occasion, occasion)
   prove every i in 0..change.before.items.size {
     findings.looks_same(change.before.items[i].as_on(day), change.after.items[i].as_on(day))
   } by {
