@@ -19,6 +19,9 @@ type Step =
   | withdraw(Few, Few)
   | ask(Span)
   | clear(Few)
+  | decline(Few)
+  | call_off(Few)
+  | ask_again(Few)
   | next_day
 
 // A place, and a first and a last day, which count from the start of the test.
@@ -80,10 +83,12 @@ fn Model.take_step(edit self, step: Step) {
     :correct(i, j, span) => @replace_permission(i, j, @run(span))
     :withdraw(i, j) => @replace_permission(i, j, none)
     :ask(span) => @screenings.push((@run(span), :waiting))
-    :clear(i) => {
-      (run, _) = copy (@screenings.get(i) else return)
-      if run.2 >= @today and not @has_gap(run) { @screenings[i].1 = :cleared }
+    :clear(i) => if i < @screenings.size and not @has_gap(@screenings[i].0) {
+      @move(i, [:waiting, :reopened, :declined], :cleared)
     }
+    :decline(i) => @move(i, [:waiting, :reopened, :cleared], :declined)
+    :call_off(i) => @move(i, [:waiting, :reopened, :cleared], :withdrawn)
+    :ask_again(i) => @move(i, [:declined, :withdrawn], :waiting)
     :next_day => {
       @earlier_lists.push(copy @list)
       @today += 1
@@ -95,6 +100,11 @@ fn Model.take_step(edit self, step: Step) {
     is_unsafe = step is :add_item or @has_gap(run)
     if status is :cleared and run.2 >= @today and is_unsafe { @screenings[i].1 = :reopened }
   }
+}
+
+fn Model.move(edit self, i: Int, from: [Status], to: Status) {
+  (run, status) = copy (@screenings.get(i) else return)
+  if run.2 >= @today and from.has(status) { @screenings[i].1 = to }
 }
 
 fn Model.item(self, i: Int) -> PlainItem? {
@@ -139,6 +149,9 @@ fn take_step(edit film: Film, model: Model, step: Step) {
       _ = film.ask(Request { event, occasion: occasion(model.run(span)) }, now)
     }
     :clear(i) => film.clear(i, Decision("rita", "", film.list_revision), "", now)
+    :decline(i) => film.decline(i, Decision("rita", "", film.list_revision), "Too soon.", now)
+    :call_off(i) => film.withdraw_screening(i, now)
+    :ask_again(i) => film.ask_again(i, now)
     :next_day => {}
   }
 }
@@ -189,6 +202,15 @@ test "every order of edits, screenings and days agrees with the model" {
   for order in 0..3.pow(7) {
     steps = List.filled_by(7, i => copy moves[order / 3.pow(i) % 3])
     compare_with_model([Step.add_item] + steps)
+  }
+}
+
+test "every order of decisions, withdrawals and list changes agrees with the model" {
+  moves: List<Step> = [
+    :clear(0), :decline(0), :call_off(0), :ask_again(0), :add_item, :cut_item(1), :next_day,
+  ]
+  for order in 0..7.pow(4) {
+    compare_with_model(opening + List.filled_by(4, i => copy moves[order / 7.pow(i) % 7]))
   }
 }
 
