@@ -9,22 +9,22 @@
 ## Rules that must always hold
 Who may see and do what:
 - A **student** adds their own films, lists what each one borrows, and asks about screenings. They see their films' permissions, gaps, decisions and history, and nothing of anyone else's film.
-- An **adviser** sees every film. They record permissions, clear or decline screenings, keep notes, and invite students. They don't change a student's list, or ask in a student's name.
+- An **adviser** sees every film. They record permissions, clear or decline screenings, keep notes, and invite students. They don't change a student's list, take or delete their film, or ask or withdraw in a student's name.
 - An **admin** is an adviser who also gives out roles.
 - Nobody advises on their own film. A student who becomes an adviser is still the student there.
 
 Clearances:
 - A screening is cleared only when each borrowed item has one permission that covers its country, its kind and all of its dates. Two permissions are never added together.
-- Every item that falls short is named, and no other.
-- Adding an item reopens every clearance of that film that's still to come.
+- Every item that falls short is named, and no other. The permission that's named for a covered item is in force, and covers it.
+- Adding an item reopens every clearance of that film that's still to come, however the item comes in.
 - No screening that's still to come stays cleared once a permission that it needs is gone.
 - An adviser can't clear a screening from an outdated list.
 - Only an adviser records a permission, or clears or declines a screening.
 - A permission is never carried over to a different work, nor a clearance to a different event.
-- A screening that's over is never changed.
+- A screening that's over is never changed, and nor is the list that it shows. Nothing on a list is backdated.
 
 Privacy:
-- A student never sees an adviser's notes, and can't change them.
+- A student never sees an adviser's notes, and can't change them. Nothing that a student gets depends on them.
 
 ## Other rules that a user would notice
 - A permission's first and last days both count. It may have no last day.

@@ -16,28 +16,41 @@ It's written in Stet, and needs Node 22.15 or later.
 Open http://127.0.0.1:8081. The admin is also an adviser, invites others under People, and can demote or disable another admin. Anyone else can join as a student, with a code that's mailed to them. `stet run` prints the mail.
 
     stet test       # add --scripts to open the built server in Chromium too
-    stet prove      # takes a few minutes after a change to the server
+    stet prove      # can take a few minutes after a change to the server
     stet accept     # records the saved types, after they change
 
 ## What's proved, and what's only tested
 These are proved for every mutation, including any that's added later. They're also checked as each change is saved.
 - A screening is cleared only if each item in the film has one permission in force for its country, its kind and all its dates.
-- Adding an item leaves no screening to come cleared, and no other change to the list leaves one cleared without its permissions. Working out today's date, which decides what's "to come", is only tested.
-- A clearance names the current revision of the film's list, and each change to the list raises that. That it's the revision which the adviser was shown is only tested.
-- Only an adviser records a permission, clears or declines, and never on their own film. Only its student changes a film's list.
+- When a work comes into a film, whether it's listed, brought back or edited into another, no screening to come stays cleared. No other change to the list leaves one cleared without its permissions. A clearance is reopened for no other reason.
+- A clearance names the current revision of the film's list, and each change to the list raises that. So a revision always stands for the same list.
+- Only an adviser records a permission, clears or declines, and never on their own film. A decision names the adviser who made it, and the film's title at the time.
+- A film stays with its student. Only they delete it, change its list, or make, withdraw or renew a request. An adviser can't decide one that's withdrawn.
 - An item that has a permission is never edited, and nor is a screening's event, country, kind or dates. A screening that's over never changes, and nor does a line of history.
-- A note is added or deleted only by the adviser who wrote it.
+- Each listing, cut, permission, correction and withdrawal is dated on the day that it's saved, and keeps that date. No screening is asked for after its first day.
+- No change alters the items, wording, gaps or permissions that a past screening shows. They're the list as it stood at the end of its last day.
+- A note is added or deleted only by the adviser who wrote it, and is never edited. Doing so changes no name, film or line of history.
 
-These are proved for the function that decides. That the routes and screens use its answer rightly is only tested.
-- The check has every item that's in the film, and calls one a gap exactly when no single permission covers it.
-- A covered request that's still to come can be cleared, unless it's withdrawn or already cleared. A clearance that's still covered isn't reopened.
-- A film and its history open only for its student or an adviser, and its notes only for an adviser who isn't its student. No other code can look inside those rows, apart from the rules above.
+These are proved of the calls that the page makes, for any saved data.
+- **The check.** A screening's report, and the check that a student sees before asking, have each item in the film once. An item is a gap exactly when no single permission covers it. A covered item names the latest permission in force that covers it, and a gap names all that are in force, with how each falls short.
+- **The list that the adviser saw.** The report on a screening to come has the film's current list, and that list's revision. Clearing and declining work only if the revision that's sent back is still current, and change only the screening that's named. The compiler checks that no other call makes a decision.
+- **The notes.** A student who tries to list, add or delete notes is refused, in the same words whatever notes there are. So is an adviser, on their own film. The reply to each query in src/privacy.stet is the same whatever notes there are. The compiler checks that no other query, mutation or job can read or count them.
 
-The rest is only tested: all that the page shows, the desk's counts, mail, a past screening's list, and that no reply tells a student of a note or of someone else's film. The proofs take Stet's store and accounts on trust. Nothing can check that a student's list is complete.
+These are proved for the function that decides. That the routes use its answer rightly is only tested.
+- A covered request that's still to come can be cleared, unless it's withdrawn or already cleared.
+- A film and its history open only for its student or an adviser. No other code can look inside those rows, apart from the rules above.
+
+Where the proofs stop:
+- They take Stet's store and accounts on trust, including who the caller is. They say nothing of rows that an earlier release saved against these rules.
+- Working out today's date, which decides what's "to come" and what's over, is only tested. If the server's clock is set back, a past screening can be to come again.
+- All that the page does is only tested. That includes printing the report as a letter, and sending back the revision of the report that's on the screen.
+- Also only tested: that valid requests are accepted, the desk's counts, mail, what the history says, and that no reply tells a student of someone else's film. So is that writing a note sends no mail, and doesn't show in a later id.
+- Nothing checks how long a reply takes, or can check that a student's list is complete.
 
 ## Reading the code
 - share/coverage.stet decides whether one permission covers one screening.
 - src/model/ has a film and the changes to it. film_rules.stet there says what a change may do, and src/state.stet holds every change to that.
+- src/model/past.stet and src/privacy.stet are proofs, and never run. src/main.stet limits who may read private rows and make decisions.
 - src/access.stet says who may see and do what. The other files in src/ export what the page calls.
 - site/src/ is the page, which starts in app.stet.
 
