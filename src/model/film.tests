@@ -37,6 +37,7 @@ type Line = (Int, Text, Terms?)
 data Model {
   today: Int = 0,
   steps_taken: Int = 0,
+  wordings_kept: Int = 0,
   list: PlainList = [],
   earlier_lists: List<PlainList> = [],
   screenings: List<(Run, Status)> = [],
@@ -72,8 +73,9 @@ fn Model.take_step(edit self, step: Step) {
   title = @new_title()
   @steps_taken += 1
   match step {
+    :add_item if @list.size == 500 => return
     :add_item => @list.push(PlainItem { title })
-    :edit_item(i) => if @item(i)?.permissions.size == 0 { @list[i] = PlainItem { title } }
+    :edit_item(i) => @retitle(i, title)
     :cut_item(i) => if i < @list.size { @list[i] = none }
     :permit(i, span) => {
       var changed = @item(i) else return
@@ -82,6 +84,7 @@ fn Model.take_step(edit self, step: Step) {
     }
     :correct(i, j, span) => @replace_permission(i, j, @run(span))
     :withdraw(i, j) => @replace_permission(i, j, none)
+    :ask(_) if @screenings.size == 500 => return
     :ask(span) => @screenings.push((@run(span), :waiting))
     :clear(i) => if i < @screenings.size and not @has_gap(@screenings[i].0) {
       @move(i, [:waiting, :reopened, :declined], :cleared)
@@ -100,6 +103,21 @@ fn Model.take_step(edit self, step: Step) {
     is_unsafe = step is :add_item or @has_gap(run)
     if status is :cleared and run.2 >= @today and is_unsafe { @screenings[i].1 = :reopened }
   }
+}
+
+fn Model.retitle(edit self, i: Int, title: Text) {
+  listed = @item(i) else return
+  if not listed.permissions.is_empty() { return }
+  is_shown_in_past = @screenings.any(((run, _)) => {
+    run.2 < @today and @lines(run).any(line => line.1 == listed.title)
+  })
+
+  if is_shown_in_past {
+    if @wordings_kept == 500 { return }
+    @wordings_kept += 1
+  }
+
+  @list[i] = PlainItem { title }
 }
 
 fn Model.move(edit self, i: Int, from: [Status], to: Status) {
@@ -195,6 +213,10 @@ test "each screening's status and findings agree with a plain model, before and 
 ) {
   compare_with_model(opening + steps)
   compare_with_model(opening + later_opening + steps)
+}
+
+test "a film that's full agrees with the model" {
+  compare_with_model(opening + later_opening + List.filled(499, Step.add_item))
 }
 
 test "every order of edits, screenings and days agrees with the model" {
