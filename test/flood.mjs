@@ -1,0 +1,78 @@
+#!/usr/bin/env node
+// One student saves all that the built server lets them, with the longest text in every field. The
+// advisers' desk and their list of films must still open.
+import assert from "node:assert/strict"
+import { spawn } from "node:child_process"
+import { mkdtempSync, rmSync } from "node:fs"
+import { tmpdir } from "node:os"
+import { join } from "node:path"
+import { setTimeout as sleep } from "node:timers/promises"
+
+const { PROGRAM, URL: site } = process.env
+const password = "a-long-password"
+const folder = mkdtempSync(join(tmpdir(), "flood-"))
+const settings = { DATA: folder, SMTP: "log", ADMIN_EMAIL: "admin@example.com", ADMIN_PASSWORD: password }
+const server = spawn(PROGRAM, { env: { ...process.env, ...settings }, timeout: 600_000 })
+const exited = new Promise(resolve => server.on("exit", resolve))
+let log = ""
+for (const stream of [server.stdout, server.stderr]) stream.on("data", text => { log += text })
+
+async function eventually(find) {
+  for (let tries = 0; tries < 300; tries++) {
+    const found = await find()
+    if (found) return found
+    await sleep(100)
+  }
+
+  assert.fail(`gave up waiting for ${find}\n${log}`)
+}
+
+// Returns a function that makes calls as one person, and throws if one is refused.
+function client() {
+  let cookie = ""
+  return async (name, input = {}) => {
+    const headers = { "content-type": "application/json", origin: site, cookie }
+    const reply = await fetch(`${site}/_calls/${name}`, { method: "POST", headers, body: JSON.stringify(input) })
+    cookie = reply.headers.getSetCookie().map(line => line.split(";")[0]).join("; ") || cookie
+    if (!reply.ok) throw Object.assign(new Error(`${name}: ${await reply.text()}`), { status: reply.status })
+    return reply.json()
+  }
+}
+
+const longest = count => "🎬".repeat(count)
+
+async function addFilm(student) {
+  const film_id = await student("films/add", { details: { title: longest(200), logline: longest(2000) } })
+  const occasion = { territory: "france", showing: "festival", first_day: "9999-12-31", last_day: "9999-12-31" }
+  for (let i = 0; i < 3; i++) {
+    await student("screenings/ask", { film_id, request: { event: i + longest(199), occasion, message: longest(2000) } })
+  }
+
+  const details = { medium: "music", title: longest(200), holder: longest(200), usage: longest(2000) }
+  for (let i = 0; i < 46; i++) await student("items/add", { film_id, details })
+}
+
+try {
+  await eventually(() => fetch(`${site}/healthz`).then(reply => reply.ok, () => false))
+  const adviser = client(), student = client(), email = "ann@example.com"
+  await adviser("account/sign_in", { email: settings.ADMIN_EMAIL, password })
+  await adviser("people/invite", { name: longest(100), email, role: "student" })
+  await student("reset/set_password", { code: await eventually(() => log.match(/reset#([\w-]+)/)?.[1]), password })
+  await student("account/sign_in", { email, password })
+
+  // This many would be more than the desk can hold.
+  let films = 0
+  try {
+    for (; films < 300; films++) await addFilm(student)
+  } catch (refusal) {
+    if (refusal.status !== 409) throw refusal
+  }
+
+  assert.ok(films >= 40, `only ${films} films were accepted`)
+  assert.equal((await adviser("desk/overview")).chases.length, films * 46)
+  assert.equal((await adviser("films/list")).length, films)
+} finally {
+  server.kill()
+  await exited
+  rmSync(folder, { recursive: true })
+}
