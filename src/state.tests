@@ -44,11 +44,15 @@ fn force_clear(edit film: Film, number: Int, list_revision: Int = 0) {
 // Returns the name of the rule that refuses this edit, or "". It starts from a State in which Ann
 // has the film. Rita and Sam are advisers, and so is Ann, which mustn't help her with her own film.
 fn broken_rule(user_id: Str, make_edit: fn(edit State), start: Film = low_tide()) -> Text {
-  role = if user_id == "bo" { Role.student } else { Role.adviser }
   var before = State {}
   before.films.insert("1", Private("ann", start))
   before.notes.insert(("1", "a"), note_by("rita"))
   before.history.insert(("1", 0), listing())
+  rule_broken_from(before, user_id, make_edit)
+}
+
+fn rule_broken_from(before: State, user_id: Str, make_edit: fn(edit State)) -> Text {
+  role = if user_id == "bo" { Role.student } else { Role.adviser }
   var after = copy before
   var tx = saved_state.fake_tx(user_id, today.start_of_day() + 20h, role.rank())
   make_edit(edit after)
@@ -56,7 +60,7 @@ fn broken_rule(user_id: Str, make_edit: fn(edit State), start: Film = low_tide()
   tx.broken_rule.map(rule => "{rule.text()}") else ""
 }
 
-// The same, for an edit of the film, which is counted in its list's revision.
+// As `broken_rule`, for an edit of the film, which is counted in its list's revision.
 fn rule_against(user_id: Str, make_edit: fn(edit Film), start: Film = low_tide()) -> Text {
   var film = copy start
   make_edit(edit film)
@@ -373,4 +377,52 @@ test "a decision names its own adviser, and the film's title" {
   renamed = Film { ..low_tide(), details: FilmDetails { title: "Ebb" } }
   expect rule_against("rita", film => force_clear(edit film, covered), start: renamed)
     .contains(rule)
+}
+
+// Ann's film has 8 records. This gives her a second, so that she has `total` in all.
+fn rule_against_growth(total: Int, user_id: Str, make_edit: fn(edit State)) -> Text {
+  var start = State {}
+  start.films.insert("1", Private("ann", lived_in()))
+  filler = Film { ..emptied(low_tide()), items: List.filled(total - 9, song("Filler")) }
+  start.films.insert("2", Private("ann", filler))
+  rule_broken_from(start, user_id, make_edit)
+}
+
+fn revise(edit db: State, make_edit: fn(edit Film)) {
+  var film = lived_in()
+  make_edit(edit film)
+  film.list_revision += 1
+  db.films.put("1", Private("ann", film))
+}
+
+test "a student's films hold up to 2,000 records, however those are added" {
+  total = each(1_999, 2_000)
+  rule = rule_against_growth(total, "ann", db => match each(0..4) {
+    0 => db.films.put("3", Private("ann", emptied(low_tide())))
+    1 => revise(edit db, film => film.items.push(new_song("New")))
+    2 => revise(edit db, film => film.screenings.push(copy film.screenings[covered]))
+    else => revise(edit db, film => {
+      edit edited = film.items[harbor]
+      edited.earlier.push(EarlierDetails { details: edited.details, edited_on: today })
+      edited.details.title = "Docks"
+    })
+  })
+
+  expect if total < 2_000 { rule == "" } else { rule.contains("allowance") }
+}
+
+test "a student who has no room holds up nobody else, and can still cut and withdraw" {
+  total = each(2_000, 2_500)
+  expect rule_against_growth(total, "bo", db => {
+    db.films.put("3", Private("bo", emptied(low_tide())))
+  }) == ""
+
+  expect rule_against_growth(total, "rita", db => {
+    revise(edit db, film => film.items[harbor].permissions.push(new_permission()))
+  }) == ""
+
+  expect rule_against_growth(total, "ann", db => revise(edit db, film => {
+    film.items[harbor].cut_on = today
+    film.screenings[covered].status = :withdrawn
+  })) == ""
 }

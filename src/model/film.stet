@@ -29,6 +29,11 @@ const max_earlier_details = 500
 
 pub fn Film.is_empty(self) -> Bool { @items.is_empty() and @screenings.is_empty() }
 
+// Counts the film itself, and each piece of bounded text that its student has added to it.
+pub fn Film.record_count(self) -> Int {
+  1 + @items.size + @screenings.size + @items.sum(it => it.earlier.size)
+}
+
 // A screening that's over is judged by the list of its last day, whatever has changed since.
 pub fn Film.findings_for(self, screening: Screening, now: Moment) -> List<Finding> {
   occasion = screening.request.occasion
