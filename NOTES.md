@@ -37,6 +37,7 @@ Privacy:
 - Declining takes a reason, which the student sees. An adviser can decline a screening that was cleared, and clear one that was declined.
 - A film can be deleted only until it has an item or a screening.
 - A film lists up to 500 items, counting those that were cut, and 500 screenings.
+- A student has an allowance of 2,000 records in all. Each film, item, screening and earlier wording is one. With none left, they can't add any, but can still cut, withdraw and ask again.
 - The same event, country, kind and dates can't be asked about twice. A student can ask again about a screening that was declined or withdrawn.
 - Advisers read each other's notes. A note can't be edited, and only its author can delete it. A film with no items or screenings takes no notes.
 - A student can rename a film. Its clearances stand, and their letters also give the title that was cleared.

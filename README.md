@@ -15,7 +15,7 @@ It's written in Stet, and needs Node 22.15 or later.
 
 Open http://127.0.0.1:8081. The admin is also an adviser, invites others under People, and can demote or disable another admin. Anyone else can join as a student, with a code that's mailed to them. `stet run` prints the mail.
 
-    stet test       # add --scripts to open the built server in Chromium too
+    stet test       # add --scripts to flood the built server, and open it in Chromium
     stet prove      # can take a few minutes after a change to the server
     stet accept     # records the saved types, after they change
 

@@ -204,8 +204,13 @@ pub State is saved_state.Stored {
     kept_signed = tx.keeps_rule("a decision names its own adviser, and the film's title", signed)
     proved require kept_signed
 
+    // No mutation tests this one, so it has a message, and refuses with 409.
     has_room = films.all_changes(before.films, (_, was, row) => fits_allowance(after, was, row))
-    tx.guard_rule("a student's films stay within their allowance", has_room)
+    tx.guard_rule(
+      "a student's films stay within their allowance",
+      has_room,
+      message: "You've used up your allowance of films, items and screenings, so that can't be saved.",
+    )
   }
 }
 

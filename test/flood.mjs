@@ -65,10 +65,11 @@ try {
   try {
     for (; films < 300; films++) await addFilm(student)
   } catch (refusal) {
-    if (refusal.status !== 409) throw refusal
+    assert.match(refusal.message, /used up your allowance/)
+    assert.equal(refusal.status, 409)
   }
 
-  assert.ok(films >= 40, `only ${films} films were accepted`)
+  assert.equal(films, 40)  // Each film is 50 of the student's 2,000 records.
   assert.equal((await adviser("desk/overview")).chases.length, films * 46)
   assert.equal((await adviser("films/list")).length, films)
 } finally {
