@@ -1,14 +1,14 @@
 import calls { Seen }
 import test_tabs { css }
-import server/scenarios { anonymous }
+import server/scenarios { anonymous, wait }
 import server/two_worlds
 import ./account { joined, signed_in }
 import ./decisions { ready_to_clear, send_clear }
 import ./films { add_film }
-import ./items { add_item, shown_item }
+import ./items { add_item, retitle, shown_item }
 import ./main { play }
 import ./people { id_of, invited }
-import ./permissions { first_permission, permit, rescope, scope }
+import ./permissions { film_with_song, first_permission, permit, rescope, scope }
 import ./screenings { report }
 
 with scenarios
@@ -74,6 +74,42 @@ test "a note needs something to be about" {
     expect adviser.send(Server.notes.add(film, none, "Hello")) fails e and e.kind is :invalid
     add_item(ann, film, "Blue Hour")
     expect adviser.send(Server.notes.add(film, 1, "Hello")) fails e and e.kind is :not_found
+  })
+}
+
+test "a note about one work doesn't move to another when the student edits the item"
+    with test_tabs {
+  play(() => {
+    (ann, adviser, film) = film_with_song()
+    desk = adviser.open_tab("/films/{film}")
+    desk.type("New note", "They said yes, for free.")
+    desk.type("What the note is about", "Blue Hour")
+    desk.click("Add note")
+    retitle(ann, shown_item(ann, film, 0), "A Famous Hit")
+    wait(5s)
+    expect desk.texts(css(".note strong")) == ["Blue Hour"]
+  })
+}
+
+test "a note isn't saved if its item becomes another work while it's being written" with test_tabs {
+  play(() => {
+    (ann, adviser, film) = film_with_song()
+    desk = adviser.open_tab("/films/{film}")
+    desk.type("New note", "They said yes, for free.")
+    desk.type("What the note is about", "Blue Hour")
+    if each(false, true) {
+      desk.set_network(:late_request(2s))
+      desk.click("Add note")
+      retitle(ann, shown_item(ann, film, 0), "A Famous Hit")
+    } else {
+      retitle(ann, shown_item(ann, film, 0), "A Famous Hit")
+      wait(5s)
+      desk.click("Add note")
+    }
+
+    wait(20s)
+    expect adviser.send(Server.notes.list(film)).notes.is_empty()
+    expect desk.value("New note") == "They said yes, for free."
   })
 }
 
