@@ -113,6 +113,35 @@ test "a note isn't saved if its item becomes another work while it's being writt
   })
 }
 
+type Move = write_note | retitle | add_item | cut_item
+
+test "whatever a student does to the list, each note reads as it did when it was written" {
+  play(() => {
+    (ann, adviser) = (joined("ann"), signed_in("admin"))
+    for order in 0..4.pow(3) {
+      film = add_film(ann, "Low Tide")
+      add_item(ann, film, "Blue Hour")
+      var written = List<(Text?, Text)>()
+      for i, move in [Move.write_note] + List.filled_by(3, i => Move.all[order / 4.pow(i) % 4]) {
+        words: Text = "Words {i}"
+        target = ann.send(Server.items.list(film)).last_where(it => not it.is_cut)?.item
+        match (move, target) {
+          (:add_item, _) | (_, none) => add_item(ann, film, words)
+          (:retitle, some(item)) => retitle(ann, item, words)
+          (:cut_item, some(item)) => ann.send(Server.items.cut(Seen.of(item)))
+          (:write_note, some(item)) => {
+            adviser.send(Server.notes.add(film, item.number, words))
+            written.insert(0, (item.details.title, words))
+          }
+        }
+
+        shown = adviser.send(Server.notes.list(film)).notes
+        expect shown.map(it => (copy it.about, Text(it.text))) == written
+      }
+    }
+  })
+}
+
 // This runs once with the note and once without. At the end the outsiders make every call, and it
 // fails if any of their replies differ.
 test "nothing that a student reads or does tells them that there's a note" {
