@@ -40,5 +40,6 @@ Privacy:
 - A student has an allowance of 2,000 records in all. Each film, item, screening and earlier wording is one. With none left, they can't add any, but can still cut, withdraw and ask again.
 - The same event, country, kind and dates can't be asked about twice. A student can ask again about a screening that was declined or withdrawn.
 - Advisers read each other's notes. A note can't be edited, and only its author can delete it. A film with no items or screenings takes no notes.
+- A note on an item keeps the title that the item had when it was written, and says so if the student has since edited the item.
 - A student can rename a film. Its clearances stand, and their letters also give the title that was cleared.
 - A student is mailed when a screening is cleared, declined or reopened, unless its status has changed again before the mail can go.

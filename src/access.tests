@@ -11,7 +11,7 @@ import ./main { play }
 import ./people { invited }
 import ./permissions { first_permission, permit, rescope, scope }
 import ./screenings { report, request, spring_festival }
-import ./notes
+import ./notes { subject }
 
 // This fails if a user can see or change what's another's, or use what's only for advisers. It
 // finds each export by itself.
@@ -93,5 +93,5 @@ fn use_every_route(student: TestClient, adviser: TestClient, name: Str) {
   permit(adviser, film, 0, scope([:france]))
   send_clear(adviser, film)
   send_decline(adviser, film, "{name}'s reason")
-  adviser.send(Server.notes.add(film, 0, "{name}'s fee"))
+  adviser.send(Server.notes.add(film, subject(shown_item(adviser, film, 0)), "{name}'s fee"))
 }

@@ -5,13 +5,19 @@ import server/two_worlds
 import ./account { joined, signed_in }
 import ./decisions { ready_to_clear, send_clear }
 import ./films { add_film }
-import ./items { add_item, retitle, shown_item }
+import ./items { ShownItem, add_item, retitle, shown_item }
 import ./main { play }
 import ./people { id_of, invited }
 import ./permissions { film_with_song, first_permission, permit, rescope, scope }
 import ./screenings { report }
 
 with scenarios
+
+const blue_hour = Subject { number: 0, details: ItemDetails { title: "Blue Hour" } }
+
+pub fn subject(shown: ShownItem) -> Subject {
+  Subject { number: shown.number, details: shown.details }
+}
 
 test "advisers share notes, newest first, and each deletes only their own" with test_tabs {
   play(() => {
@@ -40,7 +46,7 @@ test "advisers share notes, newest first, and each deletes only their own" with 
 test "a student can't read, add or delete a note, even once they're an adviser" with test_tabs {
   play(() => {
     (ann, admin, film) = ready_to_clear()
-    admin.send(Server.notes.add(film, 0, "They want 400."))
+    admin.send(Server.notes.add(film, blue_hour, "They want 400."))
     id = copy admin.send(Server.notes.list(film)).notes[0].id
     if each(false, true) {
       admin.send(Server.people.set_role(id_of(admin, "ann"), :adviser))
@@ -73,7 +79,8 @@ test "a note needs something to be about" {
     film = add_film(ann, "Low Tide")
     expect adviser.send(Server.notes.add(film, none, "Hello")) fails e and e.kind is :invalid
     add_item(ann, film, "Blue Hour")
-    expect adviser.send(Server.notes.add(film, 1, "Hello")) fails e and e.kind is :not_found
+    expect adviser.send(Server.notes.add(film, Subject { ..blue_hour, number: 1 }, "Hello")) fails e
+      and e.kind is :not_found
   })
 }
 
@@ -85,9 +92,11 @@ test "a note about one work doesn't move to another when the student edits the i
     desk.type("New note", "They said yes, for free.")
     desk.type("What the note is about", "Blue Hour")
     desk.click("Add note")
+    expect desk.count(css(".note .danger")) == 0
     retitle(ann, shown_item(ann, film, 0), "A Famous Hit")
     wait(5s)
     expect desk.texts(css(".note strong")) == ["Blue Hour"]
+    expect desk.is_visible("The student has since edited this item. It's now “A Famous Hit”.")
   })
 }
 
@@ -110,6 +119,10 @@ test "a note isn't saved if its item becomes another work while it's being writt
     wait(20s)
     expect adviser.send(Server.notes.list(film)).notes.is_empty()
     expect desk.value("New note") == "They said yes, for free."
+    desk.type("What the note is about", "A Famous Hit")
+    desk.click("Add note")
+    wait(20s)
+    expect desk.texts(css(".note strong")) == ["A Famous Hit"]
   })
 }
 
@@ -130,7 +143,7 @@ test "whatever a student does to the list, each note reads as it did when it was
           (:retitle, some(item)) => retitle(ann, item, words)
           (:cut_item, some(item)) => ann.send(Server.items.cut(Seen.of(item)))
           (:write_note, some(item)) => {
-            adviser.send(Server.notes.add(film, item.number, words))
+            adviser.send(Server.notes.add(film, subject(item), words))
             written.insert(0, (item.details.title, words))
           }
         }
@@ -151,7 +164,7 @@ test "nothing that a student reads or does tells them that there's a note" {
     _ = worlds.secretly(
       owner: adviser,
       outsiders: [ann, bo, anonymous()],
-      () => adviser.post_call(Server.notes.add(film, 0, "They want 400.")),
+      () => adviser.post_call(Server.notes.add(film, blue_hour, "They want 400.")),
     )
 
     ann.send(Server.screenings.withdraw(Seen.of(report(ann, film).review.screening)))
@@ -173,7 +186,7 @@ test "a student who has become an adviser can't tell what notes their film has h
     _ = worlds.secretly_either(
       owner: admin,
       outsiders: [ann],
-      () => admin.post_call(Server.notes.add(film, 0, "They want 400.")),
+      () => admin.post_call(Server.notes.add(film, blue_hour, "They want 400.")),
       () => {
         for text in ["Rang the label.", "No answer."] {
           rita.send(Server.notes.add(film, none, text))

@@ -11,7 +11,7 @@ import ./films { FilmPage, FilmSummary, OwnFilm }
 import ./history { HistoryPage }
 import ./items { ListedItem }
 import ./model/findings { Finding }
-import ./notes { Notebook }
+import ./notes { Notebook, Subject }
 import ./reach { Reach }
 import ./roles { Role }
 import ./screenings { ScreeningReport, ScreeningSummary }
@@ -94,12 +94,12 @@ pub fn notes_change_no_query(
 
 // ## The notes' own calls
 
-pub type NoteCall = list | add(item_number: Int?, text: NoteText) | delete(id: Text)
+pub type NoteCall = list | add(about: Subject?, text: NoteText) | delete(id: Text)
 
 fn call_notes(edit db: State, edit tx: Tx, user: User, film_id: Text, call: NoteCall) -> Reply {
   match call {
     :list => return :notes(notes.list(user, db, film_id))
-    :add(item_number, text) => notes.add(edit db, edit tx, film_id, item_number, text)
+    :add(about, text) => notes.add(edit db, edit tx, film_id, about, text)
     :delete(id) => notes.delete(edit db, edit tx, film_id, id)
   }
 

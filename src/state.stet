@@ -5,6 +5,7 @@ import server/members
 import server/private_rows { Private }
 import server/saved_state
 import server/store
+import ../share/details { ItemDetails }
 import ../share/text_limits { NoteText }
 import ./model/calendar
 import ./model/film { Film }
@@ -14,8 +15,14 @@ import ./roles { Role }
 pub type UserName = Text
   where not it.is_blank() and it.char_count() <= 100, "Enter a name of up to 100 characters."
 
-// An adviser's note on a film, or on one of its items.
-pub data Note { item_number: Int?, text: NoteText, written_at: Moment }
+// An adviser's note on a film, or on one of its items. The student may edit that into another work,
+// so `item_details` is what it said at the time. The first releases didn't save that.
+pub data Note {
+  item_number: Int?,
+  item_details: ItemDetails? = none,
+  text: NoteText,
+  written_at: Moment,
+}
 
 // A line of a film's history.
 pub data Entry { text: Text, user_id: Text, at: Moment }

@@ -1,7 +1,9 @@
 // The advisers' notes on a film.
+import calls
 import icons { Icon }
 import widgets/dialog
 import widgets/relative_time { RelativeTime }
+import ../../share/text_limits { NoteText }
 import ../../src/notes { ListedNote, Subject }
 
 pub view NotesPanel(film_id: Text) {
@@ -19,10 +21,21 @@ pub view NotesPanel(film_id: Text) {
   </div>
 }
 
+// An option names the work too, so it's no longer chosen if the student edits it into another.
+fn option_for(subject: Subject) -> Text {
+  "{subject.number}: {subject.details.title}, {subject.details.holder}"
+}
+
 view NewNoteForm(film_id: Text, subjects: List<Subject>) {
+  fn add(about: Text?, text: NoteText) {
+    subject = subjects.first_where(it => option_for(it) == about)
+    if about is not none and subject is none { fail calls.invalid("Choose the item again.") }
+    await Server.notes.add(film_id, subject, text)
+  }
+
   <form
     on.submit={
-      await Server.notes.add(film_id, form)
+      await add(form)
       form.reset()
     }
   >
@@ -34,9 +47,11 @@ view NewNoteForm(film_id: Text, subjects: List<Subject>) {
       ></textarea>
     </div>
     <div class="note-controls">
-      <select name="item_number" aria-label="What the note is about">
+      <select name="about" aria-label="What the note is about">
         <option value="">"The whole film"</option>
-        for subject in subjects { <option value="{subject.number}">{subject.title}</option> }
+        for subject in subjects key option_for(subject) {
+          <option value={option_for(subject)}>{subject.details.title}</option>
+        }
       </select>
       <button>"Add note"</button>
     </div>
@@ -52,6 +67,9 @@ view NoteRow(film_id: Text, note: ListedNote) {
 
   <article class="note">
     if note.about is some(title) { <strong>{title}</strong> }
+    if note.edited_into is some(title) {
+      <small class="danger">"The student has since edited this item. It's now “{title}”."</small>
+    }
     <p class="typed">{note.text}</p>
     <div class="row">
       <small class="muted">
