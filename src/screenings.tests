@@ -75,6 +75,16 @@ test "dates that run backward get no answer" with test_tabs {
   })
 }
 
+test "a last day with a slip in its year isn't taken for a one-day screening" with test_tabs {
+  play(() => {
+    (ann, adviser, film) = film_with_song()
+    permit(adviser, film, 0, scope([:france]))
+    tab = ann.open_tab("/films/{film}/check")
+    fill_in(tab, "France", "2027-06-01", "20288-01-01")
+    expect tab.texts(css(".tally h2")) == []
+  })
+}
+
 test "a student asks, withdraws the request, and asks again" with test_tabs {
   play(() => {
     (ann, _, film) = film_with_song()
