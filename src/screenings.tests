@@ -85,6 +85,28 @@ test "a last day with a slip in its year isn't taken for a one-day screening" wi
   })
 }
 
+test "whatever dates are typed, the check answers for just those that would be asked about"
+    with test_tabs {
+  set_time_limit(3m)
+  play(() => {
+    (ann, adviser, film) = film_with_song()
+    permit(adviser, film, 0, scope([:france]))
+    dates: List<Text> = ["", "2027-06-01", "2027-12-31", "2028-01-01", "20277-06-01"]
+    for first_day in dates {
+      for last_day in dates {
+        tab = ann.open_tab("/films/{film}/check", browser: "{first_day} {last_day}")
+        fill_in(tab, "France", first_day, last_day)
+        tab.type("Event", "From {first_day} to {last_day}")
+        foretold = tab.texts(css(".tally h2"))
+        tab.click("Ask for clearance")
+        is_asked = tab.address().contains("/screenings/")
+        expect foretold == if is_asked { tab.texts(css(".tally h2")) } else { [] }
+        tab.close()
+      }
+    }
+  })
+}
+
 test "a student asks, withdraws the request, and asks again" with test_tabs {
   play(() => {
     (ann, _, film) = film_with_song()
