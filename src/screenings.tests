@@ -57,6 +57,7 @@ test "the check names each item that falls short, and how" with test_tabs {
 
     // With no last day, it's just the 11th.
     fill_in(tab, "France", "2027-06-11", "")
+    expect tab.is_visible("France · Festival · Jun 11, 2027")
     expect tab.texts(css(".tally h2")) == ["1 of 4 items falls short"]
     expect tab.texts(css(".gap h3")) == ["Jingle"]
 

@@ -14,6 +14,7 @@ import ../../src/screenings
 import ./findings_list { FindingsList }
 import ./layout { BackLink, Field, LongField, Shell }
 import ./territory_options
+import ./wording
 
 // With no last day, the screening is on its first day alone.
 data RequestForm {
@@ -29,7 +30,7 @@ data RequestForm {
 fn occasion_in(draft: Draft<RequestForm>) -> Occasion? {
   territory = try Territory.from_name(try draft.territory.value())
   first_day = try draft.first_day.value()
-  last_day = draft.last_day.value() else first_day
+  last_day = if draft.last_day.text().is_blank() { first_day } else { try draft.last_day.value() }
   if last_day < first_day { return none }
   Occasion { territory, showing: try draft.showing.value(), first_day, last_day }
 }
@@ -113,6 +114,8 @@ view OccasionFields(edit occasion: Draft<RequestForm>) {
 view Answer(film_id: Text, occasion: Occasion) {
   live found = Server.screenings.try_out(film_id, occasion)
 
+  // A date that's half typed reads as blank, so this says which days the answer is for.
+  <p class="muted">{wording.occasion(occasion)}</p>
   if @found is some(findings) {
     <FindingsList findings={findings} occasion={occasion}/>
   } else {
