@@ -1,7 +1,7 @@
 import calls { Edit }
 import tasks
 import test_tabs { css, role }
-import server/scenarios { TestClient, becomes_true, kill, start, wait }
+import server/scenarios { TestClient, becomes_true, kill, move_clock, start, wait }
 import ../share/coverage { Occasion, festival }
 import ../share/details { FilmDetails, ItemDetails }
 import ../share/territory { Territory }
@@ -185,6 +185,19 @@ test "the letter lists the permissions behind a clearance, and goes when that's 
     add_item(ann, film, "Harbor")
     expect becomes_true(5s, () => tab.count(css(".letter")) == 0)
     expect tab.is_visible("This screening isn't cleared, so it has no letter.")
+  })
+}
+
+test "no letter leaves out an item that was listed while the server's clock was fast"
+    with test_tabs {
+  play(() => {
+    (ann, adviser, film) = ready_to_clear()
+    send_clear(adviser, film)
+    move_clock(300h)  // The festival seems to be over, so its clearance isn't reopened.
+    add_item(ann, film, "Harbor")
+    move_clock(-300h)
+    tab = ann.open_tab("/films/{film}/screenings/0/letter")
+    expect tab.count(css(".letter")) == 0 and not tab.is_visible("Print or save as PDF")
   })
 }
 
