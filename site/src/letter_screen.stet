@@ -2,33 +2,57 @@
 import icons { Icon }
 import locale
 import ../../share/details { ItemDetails, Terms }
+import ../../src/model/findings { Finding }
 import ../../src/screenings { ScreeningReport }
 import ./layout { BackLink, Shell }
 import ./permission_row { Conditions, ScopeFacts }
 import ./wording
 
+data Credit { details: ItemDetails, terms: Terms }
+
+fn credits_for(findings: [Finding]) -> List<Credit>? {
+  // A letter vouches for the whole film, so it has every item, with the permission that covers it.
+  claim (result is none) == findings.any(it => it.verdict is :gap(_))
+  claim if result is some(listed) {
+    listed.size == findings.size and every i in 0..listed.size {
+      listed[i].details == findings[i].details and findings[i].verdict == :covered(listed[i].terms)
+    }
+  }
+
+  var credits = List<Credit>()
+  for finding in findings {
+    :covered(terms) = finding.verdict else continue
+    credits.push(Credit { details: finding.details, terms })
+  }
+
+  credits
+}
+
 view LetterScreen(id: Text, number: Int) at "/films/{id}/screenings/{number}/letter" in Shell {
   live report = await Server.screenings.one(id, number)
   live is_cleared = @report.review.screening.status is :cleared
+  live credits = credits_for(@report.findings)
 
   <title>"Clearance for {@report.review.film_title} at {@report.request.event}"</title>
   <div class="row screen-only">
     <BackLink to="/films/{id}/screenings/{number}" label={@report.request.event}/>
-    if @is_cleared {
+    if @is_cleared and @credits is not none {
       <button class="primary end" on.click={Window.print()}>
         <Icon name={icons.printer}/>
         "Print or save as PDF"
       </button>
     }
   </div>
-  if @is_cleared {
-    <Letter report={@report}/>
-  } else {
+  if not @is_cleared {
     <p class="empty">"This screening isn't cleared, so it has no letter."</p>
+  } else if @credits is some(credits) {
+    <Letter report={@report} credits={credits}/>
+  } else {
+    <p class="empty">"An item falls short, so there's no letter. Speak to the rights adviser."</p>
   }
 }
 
-view Letter(report: ScreeningReport) {
+view Letter(report: ScreeningReport, credits: List<Credit>) {
   live occasion = report.request.occasion
 
   <article class="card stack letter">
@@ -48,9 +72,9 @@ view Letter(report: ScreeningReport) {
     </dl>
     if not report.remark.is_blank() { <blockquote class="typed">{report.remark}</blockquote> }
     <h2>"Borrowed items and their permissions"</h2>
-    if report.findings.is_empty() { <p>"The film lists nothing borrowed."</p> }
-    for finding in report.findings {
-      if finding.verdict is :covered(terms) { <Credit details={finding.details} terms={terms}/> }
+    if credits.is_empty() { <p>"The film lists nothing borrowed."</p> }
+    for i, credit in credits key i {
+      <CreditRow details={credit.details} terms={credit.terms}/>
     }
     <small class="muted">
       "This is for the event and the items above alone. It lapses if an item is added to the film, or if a permission that it needs is withdrawn."
@@ -58,7 +82,7 @@ view Letter(report: ScreeningReport) {
   </article>
 }
 
-view Credit(details: ItemDetails, terms: Terms) {
+view CreditRow(details: ItemDetails, terms: Terms) {
   <div class="permission">
     <h3>"{details.medium.label}: {details.title}, by permission of {terms.grantor}"</h3>
     if not details.usage.is_blank() { <p class="muted typed">{details.usage}</p> }
