@@ -42,4 +42,5 @@ Privacy:
 - Advisers read each other's notes. A note can't be edited, and only its author can delete it. A film with no items or screenings takes no notes.
 - A note on an item keeps the title that the item had when it was written, and says so if the student has since edited the item.
 - A student can rename a film. Its clearances stand, and their letters also give the title that was cleared.
+- There's no letter while an item falls short, even if a wrong clock has left the screening cleared.
 - A student is mailed when a screening is cleared, declined or reopened, unless its status has changed again before the mail can go.

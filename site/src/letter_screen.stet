@@ -21,7 +21,7 @@ fn credits_for(findings: [Finding]) -> List<Credit>? {
 
   var credits = List<Credit>()
   for finding in findings {
-    :covered(terms) = finding.verdict else continue
+    :covered(terms) = finding.verdict else return none
     credits.push(Credit { details: finding.details, terms })
   }
 
