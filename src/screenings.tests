@@ -168,6 +168,20 @@ test "a screening is asked about once, whatever the network does" with test_tabs
   })
 }
 
+test "an event is the same whatever its capitals, outer spaces or way of typing an accent" {
+  play(() => {
+    (ann, _, film) = film_with_song()
+    _ = request(ann, film, "Côté Court", spring_festival())
+    for event in ["Côté Court ", "CÔTÉ COURT", "Co\u{302}te\u{301} Court"] {
+      expect request(ann, film, event, spring_festival()) fails e
+        and e.message.contains("already asked")
+    }
+
+    expect request(ann, film, "Côté Court 2", spring_festival()) == 1
+    expect request(ann, film, "Côté Court", festival(:france, "2027-03-08", "2027-03-11")) == 2
+  })
+}
+
 test "an adviser doesn't ask or withdraw for a student, and nothing is asked twice over" {
   play(() => {
     (ann, adviser, film) = film_with_song()
