@@ -31,14 +31,14 @@ Privacy:
 - An item can be edited until a permission is recorded for it. After that, the student cuts it and lists the new one.
 - Cutting an item leaves clearances as they are. The item and its permissions stay on record.
 - A screening's details can't be edited. The student withdraws it and asks afresh.
-- A screening can't be asked for once its first day has passed.
+- A new screening can't be asked for once its first day has passed.
 - A screening that's over shows the list and the permissions as they stood on its last day. That includes an item that's edited later.
 - A film keeps up to 500 earlier wordings of its items for past screenings. After that, an item that a past screening shows as it reads now can't be edited, and the student cuts it and lists the new one.
 - Declining takes a reason, which the student sees. An adviser can decline a screening that was cleared, and clear one that was declined.
 - A film can be deleted only until it has an item or a screening.
 - A film lists up to 500 items, counting those that were cut, and 500 screenings.
 - A student has an allowance of 2,000 records in all. Each film, item, screening and earlier wording is one. With none left, they can't add any, but can still cut, withdraw and ask again.
-- The same event, country, kind and dates can't be asked about twice. A student can ask again about a screening that was declined or withdrawn.
+- The same event, country, kind and dates can't be asked about twice, whatever the name's capitals or the spaces around it. A student can ask again about a screening that was declined or withdrawn, until its last day is over.
 - Advisers read each other's notes. A note can't be edited, and only its author can delete it. A film with no items or screenings takes no notes.
 - A note on an item keeps the title that the item had when it was written, and says so if the student has since edited the item.
 - A student can rename a film. Its clearances stand, and their letters also give the title that was cleared.

@@ -5,6 +5,7 @@ part requests
 part clearing
 
 import calls
+import unicode
 import ../../share/coverage { Occasion }
 import ../../share/details { FilmDetails, ItemDetails, Request, Terms }
 import ../../share/status { Status }

@@ -14,8 +14,9 @@ pub fn Film.ask(edit self, request: Request, now: Moment) -> Int {
     fail calls.invalid("That day has already passed.", field: "first_day")
   }
 
+  event = unicode.name_key(request.event)
   if @screenings.any(
-    it => it.request.event == request.event and it.request.occasion == request.occasion
+    it => it.request.occasion == request.occasion and unicode.name_key(it.request.event) == event
   ) {
     fail calls.invalid("You've already asked about that screening. It's on the film's page.")
   }
