@@ -1,10 +1,13 @@
 # Notes
 
 ## Open questions
-- **Is a run that has begun a "future" clearance?** We say yes. A screening counts as still to come until its last day is over everywhere on Earth, which is noon UTC on the day after.
+- **Is a run that has begun a "future" clearance?** We say yes. A screening counts as still to come until its last day is over everywhere on Earth, which is noon UTC on the day after. So a screening in Tokyo can be asked for and cleared the day after it played. And an item added that day, or in the middle of a run, leaves it on record as "Not cleared in time", though it was cleared when it played. The alternative is to go by each country's own clock, and to keep the days already played as cleared.
+- **May a run be cleared once it has begun?** We say yes, for all of its dates, and going by the list as it is now. So a student can play an unlicensed song for two days, cut it on the third, and get a letter for all three that doesn't mention it. They can also ask again about a run that has begun. The alternative is to count every item that was in the film on any day of the run.
+- **Should a letter keep the names that it was cleared under?** It keeps the film's title, but gives the student's and the adviser's names as they are now, even for a past screening. People can change their own names, so a student can put someone else's on a letter.
+- **Should a wrong clock be guarded against?** We trust it. An item that's listed while the clock is fast doesn't reopen a screening that seems to be over. That stays "Cleared" beside its gap, though it has no letter. The alternative is to check every clearance again each day.
 - **What country is an online screening in?** A student can ask for "Worldwide" in place of a country, and only a worldwide permission covers that.
 - **May a film that lists nothing be cleared?** We say yes, and the adviser is warned that the list is empty.
-- **Who may join?** Anyone with an email address, as a student. A school that wants invitations only changes share/joining.stet.
+- **Who may join?** Anyone with an email address, as a student. A school that wants invitations only changes share/joining.stet. That's safer, since about five accounts that use their whole allowance on the longest text would stop the advisers' desk from opening, and nobody can remove their films. Nor is there a limit on how fast one account makes changes, or on the history that those add.
 
 ## Rules that must always hold
 Who may see and do what:
@@ -40,7 +43,7 @@ Privacy:
 - A student has an allowance of 2,000 records in all. Each film, item, screening and earlier wording is one. With none left, they can't add any, but can still cut, withdraw and ask again.
 - The same event, country, kind and dates can't be asked about twice, whatever the name's capitals or the spaces around it. A student can ask again about a screening that was declined or withdrawn, until its last day is over.
 - Advisers read each other's notes. A note can't be edited, and only its author can delete it. A film with no items or screenings takes no notes.
-- A note on an item keeps the title that the item had when it was written, and says so if the student has since edited the item.
+- A note on an item keeps the title that the item had when it was written, and says so if the student has since edited the item. A note from a release that didn't save the title shows the present one.
 - A student can rename a film. Its clearances stand, and their letters also give the title that was cleared.
 - There's no letter while an item falls short, even if a wrong clock has left the screening cleared.
 - A student is mailed when a screening is cleared, declined or reopened, unless its status has changed again before the mail can go.

@@ -9,7 +9,7 @@ A film school's rights desk. Students list the music, footage and artwork that t
 NOTES.md has the rules, and the questions that the brief left open.
 
 ## Starting it
-It's written in Stet, and needs Node 22.15 or later.
+It's written in Stet, and needs Node 22.15 or later. Two of the tests use Chromium.
 
     ADMIN_EMAIL=you@example.com ADMIN_PASSWORD=a-long-password stet run --watch
 
@@ -27,7 +27,8 @@ These are proved for every mutation, including any that's added later. They're a
 - Only an adviser records a permission, clears or declines, and never on their own film. A decision names the adviser who made it, and the film's title at the time.
 - A film stays with its student. Only they delete it, change its list, or make, withdraw or renew a request. An adviser can't decide one that's withdrawn.
 - An item that has a permission is never edited, and nor is a screening's event, country, kind or dates. A screening that's over never changes, and nor does a line of history.
-- Each listing, cut, permission, correction and withdrawal is dated on the day that it's saved, and keeps that date. No screening is asked for after its first day.
+- Each item is dated on the day that it's listed or cut, and each permission on the day that it's recorded, corrected or withdrawn. Those dates never change.
+- No new screening is asked for after its first day. One that's already there can be renewed or decided until its last.
 - No change alters the items, wording, gaps or permissions that a past screening shows. They're the list as it stood at the end of its last day.
 - A note is added or deleted only by the adviser who wrote it, and is never edited. Doing so changes no name, film or line of history.
 
@@ -36,15 +37,18 @@ These are proved of the calls that the page makes, for any saved data.
 - **The list that the adviser saw.** The report on a screening to come has the film's current list, and that list's revision. Clearing and declining work only if the revision that's sent back is still current, and change only the screening that's named. The compiler checks that no other call makes a decision.
 - **The notes.** A student who tries to list, add or delete notes is refused, in the same words whatever notes there are. So is an adviser, on their own film. The reply to each query in src/privacy.stet is the same whatever notes there are. The compiler checks that no other query, mutation or job can read or count them.
 
-These are proved for the function that decides. That the routes use its answer rightly is only tested.
+These are proved for the function that decides. That the routes and the page use its answer rightly is only tested.
 - A covered request that's still to come can be cleared, unless it's withdrawn or already cleared.
+- A letter of clearance has every item in the report, with the permission that covers it. There's no letter if an item falls short.
 - A film and its history open only for its student or an adviser. No other code can look inside those rows, apart from the rules above.
 
+Each student's allowance of records isn't proved, but is checked as each change is saved.
+
 Where the proofs stop:
-- They take Stet's store and accounts on trust, including who the caller is. They say nothing of rows that an earlier release saved against these rules.
-- Working out today's date, which decides what's "to come" and what's over, is only tested. If the server's clock is set back, a past screening can be to come again.
-- All that the page does is only tested. That includes printing the report as a letter, and sending back the revision of the report that's on the screen.
-- Also only tested: that valid requests are accepted, the desk's counts, mail, what the history says, and that no reply tells a student of someone else's film. So is that writing a note sends no mail, and doesn't show in a later id.
+- They take Stet's store and accounts on trust, including who the caller is. Who may give out roles is only tested. They say nothing of rows that an earlier release saved against these rules.
+- Working out today's date, which decides what's "to come" and what's over, is only tested. If the server's clock is set back, a past screening can be to come again, and be cleared though it has a gap.
+- The rest of what the page does is only tested. That includes reading the dates that are typed, and sending back the revision of the report that's on the screen.
+- Also only tested: that valid requests are accepted and saved as they were typed, the names and the date on a letter, which item a note is about, the desk's counts, mail, what the history says, and that no reply tells a student of someone else's film. So is that writing a note sends no mail, and doesn't show in a later id.
 - Nothing checks how long a reply takes, or can check that a student's list is complete.
 
 ## Reading the code
