@@ -1,0 +1,84 @@
+// When a screening's days end, as its student and the advisers see it. Times are UTC.
+import calls { Seen }
+import test_tabs { css }
+import time
+import server/scenarios { TestClient, checkpoint, wait }
+import ../share/coverage { festival }
+import ../share/status { Status }
+import ../share/territory { Territory }
+import ./decisions { send_clear, send_decline }
+import ./items { add_item }
+import ./main { play }
+import ./permissions { film_with_song, permit, scope }
+import ./screenings { report, request, statuses }
+import ./desk
+import ./films
+
+with scenarios
+
+// Waits for a day and a time in March 2027, such as "02T14:59".
+pub fn wait_until(when: Str) {
+  moment = time.parse("2027-03-{when}:00Z") else panic("that isn't a time")
+  wait(moment - Clock.now())
+}
+
+// As `film_with_song`, with screenings on 2 March that are cleared for Japan, the United States and
+// the whole world.
+fn cleared_in_three_places() -> (TestClient, TestClient, Text) {
+  (ann, adviser, film) = film_with_song()
+  permit(adviser, film, 0, scope([:worldwide]))
+  for number, territory in [Territory.japan, :united_states, :worldwide] {
+    _ = request(ann, film, territory.label, festival(territory, "2027-03-02", "2027-03-02"))
+    send_clear(adviser, film, number: number)
+  }
+
+  (ann, adviser, film)
+}
+
+test "an item reopens a screening until its last day is over in its own country" {
+  cases: List<(Text, List<Status>)> = [
+    ("02T14:59", [:reopened, :reopened, :reopened]),
+    ("02T15:00", [:cleared, :reopened, :reopened]),
+    ("03T09:59", [:cleared, :reopened, :reopened]),
+    ("03T10:00", [:cleared, :cleared, :reopened]),
+    ("03T11:59", [:cleared, :cleared, :reopened]),
+    ("03T12:00", [:cleared, :cleared, :cleared]),
+  ]
+
+  play(() => {
+    (ann, _, film) = cleared_in_three_places()
+    (when, expected) = cases[each(0..6)]
+    wait_until(when)
+    add_item(ann, film, "Harbor")
+    expect statuses(ann, film) == expected
+  })
+}
+
+test "once it's midnight in Tokyo, that day's screening is final, and keeps its letter"
+    with test_tabs {
+  play(() => {
+    (ann, adviser, film) = cleared_in_three_places()
+    wait_until("02T15:00")
+    since = checkpoint()
+    add_item(ann, film, "Harbor")
+    wait(10s)
+    expect since.outgoing_calls("MAIL ann@example.com").map(it => Text(it.body.lines()[0])).sorted()
+      == [
+        "Your film is no longer cleared for United States, and needs a new decision.",
+        "Your film is no longer cleared for Worldwide, and needs a new decision.",
+      ]
+
+    expect ann.open_tab("/films/{film}/screenings/0/letter").texts(css(".letter h3"))
+      == ["Music: Blue Hour, by permission of Tern Records"]
+    expect request(ann, film, "Late", festival(:japan, "2027-03-02", "2027-03-02")) fails e
+      and e.message == "That day has already passed."
+    expect send_decline(adviser, film, "Too late") fails e
+      and e.message == "That screening's dates have passed."
+    expect ann.send(Server.screenings.withdraw(Seen.of(report(ann, film).review.screening))) fails e
+      and e.message == "That screening's dates have passed."
+
+    expect adviser.send(Server.desk.overview())?.entries.map(it => copy it.screening.event)
+      == ["United States", "Worldwide"]
+    expect ann.send(Server.films.mine())[0].counts.upcoming == 2
+  })
+}
