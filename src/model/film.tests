@@ -1,13 +1,20 @@
-// Takes a film through random steps beside a plain model, which keeps a copy of each day's list.
+// Takes a film through random steps beside a plain model, which copies the list whenever it's
+// midnight somewhere.
 import time { Date }
 import ../../share/coverage { Scope, day }
 import ../../share/territory { Territory }
 
 // With so few places, days and positions, the steps often run into each other.
 type Few = Int where 0 <= it <= 2
-type Place = home | abroad
 
-// It runs from `start` days after today, for `extra_days` more.
+// A place's clock is `ahead` of UTC by that many hours.
+table Place | territory: Territory | ahead: Int {
+  home      | :france              | 1
+  east      | :japan               | 9
+  west      | :united_states       | -10
+}
+
+// It runs from `start` days after today in its place, for `extra_days` more.
 data Span { place: Place, start: Few, extra_days: Few }
 
 type Step =
@@ -23,6 +30,8 @@ type Step =
   | call_off(Few)
   | ask_again(Few)
   | next_day
+  | next_hour
+  | last_hour(Place)  // waits until it's 23:00 there
 
 // A place, and a first and a last day, which count from the start of the test.
 type Run = (Place, Int, Int)
@@ -35,22 +44,35 @@ type PlainList = List<PlainItem?>
 type Line = (Int, Text, Terms?)
 
 data Model {
-  today: Int = 0,
+  hour: Int = 12,  // in UTC, from the start of the test's first day
   steps_taken: Int = 0,
   wordings_kept: Int = 0,
   list: PlainList = [],
-  earlier_lists: List<PlainList> = [],
+  at_midnight: Map<(Place, Int), PlainList> = Map(),  // by the day that ended there
   screenings: List<(Run, Status)> = [],
 }
 
+fn Model.today(self, place: Place) -> Int { (@hour + place.ahead) / 24 }
+fn Model.is_over(self, run: Run) -> Bool { @at_midnight.has((run.0, run.2)) }
+
 fn Model.run(self, span: Span) -> Run {
-  (span.place, @today + span.start, @today + span.start + span.extra_days)
+  first = @today(span.place) + span.start
+  (span.place, first, first + span.extra_days)
+}
+
+fn Model.pass_hours(edit self, count: Int) {
+  for _ in 0..count {
+    @hour += 1
+    for place in Place.all.filter(it => (@hour + it.ahead) % 24 == 0) {
+      @at_midnight[(place, @today(place) - 1)] = copy @list
+    }
+  }
 }
 
 fn Model.new_title(self) -> Text { "Song {@steps_taken}" }
 
 fn Model.lines(self, wanted: Run) -> List<Line> {
-  list = copy (@earlier_lists.get(wanted.2) else @list)
+  list = copy (@at_midnight.get((wanted.0, wanted.2)) else @list)
   var found = List<Line>()
   for number, entry in list {
     listed = entry else continue
@@ -92,16 +114,15 @@ fn Model.take_step(edit self, step: Step) {
     :decline(i) => @move(i, [:waiting, :reopened, :cleared], :declined)
     :call_off(i) => @move(i, [:waiting, :reopened, :cleared], :withdrawn)
     :ask_again(i) => @move(i, [:declined, :withdrawn], :waiting)
-    :next_day => {
-      @earlier_lists.push(copy @list)
-      @today += 1
-    }
+    :next_day => @pass_hours(24)
+    :next_hour => @pass_hours(1)
+    :last_hour(place) => @pass_hours(23 - (@hour + place.ahead) % 24)
   }
 
   for i in 0..@screenings.size {
     (run, status) = copy @screenings[i]
     is_unsafe = step is :add_item or @has_gap(run)
-    if status is :cleared and run.2 >= @today and is_unsafe { @screenings[i].1 = :reopened }
+    if status is :cleared and not @is_over(run) and is_unsafe { @screenings[i].1 = :reopened }
   }
 }
 
@@ -109,7 +130,7 @@ fn Model.retitle(edit self, i: Int, title: Text) {
   listed = @item(i) else return
   if not listed.permissions.is_empty() { return }
   is_shown_in_past = @screenings.any(((run, _)) => {
-    run.2 < @today and @lines(run).any(line => line.1 == listed.title)
+    @is_over(run) and @lines(run).any(line => line.1 == listed.title)
   })
 
   if is_shown_in_past {
@@ -122,7 +143,7 @@ fn Model.retitle(edit self, i: Int, title: Text) {
 
 fn Model.move(edit self, i: Int, from: [Status], to: Status) {
   (run, status) = copy (@screenings.get(i) else return)
-  if run.2 >= @today and from.has(status) { @screenings[i].1 = to }
+  if not @is_over(run) and from.has(status) { @screenings[i].1 = to }
 }
 
 fn Model.item(self, i: Int) -> PlainItem? {
@@ -141,7 +162,7 @@ fn date(number: Int) -> Date {
 }
 
 fn occasion(run: Run) -> Occasion {
-  territory = if run.0 is :home { Territory.france } else { :japan }
+  territory = run.0.territory
   Occasion { territory, showing: :festival, first_day: date(run.1), last_day: date(run.2) }
 }
 
@@ -151,10 +172,10 @@ fn terms(run: Run) -> Terms {
   Terms { grantor: "Tern Records", scope }
 }
 
-fn evening(model: Model) -> Moment { date(model.today).start_of_day() + 20h }
+fn Model.now(self) -> Moment { date(0).start_of_day() + 1h * @hour }
 
 fn take_step(edit film: Film, model: Model, step: Step) {
-  now = evening(model)
+  now = model.now()
   match step {
     :add_item => film.add_item(ItemDetails { title: model.new_title() }, now)
     :edit_item(i) => film.edit_item(i, ItemDetails { title: model.new_title() }, now)
@@ -170,7 +191,7 @@ fn take_step(edit film: Film, model: Model, step: Step) {
     :decline(i) => film.decline(i, Decision("rita", "", film.list_revision), "Too soon.", now)
     :call_off(i) => film.withdraw_screening(i, now)
     :ask_again(i) => film.ask_again(i, now)
-    :next_day => {}
+    :next_day | :next_hour | :last_hour(_) => {}
   }
 }
 
@@ -199,7 +220,7 @@ fn compare_with_model(steps: [Step]) {
     model.take_step(step)
     expect film.screenings.map(it => it.status) == model.screenings.map(it => it.1)
     for i, screening in film.screenings {
-      lines = film.findings_for(screening, evening(model)).map(line)
+      lines = film.findings_for(screening, model.now()).map(line)
       expect lines == model.lines(model.screenings[i].0)
 
       // Its letter would otherwise leave an item out.
@@ -227,6 +248,20 @@ test "every order of edits, screenings and days agrees with the model" {
   }
 }
 
+test "whatever is done on either side of a place's midnight agrees with the model" {
+  for place in Place.all {
+    run = Span { place, start: 0, extra_days: 1 }
+    cleared: List<Step> = [:add_item, :permit(0, run), :ask(run), :clear(0), :last_hour(place)]
+    moves: List<Step> = [
+      :add_item, :edit_item(1), :cut_item(0), :withdraw(0, 0), :call_off(0), :ask_again(0),
+      :ask(run), :next_hour, :next_day,
+    ]
+    for order in 0..9.pow(4) {
+      compare_with_model(cleared + List.filled_by(4, i => copy moves[order / 9.pow(i) % 9]))
+    }
+  }
+}
+
 test "every order of decisions, withdrawals and list changes agrees with the model" {
   moves: List<Step> = [
     :clear(0), :decline(0), :call_off(0), :ask_again(0), :add_item, :cut_item(1), :next_day,
@@ -241,10 +276,10 @@ test "an item's earlier wording is kept only for a past screening, and a film ke
   for _ in 0..251 { take_step(edit film, model, :add_item) }
   for days_past in 1..=2 {
     take_step(edit film, model, :ask(tonight))
-    model.today = days_past
+    model.pass_hours(24)
     for number in 0..250 {
       for title in ["First try", "Second try"] {
-        film.edit_item(number, ItemDetails { title }, evening(model))
+        film.edit_item(number, ItemDetails { title }, model.now())
       }
     }
 
@@ -252,8 +287,8 @@ test "an item's earlier wording is kept only for a past screening, and a film ke
   }
 
   hit = ItemDetails { title: "Hit" }
-  expect film.edit_item(250, hit, evening(model)) fails e and e.message.contains("Cut the item")
-  expect film.edit_item(0, hit, evening(model)) succeeds
+  expect film.edit_item(250, hit, model.now()) fails e and e.message.contains("Cut the item")
+  expect film.edit_item(0, hit, model.now()) succeeds
 }
 
 test "a film has room for 500 items and 500 screenings" {
