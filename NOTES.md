@@ -1,7 +1,6 @@
 # Notes
 
 ## Open questions
-- **Is a run that has begun a "future" clearance?** We say yes. A screening counts as still to come until its last day is over everywhere on Earth, which is noon UTC on the day after. So a screening in Tokyo can be asked for and cleared the day after it played. And an item added that day, or in the middle of a run, leaves it on record as "Not cleared in time", though it was cleared when it played. The alternative is to go by each country's own clock, and to keep the days already played as cleared.
 - **May a run be cleared once it has begun?** We say yes, for all of its dates, and going by the list as it is now. So a student can play an unlicensed song for two days, cut it on the third, and get a letter for all three that doesn't mention it. They can also ask again about a run that has begun. The alternative is to count every item that was in the film on any day of the run.
 - **Should a letter keep the names that it was cleared under?** It keeps the film's title, but gives the student's and the adviser's names as they are now, even for a past screening. People can change their own names, so a student can put someone else's on a letter.
 - **Should a wrong clock be guarded against?** We trust it. An item that's listed while the clock is fast doesn't reopen a screening that seems to be over. That stays "Cleared" beside its gap, though it has no letter. The alternative is to check every clearance again each day.
@@ -24,12 +23,15 @@ Clearances:
 - An adviser can't clear a screening from an outdated list.
 - Only an adviser records a permission, or clears or declines a screening.
 - A permission is never carried over to a different work, nor a clearance to a different event.
-- A screening that's over is never changed, and nor is the list that it shows. Nothing on a list is backdated.
+- Once a screening's last day is over in its country, its status and its list never change. Nothing on a list is backdated.
 
 Privacy:
 - A student never sees an adviser's notes, and can't change them. Nothing that a student gets depends on them.
 
 ## Other rules that a user would notice
+- A screening's days go by its own country's clock, for every rule. It's still to come until its last day is over there.
+- Each country has one fixed offset, the furthest behind that any part of it uses in the year. Japan is UTC+9, France UTC+1 and the United States UTC−10. Places that are listed separately have their own, and Worldwide is UTC−12.
+- Earlier releases dated a list's changes by the day alone. Such a day counts as that day in every country.
 - A permission's first and last days both count. It may have no last day.
 - An item can be edited until a permission is recorded for it. After that, the student cuts it and lists the new one.
 - Cutting an item leaves clearances as they are. The item and its permissions stay on record.

@@ -63,7 +63,7 @@ pub fn own_films(db: State, user: User) -> List<OpenFilm> {
   open_each(db, user, db.films.all_with_key(it => it.student, user.id).reversed().keys())
 }
 
-// Other people's films that have a screening still to come. It's none for a student.
+// Other people's films that have a screening on `today` or later. It's none for a student.
 pub fn films_to_advise(db: State, user: User, today: Date) -> List<OpenFilm>? {
   if user.role < Role.adviser.rank() { return none }
   ids = db.films.all_by(it => it.last_day).from(today).keys()

@@ -141,7 +141,7 @@ test "losing a permission reopens just the clearances that nothing else covers" 
   })
 }
 
-test "a run is reopened until its last day is over everywhere, and is then final" {
+test "a run is reopened until its last day is over in its country, and is then final" {
   play(() => {
     (ann, adviser, film) = film_with_song()
     permit(adviser, film, 0, scope([:worldwide]))

@@ -25,7 +25,9 @@ pub data Desk { entries: List<DeskEntry> = [], chases: List<Chase> = [] }
 // Gives none to a student, who has no desk.
 export query overview(user: User, db: State, now: Now) -> Desk? {
   var desk = Desk {}
-  for open in try access.films_to_advise(db, user, today(now)) {
+
+  // No country's day ends later than Worldwide's.
+  for open in try access.films_to_advise(db, user, today(now, :worldwide)) {
     upcoming = screenings.summaries(open, now).filter(it => not it.is_over)
     student = account.name_of(db, open.student_id)
     for screening in upcoming {

@@ -93,12 +93,12 @@ test "a student has no desk, and an adviser's own film isn't on theirs" {
   })
 }
 
-test "a screening stays on the desk until its last day is over everywhere" {
+test "a screening stays on the desk until its last day is over in its country" {
   play(() => {
     (_, adviser, _) = ready_to_clear()
-    wait(242h)  // It's now 11:00 UTC on the day after its last.
+    wait(229h)  // It's now 23:00 in France on its last day.
     expect adviser.send(Server.desk.overview())?.entries.size == 1
-    wait(2h)
+    wait(1h)
     expect adviser.send(Server.desk.overview())?.entries.size == 0
   })
 }

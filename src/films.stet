@@ -6,7 +6,6 @@ import ../share/details { FilmDetails }
 import ./access { Side }
 import ./account
 import ./filing
-import ./model/calendar { today }
 import ./model/film { Film }
 import ./screenings { ScreeningSummary }
 import ./state { State }
@@ -19,7 +18,7 @@ fn FilmCounts.new(film: Film, now: Moment) -> FilmCounts {
   FilmCounts {
     items: in_film.size,
     without_permission: in_film.count(item => not item.permissions.any(it => it.is_in_force())),
-    upcoming: film.screenings.count(it => not it.is_over(today(now)) and not it.status.is_off()),
+    upcoming: film.screenings.count(it => not it.is_over(now) and not it.status.is_off()),
   }
 }
 

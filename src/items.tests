@@ -85,7 +85,7 @@ test "a past screening names an item as it was listed then, though it's edited l
     film = add_film(ann, "Low Tide")
     add_item(ann, film, "Blue Hour")
     _ = request(ann, film, "Nuit Courte", spring_festival())
-    wait(252h)  // The festival's last day is now over everywhere.
+    wait(252h)  // The festival's last day is now over.
     for title in ["Another Song", "A Third Song"] {
       retitle(ann, shown_item(ann, film, 0), title)
       expect shown_item(ann, film, 0).details.title == title

@@ -69,7 +69,7 @@ export query one(user: User, db: State, now: Now, film_id: Text, number: Int) ->
     remark: screening.remark,
     decided_by: account.name_of(db, screening.decision?.adviser_id else ""),
     former_title: if decided_title != open.film.details.title { decided_title } else { none },
-    is_over: screening.is_over(today(now)),
+    is_over: screening.is_over(now),
     findings: open.film.findings_for(screening, now),
   }
 }
@@ -79,8 +79,8 @@ export query one(user: User, db: State, now: Now, film_id: Text, number: Int) ->
 spec fn is_report_on(report: ScreeningReport, film: Film, number: Int, now: Moment) -> Bool {
   screening = film.screenings.get(number) else return false
   occasion = screening.request.occasion
-  list = if occasion.last_day < today(now) {
-    item.as_on(film.items, occasion.last_day)
+  list = if occasion.last_day < today(now, occasion.territory) {
+    item.as_on(film.items, occasion.last_day, occasion.territory)
   } else {
     film.items
   }
@@ -106,7 +106,7 @@ pub fn summaries(open: OpenFilm, now: Moment) -> List<ScreeningSummary> {
       event: screening.request.event,
       occasion: screening.request.occasion,
       status: screening.status,
-      is_over: screening.is_over(today(now)),
+      is_over: screening.is_over(now),
       gap_count: open.film.findings_for(screening, now).count(it => it.verdict is :gap(_)),
     })
   }

@@ -7,7 +7,6 @@ import server/saved_state
 import server/store
 import ../share/details { ItemDetails }
 import ../share/text_limits { NoteText }
-import ./model/calendar
 import ./model/film { Film }
 import ./model/film_rules { Change }
 import ./roles { Role }
@@ -255,7 +254,7 @@ fn change(tx: saved_state.Tx, student_id: Str, take before: Film, take after: Fi
   Change {
     before,
     after,
-    today: calendar.today(tx.now),
+    now: tx.now,
     user_id: tx.user_id,
     is_by_student: tx.user_id == student_id,
     is_by_adviser: tx.user_id != student_id and tx.role >= Role.adviser.rank(),

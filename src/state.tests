@@ -3,6 +3,7 @@
 import ../share/coverage { Occasion, day, festival }
 import ../share/details { FilmDetails, ItemDetails, Request }
 import ../share/status { Status }
+import ./model/calendar { Stamp }
 import ./model/findings { permission, song }
 import ./model/item { EarlierDetails, EarlierTerms, Item, Permission }
 import ./model/screening { Decision, Screening }
@@ -12,9 +13,12 @@ fn screening(status: Status, occasion: Occasion) -> Screening {
   Screening { request: Request { event: "Shorts", occasion }, status, since: Moment.epoch() }
 }
 
-const today = day("2027-03-01")
-const yesterday = day("2027-02-28")
-const tomorrow = day("2027-03-02")
+// It's the evening of 1 March in France, and already 2 March in Japan.
+const evening = day("2027-03-01").start_of_day() + 20h
+
+const now = Stamp.at(evening)
+const just_before = Stamp.at(evening - 1s)
+const just_after = Stamp.at(evening + 1s)
 
 const over = 0
 const cleared = 1
@@ -54,7 +58,7 @@ fn broken_rule(user_id: Str, make_edit: fn(edit State), start: Film = low_tide()
 fn rule_broken_from(before: State, user_id: Str, make_edit: fn(edit State)) -> Text {
   role = if user_id == "bo" { Role.student } else { Role.adviser }
   var after = copy before
-  var tx = saved_state.fake_tx(user_id, today.start_of_day() + 20h, role.rank())
+  var tx = saved_state.fake_tx(user_id, evening, role.rank())
   make_edit(edit after)
   saved_state.run_rules(before, after, edit tx)
   tx.broken_rule.map(rule => "{rule.text()}") else ""
@@ -68,10 +72,10 @@ fn rule_against(user_id: Str, make_edit: fn(edit Film), start: Film = low_tide()
   broken_rule(user_id, db => db.films.put("1", Private("ann", film)), start: start)
 }
 
-fn new_song(title: Str) -> Item { Item { ..song(title), listed_on: today } }
+fn new_song(title: Str) -> Item { Item { ..song(title), listed_on: now } }
 
 fn new_permission() -> Permission {
-  Permission { ..permission(scope([:worldwide])), recorded_on: today }
+  Permission { ..permission(scope([:worldwide])), recorded_on: now }
 }
 
 test "only an adviser can set someone else's name" {
@@ -139,9 +143,9 @@ test "a film stays with its student, and nobody else deletes it" {
 }
 
 test "only its student changes a film's list" {
-  expect rule_against("ann", film => film.items[0].cut_on = today) == ""
+  expect rule_against("ann", film => film.items[0].cut_on = now) == ""
   rule = "only its student"
-  expect rule_against("rita", film => film.items[0].cut_on = today).contains(rule)
+  expect rule_against("rita", film => film.items[0].cut_on = now).contains(rule)
   expect rule_against("rita", film => film.items.push(song("Red Hour"))).contains(rule)
   expect rule_against("rita", film => film.details.title = "High Tide").contains(rule)
   expect rule_against("rita", film => film.screenings.push(copy film.screenings[covered]))
@@ -196,7 +200,7 @@ test "adding an item reopens the clearances to come" {
 test "an item that comes back, or becomes another work, counts as added" {
   // Its permission covers the clearance, so no other rule about clearances would object.
   var start = low_tide()
-  start.items[0].cut_on = yesterday
+  start.items[0].cut_on = just_before
   expect rule_against("ann", film => film.items[0].cut_on = none, start: start)
     .contains("adding an item")
 
@@ -208,12 +212,12 @@ test "an item that comes back, or becomes another work, counts as added" {
 test "a clearance is reopened only by a new item or a gap" {
   rule = "reopened only by"
   expect rule_against("rita", film => {
-    film.items[0].permissions[0].withdrawn_on = today
+    film.items[0].permissions[0].withdrawn_on = now
     film.screenings[cleared].status = :reopened
   }) == ""
 
   expect rule_against("ann", film => {
-    film.items[0].cut_on = today
+    film.items[0].cut_on = now
     film.screenings[cleared].status = :reopened
   }).contains(rule)
 
@@ -230,6 +234,14 @@ test "a screening stays the same event, and is final once it's over" {
     .contains(rule)
   expect rule_against("ann", film => film.screenings[over].status = :withdrawn).contains(rule)
   expect rule_against("ann", film => film.screenings.truncate(uncovered)).contains(rule)
+
+  var start = low_tide()
+  start.screenings[covered].request.occasion = festival(:france, "2027-03-01", "2027-03-01")
+  start.screenings[uncovered].request.occasion = festival(:japan, "2027-03-01", "2027-03-01")
+  expect rule_against("ann", film => film.screenings[covered].status = :withdrawn, start: start)
+    == ""
+  expect rule_against("ann", film => film.screenings[uncovered].status = :withdrawn, start: start)
+    .contains(rule)
 }
 
 // Low Tide with nothing cleared that's still to come. It also lists Harbor, which has no
@@ -237,10 +249,10 @@ test "a screening stays the same event, and is final once it's over" {
 fn lived_in() -> Film {
   var film = low_tide(), cut = song("Dropped", [scope([:japan])])
   film.screenings[cleared].status = :waiting
-  cut.cut_on = day("2027-01-20")
-  cut.permissions[0].withdrawn_on = day("2027-01-15")
+  cut.cut_on = :on(day("2027-01-20"))
+  cut.permissions[0].withdrawn_on = :on(day("2027-01-15"))
   cut.permissions[0].earlier = [
-    EarlierTerms { terms: new_permission().terms, corrected_on: day("2027-01-10") },
+    EarlierTerms { terms: new_permission().terms, corrected_on: :on(day("2027-01-10")) },
   ]
 
   film.items.append([song("Harbor"), cut])
@@ -257,9 +269,9 @@ fn is_rewriting(user_id: Str, make_edit: fn(edit Film)) -> Bool {
   rule != ""
 }
 
-test "whatever happens to a list is dated today" {
-  date = each(yesterday, today, tomorrow)
-  is_wrong = date != today
+test "whatever happens to a list is dated when it happens" {
+  date = each(just_before, now, just_after, Stamp.on(day("2027-03-01")))
+  is_wrong = date != now
   expect is_rewriting("ann", film => film.items.push(Item { ..song("New"), listed_on: date }))
     == is_wrong
   expect is_rewriting("ann", film => film.items[harbor].cut_on = date) == is_wrong
@@ -277,30 +289,37 @@ test "whatever happens to a list is dated today" {
 }
 
 test "an item's record is never rewritten" {
-  expect is_rewriting(each("ann", "rita"), film => film.items[harbor].listed_on = today)
-  expect is_rewriting("ann", film => film.items[dropped].cut_on = today)
+  expect is_rewriting(each("ann", "rita"), film => film.items[harbor].listed_on = now)
+  expect is_rewriting("ann", film => film.items[dropped].cut_on = now)
   expect is_rewriting("ann", film => film.items[dropped].cut_on = none)
-  expect is_rewriting("ann", film => film.items.push(Item { ..new_song("New"), cut_on: yesterday }))
+  expect is_rewriting("ann", film => film.items.push(Item {
+    ..new_song("New"),
+    cut_on: just_before,
+  }))
+
   expect is_rewriting("ann", film => {
-    made_up = EarlierDetails { details: ItemDetails { title: "Old" }, edited_on: tomorrow }
+    made_up = EarlierDetails { details: ItemDetails { title: "Old" }, edited_on: just_after }
     film.items.push(Item { ..new_song("New"), earlier: [made_up] })
   })
 }
 
 test "a permission's record is never rewritten" {
-  expect is_rewriting("rita", film => film.items[blue_hour].permissions[0].recorded_on = today)
+  expect is_rewriting("rita", film => film.items[blue_hour].permissions[0].recorded_on = now)
   expect is_rewriting("rita", film => film.items[blue_hour].permissions[0].terms.grantor = "Gull")
   expect is_rewriting("rita", film => film.items[blue_hour].permissions.clear())
   expect is_rewriting("rita", film => film.items[dropped].permissions[0].withdrawn_on = none)
   expect is_rewriting("rita", film => film.items[dropped].permissions[0].earlier.clear())
   expect is_rewriting("rita", film => {
     edit corrected = film.items[dropped].permissions[0]
-    corrected.earlier.push(EarlierTerms { terms: corrected.terms, corrected_on: today })
+    corrected.earlier.push(EarlierTerms { terms: corrected.terms, corrected_on: now })
     corrected.earlier[each(0, 1)].terms.grantor = "Gull Music"
   })
 
   expect is_rewriting("rita", film => {
-    film.items[harbor].permissions.push(Permission { ..new_permission(), withdrawn_on: yesterday })
+    film.items[harbor].permissions.push(Permission {
+      ..new_permission(),
+      withdrawn_on: just_before,
+    })
   })
 
   expect is_rewriting("rita", film => {
@@ -310,7 +329,7 @@ test "a permission's record is never rewritten" {
 }
 
 // Renames Harbor, and keeps an earlier title if it's given one.
-fn rule_against_renaming(start: Film, kept: Text? = none, edited_on: Date = today) -> Text {
+fn rule_against_renaming(start: Film, kept: Text? = none, edited_on: Stamp = now) -> Text {
   rule_against("ann", start: start, make_edit: film => {
     film.items[harbor].details.title = "Docks"
     if kept is some(title) {
@@ -324,10 +343,16 @@ test "a past screening keeps its items' wording" {
   expect rule_against_renaming(lived_in(), kept: "Harbor") == ""
   expect rule_against_renaming(lived_in()).contains(rule)
   expect rule_against_renaming(lived_in(), kept: "Pier").contains(rule)
-  expect rule_against_renaming(lived_in(), kept: "Harbor", edited_on: yesterday).contains(rule)
+  expect rule_against_renaming(lived_in(), kept: "Harbor", edited_on: just_before).contains(rule)
 
-  // The screening that's over was on the 1st of February.
-  for (date, is_shown) in [(day("2027-02-01"), true), (day("2027-02-02"), false)] {
+  // The screening that's over was on the 1st of February, in France.
+  midnight = day("2027-02-01").start_of_day() + 23h
+  for (date, is_shown) in [
+    (Stamp.on(day("2027-02-01")), true),
+    (Stamp.on(day("2027-02-02")), false),
+    (Stamp.at(midnight - 1s), true),
+    (Stamp.at(midnight), false),
+  ] {
     var listed = lived_in(), edited = lived_in()
     listed.items[harbor].listed_on = date
     edited.items[harbor].earlier = [
@@ -346,6 +371,9 @@ test "no screening is asked for after its first day" {
     (festival(:france, "2027-02-28", "2027-03-05"), festival(:france, "2027-03-01", "2027-03-05"))
   expect rule_against("ann", film => film.screenings.push(screening(:waiting, prompt))) == ""
   expect rule_against("ann", film => film.screenings.push(screening(:waiting, late)))
+    .contains("after its first day")
+  in_japan = Occasion { ..prompt, territory: :japan }
+  expect rule_against("ann", film => film.screenings.push(screening(:waiting, in_japan)))
     .contains("after its first day")
 }
 
@@ -403,7 +431,7 @@ test "a student's films hold up to 2,000 records, however those are added" {
     2 => revise(edit db, film => film.screenings.push(copy film.screenings[covered]))
     else => revise(edit db, film => {
       edit edited = film.items[harbor]
-      edited.earlier.push(EarlierDetails { details: edited.details, edited_on: today })
+      edited.earlier.push(EarlierDetails { details: edited.details, edited_on: now })
       edited.details.title = "Docks"
     })
   })
@@ -422,7 +450,7 @@ test "a student who has no room holds up nobody else, and can still cut and with
   }) == ""
 
   expect rule_against_growth(total, "ann", db => revise(edit db, film => {
-    film.items[harbor].cut_on = today
+    film.items[harbor].cut_on = now
     film.screenings[covered].status = :withdrawn
   })) == ""
 }

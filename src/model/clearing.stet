@@ -6,7 +6,7 @@ pub fn Film.clear(edit self, number: Int, decision: Decision, remark: Str, now: 
   claim succeeds
     == (old @screenings.get(number) is some(asked)
       and asked.status is :waiting | :reopened | :declined
-      and today(now) <= asked.request.occasion.last_day
+      and not film_rules.has_ended(asked.request.occasion, now)
       and film_rules.is_licensed(old @items, asked.request.occasion))
   claim if succeeds { @screenings[number].status is :cleared }
 
@@ -58,7 +58,7 @@ fn Film.revise_list(edit self, take items: List<Item>, cause: Str, now: Moment) 
   claim every i in 0..@screenings.size {
     was = old @screenings[i]
     if was.status is :cleared
-        and today(now) <= was.request.occasion.last_day
+        and not film_rules.has_ended(was.request.occasion, now)
         and not film_rules.is_licensed(@items, was.request.occasion) {
       @screenings[i].status is :reopened and identical(@screenings[i].request, was.request)
     } else {
@@ -72,7 +72,7 @@ fn Film.revise_list(edit self, take items: List<Item>, cause: Str, now: Moment) 
 }
 
 fn rechecked(screening: Screening, items: [Item], cause: Str, now: Moment) -> Screening {
-  is_in_use = screening.status is :cleared and not screening.is_over(today(now))
+  is_in_use = screening.status is :cleared and not screening.is_over(now)
   if is_in_use and not covers(items, screening.request.occasion) {
     screening.moved(:reopened, now, remark: cause)
   } else {

@@ -38,6 +38,6 @@ pub fn Film.record_count(self) -> Int {
 // A screening that's over is judged by the list of its last day, whatever has changed since.
 pub fn Film.findings_for(self, screening: Screening, now: Moment) -> List<Finding> {
   occasion = screening.request.occasion
-  if not screening.is_over(today(now)) { return findings.check(@items, occasion) }
-  findings.check(item.as_on(@items, occasion.last_day), occasion)
+  if not screening.is_over(now) { return findings.check(@items, occasion) }
+  findings.check(item.as_on(@items, occasion.last_day, occasion.territory), occasion)
 }

@@ -1,7 +1,7 @@
 // What a change to a film may do. `State.rules` holds every change to each of these. They don't
 // call the methods that make the changes, so that a slip in one of those isn't repeated here.
-import time { Date }
 import ../../share/coverage { Occasion }
+import ./calendar { Stamp, today }
 import ./film { Film }
 import ./item { EarlierDetails, EarlierTerms, Item, Permission }
 
@@ -9,7 +9,7 @@ import ./item { EarlierDetails, EarlierTerms, Item, Permission }
 pub data Change {
   before: Film,
   after: Film,
-  today: Date,
+  now: Moment,
   user_id: Text,
   is_by_student: Bool,
   is_by_adviser: Bool,
@@ -18,6 +18,11 @@ pub data Change {
 // Whether the screening at this position was added, or altered in any way.
 fn Change.touches(self, i: Int) -> Bool {
   i >= @before.screenings.size or @after.screenings[i] != @before.screenings[i]
+}
+
+// Whether its last day is over in its own country.
+pub fn has_ended(occasion: Occasion, now: Moment) -> Bool {
+  occasion.last_day < today(now, occasion.territory)
 }
 
 // ## Clearances
@@ -76,7 +81,7 @@ fn Change.brings_in_work(self) -> Bool {
 
 pub fn Change.reopens_for_new_item(self) -> Bool {
   not @brings_in_work() or @after.screenings.all(screening => {
-    screening.status is not :cleared or screening.request.occasion.last_day < @today
+    screening.status is not :cleared or has_ended(screening.request.occasion, @now)
   })
 }
 
@@ -94,7 +99,7 @@ pub fn Change.reopens_only_with_cause(self) -> Bool {
 pub fn Change.leaves_no_unlicensed_clearance(self) -> Bool {
   @after.items == @before.items or @after.screenings.all(screening => {
     screening.status is not :cleared
-      or screening.request.occasion.last_day < @today
+      or has_ended(screening.request.occasion, @now)
       or is_licensed(@after.items, screening.request.occasion)
   })
 }
@@ -103,7 +108,7 @@ pub fn Change.leaves_no_unlicensed_clearance(self) -> Bool {
 pub fn Change.keeps_screenings(self) -> Bool {
   @after.screenings.size >= @before.screenings.size and every i in 0..@before.screenings.size {
     @after.screenings[i].request == @before.screenings[i].request
-      and (@before.screenings[i].request.occasion.last_day >= @today or not @touches(i))
+      and (not has_ended(@before.screenings[i].request.occasion, @now) or not @touches(i))
   }
 }
 
@@ -117,47 +122,47 @@ pub fn Change.keeps_licensed_items(self) -> Bool {
 // ## The record
 // A past screening's list is worked out from the dates on record, so these keep those true.
 
-// What's new is dated today, and nothing that's on record is removed or given another date.
+// What's new is dated now, and nothing that's on record is removed or given another date.
 pub fn Change.keeps_record(self) -> Bool {
   @after.items.size >= @before.items.size and every i in 0..@after.items.size {
     if i < @before.items.size {
-      keeps_item(@before.items[i], @after.items[i], @today)
+      keeps_item(@before.items[i], @after.items[i], @now)
     } else {
-      is_new_item(@after.items[i], @today)
+      is_new_item(@after.items[i], @now)
     }
   }
 }
 
-fn is_new_item(item: Item, today: Date) -> Bool {
-  item.listed_on == today
+fn is_new_item(item: Item, now: Moment) -> Bool {
+  item.listed_on == :at(now)
     and item.cut_on is none
     and item.earlier.is_empty()
     and item.permissions.is_empty()
 }
 
-pub fn keeps_item(was: Item, item: Item, today: Date) -> Bool {
+pub fn keeps_item(was: Item, item: Item, now: Moment) -> Bool {
   item.listed_on == was.listed_on
-    and is_kept_or_today(was.cut_on, item.cut_on, today)
+    and is_kept_or_now(was.cut_on, item.cut_on, now)
     and item.permissions.size >= was.permissions.size
     and every j in 0..item.permissions.size {
       if j < was.permissions.size {
-        keeps_permission(was.permissions[j], item.permissions[j], today)
+        keeps_permission(was.permissions[j], item.permissions[j], now)
       } else {
-        is_new_permission(item.permissions[j], today)
+        is_new_permission(item.permissions[j], now)
       }
     }
 }
 
-fn is_new_permission(permission: Permission, today: Date) -> Bool {
-  permission.recorded_on == today
+fn is_new_permission(permission: Permission, now: Moment) -> Bool {
+  permission.recorded_on == :at(now)
     and permission.withdrawn_on is none
     and permission.earlier.is_empty()
 }
 
-pub fn keeps_permission(was: Permission, permission: Permission, today: Date) -> Bool {
-  replaced = EarlierTerms { terms: was.terms, corrected_on: today }
+pub fn keeps_permission(was: Permission, permission: Permission, now: Moment) -> Bool {
+  replaced = EarlierTerms { terms: was.terms, corrected_on: :at(now) }
   permission.recorded_on == was.recorded_on
-    and is_kept_or_today(was.withdrawn_on, permission.withdrawn_on, today)
+    and is_kept_or_now(was.withdrawn_on, permission.withdrawn_on, now)
     and ((permission.terms == was.terms and permission.earlier == was.earlier)
       or is_extended(was.earlier, permission.earlier, replaced))
 }
@@ -170,25 +175,28 @@ pub fn Change.keeps_past_wording(self) -> Bool {
 
 fn Change.keeps_wording(self, was: Item, item: Item) -> Bool {
   if item.earlier != was.earlier {
-    replaced = EarlierDetails { details: was.details, edited_on: @today }
+    replaced = EarlierDetails { details: was.details, edited_on: :at(@now) }
     return is_extended(was.earlier, item.earlier, replaced)
   }
 
   item.details == was.details or @before.screenings.all(screening => {
-    day = screening.request.occasion.last_day
-    @today <= day or day < was.listed_on or was.earlier.any(it => day < it.edited_on)
+    Occasion { territory, last_day, .. } = screening.request.occasion
+    not has_ended(screening.request.occasion, @now)
+      or last_day < was.listed_on.day_in(territory)
+      or was.earlier.any(it => last_day < it.edited_on.day_in(territory))
   })
 }
 
 // Nobody makes up a screening after the fact.
 pub fn Change.asks_in_time(self) -> Bool {
   every i in 0..@after.screenings.size {
-    i < @before.screenings.size or @today <= @after.screenings[i].request.occasion.first_day
+    occasion = @after.screenings[i].request.occasion
+    i < @before.screenings.size or today(@now, occasion.territory) <= occasion.first_day
   }
 }
 
-fn is_kept_or_today(was: Date?, date: Date?, today: Date) -> Bool {
-  date == was or (was is none and date == today)
+fn is_kept_or_now(was: Stamp?, stamp: Stamp?, now: Moment) -> Bool {
+  stamp == was or (was is none and stamp == Stamp.at(now))
 }
 
 // Whether `longer` is `list` with just `last` added.
@@ -252,15 +260,15 @@ pub fn Change.signs_decisions(self) -> Bool {
 // ## All at once
 // A method that claims one of these spares each of its routes a long search for the same proof.
 
-pub spec fn student_may(before: Film, after: Film, today: Date) -> Bool {
+pub spec fn student_may(before: Film, after: Film, now: Moment) -> Bool {
   every user_id: Text {
-    Change { before, after, today, user_id, is_by_student: true, is_by_adviser: false }.keeps_all()
+    Change { before, after, now, user_id, is_by_student: true, is_by_adviser: false }.keeps_all()
   }
 }
 
-pub spec fn adviser_may(before: Film, after: Film, today: Date) -> Bool {
+pub spec fn adviser_may(before: Film, after: Film, now: Moment) -> Bool {
   every user_id: Text {
-    Change { before, after, today, user_id, is_by_student: false, is_by_adviser: true }.keeps_all()
+    Change { before, after, now, user_id, is_by_student: false, is_by_adviser: true }.keeps_all()
   }
 }
 

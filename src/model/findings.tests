@@ -4,13 +4,13 @@ import ./item { Permission }
 
 pub fn permission(allowed: Scope) -> Permission {
   terms = Terms { grantor: "Tern Records", scope: allowed }
-  Permission { terms, recorded_on: day("2027-01-01") }
+  Permission { terms, recorded_on: :on(day("2027-01-01")) }
 }
 
 pub fn song(title: Str, scopes: [Scope] = []) -> Item {
   Item {
     details: ItemDetails { title },
-    listed_on: day("2027-01-01"),
+    listed_on: :on(day("2027-01-01")),
     permissions: scopes.map(permission),
   }
 }
@@ -42,10 +42,10 @@ test "two permissions that meet in the middle of the dates don't add up" {
 
 test "a withdrawn permission and a cut item don't count" {
   var withdrawn = song("Blue Hour", [scope([:france])])
-  withdrawn.permissions[0].withdrawn_on = day("2027-02-01")
+  withdrawn.permissions[0].withdrawn_on = :on(day("2027-02-01"))
   expect misses(withdrawn) == some([])
 
-  cut = Item { ..song("Red Hour"), cut_on: day("2027-02-01") }
+  cut = Item { ..song("Red Hour"), cut_on: :on(day("2027-02-01")) }
   found = check([cut, withdrawn], festival(:france, "2027-06-10", "2027-06-20"))
   expect found.map(it => it.number) == [1]
 }
@@ -53,7 +53,7 @@ test "a withdrawn permission and a cut item don't count" {
 test "a covered item names the latest permission that's in force and covers it" {
   scopes = [scope([:france]), scope([:france, :spain]), scope([:worldwide]), scope([:japan])]
   var item = song("Blue Hour", scopes)
-  item.permissions[2].withdrawn_on = day("2027-02-01")
+  item.permissions[2].withdrawn_on = :on(day("2027-02-01"))
   found = check([item], festival(:france, "2027-06-10", "2027-06-20"))
   expect found[0].verdict is :covered(terms) and terms.scope == scopes[1]
 }

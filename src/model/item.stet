@@ -1,30 +1,33 @@
 // Something that a film borrows, and the permissions that have been obtained for it.
 import calls
 import time { Date }
+import server/store
 import ../../share/coverage { Occasion }
 import ../../share/details { ItemDetails, Terms }
+import ../../share/territory { Territory }
+import ./calendar { Stamp }
 
 // An item that's cut from the film stays on record, since an earlier screening may have had it. So
 // does what it said before an edit, if a screening that was over by then shows that.
 pub data Item {
   details: ItemDetails,
-  listed_on: Date,
-  cut_on: Date? = none,
+  listed_on: Stamp,
+  cut_on: Stamp? = none,
   permissions: List<Permission> = [],
   earlier: List<EarlierDetails> = [],
 }
 
-pub data EarlierDetails { details: ItemDetails, edited_on: Date }
+pub data EarlierDetails { details: ItemDetails, edited_on: Stamp }
 
 // A permission that's withdrawn stays on record too, with what it said before each correction.
 pub data Permission {
   terms: Terms,
-  recorded_on: Date,
-  withdrawn_on: Date? = none,
+  recorded_on: Stamp,
+  withdrawn_on: Stamp? = none,
   earlier: List<EarlierTerms> = [],
 }
 
-pub data EarlierTerms { terms: Terms, corrected_on: Date }
+pub data EarlierTerms { terms: Terms, corrected_on: Stamp }
 
 pub fn Item.is_in_film(self) -> Bool { @cut_on is none }
 pub fn Permission.is_in_force(self) -> Bool { @withdrawn_on is none }
@@ -38,8 +41,8 @@ pub fn Item.is_covered(self, occasion: Occasion) -> Bool {
 pub fn Item.is_locked(self) -> Bool { not @permissions.is_empty() }
 
 // Whether `as_on` gives the item's present details for that day.
-pub fn Item.reads_as_on(self, day: Date) -> Bool {
-  @listed_on <= day and @earlier.all(it => it.edited_on <= day)
+pub fn Item.reads_as_on(self, day: Date, territory: Territory) -> Bool {
+  @listed_on.day_in(territory) <= day and @earlier.all(it => it.edited_on.day_in(territory) <= day)
 }
 
 // Returns a permission that's still in force.
@@ -49,32 +52,94 @@ pub fn Item.permission(self, number: Int) -> Permission {
   found
 }
 
-// Returns the items as they stood at the end of a day, each in its usual position. One that was
-// listed later counts as cut.
-pub fn as_on(items: [Item], day: Date) -> List<Item> { items.map(item => item.as_on(day)) }
+// Returns the items as they stood when a day ended in a territory, each in its usual position. One
+// that was listed later counts as cut.
+pub fn as_on(items: [Item], day: Date, territory: Territory) -> List<Item> {
+  items.map(item => item.as_on(day, territory))
+}
 
-pub fn Item.as_on(self, day: Date) -> Item {
+pub fn Item.as_on(self, day: Date, territory: Territory) -> Item {
+  is_listed = @listed_on.day_in(territory) <= day
   Item {
-    details: @earlier.first_where(it => day < it.edited_on)?.details else @details,
+    details: @earlier.first_where(it => day < it.edited_on.day_in(territory))?.details
+      else @details,
     listed_on: @listed_on,
-    cut_on: if day < @listed_on { day } else { if_by(@cut_on, day) },
-    permissions: permissions_on(@permissions, day),
+    cut_on: if is_listed { if_by(@cut_on, day, territory) } else { @listed_on },
+    permissions: permissions_on(@permissions, day, territory),
   }
 }
 
-pub fn permissions_on(permissions: [Permission], day: Date) -> List<Permission> {
-  permissions.filter(it => it.recorded_on <= day).map(it => it.as_on(day))
+pub fn permissions_on(
+  permissions: [Permission],
+  day: Date,
+  territory: Territory,
+) -> List<Permission> {
+  permissions
+    .filter(it => it.recorded_on.day_in(territory) <= day)
+    .map(it => it.as_on(day, territory))
 }
 
-pub fn Permission.as_on(self, day: Date) -> Permission {
+pub fn Permission.as_on(self, day: Date, territory: Territory) -> Permission {
   Permission {
-    terms: @earlier.first_where(it => day < it.corrected_on)?.terms else @terms,
+    terms: @earlier.first_where(it => day < it.corrected_on.day_in(territory))?.terms else @terms,
     recorded_on: @recorded_on,
-    withdrawn_on: if_by(@withdrawn_on, day),
+    withdrawn_on: if_by(@withdrawn_on, day, territory),
   }
 }
 
-// Gives the date of something only if it had happened by the end of `day`.
-fn if_by(happened: Date?, day: Date) -> Date? {
-  if happened is some(date) and date <= day { date } else { none }
+// Gives the time of something only if it had happened by the end of `day`.
+fn if_by(happened: Stamp?, day: Date, territory: Territory) -> Stamp? {
+  if happened is some(stamp) and stamp.day_in(territory) <= day { stamp } else { none }
 }
+
+// ## As the first releases saved them, with days in place of times
+
+pub Item is store.Row {
+  version = 2
+
+  fn upgrade(take old: ItemV1) -> Item {
+    Item {
+      details: old.details,
+      listed_on: :on(old.listed_on),
+      cut_on: old.cut_on.map(day => Stamp.on(day)),
+      permissions: old.permissions.map(upgraded),
+      earlier: old.earlier.map(it => EarlierDetails {
+        details: it.details,
+        edited_on: :on(it.edited_on),
+      }),
+    }
+  }
+}
+
+fn upgraded(saved: PermissionV1) -> Permission {
+  Permission {
+    terms: saved.terms,
+    recorded_on: :on(saved.recorded_on),
+    withdrawn_on: saved.withdrawn_on.map(day => Stamp.on(day)),
+    earlier: saved.earlier.map(it => EarlierTerms {
+      terms: it.terms,
+      corrected_on: :on(it.corrected_on),
+    }),
+  }
+}
+
+data ItemV1 {
+  details: ItemDetails,
+  listed_on: Date,
+  cut_on: Date? = none,
+  permissions: List<PermissionV1> = [],
+  earlier: List<EarlierDetailsV1> = [],
+}
+
+pub ItemV1 is store.Row
+
+data EarlierDetailsV1 { details: ItemDetails, edited_on: Date }
+
+data PermissionV1 {
+  terms: Terms,
+  recorded_on: Date,
+  withdrawn_on: Date? = none,
+  earlier: List<EarlierTermsV1> = [],
+}
+
+data EarlierTermsV1 { terms: Terms, corrected_on: Date }

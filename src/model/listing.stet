@@ -9,19 +9,19 @@ pub fn Film.item(self, number: Int) -> Item {
 }
 
 pub fn Film.add_item(edit self, details: ItemDetails, now: Moment) {
-  claim if succeeds { film_rules.student_may(old self, self, today(now)) }
+  claim if succeeds { film_rules.student_may(old self, self, now) }
 
   if @items.size >= max_items {
     fail calls.invalid("A film can list up to {max_items} items.")
   }
 
   var items = @items
-  items.push(Item { details, listed_on: today(now) })
+  items.push(Item { details, listed_on: :at(now) })
   @revise_list(items, "“{details.title}” was added to the film.", now)
 }
 
 pub fn Film.edit_item(edit self, number: Int, details: ItemDetails, now: Moment) {
-  claim if succeeds { film_rules.student_may(old self, self, today(now)) }
+  claim if succeeds { film_rules.student_may(old self, self, now) }
 
   saved = @item(number)
   if saved.is_locked() {
@@ -38,7 +38,7 @@ pub fn Film.edit_item(edit self, number: Int, details: ItemDetails, now: Moment)
       )
     }
 
-    changed.earlier.push(EarlierDetails { details: saved.details, edited_on: today(now) })
+    changed.earlier.push(EarlierDetails { details: saved.details, edited_on: :at(now) })
   }
 
   @put_item(number, changed, now)
@@ -46,20 +46,23 @@ pub fn Film.edit_item(edit self, number: Int, details: ItemDetails, now: Moment)
 
 // Whether a screening that's over shows the item as it reads now.
 fn Film.is_shown_in_past(self, shown: Item, now: Moment) -> Bool {
-  @screenings.any(it => it.is_over(today(now)) and shown.reads_as_on(it.request.occasion.last_day))
+  @screenings.any(it => {
+    occasion = it.request.occasion
+    it.is_over(now) and shown.reads_as_on(occasion.last_day, occasion.territory)
+  })
 }
 
 pub fn Film.cut_item(edit self, number: Int, now: Moment) {
-  claim if succeeds { film_rules.student_may(old self, self, today(now)) }
+  claim if succeeds { film_rules.student_may(old self, self, now) }
 
-  @put_item(number, Item { ..@item(number), cut_on: today(now) }, now)
+  @put_item(number, Item { ..@item(number), cut_on: :at(now) }, now)
 }
 
 pub fn Film.record_permission(edit self, item_number: Int, terms: Terms, now: Moment) {
-  claim if succeeds { film_rules.adviser_may(old self, self, today(now)) }
+  claim if succeeds { film_rules.adviser_may(old self, self, now) }
 
   var changed = @item(item_number)
-  changed.permissions.push(Permission { terms, recorded_on: today(now) })
+  changed.permissions.push(Permission { terms, recorded_on: :at(now) })
   @put_item(item_number, changed, now)
 }
 
@@ -70,22 +73,22 @@ pub fn Film.correct_permission(
   terms: Terms,
   now: Moment,
 ) {
-  claim if succeeds { film_rules.adviser_may(old self, self, today(now)) }
+  claim if succeeds { film_rules.adviser_may(old self, self, now) }
 
   var changed = @item(item_number)
   var permission = changed.permission(number)
-  permission.earlier.push(EarlierTerms { terms: permission.terms, corrected_on: today(now) })
+  permission.earlier.push(EarlierTerms { terms: permission.terms, corrected_on: :at(now) })
   permission.terms = terms
   changed.permissions[number] = permission
   @put_item(item_number, changed, now)
 }
 
 pub fn Film.withdraw_permission(edit self, item_number: Int, number: Int, now: Moment) {
-  claim if succeeds { film_rules.adviser_may(old self, self, today(now)) }
+  claim if succeeds { film_rules.adviser_may(old self, self, now) }
 
   var changed = @item(item_number)
   saved = changed.permission(number)
-  changed.permissions[number] = Permission { ..saved, withdrawn_on: today(now) }
+  changed.permissions[number] = Permission { ..saved, withdrawn_on: :at(now) }
 
   @put_item(item_number, changed, now)
 }

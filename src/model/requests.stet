@@ -4,13 +4,13 @@ part of film
 // Returns a screening that isn't over, since one that is can't be changed.
 pub fn Film.upcoming(self, number: Int, now: Moment) -> Screening {
   found = @screenings.get(number) else fail calls.not_found()
-  if found.is_over(today(now)) { fail calls.invalid("That screening's dates have passed.") }
+  if found.is_over(now) { fail calls.invalid("That screening's dates have passed.") }
   found
 }
 
 // Returns the new screening's number.
 pub fn Film.ask(edit self, request: Request, now: Moment) -> Int {
-  if request.occasion.first_day < today(now) {
+  if request.occasion.first_day < today(now, request.occasion.territory) {
     fail calls.invalid("That day has already passed.", field: "first_day")
   }
 

@@ -1,8 +1,8 @@
 // A student's request to show their film at one event.
-import time { Date }
 import server/store
 import ../../share/details { Request }
 import ../../share/status { Status }
+import ./calendar { today }
 
 pub data Screening {
   request: Request,
@@ -28,7 +28,9 @@ pub fn Decision.new(adviser_id: Str, film_title: Str, list_revision: Int) -> Dec
 }
 
 // A run that has begun isn't over, since it still has days to come.
-pub fn Screening.is_over(self, today: Date) -> Bool { @request.occasion.last_day < today }
+pub fn Screening.is_over(self, now: Moment) -> Bool {
+  @request.occasion.last_day < today(now, @request.occasion.territory)
+}
 
 // Returns it with a new status, and nothing left of the old one.
 pub fn Screening.moved(self, status: Status, now: Moment, remark: Str = "") -> Screening {
