@@ -38,6 +38,7 @@ Privacy:
 - A screening's details can't be edited. The student withdraws it and asks afresh.
 - A new screening can't be asked for once its first day has passed.
 - A screening that's over shows the list and the permissions as they stood on its last day. That includes an item that's edited later.
+- A run that's reopened after its first day has ended, and is still so when it's over, reads "Cleared through DATE, then reopened", and has no letter. That's the day before it was reopened, or its last day if an earlier release reopened it later still. Any other that ends with no decision reads "Not cleared in time".
 - A film keeps up to 500 earlier wordings of its items for past screenings. After that, an item that a past screening shows as it reads now can't be edited, and the student cuts it and lists the new one.
 - Declining takes a reason, which the student sees. An adviser can decline a screening that was cleared, and clear one that was declined.
 - A film can be deleted only until it has an item or a screening.

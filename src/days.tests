@@ -22,6 +22,20 @@ pub fn wait_until(when: Str) {
   wait(moment - Clock.now())
 }
 
+// As `film_with_song`, with a request for a French festival from 2 to 4 March.
+pub fn film_with_run() -> (TestClient, TestClient, Text) {
+  (ann, adviser, film) = film_with_song()
+  _ = request(ann, film, "Nuit Courte", festival(:france, "2027-03-02", "2027-03-04"))
+  (ann, adviser, film)
+}
+
+pub fn cleared_run() -> (TestClient, TestClient, Text) {
+  (ann, adviser, film) = film_with_run()
+  permit(adviser, film, 0, scope([:france]))
+  send_clear(adviser, film)
+  (ann, adviser, film)
+}
+
 // As `film_with_song`, with screenings on 2 March that are cleared for Japan, the United States and
 // the whole world.
 fn cleared_in_three_places() -> (TestClient, TestClient, Text) {
@@ -80,5 +94,33 @@ test "once it's midnight in Tokyo, that day's screening is final, and keeps its 
     expect adviser.send(Server.desk.overview())?.entries.map(it => copy it.screening.event)
       == ["United States", "Worldwide"]
     expect ann.send(Server.films.mine())[0].counts.upcoming == 2
+  })
+}
+
+test "a run that ends up reopened says which days it was cleared for, and has no letter"
+    with test_tabs {
+  play(() => {
+    (when, verdict) = each(
+      ("02T09:00", "Not cleared in time"),
+      ("02T22:59", "Not cleared in time"),
+      ("02T23:00", "Cleared through Mar 2, 2027, then reopened"),
+      ("04T09:00", "Cleared through Mar 3, 2027, then reopened"),
+    )
+    (ann, _, film) = cleared_run()
+    wait_until(when)
+    add_item(ann, film, "Harbor")
+    wait_until("04T22:59")
+    tab = ann.open_tab("/films/{film}/screenings/0")
+    expect tab.texts(css(".standing .badge")) == ["Reopened"]
+
+    wait_until("05T09:00")
+    tab.reload()
+    expect tab.texts(css(".standing .badge")) == [verdict]
+      and not tab.is_visible("Letter of clearance")
+    tab.visit("/films/{film}/screenings/0/letter")
+    expect tab.is_visible("This screening isn't cleared, so it has no letter.")
+    tab.visit("/films/{film}")
+    tab.click("Past screenings (1)")
+    expect tab.texts(css("details .badge")) == [verdict]
   })
 }

@@ -1,5 +1,6 @@
 // A film's screenings: checking one, asking about it, and showing where it stands.
 import calls { Seen }
+import time { Date }
 import server/backend { Now, Tx, User }
 import ../share/coverage { Occasion }
 import ../share/details { Request }
@@ -28,6 +29,7 @@ pub data ScreeningReport {
   decided_by: Text,     // "" unless it's cleared or declined
   former_title: Text?,  // the film's title at that decision, if it has changed since
   is_over: Bool,
+  cleared_through: Date?,
   findings: List<Finding>,
 }
 
@@ -39,6 +41,7 @@ pub data ScreeningSummary {
   occasion: Occasion,
   status: Status,
   is_over: Bool,
+  cleared_through: Date?,
   gap_count: Int,
 }
 
@@ -70,6 +73,7 @@ export query one(user: User, db: State, now: Now, film_id: Text, number: Int) ->
     decided_by: account.name_of(db, screening.decision?.adviser_id else ""),
     former_title: if decided_title != open.film.details.title { decided_title } else { none },
     is_over: screening.is_over(now),
+    cleared_through: screening.cleared_through(now),
     findings: open.film.findings_for(screening, now),
   }
 }
@@ -107,6 +111,7 @@ pub fn summaries(open: OpenFilm, now: Moment) -> List<ScreeningSummary> {
       occasion: screening.request.occasion,
       status: screening.status,
       is_over: screening.is_over(now),
+      cleared_through: screening.cleared_through(now),
       gap_count: open.film.findings_for(screening, now).count(it => it.verdict is :gap(_)),
     })
   }

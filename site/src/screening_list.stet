@@ -1,4 +1,6 @@
 // A film's screenings, a line for each.
+import locale
+import time { Date }
 import ../../share/status { Status }
 import ../../src/screenings { ScreeningSummary }
 import ./wording
@@ -35,7 +37,7 @@ pub view ScreeningList(screenings: List<ScreeningSummary>) {
             <small><GapCount count={screening.gap_count}/></small>
           }
         </div>
-        <StatusBadge status={screening.status} is_over={screening.is_over}/>
+        <StatusBadge status={screening.status} is_over={screening.is_over} cleared_through={screening.cleared_through}/>
       </li>
     }
   </ul>
@@ -49,8 +51,10 @@ pub view GapCount(count: Int) {
   }
 }
 
-pub view StatusBadge(status: Status, is_over: Bool) {
-  if is_over and status.needs_decision() {
+pub view StatusBadge(status: Status, is_over: Bool, cleared_through: Date? = none) {
+  if cleared_through is some(day) {
+    <span class="badge">"Cleared through {locale.date(day)}, then reopened"</span>
+  } else if is_over and status.needs_decision() {
     <span class="badge">"Not cleared in time"</span>
   } else {
     <span class="badge {tone(status)}">{status.label}</span>

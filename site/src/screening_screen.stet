@@ -61,7 +61,7 @@ view ScreeningScreen(id: Text, number: Int) at "/films/{id}/screenings/{number}"
 
 view Standing(report: ScreeningReport) {
   <div class="row">
-    <StatusBadge status={report.review.screening.status} is_over={report.is_over}/>
+    <StatusBadge status={report.review.screening.status} is_over={report.is_over} cleared_through={report.cleared_through}/>
     <small class="muted end">
       <RelativeTime at={report.review.screening.since} is_past={true}/>
     </small>
@@ -77,6 +77,7 @@ view Standing(report: ScreeningReport) {
 
 fn explanation(report: ScreeningReport) -> Text {
   match report.review.screening.status {
+    :reopened if report.cleared_through is not none => "It wasn't cleared again, so it has no letter."
     :waiting | :reopened if report.is_over => "Its dates passed without a clearance."
     :waiting => "This isn't cleared yet, and needs an adviser's decision."
     :reopened => "This is no longer cleared, and needs a new decision."

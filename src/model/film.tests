@@ -50,6 +50,7 @@ data Model {
   list: PlainList = [],
   at_midnight: Map<(Place, Int), PlainList> = Map(),  // by the day that ended there
   screenings: List<(Run, Status)> = [],
+  reopened_on: Map<Int, Int> = Map(),  // by screening
 }
 
 fn Model.today(self, place: Place) -> Int { (@hour + place.ahead) / 24 }
@@ -122,7 +123,20 @@ fn Model.take_step(edit self, step: Step) {
   for i in 0..@screenings.size {
     (run, status) = copy @screenings[i]
     is_unsafe = step is :add_item or @has_gap(run)
-    if status is :cleared and not @is_over(run) and is_unsafe { @screenings[i].1 = :reopened }
+    if status is :cleared and not @is_over(run) and is_unsafe {
+      @screenings[i].1 = :reopened
+      @reopened_on[i] = @today(run.0)
+    }
+  }
+}
+
+fn Model.cleared_through(self, i: Int) -> Date? {
+  (run, status) = @screenings[i]
+  reopened_on = try @reopened_on.get(i)
+  if status is :reopened and @is_over(run) and run.1 < reopened_on {
+    date(reopened_on - 1)
+  } else {
+    none
   }
 }
 
@@ -222,6 +236,7 @@ fn compare_with_model(steps: [Step]) {
     for i, screening in film.screenings {
       lines = film.findings_for(screening, model.now()).map(line)
       expect lines == model.lines(model.screenings[i].0)
+      expect screening.cleared_through(model.now()) == model.cleared_through(i)
 
       // Its letter would otherwise leave an item out.
       expect screening.status is not :cleared or lines.all(it => it.2 is not none)

@@ -1,4 +1,5 @@
 // A student's request to show their film at one event.
+import time { Date }
 import server/store
 import ../../share/details { Request }
 import ../../share/status { Status }
@@ -30,6 +31,17 @@ pub fn Decision.new(adviser_id: Str, film_title: Str, list_revision: Int) -> Dec
 // A run that has begun isn't over, since it still has days to come.
 pub fn Screening.is_over(self, now: Moment) -> Bool {
   @request.occasion.last_day < today(now, @request.occasion.territory)
+}
+
+// For a run that ended up reopened, gives the last of its days that had ended by then, if any had.
+pub fn Screening.cleared_through(self, now: Moment) -> Date? {
+  if @status is not :reopened or not @is_over(now) { return none }
+  occasion = @request.occasion
+  day_before = try today(@since, occasion.territory).plus_days(-1)
+  if day_before < occasion.first_day { return none }
+
+  // Earlier releases could reopen a screening after it was over in its own country.
+  if occasion.last_day < day_before { occasion.last_day } else { day_before }
 }
 
 // Returns it with a new status, and nothing left of the old one.
