@@ -36,9 +36,9 @@ type Step =
 // A place, and a first and a last day, which count from the start of the test.
 type Run = (Place, Int, Int)
 
-// An item is none once it's cut, and so is a permission once it's withdrawn.
-data PlainItem { title: Text, permissions: List<Run?> = [] }
-type PlainList = List<PlainItem?>
+// A permission is none once it's withdrawn.
+data PlainItem { title: Text, permissions: List<Run?> = [], is_cut: Bool = false }
+type PlainList = List<PlainItem>
 
 // An item's position and title, and the latest permission that covers it, if any does.
 type Line = (Int, Text, Terms?)
@@ -72,11 +72,25 @@ fn Model.pass_hours(edit self, count: Int) {
 
 fn Model.new_title(self) -> Text { "Song {@steps_taken}" }
 
+// The position and title of each item that was in the film at the end of one of the run's days.
+fn Model.played(self, run: Run) -> List<(Int, Text)> {
+  var found = List<(Int, Text)>()
+  for day_number in run.1..=run.2 {
+    list = @at_midnight.get((run.0, day_number)) else continue
+    for number, listed in list {
+      if not listed.is_cut { found.push((number, listed.title)) }
+    }
+  }
+
+  found
+}
+
 fn Model.lines(self, wanted: Run) -> List<Line> {
   list = copy (@at_midnight.get((wanted.0, wanted.2)) else @list)
+  played = @played(wanted)
   var found = List<Line>()
-  for number, entry in list {
-    listed = entry else continue
+  for number, listed in list {
+    if listed.is_cut and not played.any(it => it.0 == number) { continue }
     var covering: Terms? = none
     for permission in listed.permissions {
       run = permission else continue
@@ -99,7 +113,7 @@ fn Model.take_step(edit self, step: Step) {
     :add_item if @list.size == 500 => return
     :add_item => @list.push(PlainItem { title })
     :edit_item(i) => @retitle(i, title)
-    :cut_item(i) => if i < @list.size { @list[i] = none }
+    :cut_item(i) => if i < @list.size { @list[i].is_cut = true }
     :permit(i, span) => {
       var changed = @item(i) else return
       changed.permissions.push(@run(span))
@@ -114,7 +128,9 @@ fn Model.take_step(edit self, step: Step) {
     }
     :decline(i) => @move(i, [:waiting, :reopened, :cleared], :declined)
     :call_off(i) => @move(i, [:waiting, :reopened, :cleared], :withdrawn)
-    :ask_again(i) => @move(i, [:declined, :withdrawn], :waiting)
+    :ask_again(i) => if @screenings.get(i) is some((run, _)) and @today(run.0) <= run.1 {
+      @move(i, [:declined, :withdrawn], :waiting)
+    }
     :next_day => @pass_hours(24)
     :next_hour => @pass_hours(1)
     :last_hour(place) => @pass_hours(23 - (@hour + place.ahead) % 24)
@@ -143,6 +159,11 @@ fn Model.cleared_through(self, i: Int) -> Date? {
 fn Model.retitle(edit self, i: Int, title: Text) {
   listed = @item(i) else return
   if not listed.permissions.is_empty() { return }
+  is_playing = @screenings.any(((run, status)) => {
+    not @is_over(run) and status is not :withdrawn and @played(run).any(it => it.0 == i)
+  })
+
+  if is_playing { return }
   is_shown_in_past = @screenings.any(((run, _)) => {
     @is_over(run) and @lines(run).any(line => line.1 == listed.title)
   })
@@ -161,7 +182,7 @@ fn Model.move(edit self, i: Int, from: [Status], to: Status) {
 }
 
 fn Model.item(self, i: Int) -> PlainItem? {
-  if i < @list.size { @list[i] } else { none }
+  if i < @list.size and not @list[i].is_cut { @list[i] } else { none }
 }
 
 fn Model.replace_permission(edit self, i: Int, j: Int, run: Run?) {
@@ -227,11 +248,21 @@ const opening: List<Step> = [
 // This leaves a past screening that had an item with no permission.
 const later_opening: List<Step> = [:add_item, :ask(tonight), :next_day]
 
+// This doesn't go by the rules for cutting and editing, only by what the model saw each midnight.
+fn expect_nothing_hidden(film: Film, model: Model) {
+  for i, screening in film.screenings {
+    if screening.status is :withdrawn { continue }
+    reported = film.findings_for(screening, model.now()).map(it => Text(it.details.title))
+    for (_, title) in model.played(model.screenings[i].0) { expect reported.has(title) }
+  }
+}
+
 fn compare_with_model(steps: [Step]) {
   var film = Film { details: FilmDetails { title: "Low Tide" } }, model = Model {}
   for step in steps {
     take_step(edit film, model, step) catch _ {}
     model.take_step(step)
+    expect_nothing_hidden(film, model)
     expect film.screenings.map(it => it.status) == model.screenings.map(it => it.1)
     for i, screening in film.screenings {
       lines = film.findings_for(screening, model.now()).map(line)
@@ -274,6 +305,23 @@ test "whatever is done on either side of a place's midnight agrees with the mode
     for order in 0..9.pow(4) {
       compare_with_model(cleared + List.filled_by(4, i => copy moves[order / 9.pow(i) % 9]))
     }
+  }
+}
+
+test "no order of steps during a run hides a work that played" {
+  run = Span { place: :home, start: 0, extra_days: 2 }
+  moves: List<Step> = [
+    :edit_item(0),
+    :cut_item(0),
+    :permit(0, run),
+    :clear(0),
+    :call_off(0),
+    :ask_again(0),
+    :next_day,
+  ]
+  for order in 0..7.pow(5) {
+    steps = List.filled_by(5, i => copy moves[order / 7.pow(i) % 7])
+    compare_with_model([Step.add_item, :ask(run)] + steps + List.filled(3, Step.next_day))
   }
 }
 
