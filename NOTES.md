@@ -1,7 +1,6 @@
 # Notes
 
 ## Open questions
-- **May a run be cleared once it has begun?** We say yes, for all of its dates, and going by the list as it is now. So a student can play an unlicensed song for two days, cut it on the third, and get a letter for all three that doesn't mention it. They can also ask again about a run that has begun. The alternative is to count every item that was in the film on any day of the run.
 - **Should a letter keep the names that it was cleared under?** It keeps the film's title, but gives the student's and the adviser's names as they are now, even for a past screening. People can change their own names, so a student can put someone else's on a letter.
 - **Should a wrong clock be guarded against?** We trust it. An item that's listed while the clock is fast doesn't reopen a screening that seems to be over. That stays "Cleared" beside its gap, though it has no letter. The alternative is to check every clearance again each day.
 - **What country is an online screening in?** A student can ask for "Worldwide" in place of a country, and only a worldwide permission covers that.
@@ -17,6 +16,7 @@ Who may see and do what:
 
 Clearances:
 - A screening is cleared only when each borrowed item has one permission that covers its country, its kind and all of its dates. Two permissions are never added together.
+- No work that was in the film at the end of one of a screening's days is missing from its report or letter, unless the request was withdrawn.
 - Every item that falls short is named, and no other. The permission that's named for a covered item is in force, and covers it.
 - Adding an item reopens every clearance of that film that's still to come, however the item comes in.
 - No screening that's still to come stays cleared once a permission that it needs is gone.
@@ -34,10 +34,12 @@ Privacy:
 - Earlier releases dated a list's changes by the day alone. Such a day counts as that day in every country.
 - A permission's first and last days both count. It may have no last day.
 - An item can be edited until a permission is recorded for it. After that, the student cuts it and lists the new one.
-- Cutting an item leaves clearances as they are. The item and its permissions stay on record.
+- A screening is judged on the film's present items, and on each that was in the film at the end of any of its days. One that's cut before the first day ends, or on the day that it's listed, doesn't count.
+- Cutting an item leaves clearances as they are. The item and its permissions stay on record, and can't be changed.
+- A cut item that counts stays in the report and the letter, marked as cut. It's a gap unless one of its permissions covers the whole screening. The desk counts that gap without chasing it, and the page suggests asking afresh for the remaining days.
 - A screening's details can't be edited. The student withdraws it and asks afresh.
 - A new screening can't be asked for once its first day has passed.
-- A screening that's over shows the list and the permissions as they stood on its last day. That includes an item that's edited later.
+- A screening that's over shows the list and the permissions as they stood when its last day ended. That includes an item that's edited or cut later.
 - A run that's reopened after its first day has ended, and is still so when it's over, reads "Cleared through DATE, then reopened", and has no letter. That's the day before it was reopened, or its last day if an earlier release reopened it later still. Any other that ends with no decision reads "Not cleared in time".
 - A film keeps up to 500 earlier wordings of its items for past screenings. After that, an item that a past screening shows as it reads now can't be edited, and the student cuts it and lists the new one.
 - Declining takes a reason, which the student sees. An adviser can decline a screening that was cleared, and clear one that was declined.

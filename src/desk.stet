@@ -42,6 +42,7 @@ export query overview(user: User, db: State, now: Now) -> Desk? {
   desk
 }
 
+// An item that has been cut can still be a gap, but no permission can be recorded for it.
 fn chases(open: OpenFilm, undecided: [ScreeningSummary]) -> List<Chase> {
   var found = List<Chase>()
   for number, item in open.film.items {

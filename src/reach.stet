@@ -22,7 +22,8 @@ export query for_today(user: User, db: State, now: Now, film_id: Text) -> Reach 
 
 fn covered(film: Film, showing: Showing, day: Date) -> List<Territory> {
   found = Territory.all.filter(territory => {
-    film.is_covered(Occasion { territory, showing, first_day: day, last_day: day })
+    occasion = Occasion { territory, showing, first_day: day, last_day: day }
+    film.items.all(it => not it.is_in_film() or it.is_covered(occasion))
   })
 
   if found.has(:worldwide) { [:worldwide] } else { found }

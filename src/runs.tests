@@ -35,6 +35,58 @@ test "an unlicensed song that has played stops the run from being cleared, even 
   })
 }
 
+test "a gap that was cut is marked and counted, but not chased" with test_tabs {
+  play(() => {
+    (ann, adviser, film) = film_with_run()
+    wait_until("04T09:00")
+    cut(ann, film)
+    desk = adviser.open_tab("/")
+    expect desk.texts(css("td .status")) == ["1 gap"]
+    expect desk.texts(css(".stats dd")) == ["0", "1", "0", "0"]
+    desk.click("Nuit Courte")
+    expect desk.texts(css(".gap .badge")) == ["Cut", "Falls short"]
+    expect desk.is_disabled("Clear screening") and desk.count(css(".item button")) == 0
+    expect desk.has_text(css(".remedy"), "The student can ask afresh for the remaining days.")
+
+    tab = ann.open_tab("/films/{film}/screenings/0")
+    tab.click("Ask afresh for the remaining days.")
+    expect tab.address() == "/films/{film}/check"
+
+    desk.close()
+    tab.close()
+    wait_until("11T09:00")
+    later = ann.open_tab("/films/{film}/screenings/0")
+    expect later.texts(css(".gap .badge")) == ["Cut", "Falls short"]
+    expect later.count(css(".remedy")) == 0
+  })
+}
+
+test "a covered song that's cut during the run stays in its letter, for good" with test_tabs {
+  play(() => {
+    (ann, _, film) = cleared_run()
+    wait_until("04T09:00")
+    cut(ann, film)
+    for when in ["04T09:01", "11T09:00"] {
+      wait_until(when)
+      expect statuses(ann, film) == [:cleared]
+      tab = ann.open_tab("/films/{film}/screenings/0/letter")
+      expect tab.texts(css(".letter h3")) == ["Music: Blue Hour, by permission of Tern Records"]
+      expect tab.is_visible("Cut from the film during the run.")
+      tab.close()
+    }
+  })
+}
+
+test "a song that's cut once the run is over isn't marked in its letter" with test_tabs {
+  play(() => {
+    (ann, _, film) = cleared_run()
+    wait_until("04T23:00")
+    cut(ann, film)
+    tab = ann.open_tab("/films/{film}/screenings/0/letter")
+    expect tab.count(css(".letter h3")) == 1 and not tab.has_text(css(".letter"), "Cut from")
+  })
+}
+
 test "a song counts if it's still in the film when the first day ends" {
   play(() => {
     (ann, adviser, film) = film_with_run()

@@ -176,6 +176,15 @@ test "only an adviser decides, and not on their own film" {
 
 test "a screening is cleared only if one permission covers each item" {
   expect rule_against("rita", film => force_clear(edit film, uncovered)).contains("cleared only if")
+
+  // The run began on 20 February, and Harbor never had a permission.
+  for (cut_on, has_played) in [("2027-02-20", false), ("2027-02-21", true)] {
+    var start = low_tide()
+    start.screenings[cleared].status = :waiting
+    start.items.push(Item { ..song("Harbor"), cut_on: :on(day(cut_on)) })
+    rule = rule_against("rita", film => force_clear(edit film, cleared), start: start)
+    expect if has_played { rule.contains("cleared only if") } else { rule == "" }
+  }
 }
 
 test "no screening is cleared from an outdated list" {

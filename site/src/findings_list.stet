@@ -16,6 +16,7 @@ pub view FindingsList(findings: List<Finding>, occasion: Occasion, remedy: view(
   for finding in findings.sorted_by(it => it.verdict is :covered(_)) {
     <article class="card item" class.gap={finding.verdict is :gap(_)}>
       <ItemHeading details={finding.details}>
+        if finding.is_cut { <span class="badge">"Cut"</span> }
         match finding.verdict {
           :covered(_) => <span class="badge success">"Covered"</span>
           :gap(_) => <span class="badge danger">"Falls short"</span>

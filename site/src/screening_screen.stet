@@ -3,7 +3,9 @@ import calls
 import icons { Icon }
 import widgets/dialog
 import widgets/relative_time { RelativeTime }
+import ../../src/access { Side }
 import ../../src/items { ShownItem }
+import ../../src/model/findings { Finding }
 import ../../src/screenings { ScreeningReport }
 import ./decision_form { DecisionForm }
 import ./findings_list { FindingsList }
@@ -28,10 +30,7 @@ view ScreeningScreen(id: Text, number: Int) at "/films/{id}/screenings/{number}"
     <div class="stack">
       <FindingsList findings={@report.findings} occasion={@report.request.occasion}>
         view remedy(finding) {
-          if @report.side is :adviser and not @report.is_over {
-            item = ShownItem { film_id: id, number: finding.number, details: finding.details }
-            <div class="remedy"><RecordButton item={item}/></div>
-          }
+          if not @report.is_over { <Remedy film_id={id} side={@report.side} gap={finding}/> }
         }
       </FindingsList>
       if @report.is_over {
@@ -57,6 +56,21 @@ view ScreeningScreen(id: Text, number: Int) at "/films/{id}/screenings/{number}"
       if @report.side is :adviser { <NotesPanel film_id={id}/> }
     </aside>
   </div>
+}
+
+view Remedy(film_id: Text, side: Side, gap: Finding) {
+  if gap.is_cut {
+    <p class="remedy">
+      "It was cut after it had played, so these dates can't be cleared. "
+      match side {
+        :student => <a href="/films/{film_id}/check">"Ask afresh for the remaining days."</a>
+        :adviser => "The student can ask afresh for the remaining days."
+      }
+    </p>
+  } else if side is :adviser {
+    item = ShownItem { film_id, number: gap.number, details: gap.details }
+    <div class="remedy"><RecordButton item={item}/></div>
+  }
 }
 
 view Standing(report: ScreeningReport) {

@@ -11,7 +11,7 @@ pub fn Film.clear(edit self, number: Int, decision: Decision, remark: Str, now: 
   claim if succeeds { @screenings[number].status is :cleared }
 
   screening = @to_decide(number, :cleared, now)
-  if not @is_covered(screening.request.occasion) {
+  if not covers(@items, screening.request.occasion) {
     fail calls.invalid(
       "This can't be cleared, since no one permission covers {@name_gaps(screening)}."
     )
@@ -41,12 +41,10 @@ fn Film.name_gaps(self, screening: Screening) -> Text {
   gaps.map(gap => Text("“{gap.details.title}”")).join(" or ")
 }
 
-pub fn Film.is_covered(self, occasion: Occasion) -> Bool { covers(@items, occasion) }
-
 fn covers(items: [Item], occasion: Occasion) -> Bool {
   claim result == film_rules.is_licensed(items, occasion)
 
-  items.all(it => not it.is_in_film() or it.is_covered(occasion))
+  items.all(it => not it.counts_for(occasion) or it.is_covered(occasion))
 }
 
 // Every change to the list ends with this. It puts the screens that show the list out of date, and

@@ -35,7 +35,7 @@ pub fn Film.record_count(self) -> Int {
   1 + @items.size + @screenings.size + @items.sum(it => it.earlier.size)
 }
 
-// A screening that's over is judged by the list of its last day, whatever has changed since.
+// A screening that's over is judged by the record as of its last day, whatever has changed since.
 pub fn Film.findings_for(self, screening: Screening, now: Moment) -> List<Finding> {
   occasion = screening.request.occasion
   if not screening.is_over(now) { return findings.check(@items, occasion) }

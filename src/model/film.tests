@@ -40,8 +40,8 @@ type Run = (Place, Int, Int)
 data PlainItem { title: Text, permissions: List<Run?> = [], is_cut: Bool = false }
 type PlainList = List<PlainItem>
 
-// An item's position and title, and the latest permission that covers it, if any does.
-type Line = (Int, Text, Terms?)
+// An item's position and title, the latest permission that covers it, and whether it's cut.
+type Line = (Int, Text, Terms?, Bool)
 
 data Model {
   hour: Int = 12,  // in UTC, from the start of the test's first day
@@ -97,7 +97,7 @@ fn Model.lines(self, wanted: Run) -> List<Line> {
       if run.0 == wanted.0 and run.1 <= wanted.1 and wanted.2 <= run.2 { covering = terms(run) }
     }
 
-    found.push((number, listed.title, covering))
+    found.push((number, listed.title, covering, listed.is_cut))
   }
 
   found
@@ -232,7 +232,7 @@ fn take_step(edit film: Film, model: Model, step: Step) {
 
 fn line(finding: Finding) -> Line {
   covering = if finding.verdict is :covered(named) { some(copy named) } else { none }
-  (finding.number, finding.details.title, covering)
+  (finding.number, finding.details.title, covering, finding.is_cut)
 }
 
 const tonight = Span { place: :home, start: 0, extra_days: 0 }

@@ -1,5 +1,6 @@
 // What a change to a film may do. `State.rules` holds every change to each of these. They don't
 // call the methods that make the changes, so that a slip in one of those isn't repeated here.
+import time { Date }
 import ../../share/coverage { Occasion }
 import ./calendar { Stamp, today }
 import ./film { Film }
@@ -25,12 +26,25 @@ pub fn has_ended(occasion: Occasion, now: Moment) -> Bool {
   occasion.last_day < today(now, occasion.territory)
 }
 
+// The first of the occasion's days that ends with the item on the list, unless it's cut by then.
+fn first_day_with(item: Item, occasion: Occasion) -> Date? {
+  listed = item.listed_on.day_in(occasion.territory)
+  if occasion.last_day < listed { return none }
+  if listed < occasion.first_day { occasion.first_day } else { listed }
+}
+
+// An item is judged if it's in the film, or was at the end of one of the occasion's days.
+pub fn is_judged(item: Item, occasion: Occasion) -> Bool {
+  cut = item.cut_on else return true
+  first_day_with(item, occasion) is some(day) and day < cut.day_in(occasion.territory)
+}
+
 // ## Clearances
 
-// Each item in the film has a single permission in force that covers all of the occasion.
+// Each item that's judged has a single permission in force that covers all of the occasion.
 pub fn is_licensed(items: [Item], occasion: Occasion) -> Bool {
   items.all(item => {
-    item.cut_on is not none or item.permissions.any(permission => {
+    not is_judged(item, occasion) or item.permissions.any(permission => {
       permission.withdrawn_on is none and permission.terms.scope.covers(occasion)
     })
   })

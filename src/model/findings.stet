@@ -1,6 +1,7 @@
 // Lays a screening against each of a film's items, and says what falls short.
 import ../../share/coverage { Occasion, Shortfall }
 import ../../share/details { ItemDetails, Terms }
+import ./film_rules
 import ./item { Item, Permission }
 
 // A permission that doesn't cover the screening, and why not.
@@ -9,16 +10,21 @@ pub data Miss { terms: Terms, shortfalls: List<Shortfall> }
 // A gap has each of the item's permissions that's in force, so it's empty if there are none.
 pub type Verdict = covered(Terms) | gap(List<Miss>)
 
-pub data Finding { key number: Int, details: ItemDetails, verdict: Verdict }
+pub data Finding { key number: Int, details: ItemDetails, is_cut: Bool, verdict: Verdict }
 
-// Gives a finding for each item that's in the film.
+// Gives a finding for each item that counts for the occasion.
 pub fn check(items: [Item], occasion: Occasion) -> List<Finding> {
   claim is_check_of(result, items, occasion)
 
   var findings = List<Finding>()
   for number, item in items {
-    if item.is_in_film() {
-      findings.push(Finding { number, details: item.details, verdict: judge(item, occasion) })
+    if item.counts_for(occasion) {
+      findings.push(Finding {
+        number,
+        details: item.details,
+        is_cut: not item.is_in_film(),
+        verdict: judge(item, occasion),
+      })
     }
   }
 
@@ -28,7 +34,7 @@ pub fn check(items: [Item], occasion: Occasion) -> List<Finding> {
 // No item is left out or given twice, and all that's said of each is true.
 pub spec fn is_check_of(findings: [Finding], items: [Item], occasion: Occasion) -> Bool {
   (every i in 0..items.size {
-    items[i].cut_on is not none or findings.any(found => found.number == i)
+    not film_rules.is_judged(items[i], occasion) or findings.any(found => found.number == i)
   })
     and (every i in 1..findings.size { findings[i - 1].number < findings[i].number })
     and every found in findings { is_true_of(found, items, occasion) }
@@ -37,7 +43,8 @@ pub spec fn is_check_of(findings: [Finding], items: [Item], occasion: Occasion) 
 // An item is a gap just when none of its permissions covers the screening.
 spec fn is_true_of(found: Finding, items: [Item], occasion: Occasion) -> Bool {
   items.get(found.number) is some(item)
-    and item.cut_on is none
+    and film_rules.is_judged(item, occasion)
+    and found.is_cut == (item.cut_on is not none)
     and found.details == item.details
     and (found.verdict is :gap(_)) == every permission in item.permissions {
       permission.withdrawn_on is not none or not permission.terms.scope.covers(occasion)
@@ -76,7 +83,7 @@ fn judge(item: Item, occasion: Occasion) -> Verdict {
   }))
 }
 
-// Two lists that have the same items in the film, in the same positions, get the same findings.
+// Two lists in which the same items count, in the same positions, get the same findings.
 pub proof fn checks_agree(
   a: [Item],
   b: [Item],
@@ -85,8 +92,9 @@ pub proof fn checks_agree(
   occasion: Occasion,
 ) {
   require is_check_of(of_a, a, occasion) and is_check_of(of_b, b, occasion)
-  require a.size <= b.size and every i in a.size..b.size { b[i].cut_on is not none }
-  require every i in 0..a.size { looks_same(a[i], b[i]) }
+  require a.size <= b.size
+    and every i in a.size..b.size { not film_rules.is_judged(b[i], occasion) }
+  require every i in 0..a.size { looks_same(a[i], b[i], occasion) }
 
   claim of_a == of_b
 
@@ -97,7 +105,10 @@ pub proof fn checks_agree(
   same_members_sorted(of_a, of_b, (x, y) => x.number < y.number)
 }
 
-pub spec fn looks_same(a: Item, b: Item) -> Bool {
-  if a.cut_on is not none { return b.cut_on is not none }
-  b.cut_on is none and a.details == b.details and identical(a.permissions, b.permissions)
+pub spec fn looks_same(a: Item, b: Item, occasion: Occasion) -> Bool {
+  if not film_rules.is_judged(a, occasion) { return not film_rules.is_judged(b, occasion) }
+  film_rules.is_judged(b, occasion)
+    and a.cut_on == b.cut_on
+    and a.details == b.details
+    and identical(a.permissions, b.permissions)
 }

@@ -32,6 +32,17 @@ pub data EarlierTerms { terms: Terms, corrected_on: Stamp }
 pub fn Item.is_in_film(self) -> Bool { @cut_on is none }
 pub fn Permission.is_in_force(self) -> Bool { @withdrawn_on is none }
 
+// A screening is judged on the items in the film, and on those that were cut after they had played.
+pub fn Item.counts_for(self, occasion: Occasion) -> Bool {
+  @cut_on is not some(cut) or @played_before(cut.day_in(occasion.territory), occasion)
+}
+
+// Whether one of the occasion's days ended after it was listed, and before `day` began.
+pub fn Item.played_before(self, day: Date, occasion: Occasion) -> Bool {
+  listed = @listed_on.day_in(occasion.territory)
+  listed <= occasion.last_day and listed < day and occasion.first_day < day
+}
+
 // One permission has to cover all of the occasion.
 pub fn Item.is_covered(self, occasion: Occasion) -> Bool {
   @permissions.any(it => it.is_in_force() and it.terms.scope.covers(occasion))

@@ -50,6 +50,7 @@ pub proof fn past_findings_are_fixed(change: Change, number: Int, now: Moment) {
     findings.looks_same(
       change.before.items[i].as_on(day, territory),
       change.after.items[i].as_on(day, territory),
+      occasion,
     )
   } by {
     item_is_fixed(change, number, i)
@@ -72,6 +73,7 @@ proof fn item_is_fixed(change: Change, number: Int, i: Int) {
   claim findings.looks_same(
     change.before.items[i].as_on(day, territory),
     change.after.items[i].as_on(day, territory),
+    change.before.screenings[number].request.occasion,
   )
 
   permissions_are_fixed(change.before.items[i], change.after.items[i], change.now, day, territory)
