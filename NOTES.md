@@ -34,6 +34,7 @@ Privacy:
 - Earlier releases dated a list's changes by the day alone. Such a day counts as that day in every country.
 - A permission's first and last days both count. It may have no last day.
 - An item can be edited until a permission is recorded for it. After that, the student cuts it and lists the new one.
+- Nor can it be edited if it was in the film at the end of a day of a screening that's neither over nor withdrawn. The refusal names that screening.
 - A screening is judged on the film's present items, and on each that was in the film at the end of any of its days. One that's cut before the first day ends, or on the day that it's listed, doesn't count.
 - Cutting an item leaves clearances as they are. The item and its permissions stay on record, and can't be changed.
 - A cut item that counts stays in the report and the letter, marked as cut. It's a gap unless one of its permissions covers the whole screening. The desk counts that gap without chasing it, and the page suggests asking afresh for the remaining days.

@@ -198,6 +198,10 @@ pub State is saved_state.Stored {
     kept_same_wording = tx.keeps_rule("a past screening keeps its items' wording", same_wording)
     proved require kept_same_wording
 
+    playing = all_film_changes(before, after, tx, it => it.keeps_playing_items())
+    kept_playing = tx.keeps_rule("an item that has played isn't edited during the run", playing)
+    proved require kept_playing
+
     in_time = all_film_changes(before, after, tx, it => it.asks_in_time())
     kept_in_time = tx.keeps_rule("no screening is asked for after its first day", in_time)
     proved require kept_in_time

@@ -257,7 +257,7 @@ test "a screening stays the same event, and is final once it's over" {
 // permission, and Dropped, which was cut and has a permission that was corrected and withdrawn.
 fn lived_in() -> Film {
   var film = low_tide(), cut = song("Dropped", [scope([:japan])])
-  film.screenings[cleared].status = :waiting
+  film.screenings[cleared].status = :withdrawn
   cut.cut_on = :on(day("2027-01-20"))
   cut.permissions[0].withdrawn_on = :on(day("2027-01-15"))
   cut.permissions[0].earlier = [
@@ -372,6 +372,23 @@ test "a past screening keeps its items' wording" {
     expect rule_against_renaming(edited).contains(rule) == is_shown
     expect rule_against("ann", film => film.items[harbor].earlier.clear(), start: edited)
       .contains(rule)
+  }
+}
+
+test "an item that has played isn't edited during the run" {
+  // The run began on 20 February.
+  for status in [Status.waiting, :reopened, :declined, :withdrawn] {
+    for (listed_on, has_played) in [("2027-02-28", true), ("2027-03-01", false)] {
+      var start = lived_in()
+      start.screenings[cleared].status = status
+      start.items[harbor].listed_on = :on(day(listed_on))
+      rule = rule_against_renaming(start, kept: "Harbor")
+      expect if has_played and status is not :withdrawn {
+        rule.contains("has played")
+      } else {
+        rule == ""
+      }
+    }
   }
 }
 

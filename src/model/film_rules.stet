@@ -5,6 +5,7 @@ import ../../share/coverage { Occasion }
 import ./calendar { Stamp, today }
 import ./film { Film }
 import ./item { EarlierDetails, EarlierTerms, Item, Permission }
+import ./screening { Screening }
 
 // `is_by_adviser` is false on an adviser's own film.
 pub data Change {
@@ -201,6 +202,22 @@ fn Change.keeps_wording(self, was: Item, item: Item) -> Bool {
   })
 }
 
+// An item that has played in a run stays the same work until that's over or withdrawn.
+pub fn Change.keeps_playing_items(self) -> Bool {
+  @after.items.size >= @before.items.size and every i in 0..@before.items.size {
+    @after.items[i].details == @before.items[i].details
+      or not @before.screenings.any(screening => is_playing(@before.items[i], screening, @now))
+  }
+}
+
+fn is_playing(item: Item, screening: Screening, now: Moment) -> Bool {
+  occasion = screening.request.occasion
+  screening.status is not :withdrawn
+    and not has_ended(occasion, now)
+    and first_day_with(item, occasion) is some(day)
+    and day < today(now, occasion.territory)
+}
+
 // Nobody makes up a screening after the fact.
 pub fn Change.asks_in_time(self) -> Bool {
   every i in 0..@after.screenings.size {
@@ -299,6 +316,7 @@ spec fn Change.keeps_all(self) -> Bool {
     and @keeps_screenings()
     and @keeps_record()
     and @keeps_past_wording()
+    and @keeps_playing_items()
     and @asks_in_time()
     and @leaves_requests_to_student()
     and @signs_decisions()

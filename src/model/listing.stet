@@ -30,6 +30,12 @@ pub fn Film.edit_item(edit self, number: Int, details: ItemDetails, now: Moment)
     )
   }
 
+  if @screenings.first_where(it => is_playing_in(saved, it, now)) is some(run) {
+    fail calls.invalid(
+      "This item has played at {run.request.event}, which isn't over. Cut it, and list the new one."
+    )
+  }
+
   var changed = Item { ..saved, details }
   if @is_shown_in_past(saved, now) {
     if @items.sum(it => it.earlier.size) >= max_earlier_details {
@@ -42,6 +48,14 @@ pub fn Film.edit_item(edit self, number: Int, details: ItemDetails, now: Moment)
   }
 
   @put_item(number, changed, now)
+}
+
+// A run that's under way is judged on what it has played, so that can't become another work.
+fn is_playing_in(listed: Item, screening: Screening, now: Moment) -> Bool {
+  occasion = screening.request.occasion
+  screening.status is not :withdrawn
+    and not screening.is_over(now)
+    and listed.played_before(today(now, occasion.territory), occasion)
 }
 
 // Whether a screening that's over shows the item as it reads now.
