@@ -141,3 +141,21 @@ test "a run that's withdrawn frees its items, and can't be asked about again aft
     ) fails e and e.message.contains("first day")
   })
 }
+
+test "the page offers Ask again until the first day ends" with test_tabs {
+  play(() => {
+    (ann, _, film) = film_with_run()
+    ann.send(Server.screenings.withdraw(Seen.of(report(ann, film).review.screening)))
+    wait_until("02T22:59")
+    tab = ann.open_tab("/films/{film}/screenings/0")
+    tab.click("Ask again")
+    expect statuses(ann, film) == [:waiting]
+
+    wait_until("02T23:00")
+    tab.reload()
+    tab.click("Withdraw request")
+    expect tab.has_text(css("body"), "you won't be able to ask about these dates again")
+    tab.click("Withdraw it")
+    expect statuses(ann, film) == [:withdrawn] and tab.count(css("main button")) == 0
+  })
+}

@@ -29,6 +29,7 @@ pub data ScreeningReport {
   decided_by: Text,     // "" unless it's cleared or declined
   former_title: Text?,  // the film's title at that decision, if it has changed since
   is_over: Bool,
+  is_too_late_to_ask: Bool,
   cleared_through: Date?,
   findings: List<Finding>,
 }
@@ -73,6 +74,7 @@ export query one(user: User, db: State, now: Now, film_id: Text, number: Int) ->
     decided_by: account.name_of(db, screening.decision?.adviser_id else ""),
     former_title: if decided_title != open.film.details.title { decided_title } else { none },
     is_over: screening.is_over(now),
+    is_too_late_to_ask: screening.is_too_late_to_ask(now),
     cleared_through: screening.cleared_through(now),
     findings: open.film.findings_for(screening, now),
   }

@@ -403,6 +403,13 @@ test "no screening is asked for after its first day" {
     .contains("after its first day")
 }
 
+test "nor is one asked about again after its first day" {
+  var start = low_tide()
+  start.screenings[cleared].status = each(Status.withdrawn, Status.declined)
+  expect rule_against("ann", film => film.screenings[cleared].status = :waiting, start: start)
+    .contains("after its first day")
+}
+
 test "only its student withdraws or renews a request" {
   rule = "withdraws or renews"
   for (from, to) in [

@@ -105,9 +105,15 @@ view StudentActions(report: ScreeningReport) {
   live decision = calls.deciding_on(report.review.screening)
 
   fn withdraw() {
+    detail = if report.is_too_late_to_ask {
+      "Its first day has passed, so you won't be able to ask about these dates again."
+    } else {
+      "You can ask again until its first day ends, but it will need a new decision."
+    }
+
     if await dialog.confirm(
       "Withdraw this request?",
-      detail: "You can ask again later, but it will need a new decision.",
+      detail: detail,
       accept: "Withdraw it",
       is_destructive: true,
     ) {
@@ -115,9 +121,9 @@ view StudentActions(report: ScreeningReport) {
     }
   }
 
-  if report.review.screening.status.is_off() {
-    <button on.click={await Server.screenings.ask_again(@decision.seen)}>"Ask again"</button>
-  } else {
+  if not report.review.screening.status.is_off() {
     <button on.click={await withdraw()}>"Withdraw request"</button>
+  } else if not report.is_too_late_to_ask {
+    <button on.click={await Server.screenings.ask_again(@decision.seen)}>"Ask again"</button>
   }
 }

@@ -218,11 +218,13 @@ fn is_playing(item: Item, screening: Screening, now: Moment) -> Bool {
     and day < today(now, occasion.territory)
 }
 
-// Nobody makes up a screening after the fact.
+// Nobody makes up a screening after the fact, or brings back one that was off.
 pub fn Change.asks_in_time(self) -> Bool {
   every i in 0..@after.screenings.size {
     occasion = @after.screenings[i].request.occasion
-    i < @before.screenings.size or today(@now, occasion.territory) <= occasion.first_day
+    is_asked = i >= @before.screenings.size
+      or (@touches(i) and (@after.screenings[i].status is :waiting or @before.screenings[i].status is :withdrawn))
+    not is_asked or today(@now, occasion.territory) <= occasion.first_day
   }
 }
 

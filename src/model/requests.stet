@@ -10,7 +10,8 @@ pub fn Film.upcoming(self, number: Int, now: Moment) -> Screening {
 
 // Returns the new screening's number.
 pub fn Film.ask(edit self, request: Request, now: Moment) -> Int {
-  if request.occasion.first_day < today(now, request.occasion.territory) {
+  asked = Screening { request, status: :waiting, since: now }
+  if asked.is_too_late_to_ask(now) {
     fail calls.invalid("That day has already passed.", field: "first_day")
   }
 
@@ -25,7 +26,7 @@ pub fn Film.ask(edit self, request: Request, now: Moment) -> Int {
     fail calls.invalid("A film can have up to {max_screenings} screenings.")
   }
 
-  @screenings.push(Screening { request, status: :waiting, since: now })
+  @screenings.push(asked)
   @screenings.size - 1
 }
 
@@ -40,6 +41,10 @@ pub fn Film.ask_again(edit self, number: Int, now: Moment) {
   screening = @upcoming(number, now)
   if not screening.status.is_off() {
     fail calls.invalid("You can only ask again about a screening that was declined or withdrawn.")
+  }
+
+  if screening.is_too_late_to_ask(now) {
+    fail calls.invalid("Its first day has passed. Ask afresh for the remaining days.")
   }
 
   @screenings[number] = screening.moved(:waiting, now)

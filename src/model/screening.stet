@@ -33,6 +33,10 @@ pub fn Screening.is_over(self, now: Moment) -> Bool {
   @request.occasion.last_day < today(now, @request.occasion.territory)
 }
 
+pub fn Screening.is_too_late_to_ask(self, now: Moment) -> Bool {
+  @request.occasion.first_day < today(now, @request.occasion.territory)
+}
+
 // For a run that ended up reopened, gives the last of its days that had ended by then, if any had.
 pub fn Screening.cleared_through(self, now: Moment) -> Date? {
   if @status is not :reopened or not @is_over(now) { return none }
