@@ -1,11 +1,12 @@
 // Whose names a letter of clearance gives.
 import calls { Edit, Seen }
+import tasks
 import test_tabs { css }
-import server/scenarios { TestClient }
-import ./account
+import server/scenarios { TestClient, wait }
+import ./account { signed_in }
 import ./decisions { ready_to_clear, send_clear }
 import ./main { play }
-import ./people { invited }
+import ./people { id_of, invited }
 import ./screenings { report, statuses }
 
 with scenarios, test_tabs
@@ -43,5 +44,46 @@ test "a decision is refused if the student's name has changed since the adviser 
     deciding = each(Server.decisions.clear(seen, ""), Server.decisions.decline(seen, "No"))
     expect rita.send(deciding) fails e and e.message.starts_with("The student's name has changed")
     expect statuses(ann, film) == [:waiting]
+  })
+}
+
+test "nothing that's done to anyone's account changes a word of a letter, even a past one" {
+  play(() => {
+    ((ann, rita, film), admin) = (ann_and_rita(), signed_in("admin"))
+    send_clear(rita, film)
+    if each(false, true) { wait(300h) }
+    tab = admin.open_tab("/films/{film}/screenings/0/letter")
+    [letter] = tab.texts(css(".letter")) else panic("there's no letter")
+    for (user, name) in [(ann, "ann"), (rita, "rita")] {
+      id = id_of(admin, name)
+      for change in 0..3 {
+        match change {
+          0 => rename(user, "Not {name}")
+          1 => admin.send(
+            Server.people.set_role(id, if name == "ann" { :adviser } else { :student })
+          )
+          else => admin.send(Server.people.set_disabled(id, true))
+        }
+
+        tab.reload()
+        expect tab.texts(css(".letter")) == [letter]
+      }
+    }
+  })
+}
+
+test "when a Clear and a new name race, a letter can only have the name that the adviser saw" {
+  play(() => {
+    (ann, rita, film) = ann_and_rita()
+    clearing = Server.decisions.clear(Seen.of(report(rita, film).review), "")
+    renaming = Server.account.rename(Edit.of("Ann", "Someone Else"))
+    replies = simulate(only: [], () => tasks.map_index(2, i => {
+      if i == 0 { rita.post_call(clearing) } else { ann.post_call(renaming) }
+    }))
+
+    expect replies[1].status() == 200
+    tab = ann.open_tab("/films/{film}/screenings/0/letter")
+    expect tab.texts(css(".letter hgroup p"))
+      == if replies[0].status() == 200 { ["Letter of clearance", "A film by Ann"] } else { [] }
   })
 }
