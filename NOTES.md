@@ -1,7 +1,6 @@
 # Notes
 
 ## Open questions
-- **Should a letter keep the names that it was cleared under?** It keeps the film's title, but gives the student's and the adviser's names as they are now, even for a past screening. People can change their own names, so a student can put someone else's on a letter.
 - **Should a wrong clock be guarded against?** We trust it. An item that's listed while the clock is fast doesn't reopen a screening that seems to be over. That stays "Cleared" beside its gap, though it has no letter. The alternative is to check every clearance again each day.
 - **What country is an online screening in?** A student can ask for "Worldwide" in place of a country, and only a worldwide permission covers that.
 - **May a film that lists nothing be cleared?** We say yes, and the adviser is warned that the list is empty.
@@ -51,5 +50,7 @@ Privacy:
 - Advisers read each other's notes. A note can't be edited, and only its author can delete it. A film with no items or screenings takes no notes.
 - A note on an item keeps the title that the item had when it was written, and says so if the student has since edited the item. A note from a release that didn't save the title shows the present one.
 - A student can rename a film. Its clearances stand, and their letters also give the title that was cleared.
+- A letter gives the student's and the adviser's names as they were at the decision, and no others. A decision from a release that didn't save them shows the present ones.
+- A decision is refused if the film's title or the student's name has changed since the adviser saw it.
 - There's no letter while an item falls short, even if a wrong clock has left the screening cleared.
 - A student is mailed when a screening is cleared, declined or reopened, unless its status has changed again before the mail can go.

@@ -4,6 +4,7 @@ import server/backend { Tx }
 import ../share/status { Status }
 import ../share/text_limits { Remark }
 import ./access { OpenFilm }
+import ./account
 import ./filing
 import ./model/screening { Decision }
 import ./screenings { Review }
@@ -13,7 +14,7 @@ export mutation clear(edit db: State, edit tx: Tx, seen: Seen<Review>, remark: R
   claim if succeeds { is_decided_as_seen(old db, db, seen.value, :cleared) }
 
   var open = open_as_seen(db, tx, seen)
-  open.film.clear(seen.value.screening.number, decision(tx, seen), remark, tx.now)
+  open.film.clear(seen.value.screening.number, decision(db, tx, seen), remark, tx.now)
   event = screenings.event(open, seen.value.screening)
   filing.save(edit db, edit tx, open, "Cleared {event}. {remark}".trim())
 }
@@ -22,7 +23,7 @@ export mutation decline(edit db: State, edit tx: Tx, seen: Seen<Review>, remark:
   claim if succeeds { is_decided_as_seen(old db, db, seen.value, :declined) }
 
   var open = open_as_seen(db, tx, seen)
-  open.film.decline(seen.value.screening.number, decision(tx, seen), remark, tx.now)
+  open.film.decline(seen.value.screening.number, decision(db, tx, seen), remark, tx.now)
   event = screenings.event(open, seen.value.screening)
   filing.save(edit db, edit tx, open, "Declined {event}. {remark}".trim())
 }
@@ -37,6 +38,7 @@ spec fn is_decided_as_seen(before: State, after: State, seen: Review, outcome: S
     and identical(film.items, was.items)
     and decided.status == outcome
     and decided.decision?.list_revision == seen.list_revision
+    and decided.decision?.student_name == seen.student
     and after.films.differs_only_at(before.films, seen.screening.film_id)
     and film.screenings.size == was.screenings.size
     and every i in 0..was.screenings.size {
@@ -44,12 +46,15 @@ spec fn is_decided_as_seen(before: State, after: State, seen: Review, outcome: S
     }
 }
 
-// Refuses if the film's list or title, or the screening's status, isn't what the adviser was shown.
+// Refuses if the film's list, title or student's name, or the screening's status, isn't what the
+// adviser was shown.
 fn open_as_seen(db: State, tx: Tx, seen: Seen<Review>) -> OpenFilm {
   open = access.film_to_change(db, tx, seen.value.screening.film_id, :adviser)
-  current = screenings.review(open, seen.value.screening.number)
+  current = screenings.review(db, open, seen.value.screening.number)
   message = if current.list_revision != seen.value.list_revision {
     "The film's list has changed since you saw it. Look through it again before you decide."
+  } else if current.student != seen.value.student {
+    "The student's name has changed since you saw it. Check it before you decide."
   } else {
     "Someone has just changed this screening or its film. See where it stands before you decide."
   }
@@ -58,8 +63,8 @@ fn open_as_seen(db: State, tx: Tx, seen: Seen<Review>) -> OpenFilm {
   open
 }
 
-// This keeps the revision that the adviser sent, so that `State.rules` can compare it for itself.
-fn decision(tx: Tx, seen: Seen<Review>) -> Decision {
-  Review { film_title, list_revision, .. } = seen.value
-  Decision(tx.user_id, film_title, list_revision)
+// This keeps what the adviser sent, so that `State.rules` can compare it for itself.
+fn decision(db: State, tx: Tx, seen: Seen<Review>) -> Decision {
+  Review { film_title, student, list_revision, .. } = seen.value
+  Decision(tx.user_id, film_title, list_revision, account.name_of(db, tx.user_id), student)
 }

@@ -18,15 +18,15 @@ import ./state { State }
 pub data ShownScreening { film_id: Text, number: Int, status: Status, since: Moment }
 
 // All that an adviser's decision depends on.
-pub data Review { screening: ShownScreening, film_title: Text, list_revision: Int }
+pub data Review { screening: ShownScreening, film_title: Text, student: Text, list_revision: Int }
 
 pub data ScreeningReport {
   review: Review,
-  student: Text,
   side: Side,
   request: Request,
   remark: Text,
-  decided_by: Text,     // "" unless it's cleared or declined
+  decided_by: Text,     // the adviser's name at the decision, or "" if there's none
+  decided_for: Text,    // the student's name then
   former_title: Text?,  // the film's title at that decision, if it has changed since
   is_over: Bool,
   is_too_late_to_ask: Bool,
@@ -64,14 +64,15 @@ export query one(user: User, db: State, now: Now, film_id: Text, number: Int) ->
 
   open = access.film(db, user, film_id)
   screening = open.film.screenings.get(number) else fail calls.not_found()
-  decided_title = screening.decision?.film_title
+  decision = screening.decision
+  decided_title = decision?.film_title
   ScreeningReport {
-    review: review(open, number),
-    student: account.name_of(db, open.student_id),
+    review: review(db, open, number),
     side: open.side,
     request: screening.request,
     remark: screening.remark,
-    decided_by: account.name_of(db, screening.decision?.adviser_id else ""),
+    decided_by: decision?.adviser_name else account.name_of(db, decision?.adviser_id else ""),
+    decided_for: decision?.student_name else account.name_of(db, open.student_id),
     former_title: if decided_title != open.film.details.title { decided_title } else { none },
     is_over: screening.is_over(now),
     is_too_late_to_ask: screening.is_too_late_to_ask(now),
@@ -95,6 +96,8 @@ spec fn is_report_on(report: ScreeningReport, film: Film, number: Int, now: Mome
     and report.review.screening.number == number
     and report.review.screening.status == screening.status
     and report.request == screening.request
+    and (screening.decision?.adviser_name is not some(adviser) or report.decided_by == adviser)
+    and (screening.decision?.student_name is not some(student) or report.decided_for == student)
     and findings.is_check_of(report.findings, list, occasion)
 }
 
@@ -121,10 +124,11 @@ pub fn summaries(open: OpenFilm, now: Moment) -> List<ScreeningSummary> {
   rows.sorted_by(row => row.occasion.first_day)
 }
 
-pub fn review(open: OpenFilm, number: Int) -> Review {
+pub fn review(db: State, open: OpenFilm, number: Int) -> Review {
   Review {
     screening: shown(open, number),
     film_title: open.film.details.title,
+    student: account.name_of(db, open.student_id),
     list_revision: open.film.list_revision,
   }
 }

@@ -8,7 +8,7 @@ import server/store
 import ../share/details { ItemDetails }
 import ../share/text_limits { NoteText }
 import ./model/film { Film }
-import ./model/film_rules { Change }
+import ./model/film_rules { Change, People }
 import ./roles { Role }
 
 pub type UserName = Text
@@ -211,7 +211,8 @@ pub State is saved_state.Stored {
     proved require kept_requests
 
     signed = all_film_changes(before, after, tx, it => it.signs_decisions())
-    kept_signed = tx.keeps_rule("a decision names its own adviser, and the film's title", signed)
+    kept_signed =
+      tx.keeps_rule("a decision names its own adviser, the student and the film's title", signed)
     proved require kept_signed
 
     // No mutation tests this one, so it has a message, and refuses with 409.
@@ -247,19 +248,29 @@ fn all_film_changes(
   rule: fn(Change) -> Bool,
 ) -> Bool {
   after.films.all_changes(before.films, (_, old_row, new_row) => match (old_row, new_row) {
-    (some(was), some(row)) => rule(change(tx, was.owner, inside(was), inside(row)))
-    (none, some(row)) => rule(change(tx, row.owner, emptied(inside(row)), inside(row)))
-    (some(was), none) => rule(change(tx, was.owner, inside(was), emptied(inside(was))))
+    (some(was), some(row)) => rule(change(after, tx, was.owner, inside(was), inside(row)))
+    (none, some(row)) => rule(change(after, tx, row.owner, emptied(inside(row)), inside(row)))
+    (some(was), none) => rule(change(after, tx, was.owner, inside(was), emptied(inside(was))))
     (none, none) => true
   })
 }
 
-fn change(tx: saved_state.Tx, student_id: Str, take before: Film, take after: Film) -> Change {
+fn change(
+  db: State,
+  tx: saved_state.Tx,
+  student_id: Str,
+  take before: Film,
+  take after: Film,
+) -> Change {
   Change {
     before,
     after,
     now: tx.now,
-    user_id: tx.user_id,
+    people: People {
+      user_id: tx.user_id,
+      user_name: db.names.get(tx.user_id) else "",
+      student_name: db.names.get(student_id) else "",
+    },
     is_by_student: tx.user_id == student_id,
     is_by_adviser: tx.user_id != student_id and tx.role >= Role.adviser.rank(),
   }

@@ -42,13 +42,15 @@ fn low_tide() -> Film {
 // Clears a screening without any of `Film.clear`'s checks.
 fn force_clear(edit film: Film, number: Int, list_revision: Int = 0) {
   film.screenings[number].status = :cleared
-  film.screenings[number].decision = Decision("rita", "Low Tide", list_revision)
+  film.screenings[number].decision = Decision("rita", "Low Tide", list_revision, "Rita", "Ann")
 }
 
 // Returns the name of the rule that refuses this edit, or "". It starts from a State in which Ann
 // has the film. Rita and Sam are advisers, and so is Ann, which mustn't help her with her own film.
 fn broken_rule(user_id: Str, make_edit: fn(edit State), start: Film = low_tide()) -> Text {
   var before = State {}
+  before.names.insert("ann", "Ann")
+  before.names.insert("rita", "Rita")
   before.films.insert("1", Private("ann", start))
   before.notes.insert(("1", "a"), note_by("rita"))
   before.history.insert(("1", 0), listing())
@@ -81,7 +83,7 @@ fn new_permission() -> Permission {
 test "only an adviser can set someone else's name" {
   expect broken_rule("bo", db => db.names.put("bo", "Bo")) == ""
   expect broken_rule("rita", db => db.names.put("bo", "Bo")) == ""
-  expect broken_rule("bo", db => db.names.put("ann", "Ann")).contains("someone else's name")
+  expect broken_rule("bo", db => db.names.put("ann", "Amy")).contains("someone else's name")
 }
 
 fn note_by(author_id: Str, text: NoteText = "They want 400.") -> Private<Note> {
@@ -431,10 +433,18 @@ test "only its student withdraws or renews a request" {
     .contains(rule)
 }
 
-test "a decision names its own adviser, and the film's title" {
+test "a decision names its own adviser, the student and the film's title" {
   rule = "names its own adviser"
   expect rule_against("sam", film => force_clear(edit film, covered)).contains(rule)
   expect rule_against("rita", film => film.screenings[covered].status = :declined).contains(rule)
+  for (adviser_name, student_name) in [("Sam", "Ann"), ("Rita", "Someone Else")] {
+    expect rule_against("rita", film => {
+      force_clear(edit film, covered)
+      film.screenings[covered].decision =
+        Decision("rita", "Low Tide", 0, adviser_name, student_name)
+    }).contains(rule)
+  }
+
   renamed = Film { ..low_tide(), details: FilmDetails { title: "Ebb" } }
   expect rule_against("rita", film => force_clear(edit film, covered), start: renamed)
     .contains(rule)

@@ -59,7 +59,7 @@ view Letter(report: ScreeningReport, credits: List<Credit>) {
     <hgroup>
       <p class="eyebrow">"Letter of clearance"</p>
       <h1>{report.review.film_title}</h1>
-      <p>"A film by {report.student}"</p>
+      <p>"A film by {report.decided_for}"</p>
     </hgroup>
     <dl class="pairs">
       <dt>"Event"</dt><dd>{report.request.event}</dd>

@@ -21,7 +21,7 @@ view ScreeningScreen(id: Text, number: Int) at "/films/{id}/screenings/{number}"
   <title>"{@report.review.film_title} at {@report.request.event}"</title>
   <header>
     <hgroup>
-      <BackLink to="/films/{id}" label="{@report.review.film_title}, by {@report.student}"/>
+      <BackLink to="/films/{id}" label="{@report.review.film_title}, by {@report.review.student}"/>
       <h1>{@report.request.event}</h1>
       <p>{wording.occasion(@report.request.occasion)}</p>
     </hgroup>
@@ -85,7 +85,7 @@ view Standing(report: ScreeningReport) {
     <blockquote class="typed remark">{report.remark}</blockquote>
   }
   if not report.request.message.is_blank() {
-    <p class="muted typed">"{report.student} wrote: {report.request.message}"</p>
+    <p class="muted typed">"{report.review.student} wrote: {report.request.message}"</p>
   }
 }
 
@@ -97,7 +97,7 @@ fn explanation(report: ScreeningReport) -> Text {
     :reopened => "This is no longer cleared, and needs a new decision."
     :cleared => "{report.decided_by} cleared this screening."
     :declined => "{report.decided_by} declined this screening."
-    :withdrawn => "{report.student} withdrew this request."
+    :withdrawn => "{report.review.student} withdrew this request."
   }
 }
 

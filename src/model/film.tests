@@ -211,6 +211,7 @@ fn Model.now(self) -> Moment { date(0).start_of_day() + 1h * @hour }
 
 fn take_step(edit film: Film, model: Model, step: Step) {
   now = model.now()
+  decision = Decision("rita", "", film.list_revision, "Rita", "Ann")
   match step {
     :add_item => film.add_item(ItemDetails { title: model.new_title() }, now)
     :edit_item(i) => film.edit_item(i, ItemDetails { title: model.new_title() }, now)
@@ -222,8 +223,8 @@ fn take_step(edit film: Film, model: Model, step: Step) {
       event: Text = "Event {film.screenings.size}"
       _ = film.ask(Request { event, occasion: occasion(model.run(span)) }, now)
     }
-    :clear(i) => film.clear(i, Decision("rita", "", film.list_revision), "", now)
-    :decline(i) => film.decline(i, Decision("rita", "", film.list_revision), "Too soon.", now)
+    :clear(i) => film.clear(i, decision, "", now)
+    :decline(i) => film.decline(i, decision, "Too soon.", now)
     :call_off(i) => film.withdraw_screening(i, now)
     :ask_again(i) => film.ask_again(i, now)
     :next_day | :next_hour | :last_hour(_) => {}

@@ -12,10 +12,13 @@ pub data Change {
   before: Film,
   after: Film,
   now: Moment,
-  user_id: Text,
+  people: People,
   is_by_student: Bool,
   is_by_adviser: Bool,
 }
+
+// Who is making the change, and what they and the film's student are called.
+pub data People { user_id: Text, user_name: Text, student_name: Text }
 
 // Whether the screening at this position was added, or altered in any way.
 fn Change.touches(self, i: Int) -> Bool {
@@ -279,13 +282,15 @@ pub fn Change.leaves_requests_to_student(self) -> Bool {
   }
 }
 
-// A letter of clearance prints the adviser's name, and the title that they cleared.
+// A letter of clearance prints both people's names, and the title that was cleared.
 pub fn Change.signs_decisions(self) -> Bool {
   every i in 0..@after.screenings.size {
     @after.screenings[i].status is not (:cleared | :declined)
       or not @touches(i)
       or (@after.screenings[i].decision is some(decision)
-        and decision.adviser_id == @user_id
+        and decision.adviser_id == @people.user_id
+        and decision.adviser_name == @people.user_name
+        and decision.student_name == @people.student_name
         and decision.film_title == @after.details.title)
   }
 }
@@ -294,14 +299,14 @@ pub fn Change.signs_decisions(self) -> Bool {
 // A method that claims one of these spares each of its routes a long search for the same proof.
 
 pub spec fn student_may(before: Film, after: Film, now: Moment) -> Bool {
-  every user_id: Text {
-    Change { before, after, now, user_id, is_by_student: true, is_by_adviser: false }.keeps_all()
+  every people: People {
+    Change { before, after, now, people, is_by_student: true, is_by_adviser: false }.keeps_all()
   }
 }
 
 pub spec fn adviser_may(before: Film, after: Film, now: Moment) -> Bool {
-  every user_id: Text {
-    Change { before, after, now, user_id, is_by_student: false, is_by_adviser: true }.keeps_all()
+  every people: People {
+    Change { before, after, now, people, is_by_student: false, is_by_adviser: true }.keeps_all()
   }
 }
 

@@ -13,19 +13,21 @@ pub data Screening {
   decision: Decision? = none,  // while it's cleared or declined
 }
 
-// Who decided, and what they were looking at. The title is kept so that a student can't get a
-// letter for another film by renaming this one.
+// Who decided, and what they were looking at. The title and the names are kept so that nobody can
+// make a letter say something else by changing them. The first releases didn't save the names.
 pub type Decision {
   pub readonly adviser_id: Text,
   pub readonly film_title: Text,
   pub readonly list_revision: Int,
+  pub readonly adviser_name: Text? = none,
+  pub readonly student_name: Text? = none,
 }
 
 pub Decision is store.Row
 
 // This is the only way to make one, and main.stet says who may call it.
-pub fn Decision.new(adviser_id: Str, film_title: Str, list_revision: Int) -> Decision {
-  Decision { adviser_id, film_title, list_revision }
+pub fn Decision.new(adviser_id: Str, film_title: Str, list_revision: Int, adviser_name: Str, student_name: Str) -> Decision {
+  Decision { adviser_id, film_title, list_revision, adviser_name, student_name }
 }
 
 // A run that has begun isn't over, since it still has days to come.
