@@ -325,9 +325,10 @@ test "a past screening keeps the list and the permissions of its last day" with 
     (ann, adviser, film) = ready_to_clear()
     for title in ["Harbor", "Dropped"] { add_item(ann, film, title) }
     permit(adviser, film, 1, scope([:spain]))
-    wait(228h)  // It's now the evening of the festival's last day.
-    rescope(adviser, first_permission(adviser, film, 1), scope([:worldwide]))
+    wait(180h)  // It's now the evening of the festival's first day.
     ann.send(Server.items.cut(Seen.of(shown_item(ann, film, 2))))
+    wait(48h)  // And now of its last.
+    rescope(adviser, first_permission(adviser, film, 1), scope([:worldwide]))
     send_clear(adviser, film)
 
     wait(24h)
