@@ -1,8 +1,9 @@
 import calls { Seen }
 import test_tabs { css }
-import server/scenarios { TestClient, wait }
+import server/scenarios { TestClient, becomes_true, wait }
 import ../share/coverage { festival }
 import ./account { joined, signed_in }
+import ./days { film_with_run }
 import ./decisions { ready_to_clear, send_clear, send_decline }
 import ./films { add_film }
 import ./items { add_item, shown_item }
@@ -100,6 +101,20 @@ test "a screening stays on the desk until its last day is over in its country" {
     expect adviser.send(Server.desk.overview())?.entries.size == 1
     wait(1h)
     expect adviser.send(Server.desk.overview())?.entries.size == 0
+  })
+}
+
+test "a student's screenings and items are off the desk while they're disabled" with test_tabs {
+  play(() => {
+    (_, adviser, film) = film_with_run()
+    (desk, id) = (adviser.open_tab("/"), id_of(adviser, "ann"))
+    expect desk.texts(css(".stats dd")) == ["0", "1", "1", "0"]
+    adviser.send(Server.people.set_disabled(id, true))
+    expect becomes_true(5s, () => desk.texts(css(".stats dd")) == ["0", "0", "0", "0"])
+    expect adviser.open_tab("/films/{film}").texts(css(".screenings a")) == ["Nuit Courte"]
+
+    adviser.send(Server.people.set_disabled(id, false))
+    expect becomes_true(5s, () => desk.texts(css(".row-link")) == ["Nuit Courte"])
   })
 }
 

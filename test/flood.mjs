@@ -1,6 +1,7 @@
 #!/usr/bin/env node
-// One student saves all that the built server lets them, with the longest text in every field. The
-// advisers' desk and their list of films must still open.
+// Students save all that the built server lets them, with the longest text in every field. After
+// one has, the advisers' desk and their list of films must still open. However many have, disabling
+// them must be enough. slow/flood.sh runs this with six.
 import assert from "node:assert/strict"
 import { spawn } from "node:child_process"
 import { mkdtempSync, rmSync } from "node:fs"
@@ -8,7 +9,7 @@ import { tmpdir } from "node:os"
 import { join } from "node:path"
 import { setTimeout as sleep } from "node:timers/promises"
 
-const { PROGRAM, URL: site } = process.env
+const { PROGRAM, URL: site, STRANGERS = 1 } = process.env
 const password = "a-long-password"
 const folder = mkdtempSync(join(tmpdir(), "flood-"))
 const settings = { DATA: folder, SMTP: "log", ADMIN_EMAIL: "admin@example.com", ADMIN_PASSWORD: password }
@@ -40,10 +41,10 @@ function client() {
 }
 
 const longest = count => "🎬".repeat(count)
+const occasion = { territory: "france", showing: "festival", first_day: "9999-12-31", last_day: "9999-12-31" }
 
 async function addFilm(student) {
   const film_id = await student("films/add", { details: { title: longest(200), logline: longest(2000) } })
-  const occasion = { territory: "france", showing: "festival", first_day: "9999-12-31", last_day: "9999-12-31" }
   for (let i = 0; i < 3; i++) {
     await student("screenings/ask", { film_id, request: { event: i + longest(199), occasion, message: longest(2000) } })
   }
@@ -52,14 +53,19 @@ async function addFilm(student) {
   for (let i = 0; i < 46; i++) await student("items/add", { film_id, details })
 }
 
-try {
-  await eventually(() => fetch(`${site}/healthz`).then(reply => reply.ok, () => false))
-  const adviser = client(), student = client(), email = "ann@example.com"
-  await adviser("account/sign_in", { email: settings.ADMIN_EMAIL, password })
-  await adviser("people/invite", { name: longest(100), email, role: "student" })
-  await student("reset/set_password", { code: await eventually(() => log.match(/reset#([\w-]+)/)?.[1]), password })
+async function invited(adviser, name, email) {
+  const student = client(), since = log.length
+  await adviser("people/invite", { name, email, role: "student" })
+  const code = await eventually(() => log.slice(since).match(/reset#([\w-]+)/)?.[1])
+  await student("reset/set_password", { code, password })
   await student("account/sign_in", { email, password })
+  return student
+}
 
+// Each film is 50 of a student's 2,000 records.
+const filmsEach = 40
+
+async function fillAllowance(student) {
   // This many would be more than the desk can hold.
   let films = 0
   try {
@@ -69,9 +75,33 @@ try {
     assert.equal(refusal.status, 409)
   }
 
-  assert.equal(films, 40)  // Each film is 50 of the student's 2,000 records.
-  assert.equal((await adviser("desk/overview")).chases.length, films * 46)
-  assert.equal((await adviser("films/list")).length, films)
+  assert.equal(films, filmsEach)
+}
+
+try {
+  await eventually(() => fetch(`${site}/healthz`).then(reply => reply.ok, () => false))
+  const adviser = client(), strangers = []
+  await adviser("account/sign_in", { email: settings.ADMIN_EMAIL, password })
+  for (let i = 0; i < STRANGERS; i++) strangers.push(await invited(adviser, longest(100), `stranger${i}@example.com`))
+
+  await fillAllowance(strangers[0])
+  assert.equal((await adviser("desk/overview")).chases.length, filmsEach * 46)
+  assert.equal((await adviser("films/list")).length, filmsEach)
+
+  await Promise.all(strangers.slice(1).map(fillAllowance))
+  const ann = await invited(adviser, "Ann", "ann@example.com")
+  const film_id = await ann("films/add", { details: { title: "Low Tide" } })
+  await ann("screenings/ask", { film_id, request: { event: "Nuit Courte", occasion } })
+  for (const { id, email } of await adviser("people/list")) {
+    if (email.startsWith("stranger")) await adviser("people/set_disabled", { id, is_disabled: true })
+  }
+
+  const desk = await adviser("desk/overview")
+  assert.deepEqual(desk.entries.map(entry => entry.screening.event), ["Nuit Courte"])
+  assert.deepEqual(desk.chases, [])
+  const films = await adviser("films/list")
+  assert.equal(films.length, strangers.length * filmsEach + 1)
+  assert.equal((await adviser("items/list", { film_id: films.at(-1).id })).length, 46)
 } finally {
   server.kill()
   await exited
