@@ -118,6 +118,28 @@ test "a student's screenings and items are off the desk while they're disabled" 
   })
 }
 
+test "whoever is disabled, the desk has just the others' work, and every film is still listed" {
+  play(() => {
+    adviser = busy_school().2
+    whole = adviser.send(Server.desk.overview()) else panic("an adviser has a desk")
+    films = adviser.send(Server.films.list())
+    choices: List<List<Text>> = [["ann"], ["ann", "bo"], ["bo"], []]
+    for disabled in choices {
+      for name in ["ann", "bo"] {
+        adviser.send(Server.people.set_disabled(id_of(adviser, name), disabled.has(name)))
+      }
+
+      kept = films.filter(it => not disabled.has(it.student)).map(it => copy it.id)
+      expect adviser.send(Server.desk.overview()) == Desk {
+        entries: whole.entries.filter(it => kept.has(it.screening.film_id)),
+        chases: whole.chases.filter(it => kept.has(it.item.film_id)),
+      }
+
+      expect adviser.send(Server.films.list()) == films
+    }
+  })
+}
+
 test "an empty desk says so" with test_tabs {
   play(() => {
     tab = signed_in("admin").open_tab("/")
