@@ -47,6 +47,7 @@ Privacy:
 - A film lists up to 500 items, counting those that were cut, and 500 screenings.
 - A student has an allowance of 2,000 records in all. Each film, item, screening and earlier wording is one. With none left, they can't add any, but can still cut, withdraw and ask again.
 - The same event, country, kind and dates can't be asked about twice, whatever the name's capitals or the spaces around it. A student can ask again about a screening that was declined or withdrawn, until its first day ends.
+- While a student is disabled, their screenings and items are off the desk. Their films are still listed, and open as before.
 - Advisers read each other's notes. A note can't be edited, and only its author can delete it. A film with no items or screenings takes no notes.
 - A note on an item keeps the title that the item had when it was written, and says so if the student has since edited the item. A note from a release that didn't save the title shows the present one.
 - A student can rename a film. Its clearances stand, and their letters also give the title that was cleared.

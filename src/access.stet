@@ -3,6 +3,7 @@
 import calls
 import time { Date }
 import server/backend { Tx, User }
+import server/members { Members }
 import server/private_rows { Private }
 import server/store
 import ./model/film { Film }
@@ -63,10 +64,15 @@ pub fn own_films(db: State, user: User) -> List<OpenFilm> {
   open_each(db, user, db.films.all_with_key(it => it.student, user.id).reversed().keys())
 }
 
-// Other people's films that have a screening on `today` or later. It's none for a student.
-pub fn films_to_advise(db: State, user: User, today: Date) -> List<OpenFilm>? {
+// Other people's films that have a screening on `today` or later. It's none for a student. A
+// disabled student's films aren't even opened, since those could be too much for one request.
+pub fn films_to_advise(db: State, accounts: Members, user: User, today: Date) -> List<OpenFilm>? {
   if user.role < Role.adviser.rank() { return none }
-  ids = db.films.all_by(it => it.last_day).from(today).keys()
+  var ids = List<Text>()
+  for row in db.films.all_by(it => it.last_day).from(today) {
+    if accounts.get(row.value().owner)?.disabled != true { ids.push(row.key()) }
+  }
+
   open_each(db, user, ids).filter(open => open.side is :adviser)
 }
 

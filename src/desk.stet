@@ -1,12 +1,13 @@
 // The adviser's desk: every screening that's still to come, and the items that hold them up.
 import server/backend { Now, User }
+import server/members { Members }
 import ../share/coverage { Occasion }
 import ./access { OpenFilm }
 import ./account
 import ./items { ShownItem }
 import ./model/calendar { today }
 import ./screenings { ScreeningSummary }
-import ./state { State }
+import ./state { database, State }
 
 pub data DeskEntry { screening: ScreeningSummary, film_title: Text, student: Text }
 
@@ -22,12 +23,17 @@ const max_needs = 3
 // Each list has the most urgent first.
 pub data Desk { entries: List<DeskEntry> = [], chases: List<Chase> = [] }
 
+// A query that takes the State can't read the accounts, so this fetches both.
+export query overview(user: User, now: Now) -> Desk? {
+  for_user(user, database.state(), database.members(), now)
+}
+
 // Gives none to a student, who has no desk.
-export query overview(user: User, db: State, now: Now) -> Desk? {
+pub fn for_user(user: User, db: State, accounts: Members, now: Now) -> Desk? {
   var desk = Desk {}
 
   // No country's day ends later than Worldwide's.
-  for open in try access.films_to_advise(db, user, today(now, :worldwide)) {
+  for open in try access.films_to_advise(db, accounts, user, today(now, :worldwide)) {
     upcoming = screenings.summaries(open, now).filter(it => not it.is_over)
     student = account.name_of(db, open.student_id)
     for screening in upcoming {

@@ -3,6 +3,7 @@
 import calls { CallError }
 import error
 import server/backend { Now, Tx, User }
+import server/members { Members }
 import ../share/coverage { Occasion }
 import ../share/text_limits { NoteText }
 import ./account
@@ -46,10 +47,10 @@ type Reply =
 
 // ## Queries
 
-// Every query that takes the State, apart from the notes' own. Add a case for each new one.
+// Every query that reads films or takes the State, apart from the notes' own. Add a case for each new one.
 pub type Query =
   | my_name
-  | desk
+  | desk(Members)
   | films
   | own_films
   | film
@@ -63,7 +64,7 @@ pub type Query =
 fn ask(db: State, user: User, now: Now, film_id: Text, query: Query) -> Reply {
   match query {
     :my_name => Reply.text(account.my_name(user, db))
-    :desk => :desk(desk.overview(user, db, now))
+    :desk(accounts) => :desk(desk.for_user(user, db, accounts, now))
     :films => :films(films.list(user, db, now))
     :own_films => :own_films(films.mine(user, db, now))
     :film => :film(films.one(user, db, film_id))
