@@ -54,10 +54,13 @@ table only_for(side: Side) -> Str {
   :adviser => "Only a rights adviser can do that, and not on their own film."
 }
 
-// An adviser sees every film, and a student sees their own. The newest comes first.
-pub fn films(db: State, user: User) -> List<OpenFilm> {
-  if user.role < Role.adviser.rank() { return own_films(db, user) }
-  open_each(db, user, db.films.all().reversed().keys())
+// An adviser sees every film, and a student sees their own. The newest comes first. They're
+// opened one at a time, since the whole school's could be too much for one request.
+pub fn map_films<T: Owned>(db: State, user: User, summarize: fn(OpenFilm) -> T) -> List<T> {
+  if user.role < Role.adviser.rank() { return own_films(db, user).map(open => summarize(open)) }
+  db.films.all().reversed().keys().filter_map(id => {
+    read_film(db, user.id, user.role, id).map(open => summarize(open))
+  })
 }
 
 pub fn own_films(db: State, user: User) -> List<OpenFilm> {

@@ -25,7 +25,7 @@ fn FilmCounts.new(film: Film, now: Moment) -> FilmCounts {
 pub data FilmSummary { key id: Text, title: Text, student: Text, counts: FilmCounts }
 
 export query list(user: User, db: State, now: Now) -> List<FilmSummary> {
-  access.films(db, user).map(open => FilmSummary {
+  access.map_films(db, user, open => FilmSummary {
     id: open.id,
     title: open.film.details.title,
     student: account.name_of(db, open.student_id),

@@ -1,7 +1,7 @@
 #!/usr/bin/env node
 // Students save all that the built server lets them, with the longest text in every field. After
 // one has, the advisers' desk and their list of films must still open. However many have, disabling
-// them must be enough. slow/flood.sh runs this with six.
+// them must be enough. slow/flood.sh runs this with more.
 import assert from "node:assert/strict"
 import { spawn } from "node:child_process"
 import { mkdtempSync, rmSync } from "node:fs"
