@@ -47,7 +47,8 @@ type Reply =
 
 // ## Queries
 
-// Every query that reads films or takes the State, apart from the notes' own. Add a case for each new one.
+// Every query that reads films or takes the State, apart from the notes' own. Add a case for each
+// new one.
 pub type Query =
   | my_name
   | desk(Members)

@@ -15,7 +15,9 @@ fn credits_for(findings: [Finding]) -> List<Credit>? {
   claim (result is none) == findings.any(it => it.verdict is :gap(_))
   claim if result is some(listed) {
     listed.size == findings.size and every i in 0..listed.size {
-      listed[i].details == findings[i].details and listed[i].is_cut == findings[i].is_cut and findings[i].verdict == :covered(listed[i].terms)
+      listed[i].details == findings[i].details
+        and listed[i].is_cut == findings[i].is_cut
+        and findings[i].verdict == :covered(listed[i].terms)
     }
   }
 

@@ -37,7 +37,11 @@ pub view ScreeningList(screenings: List<ScreeningSummary>) {
             <small><GapCount count={screening.gap_count}/></small>
           }
         </div>
-        <StatusBadge status={screening.status} is_over={screening.is_over} cleared_through={screening.cleared_through}/>
+        <StatusBadge
+          status={screening.status}
+          is_over={screening.is_over}
+          cleared_through={screening.cleared_through}
+        />
       </li>
     }
   </ul>

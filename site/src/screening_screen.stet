@@ -30,7 +30,9 @@ view ScreeningScreen(id: Text, number: Int) at "/films/{id}/screenings/{number}"
     <div class="stack">
       <FindingsList findings={@report.findings} occasion={@report.request.occasion}>
         view remedy(finding) {
-          if not @report.is_over { <Remedy film_id={id} side={@report.side} gap={finding}/> }
+          if not @report.is_over {
+            <Remedy film_id={id} side={@report.side} gap={finding}/>
+          }
         }
       </FindingsList>
       if @report.is_over {
@@ -75,7 +77,11 @@ view Remedy(film_id: Text, side: Side, gap: Finding) {
 
 view Standing(report: ScreeningReport) {
   <div class="row">
-    <StatusBadge status={report.review.screening.status} is_over={report.is_over} cleared_through={report.cleared_through}/>
+    <StatusBadge
+      status={report.review.screening.status}
+      is_over={report.is_over}
+      cleared_through={report.cleared_through}
+    />
     <small class="muted end">
       <RelativeTime at={report.review.screening.since} is_past={true}/>
     </small>
@@ -91,7 +97,8 @@ view Standing(report: ScreeningReport) {
 
 fn explanation(report: ScreeningReport) -> Text {
   match report.review.screening.status {
-    :reopened if report.cleared_through is not none => "It wasn't cleared again, so it has no letter."
+    :reopened if report.cleared_through is not none =>
+      "It wasn't cleared again, so it has no letter."
     :waiting | :reopened if report.is_over => "Its dates passed without a clearance."
     :waiting => "This isn't cleared yet, and needs an adviser's decision."
     :reopened => "This is no longer cleared, and needs a new decision."

@@ -226,7 +226,8 @@ pub fn Change.asks_in_time(self) -> Bool {
   every i in 0..@after.screenings.size {
     occasion = @after.screenings[i].request.occasion
     is_asked = i >= @before.screenings.size
-      or (@touches(i) and (@after.screenings[i].status is :waiting or @before.screenings[i].status is :withdrawn))
+      or (@touches(i)
+        and (@after.screenings[i].status is :waiting or @before.screenings[i].status is :withdrawn))
     not is_asked or today(@now, occasion.territory) <= occasion.first_day
   }
 }

@@ -1,10 +1,13 @@
-// Proves that a screening that's over keeps the list of its last day. Nothing calls this code.
+// Proves that a screening keeps each work that played in it, and that one that's over keeps its
+// whole list. Nothing calls this code.
 import time { Date }
 import ../../share/territory { Territory }
 import ./calendar { today }
+import ./film { Film }
 import ./film_rules { Change }
 import ./findings
 import ./item { Item, Permission }
+import ./screening { Screening }
 
 // On the day itself, when nothing on record is dated later, `as_on` gives an item just as it
 // stands.
@@ -29,6 +32,44 @@ spec fn has_nothing_after(listed: Item, day: Date, territory: Territory) -> Bool
         and (permission.withdrawn_on?.day_in(territory) else day) <= day
         and permission.earlier.all(it => it.corrected_on.day_in(territory) <= day)
     })
+}
+
+// This goes by the record of each day, and not by the rule that says which items count.
+pub proof fn no_played_item_is_missing(
+  film: Film,
+  screening: Screening,
+  now: Moment,
+  i: Int,
+  day: Date,
+) {
+  spec occasion = screening.request.occasion
+
+  require 0 <= i < film.items.size and occasion.first_day <= day <= occasion.last_day
+  require film.items[i].as_on(day, occasion.territory).is_in_film()
+
+  claim if film.findings_for(screening, now) returns found { found.any(it => it.number == i) }
+}
+
+// Until a screening is over, no change that passes `State.rules` turns an item that has played into
+// another work, or takes it off that day's record, unless the request stays withdrawn for good.
+pub proof fn played_work_stays(change: Change, number: Int, i: Int, day: Date) {
+  require change.keeps_record() and change.keeps_screenings()
+  require change.keeps_playing_items() and change.asks_in_time()
+  require 0 <= number < change.before.screenings.size and 0 <= i < change.before.items.size
+
+  spec screening = change.before.screenings[number]
+  spec territory = screening.request.occasion.territory
+
+  require screening.request.occasion.first_day <= day < today(change.now, territory)
+  require not screening.is_over(change.now)
+    and change.before.items[i].as_on(day, territory).is_in_film()
+
+  claim change.after.items[i].as_on(day, territory).is_in_film()
+  claim if screening.status is :withdrawn {
+    change.after.screenings[number].status is :withdrawn
+  } else {
+    change.after.items[i].details == change.before.items[i].details
+  }
 }
 
 // No change that passes `State.rules` alters what a screening that's over shows.

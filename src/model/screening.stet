@@ -26,7 +26,13 @@ pub type Decision {
 pub Decision is store.Row
 
 // This is the only way to make one, and main.stet says who may call it.
-pub fn Decision.new(adviser_id: Str, film_title: Str, list_revision: Int, adviser_name: Str, student_name: Str) -> Decision {
+pub fn Decision.new(
+  adviser_id: Str,
+  film_title: Str,
+  list_revision: Int,
+  adviser_name: Str,
+  student_name: Str,
+) -> Decision {
   Decision { adviser_id, film_title, list_revision, adviser_name, student_name }
 }
 
