@@ -15,6 +15,7 @@
 .two-lines { display: grid }
 .pairs { display: grid; grid-template-columns: auto minmax(0, 1fr); gap: 0.375rem 1.5rem; align-items: baseline }
 .pairs > * { margin: 0 }
+.screenings .badge { max-width: 8.25rem; height: auto; white-space: normal }
 .short-form { max-width: 32rem }
 
 .sign-in { width: 100%; max-width: 24rem; margin-inline: auto }
