@@ -32,7 +32,7 @@ pub fn Film.edit_item(edit self, number: Int, details: ItemDetails, now: Moment)
 
   if @screenings.first_where(it => is_playing_in(saved, it, now)) is some(run) {
     fail calls.invalid(
-      "This item has played at {run.request.event}, which isn't over. Cut it, and list the new one."
+      "This item has played at {run.request.event}, so it can't be edited until that's over."
     )
   }
 
