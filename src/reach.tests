@@ -1,7 +1,8 @@
+import calls { Seen }
 import test_tabs { css }
-import server/scenarios
+import server/scenarios { wait }
 import ../share/coverage { Scope, day }
-import ./items { add_item }
+import ./items { add_item, shown_item }
 import ./main { play }
 import ./permissions { film_with_song, permit, scope }
 
@@ -20,5 +21,17 @@ test "a film is covered today only where all of its items are" with scenarios, t
     expect tab.texts(css(".reach dt"))[..3] == ["Festival", "Online", "Cinema release"]
     expect tab.texts(css(".reach dd"))
       == ["France, Japan, Spain", "Worldwide", "Nowhere", "Nowhere", "Nowhere", "Nowhere"]
+  })
+}
+
+test "an item that's been cut doesn't limit that, even where the day is already over"
+    with scenarios {
+  play(() => {
+    (ann, adviser, film) = film_with_song()
+    add_item(ann, film, "Harbor")
+    wait(7h)  // It's now 16:00 UTC, and past midnight in Japan.
+    ann.send(Server.items.cut(Seen.of(shown_item(ann, film, 0))))
+    permit(adviser, film, 1, scope([:japan]))
+    expect ann.send(Server.reach.for_today(film)).kinds[0].territories == [:japan]
   })
 }
