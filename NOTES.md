@@ -1,10 +1,9 @@
 # Notes
 
 ## Open questions
-- **Should a wrong clock be guarded against?** We trust it. An item that's listed while the clock is fast doesn't reopen a screening that seems to be over. That stays "Cleared" beside its gap, though it has no letter. The alternative is to check every clearance again each day.
-- **What country is an online screening in?** A student can ask for "Worldwide" in place of a country, and only a worldwide permission covers that.
-- **May a film that lists nothing be cleared?** We say yes, and the adviser is warned that the list is empty.
-- **Who may join?** Anyone with an email address, as a student. A school that wants invitations only changes share/joining.stet. That's safer, since about five accounts that use their whole allowance on the longest text would stop the advisers' desk from opening, and nobody can remove their films. Nor is there a limit on how fast one account makes changes, or on the history that those add.
+- **May an adviser still change a cut item's permissions?** We say no, as before. So a permission that arrives after the cut can't close the gap, and one that's revoked can't be withdrawn, though a run's letter still cites it. The adviser can decline that run. The alternative is to allow both until the run is over.
+- **What about an item that an earlier release let a student edit in the middle of a run?** That release seldom kept the old wording, so the report and the letter have only the wording of the last day. The film's history names the former title.
+- **Are these offsets right?** Canada is UTC−7, since the tz database has none of it on UTC−8 in 2027. China is UTC+6, for Xinjiang. For islands that the database leaves out, we chose UTC−12 for the US Outlying Islands, UTC+3 for the French Southern Lands, UTC+5 for Heard and McDonald, and UTC for Bouvet.
 
 ## Rules that must always hold
 Who may see and do what:
@@ -14,7 +13,7 @@ Who may see and do what:
 - Nobody advises on their own film. A student who becomes an adviser is still the student there.
 
 Clearances:
-- A screening is cleared only when each borrowed item has one permission that covers its country, its kind and all of its dates. Two permissions are never added together.
+- A screening is cleared only when each item that it's judged on has one permission that covers its country, its kind and all of its dates. Two permissions are never added together.
 - No work that was in the film at the end of one of a screening's days is missing from its report or letter, unless the request was withdrawn.
 - Every item that falls short is named, and no other. The permission that's named for a covered item is in force, and covers it.
 - Adding an item reopens every clearance of that film that's still to come, however the item comes in.
@@ -31,9 +30,12 @@ Privacy:
 - A screening's days go by its own country's clock, for every rule. It's still to come until its last day is over there.
 - Each country has one fixed offset, the furthest behind that any part of it uses in the year. Japan is UTC+9, France UTC+1 and the United States UTC−10. Places that are listed separately have their own, and Worldwide is UTC−12.
 - Earlier releases dated a list's changes by the day alone. Such a day counts as that day in every country.
+- A run may be cleared once it has begun, for all of its dates.
+- A student can ask for "Worldwide" in place of a country, as for an online screening. Only a worldwide permission covers that.
+- A film that lists nothing may be cleared, and the adviser is warned that the list is empty.
 - A permission's first and last days both count. It may have no last day.
 - An item can be edited until a permission is recorded for it. After that, the student cuts it and lists the new one.
-- Nor can it be edited if it was in the film at the end of a day of a screening that's neither over nor withdrawn. The refusal names that screening.
+- An item can't be edited if it was in the film at the end of a day of a screening that's neither over nor withdrawn. The refusal names that screening.
 - A screening is judged on the film's present items, and on each that was in the film at the end of any of its days. One that's cut before the first day ends, or on the day that it's listed, doesn't count.
 - Cutting an item leaves clearances as they are. The item and its permissions stay on record, and can't be changed.
 - A cut item that counts stays in the report and the letter, marked as cut. It's a gap unless one of its permissions covers the whole screening. The desk counts that gap without chasing it, and the page suggests asking afresh for the remaining days.
@@ -53,5 +55,5 @@ Privacy:
 - A student can rename a film. Its clearances stand, and their letters also give the title that was cleared.
 - A letter gives the student's and the adviser's names as they were at the decision, and no others. A decision from a release that didn't save them shows the present ones.
 - A decision is refused if the film's title or the student's name has changed since the adviser saw it.
-- There's no letter while an item falls short, even if a wrong clock has left the screening cleared.
+- There's no letter while an item falls short, even if the screening is still cleared. A wrong clock can leave it so, and so could an earlier release, if the item was cut during the run.
 - A student is mailed when a screening is cleared, declined or reopened, unless its status has changed again before the mail can go.

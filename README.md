@@ -4,9 +4,14 @@ A film school's rights desk. Students list the music, footage and artwork that t
 
 - **A student** sees the gaps while filling in an event, asks for clearance, is mailed the answer, and prints a letter for the event.
 - **An adviser** has a desk of requests to decide and items to chase, and keeps notes that the student can't see.
-- Each film has a history, and a past screening keeps the list that it had on its last day.
+- Each film has a history, and a screening keeps every item that was in the film at the end of any of its days, by its own country's clock.
 
-NOTES.md has the rules, and the questions that the brief left open.
+NOTES.md has the rules, and the questions that are still open.
+
+## Its limits
+- **We trust the server's clock.** An item that's listed while it's fast doesn't reopen a screening that seems to be over. That stays "Cleared" beside its gap, though it has no letter. If it's set back, a past screening can be to come again.
+- **We know no screening's hour.** A day is judged on the list at its end, so an item that plays in the afternoon and is cut that evening doesn't count for it.
+- **Anyone with an email address can join,** as a student. About five accounts that use their whole allowance on the longest text stop the desk from opening, until an adviser disables them under People. Nobody can remove their films, and nothing limits how fast an account makes changes, or the history that those add. For invitations only, change share/joining.stet.
 
 ## Starting it
 It's written in Stet, and needs Node 22.15 or later. Two of the tests use Chromium.
@@ -16,43 +21,46 @@ It's written in Stet, and needs Node 22.15 or later. Two of the tests use Chromi
 Open http://127.0.0.1:8081. The admin is also an adviser, invites others under People, and can demote or disable another admin. Anyone else can join as a student, with a code that's mailed to them. `stet run` prints the mail.
 
     stet test       # add --scripts to flood the built server, and open it in Chromium
+    slow/flood.sh   # floods it from many accounts, which takes minutes
     stet prove      # can take a few minutes after a change to the server
     stet accept     # records the saved types, after they change
 
 ## What's proved, and what's only tested
 These are proved for every mutation, including any that's added later. They're also checked as each change is saved.
-- A screening is cleared only if each item in the film has one permission in force for its country, its kind and all its dates.
+- A screening is cleared only if each item that counts has one permission in force for its country, its kind and all its dates. An item counts if it's in the film, or was at the end of one of the screening's days.
 - When a work comes into a film, whether it's listed, brought back or edited into another, no screening to come stays cleared. No other change to the list leaves one cleared without its permissions. A clearance is reopened for no other reason.
 - A clearance names the current revision of the film's list, and each change to the list raises that. So a revision always stands for the same list.
-- Only an adviser records a permission, clears or declines, and never on their own film. A decision names the adviser who made it, and the film's title at the time.
+- Only an adviser records a permission, clears or declines, and never on their own film. A decision keeps the adviser's name, the student's name and the film's title as they are at the time.
 - A film stays with its student. Only they delete it, change its list, or make, withdraw or renew a request. An adviser can't decide one that's withdrawn.
 - An item that has a permission is never edited, and nor is a screening's event, country, kind or dates. A screening that's over never changes, and nor does a line of history.
-- Each item is dated on the day that it's listed or cut, and each permission on the day that it's recorded, corrected or withdrawn. Those dates never change.
-- No new screening is asked for after its first day. One that's already there can be renewed or decided until its last.
-- No change alters the items, wording, gaps or permissions that a past screening shows. They're the list as it stood at the end of its last day.
+- An item that was in the film at the end of one of a screening's days isn't edited until that screening is over or withdrawn.
+- Each item records when it's listed or cut, and each permission when it's recorded, corrected or withdrawn. Those times never change.
+- No screening is asked for, or asked for again, once its first day is over in its country.
+- No change alters the items, wording, gaps or permissions that a past screening shows. They go by the record as it stood at the end of its last day.
 - A note is added or deleted only by the adviser who wrote it, and is never edited. Doing so changes no name, film or line of history.
 
 These are proved of the calls that the page makes, for any saved data.
-- **The check.** A screening's report, and the check that a student sees before asking, have each item in the film once. An item is a gap exactly when no single permission covers it. A covered item names the latest permission in force that covers it, and a gap names all that are in force, with how each falls short.
-- **The list that the adviser saw.** The report on a screening to come has the film's current list, and that list's revision. Clearing and declining work only if the revision that's sent back is still current, and change only the screening that's named. The compiler checks that no other call makes a decision.
+- **The check.** A screening's report, and the check that a student sees before asking, have each item that counts once, and say whether it's cut. So a report has every item that the record puts in the film at the end of one of its days. An item is a gap exactly when no single permission covers it. A covered item names the latest permission in force that covers it, and a gap names all that are in force, with how each falls short.
+- **The list that the adviser saw.** The report on a screening to come has the film's current list, and that list's revision. Clearing and declining work only if the revision and the student's name that are sent back are still current, and change only the screening that's named. A report gives the names that its decision kept. The compiler checks that no other call makes a decision.
 - **The notes.** A student who tries to list, add or delete notes is refused, in the same words whatever notes there are. So is an adviser, on their own film. The reply to each query in src/privacy.stet is the same whatever notes there are. The compiler checks that no other query, mutation or job can read or count them.
 
 These are proved for the function that decides. That the routes and the page use its answer rightly is only tested.
 - A covered request that's still to come can be cleared, unless it's withdrawn or already cleared.
-- A letter of clearance has every item in the report, with the permission that covers it. There's no letter if an item falls short.
+- A letter of clearance has every item in the report, with the permission that covers it, and whether it's cut. There's no letter if an item falls short.
 - A film and its history open only for its student or an adviser. No other code can look inside those rows, apart from the rules above.
 
 Each student's allowance of records isn't proved, but is checked as each change is saved.
 
 Where the proofs stop:
 - They take Stet's store and accounts on trust, including who the caller is. Who may give out roles is only tested. They say nothing of rows that an earlier release saved against these rules.
-- Working out today's date, which decides what's "to come" and what's over, is only tested. If the server's clock is set back, a past screening can be to come again, and be cleared though it has a gap.
+- Working out the date in a country, which decides what's "to come", what's over and what has played, is only tested. A dozen of the offsets are tested against the tz database. Reading an earlier release's dates is only tested too.
 - The rest of what the page does is only tested. That includes reading the dates that are typed, and sending back the revision of the report that's on the screen.
-- Also only tested: that valid requests are accepted and saved as they were typed, the names and the date on a letter, which item a note is about, the desk's counts, mail, what the history says, and that no reply tells a student of someone else's film. So is that writing a note sends no mail, and doesn't show in a later id.
+- Also only tested: that valid requests are accepted and saved as they were typed, the date in "Cleared through", that a letter prints its report's names and date, which item a note is about, the desk's counts, that a disabled student is off the desk, mail, what the history says, and that no reply tells a student of someone else's film. So is that writing a note sends no mail, and doesn't show in a later id.
 - Nothing checks how long a reply takes, or can check that a student's list is complete.
 
 ## Reading the code
 - share/coverage.stet decides whether one permission covers one screening.
+- share/territory.stet has each country's offset from UTC.
 - src/model/ has a film and the changes to it. film_rules.stet there says what a change may do, and src/state.stet holds every change to that.
 - src/model/past.stet and src/privacy.stet are proofs, and never run. src/main.stet limits who may read private rows and make decisions.
 - src/access.stet says who may see and do what. The other files in src/ export what the page calls.
@@ -67,5 +75,6 @@ For a hosting service, run `stet release --verify --target x86_64-linux-gnu` and
 - HOST=0.0.0.0 serves other machines, and PORT is 8080 by default. HOSTS lists the names that people call it by, separated by commas, such as notes.example.com or a router's nas.lan or nas.fritz.box. The server refuses any other, apart from an address or a local name such as localhost.
 - STET_BEHIND_PROXY=https says that a proxy in front of it handles TLS. With no proxy, as on a local network, set it to `none`. Passwords and cookies then travel unencrypted.
 - DATA is the folder that it saves in, which has to be on a disk that lasts. After the first start, set DATA_THERE=1, so that it won't start empty if that disk is missing. Back it up with `out/backup --from FOLDER --to NEW_FOLDER`, and never with cp.
+- Back up before you deploy a new release, since an earlier one may not open the data afterwards.
 - ADMIN_EMAIL and ADMIN_PASSWORD add an admin. Use an address that's yours, since its mail can reset the password. If no admin can sign in, a new address adds another.
 - SMTP is the mail relay's HOST:PORT, and SMTP_LOGIN is user:password@HOST if it needs a login. MAIL_FROM is the sender's address, and SITE_URL is where a mail's links lead.
