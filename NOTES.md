@@ -1,14 +1,13 @@
 # Notes
 
 ## Open questions
-- **May an adviser still change a cut item's permissions?** We say no, as before. So a permission that arrives after the cut can't close the gap, and one that's revoked can't be withdrawn, though a run's letter still cites it. The adviser can decline that run. The alternative is to allow both until the run is over.
-- **What about an item that an earlier release let a student edit in the middle of a run?** That release seldom kept the old wording, so the report and the letter have only the wording of the last day. The film's history names the former title.
-- **Are these offsets right?** Canada is UTC−7, since the tz database has none of it on UTC−8 in 2027. China is UTC+6, for Xinjiang. For islands that the database leaves out, we chose UTC−12 for the US Outlying Islands, UTC+3 for the French Southern Lands, UTC+5 for Heard and McDonald, and UTC for Bouvet.
+- **In what order do withdrawn agreements go?** The ticket orders those in force by last day, and says that ties go by name. We list the withdrawn by name alone.
+- **What does a withdrawn agreement's page show?** We show the items that had it when it was withdrawn, since those are the ones that may need a new permission.
 
 ## Rules that must always hold
 Who may see and do what:
 - A **student** adds their own films, lists what each one borrows, and asks about screenings. They see their films' permissions, gaps, decisions and history, and nothing of anyone else's film.
-- An **adviser** sees every film. They record permissions, clear or decline screenings, keep notes, and invite students. They don't change a student's list, take or delete their film, or ask or withdraw in a student's name.
+- An **adviser** sees every film. They record permissions and agreements, clear or decline screenings, keep notes, and invite students. They don't change a student's list, take or delete their film, or ask or withdraw in a student's name.
 - An **admin** is an adviser who also gives out roles.
 - Nobody advises on their own film. A student who becomes an adviser is still the student there.
 
@@ -23,13 +22,23 @@ Clearances:
 - A permission is never carried over to a different work, nor a clearance to a different event.
 - Once a screening's last day is over in its country, its status and its list never change. Nothing on a list is backdated.
 
+Agreements:
+- On an item, an agreement is one permission, recorded when it's applied, for every rule here.
+- Every item that has an agreement is judged on its present terms for every screening to come, and a withdrawn one covers none of those. Its terms can't be corrected for one item alone.
+- Applying, correcting or withdrawing one reaches all of its films or none.
+- No change to an agreement alters a past screening's report or letter.
+- An agreement's name never changes. A withdrawn one stays on record, and can't be applied, corrected or brought back.
+- An adviser can't correct or withdraw an agreement while it's on an item of their own film, even one that's cut.
+
 Privacy:
 - A student never sees an adviser's notes, and can't change them. Nothing that a student gets depends on them.
+- An agreement never tells a student anything of another student's film. They see its name and terms on their own items, and nothing of its other uses or of other agreements.
 
 ## Other rules that a user would notice
 - A screening's days go by its own country's clock, for every rule. It's still to come until its last day is over there.
 - Each country has one fixed offset, the furthest behind that any part of it uses in the year. Japan is UTC+9, France UTC+1 and the United States UTC−10. Places that are listed separately have their own, and Worldwide is UTC−12.
 - Earlier releases dated a list's changes by the day alone. Such a day counts as that day in every country.
+- An item that an earlier release let a student edit in the middle of a run shows only the wording of the last day.
 - A run may be cleared once it has begun, for all of its dates.
 - A student can ask for "Worldwide" in place of a country, as for an online screening. Only a worldwide permission covers that.
 - A film that lists nothing may be cleared, and the adviser is warned that the list is empty.
@@ -37,8 +46,9 @@ Privacy:
 - An item can be edited until a permission is recorded for it. After that, the student cuts it and lists the new one.
 - An item can't be edited if it was in the film at the end of a day of a screening that's neither over nor withdrawn. The refusal names that screening.
 - A screening is judged on the film's present items, and on each that was in the film at the end of any of its days. One that's cut before the first day ends, or on the day that it's listed, doesn't count.
-- Cutting an item leaves clearances as they are. The item and its permissions stay on record, and can't be changed.
-- A cut item that counts stays in the report and the letter, marked as cut. It's a gap unless one of its permissions covers the whole screening. The desk counts that gap without chasing it, and the page suggests asking afresh for the remaining days.
+- Cutting an item leaves clearances as they are. The item and its permissions stay on record, and the item can't be changed.
+- While a cut item counts for a screening that's neither over nor withdrawn, an adviser may change its permissions, agreements included, from that screening's page. Otherwise only a change to a whole agreement reaches it.
+- A cut item that counts stays in the report and the letter, marked as cut. It's a gap unless one of its permissions covers the whole screening. The desk chases that gap like any other, and the page also suggests asking afresh for the remaining days.
 - A screening's details can't be edited. The student withdraws it and asks afresh.
 - A new screening can't be asked for once its first day has passed.
 - A screening that's over shows the list and the permissions as they stood when its last day ended. That includes an item that's edited or cut later.
@@ -57,3 +67,16 @@ Privacy:
 - A decision is refused if the film's title or the student's name has changed since the adviser saw it.
 - There's no letter while an item falls short, even if the screening is still cleared. A wrong clock can leave it so, and so could an earlier release, if the item was cut during the run.
 - A student is mailed when a screening is cleared, declined or reopened, unless its status has changed again before the mail can go.
+
+Agreements:
+- An agreement is a name of up to 200 characters, and a permission's terms. It's in force until it's withdrawn, even after its last day. No two in force share a name, whatever its capitals or the spaces around it.
+- The Agreements page lists those in force by last day, earliest first and endless last, and then the withdrawn. Ties go by name, whatever its capitals. Each opens to show the items that have it, by film.
+- An agreement's search finds items by part of their title, holder or film's title, ignoring capitals. It shows up to 200, and says if there are more. It leaves out items that are cut or already have the agreement, disabled students' films, and the adviser's own.
+- An agreement can also be chosen wherever a permission can be recorded.
+- Applying is refused if the agreement has changed, or a chosen item has been edited or cut, since the adviser saw it. The refusal says which. An item that already has it is left alone.
+- Lists, reports and letters show an agreement's terms, with "under NAME".
+- An adviser can take an agreement off one item, as with withdrawing a permission, and apply it again later.
+- Correcting or withdrawing an agreement reaches every item that has it, including cut items and disabled students' films. Those films' lists have then changed, and no others. Saving the same terms changes nothing, whatever the order of their countries and kinds.
+- Each clearance to come that's left with a gap is reopened, with a reason that names the agreement, and the usual mail. Better terms never clear anything.
+- Before confirming, the adviser sees which screenings would be reopened. If that set or the agreement has changed by the time they confirm, it's refused, and they're shown it afresh.
+- Applying, taking off, correcting and withdrawing each add one line to the history of each film that they reach, besides the lines for reopening.
