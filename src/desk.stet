@@ -48,15 +48,15 @@ pub fn for_user(user: User, db: State, accounts: Members, now: Now) -> Desk? {
   desk
 }
 
-// An item that has been cut can still be a gap, but no permission can be recorded for it.
 fn chases(open: OpenFilm, undecided: [ScreeningSummary]) -> List<Chase> {
   var found = List<Chase>()
   for number, item in open.film.items {
-    held_up = undecided.filter(it => item.is_in_film() and not item.is_covered(it.occasion))
+    held_up =
+      undecided.filter(it => item.counts_for(it.occasion) and not item.is_covered(it.occasion))
     if held_up.is_empty() { continue }
     soonest = held_up[..min(held_up.size, max_needs)]
     found.push(Chase {
-      item: ShownItem { film_id: open.id, number, details: item.details },
+      item: ShownItem(open.id, number, item),
       film_title: open.film.details.title,
       later_needs: held_up.size - soonest.size,
       needs: soonest.map(it => Need { number: it.number, event: it.event, occasion: it.occasion }),

@@ -4,13 +4,16 @@ import server/backend { Tx, User }
 import ../share/details { ItemDetails, Terms }
 import ./access
 import ./filing
-import ./model/film { Film }
 import ./model/item { Item }
 import ./state { State }
 
 // An item as someone saw it. They pass this back in place of an id, so that what they do can't
 // land on an item that has changed since.
-pub data ShownItem { film_id: Text, key number: Int, details: ItemDetails }
+pub data ShownItem { film_id: Text, key number: Int, details: ItemDetails, is_cut: Bool = false }
+
+pub fn ShownItem.new(film_id: Str, number: Int, item: Item) -> ShownItem {
+  ShownItem { film_id, number, details: item.details, is_cut: not item.is_in_film() }
+}
 
 pub data ShownPermission { film_id: Text, item_number: Int, key number: Int, terms: Terms }
 
@@ -26,7 +29,7 @@ export query list(user: User, db: State, film_id: Text) -> List<ListedItem> {
   List.filled_by(items.size, number => listed(film_id, number, items[number]))
 }
 
-fn listed(film_id: Str, item_number: Int, item: Item) -> ListedItem {
+pub fn listed(film_id: Str, item_number: Int, item: Item) -> ListedItem {
   var permissions = List<ShownPermission>()
   for number, permission in item.permissions {
     if permission.is_in_force() {
@@ -35,7 +38,7 @@ fn listed(film_id: Str, item_number: Int, item: Item) -> ListedItem {
   }
 
   ListedItem {
-    item: ShownItem { film_id, number: item_number, details: item.details },
+    item: ShownItem(film_id, item_number, item),
     permissions,
     is_cut: not item.is_in_film(),
     is_locked: item.is_locked(),
@@ -68,11 +71,11 @@ export mutation update(
 
 export mutation cut(edit db: State, edit tx: Tx, seen: Seen<ShownItem>) {
   var open = access.film_to_change(db, tx, seen.value.film_id, :student)
-  check_unchanged(seen, open.film)
+  check_unchanged(seen, open.film.item(seen.value.number))
   open.film.cut_item(seen.value.number, tx.now)
   filing.save(edit db, edit tx, open, "Cut “{seen.value.details.title}” from the film.")
 }
 
-pub fn check_unchanged(seen: Seen<ShownItem>, film: Film) {
-  seen.check_unchanged(ShownItem { ..seen.value, details: film.item(seen.value.number).details })
+pub fn check_unchanged(seen: Seen<ShownItem>, item: Item) {
+  seen.check_unchanged(ShownItem(seen.value.film_id, seen.value.number, item))
 }

@@ -10,7 +10,7 @@ import ./state { State }
 // The adviser passes the item that they saw, since its student may be changing it to another work.
 export mutation record(edit db: State, edit tx: Tx, seen: Seen<ShownItem>, terms: Terms) {
   var open = access.film_to_change(db, tx, seen.value.film_id, :adviser)
-  items.check_unchanged(seen, open.film)
+  items.check_unchanged(seen, open.film.item_to_license(seen.value.number, tx.now))
   open.film.record_permission(seen.value.number, terms, tx.now)
   filing.save(edit db, edit tx, open, "Recorded a {describe(open, seen.value.number, terms)}.")
 }
@@ -24,7 +24,7 @@ export mutation correct(
   change: Edit<Terms>,
 ) -> Terms {
   var open = access.film_to_change(db, tx, film_id, :adviser)
-  saved = open.film.item(item_number).permission(number).terms
+  saved = open.film.item_to_license(item_number, tx.now).permission(number).terms
   terms = change.over(saved)
   if terms == saved { return terms }
 
@@ -36,12 +36,12 @@ export mutation correct(
 export mutation withdraw(edit db: State, edit tx: Tx, seen: Seen<ShownPermission>) {
   ShownPermission { film_id, item_number, number, .. } = seen.value
   var open = access.film_to_change(db, tx, film_id, :adviser)
-  terms = open.film.item(item_number).permission(number).terms
+  terms = open.film.item_to_license(item_number, tx.now).permission(number).terms
   seen.check_unchanged(ShownPermission { ..seen.value, terms })
   open.film.withdraw_permission(item_number, number, tx.now)
   filing.save(edit db, edit tx, open, "Withdrew the {describe(open, item_number, terms)}.")
 }
 
 fn describe(open: OpenFilm, item_number: Int, terms: Terms) -> Text {
-  "permission from {terms.grantor} for “{open.film.item(item_number).details.title}”"
+  "permission from {terms.grantor} for “{open.film.items[item_number].details.title}”"
 }

@@ -1,21 +1,23 @@
 // A film that changes in the middle of a run, which is in France from 2 to 4 March. Times are UTC.
 import calls { Seen }
-import test_tabs { css }
+import test_tabs { css, role }
 import server/scenarios { TestClient }
 import ../share/coverage { festival }
 import ./days { cleared_run, film_with_run, wait_until }
 import ./decisions { send_clear, send_decline }
 import ./items { add_item, retitle, shown_item }
 import ./main { play }
+import ./permissions { first_permission, permit, rescope, scope }
 import ./screenings { report, request, statuses }
+import ./desk
 
 with scenarios
 
-fn cut(student: TestClient, film_id: Str, number: Int = 0) {
+pub fn cut(student: TestClient, film_id: Str, number: Int = 0) {
   student.send(Server.items.cut(Seen.of(shown_item(student, film_id, number))))
 }
 
-fn gaps(user: TestClient, film_id: Str) -> List<Text> {
+pub fn gaps(user: TestClient, film_id: Str) -> List<Text> {
   found = report(user, film_id).findings.filter(it => it.verdict is :gap(_))
   found.map(it => Text(it.details.title))
 }
@@ -35,18 +37,21 @@ test "an unlicensed song that has played stops the run from being cleared, even 
   })
 }
 
-test "a gap that was cut is marked and counted, but not chased" with test_tabs {
+test "a gap that was cut is marked, counted and chased" with test_tabs {
   play(() => {
     (ann, adviser, film) = film_with_run()
     wait_until("04T09:00")
     cut(ann, film)
     desk = adviser.open_tab("/")
     expect desk.texts(css("td .status")) == ["1 gap"]
-    expect desk.texts(css(".stats dd")) == ["0", "1", "0", "0"]
+    expect desk.texts(css(".stats dd")) == ["0", "1", "1", "0"]
+    desk.click("To chase")
+    expect desk.texts(css(".item h3")) == ["Blue Hour"]
+      and desk.texts(css(".item .badge")) == ["Cut"]
     desk.click("Nuit Courte")
     expect desk.texts(css(".gap .badge")) == ["Cut", "Falls short"]
-    expect desk.is_disabled("Clear screening") and desk.count(css(".item button")) == 0
-    expect desk.has_text(css(".remedy"), "The student can ask afresh for the remaining days.")
+    expect desk.is_disabled("Clear screening")
+    expect desk.texts(css(".item button")) == ["Record a permission"]
 
     tab = ann.open_tab("/films/{film}/screenings/0")
     tab.click("Ask afresh for the remaining days.")
@@ -58,6 +63,69 @@ test "a gap that was cut is marked and counted, but not chased" with test_tabs {
     later = ann.open_tab("/films/{film}/screenings/0")
     expect later.texts(css(".gap .badge")) == ["Cut", "Falls short"]
     expect later.count(css(".remedy")) == 0
+  })
+}
+
+test "a cut item is chased only for the runs that it counts for" {
+  play(() => {
+    (ann, adviser, film) = film_with_run()
+    wait_until("04T09:00")
+    cut(ann, film)
+    _ = request(ann, film, "Kyoto", festival(:japan, "2027-09-01", "2027-09-03"))
+    chases = adviser.send(Server.desk.overview())?.chases else []
+    expect chases.size == 1 and chases[0].needs.map(it => Text(it.event)) == ["Nuit Courte"]
+  })
+}
+
+test "an adviser changes a cut item's permissions from the run's page, and not the film's"
+    with test_tabs {
+  play(() => {
+    (ann, adviser, film) = cleared_run()
+    wait_until("03T09:00")
+    cut(ann, film)
+    expect adviser.open_tab("/films/{film}").count(css(".item button")) == 0
+    expect ann.open_tab("/films/{film}/screenings/0").count(css(".item button")) == 0
+
+    desk = adviser.open_tab("/films/{film}/screenings/0")
+    desk.click("Change its permissions")
+    desk.click("Edit the permission from Tern Records")
+    desk.type("Last day, if it ends", "2027-03-03")
+    desk.click("Save")
+    expect statuses(ann, film) == [:reopened] and desk.is_visible("Not after Mar 3, 2027")
+    desk.click("Withdraw the permission from Tern Records")
+    desk.click("Withdraw it")
+    expect desk.is_visible("No permission on record")
+
+    desk.click("Record a permission for Blue Hour")
+    desk.type("Granted by", "Tern Records")
+    desk.type("Countries", "France")
+    desk.click(role(:option, "France"))
+    desk.click("Festival")
+    desk.type("First day", "2027-03-01")
+    desk.click("Record permission")
+    desk.click("Clear screening")
+    expect statuses(ann, film) == [:cleared]
+  })
+}
+
+test "a cut item's permissions are fixed once its run is over or withdrawn" {
+  play(() => {
+    (ann, adviser, film) = cleared_run()
+    wait_until("04T22:59")
+    cut(ann, film)
+    rescope(adviser, first_permission(adviser, film, 0), scope([:worldwide]))
+    each(
+      wait_until("04T23:00"),
+      ann.send(Server.screenings.withdraw(Seen.of(report(ann, film).review.screening))),
+    )
+
+    (permission, refusal) =
+      (first_permission(adviser, film, 0), "That item has been cut from the film.")
+    expect report(adviser, film).cut_items.is_empty()
+    expect permit(adviser, film, 0, scope([:spain])) fails e and e.message == refusal
+    expect rescope(adviser, permission, scope([:spain])) fails e and e.message == refusal
+    expect adviser.send(Server.permissions.withdraw(Seen.of(permission))) fails e
+      and e.message == refusal
   })
 }
 

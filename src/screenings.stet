@@ -8,6 +8,7 @@ import ../share/status { Status }
 import ./access { OpenFilm, Side }
 import ./account
 import ./filing
+import ./items { ListedItem }
 import ./model/calendar { today }
 import ./model/film { Film }
 import ./model/findings { Finding }
@@ -32,6 +33,7 @@ pub data ScreeningReport {
   is_too_late_to_ask: Bool,
   cleared_through: Date?,
   findings: List<Finding>,
+  cut_items: List<ListedItem>,  // those whose permissions the user may change from this page
 }
 
 // A screening as a row in a list.
@@ -66,6 +68,8 @@ export query one(user: User, db: State, now: Now, film_id: Text, number: Int) ->
   screening = open.film.screenings.get(number) else fail calls.not_found()
   decision = screening.decision
   decided_title = decision?.film_title
+  found = open.film.findings_for(screening, now)
+  may_advise = open.side is :adviser and screening.is_live(now)
   ScreeningReport {
     review: review(db, open, number),
     side: open.side,
@@ -77,7 +81,10 @@ export query one(user: User, db: State, now: Now, film_id: Text, number: Int) ->
     is_over: screening.is_over(now),
     is_too_late_to_ask: screening.is_too_late_to_ask(now),
     cleared_through: screening.cleared_through(now),
-    findings: open.film.findings_for(screening, now),
+    cut_items: found
+      .filter(it => may_advise and it.is_cut)
+      .map(it => items.listed(film_id, it.number, open.film.items[it.number])),
+    findings: found,
   }
 }
 

@@ -43,7 +43,7 @@ pub view DecisionForm(report: ScreeningReport) {
         </button>
       }
     </div>
-    if @has_gaps and not report.findings.any(it => it.is_cut and it.verdict is :gap(_)) {
+    if @has_gaps {
       <small class="muted">"It can be cleared once nothing falls short."</small>
     }
   </form>

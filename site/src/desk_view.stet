@@ -123,7 +123,10 @@ view ChaseList(chases: List<Chase>) {
   }
   for chase in chases key "{chase.item.film_id}/{chase.item.number}" {
     <article class="card item">
-      <ItemHeading details={chase.item.details}><RecordButton item={chase.item}/></ItemHeading>
+      <ItemHeading details={chase.item.details}>
+        if chase.item.is_cut { <span class="badge">"Cut"</span> }
+        <RecordButton item={chase.item}/>
+      </ItemHeading>
       <div class="permission">
         <h4>"Needed for " <a href="/films/{chase.item.film_id}">{chase.film_title}</a></h4>
         for need in chase.needs {

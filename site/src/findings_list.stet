@@ -10,8 +10,8 @@ import ./wording
 
 pub fn gap_count(findings: [Finding]) -> Int { findings.count(it => it.verdict is :gap(_)) }
 
-// `remedy` draws what can be done about a gap.
-pub view FindingsList(findings: List<Finding>, occasion: Occasion, remedy: view(Finding)) {
+// `actions` draws what can be done about an item.
+pub view FindingsList(findings: List<Finding>, occasion: Occasion, actions: view(Finding)) {
   <Tally gaps={gap_count(findings)} total={findings.size}/>
   for finding in findings.sorted_by(it => it.verdict is :covered(_)) {
     <article class="card item" class.gap={finding.verdict is :gap(_)}>
@@ -24,11 +24,9 @@ pub view FindingsList(findings: List<Finding>, occasion: Occasion, remedy: view(
       </ItemHeading>
       match finding.verdict {
         :covered(terms) => <Comparison terms={terms} shortfalls={[]} occasion={occasion}/>
-        :gap(misses) => {
-          <Misses misses={misses} occasion={occasion}/>
-          remedy(finding)
-        }
+        :gap(misses) => <Misses misses={misses} occasion={occasion}/>
       }
+      actions(finding)
     </article>
   }
 }

@@ -4,7 +4,7 @@ import icons { Icon }
 import widgets/dialog
 import widgets/relative_time { RelativeTime }
 import ../../src/access { Side }
-import ../../src/items { ShownItem }
+import ../../src/items { ListedItem, ShownItem }
 import ../../src/model/findings { Finding }
 import ../../src/screenings { ScreeningReport }
 import ./decision_form { DecisionForm }
@@ -12,6 +12,7 @@ import ./findings_list { FindingsList }
 import ./layout { BackLink, Shell }
 import ./notes_panel { NotesPanel }
 import ./permission_forms { RecordButton }
+import ./permission_row { PermissionRow }
 import ./screening_list { StatusBadge }
 import ./wording
 
@@ -29,8 +30,10 @@ view ScreeningScreen(id: Text, number: Int) at "/films/{id}/screenings/{number}"
   <div class="with-aside aside-on-top">
     <div class="stack">
       <FindingsList findings={@report.findings} occasion={@report.request.occasion}>
-        view remedy(finding) {
-          if not @report.is_over {
+        view actions(finding) {
+          if @report.cut_items.first_where(it => it.item.number == finding.number) is some(cut) {
+            <CutPermissions listed={cut}/>
+          } else if finding.verdict is :gap(_) and not @report.is_over {
             <Remedy film_id={id} side={@report.side} gap={finding}/>
           }
         }
@@ -60,10 +63,23 @@ view ScreeningScreen(id: Text, number: Int) at "/films/{id}/screenings/{number}"
   </div>
 }
 
+// The film's own page doesn't offer these for an item that's cut.
+view CutPermissions(listed: ListedItem) {
+  if not listed.permissions.is_empty() {
+    <details class="remedy">
+      <summary>"Change its permissions"</summary>
+      for permission in listed.permissions {
+        <PermissionRow permission={permission} may_change={true}/>
+      }
+    </details>
+  }
+  <div class="remedy"><RecordButton item={listed.item}/></div>
+}
+
 view Remedy(film_id: Text, side: Side, gap: Finding) {
   if gap.is_cut {
     <p class="remedy">
-      "It was cut after it had played, so these dates can't be cleared. "
+      "It was cut after it had played, so these dates still need a permission for it. "
       match side {
         :student => <a href="/films/{film_id}/check">"Ask afresh for the remaining days."</a>
         :adviser => "The student can ask afresh for the remaining days."

@@ -115,7 +115,7 @@ fn Model.take_step(edit self, step: Step) {
     :edit_item(i) => @retitle(i, title)
     :cut_item(i) => if i < @list.size { @list[i].is_cut = true }
     :permit(i, span) => {
-      var changed = @item(i) else return
+      var changed = @item_to_license(i) else return
       changed.permissions.push(@run(span))
       @list[i] = changed
     }
@@ -156,14 +156,16 @@ fn Model.cleared_through(self, i: Int) -> Date? {
   }
 }
 
+fn Model.is_playing(self, i: Int) -> Bool {
+  @screenings.any(((run, status)) => {
+    not @is_over(run) and status is not :withdrawn and @played(run).any(it => it.0 == i)
+  })
+}
+
 fn Model.retitle(edit self, i: Int, title: Text) {
   listed = @item(i) else return
   if not listed.permissions.is_empty() { return }
-  is_playing = @screenings.any(((run, status)) => {
-    not @is_over(run) and status is not :withdrawn and @played(run).any(it => it.0 == i)
-  })
-
-  if is_playing { return }
+  if @is_playing(i) { return }
   is_shown_in_past = @screenings.any(((run, _)) => {
     @is_over(run) and @lines(run).any(line => line.1 == listed.title)
   })
@@ -185,8 +187,12 @@ fn Model.item(self, i: Int) -> PlainItem? {
   if i < @list.size and not @list[i].is_cut { @list[i] } else { none }
 }
 
+fn Model.item_to_license(self, i: Int) -> PlainItem? {
+  if @is_playing(i) { @list[i] } else { @item(i) }
+}
+
 fn Model.replace_permission(edit self, i: Int, j: Int, run: Run?) {
-  var changed = @item(i) else return
+  var changed = @item_to_license(i) else return
   if j >= changed.permissions.size or changed.permissions[j] is none { return }
   changed.permissions[j] = run
   @list[i] = changed

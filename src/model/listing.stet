@@ -8,6 +8,17 @@ pub fn Film.item(self, number: Int) -> Item {
   found
 }
 
+// Returns an item whose permissions may be changed. One that's cut has to count for a screening
+// that's neither over nor withdrawn.
+pub fn Film.item_to_license(self, number: Int, now: Moment) -> Item {
+  found = @items.get(number) else fail calls.not_found()
+  if @screenings.any(it => it.is_live(now) and found.counts_for(it.request.occasion)) {
+    return found
+  }
+
+  @item(number)
+}
+
 pub fn Film.add_item(edit self, details: ItemDetails, now: Moment) {
   claim if succeeds { film_rules.student_may(old self, self, now) }
 
@@ -53,9 +64,7 @@ pub fn Film.edit_item(edit self, number: Int, details: ItemDetails, now: Moment)
 // A run that's under way is judged on what it has played, so that can't become another work.
 fn is_playing_in(listed: Item, screening: Screening, now: Moment) -> Bool {
   occasion = screening.request.occasion
-  screening.status is not :withdrawn
-    and not screening.is_over(now)
-    and listed.played_before(today(now, occasion.territory), occasion)
+  screening.is_live(now) and listed.played_before(today(now, occasion.territory), occasion)
 }
 
 // Whether a screening that's over shows the item as it reads now.
@@ -75,7 +84,7 @@ pub fn Film.cut_item(edit self, number: Int, now: Moment) {
 pub fn Film.record_permission(edit self, item_number: Int, terms: Terms, now: Moment) {
   claim if succeeds { film_rules.adviser_may(old self, self, now) }
 
-  var changed = @item(item_number)
+  var changed = @item_to_license(item_number, now)
   changed.permissions.push(Permission { terms, recorded_on: :at(now) })
   @put_item(item_number, changed, now)
 }
@@ -89,7 +98,7 @@ pub fn Film.correct_permission(
 ) {
   claim if succeeds { film_rules.adviser_may(old self, self, now) }
 
-  var changed = @item(item_number)
+  var changed = @item_to_license(item_number, now)
   var permission = changed.permission(number)
   permission.earlier.push(EarlierTerms { terms: permission.terms, corrected_on: :at(now) })
   permission.terms = terms
@@ -100,7 +109,7 @@ pub fn Film.correct_permission(
 pub fn Film.withdraw_permission(edit self, item_number: Int, number: Int, now: Moment) {
   claim if succeeds { film_rules.adviser_may(old self, self, now) }
 
-  var changed = @item(item_number)
+  var changed = @item_to_license(item_number, now)
   saved = changed.permission(number)
   changed.permissions[number] = Permission { ..saved, withdrawn_on: :at(now) }
 

@@ -41,6 +41,10 @@ pub fn Screening.is_over(self, now: Moment) -> Bool {
   @request.occasion.last_day < today(now, @request.occasion.territory)
 }
 
+pub fn Screening.is_live(self, now: Moment) -> Bool {
+  @status is not :withdrawn and not @is_over(now)
+}
+
 pub fn Screening.is_too_late_to_ask(self, now: Moment) -> Bool {
   @request.occasion.first_day < today(now, @request.occasion.territory)
 }
