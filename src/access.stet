@@ -8,7 +8,7 @@ import server/private_rows { Private }
 import server/store
 import ./model/film { Film }
 import ./roles { Role }
-import ./state { Entry, Note, State }
+import ./state { Agreements, Entry, Note, State }
 
 // The part that someone plays for one film.
 pub type Side = student | adviser
@@ -105,6 +105,18 @@ pub fn read_history(
     .under(film_id)
     .reversed()
     .page(cursor, size, (_, stored) => { stored.read(reader).map(entry => copy entry) })
+}
+
+// ## Agreements
+
+// A student is refused before anything is looked up, so they can't learn what exists.
+pub fn agreements(db: State, rank: Int) -> read Agreements {
+  from db
+
+  claim succeeds == (rank >= Role.adviser.rank())
+
+  if rank < Role.adviser.rank() { fail calls.forbidden("Only a rights adviser can do that.") }
+  db.secret_agreements()
 }
 
 // ## Notes

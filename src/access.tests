@@ -4,6 +4,7 @@ import server/scenarios { TestClient, anonymous }
 import server/two_worlds
 import ../share/details { FilmDetails }
 import ./account { joined, signed_in }
+import ./agreements { record_agreement }
 import ./decisions { send_clear, send_decline }
 import ./films { add_film }
 import ./items { add_item, retitle, shown_item }
@@ -70,6 +71,7 @@ fn set_up_users(name: Str) -> Customer {
     staff: [copy admin, copy clerk],  // They may see every user's data.
     staff_only: [
       "/_calls/people/*", "/_calls/permissions/*", "/_calls/decisions/*", "/_calls/notes/*",
+      "/_calls/agreements/*",
     ],
     refused: [(signed_out, "/_calls/account/my_name"), (clerk, only_for_admins)],
     leavers: [(leaver, admin.new_call(Server.people.set_disabled(leaver_id, true)))],
@@ -94,4 +96,6 @@ fn use_every_route(student: TestClient, adviser: TestClient, name: Str) {
   send_clear(adviser, film)
   send_decline(adviser, film, "{name}'s reason")
   adviser.send(Server.notes.add(film, subject(shown_item(adviser, film, 0)), "{name}'s fee"))
+
+  _ = record_agreement(adviser, "{name}'s deal")
 }

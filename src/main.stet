@@ -36,6 +36,9 @@ claim never uses private_rows.read_as except [
 claim never uses state.State.secret_notes except [notes.list, notes.add, notes.delete]
 claim never uses notes.list except [notes.add_routes]
 
+// Nor can any read an agreement, except through the one function that refuses a student.
+claim never uses state.State.secret_agreements except [access.agreements]
+
 // Only these make a decision, and each claims that it's for the list which the adviser sent. A
 // later mutation can't get past `State.rules` by filling in the film's current revision itself.
 claim never uses screening.Decision.new except [decisions.clear, decisions.decline]

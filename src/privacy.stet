@@ -7,6 +7,7 @@ import server/members { Members }
 import ../share/coverage { Occasion }
 import ../share/text_limits { NoteText }
 import ./account
+import ./agreements { ShownAgreement }
 import ./desk { Desk }
 import ./films { FilmPage, FilmSummary, OwnFilm }
 import ./history { HistoryPage }
@@ -33,6 +34,7 @@ fn outcome(call: fn() -> Reply fails CallError | error.Error) -> Outcome {
 type Reply =
   | done
   | text(Text)
+  | agreements(List<ShownAgreement>)
   | desk(Desk?)
   | films(List<FilmSummary>)
   | own_films(List<OwnFilm>)
@@ -51,6 +53,7 @@ type Reply =
 // new one.
 pub type Query =
   | my_name
+  | agreements
   | desk(Members)
   | films
   | own_films
@@ -65,6 +68,7 @@ pub type Query =
 fn ask(db: State, user: User, now: Now, film_id: Text, query: Query) -> Reply {
   match query {
     :my_name => Reply.text(account.my_name(user, db))
+    :agreements => :agreements(agreements.list(user, db))
     :desk(accounts) => :desk(desk.for_user(user, db, accounts, now))
     :films => :films(films.list(user, db, now))
     :own_films => :own_films(films.mine(user, db, now))

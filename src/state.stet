@@ -7,6 +7,7 @@ import server/saved_state
 import server/store
 import ../share/details { ItemDetails }
 import ../share/text_limits { NoteText }
+import ./model/agreement { Agreement }
 import ./model/film { Film }
 import ./model/film_rules { Change, People }
 import ./roles { Role }
@@ -37,6 +38,15 @@ pub FilmIndexes is store.Indexes<Text, Private<Film>> {
   }
 }
 
+// A withdrawn agreement gives up its name.
+pub data AgreementIndexes { name: store.Index<Text> }
+
+pub AgreementIndexes is store.Indexes<Text, Agreement> {
+  fn add_keys(edit self, _id: Text, agreement: Agreement) {
+    if agreement.is_in_force() { @name.add_unique(agreement.name_key()) }
+  }
+}
+
 pub type State {
   // By user id. Show these to others, and not email addresses.
   pub names: store.Table<Text, UserName> = store.Table(),
@@ -49,6 +59,9 @@ pub type State {
 
   // By film and position. An entry's owner is the film's student.
   pub history: store.Table<(Text, Int), Private<Entry>> = store.Table(),
+
+  // By id.
+  agreements: Agreements = store.Table(),
 }
 
 pub State is store.Tables
@@ -64,6 +77,15 @@ pub fn State.add_note(edit self, key: (Text, Text), take note: Private<Note>) {
 }
 
 pub fn State.remove_note(edit self, key: (Text, Text)) { @notes.remove(key) }
+
+pub type Agreements = store.Table<Text, Agreement, store.InMemory, AgreementIndexes>
+
+// Only advisers may know what agreements there are, so main.stet says who may call this too.
+pub fn State.secret_agreements(self) -> read Agreements { @agreements }
+
+pub fn State.add_agreement(edit self, id: Str, take agreement: Agreement) {
+  @agreements.insert(id, agreement)
+}
 
 // This is for the proofs in privacy.stet.
 pub fn State.replace_notes(edit self, take notes: Notes) { @notes = notes }
@@ -93,7 +115,7 @@ pub State is saved_state.Stored {
   // This runs after every change, whichever mutation, job or sign-up made it. If a rule is broken,
   // nothing is saved. Each `proved require` has `stet prove` show that no change can break it.
   fn rules(before: State, after: State, edit tx: saved_state.Tx) {
-    State { names, films, notes, history } = after
+    State { names, films, notes, history, agreements } = after
     is_adviser = tx.role >= Role.adviser.rank()
 
     only_own_name = names.all_changes(before.names, (member_id, _, _) => member_id == tx.user_id)
@@ -118,6 +140,7 @@ pub State is saved_state.Stored {
       names.all_changes(before.names, (_, _, _) => false)
         and films.all_changes(before.films, (_, _, _) => false)
         and history.all_changes(before.history, (_, _, _) => false)
+        and agreements.all_changes(before.agreements, (_, _, _) => false)
     })
 
     kept_no_trace = tx.keeps_rule("a note leaves no trace in another table", no_trace)
@@ -214,6 +237,25 @@ pub State is saved_state.Stored {
     kept_signed =
       tx.keeps_rule("a decision names its own adviser, the student and the film's title", signed)
     proved require kept_signed
+
+    for_advisers = agreements.all_changes(before.agreements, (_, _, _) => is_adviser)
+    kept_for_advisers =
+      tx.keeps_rule("only an adviser records or changes an agreement", for_advisers)
+    proved require kept_for_advisers
+
+    same_deals = agreements.all_changes(before.agreements, (_, old_row, new_row) => {
+      old_row is not some(was)
+        or (new_row is some(row)
+          and was.withdrawn_at is none
+          and row.name == was.name
+          and row.revision > was.revision)
+    })
+
+    kept_same_deals = tx.keeps_rule(
+      "an agreement keeps its name, counts its changes, and is final once withdrawn",
+      same_deals,
+    )
+    proved require kept_same_deals
 
     // No mutation tests this one, so it has a message, and refuses with 409.
     has_room = films.all_changes(before.films, (_, was, row) => fits_allowance(after, was, row))

@@ -3,6 +3,7 @@
 import ../share/coverage { Occasion, day, festival }
 import ../share/details { FilmDetails, ItemDetails, Request }
 import ../share/status { Status }
+import ./agreements { tern_terms }
 import ./model/calendar { Stamp }
 import ./model/findings { permission, song }
 import ./model/item { EarlierDetails, EarlierTerms, Item, Permission }
@@ -39,6 +40,8 @@ fn low_tide() -> Film {
   }
 }
 
+fn tern() -> Agreement { Agreement { name: "Tern 2027", terms: tern_terms() } }
+
 // Clears a screening without any of `Film.clear`'s checks.
 fn force_clear(edit film: Film, number: Int, list_revision: Int = 0) {
   film.screenings[number].status = :cleared
@@ -54,6 +57,8 @@ fn broken_rule(user_id: Str, make_edit: fn(edit State), start: Film = low_tide()
   before.films.insert("1", Private("ann", start))
   before.notes.insert(("1", "a"), note_by("rita"))
   before.history.insert(("1", 0), listing())
+  before.agreements.insert("tern", tern())
+  before.agreements.insert("gull", Agreement { ..tern(), name: "Gull", withdrawn_at: evening - 1h })
   rule_broken_from(before, user_id, make_edit)
 }
 
@@ -113,6 +118,7 @@ test "a note leaves no trace in another table" {
       db.history.put(("1", 1), listing(text: "Wrote a note.")),
       db.films.put("1", Private("ann", Film { ..low_tide(), list_revision: 1 })),
       db.names.put("rita", "Rita (1 note)"),
+      db.agreements.put("tern", Agreement { ..tern(), revision: 1 }),
     )
   }).contains("no trace")
 }
@@ -448,6 +454,28 @@ test "a decision names its own adviser, the student and the film's title" {
   renamed = Film { ..low_tide(), details: FilmDetails { title: "Ebb" } }
   expect rule_against("rita", film => force_clear(edit film, covered), start: renamed)
     .contains(rule)
+}
+
+test "only an adviser records or changes an agreement" {
+  (id, row) = each(
+    ("auk", Agreement { ..tern(), name: "Auk" }),
+    ("tern", Agreement { ..tern(), revision: 1 }),
+  )
+  expect broken_rule("rita", db => db.agreements.put(id, row)) == ""
+  expect broken_rule("bo", db => db.agreements.put(id, row)).contains("changes an agreement")
+}
+
+test "an agreement keeps its name, counts its changes, and is final once withdrawn" {
+  expect broken_rule(
+    "rita",
+    db => each(
+      db.agreements.put("tern", Agreement { ..tern(), name: "Auk", revision: 1 }),
+      db.agreements.put("tern", Agreement { ..tern(), terms: tern_terms(last_day: "") }),
+      db.agreements.put("gull", Agreement { ..tern(), name: "Gull", revision: 1 }),
+      db.agreements.remove("tern"),
+      db.agreements.remove("gull"),
+    ),
+  ).contains("keeps its name")
 }
 
 // Ann's film has 8 records. This gives her a second, so that she has `total` in all.

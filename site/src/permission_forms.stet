@@ -70,7 +70,7 @@ pub view PermissionEditor(permission: ShownPermission, on.close) {
   </FormDialog>
 }
 
-view TermsFields(edit terms: Draft<Terms>) {
+pub view TermsFields(edit terms: Draft<Terms>) {
   <Field label="Granted by" value={edit @terms.grantor} required autofocus autocomplete="off"/>
   <TerritoriesField chosen={edit @terms.scope.territories}/>
   <fieldset class="choices" form-part={edit @terms.scope.showings}>
