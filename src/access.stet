@@ -6,6 +6,7 @@ import server/backend { Tx, User }
 import server/members { Members }
 import server/private_rows { Private }
 import server/store
+import ./model/agreement { Agreement }
 import ./model/film { Film }
 import ./roles { Role }
 import ./state { Agreements, Entry, Note, State }
@@ -117,6 +118,10 @@ pub fn agreements(db: State, rank: Int) -> read Agreements {
 
   if rank < Role.adviser.rank() { fail calls.forbidden("Only a rights adviser can do that.") }
   db.secret_agreements()
+}
+
+pub fn agreement(db: State, rank: Int, id: Str) -> Agreement {
+  agreements(db, rank).get(id) else fail calls.not_found()
 }
 
 // ## Notes

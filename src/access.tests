@@ -4,7 +4,7 @@ import server/scenarios { TestClient, anonymous }
 import server/two_worlds
 import ../share/details { FilmDetails }
 import ./account { joined, signed_in }
-import ./agreements { record_agreement }
+import ./agreements { apply_to, record_agreement }
 import ./decisions { send_clear, send_decline }
 import ./films { add_film }
 import ./items { add_item, retitle, shown_item }
@@ -97,5 +97,6 @@ fn use_every_route(student: TestClient, adviser: TestClient, name: Str) {
   send_decline(adviser, film, "{name}'s reason")
   adviser.send(Server.notes.add(film, subject(shown_item(adviser, film, 0)), "{name}'s fee"))
 
-  _ = record_agreement(adviser, "{name}'s deal")
+  deal = record_agreement(adviser, "{name}'s deal")
+  apply_to(adviser, deal, [shown_item(adviser, film, 0)])
 }

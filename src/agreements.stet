@@ -1,10 +1,13 @@
-// The school's standing agreements, which only advisers may list or record.
-import calls
+// The school's standing agreements, which only advisers may list, record or apply.
+import calls { CallError }
 import server/backend { Tx, User }
 import ../share/details { Terms }
 import ../share/text_limits { Name }
 import ./access
+import ./filing
+import ./items { ShownItem }
 import ./model/agreement { Agreement }
+import ./model/item { AgreementTag }
 import ./state { State }
 
 // An agreement as an adviser saw it.
@@ -47,4 +50,60 @@ export mutation record(edit db: State, edit tx: Tx, name: Name, terms: Terms) ->
   id = tx.new_id()
   db.add_agreement(id, recorded)
   id
+}
+
+// `revision` and `chosen` are as the adviser saw them. A refusal leaves every film as it was.
+export mutation apply(
+  edit db: State,
+  edit tx: Tx,
+  id: Text,
+  revision: Int,
+  chosen: List<ShownItem>,
+) {
+  saved = as_seen(access.agreement(db, tx.role, id), revision)
+  if chosen.is_empty() { fail calls.invalid("Tick at least one item.") }
+  var by_film = Map<Text, List<ShownItem>>()
+  for seen in chosen { by_film.get_or_insert(seen.film_id, []).push(seen) }
+
+  var changes = List<Text>()
+  for film_id, seen in by_film { changes.append(changes_to(db, tx, film_id, seen)) }
+  if not changes.is_empty() { fail out_of_date("Nothing was applied. {changes.join(" ")}") }
+
+  tag = AgreementTag { id, name: saved.name }
+  for film_id, seen in by_film {
+    var open = access.film_to_change(db, tx, film_id, :adviser)
+    reached = open.film.apply_agreement(seen.map(it => it.number), tag, saved.terms, tx.now)
+    if reached.is_empty() { continue }
+    titles = reached.map(it => Text("“{it.title}”")).join(", ")
+    filing.save(edit db, edit tx, open, "Applied the agreement “{saved.name}” to {titles}.")
+  }
+}
+
+// Gives a sentence for each of a film's items that has been edited or cut since it was seen.
+fn changes_to(db: State, tx: Tx, film_id: Str, chosen: [ShownItem]) -> List<Text> {
+  film = access.film_to_change(db, tx, film_id, :adviser).film
+  var found = List<Text>()
+  for seen in chosen {
+    item = film.items.get(seen.number) else fail calls.not_found()
+    if seen == ShownItem(film_id, seen.number, item) { continue }
+    how = if item.is_in_film() or seen.is_cut { "edited" } else { "cut" }
+    found.push("“{seen.details.title}”, in {film.details.title}, has been {how} since you saw it.")
+  }
+
+  found
+}
+
+// Refuses an agreement that's withdrawn, or isn't at the revision that the adviser saw.
+pub fn as_seen(saved: Agreement, revision: Int) -> Agreement {
+  if not saved.is_in_force() { fail calls.invalid("The agreement has been withdrawn.") }
+  if saved.revision != revision {
+    fail out_of_date("The agreement has changed since you saw it. Check its terms, and try again.")
+  }
+
+  saved
+}
+
+// This has the code that `Seen.check_unchanged` gives.
+pub fn out_of_date(message: Str) -> CallError {
+  calls.invalid(message).with_code("changed_elsewhere")
 }

@@ -1,9 +1,21 @@
+import calls { Seen }
 import test_tabs { css, role }
 import server/scenarios { TestClient }
-import ../share/coverage { Scope, day }
+import ../share/coverage { Scope, day, festival }
+import ../share/details { ItemDetails }
+import ../share/status { Status }
 import ./account { joined, signed_in }
+import ./days { wait_until }
+import ./decisions { send_clear }
+import ./films { add_film }
+import ./history
+import ./items { add_item, retitle, shown_item }
 import ./main { play }
-import ./permissions { scope }
+import ./people { invited }
+import ./permissions { first_permission, permit, rescope, scope }
+import ./runs { cut, gaps }
+import ./screenings { report, request, statuses }
+import ./desk
 
 with scenarios
 
@@ -20,6 +32,66 @@ pub fn record_agreement(adviser: TestClient, name: Str, terms: Terms = tern_term
 
 pub fn agreement_names(adviser: TestClient) -> List<Text> {
   adviser.send(Server.agreements.list()).map(it => Text(it.name))
+}
+
+pub fn shown_agreement(adviser: TestClient, id: Str) -> ShownAgreement {
+  copy (adviser.send(Server.agreements.list()).first_where(it => it.id == id)
+    else panic("not listed"))
+}
+
+pub fn apply_to(adviser: TestClient, id: Str, chosen: List<ShownItem>) {
+  adviser.send(Server.agreements.apply(id, shown_agreement(adviser, id).revision, chosen))
+}
+
+// Ann's Low Tide has a festival in France from 2 to 4 March, and Bo's Kiln has one in Japan from 10
+// to 12 June. Rita has recorded Tern 2027. The last three fields are ids.
+pub data School {
+  ann: TestClient,
+  bo: TestClient,
+  rita: TestClient,
+  sam: TestClient,
+  tide: Text,
+  kiln: Text,
+  tern: Text,
+}
+
+pub fn School.new() -> School {
+  (ann, bo, rita, sam) =
+    (joined("ann"), joined("bo"), invited("rita", :adviser).0, invited("sam", :adviser).0)
+  (tide, kiln) = (add_film(ann, "Low Tide"), add_film(bo, "Kiln"))
+  for title in ["Blue Hour", "Slack Water"] {
+    ann.send(Server.items.add(tide, ItemDetails { title, holder: "Tern Library" }))
+  }
+
+  bo.send(Server.items.add(kiln, ItemDetails { title: "Ember", holder: "Tern Library" }))
+  _ = request(ann, tide, "Nuit Courte", festival(:france, "2027-03-02", "2027-03-04"))
+  _ = request(bo, kiln, "Kyoto", festival(:japan, "2027-06-10", "2027-06-12"))
+  School { tern: record_agreement(rita, "Tern 2027"), ann, bo, rita, sam, tide, kiln }
+}
+
+pub fn School.all_three(self) -> List<ShownItem> {
+  [shown_item(@rita, @tide, 0), shown_item(@rita, @tide, 1), shown_item(@rita, @kiln, 0)]
+}
+
+pub fn both_cleared() -> School {
+  school = School()
+  apply_to(school.rita, school.tern, school.all_three())
+  for film in [school.tide, school.kiln] { send_clear(school.rita, film) }
+  school
+}
+
+// Ann's, and then Bo's.
+pub fn School.statuses(self) -> List<Status> { statuses(@rita, @tide) + statuses(@rita, @kiln) }
+
+// How many permissions are in force on each of Ann's items, and then Bo's.
+pub fn School.permission_counts(self) -> List<Int> {
+  listed = @rita.send(Server.items.list(@tide)) + @rita.send(Server.items.list(@kiln))
+  listed.map(it => Int(it.permissions.size))
+}
+
+// The newest comes first.
+pub fn history_lines(user: TestClient, film_id: Str) -> List<Text> {
+  user.send(Server.history.list(film_id, none)).entries.map(it => Text(it.text))
 }
 
 test "an adviser records an agreement, under a name that no other has" with test_tabs {
@@ -79,5 +151,112 @@ test "a student can't list or record agreements, or tell that a name is taken" {
     _ = record_agreement(signed_in("admin"), "Tern 2027")
     expect agreement_names(ann) fails e and e.kind is :forbidden
     expect record_agreement(ann, each("Tern 2027", "Gull")) fails e and e.kind is :forbidden
+  })
+}
+
+test "an agreement is a permission on each item, with one line in each film's history"
+    with test_tabs {
+  play(() => {
+    school = School()
+    School { ann, rita, tide, kiln, tern, .. } = school
+    earlier = history_lines(ann, tide)
+    apply_to(rita, tern, school.all_three())
+    expect school.statuses() == [:waiting, :waiting] and gaps(rita, tide) + gaps(rita, kiln) == []
+    expect rita.send(Server.desk.overview())?.chases.size == 0
+    expect retitle(ann, shown_item(ann, tide, 0), "Red Hour") fails e
+      and e.message.contains("Cut it")
+    expect history_lines(ann, tide)
+      == [Text("Applied the agreement “Tern 2027” to “Blue Hour”, “Slack Water”.")] + earlier
+
+    send_clear(rita, tide)
+    _ = request(ann, tide, "Next Year", festival(:france, "2028-03-02", "2028-03-04"))
+    for page in ["", "/screenings/0", "/screenings/1"] {
+      expect ann.open_tab("/films/{tide}{page}").texts(css(".permission h4"))
+        == List.filled(2, Text("Permission from Tern Library, under Tern 2027"))
+    }
+
+    expect ann.open_tab("/films/{tide}/screenings/0/letter").texts(css(".letter h3")) == [
+      "Music: Blue Hour, by permission of Tern Library, under Tern 2027",
+      "Music: Slack Water, by permission of Tern Library, under Tern 2027",
+    ]
+  })
+}
+
+test "a student can't apply an agreement, or tell whether there is one" {
+  play(() => {
+    School { ann, tide, tern, .. } = School()
+    applying = Server.agreements.apply(each(tern, "none"), 0, [shown_item(ann, tide, 0)])
+    expect ann.send(applying) fails e and e.message == "Only a rights adviser can do that."
+  })
+}
+
+test "nothing is applied if an item has been edited or cut, and the refusal names each" {
+  play(() => {
+    school = School()
+    School { ann, bo, rita, tide, kiln, tern, .. } = school
+    chosen = school.all_three()
+    retitle(bo, chosen[2], "Ash")
+    edited = "“Ember”, in Kiln, has been edited since you saw it."
+    expect apply_to(rita, tern, chosen) fails e and e.message == "Nothing was applied. {edited}"
+
+    wait_until("03T09:00")  // Slack Water still counts for the run.
+    cut(ann, tide, 1)
+    expect apply_to(rita, tern, chosen) fails e
+      and e.message
+        == "Nothing was applied. “Slack Water”, in Low Tide, has been cut since you saw it. {edited}"
+
+    cut(bo, kiln)  // Ash counts for nothing.
+    expect apply_to(rita, tern, school.all_three()) fails e and e.message.contains("has been cut")
+    expect apply_to(rita, tern, []) fails e and e.message == "Tick at least one item."
+    expect school.permission_counts() == [0, 0, 0]
+
+    apply_to(rita, tern, school.all_three()[..2])
+    expect school.permission_counts() == [1, 1, 0]
+  })
+}
+
+test "an item that already has the agreement is left alone" {
+  play(() => {
+    school = School()
+    School { rita, tide, kiln, tern, .. } = school
+    chosen = school.all_three()
+    apply_to(rita, tern, [chosen[0], chosen[2], chosen[0]])
+    (seen, lines) = (report(rita, kiln), history_lines(rita, kiln))
+    apply_to(rita, tern, chosen)
+    expect school.permission_counts() == [1, 1, 1]
+    expect report(rita, kiln) == seen and history_lines(rita, kiln) == lines
+    expect history_lines(rita, tide)[0] == "Applied the agreement “Tern 2027” to “Slack Water”."
+  })
+}
+
+test "an agreement is taken off one item and applied again, but not corrected for it"
+    with test_tabs {
+  play(() => {
+    school = both_cleared()
+    School { rita, tide, kiln, tern, .. } = school
+    expect rescope(rita, first_permission(rita, kiln, 0), scope([:japan])) fails e
+      and e.message == "An agreement's terms can't be corrected for one item alone."
+
+    (seen, lines) = (report(rita, tide), history_lines(rita, tide))
+    tab = rita.open_tab("/films/{kiln}")
+    expect tab.texts(css(".permission button")) == ["Take off"]
+    tab.click("Take off Tern 2027")
+    tab.click("Take it off")
+    expect school.statuses() == [:cleared, :reopened] and school.permission_counts() == [1, 1, 0]
+    expect report(rita, tide) == seen and history_lines(rita, tide) == lines
+    expect history_lines(rita, kiln)[..2]
+      == ["That reopened the clearance for Kyoto.", "Took the agreement “Tern 2027” off “Ember”."]
+
+    apply_to(rita, tern, [shown_item(rita, kiln, 0)])
+    expect school.statuses() == [:cleared, :reopened] and gaps(rita, kiln) == []
+  })
+}
+
+test "an agreement that's applied after a screening is over doesn't cover it" {
+  play(() => {
+    school = School()
+    wait_until("04T23:00")
+    apply_to(school.rita, school.tern, school.all_three())
+    expect gaps(school.ann, school.tide) == ["Blue Hour", "Slack Water"]
   })
 }

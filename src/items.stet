@@ -15,7 +15,8 @@ pub fn ShownItem.new(film_id: Str, number: Int, item: Item) -> ShownItem {
   ShownItem { film_id, number, details: item.details, is_cut: not item.is_in_film() }
 }
 
-pub data ShownPermission { film_id: Text, item_number: Int, key number: Int, terms: Terms }
+// `under` is its agreement's name.
+pub data ShownPermission { film_id: Text, item_number: Int, key number: Int, terms: Terms, under: Text? = none }
 
 pub data ListedItem {
   item: ShownItem,
@@ -33,7 +34,8 @@ pub fn listed(film_id: Str, item_number: Int, item: Item) -> ListedItem {
   var permissions = List<ShownPermission>()
   for number, permission in item.permissions {
     if permission.is_in_force() {
-      permissions.push(ShownPermission { film_id, item_number, number, terms: permission.terms })
+      (terms, under) = (permission.terms, permission.under())
+      permissions.push(ShownPermission { film_id, item_number, number, terms, under })
     }
   }
 

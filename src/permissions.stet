@@ -33,13 +33,21 @@ export mutation correct(
   terms
 }
 
+// This also takes an agreement off one item.
 export mutation withdraw(edit db: State, edit tx: Tx, seen: Seen<ShownPermission>) {
   ShownPermission { film_id, item_number, number, .. } = seen.value
   var open = access.film_to_change(db, tx, film_id, :adviser)
-  terms = open.film.item_to_license(item_number, tx.now).permission(number).terms
-  seen.check_unchanged(ShownPermission { ..seen.value, terms })
+  item = open.film.item_to_license(item_number, tx.now)
+  saved = item.permission(number)
+  seen.check_unchanged(ShownPermission { ..seen.value, terms: saved.terms, under: saved.under() })
   open.film.withdraw_permission(item_number, number, tx.now)
-  filing.save(edit db, edit tx, open, "Withdrew the {describe(open, item_number, terms)}.")
+  what: Text = if saved.under() is some(name) {
+    "Took the agreement “{name}” off “{item.details.title}”."
+  } else {
+    "Withdrew the {describe(open, item_number, saved.terms)}."
+  }
+
+  filing.save(edit db, edit tx, open, what)
 }
 
 fn describe(open: OpenFilm, item_number: Int, terms: Terms) -> Text {

@@ -24,7 +24,7 @@ pub fn first_permission(user: TestClient, film_id: Str, item_number: Int) -> Sho
 }
 
 pub fn rescope(adviser: TestClient, permission: ShownPermission, allowed: Scope) {
-  ShownPermission { film_id, item_number, number, terms } = permission
+  ShownPermission { film_id, item_number, number, terms, .. } = permission
   change = Edit.of(terms, Terms { ..terms, scope: allowed })
   _ = adviser.send(Server.permissions.correct(film_id, item_number, number, change))
 }

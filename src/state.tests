@@ -6,7 +6,7 @@ import ../share/status { Status }
 import ./agreements { tern_terms }
 import ./model/calendar { Stamp }
 import ./model/findings { permission, song }
-import ./model/item { EarlierDetails, EarlierTerms, Item, Permission }
+import ./model/item { AgreementTag, EarlierDetails, EarlierTerms, Item, Permission }
 import ./model/screening { Decision, Screening }
 import ./permissions { scope }
 
@@ -41,6 +41,8 @@ fn low_tide() -> Film {
 }
 
 fn tern() -> Agreement { Agreement { name: "Tern 2027", terms: tern_terms() } }
+
+const tern_tag = AgreementTag { id: "tern", name: "Tern 2027" }
 
 // Clears a screening without any of `Film.clear`'s checks.
 fn force_clear(edit film: Film, number: Int, list_revision: Int = 0) {
@@ -324,6 +326,7 @@ test "a permission's record is never rewritten" {
   expect is_rewriting("rita", film => film.items[blue_hour].permissions[0].recorded_on = now)
   expect is_rewriting("rita", film => film.items[blue_hour].permissions[0].terms.grantor = "Gull")
   expect is_rewriting("rita", film => film.items[blue_hour].permissions.clear())
+  expect is_rewriting("rita", film => film.items[dropped].permissions[0].agreement = tern_tag)
   expect is_rewriting("rita", film => film.items[dropped].permissions[0].withdrawn_on = none)
   expect is_rewriting("rita", film => film.items[dropped].permissions[0].earlier.clear())
   expect is_rewriting("rita", film => {

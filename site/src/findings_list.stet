@@ -13,17 +13,17 @@ pub fn gap_count(findings: [Finding]) -> Int { findings.count(it => it.verdict i
 // `actions` draws what can be done about an item.
 pub view FindingsList(findings: List<Finding>, occasion: Occasion, actions: view(Finding)) {
   <Tally gaps={gap_count(findings)} total={findings.size}/>
-  for finding in findings.sorted_by(it => it.verdict is :covered(_)) {
+  for finding in findings.sorted_by(it => it.verdict is :covered(_, _)) {
     <article class="card item" class.gap={finding.verdict is :gap(_)}>
       <ItemHeading details={finding.details}>
         if finding.is_cut { <span class="badge">"Cut"</span> }
         match finding.verdict {
-          :covered(_) => <span class="badge success">"Covered"</span>
+          :covered(_, _) => <span class="badge success">"Covered"</span>
           :gap(_) => <span class="badge danger">"Falls short"</span>
         }
       </ItemHeading>
       match finding.verdict {
-        :covered(terms) => <Comparison terms={terms} shortfalls={[]} occasion={occasion}/>
+        :covered(terms, under) => <Comparison terms={terms} under={under} shortfalls={[]} occasion={occasion}/>
         :gap(misses) => <Misses misses={misses} occasion={occasion}/>
       }
       actions(finding)
@@ -53,7 +53,7 @@ view Misses(misses: List<Miss>, occasion: Occasion) {
     <p class="permission"><Mark is_met={false}>"No permission on record"</Mark></p>
   }
   for i, miss in misses key i {
-    <Comparison terms={miss.terms} shortfalls={miss.shortfalls} occasion={occasion}/>
+    <Comparison terms={miss.terms} under={miss.under} shortfalls={miss.shortfalls} occasion={occasion}/>
   }
   if misses.size > 1 {
     <p class="permission muted">"Permissions don't add up. One of them has to cover it all."</p>
@@ -61,11 +61,11 @@ view Misses(misses: List<Miss>, occasion: Occasion) {
 }
 
 // One permission, with a tick or a cross for its countries, its kinds of showing and its dates.
-view Comparison(terms: Terms, shortfalls: List<Shortfall>, occasion: Occasion) {
+view Comparison(terms: Terms, under: Text?, shortfalls: List<Shortfall>, occasion: Occasion) {
   live scope = terms.scope
 
   <div class="permission">
-    <h4>"Permission from {terms.grantor}"</h4>
+    <h4>"Permission from {wording.source(terms, under)}"</h4>
     <ul class="facts">
       <li>
         <Mark is_met={not shortfalls.has(:territory)}>

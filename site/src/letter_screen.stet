@@ -8,7 +8,7 @@ import ./layout { BackLink, Shell }
 import ./permission_row { Conditions, ScopeFacts }
 import ./wording
 
-data Credit { details: ItemDetails, is_cut: Bool, terms: Terms }
+data Credit { details: ItemDetails, is_cut: Bool, terms: Terms, under: Text? }
 
 fn credits_for(findings: [Finding]) -> List<Credit>? {
   // A letter vouches for the whole film, so it has every item, with the permission that covers it.
@@ -17,14 +17,14 @@ fn credits_for(findings: [Finding]) -> List<Credit>? {
     listed.size == findings.size and every i in 0..listed.size {
       listed[i].details == findings[i].details
         and listed[i].is_cut == findings[i].is_cut
-        and findings[i].verdict == :covered(listed[i].terms)
+        and findings[i].verdict == :covered(listed[i].terms, listed[i].under)
     }
   }
 
   var credits = List<Credit>()
   for finding in findings {
-    :covered(terms) = finding.verdict else return none
-    credits.push(Credit { details: finding.details, is_cut: finding.is_cut, terms })
+    :covered(terms, under) = finding.verdict else return none
+    credits.push(Credit { details: finding.details, is_cut: finding.is_cut, terms, under })
   }
 
   credits
@@ -76,7 +76,7 @@ view Letter(report: ScreeningReport, credits: List<Credit>) {
     <h2>"Borrowed items and their permissions"</h2>
     if credits.is_empty() { <p>"The film lists nothing borrowed."</p> }
     for i, credit in credits key i {
-      <CreditRow details={credit.details} is_cut={credit.is_cut} terms={credit.terms}/>
+      <CreditRow credit={credit}/>
     }
     <small class="muted">
       "This is for the event and the items above alone. It lapses if an item is added to the film, or if a permission that it needs is withdrawn."
@@ -84,9 +84,10 @@ view Letter(report: ScreeningReport, credits: List<Credit>) {
   </article>
 }
 
-view CreditRow(details: ItemDetails, is_cut: Bool, terms: Terms) {
+view CreditRow(credit: Credit) {
+  Credit { details, is_cut, terms, under } = credit
   <div class="permission">
-    <h3>"{details.medium.label}: {details.title}, by permission of {terms.grantor}"</h3>
+    <h3>"{details.medium.label}: {details.title}, by permission of {wording.source(terms, under)}"</h3>
     if is_cut { <p>"Cut from the film during the run."</p> }
     if not details.usage.is_blank() { <p class="muted typed">{details.usage}</p> }
     <ScopeFacts scope={terms.scope}/>

@@ -13,11 +13,11 @@ pub view PermissionRow(permission: ShownPermission, may_change: Bool) {
   live decision = calls.deciding_on(permission)
   var is_editing = false
 
-  fn withdraw() {
+  fn withdraw(question: Str, answer: Str) {
     if await dialog.confirm(
-      "Withdraw the permission from {@grantor}?",
+      question,
       detail: "Any clearance to come that depends on it will be reopened.",
-      accept: "Withdraw it",
+      accept: answer,
       is_destructive: true,
     ) {
       await Server.permissions.withdraw(@decision.seen)
@@ -26,8 +26,16 @@ pub view PermissionRow(permission: ShownPermission, may_change: Bool) {
 
   <div class="permission">
     <div class="row">
-      <h4>"Permission from {@grantor}"</h4>
-      if may_change {
+      <h4>"Permission from {wording.source(permission.terms, permission.under)}"</h4>
+      if may_change and permission.under is some(name) {
+        <button
+          class="ghost small end"
+          aria-label="Take off {name}"
+          on.click={await withdraw("Take {name} off this item?", "Take it off")}
+        >
+          "Take off"
+        </button>
+      } else if may_change {
         <button
           class="ghost small end"
           aria-label="Edit the permission from {@grantor}"
@@ -38,7 +46,7 @@ pub view PermissionRow(permission: ShownPermission, may_change: Bool) {
         <button
           class="ghost small"
           aria-label="Withdraw the permission from {@grantor}"
-          on.click={await withdraw()}
+          on.click={await withdraw("Withdraw the permission from {@grantor}?", "Withdraw it")}
         >
           "Withdraw"
         </button>

@@ -3,6 +3,7 @@ import locale
 import messages
 import time { Date }
 import ../../share/coverage { Occasion, Scope, Showing }
+import ../../share/details { Terms }
 import ../../share/territory { Territory }
 
 pub fn territories(listed: [Territory]) -> Text {
@@ -28,4 +29,9 @@ pub fn period(scope: Scope) -> Text {
 
 pub fn occasion(planned: Occasion) -> Text {
   "{planned.territory.label} · {planned.showing.label} · {days(planned.first_day, planned.last_day)}"
+}
+
+// Who gave a permission, and under which agreement, if any.
+pub fn source(terms: Terms, under: Text?) -> Text {
+  if under is some(name) { "{terms.grantor}, under {name}" } else { terms.grantor }
 }

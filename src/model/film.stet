@@ -12,7 +12,7 @@ import ../../share/status { Status }
 import ./calendar { today }
 import ./film_rules
 import ./findings { Finding }
-import ./item { EarlierDetails, EarlierTerms, Item, Permission }
+import ./item { AgreementTag, EarlierDetails, EarlierTerms, Item, Permission }
 import ./screening { Decision, Screening }
 
 // Nothing is ever taken out of a film's lists, so a position in one serves as an id.

@@ -238,7 +238,7 @@ fn take_step(edit film: Film, model: Model, step: Step) {
 }
 
 fn line(finding: Finding) -> Line {
-  covering = if finding.verdict is :covered(named) { some(copy named) } else { none }
+  covering = if finding.verdict is :covered(named, _) { some(copy named) } else { none }
   (finding.number, finding.details.title, covering, finding.is_cut)
 }
 

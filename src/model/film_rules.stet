@@ -180,6 +180,7 @@ fn is_new_permission(permission: Permission, now: Moment) -> Bool {
 pub fn keeps_permission(was: Permission, permission: Permission, now: Moment) -> Bool {
   replaced = EarlierTerms { terms: was.terms, corrected_on: :at(now) }
   permission.recorded_on == was.recorded_on
+    and permission.agreement == was.agreement
     and is_kept_or_now(was.withdrawn_on, permission.withdrawn_on, now)
     and ((permission.terms == was.terms and permission.earlier == was.earlier)
       or is_extended(was.earlier, permission.earlier, replaced))

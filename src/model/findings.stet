@@ -4,11 +4,11 @@ import ../../share/details { ItemDetails, Terms }
 import ./film_rules
 import ./item { Item, Permission }
 
-// A permission that doesn't cover the screening, and why not.
-pub data Miss { terms: Terms, shortfalls: List<Shortfall> }
+// A permission that doesn't cover the screening, and why not. `under` is its agreement's name.
+pub data Miss { terms: Terms, under: Text?, shortfalls: List<Shortfall> }
 
 // A gap has each of the item's permissions that's in force, so it's empty if there are none.
-pub type Verdict = covered(Terms) | gap(List<Miss>)
+pub type Verdict = covered(terms: Terms, under: Text?) | gap(List<Miss>)
 
 pub data Finding { key number: Int, details: ItemDetails, is_cut: Bool, verdict: Verdict }
 
@@ -61,9 +61,13 @@ spec fn names_right_permissions(
 ) -> Bool {
   in_force = permissions.filter(it => it.withdrawn_on is none)
   match verdict {
-    :covered(terms) => in_force.last_where(it => it.terms.scope.covers(occasion))?.terms == terms
+    :covered(terms, under) => in_force.last_where(it => it.terms.scope.covers(occasion))
+        is some(latest)
+      and latest.terms == terms
+      and latest.agreement?.name == under
     :gap(misses) => misses.size == in_force.size and every i in 0..misses.size {
       misses[i].terms == in_force[i].terms
+        and misses[i].under == in_force[i].agreement?.name
         and misses[i].shortfalls == misses[i].terms.scope.shortfalls(occasion)
     }
   }
@@ -74,11 +78,12 @@ fn judge(item: Item, occasion: Occasion) -> Verdict {
 
   in_force = item.permissions.filter(permission => permission.is_in_force())
   if in_force.last_where(it => it.terms.scope.covers(occasion)) is some(covering) {
-    return :covered(covering.terms)
+    return :covered(covering.terms, covering.under())
   }
 
   :gap(in_force.map(it => Miss {
     terms: it.terms,
+    under: it.under(),
     shortfalls: it.terms.scope.shortfalls(occasion),
   }))
 }

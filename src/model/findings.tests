@@ -18,7 +18,7 @@ pub fn song(title: Str, scopes: [Scope] = []) -> Item {
 // Returns how each permission falls short of a French festival, or none if the item is covered.
 fn misses(item: Item) -> List<List<Shortfall>>? {
   match check([item], festival(:france, "2027-06-10", "2027-06-20"))[0].verdict {
-    :covered(_) => none
+    :covered(_, _) => none
     :gap(found) => found.map(miss => copy miss.shortfalls)
   }
 }
@@ -55,5 +55,5 @@ test "a covered item names the latest permission that's in force and covers it" 
   var item = song("Blue Hour", scopes)
   item.permissions[2].withdrawn_on = :on(day("2027-02-01"))
   found = check([item], festival(:france, "2027-06-10", "2027-06-20"))
-  expect found[0].verdict is :covered(terms) and terms.scope == scopes[1]
+  expect found[0].verdict is :covered(terms, none) and terms.scope == scopes[1]
 }

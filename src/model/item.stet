@@ -25,12 +25,26 @@ pub data Permission {
   recorded_on: Stamp,
   withdrawn_on: Stamp? = none,
   earlier: List<EarlierTerms> = [],
+  agreement: AgreementTag? = none,
 }
+
+// Says which agreement a permission is under. The permission has its own copy of the terms, so a
+// film is still judged from its row alone, and `State.rules` keeps that copy current.
+pub data AgreementTag { id: Text, name: Text }
 
 pub data EarlierTerms { terms: Terms, corrected_on: Stamp }
 
 pub fn Item.is_in_film(self) -> Bool { @cut_on is none }
 pub fn Permission.is_in_force(self) -> Bool { @withdrawn_on is none }
+
+// Its agreement's name, which is all that a student is told of that apart from the terms.
+pub fn Permission.under(self) -> Text? { @agreement?.name }
+
+pub fn Permission.is_under(self, agreement_id: Str) -> Bool {
+  @is_in_force() and @agreement?.id == agreement_id
+}
+
+pub fn Item.has_agreement(self, id: Str) -> Bool { @permissions.any(it => it.is_under(id)) }
 
 // A screening is judged on the items in the film, and on those that were cut after they had played.
 pub fn Item.counts_for(self, occasion: Occasion) -> Bool {
@@ -95,6 +109,7 @@ pub fn Permission.as_on(self, day: Date, territory: Territory) -> Permission {
     terms: @earlier.first_where(it => day < it.corrected_on.day_in(territory))?.terms else @terms,
     recorded_on: @recorded_on,
     withdrawn_on: if_by(@withdrawn_on, day, territory),
+    agreement: @agreement,
   }
 }
 

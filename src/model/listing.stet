@@ -89,6 +89,22 @@ pub fn Film.record_permission(edit self, item_number: Int, terms: Terms, now: Mo
   @put_item(item_number, changed, now)
 }
 
+// Returns the items that didn't have it already. If there are none, nothing changes.
+pub fn Film.apply_agreement(edit self, numbers: [Int], agreement: AgreementTag, terms: Terms, now: Moment) -> List<ItemDetails> {
+  claim if succeeds { film_rules.adviser_may(old self, self, now) }
+
+  for number in numbers { _ = @item_to_license(number, now) }
+  var items = @items, reached = List<ItemDetails>()
+  for number, listed in @items {
+    if not numbers.has(number) or listed.has_agreement(agreement.id) { continue }
+    items[number].permissions.push(Permission { terms, recorded_on: :at(now), agreement })
+    reached.push(listed.details)
+  }
+
+  if not reached.is_empty() { @revise_list(items, "An item has no permission that covers it.", now) }
+  reached
+}
+
 pub fn Film.correct_permission(
   edit self,
   item_number: Int,
@@ -100,6 +116,10 @@ pub fn Film.correct_permission(
 
   var changed = @item_to_license(item_number, now)
   var permission = changed.permission(number)
+  if permission.agreement is not none {
+    fail calls.invalid("An agreement's terms can't be corrected for one item alone.")
+  }
+
   permission.earlier.push(EarlierTerms { terms: permission.terms, corrected_on: :at(now) })
   permission.terms = terms
   changed.permissions[number] = permission
