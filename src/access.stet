@@ -124,6 +124,17 @@ pub fn agreement(db: State, rank: Int, id: Str) -> Agreement {
   agreements(db, rank).get(id) else fail calls.not_found()
 }
 
+// Opens a film for a change to a whole agreement. It's none if no item there has the agreement.
+pub fn film_to_amend(db: State, user_id: Str, rank: Int, id: Str, agreement_id: Str) -> OpenFilm? {
+  open = read_film(db, user_id, rank, id) else fail calls.not_found()
+  if not open.film.has_agreement(agreement_id) { return none }
+  if open.side is :student {
+    fail calls.forbidden("This agreement is on an item of your own film, so another adviser has to do that.")
+  }
+
+  open
+}
+
 // ## Notes
 
 pub data OpenNote { id: Text, author_id: Text, note: Note }

@@ -5,6 +5,7 @@ import server/two_worlds
 import ../share/details { FilmDetails }
 import ./account { joined, signed_in }
 import ./agreements { apply_to, record_agreement }
+import ./amendments { amend, ending }
 import ./decisions { send_clear, send_decline }
 import ./films { add_film }
 import ./items { add_item, retitle, shown_item }
@@ -71,7 +72,7 @@ fn set_up_users(name: Str) -> Customer {
     staff: [copy admin, copy clerk],  // They may see every user's data.
     staff_only: [
       "/_calls/people/*", "/_calls/permissions/*", "/_calls/decisions/*", "/_calls/notes/*",
-      "/_calls/agreements/*",
+      "/_calls/agreements/*", "/_calls/amendments/*",
     ],
     refused: [(signed_out, "/_calls/account/my_name"), (clerk, only_for_admins)],
     leavers: [(leaver, admin.new_call(Server.people.set_disabled(leaver_id, true)))],
@@ -99,4 +100,6 @@ fn use_every_route(student: TestClient, adviser: TestClient, name: Str) {
 
   deal = record_agreement(adviser, "{name}'s deal")
   apply_to(adviser, deal, [shown_item(adviser, film, 0)])
+  amend(adviser, deal, ending("2027-06-30"))
+  amend(adviser, record_agreement(adviser, "{name}'s old deal"), :withdraw)
 }

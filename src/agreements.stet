@@ -60,7 +60,7 @@ export mutation apply(
   revision: Int,
   chosen: List<ShownItem>,
 ) {
-  saved = as_seen(access.agreement(db, tx.role, id), revision)
+  saved = as_seen(db, tx, id, revision)
   if chosen.is_empty() { fail calls.invalid("Tick at least one item.") }
   var by_film = Map<Text, List<ShownItem>>()
   for seen in chosen { by_film.get_or_insert(seen.film_id, []).push(seen) }
@@ -93,9 +93,15 @@ fn changes_to(db: State, tx: Tx, film_id: Str, chosen: [ShownItem]) -> List<Text
   found
 }
 
-// Refuses an agreement that's withdrawn, or isn't at the revision that the adviser saw.
-pub fn as_seen(saved: Agreement, revision: Int) -> Agreement {
+pub fn in_force(db: State, rank: Int, id: Str) -> Agreement {
+  saved = access.agreement(db, rank, id)
   if not saved.is_in_force() { fail calls.invalid("The agreement has been withdrawn.") }
+  saved
+}
+
+// Refuses an agreement that's withdrawn, or isn't at the revision that the adviser saw.
+pub fn as_seen(db: State, tx: Tx, id: Str, revision: Int) -> Agreement {
+  saved = in_force(db, tx.role, id)
   if saved.revision != revision {
     fail out_of_date("The agreement has changed since you saw it. Check its terms, and try again.")
   }

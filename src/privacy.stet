@@ -8,10 +8,12 @@ import ../share/coverage { Occasion }
 import ../share/text_limits { NoteText }
 import ./account
 import ./agreements { ShownAgreement }
+import ./amendments { Preview }
 import ./desk { Desk }
 import ./films { FilmPage, FilmSummary, OwnFilm }
 import ./history { HistoryPage }
 import ./items { ListedItem }
+import ./model/agreement { Amendment }
 import ./model/findings { Finding }
 import ./notes { Notebook, Subject }
 import ./reach { Reach }
@@ -35,6 +37,7 @@ type Reply =
   | done
   | text(Text)
   | agreements(List<ShownAgreement>)
+  | preview(Preview)
   | desk(Desk?)
   | films(List<FilmSummary>)
   | own_films(List<OwnFilm>)
@@ -54,6 +57,7 @@ type Reply =
 pub type Query =
   | my_name
   | agreements
+  | preview(id: Text, amendment: Amendment)
   | desk(Members)
   | films
   | own_films
@@ -69,6 +73,7 @@ fn ask(db: State, user: User, now: Now, film_id: Text, query: Query) -> Reply {
   match query {
     :my_name => Reply.text(account.my_name(user, db))
     :agreements => :agreements(agreements.list(user, db))
+    :preview(id, amendment) => :preview(amendments.preview(user, db, now, id, amendment))
     :desk(accounts) => :desk(desk.for_user(user, db, accounts, now))
     :films => :films(films.list(user, db, now))
     :own_films => :own_films(films.mine(user, db, now))

@@ -4,6 +4,7 @@ import server/http
 import ./account
 import ./account_mail
 import ./agreements
+import ./amendments
 import ./decisions
 import ./desk
 import ./films
@@ -29,6 +30,7 @@ pub fn config() -> http.Config {
 pub fn add(edit router: backend.Router) {
   account.add_routes(edit router)
   agreements.add_routes(edit router)
+  amendments.add_routes(edit router)
   decisions.add_routes(edit router)
   desk.add_routes(edit router)
   films.add_routes(edit router)

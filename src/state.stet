@@ -28,13 +28,23 @@ pub data Note {
 pub data Entry { text: Text, user_id: Text, at: Moment }
 
 // `last_day` is that of a film's last screening, so that the desk can skip earlier years' films.
-pub data FilmIndexes { student: store.Index<Text>, last_day: store.Index<Date> }
+// `agreement` has the id of each one that has ever been applied in the film.
+pub data FilmIndexes {
+  student: store.Index<Text>,
+  last_day: store.Index<Date>,
+  agreement: store.Index<Text>,
+}
 
 pub FilmIndexes is store.Indexes<Text, Private<Film>> {
   fn add_keys(edit self, _id: Text, stored: Private<Film>) {
     @student.add(stored.owner)
     days = stored.read_for_index(@last_day).screenings.map(it => it.request.occasion.last_day)
     if days.max() is some(day) { @last_day.add(day) }
+    for item in stored.read_for_index(@agreement).items {
+      for permission in item.permissions {
+        if permission.agreement is some(tag) { @agreement.add(tag.id) }
+      }
+    }
   }
 }
 
@@ -85,6 +95,15 @@ pub fn State.secret_agreements(self) -> read Agreements { @agreements }
 
 pub fn State.add_agreement(edit self, id: Str, take agreement: Agreement) {
   @agreements.insert(id, agreement)
+}
+
+pub fn State.put_agreement(edit self, id: Str, take agreement: Agreement) {
+  @agreements.put(id, agreement)
+}
+
+// The ids of the films in which an agreement has ever been applied, oldest first.
+pub fn State.films_under(self, agreement_id: Str) -> List<Text> {
+  @films.all_with_key(it => it.agreement, agreement_id).keys()
 }
 
 // This is for the proofs in privacy.stet.
@@ -257,6 +276,19 @@ pub State is saved_state.Stored {
     )
     proved require kept_same_deals
 
+    // An item can part from its agreement by a change to either.
+    in_step = films.all_changes(
+      before.films,
+      (_, _, new_row) => new_row is not some(row) or follows_agreements(inside(row), agreements),
+    )
+      and agreements.all_changes(before.agreements, (id, _, _) => {
+        films.all_with_key(it => it.agreement, id).keys().all(film_id => {
+          films.get(film_id) is not some(row) or follows_agreements(inside(row), agreements)
+        })
+      })
+
+    tx.guard_rule("every item that has an agreement has its present terms", in_step)
+
     // No mutation tests this one, so it has a message, and refuses with 409.
     has_room = films.all_changes(before.films, (_, was, row) => fits_allowance(after, was, row))
     tx.guard_rule(
@@ -265,6 +297,18 @@ pub State is saved_state.Stored {
       message: "You've used up your allowance of films, items and screenings, so that can't be saved.",
     )
   }
+}
+
+// Whether each permission in force that's under an agreement says just what that says now.
+fn follows_agreements(film: Film, agreements: Agreements) -> Bool {
+  film.items.all(item => item.permissions.all(permission => {
+    permission.withdrawn_on is not none
+      or permission.agreement is not some(tag)
+      or (agreements.get(tag.id) is some(agreement)
+        and agreement.withdrawn_at is none
+        and agreement.name == tag.name
+        and agreement.terms == permission.terms)
+  }))
 }
 
 // The desk reads everyone's films at once, so one student mustn't be able to swamp it. This leaves

@@ -4,6 +4,7 @@ import ../share/coverage { Occasion, day, festival }
 import ../share/details { FilmDetails, ItemDetails, Request }
 import ../share/status { Status }
 import ./agreements { tern_terms }
+import ./model/agreement { Amendment }
 import ./model/calendar { Stamp }
 import ./model/findings { permission, song }
 import ./model/item { AgreementTag, EarlierDetails, EarlierTerms, Item, Permission }
@@ -479,6 +480,26 @@ test "an agreement keeps its name, counts its changes, and is final once withdra
       db.agreements.remove("gull"),
     ),
   ).contains("keeps its name")
+}
+
+test "every item that has an agreement has its present terms" {
+  rule = "has its present terms"
+  applied = Permission { terms: tern_terms(), recorded_on: now, agreement: tern_tag }
+  expect rule_against("rita", film => film.items[0].permissions.push(applied)) == ""
+  for wrong in [
+    Permission { ..applied, terms: tern_terms(last_day: "") },
+    Permission { ..applied, agreement: AgreementTag { id: "tern", name: "Auk" } },
+    Permission { ..applied, agreement: AgreementTag { id: "gull", name: "Gull" } },
+    Permission { ..applied, agreement: AgreementTag { id: "auk", name: "Auk" } },
+  ] {
+    expect rule_against("rita", film => film.items[0].permissions.push(wrong)).contains(rule)
+  }
+
+  // A film that's left behind, even if its item is cut.
+  var start = lived_in()
+  start.items[each(harbor, dropped)].permissions.push(applied)
+  changed = tern().amended(each(Amendment.withdraw, :correct(tern_terms(last_day: ""))), evening)
+  expect broken_rule("rita", db => db.agreements.put("tern", changed), start: start).contains(rule)
 }
 
 // Ann's film has 8 records. This gives her a second, so that she has `total` in all.

@@ -11,6 +11,20 @@ pub data Agreement {
   withdrawn_at: Moment? = none,
 }
 
+// A change to a permission, or to an agreement and so to every permission under it.
+pub type Amendment = correct(Terms) | withdraw
+
+pub fn Agreement.amended(self, amendment: Amendment, now: Moment) -> Agreement {
+  match amendment {
+    :correct(terms) => Agreement { ..self, terms, revision: @revision + 1 }
+    :withdraw => Agreement { ..self, withdrawn_at: now, revision: @revision + 1 }
+  }
+}
+
+pub fn Agreement.is_unchanged_by(self, amendment: Amendment) -> Bool {
+  amendment is :correct(terms) and terms.says_same(@terms)
+}
+
 pub fn Agreement.is_in_force(self) -> Bool { @withdrawn_at is none }
 
 // This is the same whatever the name's capitals, or the spaces around it.

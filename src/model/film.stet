@@ -9,10 +9,11 @@ import unicode
 import ../../share/coverage { Occasion }
 import ../../share/details { FilmDetails, ItemDetails, Request, Terms }
 import ../../share/status { Status }
+import ./agreement { Amendment }
 import ./calendar { today }
 import ./film_rules
 import ./findings { Finding }
-import ./item { AgreementTag, EarlierDetails, EarlierTerms, Item, Permission }
+import ./item { AgreementTag, EarlierDetails, Item, Permission }
 import ./screening { Decision, Screening }
 
 // Nothing is ever taken out of a film's lists, so a position in one serves as an id.
@@ -29,6 +30,8 @@ const max_screenings = 500
 const max_earlier_details = 500
 
 pub fn Film.is_empty(self) -> Bool { @items.is_empty() and @screenings.is_empty() }
+
+pub fn Film.has_agreement(self, id: Str) -> Bool { @items.any(it => it.has_agreement(id)) }
 
 // Counts the film itself, and each piece of bounded text that its student has added to it.
 pub fn Film.record_count(self) -> Int {

@@ -5,6 +5,7 @@ import server/store
 import ../../share/coverage { Occasion }
 import ../../share/details { ItemDetails, Terms }
 import ../../share/territory { Territory }
+import ./agreement { Amendment }
 import ./calendar { Stamp }
 
 // An item that's cut from the film stays on record, since an earlier screening may have had it. So
@@ -45,6 +46,19 @@ pub fn Permission.is_under(self, agreement_id: Str) -> Bool {
 }
 
 pub fn Item.has_agreement(self, id: Str) -> Bool { @permissions.any(it => it.is_under(id)) }
+
+pub fn Permission.amended(self, amendment: Amendment, now: Moment) -> Permission {
+  var changed = copy self
+  match amendment {
+    :correct(terms) => {
+      changed.earlier.push(EarlierTerms { terms: @terms, corrected_on: :at(now) })
+      changed.terms = terms
+    }
+    :withdraw => changed.withdrawn_on = :at(now)
+  }
+
+  changed
+}
 
 // A screening is judged on the items in the film, and on those that were cut after they had played.
 pub fn Item.counts_for(self, occasion: Occasion) -> Bool {

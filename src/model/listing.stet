@@ -90,7 +90,13 @@ pub fn Film.record_permission(edit self, item_number: Int, terms: Terms, now: Mo
 }
 
 // Returns the items that didn't have it already. If there are none, nothing changes.
-pub fn Film.apply_agreement(edit self, numbers: [Int], agreement: AgreementTag, terms: Terms, now: Moment) -> List<ItemDetails> {
+pub fn Film.apply_agreement(
+  edit self,
+  numbers: [Int],
+  agreement: AgreementTag,
+  terms: Terms,
+  now: Moment,
+) -> List<ItemDetails> {
   claim if succeeds { film_rules.adviser_may(old self, self, now) }
 
   for number in numbers { _ = @item_to_license(number, now) }
@@ -101,7 +107,10 @@ pub fn Film.apply_agreement(edit self, numbers: [Int], agreement: AgreementTag, 
     reached.push(listed.details)
   }
 
-  if not reached.is_empty() { @revise_list(items, "An item has no permission that covers it.", now) }
+  if not reached.is_empty() {
+    @revise_list(items, "An item has no permission that covers it.", now)
+  }
+
   reached
 }
 
@@ -115,14 +124,12 @@ pub fn Film.correct_permission(
   claim if succeeds { film_rules.adviser_may(old self, self, now) }
 
   var changed = @item_to_license(item_number, now)
-  var permission = changed.permission(number)
+  permission = changed.permission(number)
   if permission.agreement is not none {
     fail calls.invalid("An agreement's terms can't be corrected for one item alone.")
   }
 
-  permission.earlier.push(EarlierTerms { terms: permission.terms, corrected_on: :at(now) })
-  permission.terms = terms
-  changed.permissions[number] = permission
+  changed.permissions[number] = permission.amended(:correct(terms), now)
   @put_item(item_number, changed, now)
 }
 
@@ -130,10 +137,30 @@ pub fn Film.withdraw_permission(edit self, item_number: Int, number: Int, now: M
   claim if succeeds { film_rules.adviser_may(old self, self, now) }
 
   var changed = @item_to_license(item_number, now)
-  saved = changed.permission(number)
-  changed.permissions[number] = Permission { ..saved, withdrawn_on: :at(now) }
-
+  permission = changed.permission(number)
+  changed.permissions[number] = permission.amended(:withdraw, now)
   @put_item(item_number, changed, now)
+}
+
+// Reaches every item that has the agreement, even one that's cut.
+pub fn Film.amend_agreement(edit self, agreement: AgreementTag, amendment: Amendment, now: Moment) {
+  claim if succeeds { film_rules.adviser_may(old self, self, now) }
+
+  items = @items.map(listed => Item {
+    ..listed,
+    permissions: listed.permissions.map(it => if it.is_under(agreement.id) {
+      it.amended(amendment, now)
+    } else {
+      copy it
+    }),
+  })
+
+  how = if amendment is :withdraw { "withdrawn" } else { "corrected" }
+  @revise_list(
+    items,
+    "The agreement “{agreement.name}” was {how}, and an item now falls short.",
+    now,
+  )
 }
 
 fn Film.put_item(edit self, number: Int, changed: Item, now: Moment) {

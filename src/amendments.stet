@@ -1,0 +1,94 @@
+// Correcting or withdrawing an agreement. The adviser is shown what that would reopen, and then
+// confirms it.
+import server/backend { Now, Tx, User }
+import ../share/coverage { Occasion }
+import ./access { OpenFilm }
+import ./account
+import ./agreements { ShownAgreement }
+import ./filing
+import ./model/agreement { Agreement, Amendment }
+import ./model/item { AgreementTag }
+import ./state { State }
+
+pub data ScreeningId { film_id: Text, number: Int }
+
+// A clearance that would be reopened.
+pub data Reopening {
+  id: ScreeningId,
+  film_title: Text,
+  student: Text,
+  event: Text,
+  occasion: Occasion,
+}
+
+// The soonest screening comes first.
+pub data Preview { agreement: ShownAgreement, amendment: Amendment, reopenings: List<Reopening> }
+
+export query preview(user: User, db: State, now: Now, id: Text, amendment: Amendment) -> Preview {
+  saved = agreements.in_force(db, user.role, id)
+  Preview {
+    agreement: ShownAgreement(id, saved),
+    reopenings: reopenings(db, user.id, user.role, id, saved, amendment, now),
+    amendment,
+  }
+}
+
+// This makes the change itself, on a copy of each film, so it can't differ from the real one.
+fn reopenings(
+  db: State,
+  user_id: Str,
+  rank: Int,
+  id: Str,
+  saved: Agreement,
+  amendment: Amendment,
+  now: Moment,
+) -> List<Reopening> {
+  var found = List<Reopening>()
+  for film_id in db.films_under(id) {
+    var open = access.film_to_amend(db, user_id, rank, film_id, id) else continue
+    if saved.is_unchanged_by(amendment) { continue }
+    statuses = open.film.screenings.map(it => it.status)
+    open.film.amend_agreement(AgreementTag { id, name: saved.name }, amendment, now)
+    for number, screening in open.film.screenings {
+      if screening.status == statuses[number] { continue }
+      found.push(Reopening {
+        id: ScreeningId { film_id, number },
+        film_title: open.film.details.title,
+        student: account.name_of(db, open.student_id),
+        event: screening.request.event,
+        occasion: screening.request.occasion,
+      })
+    }
+  }
+
+  found.sorted_by(it => it.occasion.first_day)
+}
+
+// `revision` and `shown` are from the preview. It's one change, so it reaches every film or none.
+export mutation confirm(
+  edit db: State,
+  edit tx: Tx,
+  id: Text,
+  revision: Int,
+  amendment: Amendment,
+  shown: List<ScreeningId>,
+) {
+  saved = agreements.as_seen(db, tx, id, revision)
+  current = reopenings(db, tx.user_id, tx.role, id, saved, amendment, tx.now)
+  if Set.of(current.map(it => copy it.id)) != Set.of(shown) {
+    fail agreements.out_of_date(
+      "The screenings that this would reopen have changed since you saw them."
+    )
+  }
+
+  if saved.is_unchanged_by(amendment) { return }
+
+  did = if amendment is :withdraw { "Withdrew" } else { "Corrected" }
+  for film_id in db.films_under(id) {
+    var open = access.film_to_amend(db, tx.user_id, tx.role, film_id, id) else continue
+    open.film.amend_agreement(AgreementTag { id, name: saved.name }, amendment, tx.now)
+    filing.save(edit db, edit tx, open, "{did} the agreement “{saved.name}”.")
+  }
+
+  db.put_agreement(id, saved.amended(amendment, tx.now))
+}

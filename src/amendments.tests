@@ -1,0 +1,275 @@
+// Times are UTC. `School` has the cast.
+import calls { Edit, Seen }
+import server/scenarios { Checkpoint, TestClient, checkpoint, wait }
+import ../share/coverage { Scope, day }
+import ../share/details { FilmDetails, Terms }
+import ./account { signed_in }
+import ./agreements {
+  School, agreement_names, apply_to, both_cleared, history_lines, record_agreement, shown_agreement,
+  tern_terms,
+}
+import ./days { wait_until }
+import ./decisions { send_clear }
+import ./items { add_item, shown_item }
+import ./main { play }
+import ./people { id_of }
+import ./permissions { first_permission, permit, rescope, scope }
+import ./runs { cut, gaps }
+import ./screenings { ScreeningReport, report }
+import ./films
+import ./desk
+
+with scenarios
+
+pub fn ending(last_day: Str) -> Amendment { :correct(tern_terms(last_day: last_day)) }
+
+fn previewed(adviser: TestClient, id: Str, amendment: Amendment) -> Preview {
+  adviser.send(Server.amendments.preview(id, amendment))
+}
+
+fn Preview.events(self) -> List<Text> { @reopenings.map(it => Text(it.event)) }
+
+fn Preview.confirming(self) -> calls.ExportCall<()> {
+  Server.amendments.confirm(
+    @agreement.id,
+    @agreement.revision,
+    @amendment,
+    @reopenings.map(it => copy it.id),
+  )
+}
+
+pub fn amend(adviser: TestClient, id: Str, amendment: Amendment) {
+  adviser.send(previewed(adviser, id, amendment).confirming())
+}
+
+// As `both_cleared`, once the mail about that has gone.
+fn settled() -> (School, Checkpoint) {
+  school = both_cleared()
+  wait(10s)
+  (school, checkpoint())
+}
+
+// How many mails Ann and Bo have had.
+fn mail_counts(since: Checkpoint) -> (Int, Int) {
+  wait(10s)
+  (
+    since.outgoing_calls("MAIL ann@example.com").size,
+    since.outgoing_calls("MAIL bo@example.com").size,
+  )
+}
+
+// All that a report shows. The page never draws the list's revision.
+fn drawn(user: TestClient, film_id: Str) -> ScreeningReport {
+  var shown = report(user, film_id)
+  shown.review.list_revision = 0
+  shown
+}
+
+test "a correction reopens what it leaves with a gap, and better terms clear nothing" {
+  play(() => {
+    (school, since) = settled()
+    School { rita, sam, tide, kiln, tern, .. } = school
+    shorter = previewed(rita, tern, ending("2027-06-11"))
+    expect shorter.events() == ["Kyoto"] and school.statuses() == [:cleared, :cleared]
+    rita.send(shorter.confirming())
+    expect school.statuses() == [:cleared, :reopened] and gaps(rita, kiln) == ["Ember"]
+    expect report(rita, kiln).remark.contains("“Tern 2027” was corrected")
+    expect mail_counts(since) == (0, 1)
+    expect history_lines(rita, tide)[..2]
+      == ["Corrected the agreement “Tern 2027”.", "Cleared Nuit Courte."]
+    expect history_lines(rita, kiln)[..3] == [
+      "That reopened the clearance for Kyoto.",
+      "Corrected the agreement “Tern 2027”.",
+      "Cleared Kyoto.",
+    ]
+
+    (seen, longer) =
+      (Seen.of(report(sam, kiln).review), previewed(rita, tern, ending("2027-06-12")))
+    expect longer.events() == []
+    rita.send(longer.confirming())
+    expect school.statuses() == [:cleared, :reopened] and gaps(rita, kiln) == []
+    expect sam.send(Server.decisions.clear(seen, "")) fails e
+      and e.message.contains("list has changed")
+    send_clear(sam, kiln)
+  })
+}
+
+test "a withdrawal is refused if it would now reopen more, and is final once it's made" {
+  play(() => {
+    (school, since) = settled()
+    School { rita, sam, kiln, tern, .. } = school
+    permit(rita, kiln, 0, Scope {
+      ..scope([:japan]),
+      first_day: day("2027-06-01"),
+      last_day: day("2027-06-30"),
+    })
+
+    first = previewed(rita, tern, :withdraw)
+    expect first.events() == ["Nuit Courte"]
+    sam.send(
+      Server.permissions.withdraw(Seen.of(sam.send(Server.items.list(kiln))[0].permissions[1]))
+    )
+    expect rita.send(first.confirming()) fails e and e.message.contains("would reopen have changed")
+    expect school.statuses() == [:cleared, :cleared]
+
+    second = previewed(rita, tern, :withdraw)
+    expect second.events() == ["Nuit Courte", "Kyoto"]
+    rita.send(second.confirming())
+    expect school.statuses() == [:reopened, :reopened] and mail_counts(since) == (1, 1)
+    expect report(rita, kiln).remark.contains("“Tern 2027” was withdrawn")
+
+    revision = shown_agreement(rita, tern).revision
+    expect apply_to(rita, tern, school.all_three()) fails e and e.message.contains("withdrawn")
+    for amendment in [ending(""), :withdraw] {
+      expect rita.send(Server.amendments.confirm(tern, revision, amendment, [])) fails e
+        and e.message.contains("withdrawn")
+    }
+
+    _ = record_agreement(rita, "Tern 2027", terms: tern_terms(last_day: ""))
+    expect rita.send(Server.agreements.list()).map(it => it.is_withdrawn) == [false, true]
+  })
+}
+
+test "a confirmation is refused if it would now reopen fewer, but not if a film was only renamed" {
+  play(() => {
+    school = both_cleared()
+    School { ann, rita, tide, kiln, tern, .. } = school
+    first = previewed(rita, tern, :withdraw)
+    permit(rita, kiln, 0, scope([:japan]))
+    expect rita.send(first.confirming()) fails e and e.code == "changed_elsewhere"
+
+    second = previewed(rita, tern, :withdraw)
+    _ = ann.send(
+      Server.films.update(
+        tide,
+        Edit.of(FilmDetails { title: "Low Tide" }, FilmDetails { title: "Ebb" }),
+      )
+    )
+    rita.send(second.confirming())
+    expect school.statuses() == [:reopened, :cleared]
+  })
+}
+
+test "an agreement that has changed, even back again, isn't applied or amended unseen" {
+  play(() => {
+    school = School()
+    School { rita, sam, tern, .. } = school
+    seen = previewed(rita, tern, each(Amendment.withdraw, ending("")))
+    for last_day in ["2027-11-30", "2027-12-31"] {
+      amend(sam, tern, ending(last_day))
+      for call in [
+        Server.agreements.apply(tern, seen.agreement.revision, school.all_three()),
+        seen.confirming(),
+      ] {
+        expect rita.send(call) fails e and e.message.starts_with("The agreement has changed")
+      }
+    }
+
+    expect school.permission_counts() == [0, 0, 0]
+  })
+}
+
+test "the same terms change nothing, and new ones change just the films that have the agreement" {
+  play(() => {
+    school = both_cleared()
+    School { rita, tide, kiln, tern, .. } = school
+    rita.send(Server.permissions.withdraw(Seen.of(first_permission(rita, kiln, 0))))
+    in_kiln = (report(rita, kiln), history_lines(rita, kiln))
+    wide = Terms { ..tern_terms(), scope: scope([:france, :japan], showings: [:festival, :online]) }
+    amend(rita, tern, :correct(wide))
+    expect (report(rita, kiln), history_lines(rita, kiln)) == in_kiln
+
+    in_tide = (report(rita, tide), history_lines(rita, tide), shown_agreement(rita, tern))
+    amend(rita, tern, :correct(wide))
+    amend(rita, tern, :correct(Terms {
+      ..wide,
+      scope: scope([:japan, :france], showings: [:online, :festival]),
+    }))
+
+    expect (report(rita, tide), history_lines(rita, tide), shown_agreement(rita, tern)) == in_tide
+
+    amend(rita, tern, :correct(Terms { ..wide, conditions: "Credit Tern." }))
+    expect first_permission(rita, tide, 1).terms.conditions == "Credit Tern."
+  })
+}
+
+test "a change reaches a disabled student's film, but not a screening that's over" {
+  play(() => {
+    (school, admin) = (both_cleared(), signed_in("admin"))
+    School { ann, rita, tide, tern, .. } = school
+    admin.send(Server.people.set_disabled(id_of(admin, "bo"), true))
+    amendment = each(Amendment.withdraw, ending("2027-03-03"))
+    wait_until("04T22:59")
+    expect previewed(rita, tern, amendment).events() == ["Nuit Courte", "Kyoto"]
+
+    wait_until("04T23:00")
+    letter = drawn(ann, tide)
+    amend(rita, tern, amendment)
+    expect school.statuses() == [:cleared, :reopened] and drawn(ann, tide) == letter
+    expect letter.findings.all(it => it.verdict == :covered(tern_terms(), "Tern 2027"))
+  })
+}
+
+test "a withdrawal reaches items that were cut in a run, which can then be licensed until it's over" {
+  play(() => {
+    school = both_cleared()
+    School { ann, rita, tide, tern, .. } = school
+    wait_until("03T09:00")
+    for number in 0..2 { cut(ann, tide, number) }
+    amend(rita, tern, :withdraw)
+    expect school.statuses() == [:reopened, :reopened]
+    expect report(ann, tide).findings.count(it => it.is_cut and it.verdict is :gap(_)) == 2
+    chases = rita.send(Server.desk.overview())?.chases else []
+    expect chases.map(it => Text(it.item.details.title)) == ["Blue Hour", "Slack Water", "Ember"]
+
+    march = Scope { ..scope([:france]), first_day: day("2027-03-01"), last_day: day("2027-03-31") }
+    for number in 0..2 { permit(rita, tide, number, march) }
+    send_clear(rita, tide)
+
+    wait_until("05T09:00")
+    permission = first_permission(rita, tide, each(0, 1))
+    expect rescope(rita, permission, scope([:spain])) fails e and e.message.contains("been cut")
+    expect rita.send(Server.permissions.withdraw(Seen.of(permission))) fails e
+      and e.message.contains("been cut")
+  })
+}
+
+test "an adviser can't change an agreement while it's on their own film" {
+  play(() => {
+    (school, admin) = (both_cleared(), signed_in("admin"))
+    School { ann, bo, rita, tide, kiln, tern, .. } = school
+    admin.send(Server.people.set_role(id_of(admin, "bo"), :adviser))
+    for amendment in [ending(""), :withdraw] {
+      expect previewed(bo, tern, amendment) fails e and e.message.contains("another adviser has to")
+      expect bo.send(previewed(rita, tern, amendment).confirming()) fails e and e.kind is :forbidden
+    }
+
+    taking_off = Server.permissions.withdraw(Seen.of(first_permission(bo, kiln, 0)))
+    expect bo.send(taking_off) fails e and e.kind is :forbidden
+    add_item(ann, tide, "Harbor")
+    apply_to(bo, tern, [shown_item(bo, tide, 2)])
+
+    in_tide = (report(ann, tide), history_lines(ann, tide))
+    rita.send(taking_off)
+    expect school.statuses()[1] is :reopened
+      and (report(ann, tide), history_lines(ann, tide)) == in_tide
+    amend(bo, tern, ending(""))
+    expect apply_to(bo, tern, [shown_item(bo, kiln, 0)]) fails e and e.kind is :forbidden
+  })
+}
+
+test "the withdrawn come after the endless, by name" {
+  play(() => {
+    adviser = signed_in("admin")
+    for (name, last_day) in [("Gull", "2027-02-01"), ("auk", "")] {
+      amend(
+        adviser,
+        record_agreement(adviser, name, terms: tern_terms(last_day: last_day)),
+        :withdraw,
+      )
+    }
+
+    _ = record_agreement(adviser, "Wren", terms: tern_terms(last_day: ""))
+    expect agreement_names(adviser) == ["Wren", "auk", "Gull"]
+  })
+}
