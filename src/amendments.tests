@@ -1,6 +1,7 @@
 // Times are UTC. `School` has the cast.
 import calls { Edit, Seen }
-import server/scenarios { Checkpoint, TestClient, checkpoint, wait }
+import tasks
+import server/scenarios { Checkpoint, TestClient, checkpoint, kill, start, wait }
 import ../share/coverage { Scope, day }
 import ../share/details { FilmDetails, Terms }
 import ./account { signed_in }
@@ -271,5 +272,47 @@ test "the withdrawn come after the endless, by name" {
 
     _ = record_agreement(adviser, "Wren", terms: tern_terms(last_day: ""))
     expect agreement_names(adviser) == ["Wren", "auk", "Gull"]
+  })
+}
+
+test "when a withdrawal races an application and a Clear, nothing is left under the agreement" {
+  play(() => {
+    simulate(only: [], () => {
+      school = School()
+      School { rita, sam, tide, tern, .. } = school
+      chosen = school.all_three()
+      apply_to(rita, tern, chosen[..2])
+      racing = [
+        rita.new_call(previewed(rita, tern, :withdraw).confirming()),
+        sam.new_call(Server.agreements.apply(tern, 0, chosen[2..])),
+        sam.new_call(Server.decisions.clear(Seen.of(report(sam, tide).review), "")),
+      ]
+
+      worked = tasks.map_index(3, i => racing[i].send().status() == 200)
+
+      // Each of those two puts the other's screen out of date.
+      expect worked[0] != worked[2]
+      if worked[0] {
+        expect school.permission_counts() == [0, 0, 0] and school.statuses() == [:waiting, :waiting]
+      } else {
+        expect school.permission_counts() == [1, 1, 1] and school.statuses() == [:cleared, :waiting]
+      }
+    })
+  })
+}
+
+test "a withdrawal reaches every film or none, whatever fails" {
+  set_time_limit(2m)
+  play(() => {
+    school = both_cleared()
+    confirming = previewed(school.rita, school.tern, :withdraw).confirming()
+    _ = simulate(() => school.rita.post_call(confirming))
+    kill()
+    start([])
+    if shown_agreement(school.rita, school.tern).is_withdrawn {
+      expect school.permission_counts() == [0, 0, 0] and school.statuses() == [:reopened, :reopened]
+    } else {
+      expect school.permission_counts() == [1, 1, 1] and school.statuses() == [:cleared, :cleared]
+    }
   })
 }

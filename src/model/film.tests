@@ -24,6 +24,9 @@ type Step =
   | permit(Few, Span)
   | correct(Few, Few, Span)
   | withdraw(Few, Few)
+  | apply(List<Few>)
+  | correct_agreement(Span)
+  | withdraw_agreement  // and records another in its place
   | ask(Span)
   | clear(Few)
   | decline(Few)
@@ -36,12 +39,20 @@ type Step =
 // A place, and a first and a last day, which count from the start of the test.
 type Run = (Place, Int, Int)
 
-// A permission is none once it's withdrawn.
-data PlainItem { title: Text, permissions: List<Run?> = [], is_cut: Bool = false }
+// The model keeps an agreement's terms in one place, and not on its items.
+type PlainPermission = own(Run) | under(agreement: Int) | withdrawn
+
+data PlainItem { title: Text, permissions: List<PlainPermission> = [], is_cut: Bool = false }
 type PlainList = List<PlainItem>
 
-// An item's position and title, the latest permission that covers it, and whether it's cut.
-type Line = (Int, Text, Terms?, Bool)
+// An item's position and title, the latest permission that covers it with its agreement's name, and
+// whether it's cut.
+type Line = (Int, Text, (Terms, Text?)?, Bool)
+
+// Only the latest agreement is in force.
+data Deal { number: Int = 0, run: Run = (:home, 0, 4) }
+
+fn Deal.tag(self) -> AgreementTag { AgreementTag { id: "{@number}", name: "Deal {@number}" } }
 
 data Model {
   hour: Int = 12,  // in UTC, from the start of the test's first day
@@ -49,6 +60,8 @@ data Model {
   wordings_kept: Int = 0,
   list: PlainList = [],
   at_midnight: Map<(Place, Int), PlainList> = Map(),  // by the day that ended there
+  deal: Deal = Deal {},
+  deal_at_midnight: Map<(Place, Int), Deal> = Map(),
   screenings: List<(Run, Status)> = [],
   reopened_on: Map<Int, Int> = Map(),  // by screening
 }
@@ -66,6 +79,7 @@ fn Model.pass_hours(edit self, count: Int) {
     @hour += 1
     for place in Place.all.filter(it => (@hour + it.ahead) % 24 == 0) {
       @at_midnight[(place, @today(place) - 1)] = copy @list
+      @deal_at_midnight[(place, @today(place) - 1)] = copy @deal
     }
   }
 }
@@ -87,14 +101,22 @@ fn Model.played(self, run: Run) -> List<(Int, Text)> {
 
 fn Model.lines(self, wanted: Run) -> List<Line> {
   list = copy (@at_midnight.get((wanted.0, wanted.2)) else @list)
+  deal = copy (@deal_at_midnight.get((wanted.0, wanted.2)) else @deal)
   played = @played(wanted)
   var found = List<Line>()
   for number, listed in list {
     if listed.is_cut and not played.any(it => it.0 == number) { continue }
-    var covering: Terms? = none
+    var covering: (Terms, Text?)? = none
     for permission in listed.permissions {
-      run = permission else continue
-      if run.0 == wanted.0 and run.1 <= wanted.1 and wanted.2 <= run.2 { covering = terms(run) }
+      (run, under): (Run, Text?) = match permission {
+        :own(own) => (own, none)
+        :under(agreement) if agreement == deal.number => (deal.run, deal.tag().name)
+        else => continue
+      }
+
+      if run.0 == wanted.0 and run.1 <= wanted.1 and wanted.2 <= run.2 {
+        covering = (terms(run), under)
+      }
     }
 
     found.push((number, listed.title, covering, listed.is_cut))
@@ -116,11 +138,19 @@ fn Model.take_step(edit self, step: Step) {
     :cut_item(i) => if i < @list.size { @list[i].is_cut = true }
     :permit(i, span) => {
       var changed = @item_to_license(i) else return
-      changed.permissions.push(@run(span))
+      changed.permissions.push(:own(@run(span)))
       @list[i] = changed
     }
-    :correct(i, j, span) => @replace_permission(i, j, @run(span))
-    :withdraw(i, j) => @replace_permission(i, j, none)
+    :correct(i, j, span) => @replace_permission(i, j, :own(@run(span)))
+    :withdraw(i, j) => @replace_permission(i, j, :withdrawn)
+    :apply(numbers) => if numbers.all(i => @item_to_license(i) is not none) {
+      applied = PlainPermission.under(@deal.number)
+      for i in numbers {
+        if not @list[i].permissions.has(applied) { @list[i].permissions.push(applied) }
+      }
+    }
+    :correct_agreement(span) => @deal.run = @run(span)
+    :withdraw_agreement => @deal.number += 1
     :ask(_) if @screenings.size == 500 => return
     :ask(span) => @screenings.push((@run(span), :waiting))
     :clear(i) => if i < @screenings.size and not @has_gap(@screenings[i].0) {
@@ -191,10 +221,15 @@ fn Model.item_to_license(self, i: Int) -> PlainItem? {
   if @is_playing(i) { @list[i] } else { @item(i) }
 }
 
-fn Model.replace_permission(edit self, i: Int, j: Int, run: Run?) {
+fn Model.replace_permission(edit self, i: Int, j: Int, next: PlainPermission) {
   var changed = @item_to_license(i) else return
-  if j >= changed.permissions.size or changed.permissions[j] is none { return }
-  changed.permissions[j] = run
+  match (changed.permissions.get(j) else return) {
+    :own(_) => {}
+    :under(agreement) if agreement == @deal.number and next is :withdrawn => {}
+    else => return
+  }
+
+  changed.permissions[j] = next
   @list[i] = changed
 }
 
@@ -225,6 +260,17 @@ fn take_step(edit film: Film, model: Model, step: Step) {
     :permit(i, span) => film.record_permission(i, terms(model.run(span)), now)
     :correct(i, j, span) => film.correct_permission(i, j, terms(model.run(span)), now)
     :withdraw(i, j) => film.withdraw_permission(i, j, now)
+    :apply(numbers) => {
+      _ = film.apply_agreement(
+        numbers.map(i => Int(i)),
+        model.deal.tag(),
+        terms(model.deal.run),
+        now,
+      )
+    }
+    :correct_agreement(span) =>
+      film.amend_agreement(model.deal.tag(), :correct(terms(model.run(span))), now)
+    :withdraw_agreement => film.amend_agreement(model.deal.tag(), :withdraw, now)
     :ask(span) => {
       event: Text = "Event {film.screenings.size}"
       _ = film.ask(Request { event, occasion: occasion(model.run(span)) }, now)
@@ -238,7 +284,12 @@ fn take_step(edit film: Film, model: Model, step: Step) {
 }
 
 fn line(finding: Finding) -> Line {
-  covering = if finding.verdict is :covered(named, _) { some(copy named) } else { none }
+  covering = if finding.verdict is :covered(named, under) {
+    some((copy named, copy under))
+  } else {
+    none
+  }
+
   (finding.number, finding.details.title, covering, finding.is_cut)
 }
 
@@ -329,6 +380,25 @@ test "no order of steps during a run hides a work that played" {
   for order in 0..7.pow(5) {
     steps = List.filled_by(5, i => copy moves[order / 7.pow(i) % 7])
     compare_with_model([Step.add_item, :ask(run)] + steps + List.filled(3, Step.next_day))
+  }
+}
+
+test "every order of changes to an agreement, during a run and after it, agrees with the model" {
+  run = Span { place: :home, start: 0, extra_days: 1 }
+  cleared: List<Step> = [:add_item, :add_item, :apply([0, 1]), :ask(run), :clear(0), :next_day]
+  moves: List<Step> = [
+    :apply([0, 1]),
+    :correct_agreement(tonight),
+    :correct_agreement(Span { ..run, place: :east }),
+    :withdraw_agreement,
+    :withdraw(0, 0),
+    :correct(1, 0, run),
+    :cut_item(0),
+    :clear(0),
+    :next_day,
+  ]
+  for order in 0..9.pow(4) {
+    compare_with_model(cleared + List.filled_by(4, i => copy moves[order / 9.pow(i) % 9]))
   }
 }
 

@@ -1,0 +1,60 @@
+// What a student can learn through an agreement that their film shares with another's.
+import calls { Seen }
+import server/scenarios { checkpoint, wait }
+import server/two_worlds
+import ./agreements { School, apply_to, both_cleared, history_lines, record_agreement, tern_terms }
+import ./amendments { amend, ending }
+import ./decisions { send_clear }
+import ./items { shown_item }
+import ./main { play }
+import ./permissions { first_permission, rescope, scope }
+import ./screenings { report }
+
+with scenarios
+
+test "nothing that a student gets shows an agreement's other uses, or other agreements" {
+  set_time_limit(20m)
+  two_worlds.run(play, worlds => {
+    School { ann, rita, tide, kiln, tern, .. } = School()
+    _ = worlds.secretly(owner: rita, outsiders: [ann], () => {
+      apply_to(rita, tern, [shown_item(rita, kiln, 0)])
+      send_clear(rita, kiln)
+      amend(rita, tern, ending("2027-11-30"))
+      amend(rita, tern, ending("2027-12-31"))
+      rita.post_call(Server.agreements.record("Gull", tern_terms()))
+    })
+
+    apply_to(rita, tern, [
+      shown_item(rita, tide, 0),
+      shown_item(rita, kiln, 0),
+      shown_item(rita, tide, 1),
+    ])
+    send_clear(rita, tide)
+    amend(rita, tern, ending("2027-03-03"))
+    amend(rita, tern, :withdraw)
+    apply_to(rita, record_agreement(rita, "Auk"), [shown_item(rita, tide, 0)])
+
+    // The outsider copies these calls, since it can't guess the numbers in them.
+    permission = first_permission(ann, tide, 0)
+    expect rescope(ann, permission, scope([:worldwide])) fails _
+    expect ann.send(Server.permissions.withdraw(Seen.of(permission))) fails _
+    ann.send(Server.screenings.withdraw(Seen.of(report(ann, tide).review.screening)))
+    ann.send(Server.screenings.ask_again(Seen.of(report(ann, tide).review.screening)))
+  })
+}
+
+test "a student's history, reasons and mail name nothing of another film" {
+  play(() => {
+    since = checkpoint()
+    School { ann, rita, tide, tern, .. } = both_cleared()
+    wait(10s)
+    amend(rita, tern, each(ending("2027-03-03"), :withdraw))
+    wait(10s)
+    mail = since.outgoing_calls("MAIL ann@example.com").map(it => copy it.body)
+    expect mail.count(it => it.contains("Tern 2027")) == 1
+    for text in history_lines(ann, tide) + mail + [report(ann, tide).remark] {
+      for secret in ["Kiln", "Ember", "Kyoto"] { expect not text.contains(secret) }
+      expect not text.words().list().has("bo")
+    }
+  })
+}
