@@ -24,7 +24,10 @@ pub data Terms { grantor: Name, scope: Scope, conditions: Remark = "" }
 // The order in which countries and kinds were chosen means nothing.
 pub fn Terms.says_same(self, other: Terms) -> Bool {
   (own, theirs) = (@scope, other.scope)
-  Terms { ..self, scope: Scope { ..own, territories: theirs.territories, showings: theirs.showings } } == other
+  Terms {
+    ..self,
+    scope: Scope { ..own, territories: theirs.territories, showings: theirs.showings },
+  } == other
     and Set.of(own.territories) == Set.of(theirs.territories)
     and Set.of(own.showings) == Set.of(theirs.showings)
 }

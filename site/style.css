@@ -105,6 +105,12 @@ form > hr { margin: 0 }
 .mark svg { flex: none; margin-block-start: 0.15em; color: var(--success) }
 .mark.unmet, .mark.unmet svg { color: var(--destructive); font-weight: 600 }
 
+/* Agreements */
+.terms { display: grid; gap: 0.5rem; justify-items: start; align-content: start }
+.terms > * { margin-block: 0 }
+.terms h4 { font: inherit; font-weight: 600; overflow-wrap: anywhere }
+.search-form { display: grid; grid-template-columns: minmax(0, 28rem) auto; gap: 0.5rem; align-items: end; justify-content: start }
+
 /* Notes look like a legal pad, so that nobody mistakes them for what the student sees. */
 .card.notes { background: var(--warning-soft) }
 .notes h2 { display: flex; align-items: center; gap: 0.4rem }

@@ -124,12 +124,25 @@ pub fn agreement(db: State, rank: Int, id: Str) -> Agreement {
   agreements(db, rank).get(id) else fail calls.not_found()
 }
 
+// The ids of other people's films, newest first, apart from disabled students'.
+pub fn films_to_search(db: State, accounts: Members, user: User) -> List<Text> {
+  var ids = List<Text>()
+  for row in db.films.all().reversed() {
+    student_id = row.value().owner
+    if student_id != user.id and accounts.get(student_id)?.disabled != true { ids.push(row.key()) }
+  }
+
+  ids
+}
+
 // Opens a film for a change to a whole agreement. It's none if no item there has the agreement.
 pub fn film_to_amend(db: State, user_id: Str, rank: Int, id: Str, agreement_id: Str) -> OpenFilm? {
   open = read_film(db, user_id, rank, id) else fail calls.not_found()
   if not open.film.has_agreement(agreement_id) { return none }
   if open.side is :student {
-    fail calls.forbidden("This agreement is on an item of your own film, so another adviser has to do that.")
+    fail calls.forbidden(
+      "This agreement is on an item of your own film, so another adviser has to do that."
+    )
   }
 
   open

@@ -1,14 +1,18 @@
 // The school's standing agreements, which only advisers may list, record or apply.
 import calls { CallError }
+import unicode
 import server/backend { Tx, User }
+import server/members { Members }
 import ../share/details { Terms }
 import ../share/text_limits { Name }
 import ./access
+import ./account
 import ./filing
 import ./items { ShownItem }
 import ./model/agreement { Agreement }
-import ./model/item { AgreementTag }
-import ./state { State }
+import ./model/calendar { Stamp }
+import ./model/item { AgreementTag, Item }
+import ./state { database, State }
 
 // An agreement as an adviser saw it.
 pub data ShownAgreement {
@@ -39,6 +43,75 @@ export query list(user: User, db: State) -> List<ShownAgreement> {
 
   rows.map(((id, saved)) => ShownAgreement(id, saved))
 }
+
+pub data UsingItem { key number: Int, title: Text, is_cut: Bool }
+pub data UsingFilm { key id: Text, title: Text, student: Text, items: List<UsingItem> }
+
+// `is_on_own_film` says that another adviser has to correct or withdraw it.
+pub data AgreementPage { agreement: ShownAgreement, films: List<UsingFilm>, is_on_own_film: Bool }
+
+export query one(user: User, db: State, id: Text) -> AgreementPage {
+  saved = access.agreement(db, user.role, id)
+  var films = List<UsingFilm>(), is_on_own_film = false
+  for film_id in db.films_under(id) {
+    open = access.film(db, user, film_id)
+    var items = List<UsingItem>()
+    for number, item in open.film.items {
+      if relies_on(item, id, saved) {
+        items.push(UsingItem { number, title: item.details.title, is_cut: not item.is_in_film() })
+      }
+    }
+
+    if items.is_empty() { continue }
+    student = account.name_of(db, open.student_id)
+    films.push(UsingFilm { id: film_id, title: open.film.details.title, student, items })
+    if open.side is :student { is_on_own_film = true }
+  }
+
+  AgreementPage { agreement: ShownAgreement(id, saved), films, is_on_own_film }
+}
+
+// Whether the item has the agreement, or had it when that was withdrawn.
+fn relies_on(item: Item, id: Str, saved: Agreement) -> Bool {
+  ended = saved.withdrawn_at else return item.has_agreement(id)
+  item.permissions.any(it => it.agreement?.id == id and it.withdrawn_on == Stamp.at(ended))
+}
+
+pub data Candidate { item: ShownItem, film_title: Text, student: Text }
+
+// `revision` is the agreement's, to pass to `apply`.
+pub data Candidates { revision: Int, found: List<Candidate>, has_more: Bool }
+
+const max_candidates = 200
+
+// Finds items that the agreement could be applied to. A query that takes the State can't read the
+// accounts, so this fetches both.
+export query search(user: User, id: Text, text: Text) -> Candidates {
+  candidates(user, database.state(), database.members(), id, text)
+}
+
+pub fn candidates(user: User, db: State, accounts: Members, id: Str, text: Str) -> Candidates {
+  (revision, wanted) = (in_force(db, user.role, id).revision, unicode.name_key(text))
+  var found = List<Candidate>()
+  for film_id in access.films_to_search(db, accounts, user) {
+    open = access.film(db, user, film_id)
+    film_title = open.film.details.title
+    is_wanted_film = mentions(film_title, wanted)
+    for number, item in open.film.items {
+      is_wanted = is_wanted_film
+        or mentions(item.details.title, wanted)
+        or mentions(item.details.holder, wanted)
+      if not is_wanted or not item.is_in_film() or item.has_agreement(id) { continue }
+      if found.size == max_candidates { return Candidates { revision, found, has_more: true } }
+      student = account.name_of(db, open.student_id)
+      found.push(Candidate { item: ShownItem(film_id, number, item), film_title, student })
+    }
+  }
+
+  Candidates { revision, found, has_more: false }
+}
+
+fn mentions(text: Str, wanted_key: Str) -> Bool { unicode.name_key(text).contains(wanted_key) }
 
 // Returns the new agreement's id.
 export mutation record(edit db: State, edit tx: Tx, name: Name, terms: Terms) -> Text {

@@ -1,6 +1,6 @@
 import calls { Seen }
-import test_tabs { css, role }
-import server/scenarios { TestClient }
+import test_tabs { BrowserTab, css, role }
+import server/scenarios { TestClient, wait }
 import ../share/coverage { Scope, day, festival }
 import ../share/details { ItemDetails }
 import ../share/status { Status }
@@ -11,7 +11,7 @@ import ./films { add_film }
 import ./history
 import ./items { add_item, retitle, shown_item }
 import ./main { play }
-import ./people { invited }
+import ./people { id_of, invited }
 import ./permissions { first_permission, permit, rescope, scope }
 import ./runs { cut, gaps }
 import ./screenings { report, request, statuses }
@@ -114,6 +114,8 @@ test "an adviser records an agreement, under a name that no other has" with test
     expect tab.is_visible("An agreement that's in force already has that name.")
     tab.type("Name, which can't be changed later", "Tern 2027")
     tab.click("Record agreement")
+    expect tab.texts(css("h1")) == ["Tern 2027"] and tab.is_visible("There are none.")
+    tab.back()
     expect tab.texts(css("td")) == [
       "Tern 2027", "Tern Library", "France Online", "Feb 1 – Dec 31, 2027", "In force",
       "Gull", "Tern Library", "Worldwide Festival", "From Jan 1, 2027, with no end", "In force",
@@ -258,5 +260,103 @@ test "an agreement that's applied after a screening is over doesn't cover it" {
     wait_until("04T23:00")
     apply_to(school.rita, school.tern, school.all_three())
     expect gaps(school.ann, school.tide) == ["Blue Hour", "Slack Water"]
+  })
+}
+
+fn found_titles(adviser: TestClient, id: Str, text: Str) -> List<Text> {
+  adviser.send(Server.agreements.search(id, text)).found.map(it => Text(it.item.details.title))
+}
+
+test "the search goes by part of a title, a holder or a film's title, whatever its capitals" {
+  play(() => {
+    School { ann, rita, tide, tern, .. } = School()
+    ann.send(Server.items.add(tide, ItemDetails { title: "Été", usage: "Like a tern" }))
+    expect found_titles(rita, tern, "tern") == ["Ember", "Blue Hour", "Slack Water"]
+    expect found_titles(rita, tern, "K WAT") == ["Slack Water"]
+    expect found_titles(rita, tern, " iln ") == ["Ember"]
+    expect found_titles(rita, tern, "éTÉ") == ["Été"]
+    expect found_titles(rita, tern, "Hour Tern") == []
+    expect found_titles(ann, tern, "tern") fails e and e.kind is :forbidden
+    expect ann.send(Server.agreements.one(tern)) fails e and e.kind is :forbidden
+  })
+}
+
+test "it leaves out what's cut or has the agreement, and the adviser's own and disabled students' films" {
+  play(() => {
+    (School { ann, bo, rita, tide, tern, .. }, admin) = (School(), signed_in("admin"))
+    apply_to(rita, record_agreement(rita, "Gull"), [shown_item(rita, tide, 0)])
+    each(cut(ann, tide, 1), apply_to(rita, tern, [shown_item(rita, tide, 1)]))
+    admin.send(Server.people.set_role(id_of(admin, "bo"), :adviser))
+    expect found_titles(rita, tern, "tern") == ["Ember", "Blue Hour"]
+    expect found_titles(bo, tern, "tern") == ["Blue Hour"]
+    admin.send(Server.people.set_disabled(id_of(admin, "ann"), true))
+    expect found_titles(rita, tern, "tern") == ["Ember"]
+  })
+}
+
+test "it shows up to 200, and says if there are more" with test_tabs {
+  set_time_limit(2m)
+  play(() => {
+    School { ann, rita, tern, .. } = School()
+    for _ in 0..10 {
+      film = add_film(ann, "Reel")
+      for _ in 0..20 { add_item(ann, film, "Track") }
+    }
+
+    exact = rita.send(Server.agreements.search(tern, "reel"))
+    expect exact.found.size == 200 and not exact.has_more
+
+    tab = rita.open_tab("/agreements/{tern}")
+    find(tab, "e")
+    expect tab.has_text(css(".alert"), "There are more than these 200.")
+    tab.click(css("thead input"))
+    tab.click("Apply to 200 items")
+    expect tab.count(css(".alert")) == 0 and found_titles(rita, tern, "e").size == 3
+  })
+}
+
+fn find(tab: BrowserTab, text: Str) {
+  tab.type(css("input[name=text]"), text)
+  tab.click("Find items")
+}
+
+test "an adviser ticks what they find and applies it, and the page lists it by film"
+    with test_tabs {
+  play(() => {
+    school = School()
+    tab = school.rita.open_tab("/agreements")
+    tab.click("Tern 2027")
+    expect tab.texts(css(".terms li")) == ["Worldwide", "Festival", "Jan 1 – Dec 31, 2027"]
+    find(tab, "tern")
+    expect tab.is_disabled("Apply to 0 items")
+    tab.click("Select Slack Water")
+    tab.click("Apply to 1 item")
+    expect school.permission_counts() == [0, 1, 0]
+
+    tab.click(css("thead input"))
+    tab.click("Apply to 2 items")
+    expect tab.is_visible("No item that lacks this agreement matches.")
+    cut(school.ann, school.tide)
+    tab.reload()
+    expect tab.texts(css(".uses td"))
+      == ["Kiln", "bo", "Ember", "Low Tide", "ann", "Blue Hour (cut) · Slack Water"]
+  })
+}
+
+test "the page says which item was edited after it was ticked, and unticks it" with test_tabs {
+  play(() => {
+    school = School()
+    tab = school.rita.open_tab("/agreements/{school.tern}")
+    find(tab, "tern")
+    tab.click(css("thead input"))
+    retitle(school.bo, shown_item(school.bo, school.kiln, 0), "Ash")
+    wait(10s)
+    tab.click("Apply to 3 items")
+    expect tab.is_visible(
+      "Nothing was applied. “Ember”, in Kiln, has been edited since you saw it."
+    )
+    expect school.permission_counts() == [0, 0, 0] and not tab.is_checked("Select Ash")
+    tab.click("Apply to 2 items")
+    expect school.permission_counts() == [1, 1, 0]
   })
 }

@@ -316,3 +316,15 @@ test "a withdrawal reaches every film or none, whatever fails" {
     }
   })
 }
+
+test "a withdrawn agreement shows the items that had it until then" {
+  play(() => {
+    School { rita, kiln, tern, .. } = both_cleared()
+    rita.send(Server.permissions.withdraw(Seen.of(first_permission(rita, kiln, 0))))
+    films = rita.send(Server.agreements.one(tern)).films
+    expect films.map(it => (Text(it.title), Int(it.items.size))) == [("Low Tide", 2)]
+    wait(1s)
+    amend(rita, tern, :withdraw)
+    expect rita.send(Server.agreements.one(tern)).films == films
+  })
+}

@@ -16,7 +16,13 @@ pub fn ShownItem.new(film_id: Str, number: Int, item: Item) -> ShownItem {
 }
 
 // `under` is its agreement's name.
-pub data ShownPermission { film_id: Text, item_number: Int, key number: Int, terms: Terms, under: Text? = none }
+pub data ShownPermission {
+  film_id: Text,
+  item_number: Int,
+  key number: Int,
+  terms: Terms,
+  under: Text? = none,
+}
 
 pub data ListedItem {
   item: ShownItem,

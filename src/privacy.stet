@@ -7,7 +7,7 @@ import server/members { Members }
 import ../share/coverage { Occasion }
 import ../share/text_limits { NoteText }
 import ./account
-import ./agreements { ShownAgreement }
+import ./agreements { AgreementPage, Candidates, ShownAgreement }
 import ./amendments { Preview }
 import ./desk { Desk }
 import ./films { FilmPage, FilmSummary, OwnFilm }
@@ -37,6 +37,8 @@ type Reply =
   | done
   | text(Text)
   | agreements(List<ShownAgreement>)
+  | agreement(AgreementPage)
+  | candidates(Candidates)
   | preview(Preview)
   | desk(Desk?)
   | films(List<FilmSummary>)
@@ -57,6 +59,8 @@ type Reply =
 pub type Query =
   | my_name
   | agreements
+  | agreement(id: Text)
+  | search(accounts: Members, id: Text, text: Text)
   | preview(id: Text, amendment: Amendment)
   | desk(Members)
   | films
@@ -73,6 +77,8 @@ fn ask(db: State, user: User, now: Now, film_id: Text, query: Query) -> Reply {
   match query {
     :my_name => Reply.text(account.my_name(user, db))
     :agreements => :agreements(agreements.list(user, db))
+    :agreement(id) => :agreement(agreements.one(user, db, id))
+    :search(accounts, id, text) => :candidates(agreements.candidates(user, db, accounts, id, text))
     :preview(id, amendment) => :preview(amendments.preview(user, db, now, id, amendment))
     :desk(accounts) => :desk(desk.for_user(user, db, accounts, now))
     :films => :films(films.list(user, db, now))

@@ -2,9 +2,9 @@
 import editing { Draft }
 import fields
 import icons { Icon }
+import router
 import extra/data_table
 import ../../share/details { Terms }
-import ../../share/text_limits { Name }
 import ../../src/agreements
 import ./layout { Field, FormButtons, FormDialog, Shell, TwoLines }
 import ./permission_forms { TermsFields }
@@ -39,7 +39,9 @@ view AgreementsScreen() at "/agreements" in Shell {
   live columns = [
     data_table.column("name", "Agreement", sortable: false, cell_class: "wrap"),
     data_table.column("grantor", "Granted by", sortable: false, cell_class: "wrap"),
-    data_table.column("countries", "Where", sortable: false, cell_class: "wrap", also_shows: ["showings"]),
+    data_table.column("countries", "Where", sortable: false, cell_class: "wrap", also_shows: [
+      "showings",
+    ]),
     data_table.column("period", "When", sortable: false),
     data_table.column("is_withdrawn", "Status", sortable: false, cell_class: "card-top"),
   ]
@@ -48,13 +50,18 @@ view AgreementsScreen() at "/agreements" in Shell {
 
   <title>"Agreements"</title>
   <header>
-    <hgroup><h1>"Agreements"</h1><p>"Standing deals, with the first to run out at the top."</p></hgroup>
-    <button class="primary" on.click={@is_adding = true}><Icon name={icons.plus}/>"Record an agreement"</button>
+    <hgroup>
+      <h1>"Agreements"</h1><p>"Standing deals, with the first to run out at the top."</p>
+    </hgroup>
+    <button class="primary" on.click={@is_adding = true}>
+      <Icon name={icons.plus}/>"Record an agreement"
+    </button>
   </header>
   <div><data_table.Search table={@table}/></div>
   <data_table.Table table={@table} label="Agreements" empty="No agreement has been recorded yet.">
     view cell(line, field) {
       match field {
+        "name" => <a class="row-link" href="/agreements/{line.id}">{line.name}</a>
         "countries" => <TwoLines first={line.countries} second={line.showings}/>
         "is_withdrawn" => <AgreementBadge is_withdrawn={line.is_withdrawn}/>
         else => "{@table.cell_text(line, field)}"
@@ -66,7 +73,11 @@ view AgreementsScreen() at "/agreements" in Shell {
 }
 
 pub view AgreementBadge(is_withdrawn: Bool) {
-  if is_withdrawn { <span class="badge">"Withdrawn"</span> } else { <span class="badge success">"In force"</span> }
+  if is_withdrawn {
+    <span class="badge">"Withdrawn"</span>
+  } else {
+    <span class="badge success">"In force"</span>
+  }
 }
 
 view NewAgreementDialog(on.close) {
@@ -77,11 +88,17 @@ view NewAgreementDialog(on.close) {
       edits={edit @draft}
       key="new"
       on.submit={
-        _ = await Server.agreements.record(form)
-        on.close()
+        id = await Server.agreements.record(form)
+        router.push("/agreements/{id}")
       }
     >
-      <Field label="Name, which can't be changed later" name="name" required autofocus autocomplete="off"/>
+      <Field
+        label="Name, which can't be changed later"
+        name="name"
+        required
+        autofocus
+        autocomplete="off"
+      />
       <TermsFields terms={edit @draft}/>
       <FormButtons label="Record agreement" on.cancel={on.close()}/>
     </form>

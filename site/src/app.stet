@@ -4,6 +4,7 @@ import calls { CallError }
 import site
 import ./layout { Layout }
 import ./account_screen
+import ./agreement_screen
 import ./agreements_screen
 import ./check_screen
 import ./film_screen

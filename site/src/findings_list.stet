@@ -23,7 +23,12 @@ pub view FindingsList(findings: List<Finding>, occasion: Occasion, actions: view
         }
       </ItemHeading>
       match finding.verdict {
-        :covered(terms, under) => <Comparison terms={terms} under={under} shortfalls={[]} occasion={occasion}/>
+        :covered(terms, under) => <Comparison
+          terms={terms}
+          under={under}
+          shortfalls={[]}
+          occasion={occasion}
+        />
         :gap(misses) => <Misses misses={misses} occasion={occasion}/>
       }
       actions(finding)
@@ -53,7 +58,12 @@ view Misses(misses: List<Miss>, occasion: Occasion) {
     <p class="permission"><Mark is_met={false}>"No permission on record"</Mark></p>
   }
   for i, miss in misses key i {
-    <Comparison terms={miss.terms} under={miss.under} shortfalls={miss.shortfalls} occasion={occasion}/>
+    <Comparison
+      terms={miss.terms}
+      under={miss.under}
+      shortfalls={miss.shortfalls}
+      occasion={occasion}
+    />
   }
   if misses.size > 1 {
     <p class="permission muted">"Permissions don't add up. One of them has to cover it all."</p>

@@ -36,7 +36,9 @@ pub view Shell(children: view()) in Layout {
         <nav>
           <NavLink to="/" section="" label="Desk"><Icon name={icons.inbox}/></NavLink>
           <NavLink to="/films" section="films" label="Films"><Icon name={icons.film}/></NavLink>
-          <NavLink to="/agreements" section="agreements" label="Agreements"><Icon name={icons.handshake}/></NavLink>
+          <NavLink to="/agreements" section="agreements" label="Agreements">
+            <Icon name={icons.handshake}/>
+          </NavLink>
           <NavLink to="/people" section="people" label="People"><Icon name={icons.users}/></NavLink>
         </nav>
       }

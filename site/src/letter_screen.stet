@@ -86,8 +86,11 @@ view Letter(report: ScreeningReport, credits: List<Credit>) {
 
 view CreditRow(credit: Credit) {
   Credit { details, is_cut, terms, under } = credit
+
   <div class="permission">
-    <h3>"{details.medium.label}: {details.title}, by permission of {wording.source(terms, under)}"</h3>
+    <h3>
+      "{details.medium.label}: {details.title}, by permission of {wording.source(terms, under)}"
+    </h3>
     if is_cut { <p>"Cut from the film during the run."</p> }
     if not details.usage.is_blank() { <p class="muted typed">{details.usage}</p> }
     <ScopeFacts scope={terms.scope}/>

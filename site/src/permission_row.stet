@@ -3,6 +3,7 @@ import calls
 import icons { Icon }
 import widgets/dialog
 import ../../share/coverage { Scope }
+import ../../share/details { Terms }
 import ../../src/items { ShownPermission }
 import ../../src/permissions
 import ./permission_forms { PermissionEditor }
@@ -58,6 +59,13 @@ pub view PermissionRow(permission: ShownPermission, may_change: Bool) {
   if @is_editing {
     <PermissionEditor permission={permission} on.close={@is_editing = false}/>
   }
+}
+
+// An agreement's terms, apart from any item.
+pub view TermsFacts(terms: Terms) {
+  <h4>"Permission from {terms.grantor}"</h4>
+  <ScopeFacts scope={terms.scope}/>
+  <Conditions text={terms.conditions}/>
 }
 
 pub view ScopeFacts(scope: Scope) {
