@@ -1,6 +1,7 @@
 // Times are UTC. `School` has the cast.
 import calls { Edit, Seen }
 import tasks
+import test_tabs { css }
 import server/scenarios { Checkpoint, TestClient, checkpoint, kill, start, wait }
 import ../share/coverage { Scope, day }
 import ../share/details { FilmDetails, Terms }
@@ -326,5 +327,105 @@ test "a withdrawn agreement shows the items that had it until then" {
     wait(1s)
     amend(rita, tern, :withdraw)
     expect rita.send(Server.agreements.one(tern)).films == films
+  })
+}
+
+const anns_line = "Low Tide, by ann Nuit Courte · France · Festival · Mar 2 – Mar 4, 2027"
+const bos_line = "Kiln, by bo Kyoto · Japan · Festival · Jun 10 – Jun 12, 2027"
+
+test "the page shows what a correction would reopen, and afresh if the agreement changes"
+    with test_tabs {
+  play(() => {
+    school = both_cleared()
+    tab = school.rita.open_tab("/agreements/{school.tern}")
+    tab.click("Correct terms")
+    tab.click("Review")
+    expect tab.is_visible("No screening would be reopened.")
+    tab.click("Go back")
+    tab.type("Last day, if it ends", "2027-06-11")
+    tab.click("Review")
+    expect tab.texts(css(".reopenings li")) == [bos_line]
+
+    amend(school.sam, school.tern, ending("2027-11-30"))
+    wait(10s)
+    tab.click("Correct it")
+    expect tab.has_text(css("body"), "The agreement has changed since you saw it.")
+    expect tab.texts(css("dialog .terms li:last-child"))
+      == ["Jan 1 – Nov 30, 2027", "Jan 1 – Jun 11, 2027"]
+    expect school.statuses() == [:cleared, :cleared]
+
+    tab.click("Correct it")
+    expect school.statuses() == [:cleared, :reopened] and tab.count(css("dialog")) == 0
+    expect tab.texts(css(".terms li:last-child")) == ["Jan 1 – Jun 11, 2027"]
+  })
+}
+
+test "the page shows what a withdrawal would reopen, and afresh if that changes" with test_tabs {
+  play(() => {
+    school = both_cleared()
+    School { rita, sam, kiln, tern, .. } = school
+    permit(rita, kiln, 0, scope([:japan]))
+    tab = rita.open_tab("/agreements/{tern}")
+    tab.click("Withdraw agreement")
+    expect tab.texts(css(".reopenings li")) == [anns_line]
+
+    sam.send(
+      Server.permissions.withdraw(Seen.of(sam.send(Server.items.list(kiln))[0].permissions[1]))
+    )
+    wait(10s)
+    tab.click("Withdraw it")
+    expect tab.is_visible("The screenings that this would reopen have changed since you saw them.")
+    expect tab.texts(css(".reopenings li")) == [anns_line, bos_line]
+    tab.click("Withdraw it")
+    expect school.statuses() == [:reopened, :reopened]
+    expect tab.texts(css(".badge")) == ["Withdrawn"]
+      and tab.count(css("main > header button, .candidates")) == 0
+  })
+}
+
+test "the page doesn't offer a change to an adviser whose own film has the agreement"
+    with test_tabs {
+  play(() => {
+    (School { bo, kiln, tern, .. }, admin) = (both_cleared(), signed_in("admin"))
+    admin.send(Server.people.set_role(id_of(admin, "bo"), :adviser))
+    cut(bo, kiln)
+    tab = bo.open_tab("/agreements/{tern}")
+    expect tab.count(css("main > header button")) == 0
+      and tab.has_text(css("main"), "another adviser has to")
+    expect previewed(bo, tern, :withdraw) fails e and e.kind is :forbidden
+  })
+}
+
+test "an adviser who searched before a correction is told so, and can then apply it"
+    with test_tabs {
+  play(() => {
+    school = School()
+    tab = school.rita.open_tab("/agreements/{school.tern}")
+    tab.click("Find items")
+    tab.click(css("thead input"))
+    amend(school.sam, school.tern, ending(""))
+    wait(10s)
+    tab.click("Apply to 3 items")
+    expect tab.has_text(css(".candidates"), "The agreement has changed since you saw it.")
+    expect school.permission_counts() == [0, 0, 0]
+    tab.click("Apply to 3 items")
+    expect school.permission_counts() == [1, 1, 1]
+  })
+}
+
+test "a correction that's being typed doesn't undo someone else's" with test_tabs {
+  play(() => {
+    School { rita, sam, tern, .. } = School()
+    tab = rita.open_tab("/agreements/{tern}")
+    tab.click("Correct terms")
+    tab.type("Granted by", "Tern Music")
+    amend(sam, tern, ending("2027-11-30"))
+    wait(10s)
+    tab.click("Review")
+    expect not tab.is_visible("Correct it")
+    tab.click("Review")
+    tab.click("Correct it")
+    expect shown_agreement(rita, tern).terms
+      == Terms { ..tern_terms(last_day: "2027-11-30"), grantor: "Tern Music" }
   })
 }

@@ -4,6 +4,7 @@ import extra/data_table
 import ../../src/agreements { UsingFilm }
 import ./agreement_search { ItemSearch }
 import ./agreements_screen { AgreementBadge }
+import ./amendment_forms { AmendButtons }
 import ./layout { BackLink, Shell }
 import ./permission_row { TermsFacts }
 
@@ -17,12 +18,20 @@ view AgreementScreen(id: Text) at "/agreements/{id}" in Shell {
       <BackLink to="/agreements" label="Agreements"/>
       <h1 class="typed">{@agreement.name}</h1>
     </hgroup>
+    if not @page.is_on_own_film { <AmendButtons agreement={@agreement}/> }
   </header>
   <div class="card terms">
     <AgreementBadge is_withdrawn={@agreement.is_withdrawn}/>
     <TermsFacts terms={@agreement.terms}/>
   </div>
-  if not @agreement.is_withdrawn { <ItemSearch id={id}/> }
+  if not @agreement.is_withdrawn {
+    if @page.is_on_own_film {
+      <p class="muted">
+        "It's on an item of your own film, so another adviser has to correct or withdraw it."
+      </p>
+    }
+    <ItemSearch id={id}/>
+  }
   <section class="uses">
     <h2>
       if @agreement.is_withdrawn {
