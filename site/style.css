@@ -109,6 +109,7 @@ form > hr { margin: 0 }
 .terms { display: grid; gap: 0.5rem; justify-items: start; align-content: start }
 .terms > * { margin-block: 0 }
 .terms h4 { font: inherit; font-weight: 600; overflow-wrap: anywhere }
+.agreement-choice { margin-block-end: 1rem }
 .reopenings { max-height: 35vh; overflow-y: auto; overflow-wrap: anywhere }
 .search-form { display: grid; grid-template-columns: minmax(0, 28rem) auto; gap: 0.5rem; align-items: end; justify-content: start }
 

@@ -360,3 +360,31 @@ test "the page says which item was edited after it was ticked, and unticks it" w
     expect school.permission_counts() == [1, 1, 0]
   })
 }
+
+test "an agreement can be chosen wherever a permission can be recorded" with test_tabs {
+  play(() => {
+    school = School()
+    School { ann, rita, tide, tern, .. } = school
+    wait_until("03T09:00")
+    cut(ann, tide, 1)
+    for (address, title) in [
+      (Text("/films/{tide}"), "Blue Hour"),
+      (Text("/films/{tide}/screenings/0"), "Slack Water"),
+      (Text("/?tray=to_chase"), "Ember"),
+    ] {
+      tab = rita.open_tab(address)
+      tab.click("Record a permission for {title}")
+      tab.type("Under an agreement", tern)
+      expect tab.texts(css("dialog li")) == ["Worldwide", "Festival", "Jan 1 – Dec 31, 2027"]
+      tab.click("Apply agreement")
+      expect tab.count(css("dialog")) == 0
+    }
+
+    expect school.permission_counts() == [1, 1, 1]
+    run = rita.open_tab("/films/{tide}/screenings/0")
+    run.click("Change its permissions")
+    run.click("Take off Tern 2027")
+    run.click("Take it off")
+    expect school.permission_counts() == [1, 0, 1]
+  })
+}

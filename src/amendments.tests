@@ -12,7 +12,7 @@ import ./agreements {
 }
 import ./days { wait_until }
 import ./decisions { send_clear }
-import ./items { add_item, shown_item }
+import ./items { add_item, retitle, shown_item }
 import ./main { play }
 import ./people { id_of }
 import ./permissions { first_permission, permit, rescope, scope }
@@ -427,5 +427,31 @@ test "a correction that's being typed doesn't undo someone else's" with test_tab
     tab.click("Correct it")
     expect shown_agreement(rita, tern).terms
       == Terms { ..tern_terms(last_day: "2027-11-30"), grantor: "Tern Music" }
+  })
+}
+
+test "an agreement that's chosen for one item is refused once if either has changed"
+    with test_tabs {
+  play(() => {
+    school = School()
+    School { bo, rita, sam, kiln, tern, .. } = school
+    amend(rita, record_agreement(rita, "Gull"), :withdraw)
+    tab = rita.open_tab("/films/{kiln}")
+    tab.click("Record a permission for Ember")
+    expect tab.texts(css("dialog option")) == ["No, it has its own terms", "Tern 2027"]
+    tab.type("Under an agreement", tern)
+
+    is_item = each(true, false)
+    if is_item { retitle(bo, shown_item(bo, kiln, 0), "Ash") } else { amend(sam, tern, ending("")) }
+    wait(10s)
+    tab.click("Apply agreement")
+    expect tab.has_text(
+      css("dialog"),
+      if is_item { "has been edited" } else { "agreement has changed" },
+    )
+    expect tab.has_text(css("dialog"), if is_item { "Permission for Ash" } else { "with no end" })
+    expect school.permission_counts() == [0, 0, 0]
+    tab.click("Apply agreement")
+    expect school.permission_counts() == [0, 0, 1]
   })
 }

@@ -9,6 +9,7 @@ import ../../share/territory { Territory }
 import ../../share/text_limits { Name }
 import ../../src/items { ShownItem, ShownPermission }
 import ../../src/permissions
+import ./agreement_choice { AgreementChoice }
 import ./layout { Field, FormButtons, FormDialog, LongField }
 import ./territory_options
 
@@ -35,18 +36,20 @@ view NewPermissionDialog(item: ShownItem, seen: calls.Seen<ShownItem>, on.close)
   })
 
   <FormDialog title="Permission for {item.details.title}" on.close={on.close()}>
-    <form
-      edits={edit @draft}
-      key={item.number}
-      on.submit={
-        await Server.permissions.record(seen, form)
-        toasts.show("The permission has been recorded.", kind: :success)
-        on.close()
-      }
-    >
-      <TermsFields terms={edit @draft}/>
-      <FormButtons label="Record permission" on.cancel={on.close()}/>
-    </form>
+    <AgreementChoice key="{item.film_id}/{item.number}" item={item} on.close={on.close()}>
+      <form
+        edits={edit @draft}
+        key={item.number}
+        on.submit={
+          await Server.permissions.record(seen, form)
+          toasts.show("The permission has been recorded.", kind: :success)
+          on.close()
+        }
+      >
+        <TermsFields terms={edit @draft}/>
+        <FormButtons label="Record permission" on.cancel={on.close()}/>
+      </form>
+    </AgreementChoice>
   </FormDialog>
 }
 
