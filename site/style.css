@@ -110,7 +110,8 @@ form > hr { margin: 0 }
 .terms > * { margin-block: 0 }
 .terms h4 { font: inherit; font-weight: 600; overflow-wrap: anywhere }
 .agreement-choice { margin-block-end: 1rem }
-.reopenings { max-height: 35vh; overflow-y: auto; overflow-wrap: anywhere }
+.search-form > button { align-self: end }
+.reopenings { margin-block: 0; max-height: 35vh; overflow-y: auto; overflow-wrap: anywhere }
 .search-form { display: grid; grid-template-columns: minmax(0, 28rem) auto; gap: 0.5rem; align-items: end; justify-content: start }
 
 /* Notes look like a legal pad, so that nobody mistakes them for what the student sees. */

@@ -103,6 +103,7 @@ test "an adviser records an agreement, under a name that no other has" with test
     _ = record_agreement(adviser, "Gull", terms: tern_terms(last_day: ""))
 
     tab.click("Record an agreement")
+    expect tab.is_focused("Name, which can't be changed later")
     tab.type("Name, which can't be changed later", "gull")
     tab.type("Granted by", "Tern Library")
     tab.type("Countries", "France")

@@ -99,7 +99,10 @@ view NewAgreementDialog(on.close) {
         autofocus
         autocomplete="off"
       />
-      <TermsFields terms={edit @draft}/>
+      <TermsFields terms={edit @draft} autofocus={false}/>
+      <p class="muted">
+        "A student sees the name and the terms on each of their items that has it."
+      </p>
       <FormButtons label="Record agreement" on.cancel={on.close()}/>
     </form>
   </FormDialog>

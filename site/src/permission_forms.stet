@@ -73,8 +73,14 @@ pub view PermissionEditor(permission: ShownPermission, on.close) {
   </FormDialog>
 }
 
-pub view TermsFields(edit terms: Draft<Terms>) {
-  <Field label="Granted by" value={edit @terms.grantor} required autofocus autocomplete="off"/>
+pub view TermsFields(edit terms: Draft<Terms>, autofocus: Bool = true) {
+  <Field
+    label="Granted by"
+    value={edit @terms.grantor}
+    required
+    autofocus={autofocus}
+    autocomplete="off"
+  />
   <TerritoriesField chosen={edit @terms.scope.territories}/>
   <fieldset class="choices" form-part={edit @terms.scope.showings}>
     <legend>"Kinds of showing"</legend>
