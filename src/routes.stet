@@ -26,11 +26,17 @@ pub fn config() -> http.Config {
   }
 }
 
+// An agreement's routes work on all of its films at once, and are sent up to 200 whole items.
+const many_films = http.Options { max_body: 4 << 20, memory: 2 << 30, cpu: 60s }
+
 // A file's add_routes serves its queries and mutations.
 pub fn add(edit router: backend.Router) {
   account.add_routes(edit router)
-  agreements.add_routes(edit router)
-  amendments.add_routes(edit router)
+  router.with(many_films, group => {
+    agreements.add_routes(edit group)
+    amendments.add_routes(edit group)
+  })
+
   decisions.add_routes(edit router)
   desk.add_routes(edit router)
   films.add_routes(edit router)

@@ -1,5 +1,6 @@
 // What the server saves, and the rules that it follows. Rows are held in memory, and each change is
 // synced to a log on disk before the reply is sent.
+import system
 import time { Date }
 import server/members
 import server/private_rows { Private }
@@ -124,6 +125,9 @@ pub const store_options: saved_state.Options = saved_state.Options {
     names: :confirmed_emails,
     top_role: Role.admin.rank(),  // so that an admin who leaves can be removed by another
   },
+
+  // A change to an agreement rewrites all of its films, and mustn't be refused for their size.
+  max_change_bytes: system.no_limit,
 }
 
 pub State is saved_state.Stored {

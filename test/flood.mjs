@@ -3,44 +3,9 @@
 // one has, the advisers' desk and their list of films must still open. However many have, disabling
 // them must be enough. slow/flood.sh runs this with more.
 import assert from "node:assert/strict"
-import { spawn } from "node:child_process"
-import { mkdtempSync, rmSync } from "node:fs"
-import { tmpdir } from "node:os"
-import { join } from "node:path"
-import { setTimeout as sleep } from "node:timers/promises"
+import { invited, longest, play } from "./support/server.mjs"
 
-const { PROGRAM, URL: site, STRANGERS = 1 } = process.env
-const password = "a-long-password"
-const folder = mkdtempSync(join(tmpdir(), "flood-"))
-const settings = { DATA: folder, SMTP: "log", ADMIN_EMAIL: "admin@example.com", ADMIN_PASSWORD: password }
-const server = spawn(PROGRAM, { env: { ...process.env, ...settings }, timeout: 600_000 })
-const exited = new Promise(resolve => server.on("exit", resolve))
-let log = ""
-for (const stream of [server.stdout, server.stderr]) stream.on("data", text => { log += text })
-
-async function eventually(find) {
-  for (let tries = 0; tries < 300; tries++) {
-    const found = await find()
-    if (found) return found
-    await sleep(100)
-  }
-
-  assert.fail(`gave up waiting for ${find}\n${log}`)
-}
-
-// Returns a function that makes calls as one person, and throws if one is refused.
-function client() {
-  let cookie = ""
-  return async (name, input = {}) => {
-    const headers = { "content-type": "application/json", origin: site, cookie }
-    const reply = await fetch(`${site}/_calls/${name}`, { method: "POST", headers, body: JSON.stringify(input) })
-    cookie = reply.headers.getSetCookie().map(line => line.split(";")[0]).join("; ") || cookie
-    if (!reply.ok) throw Object.assign(new Error(`${name}: ${await reply.text()}`), { status: reply.status })
-    return reply.json()
-  }
-}
-
-const longest = count => "🎬".repeat(count)
+const { STRANGERS = 1 } = process.env
 const occasion = { territory: "france", showing: "festival", first_day: "9999-12-31", last_day: "9999-12-31" }
 
 async function addFilm(student) {
@@ -51,15 +16,6 @@ async function addFilm(student) {
 
   const details = { medium: "music", title: longest(200), holder: longest(200), usage: longest(2000) }
   for (let i = 0; i < 46; i++) await student("items/add", { film_id, details })
-}
-
-async function invited(adviser, name, email) {
-  const student = client(), since = log.length
-  await adviser("people/invite", { name, email, role: "student" })
-  const code = await eventually(() => log.slice(since).match(/reset#([\w-]+)/)?.[1])
-  await student("reset/set_password", { code, password })
-  await student("account/sign_in", { email, password })
-  return student
 }
 
 // Each film is 50 of a student's 2,000 records.
@@ -78,10 +34,8 @@ async function fillAllowance(student) {
   assert.equal(films, filmsEach)
 }
 
-try {
-  await eventually(() => fetch(`${site}/healthz`).then(reply => reply.ok, () => false))
-  const adviser = client(), strangers = []
-  await adviser("account/sign_in", { email: settings.ADMIN_EMAIL, password })
+await play(async adviser => {
+  const strangers = []
   for (let i = 0; i < STRANGERS; i++) strangers.push(await invited(adviser, longest(100), `stranger${i}@example.com`))
 
   await fillAllowance(strangers[0])
@@ -102,8 +56,4 @@ try {
   const films = await adviser("films/list")
   assert.equal(films.length, strangers.length * filmsEach + 1)
   assert.equal((await adviser("items/list", { film_id: films.at(-1).id })).length, 46)
-} finally {
-  server.kill()
-  await exited
-  rmSync(folder, { recursive: true })
-}
+})

@@ -1,0 +1,78 @@
+#!/usr/bin/env node
+// Two hundred films each have ten items under one agreement, and a cleared festival. Withdrawing it
+// must reopen them all, and each call must answer within ten seconds. Every text is the longest
+// that's allowed, and the agreement is corrected first, which makes each film's row longer still.
+import assert from "node:assert/strict"
+import { invited, killAndRestart, longest, play } from "./support/server.mjs"
+
+const { CORRECTIONS = 4 } = process.env
+const filmCount = 200
+const occasion = { territory: "japan", showing: "festival", first_day: "9999-06-10", last_day: "9999-06-12" }
+
+// JSON takes six bytes for this character, which is the most for any.
+const escaped = count => "\u0001".repeat(count)
+
+function terms(version) {
+  const scope = { territories: ["worldwide"], showings: ["festival"], first_day: "2027-01-01", last_day: null }
+  return { grantor: longest(200), scope, conditions: String(version).padStart(4) + longest(1996) }
+}
+
+async function addFilms(student, count, text) {
+  const details = { medium: "music", title: text(200), holder: "Tern" + text(196), usage: text(2000) }
+  for (let i = 0; i < count; i++) {
+    const film_id = await student("films/add", { details: { title: longest(200), logline: longest(2000) } })
+    for (let j = 0; j < 10; j++) await student("items/add", { film_id, details })
+    await student("screenings/ask", { film_id, request: { event: longest(200), occasion, message: longest(2000) } })
+  }
+}
+
+await play(async adviser => {
+  const slowest = {}
+  async function timed(name, input) {
+    const began = performance.now(), reply = await adviser(name, input)
+    slowest[name] = Math.max(slowest[name] ?? 0, Math.round(performance.now() - began))
+    assert.ok(slowest[name] < 10_000, `${name} took ${slowest[name]} ms`)
+    return reply
+  }
+
+  async function amend(id, amendment) {
+    const { agreement, reopenings } = await timed("amendments/preview", { id, amendment })
+    await timed("amendments/confirm", { id, revision: agreement.revision, amendment, shown: reopenings.map(it => it.id) })
+    return reopenings.length
+  }
+
+  // One student's allowance wouldn't hold them all.
+  const [ann, bo] = [await invited(adviser, "Ann", "ann@example.com"), await invited(adviser, "Bo", "bo@example.com")]
+  await Promise.all([addFilms(ann, filmCount / 2, longest), addFilms(bo, filmCount / 2, longest)])
+  const id = await adviser("agreements/record", { name: longest(200), terms: terms(0) })
+  for (let left = filmCount * 10; left > 0; left -= 200) {
+    const { revision, found, has_more } = await timed("agreements/search", { id, text: "tern" })
+    assert.deepEqual([found.length, has_more], [200, left > 200])
+    await timed("agreements/apply", { id, revision, chosen: found.map(it => it.item) })
+  }
+
+  const { films } = await timed("agreements/one", { id })
+  assert.deepEqual(films.map(film => film.items.length), Array(filmCount).fill(10))
+  for (const film of films) {
+    const { review } = await adviser("screenings/one", { film_id: film.id, number: 0 })
+    await adviser("decisions/clear", { seen: review, remark: "" })
+  }
+
+  for (let i = 1; i <= CORRECTIONS; i++) assert.equal(await amend(id, { correct: terms(i) }), 0)
+  await timed("agreements/one", { id })
+  assert.equal(await amend(id, "withdraw"), filmCount)
+  await killAndRestart()
+  for (const film of films) {
+    const [screening] = await adviser("screenings/list", { film_id: film.id })
+    assert.deepEqual([screening.status, screening.gap_count], ["reopened", 10])
+  }
+
+  await timed("desk/overview")
+
+  // The largest request that the page can send.
+  await addFilms(ann, 20, escaped)
+  const next = await adviser("agreements/record", { name: "Next", terms: terms(0) })
+  const { found } = await timed("agreements/search", { id: next, text: "tern" })
+  await timed("agreements/apply", { id: next, revision: 0, chosen: found.map(it => it.item) })
+  console.log("The slowest replies, in ms:", slowest)
+})
