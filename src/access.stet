@@ -68,16 +68,20 @@ pub fn own_films(db: State, user: User) -> List<OpenFilm> {
   open_each(db, user, db.films.all_with_key(it => it.student, user.id).reversed().keys())
 }
 
-// Other people's films that have a screening on `today` or later. It's none for a student. A
-// disabled student's films aren't even opened, since those could be too much for one request.
-pub fn films_to_advise(db: State, accounts: Members, user: User, today: Date) -> List<OpenFilm>? {
+// The ids of other people's films that have a screening on `today` or later, apart from disabled
+// students'. It's none for a student. Open them one at a time, since all could be too much at once.
+pub fn films_to_advise(db: State, accounts: Members, user: User, today: Date) -> List<Text>? {
   if user.role < Role.adviser.rank() { return none }
   var ids = List<Text>()
   for row in db.films.all_by(it => it.last_day).from(today) {
-    if accounts.get(row.value().owner)?.disabled != true { ids.push(row.key()) }
+    if is_advisee(accounts, user, row.value().owner) { ids.push(row.key()) }
   }
 
-  open_each(db, user, ids).filter(open => open.side is :adviser)
+  ids
+}
+
+fn is_advisee(accounts: Members, user: User, student_id: Str) -> Bool {
+  student_id != user.id and accounts.get(student_id)?.disabled != true
 }
 
 fn open_each(db: State, user: User, ids: [Text]) -> List<OpenFilm> {
@@ -128,8 +132,7 @@ pub fn agreement(db: State, rank: Int, id: Str) -> Agreement {
 pub fn films_to_search(db: State, accounts: Members, user: User) -> List<Text> {
   var ids = List<Text>()
   for row in db.films.all().reversed() {
-    student_id = row.value().owner
-    if student_id != user.id and accounts.get(student_id)?.disabled != true { ids.push(row.key()) }
+    if is_advisee(accounts, user, row.value().owner) { ids.push(row.key()) }
   }
 
   ids

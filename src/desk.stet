@@ -33,7 +33,8 @@ pub fn for_user(user: User, db: State, accounts: Members, now: Now) -> Desk? {
   var desk = Desk {}
 
   // No country's day ends later than Worldwide's.
-  for open in try access.films_to_advise(db, accounts, user, today(now, :worldwide)) {
+  for id in try access.films_to_advise(db, accounts, user, today(now, :worldwide)) {
+    open = access.film(db, user, id)
     upcoming = screenings.summaries(open, now).filter(it => not it.is_over)
     student = account.name_of(db, open.student_id)
     for screening in upcoming {

@@ -2,10 +2,11 @@
 // Two hundred films each have ten items under one agreement, and a cleared festival. Withdrawing it
 // must reopen them all, and each call must answer within ten seconds. Every text is the longest
 // that's allowed, and the agreement is corrected first, which makes each film's row longer still.
+// slow/corrections.sh runs this with more corrections.
 import assert from "node:assert/strict"
 import { invited, killAndRestart, longest, play } from "./support/server.mjs"
 
-const { CORRECTIONS = 4 } = process.env
+const { CORRECTIONS = 2 } = process.env
 const filmCount = 200
 const occasion = { territory: "japan", showing: "festival", first_day: "9999-06-10", last_day: "9999-06-12" }
 
