@@ -133,6 +133,8 @@ export mutation apply(
   revision: Int,
   chosen: List<ShownItem>,
 ) {
+  claim if succeeds { (old db).agreement(id)?.revision == revision }
+
   saved = as_seen(db, tx, id, revision)
   if chosen.is_empty() { fail calls.invalid("Tick at least one item.") }
   var by_film = Map<Text, List<ShownItem>>()
@@ -143,7 +145,13 @@ export mutation apply(
   if not changes.is_empty() { fail out_of_date("Nothing was applied. {changes.join(" ")}") }
 
   tag = AgreementTag { id, name: saved.name }
+  spec untouched = db
   for film_id, seen in by_film {
+    invariant db.is_advised_since(untouched, tx.now)
+    invariant every other: Text {
+      not _rest.has(other) or identical(db.films.row(other), untouched.films.row(other))
+    }
+
     var open = access.film_to_change(db, tx, film_id, :adviser)
     reached = open.film.apply_agreement(seen.map(it => it.number), tag, saved.terms, tx.now)
     if reached.is_empty() { continue }

@@ -7,6 +7,7 @@ import ./account
 import ./agreements { ShownAgreement }
 import ./filing
 import ./model/agreement { Agreement, Amendment }
+import ./model/film_rules
 import ./model/item { AgreementTag }
 import ./state { State }
 
@@ -73,6 +74,8 @@ export mutation confirm(
   amendment: Amendment,
   shown: List<ScreeningId>,
 ) {
+  claim if succeeds { (old db).agreement(id)?.revision == revision }
+
   saved = agreements.as_seen(db, tx, id, revision)
   current = reopenings(db, tx.user_id, tx.role, id, saved, amendment, tx.now)
   if Set.of(current.map(it => copy it.id)) != Set.of(shown) {
@@ -84,11 +87,22 @@ export mutation confirm(
   if saved.is_unchanged_by(amendment) { return }
 
   did = if amendment is :withdraw { "Withdrew" } else { "Corrected" }
-  for film_id in db.films_under(id) {
+  film_ids = db.films_under(id)
+  spec untouched = db
+  db.put_agreement(id, saved.amended(amendment, tx.now))
+  for done, film_id in film_ids {
+    invariant db.is_advised_since(untouched, tx.now)
+    invariant every i in done..film_ids.size {
+      identical(db.films.row(film_ids[i]), untouched.films.row(film_ids[i]))
+    }
+
+    invariant if untouched.is_in_step() {
+      every other: Text { film_ids[done..].has(other) or db.is_film_in_step(other) }
+    }
+
     var open = access.film_to_amend(db, tx.user_id, tx.role, film_id, id) else continue
     open.film.amend_agreement(AgreementTag { id, name: saved.name }, amendment, tx.now)
+    prove untouched.film(film_id) is some(was) and film_rules.adviser_may(was, open.film, tx.now)
     filing.save(edit db, edit tx, open, "{did} the agreement “{saved.name}”.")
   }
-
-  db.put_agreement(id, saved.amended(amendment, tx.now))
 }

@@ -6,11 +6,13 @@ import server/members
 import server/private_rows { Private }
 import server/saved_state
 import server/store
+import ../share/coverage { Occasion }
 import ../share/details { ItemDetails }
 import ../share/text_limits { NoteText }
 import ./model/agreement { Agreement }
 import ./model/film { Film }
 import ./model/film_rules { Change, People }
+import ./model/findings
 import ./roles { Role }
 
 pub type UserName = Text
@@ -38,13 +40,16 @@ pub data FilmIndexes {
 
 pub FilmIndexes is store.Indexes<Text, Private<Film>> {
   fn add_keys(edit self, _id: Text, stored: Private<Film>) {
+    claim every id: Text { not inside(stored).has_agreement(id) or @agreement.has(id) }
+
     @student.add(stored.owner)
     days = stored.read_for_index(@last_day).screenings.map(it => it.request.occasion.last_day)
     if days.max() is some(day) { @last_day.add(day) }
-    for item in stored.read_for_index(@agreement).items {
-      for permission in item.permissions {
-        if permission.agreement is some(tag) { @agreement.add(tag.id) }
-      }
+    ids = stored.read_for_index(@agreement).agreement_ids()
+    for done, id in ids {
+      invariant every i in 0..done { @agreement.has(ids[i]) }
+
+      @agreement.add(id)
     }
   }
 }
@@ -104,6 +109,14 @@ pub fn State.put_agreement(edit self, id: Str, take agreement: Agreement) {
 
 // The ids of the films in which an agreement has ever been applied, oldest first.
 pub fn State.films_under(self, agreement_id: Str) -> List<Text> {
+  claim every i in 0..result.size {
+    every j in 0..i { result[i] != result[j] }
+  }
+
+  claim every id: Text {
+    @film(id)?.has_agreement(agreement_id) != true or result.has(id)
+  }
+
   @films.all_with_key(it => it.agreement, agreement_id).keys()
 }
 
@@ -114,6 +127,57 @@ pub fn State.replace_notes(edit self, take notes: Notes) { @notes = notes }
 pub spec fn State.film(self, id: Str) -> Film? {
   stored = try @films.row(id)
   stored.read(private_rows.read_as(stored.owner))
+}
+
+pub spec fn State.agreement(self, id: Str) -> Agreement? { @agreements.row(id).map(it => copy it) }
+
+// What a loop over films keeps true: each is as it was, or has had one change that an adviser may
+// make.
+pub spec fn State.is_advised_since(self, before: State, now: Moment) -> Bool {
+  every id: Text {
+    match (before.films.row(id), @films.row(id)) {
+      (some(was), some(row)) => identical(row, was)
+        or (row.owner == was.owner and film_rules.adviser_may(inside(was), inside(row), now))
+      (none, none) => true
+      else => false
+    }
+  }
+}
+
+// Every item that has an agreement has its present terms, and none has one that's withdrawn.
+pub spec fn State.is_in_step(self) -> Bool {
+  every id: Text { @is_film_in_step(id) }
+}
+
+pub spec fn State.is_film_in_step(self, id: Str) -> Bool {
+  @film(id) is not some(film) or follows_agreements(film, @agreements)
+}
+
+// An earlier release's data has no agreements either.
+pub proof fn starts_in_step(db: State) {
+  require every id: Text {
+    db.film(id) is not some(film)
+      or film.items.all(item => item.permissions.all(it => it.agreement is none))
+  }
+
+  claim db.is_in_step()
+}
+
+// No report on a screening to come relies on a deal that has ended, or on terms that it has lost.
+pub proof fn no_item_outlives_its_deal(db: State, film_id: Text, i: Int, occasion: Occasion) {
+  require db.is_in_step()
+
+  claim if db.film(film_id) is some(film)
+      and findings.check(film.items, occasion) returns found
+      and found.get(i)?.verdict is some(:covered(terms, some(name))) {
+    any id: Text {
+      db.agreement(id) is some(deal)
+        and deal.name == name
+        and deal.terms == terms
+        and deal.withdrawn_at is none
+        and deal.terms.scope.covers(occasion)
+    }
+  }
 }
 
 pub const database = saved_state.Database<State>.new()
@@ -292,6 +356,9 @@ pub State is saved_state.Stored {
       })
 
     tx.guard_rule("every item that has an agreement has its present terms", in_step)
+    if not tx.skips_proof {
+      proved require if before.is_in_step() { after.is_in_step() }
+    }
 
     // No mutation tests this one, so it has a message, and refuses with 409.
     has_room = films.all_changes(before.films, (_, was, row) => fits_allowance(after, was, row))

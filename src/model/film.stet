@@ -33,6 +33,13 @@ pub fn Film.is_empty(self) -> Bool { @items.is_empty() and @screenings.is_empty(
 
 pub fn Film.has_agreement(self, id: Str) -> Bool { @items.any(it => it.has_agreement(id)) }
 
+// The id of each agreement that has ever been applied in the film.
+pub fn Film.agreement_ids(self) -> List<Text> {
+  claim every id: Text { not @has_agreement(id) or result.has(id) }
+
+  @items.flat_map(it => it.permissions.filter_map(permission => permission.agreement?.id))
+}
+
 // Counts the film itself, and each piece of bounded text that its student has added to it.
 pub fn Film.record_count(self) -> Int {
   1 + @items.size + @screenings.size + @items.sum(it => it.earlier.size)

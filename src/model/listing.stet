@@ -145,6 +145,11 @@ pub fn Film.withdraw_permission(edit self, item_number: Int, number: Int, now: M
 // Reaches every item that has the agreement, even one that's cut.
 pub fn Film.amend_agreement(edit self, agreement: AgreementTag, amendment: Amendment, now: Moment) {
   claim if succeeds { film_rules.adviser_may(old self, self, now) }
+  claim @items.size == old @items.size and every i in 0..@items.size {
+    (was, permissions) = (old @items[i].permissions, @items[i].permissions)
+    permissions.size == was.size
+      and every j in 0..was.size { is_amended(was[j], permissions[j], agreement.id, amendment) }
+  }
 
   items = @items.map(listed => Item {
     ..listed,
@@ -161,6 +166,15 @@ pub fn Film.amend_agreement(edit self, agreement: AgreementTag, amendment: Amend
     "The agreement “{agreement.name}” was {how}, and an item now falls short.",
     now,
   )
+}
+
+// A permission in force under the agreement follows it, and any other stays just as it was.
+spec fn is_amended(was: Permission, permission: Permission, id: Str, amendment: Amendment) -> Bool {
+  if was.withdrawn_on is not none or was.agreement?.id != id { return identical(permission, was) }
+  permission.agreement == was.agreement and match amendment {
+    :correct(terms) => permission.terms == terms and permission.withdrawn_on is none
+    :withdraw => permission.withdrawn_on is not none
+  }
 }
 
 fn Film.put_item(edit self, number: Int, changed: Item, now: Moment) {
