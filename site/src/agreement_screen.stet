@@ -30,7 +30,7 @@ view AgreementScreen(id: Text) at "/agreements/{id}" in Shell {
         "It's on an item of your own film, so another adviser has to correct or withdraw it."
       </p>
     }
-    <ItemSearch id={id}/>
+    <ItemSearch id={id} shown_revision={@agreement.revision}/>
   }
   <section class="uses">
     <h2>

@@ -37,7 +37,8 @@ fn Line.new(position: Int, candidate: Candidate) -> Line {
   }
 }
 
-pub view ItemSearch(id: Text) {
+// `shown_revision` is that of the terms on the screen, which may be behind the search's.
+pub view ItemSearch(id: Text, shown_revision: Int) {
   var searched = ""
   var results: Candidates? = none
   live found = @results?.found else []
@@ -59,7 +60,8 @@ pub view ItemSearch(id: Text) {
   fn apply() {
     seen = @results else return
     chosen = @table.selected_rows().map(line => copy seen.found[line.position].item)
-    await Server.agreements.apply(id, seen.revision, chosen) catch refusal {
+    revision = min(seen.revision, shown_revision)
+    await Server.agreements.apply(id, revision, chosen) catch refusal {
       if refusal.code == "changed_elsewhere" { await search(@searched) }
       fail refusal
     }
