@@ -48,7 +48,7 @@ Privacy:
 - A screening is judged on the film's present items, and on each that was in the film at the end of any of its days. One that's cut before the first day ends, or on the day that it's listed, doesn't count.
 - Cutting an item leaves clearances as they are. The item and its permissions stay on record, and the item can't be changed.
 - While a cut item counts for a screening that's neither over nor withdrawn, an adviser may change its permissions, agreements included, from that screening's page. Otherwise only a change to a whole agreement reaches it.
-- A cut item that counts stays in the report and the letter, marked as cut. It's a gap unless one of its permissions covers the whole screening. The desk chases that gap like any other, and the page also suggests asking afresh for the remaining days.
+- A cut item that counts stays in the report and the letter, marked as cut. It's a gap unless one of its permissions covers the whole screening. The desk chases that gap like any other, and the student is also told that they can ask afresh for the remaining days.
 - A screening's details can't be edited. The student withdraws it and asks afresh.
 - A new screening can't be asked for once its first day has passed.
 - A screening that's over shows the list and the permissions as they stood when its last day ended. That includes an item that's edited or cut later.

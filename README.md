@@ -4,6 +4,7 @@ A film school's rights desk. Students list the music, footage and artwork that t
 
 - **A student** sees the gaps while filling in an event, asks for clearance, is mailed the answer, and prints a letter for the event.
 - **An adviser** has a desk of requests to decide and items to chase, and keeps notes that the student can't see.
+- **An agreement** with a library or an archive is recorded once, and applied to the items that rely on it. Correcting or withdrawing it reaches them all, after the adviser has seen what that reopens.
 - Each film has a history, and a screening keeps every item that was in the film at the end of any of its days, by its own country's clock.
 
 NOTES.md has the rules, and the questions that are still open.
@@ -11,19 +12,21 @@ NOTES.md has the rules, and the questions that are still open.
 ## Its limits
 - **We trust the server's clock.** An item that's listed while it's fast doesn't reopen a screening that seems to be over. That stays "Cleared" beside its gap, though it has no letter. If it's set back, a past screening can be to come again.
 - **We know no screening's hour.** A day is judged on the list at its end, so an item that plays in the afternoon and is cut that evening doesn't count for it.
+- **A change to an agreement rewrites each of its films,** which keep its earlier terms on every item, and other changes wait for it. On 2,000 items with the longest text, each correction adds about 18 MB, and the fifteenth took about two seconds. Such a change may use 2 GiB and a minute, and is refused whole beyond that.
 - **Anyone with an email address can join,** as a student. About five accounts that use their whole allowance on the longest text stop the desk from opening, until an adviser disables them under People. Nobody can remove their films, and nothing limits how fast an account makes changes, or the history that those add. For invitations only, change share/joining.stet.
 
 ## Starting it
-It's written in Stet, and needs Node 22.15 or later. Two of the tests use Chromium.
+It's written in Stet, and needs Node 22.15 or later. A few of the tests use Chromium.
 
     ADMIN_EMAIL=you@example.com ADMIN_PASSWORD=a-long-password stet run --watch
 
 Open http://127.0.0.1:8081. The admin is also an adviser, invites others under People, and can demote or disable another admin. Anyone else can join as a student, with a code that's mailed to them. `stet run` prints the mail.
 
-    stet test       # add --scripts to flood the built server, and open it in Chromium
-    slow/flood.sh   # floods it from many accounts, which takes minutes
-    stet prove      # can take a few minutes after a change to the server
-    stet accept     # records the saved types, after they change
+    stet test            # add --scripts to load the built server, and open it in Chromium
+    slow/flood.sh        # floods it from many accounts, which takes minutes
+    slow/corrections.sh  # corrects a large agreement many times
+    stet prove           # can take a few minutes after a change to the server
+    stet accept          # records the saved types, after they change
 
 ## What's proved, and what's only tested
 These are proved for every mutation, including any that's added later. They're also checked as each change is saved.
@@ -37,36 +40,42 @@ These are proved for every mutation, including any that's added later. They're a
 - Each item records when it's listed or cut, and each permission when it's recorded, corrected or withdrawn. Those times never change.
 - No screening is asked for, or asked for again, once its first day is over in its country.
 - No change alters the items, wording, gaps or permissions that a past screening shows. They go by the record as it stood at the end of its last day.
-- A note is added or deleted only by the adviser who wrote it, and is never edited. Doing so changes no name, film or line of history.
+- A note is added or deleted only by the adviser who wrote it, and is never edited. Doing so changes no name, film, agreement or line of history.
+- Every item that has an agreement has its present terms and its name, and no item has one that's withdrawn. So a correction or a withdrawal leaves no film behind. On an item, an agreement is a permission for all of the rules above, so changing one alters nothing that a past screening lists, and an adviser can't correct or withdraw one that's on their own film.
+- Only an adviser records or changes an agreement. It's never removed or renamed, each change raises its revision, and a withdrawn one never changes.
 
 These are proved of the calls that the page makes, for any saved data.
-- **The check.** A screening's report, and the check that a student sees before asking, have each item that counts once, and say whether it's cut. So a report has every item that the record puts in the film at the end of one of its days. An item is a gap exactly when no single permission covers it. A covered item names the latest permission in force that covers it, and a gap names all that are in force, with how each falls short.
+- **The check.** A screening's report, and the check that a student sees before asking, have each item that counts once, and say whether it's cut. So a report has every item that the record puts in the film at the end of one of its days. An item is a gap exactly when no single permission covers it. A covered item names the latest permission in force that covers it, and a gap names all that are in force, with how each falls short. Each comes with its agreement's name.
 - **The list that the adviser saw.** The report on a screening to come has the film's current list, and that list's revision. Clearing and declining work only if the revision and the student's name that are sent back are still current, and change only the screening that's named. A report gives the names that its decision kept. The compiler checks that no other call makes a decision.
 - **The notes.** A student who tries to list, add or delete notes is refused, in the same words whatever notes there are. So is an adviser, on their own film. The reply to each query in src/privacy.stet is the same whatever notes there are. The compiler checks that no other query, mutation or job can read or count them.
+- **Agreements.** Applying, correcting and withdrawing work only if the revision that's sent back is the agreement's current one. The compiler checks that a call can read the agreements through just one function, which refuses every student.
 
 These are proved for the function that decides. That the routes and the page use its answer rightly is only tested.
 - A covered request that's still to come can be cleared, unless it's withdrawn or already cleared.
-- A letter of clearance has every item in the report, with the permission that covers it, and whether it's cut. There's no letter if an item falls short.
+- A letter of clearance has every item in the report, with the permission that covers it, its agreement's name, and whether it's cut. There's no letter if an item falls short.
+- Correcting or withdrawing an agreement changes each of a film's permissions that's in force under it, and no other.
 - A film and its history open only for its student or an adviser. No other code can look inside those rows, apart from the rules above.
 
-Each student's allowance of records isn't proved, but is checked as each change is saved.
+Each student's allowance of records isn't proved, but is checked as each change is saved. So is that no two agreements in force share a name.
 
 Where the proofs stop:
 - They take Stet's store and accounts on trust, including who the caller is. Who may give out roles is only tested. They say nothing of rows that an earlier release saved against these rules.
 - Working out the date in a country, which decides what's "to come", what's over and what has played, is only tested. A dozen of the offsets are tested against the tz database. Reading an earlier release's dates is only tested too.
 - The rest of what the page does is only tested. That includes reading the dates that are typed, and sending back the revision of the report that's on the screen.
 - Also only tested: that valid requests are accepted and saved as they were typed, the date in "Cleared through", that a letter prints its report's names and date, which item a note is about, the desk's counts, that a disabled student is off the desk, mail, what the history says, and that no reply tells a student of someone else's film. So is that writing a note sends no mail, and doesn't show in a later id.
-- Nothing checks how long a reply takes, or can check that a student's list is complete.
+- Of agreements, these are only tested: the list's order, the search, that applying reaches just the chosen items and refuses one that has changed, the screenings that are shown before a change and the refusal if they differ, that the same terms and other films are left alone, and that a student learns nothing of another film from one. So is when a cut item's permissions may be changed.
+- How long a reply takes is only tested for an agreement on 200 films. Nothing can check that a student's list is complete.
 
 ## Reading the code
 - share/coverage.stet decides whether one permission covers one screening.
 - share/territory.stet has each country's offset from UTC.
 - src/model/ has a film and the changes to it. film_rules.stet there says what a change may do, and src/state.stet holds every change to that.
+- An agreement's terms are copied to each item's permission, so that a film is judged from its own row. src/amendments.stet changes the copies, and `State.is_in_step` says that they agree.
 - src/model/past.stet and src/privacy.stet are proofs, and never run. src/main.stet limits who may read private rows and make decisions.
 - src/access.stet says who may see and do what. The other files in src/ export what the page calls.
 - site/src/ is the page, which starts in app.stet.
 
-The page uses Stet's look, data tables, comboboxes, dialogs, menus, tabs and toasts. It leaves out uploads, since a permission is recorded by its terms, and the signed agreement stays in the school's files.
+The page uses Stet's look, data tables, comboboxes, dialogs, menus, tabs and toasts. An agreement is chosen from a plain select, since a school has few. It leaves out uploads, since a permission is recorded by its terms, and the signed paper stays in the school's files.
 
 ## Putting it online
 Stet's pages are experimental, and `stet doc KNOWN.pages` lists their known bugs.
