@@ -103,6 +103,9 @@ export mutation confirm(
     var open = access.film_to_amend(db, tx.user_id, tx.role, film_id, id) else continue
     open.film.amend_agreement(AgreementTag { id, name: saved.name }, amendment, tx.now)
     prove untouched.film(film_id) is some(was) and film_rules.adviser_may(was, open.film, tx.now)
+    prove untouched.films.row(film_id)?.owner == open.student_id
+    spec so_far = db
     filing.save(edit db, edit tx, open, "{did} the agreement “{saved.name}”.")
+    proof state.advises_one_more(untouched, so_far, db, film_id, tx.now)
   }
 }

@@ -11,6 +11,7 @@ pub fn save(edit db: State, edit tx: Tx, open: OpenFilm, what: Str) {
     db.film(open.id) is some(saved) and identical(saved, open.film)
   }
 
+  claim if succeeds { db.films.row(open.id)?.owner == open.student_id }
   claim db.films.differs_only_at(old db.films, open.id)
 
   was = access.film_to_change(db, tx, open.id, open.side).film

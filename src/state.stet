@@ -144,6 +144,16 @@ pub spec fn State.is_advised_since(self, before: State, now: Moment) -> Bool {
   }
 }
 
+pub proof fn advises_one_more(before: State, so_far: State, after: State, id: Text, now: Moment) {
+  require so_far.is_advised_since(before, now) and after.films.differs_only_at(so_far.films, id)
+  require after.films.row(id)?.owner == before.films.row(id)?.owner
+  require before.film(id) is some(was)
+    and after.film(id) is some(film)
+    and film_rules.adviser_may(was, film, now)
+
+  claim after.is_advised_since(before, now)
+}
+
 // Every item that has an agreement has its present terms, and none has one that's withdrawn.
 pub spec fn State.is_in_step(self) -> Bool {
   every id: Text { @is_film_in_step(id) }
