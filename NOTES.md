@@ -1,8 +1,8 @@
 # Notes
 
 ## Open questions
-- **In what order do withdrawn agreements go?** The ticket orders those in force by last day, and says that ties go by name. We list the withdrawn by name alone.
-- **What does a withdrawn agreement's page show?** We show the items that had it when it was withdrawn, since those are the ones that may need a new permission.
+- **Is a request cleared with the rest if it has changed since the dialog opened, but has no gaps?** The ticket clears every one that's "still ready", but an adviser can't clear from an outdated list. We leave it, as its own page would, if the film's list, its title, the student's name or the request's status has changed. The adviser is told why, and pressing the button again lists it afresh.
+- **Should the desk's "Ready to clear" count a request with no items to judge?** It still does, since the ticket doesn't name it, so it can be more than "Clear all that are ready" lists.
 
 ## Rules that must always hold
 Who may see and do what:
@@ -17,7 +17,9 @@ Clearances:
 - Every item that falls short is named, and no other. The permission that's named for a covered item is in force, and covers it.
 - Adding an item reopens every clearance of that film that's still to come, however the item comes in.
 - No screening that's still to come stays cleared once a permission that it needs is gone.
-- An adviser can't clear a screening from an outdated list.
+- An adviser can't clear a screening from an outdated list, whether alone or with others.
+- A request that's cleared with others gets the same letter, line of history and mail as one that's cleared from its own page.
+- Clearing all that are ready touches no request that its dialog didn't list.
 - Only an adviser records a permission, or clears or declines a screening.
 - A permission is never carried over to a different work, nor a clearance to a different event.
 - Once a screening's last day is over in its country, its status and its list never change. Nothing on a list is backdated.
@@ -68,9 +70,16 @@ Privacy:
 - There's no letter while an item falls short, even if the screening is still cleared. A wrong clock can leave it so, and so could an earlier release, if the item was cut during the run.
 - A student is mailed when a screening is cleared, declined or reopened, unless its status has changed again before the mail can go.
 
+Clearing all that are ready:
+- A request is ready if it's on the desk's "To decide" tab, has no gaps, and has an item to judge. The table's page and search don't matter. With none, the button is disabled.
+- The dialog lists them soonest first, as they were when the button was pressed. Its one message is optional, and goes to every student.
+- Confirming clears each one that's still ready and hasn't changed. The others are left as they are, including any whose student has since been disabled.
+- The adviser is told how many were cleared, and which were left and why. For one that now has gaps, that's how many and the first of them, with a link to its page.
+
 Agreements:
 - An agreement is a name of up to 200 characters, and a permission's terms. It's in force until it's withdrawn, even after its last day. No two in force share a name, whatever its capitals or the spaces around it.
-- The Agreements page lists those in force by last day, earliest first and endless last, and then the withdrawn. Ties go by name, whatever its capitals. Each opens to show the items that have it, by film.
+- The Agreements page lists those in force by last day, earliest first and endless last, and then the withdrawn by name. Ties go by name too, whatever its capitals. Each opens to show the items that have it, by film, or that had it when it was withdrawn.
+- One that's in force reads "Expired", and isn't green, once its last day is over by Worldwide's clock. That's only a label, so it keeps its place and its name, and can still be applied and corrected.
 - An agreement's search finds items by part of their title, holder or film's title, ignoring capitals. It shows up to 200, and says if there are more. It leaves out items that are cut or already have the agreement, disabled students' films, and the adviser's own.
 - An agreement can also be chosen wherever a permission can be recorded.
 - Applying is refused if the agreement has changed, or a chosen item has been edited or cut, since the adviser saw it. The refusal says which. An item that already has it is left alone.
