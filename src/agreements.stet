@@ -1,7 +1,7 @@
 // The school's standing agreements, which only advisers may list, record or apply.
 import calls { CallError }
 import unicode
-import server/backend { Tx, User }
+import server/backend { Now, Tx, User }
 import server/members { Members }
 import ../share/details { Terms }
 import ../share/text_limits { Name }
@@ -21,16 +21,18 @@ pub data ShownAgreement {
   name: Text,
   terms: Terms,
   is_withdrawn: Bool,
+  has_expired: Bool,
 }
 
-pub fn ShownAgreement.new(id: Str, saved: Agreement) -> ShownAgreement {
+pub fn ShownAgreement.new(id: Str, saved: Agreement, now: Moment) -> ShownAgreement {
   Agreement { name, terms, revision, .. } = saved
-  ShownAgreement { id, revision, name, terms, is_withdrawn: not saved.is_in_force() }
+  (is_withdrawn, has_expired) = (not saved.is_in_force(), saved.has_expired(now))
+  ShownAgreement { id, revision, name, terms, is_withdrawn, has_expired }
 }
 
 // Those in force come first, by their last day with the endless last, and then the withdrawn. Ties
 // go by name.
-export query list(user: User, db: State) -> List<ShownAgreement> {
+export query list(user: User, db: State, now: Now) -> List<ShownAgreement> {
   rows = access.agreements(db, user.role).all().to_list().sorted_by(((_, saved)) => {
     last_day = if saved.is_in_force() { saved.terms.scope.last_day } else { none }
     (
@@ -41,7 +43,7 @@ export query list(user: User, db: State) -> List<ShownAgreement> {
     )
   })
 
-  rows.map(((id, saved)) => ShownAgreement(id, saved))
+  rows.map(((id, saved)) => ShownAgreement(id, saved, now))
 }
 
 pub data UsingItem { key number: Int, title: Text, is_cut: Bool }
@@ -50,7 +52,7 @@ pub data UsingFilm { key id: Text, title: Text, student: Text, items: List<Using
 // `is_on_own_film` says that another adviser has to correct or withdraw it.
 pub data AgreementPage { agreement: ShownAgreement, films: List<UsingFilm>, is_on_own_film: Bool }
 
-export query one(user: User, db: State, id: Text) -> AgreementPage {
+export query one(user: User, db: State, now: Now, id: Text) -> AgreementPage {
   saved = access.agreement(db, user.role, id)
   var films = List<UsingFilm>(), is_on_own_film = false
   for film_id in db.films_under(id) {
@@ -68,7 +70,7 @@ export query one(user: User, db: State, id: Text) -> AgreementPage {
     if open.side is :student { is_on_own_film = true }
   }
 
-  AgreementPage { agreement: ShownAgreement(id, saved), films, is_on_own_film }
+  AgreementPage { agreement: ShownAgreement(id, saved, now), films, is_on_own_film }
 }
 
 // Whether the item has the agreement, or had it when that was withdrawn.

@@ -1,10 +1,12 @@
 import calls { Seen }
 import test_tabs { BrowserTab, css, role }
-import server/scenarios { TestClient, wait }
+import time
+import server/scenarios { TestClient, move_clock, wait }
 import ../share/coverage { Scope, day, festival }
 import ../share/details { ItemDetails }
 import ../share/status { Status }
 import ./account { joined, signed_in }
+import ./amendments { amend, ending }
 import ./days { wait_until }
 import ./decisions { send_clear }
 import ./films { add_film }
@@ -145,6 +147,45 @@ test "agreements go by their last day, with the endless last, and then by name" 
     }
 
     expect agreement_names(adviser) == ["Yesterday", "Gull", " tern", "Zebra", "Far", "auk", "Wren"]
+  })
+}
+
+// An agreement's badges in the list and on its own page, each with whether it's green.
+fn badges(adviser: TestClient, id: Str) -> List<(Text, Bool)> {
+  [Text("/agreements"), "/agreements/{id}"].map(address => {
+    tab = adviser.open_tab(address)
+    label = copy tab.texts(css("main .badge"))[0]
+    (label, tab.count(css("main .badge.success", text: label)) > 0)
+  })
+}
+
+test "an agreement reads Expired once its last day is over everywhere, and only its label changes"
+    with test_tabs {
+  play(() => {
+    School { tide, tern, .. } = School()
+    move_clock((time.parse("2028-01-01T11:59:00Z") else never) - Clock.now())
+    rita = signed_in("rita")
+    expect badges(rita, tern) == List.filled(2, (Text("In force"), true))
+
+    wait((time.parse("2028-01-01T12:00:00Z") else never) - Clock.now())
+    expect badges(rita, tern) == List.filled(2, (Text("Expired"), false))
+    _ = record_agreement(rita, "Auk", terms: tern_terms(last_day: ""))
+    expect agreement_names(rita) == ["Tern 2027", "Auk"]
+    expect rita.open_tab("/agreements").texts(css("td .badge")) == ["Expired", "In force"]
+    expect record_agreement(rita, "Tern 2027") fails e and e.field == "name"
+    apply_to(rita, tern, [shown_item(rita, tide, 0)])
+
+    amend(rita, tern, ending("2028-12-31"))
+    expect badges(rita, tern) == List.filled(2, (Text("In force"), true))
+  })
+}
+
+test "a withdrawn agreement reads Withdrawn, even after its last day" with test_tabs {
+  play(() => {
+    adviser = signed_in("admin")
+    id = record_agreement(adviser, "Gull", terms: tern_terms(last_day: "2027-02-01"))
+    amend(adviser, id, :withdraw)
+    expect badges(adviser, id) == List.filled(2, (Text("Withdrawn"), false))
   })
 }
 

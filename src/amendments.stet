@@ -28,7 +28,7 @@ pub data Preview { agreement: ShownAgreement, amendment: Amendment, reopenings: 
 export query preview(user: User, db: State, now: Now, id: Text, amendment: Amendment) -> Preview {
   saved = agreements.in_force(db, user.role, id)
   Preview {
-    agreement: ShownAgreement(id, saved),
+    agreement: ShownAgreement(id, saved, now),
     reopenings: reopenings(db, user.id, user.role, id, saved, amendment, now),
     amendment,
   }

@@ -76,8 +76,8 @@ pub type Query =
 fn ask(db: State, user: User, now: Now, film_id: Text, query: Query) -> Reply {
   match query {
     :my_name => Reply.text(account.my_name(user, db))
-    :agreements => :agreements(agreements.list(user, db))
-    :agreement(id) => :agreement(agreements.one(user, db, id))
+    :agreements => :agreements(agreements.list(user, db, now))
+    :agreement(id) => :agreement(agreements.one(user, db, now, id))
     :search(accounts, id, text) => :candidates(agreements.candidates(user, db, accounts, id, text))
     :preview(id, amendment) => :preview(amendments.preview(user, db, now, id, amendment))
     :desk(accounts) => :desk(desk.for_user(user, db, accounts, now))

@@ -21,7 +21,7 @@ view AgreementScreen(id: Text) at "/agreements/{id}" in Shell {
     if not @page.is_on_own_film { <AmendButtons agreement={@agreement}/> }
   </header>
   <div class="card terms">
-    <AgreementBadge is_withdrawn={@agreement.is_withdrawn}/>
+    <AgreementBadge is_withdrawn={@agreement.is_withdrawn} has_expired={@agreement.has_expired}/>
     <TermsFacts terms={@agreement.terms}/>
   </div>
   if not @agreement.is_withdrawn {

@@ -19,6 +19,7 @@ data Line {
   showings: Text,
   period: Text,
   is_withdrawn: Bool,
+  has_expired: Bool,
 }
 
 Line is fields.Fields
@@ -33,6 +34,7 @@ view AgreementsScreen() at "/agreements" in Shell {
     showings: wording.showings(agreement.terms.scope.showings),
     period: wording.period(agreement.terms.scope),
     is_withdrawn: agreement.is_withdrawn,
+    has_expired: agreement.has_expired,
   })
 
   // The server's order is the one to keep.
@@ -63,7 +65,7 @@ view AgreementsScreen() at "/agreements" in Shell {
       match field {
         "name" => <a class="row-link" href="/agreements/{line.id}">{line.name}</a>
         "countries" => <TwoLines first={line.countries} second={line.showings}/>
-        "is_withdrawn" => <AgreementBadge is_withdrawn={line.is_withdrawn}/>
+        "is_withdrawn" => <AgreementBadge is_withdrawn={line.is_withdrawn} has_expired={line.has_expired}/>
         else => "{@table.cell_text(line, field)}"
       }
     }
@@ -72,9 +74,11 @@ view AgreementsScreen() at "/agreements" in Shell {
   if @is_adding { <NewAgreementDialog on.close={@is_adding = false}/> }
 }
 
-pub view AgreementBadge(is_withdrawn: Bool) {
+pub view AgreementBadge(is_withdrawn: Bool, has_expired: Bool) {
   if is_withdrawn {
     <span class="badge">"Withdrawn"</span>
+  } else if has_expired {
+    <span class="badge warning">"Expired"</span>
   } else {
     <span class="badge success">"In force"</span>
   }

@@ -3,6 +3,7 @@
 import unicode
 import ../../share/details { Terms }
 import ../../share/text_limits { Name }
+import ./calendar { today }
 
 pub data Agreement {
   name: Name,
@@ -26,6 +27,11 @@ pub fn Agreement.is_unchanged_by(self, amendment: Amendment) -> Bool {
 }
 
 pub fn Agreement.is_in_force(self) -> Bool { @withdrawn_at is none }
+
+// This is only for its label. One that has expired is still in force, until it's withdrawn.
+pub fn Agreement.has_expired(self, now: Moment) -> Bool {
+  @terms.scope.last_day is some(last) and last < today(now, :worldwide)
+}
 
 // This is the same whatever the name's capitals, or the spaces around it.
 pub fn Agreement.name_key(self) -> Text { unicode.name_key(@name) }
