@@ -6,10 +6,11 @@ import ./access { OpenFilm }
 import ./account
 import ./items { ShownItem }
 import ./model/calendar { today }
-import ./screenings { ScreeningSummary }
+import ./screenings { Review, ScreeningSummary }
 import ./state { database, State }
 
-pub data DeskEntry { screening: ScreeningSummary, film_title: Text, student: Text }
+// A request that's ready has `ready`, which is what to send back to clear it.
+pub data DeskEntry { screening: ScreeningSummary, film_title: Text, student: Text, ready: Review? }
 
 // A screening that's waiting for a permission.
 pub data Need { key number: Int, event: Text, occasion: Occasion }
@@ -38,7 +39,14 @@ pub fn for_user(user: User, db: State, accounts: Members, now: Now) -> Desk? {
     upcoming = screenings.summaries(open, now).filter(it => not it.is_over)
     student = account.name_of(db, open.student_id)
     for screening in upcoming {
-      desk.entries.push(DeskEntry { screening, film_title: open.film.details.title, student })
+      is_ready = open.film.is_ready(open.film.screenings[screening.number], now)
+      ready = if is_ready { some(screenings.review(db, open, screening.number)) } else { none }
+      desk.entries.push(DeskEntry {
+        screening,
+        film_title: open.film.details.title,
+        student,
+        ready,
+      })
     }
 
     desk.chases.append(chases(open, upcoming.filter(it => it.status.needs_decision())))

@@ -10,7 +10,7 @@ import ./items { add_item, shown_item }
 import ./main { play }
 import ./people { id_of }
 import ./permissions { first_permission, permit, scope }
-import ./screenings { request }
+import ./screenings { report, request }
 
 with scenarios
 
@@ -50,6 +50,23 @@ test "the desk counts and lists what's to come, soonest first" with test_tabs {
     tab.click("Settled")
     expect tab.texts(css(".row-link")) == ["Oslo", "Lyon"]
     expect tab.texts(css("td .badge")) == ["Declined", "Cleared"]
+  })
+}
+
+test "a request is ready if it needs a decision, has no gaps, and has an item to judge" {
+  play(() => {
+    (_, bo, adviser) = busy_school()
+    (blank, all_cut) = (add_film(bo, "Blank"), add_film(bo, "All Cut"))
+    add_item(bo, all_cut, "Dropped")
+    bo.send(Server.items.cut(Seen.of(shown_item(bo, all_cut, 0))))
+    for film in [blank, all_cut] {
+      _ = request(bo, film, "Osaka", festival(:japan, "2027-05-01", "2027-05-01"))
+    }
+
+    entries = adviser.send(Server.desk.overview())?.entries else []
+    expect entries.filter(it => it.ready is not none).map(it => copy it.screening.event)
+      == ["Nuit Courte"]
+    expect entries[0].ready == report(adviser, entries[0].screening.film_id).review
   })
 }
 

@@ -20,6 +20,16 @@ pub fn Film.clear(edit self, number: Int, decision: Decision, remark: Str, now: 
   @screenings[number] = Screening { ..screening.moved(:cleared, now, remark: remark), decision }
 }
 
+// Whether a request may be cleared along with others. One with no items to judge has no gaps, but
+// needs a closer look.
+pub fn Film.is_ready(self, screening: Screening, now: Moment) -> Bool {
+  occasion = screening.request.occasion
+  screening.status.needs_decision()
+    and not screening.is_over(now)
+    and @items.any(it => it.counts_for(occasion))
+    and covers(@items, occasion)
+}
+
 pub fn Film.decline(edit self, number: Int, decision: Decision, reason: Str, now: Moment) {
   screening = @to_decide(number, :declined, now)
   if reason.is_blank() { fail calls.invalid("Tell the student why.", field: "remark") }

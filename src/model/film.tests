@@ -127,6 +127,12 @@ fn Model.lines(self, wanted: Run) -> List<Line> {
 
 fn Model.has_gap(self, wanted: Run) -> Bool { @lines(wanted).any(line => line.2 is none) }
 
+fn Model.is_ready(self, i: Int) -> Bool {
+  (run, status) = @screenings[i]
+  is_to_decide = status is :waiting | :reopened and not @is_over(run)
+  is_to_decide and not @has_gap(run) and not @lines(run).is_empty()
+}
+
 // A step that makes no sense does nothing.
 fn Model.take_step(edit self, step: Step) {
   title = @new_title()
@@ -326,6 +332,7 @@ fn compare_with_model(steps: [Step]) {
       lines = film.findings_for(screening, model.now()).map(line)
       expect lines == model.lines(model.screenings[i].0)
       expect screening.cleared_through(model.now()) == model.cleared_through(i)
+      expect film.is_ready(screening, model.now()) == model.is_ready(i)
 
       // Its letter would otherwise leave an item out.
       expect screening.status is not :cleared or lines.all(it => it.2 is not none)
