@@ -81,7 +81,11 @@ pub fn films_to_advise(db: State, accounts: Members, user: User, today: Date) ->
 }
 
 fn is_advisee(accounts: Members, user: User, student_id: Str) -> Bool {
-  student_id != user.id and accounts.get(student_id)?.disabled != true
+  student_id != user.id and not is_disabled(accounts, student_id)
+}
+
+pub fn is_disabled(accounts: Members, user_id: Str) -> Bool {
+  accounts.get(user_id)?.disabled == true
 }
 
 fn open_each(db: State, user: User, ids: [Text]) -> List<OpenFilm> {

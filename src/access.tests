@@ -14,6 +14,7 @@ import ./people { invited }
 import ./permissions { first_permission, permit, rescope, scope }
 import ./screenings { report, request, spring_festival }
 import ./notes { subject }
+import ./ready
 
 // This fails if a user can see or change what's another's, or use what's only for advisers. It
 // finds each export by itself.
@@ -72,7 +73,7 @@ fn set_up_users(name: Str) -> Customer {
     staff: [copy admin, copy clerk],  // They may see every user's data.
     staff_only: [
       "/_calls/people/*", "/_calls/permissions/*", "/_calls/decisions/*", "/_calls/notes/*",
-      "/_calls/agreements/*", "/_calls/amendments/*",
+      "/_calls/agreements/*", "/_calls/amendments/*", "/_calls/ready/*",
     ],
     refused: [(signed_out, "/_calls/account/my_name"), (clerk, only_for_admins)],
     leavers: [(leaver, admin.new_call(Server.people.set_disabled(leaver_id, true)))],
@@ -94,6 +95,8 @@ fn use_every_route(student: TestClient, adviser: TestClient, name: Str) {
   student.send(Server.screenings.withdraw(Seen.of(report(student, film).review.screening)))
   student.send(Server.screenings.ask_again(Seen.of(report(student, film).review.screening)))
   permit(adviser, film, 0, scope([:france]))
+  _ = adviser.send(Server.ready.clear([report(adviser, film).review], "{name}'s luck"))
+  send_decline(adviser, film, "{name}'s doubt")
   send_clear(adviser, film)
   send_decline(adviser, film, "{name}'s reason")
   adviser.send(Server.notes.add(film, subject(shown_item(adviser, film, 0)), "{name}'s fee"))

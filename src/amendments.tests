@@ -52,7 +52,7 @@ fn settled() -> (School, Checkpoint) {
 }
 
 // How many mails Ann and Bo have had.
-fn mail_counts(since: Checkpoint) -> (Int, Int) {
+pub fn mail_counts(since: Checkpoint) -> (Int, Int) {
   wait(10s)
   (
     since.outgoing_calls("MAIL ann@example.com").size,

@@ -13,9 +13,13 @@ import ./state { State }
 export mutation clear(edit db: State, edit tx: Tx, seen: Seen<Review>, remark: Remark) {
   claim if succeeds { is_decided_as_seen(old db, db, seen.value, :cleared) }
 
-  var open = open_as_seen(db, tx, seen)
-  open.film.clear(seen.value.screening.number, decision(db, tx, seen), remark, tx.now)
-  event = screenings.event(open, seen.value.screening)
+  save_clearance(edit db, edit tx, open_as_seen(db, tx, seen), seen.value, remark)
+}
+
+// The caller has checked that `open` is as the adviser saw it.
+pub fn save_clearance(edit db: State, edit tx: Tx, take open: OpenFilm, seen: Review, remark: Str) {
+  open.film.clear(seen.screening.number, decision(db, tx, seen), remark, tx.now)
+  event = screenings.event(open, seen.screening)
   filing.save(edit db, edit tx, open, "Cleared {event}. {remark}".trim())
 }
 
@@ -23,7 +27,7 @@ export mutation decline(edit db: State, edit tx: Tx, seen: Seen<Review>, remark:
   claim if succeeds { is_decided_as_seen(old db, db, seen.value, :declined) }
 
   var open = open_as_seen(db, tx, seen)
-  open.film.decline(seen.value.screening.number, decision(db, tx, seen), remark, tx.now)
+  open.film.decline(seen.value.screening.number, decision(db, tx, seen.value), remark, tx.now)
   event = screenings.event(open, seen.value.screening)
   filing.save(edit db, edit tx, open, "Declined {event}. {remark}".trim())
 }
@@ -51,20 +55,22 @@ spec fn is_decided_as_seen(before: State, after: State, seen: Review, outcome: S
 fn open_as_seen(db: State, tx: Tx, seen: Seen<Review>) -> OpenFilm {
   open = access.film_to_change(db, tx, seen.value.screening.film_id, :adviser)
   current = screenings.review(db, open, seen.value.screening.number)
-  message = if current.list_revision != seen.value.list_revision {
+  seen.check_unchanged(current, message: what_changed(seen.value, current))
+  open
+}
+
+pub fn what_changed(seen: Review, current: Review) -> Text {
+  if current.list_revision != seen.list_revision {
     "The film's list has changed since you saw it. Look through it again before you decide."
-  } else if current.student != seen.value.student {
+  } else if current.student != seen.student {
     "The student's name has changed since you saw it. Check it before you decide."
   } else {
     "Someone has just changed this screening or its film. See where it stands before you decide."
   }
-
-  seen.check_unchanged(current, message: message)
-  open
 }
 
 // This keeps what the adviser sent, so that `State.rules` can compare it for itself.
-fn decision(db: State, tx: Tx, seen: Seen<Review>) -> Decision {
-  Review { film_title, student, list_revision, .. } = seen.value
+fn decision(db: State, tx: Tx, seen: Review) -> Decision {
+  Review { film_title, student, list_revision, .. } = seen
   Decision(tx.user_id, film_title, list_revision, account.name_of(db, tx.user_id), student)
 }

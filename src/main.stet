@@ -20,6 +20,7 @@ import ./model/screening
 import ./notes
 import ./people
 import ./privacy  // for its proofs
+import ./ready
 import ./routes
 import ./state { database }
 
@@ -41,7 +42,7 @@ claim never uses state.State.secret_agreements except [access.agreements]
 
 // Only these make a decision, and each claims that it's for the list which the adviser sent. A
 // later mutation can't get past `State.rules` by filling in the film's current revision itself.
-claim never uses screening.Decision.new except [decisions.clear, decisions.decline]
+claim never uses screening.Decision.new except [decisions.clear, decisions.decline, ready.clear]
 claim never uses calls.Seen.of
 
 fn main() {

@@ -14,6 +14,7 @@ import ./notes
 import ./people
 import ./permissions
 import ./reach
+import ./ready
 import ./reset
 import ./screenings
 import ./state { database }
@@ -26,7 +27,7 @@ pub fn config() -> http.Config {
   }
 }
 
-// An agreement's routes work on all of its films at once, and are sent up to 200 whole items.
+// These routes work on many films at once. An agreement's are sent up to 200 whole items.
 const many_films = http.Options { max_body: 4 << 20, memory: 2 << 30, cpu: 60s }
 
 // A file's add_routes serves its queries and mutations.
@@ -35,6 +36,7 @@ pub fn add(edit router: backend.Router) {
   router.with(many_films, group => {
     agreements.add_routes(edit group)
     amendments.add_routes(edit group)
+    ready.add_routes(edit group)
   })
 
   decisions.add_routes(edit router)

@@ -1,0 +1,235 @@
+// Times are UTC. `School` has the cast.
+import calls { Edit, Seen }
+import tasks
+import server/scenarios { Checkpoint, TestClient, checkpoint, kill, start, wait }
+import ../share/coverage { festival }
+import ../share/details { FilmDetails }
+import ../share/status { Status }
+import ./account { signed_in }
+import ./agreements { School, apply_to, history_lines }
+import ./amendments { amend, ending, mail_counts }
+import ./days { wait_until }
+import ./decisions { send_clear, send_decline }
+import ./films { add_film }
+import ./items { add_item, shown_item }
+import ./main { play }
+import ./people { id_of }
+import ./permissions { first_permission }
+import ./runs { cut, gaps }
+import ./screenings { report, request, statuses }
+import ./desk
+
+with scenarios
+
+// What the dialog would list.
+pub fn ready_requests(adviser: TestClient) -> List<Review> {
+  entries = adviser.send(Server.desk.overview())?.entries else []
+  entries.filter_map(it => copy it.ready)
+}
+
+fn both_ready() -> School {
+  school = School()
+  apply_to(school.rita, school.tern, school.all_three())
+  school
+}
+
+fn School.withdraw_kyoto(self) {
+  @bo.send(Server.screenings.withdraw(Seen.of(report(@bo, @kiln).review.screening)))
+}
+
+fn School.take_agreement_off(self, film_id: Str, item_number: Int) {
+  @sam.send(Server.permissions.withdraw(Seen.of(first_permission(@sam, film_id, item_number))))
+}
+
+// Ann's mail, with one film's id taken out of the links.
+fn mail_about(since: Checkpoint, film_id: Str) -> List<Text> {
+  wait(10s)
+  mail = since.outgoing_calls("MAIL ann@example.com").filter(it => it.body.contains(film_id))
+  mail.map(it => it.body.replace(film_id, ""))
+}
+
+test "a request gets the same report, line of history and mail as from its own page" {
+  play(() => {
+    School { ann, rita, tide, tern, .. } = both_ready()
+    (twin, since, remark) = (add_film(ann, "Low Tide"), checkpoint(), each("", "Good luck"))
+    for line in rita.send(Server.items.list(tide)) {
+      ann.send(Server.items.add(twin, line.item.details))
+    }
+
+    _ = ann.send(Server.screenings.ask(twin, report(ann, tide).request))
+    apply_to(rita, tern, [shown_item(rita, twin, 0), shown_item(rita, twin, 1)])
+    rita.send(Server.decisions.clear(Seen.of(report(rita, twin).review), remark))
+    earlier = history_lines(ann, tide)
+    expect rita.send(Server.ready.clear(ready_requests(rita), remark))
+      == Outcome { cleared: 2, left: [] }
+
+    var alone = report(ann, twin)
+    together = report(ann, tide)
+    alone.review.screening.film_id = tide
+    alone.review.screening.since = together.review.screening.since
+    expect together == alone and together.decided_by == "rita" and together.remark == remark
+    expect history_lines(ann, tide) == [copy history_lines(ann, twin)[0]] + earlier
+    expect mail_about(since, tide).size == 1 and mail_about(since, tide) == mail_about(since, twin)
+  })
+}
+
+type Meanwhile =
+  | withdrawn
+  | declined
+  | cleared
+  | gap
+  | disabled
+  | new_list
+  | new_title
+  | new_name
+  | asked_again
+
+test "a request that has changed is left as it is, with the reason, and doesn't hold up the rest" {
+  play(() => {
+    (school, admin) = (both_ready(), signed_in("admin"))
+    School { bo, rita, sam, kiln, tern, .. } = school
+    listed = ready_requests(rita).reversed()
+    (status, reason): (Status, Str) = match each(Meanwhile.all) {
+      :withdrawn => {
+        school.withdraw_kyoto()
+        (:withdrawn, "It's withdrawn.")
+      }
+      :declined => {
+        send_decline(sam, kiln, "Too soon.")
+        (:declined, "It has been declined.")
+      }
+      :cleared => {
+        send_clear(sam, kiln)
+        (:cleared, "It has already been cleared.")
+      }
+      :gap => {
+        school.take_agreement_off(kiln, 0)
+        (:waiting, "It now has a gap: “Ember”.")
+      }
+      :disabled => {
+        admin.send(Server.people.set_disabled(id_of(admin, "bo"), true))
+        (:waiting, "Its student has been disabled.")
+      }
+      :new_list => {
+        add_item(bo, kiln, "Ash")
+        apply_to(sam, tern, [shown_item(sam, kiln, 1)])
+        (:waiting, "The film's list has changed since you saw it.")
+      }
+      :new_title => {
+        _ = bo.send(
+          Server.films.update(
+            kiln,
+            Edit.of(FilmDetails { title: "Kiln" }, FilmDetails { title: "Oven" }),
+          )
+        )
+        (:waiting, "Someone has just changed this screening or its film.")
+      }
+      :new_name => {
+        _ = bo.send(Server.account.rename(Edit.of("bo", "Cy")))
+        (:waiting, "The student's name has changed since you saw it.")
+      }
+      :asked_again => {
+        send_decline(sam, kiln, "Too soon.")
+        wait(1s)
+        bo.send(Server.screenings.ask_again(Seen.of(report(bo, kiln).review.screening)))
+        (:waiting, "Someone has just changed this screening or its film.")
+      }
+    }
+
+    wait(10s)
+    (seen, lines, since) = (report(rita, kiln), history_lines(rita, kiln), checkpoint())
+    outcome = rita.send(Server.ready.clear(listed, "Good luck"))
+    expect outcome.cleared == 1 and outcome.left.map(it => it.position) == [0]
+    expect outcome.left[0].reason.starts_with(reason)
+    expect school.statuses() == [:cleared, status] and mail_counts(since) == (1, 0)
+    expect report(rita, kiln) == seen and history_lines(rita, kiln) == lines
+  })
+}
+
+test "one that's over, has nothing to judge or has several gaps is left too" {
+  play(() => {
+    school = both_ready()
+    School { ann, bo, rita, tide, kiln, .. } = school
+    _ = request(ann, tide, "Cortos", festival(:spain, "2027-04-05", "2027-04-05"))
+    listed = ready_requests(rita)
+    for number in 0..2 { school.take_agreement_off(tide, number) }
+    cut(bo, kiln)
+    wait_until("04T23:00")
+    outcome = rita.send(Server.ready.clear(listed + [report(rita, kiln).review], ""))
+    expect outcome.cleared == 0 and school.statuses() == [:waiting, :waiting, :waiting]
+    expect outcome.left.map(it => copy it.reason) == [
+      "Its dates have passed.",
+      "It now has 2 gaps, starting with “Blue Hour”.",
+      "It has no items to judge, so it needs a closer look.",
+      "It has no items to judge, so it needs a closer look.",
+    ]
+  })
+}
+
+test "a request that's sent twice is cleared once" {
+  play(() => {
+    (School { rita, .. }, since) = (both_ready(), checkpoint())
+    outcome = rita.send(Server.ready.clear(ready_requests(rita) + ready_requests(rita), ""))
+    expect outcome.cleared == 2 and outcome.left.size == 2 and mail_counts(since) == (1, 1)
+  })
+}
+
+test "a student is refused whatever they list, and so is an adviser who lists their own film" {
+  play(() => {
+    (school, admin) = (both_ready(), signed_in("admin"))
+    listed = ready_requests(school.rita)
+    for sent in [listed[..0], listed[..1], listed[1..], listed[..]] {
+      expect school.ann.send(Server.ready.clear(sent, "")) fails e and e.kind is :forbidden
+    }
+
+    admin.send(Server.people.set_role(id_of(admin, "bo"), :adviser))
+    expect ready_requests(school.bo) == listed[..1]
+    expect school.bo.send(Server.ready.clear(listed, "")) fails e and e.kind is :forbidden
+    expect school.statuses() == [:waiting, :waiting]
+  })
+}
+
+test "when two advisers confirm at once as an item is added, nothing is cleared twice or unlicensed" {
+  play(() => {
+    simulate(only: [], () => {
+      (school, since) = (both_ready(), checkpoint())
+      School { ann, bo, rita, sam, tide, kiln, .. } = school
+      listed = ready_requests(rita)
+      counts = tasks.map_index(3, i => {
+        if i < 2 {
+          return [rita, sam][i].send(Server.ready.clear(listed, "")).cleared
+        }
+
+        add_item(bo, kiln, "Ash")
+        0
+      })
+
+      expect counts.has(1) or counts.has(2)
+      expect school.statuses() == [:cleared, if counts.sum() == 1 { :waiting } else { :reopened }]
+      expect history_lines(ann, tide).count(it => it.starts_with("Cleared")) == 1
+      expect history_lines(bo, kiln).count(it => it.starts_with("Cleared")) == counts.sum() - 1
+      expect mail_counts(since).0 == 1
+    })
+  })
+}
+
+test "whatever fails, the clearances are saved together, each with its line of history" {
+  set_time_limit(2m)
+  play(() => {
+    school = both_ready()
+    School { rita, tide, kiln, .. } = school
+    confirming = Server.ready.clear(ready_requests(rita), "")
+    reply = simulate(() => rita.post_call(confirming))
+    kill()
+    start([])
+    lines =
+      (history_lines(rita, tide) + history_lines(rita, kiln)).count(it => it.starts_with("Cleared"))
+    if school.statuses() == [:cleared, :cleared] {
+      expect lines == 2
+    } else {
+      expect school.statuses() == [:waiting, :waiting]
+        and lines == 0
+        and reply.end is not :status(200)
+    }
+  })
+}
