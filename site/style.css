@@ -114,6 +114,12 @@ form > hr { margin: 0 }
 .reopenings { margin-block: 0; max-height: 35vh; overflow-y: auto; overflow-wrap: anywhere }
 .search-form { display: grid; grid-template-columns: minmax(0, 28rem) auto; gap: 0.5rem; align-items: end; justify-content: start }
 
+/* Clearing all that are ready */
+.table-tools { justify-content: space-between }
+.requests { margin-block: 0; max-height: 40vh; overflow-y: auto; overflow-wrap: anywhere }
+.requests p { margin: 0 }
+.requests small { white-space: normal }
+
 /* Notes look like a legal pad, so that nobody mistakes them for what the student sees. */
 .card.notes { background: var(--warning-soft) }
 .notes h2 { display: flex; align-items: center; gap: 0.4rem }

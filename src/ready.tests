@@ -1,8 +1,9 @@
 // Times are UTC. `School` has the cast.
 import calls { Edit, Seen }
 import tasks
-import server/scenarios { Checkpoint, TestClient, checkpoint, kill, start, wait }
-import ../share/coverage { festival }
+import test_tabs { BrowserTab, css }
+import server/scenarios { Checkpoint, TestClient, becomes_true, checkpoint, kill, start, wait }
+import ../share/coverage { Occasion, festival }
 import ../share/details { FilmDetails }
 import ../share/status { Status }
 import ./account { signed_in }
@@ -231,5 +232,202 @@ test "whatever fails, the clearances are saved together, each with its line of h
         and lines == 0
         and reply.end is not :status(200)
     }
+  })
+}
+
+// ## On the desk
+
+const button = "Clear all that are ready"
+const message = "Message to every student, if any"
+const anns_line = "Nuit Courte Low Tide, by ann · France · Festival · Mar 2 – Mar 4, 2027"
+const bos_line = "Kyoto Kiln, by bo · Japan · Festival · Jun 10 – Jun 12, 2027"
+
+fn open_dialog(adviser: TestClient) -> BrowserTab {
+  tab = adviser.open_tab("/")
+  tab.click(button)
+  tab
+}
+
+fn dialog_lines(tab: BrowserTab) -> List<Text> { tab.texts(css("dialog li")) }
+
+test "an adviser sees what's ready, goes back, and then clears it with a message" with test_tabs {
+  play(() => {
+    (school, since) = (both_ready(), checkpoint())
+    School { ann, bo, rita, tide, kiln, .. } = school
+    (in_tide, in_kiln) = (history_lines(ann, tide), history_lines(bo, kiln))
+    tab = open_dialog(rita)
+    expect dialog_lines(tab) == [anns_line, bos_line]
+    tab.click("Go back")
+    expect tab.count(css("dialog")) == 0 and school.statuses() == [:waiting, :waiting]
+
+    tab.click(button)
+    tab.type(message, "Good luck")
+    tab.set_network(each(:ok, :lost_reply(1)))
+    tab.click("Clear 2 requests")
+    wait(45s)
+    expect tab.is_visible("2 requests were cleared") and dialog_lines(tab) == []
+    tab.click("Done")
+    expect tab.count(css("dialog")) == 0 and tab.is_disabled(button)
+
+    for (student, film) in [(ann, tide), (bo, kiln)] {
+      letter = student.open_tab("/films/{film}/screenings/0/letter")
+      expect letter.texts(css("blockquote")) == ["Good luck"]
+      expect letter.is_visible("rita, on Mar 1, 2027")
+    }
+
+    expect mail_counts(since) == (1, 1)
+    expect history_lines(ann, tide) == [Text("Cleared Nuit Courte. Good luck")] + in_tide
+    expect history_lines(bo, kiln) == [Text("Cleared Kyoto. Good luck")] + in_kiln
+
+    screens = ["/", "/films/{tide}/screenings/0", "/films/{tide}/screenings/0/letter"].map(
+      address => ann.open_tab(address).screen()
+    )
+    for text in screens + history_lines(ann, tide) + mail_about(since, tide) {
+      for secret in ["Kiln", "Kyoto"] { expect not text.contains(secret) }
+      expect not text.words().list().has("bo")
+    }
+  })
+}
+
+test "it lists those with items and no gaps, soonest first, whatever the search" with test_tabs {
+  play(() => {
+    (school, since) = (both_ready(), checkpoint())
+    School { ann, bo, rita, tide, .. } = school
+    online = Occasion { ..festival(:france, "2027-04-01", "2027-04-01"), showing: :online }
+    _ = request(ann, tide, "Stream", online)
+    _ = request(ann, tide, "Cortos", festival(:spain, "2027-04-05", "2027-04-05"))
+    blank = add_film(bo, "Blank")
+    _ = request(bo, blank, "Osaka", festival(:japan, "2027-05-01", "2027-05-01"))
+
+    tab = rita.open_tab("/")
+    tab.type(css("input[type=search]"), "Kiln")
+    expect becomes_true(5s, () => tab.texts(css(".row-link")) == ["Kyoto"])
+    tab.click(button)
+    expect dialog_lines(tab)
+      == [anns_line, "Cortos Low Tide, by ann · Spain · Festival · Apr 5, 2027", bos_line]
+    tab.click("Clear 3 requests")
+    expect tab.is_visible("3 requests were cleared") and mail_counts(since) == (2, 1)
+    expect school.statuses() == [:cleared, :waiting, :cleared, :cleared]
+    expect statuses(bo, blank) == [:waiting] and report(ann, tide).remark == ""
+    tab.click("Done")
+    expect tab.is_disabled(button)
+  })
+}
+
+test "clearances that a mistyped last day reopened are cleared again, in the new adviser's name"
+    with test_tabs {
+  play(() => {
+    school = both_ready()
+    School { ann, bo, rita, sam, tide, kiln, tern, .. } = school
+    first = open_dialog(rita)
+    first.type(message, "Good luck")
+    first.click("Clear 2 requests")
+    first.click("Done")
+    for last_day in ["2027-03-03", "2027-12-31"] { amend(rita, tern, ending(last_day)) }
+    expect school.statuses() == [:reopened, :reopened]
+
+    // Her last message mustn't go out again unasked.
+    wait(10s)
+    first.click(button)
+    expect first.value(message) == ""
+
+    open_dialog(sam).click("Clear 2 requests")
+    for (student, film) in [(ann, tide), (bo, kiln)] {
+      expect student.open_tab("/films/{film}/screenings/0/letter").is_visible("sam, on Mar 1, 2027")
+    }
+  })
+}
+
+test "the adviser is told which request was left, and why" with test_tabs {
+  play(() => {
+    school = both_ready()
+    School { bo, rita, sam, kiln, .. } = school
+    (tab, status) = (open_dialog(rita), each(Status.withdrawn, :declined, :waiting))
+    reason: Str = match status {
+      :withdrawn => {
+        school.withdraw_kyoto()
+        "It's withdrawn."
+      }
+      :declined => {
+        send_decline(sam, kiln, "Too soon.")
+        "It has been declined."
+      }
+      else => {
+        school.take_agreement_off(kiln, 0)
+        "It now has a gap: “Ember”."
+      }
+    }
+
+    wait(10s)
+    expect dialog_lines(tab) == [anns_line, bos_line]
+    tab.click("Clear 2 requests")
+    expect tab.is_visible("1 request was cleared") and tab.is_visible("1 was left as it is.")
+    expect dialog_lines(tab) == ["{bos_line} {reason}"] and school.statuses() == [:cleared, status]
+    expect report(bo, kiln).remark == if status is :declined { "Too soon." } else { "" }
+    expect gaps(bo, kiln).size == if status is :waiting { 1 } else { 0 }
+    tab.click(css("dialog a"))
+    expect tab.address() == "/films/{kiln}/screenings/0"
+  })
+}
+
+test "a request that comes while the dialog is open isn't touched, and a student has no button"
+    with test_tabs {
+  play(() => {
+    school = both_ready()
+    School { ann, bo, rita, kiln, .. } = school
+    tab = open_dialog(rita)
+    _ = request(bo, kiln, "Lago", festival(:italy, "2027-07-01", "2027-07-01"))
+    wait(10s)
+    expect dialog_lines(tab) == [anns_line, bos_line]
+    tab.click("Clear 2 requests")
+    expect school.statuses() == [:cleared, :cleared, :waiting]
+    tab.click("Done")
+    expect not tab.is_disabled(button) and not ann.open_tab("/").is_visible(button)
+  })
+}
+
+test "a list that changes behind the dialog stops that request, until it's listed afresh"
+    with test_tabs {
+  play(() => {
+    school = both_ready()
+    School { ann, rita, tide, .. } = school
+    tab = open_dialog(rita)
+    cut(ann, tide)
+    wait(10s)
+    tab.click("Clear 2 requests")
+    expect tab.has_text(css("dialog li"), "The film's list has changed since you saw it.")
+    expect school.statuses() == [:waiting, :cleared]
+    for label in ["Done", button, "Clear 1 request"] { tab.click(label) }
+    expect school.statuses() == [:cleared, :cleared]
+  })
+}
+
+test "there's no going back from a slow confirmation, and the adviser is still told what happened"
+    with test_tabs {
+  play(() => {
+    school = both_ready()
+    tab = open_dialog(school.rita)
+    school.withdraw_kyoto()
+    tab.set_network(:late_request(5s))
+    tab.click("Clear 2 requests")
+    tab.click("Go back")
+    expect dialog_lines(tab) == [anns_line, bos_line]
+    wait(20s)
+    expect tab.is_visible("1 request was cleared")
+    expect dialog_lines(tab) == ["{bos_line} It's withdrawn."]
+  })
+}
+
+test "it clears the requests on the table's later pages too" with test_tabs {
+  play(() => {
+    School { bo, rita, kiln, .. } = both_ready()
+    for i in 0..28 {
+      _ = request(bo, kiln, "Tour {i}", festival(:peru, "2027-07-01", "2027-07-01"))
+    }
+
+    tab = open_dialog(rita)
+    expect tab.count(css(".row-link")) == 25 and dialog_lines(tab).size == 30
+    tab.click("Clear 30 requests")
+    expect statuses(bo, kiln) == List.filled(29, Status.cleared)
   })
 }

@@ -8,6 +8,7 @@ import ../../src/desk { Chase, Desk, DeskEntry }
 import ./item_list { ItemHeading }
 import ./layout { TwoLines }
 import ./permission_forms { RecordButton }
+import ./ready_forms { ClearAllButton }
 import ./screening_list { GapCount, StatusBadge }
 import ./wording
 
@@ -45,7 +46,9 @@ pub view DeskView(desk: Desk, edit tray: Tray) {
   </tabs.Tabs>
   <tabs.Panel id="trays" class="stack">
     match @tray {
-      :to_decide => <ScreeningTable entries={@undecided} empty="No request is waiting for you."/>
+      :to_decide => <ScreeningTable entries={@undecided} empty="No request is waiting for you.">
+        <ClearAllButton entries={@undecided}/>
+      </ScreeningTable>
       :to_chase => <ChaseList chases={desk.chases}/>
       :settled => <ScreeningTable entries={@settled} empty="Nothing to come has been settled."/>
     }
@@ -86,7 +89,8 @@ fn Line.new(entry: DeskEntry) -> Line {
   }
 }
 
-view ScreeningTable(entries: List<DeskEntry>, empty: Str) {
+// `children` go beside the search.
+view ScreeningTable(entries: List<DeskEntry>, empty: Str, children: view() = view() {}) {
   live columns = [
     data_table.column("event", "Event", cell_class: "wrap"),
     data_table.column("film", "Film", cell_class: "wrap", also_shows: ["student"]),
@@ -99,7 +103,7 @@ view ScreeningTable(entries: List<DeskEntry>, empty: Str) {
   live table =
     data_table.table(@lines, it => "{it.film_id}/{it.number}", @columns, default_sort: "first_day")
 
-  <div><data_table.Search table={@table}/></div>
+  <div class="row table-tools"><data_table.Search table={@table}/>children()</div>
   <data_table.Table table={@table} label="Screenings" empty={empty}>
     view cell(line, field) {
       match field {
