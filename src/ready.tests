@@ -419,15 +419,16 @@ test "there's no going back from a slow confirmation, and the adviser is still t
 }
 
 test "it clears the requests on the table's later pages too" with test_tabs {
+  set_time_limit(2m)
   play(() => {
     School { bo, rita, kiln, .. } = both_ready()
-    for i in 0..28 {
+    for i in 0..200 {
       _ = request(bo, kiln, "Tour {i}", festival(:peru, "2027-07-01", "2027-07-01"))
     }
 
     tab = open_dialog(rita)
-    expect tab.count(css(".row-link")) == 25 and dialog_lines(tab).size == 30
-    tab.click("Clear 30 requests")
-    expect statuses(bo, kiln) == List.filled(29, Status.cleared)
+    expect tab.count(css(".row-link")) == 25 and dialog_lines(tab).size == 202
+    tab.click("Clear 202 requests")
+    expect statuses(bo, kiln) == List.filled(201, Status.cleared)
   })
 }
