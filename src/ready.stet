@@ -3,6 +3,7 @@ import server/backend { Staff, Tx }
 import ../share/text_limits { Remark }
 import ./access { OpenFilm }
 import ./decisions
+import ./model/film_rules { People }
 import ./screenings { Review }
 import ./state { State }
 
@@ -19,8 +20,30 @@ export mutation clear(
   listed: List<Review>,
   remark: Remark,
 ) -> Outcome {
+  claim if succeeds { has_only_cleared(old db, db, tx.user_id, tx.now) }
+  claim if succeeds { touches_only(old db, db, listed, remark) }
+
+  // Those would hold if nothing were ever cleared, or if the answer were made up.
+  claim if succeeds {
+    every seen in listed { not is_due(old db, old tx, seen) or is_cleared(db, seen) }
+  }
+
+  claim if succeeds {
+    result.cleared + result.left.size == listed.size and every i in 0..listed.size {
+      result.left.any(it => it.position == i) or is_cleared(db, listed[i])
+    }
+  }
+
   var left = List<Left>()
+  spec untouched = db
   for position, seen in listed {
+    invariant has_only_cleared(untouched, db, tx.user_id, tx.now)
+    invariant touches_only(untouched, db, listed, remark)
+    invariant every i in 0..position {
+      is_cleared(db, listed[i])
+        or (left.any(it => it.position == i) and not is_due(untouched, old tx, listed[i]))
+    }
+
     open = access.film_to_change(db, tx, seen.screening.film_id, :adviser)
     if reason_to_leave(db, tx, open, seen) is some(reason) {
       left.push(Left { position, reason })
@@ -30,6 +53,63 @@ export mutation clear(
   }
 
   Outcome { cleared: listed.size - left.size, left }
+}
+
+// Each film is as it was, or is someone else's and has had requests cleared that were ready.
+spec fn has_only_cleared(before: State, after: State, user_id: Str, now: Moment) -> Bool {
+  every id: Text {
+    identical(after.films.row(id), before.films.row(id))
+      or (before.films.row(id) is some(row)
+        and after.films.row(id)?.owner == row.owner
+        and row.owner != user_id
+        and before.film(id) is some(was)
+        and after.film(id) is some(film)
+        and film_rules.only_clears(was, film, now, People {
+          user_id,
+          user_name: before.names.row(user_id) else "",
+          student_name: before.names.row(row.owner) else "",
+        }))
+  }
+}
+
+// A request that has changed was listed, just as it stood, and now has the adviser's message.
+spec fn touches_only(before: State, after: State, listed: [Review], remark: Str) -> Bool {
+  every id: Text {
+    every number: Int {
+      screening = after.film(id)?.screenings.get(number)
+      identical(screening, before.film(id)?.screenings.get(number))
+        or (screening?.remark == remark
+          and listed.any(
+            seen => seen.screening.film_id == id
+              and seen.screening.number == number
+              and is_as_seen(before, seen)
+          ))
+    }
+  }
+}
+
+spec fn is_as_seen(db: State, seen: Review) -> Bool {
+  row = db.films.row(seen.screening.film_id) else return false
+  film = db.film(seen.screening.film_id) else return false
+  screening = film.screenings.get(seen.screening.number) else return false
+  seen.list_revision == film.list_revision
+    and seen.film_title == film.details.title
+    and seen.student == (db.names.row(row.owner) else "")
+    and seen.screening.status == screening.status
+    and seen.screening.since == screening.since
+}
+
+// It's on the desk and ready, and is just as the adviser saw it.
+spec fn is_due(db: State, tx: Tx, seen: Review) -> Bool {
+  row = db.films.row(seen.screening.film_id) else return false
+  film = db.film(seen.screening.film_id) else return false
+  is_as_seen(db, seen)
+    and not access.is_disabled(tx.members, row.owner)
+    and film_rules.is_ready(film.items, film.screenings[seen.screening.number], tx.now)
+}
+
+spec fn is_cleared(db: State, seen: Review) -> Bool {
+  db.film(seen.screening.film_id)?.screenings.get(seen.screening.number)?.status == :cleared
 }
 
 // Gives none if the request is still ready, and is just as the adviser saw it.

@@ -65,7 +65,10 @@ view AgreementsScreen() at "/agreements" in Shell {
       match field {
         "name" => <a class="row-link" href="/agreements/{line.id}">{line.name}</a>
         "countries" => <TwoLines first={line.countries} second={line.showings}/>
-        "is_withdrawn" => <AgreementBadge is_withdrawn={line.is_withdrawn} has_expired={line.has_expired}/>
+        "is_withdrawn" => <AgreementBadge
+          is_withdrawn={line.is_withdrawn}
+          has_expired={line.has_expired}
+        />
         else => "{@table.cell_text(line, field)}"
       }
     }

@@ -23,6 +23,8 @@ pub fn Film.clear(edit self, number: Int, decision: Decision, remark: Str, now: 
 // Whether a request may be cleared along with others. One with no items to judge has no gaps, but
 // needs a closer look.
 pub fn Film.is_ready(self, screening: Screening, now: Moment) -> Bool {
+  claim result == film_rules.is_ready(@items, screening, now)
+
   occasion = screening.request.occasion
   screening.status.needs_decision()
     and not screening.is_over(now)

@@ -54,6 +54,15 @@ pub fn is_licensed(items: [Item], occasion: Occasion) -> Bool {
   })
 }
 
+// It's still to decide, and has items to judge, each of which is covered.
+pub spec fn is_ready(items: [Item], screening: Screening, now: Moment) -> Bool {
+  occasion = screening.request.occasion
+  screening.status is :waiting | :reopened
+    and not has_ended(occasion, now)
+    and items.any(item => is_judged(item, occasion))
+    and is_licensed(items, occasion)
+}
+
 pub fn Change.clears_only_licensed(self) -> Bool {
   every i in 0..@after.screenings.size {
     @after.screenings[i].status is not :cleared
@@ -310,6 +319,25 @@ pub spec fn adviser_may(before: Film, after: Film, now: Moment) -> Bool {
   every people: People {
     Change { before, after, now, people, is_by_student: false, is_by_adviser: true }.keeps_all()
   }
+}
+
+// Nothing has changed, except that these people may have cleared some requests that were ready.
+pub spec fn only_clears(before: Film, after: Film, now: Moment, people: People) -> Bool {
+  identical(after, Film { ..before, screenings: after.screenings })
+    and after.screenings.size == before.screenings.size
+    and every i in 0..before.screenings.size {
+      (was, screening) = (before.screenings[i], after.screenings[i])
+      identical(screening, was)
+        or (is_ready(before.items, was, now)
+          and screening.status is :cleared
+          and identical(screening.request, was.request)
+          and screening.decision is some(decision)
+          and decision.list_revision == before.list_revision
+          and decision.film_title == before.details.title
+          and decision.adviser_id == people.user_id
+          and decision.adviser_name == people.user_name
+          and decision.student_name == people.student_name)
+    }
 }
 
 spec fn Change.keeps_all(self) -> Bool {
