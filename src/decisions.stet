@@ -55,18 +55,16 @@ spec fn is_decided_as_seen(before: State, after: State, seen: Review, outcome: S
 fn open_as_seen(db: State, tx: Tx, seen: Seen<Review>) -> OpenFilm {
   open = access.film_to_change(db, tx, seen.value.screening.film_id, :adviser)
   current = screenings.review(db, open, seen.value.screening.number)
-  seen.check_unchanged(current, message: what_changed(seen.value, current))
-  open
-}
-
-pub fn what_changed(seen: Review, current: Review) -> Text {
-  if current.list_revision != seen.list_revision {
+  message = if current.list_revision != seen.value.list_revision {
     "The film's list has changed since you saw it. Look through it again before you decide."
-  } else if current.student != seen.student {
+  } else if current.student != seen.value.student {
     "The student's name has changed since you saw it. Check it before you decide."
   } else {
     "Someone has just changed this screening or its film. See where it stands before you decide."
   }
+
+  seen.check_unchanged(current, message: message)
+  open
 }
 
 // This keeps what the adviser sent, so that `State.rules` can compare it for itself.

@@ -72,7 +72,8 @@ spec fn has_only_cleared(before: State, after: State, user_id: Str, now: Moment)
   }
 }
 
-// A request that has changed was listed, just as it stood, and now has the adviser's message.
+// A request that has changed was listed, with its film as it stood, and now has the adviser's
+// message.
 spec fn touches_only(before: State, after: State, listed: [Review], remark: Str) -> Bool {
   every id: Text {
     every number: Int {
@@ -88,31 +89,30 @@ spec fn touches_only(before: State, after: State, listed: [Review], remark: Str)
   }
 }
 
+// The film's list and title, and its student's name, are those that the adviser saw.
 spec fn is_as_seen(db: State, seen: Review) -> Bool {
   row = db.films.row(seen.screening.film_id) else return false
   film = db.film(seen.screening.film_id) else return false
-  screening = film.screenings.get(seen.screening.number) else return false
   seen.list_revision == film.list_revision
     and seen.film_title == film.details.title
     and seen.student == (db.names.row(row.owner) else "")
-    and seen.screening.status == screening.status
-    and seen.screening.since == screening.since
 }
 
-// It's on the desk and ready, and is just as the adviser saw it.
+// It's on the desk and ready, and its film is as the adviser saw it.
 spec fn is_due(db: State, tx: Tx, seen: Review) -> Bool {
   row = db.films.row(seen.screening.film_id) else return false
   film = db.film(seen.screening.film_id) else return false
   is_as_seen(db, seen)
     and not access.is_disabled(tx.members, row.owner)
-    and film_rules.is_ready(film.items, film.screenings[seen.screening.number], tx.now)
+    and film.screenings.get(seen.screening.number) is some(screening)
+    and film_rules.is_ready(film.items, screening, tx.now)
 }
 
 spec fn is_cleared(db: State, seen: Review) -> Bool {
   db.film(seen.screening.film_id)?.screenings.get(seen.screening.number)?.status == :cleared
 }
 
-// Gives none if the request is still ready, and is just as the adviser saw it.
+// Gives none if the request is still ready, and its film is as the adviser saw it.
 fn reason_to_leave(db: State, tx: Tx, open: OpenFilm, seen: Review) -> Text? {
   current = screenings.review(db, open, seen.screening.number)
   screening = open.film.screenings[seen.screening.number]
@@ -134,6 +134,14 @@ fn reason_to_leave(db: State, tx: Tx, open: OpenFilm, seen: Review) -> Text? {
     }
   }
 
-  if current == seen { return none }
-  decisions.what_changed(seen, current)
+  if current.list_revision != seen.list_revision {
+    return "The film's list has changed since you saw it."
+  }
+
+  if current.film_title != seen.film_title {
+    return "The film's title has changed since you saw it."
+  }
+
+  if current.student != seen.student { return "The student's name has changed since you saw it." }
+  none
 }

@@ -74,16 +74,7 @@ test "a request gets the same report, line of history and mail as from its own p
   })
 }
 
-type Meanwhile =
-  | withdrawn
-  | declined
-  | cleared
-  | gap
-  | disabled
-  | new_list
-  | new_title
-  | new_name
-  | asked_again
+type Meanwhile = withdrawn | declined | cleared | gap | disabled | new_list | new_title | new_name
 
 test "a request that has changed is left as it is, with the reason, and doesn't hold up the rest" {
   play(() => {
@@ -123,27 +114,32 @@ test "a request that has changed is left as it is, with the reason, and doesn't 
             Edit.of(FilmDetails { title: "Kiln" }, FilmDetails { title: "Oven" }),
           )
         )
-        (:waiting, "Someone has just changed this screening or its film.")
+        (:waiting, "The film's title has changed since you saw it.")
       }
       :new_name => {
         _ = bo.send(Server.account.rename(Edit.of("bo", "Cy")))
         (:waiting, "The student's name has changed since you saw it.")
-      }
-      :asked_again => {
-        send_decline(sam, kiln, "Too soon.")
-        wait(1s)
-        bo.send(Server.screenings.ask_again(Seen.of(report(bo, kiln).review.screening)))
-        (:waiting, "Someone has just changed this screening or its film.")
       }
     }
 
     wait(10s)
     (seen, lines, since) = (report(rita, kiln), history_lines(rita, kiln), checkpoint())
     outcome = rita.send(Server.ready.clear(listed, "Good luck"))
-    expect outcome.cleared == 1 and outcome.left.map(it => it.position) == [0]
-    expect outcome.left[0].reason.starts_with(reason)
+    expect outcome == Outcome { cleared: 1, left: [Left { position: 0, reason }] }
     expect school.statuses() == [:cleared, status] and mail_counts(since) == (1, 0)
     expect report(rita, kiln) == seen and history_lines(rita, kiln) == lines
+  })
+}
+
+test "a request that was off for a while, and has been asked again, is still ready" {
+  play(() => {
+    school = both_ready()
+    School { bo, rita, sam, kiln, .. } = school
+    listed = ready_requests(rita)
+    each(school.withdraw_kyoto(), send_decline(sam, kiln, "Too soon."))
+    bo.send(Server.screenings.ask_again(Seen.of(report(bo, kiln).review.screening)))
+    expect rita.send(Server.ready.clear(listed, "")) == Outcome { cleared: 2, left: [] }
+    expect school.statuses() == [:cleared, :cleared]
   })
 }
 
