@@ -3,7 +3,7 @@
 A film school's rights desk. Students list the music, footage and artwork that their films borrow, and ask whether a film may play at an event. The rights adviser records each permission, and the app lays the request against every item and names the ones that fall short.
 
 - **A student** sees the gaps while filling in an event, asks for clearance, is mailed the answer, and prints a letter for the event.
-- **An adviser** has a desk of requests to decide and items to chase, and keeps notes that the student can't see.
+- **An adviser** has a desk of requests to decide and items to chase, and keeps notes that the student can't see. They can clear every request that's ready in one go.
 - **An agreement** with a library or an archive is recorded once, and applied to the items that rely on it. Correcting or withdrawing it reaches them all, after the adviser has seen what that reopens.
 - Each film has a history, and a screening keeps every item that was in the film at the end of any of its days, by its own country's clock.
 
@@ -13,6 +13,7 @@ NOTES.md has the rules, and the questions that are still open.
 - **We trust the server's clock.** An item that's listed while it's fast doesn't reopen a screening that seems to be over. That stays "Cleared" beside its gap, though it has no letter. If it's set back, a past screening can be to come again.
 - **We know no screening's hour.** A day is judged on the list at its end, so an item that plays in the afternoon and is cut that evening doesn't count for it.
 - **A change to an agreement rewrites each of its films,** which keep its earlier terms on every item, and other changes wait for it. On 2,000 items with the longest text, each correction adds about 18 MB, and the fifteenth took about two seconds. Such a change may use 2 GiB and a minute, and is refused whole beyond that.
+- **Clearing all that are ready is one change too,** and others wait for it. With the longest text, 202 requests took about half a second, and all that one student's allowance can hold took up to about eight seconds. It has the same memory and time, and its list may be 4 MB, which is about 2,000 requests with the longest titles and names, or 20,000 ordinary ones. Beyond that it's refused whole.
 - **Anyone with an email address can join,** as a student. About five accounts that use their whole allowance on the longest text stop the desk from opening, until an adviser disables them under People. Nobody can remove their films, and nothing limits how fast an account makes changes, or the history that those add. For invitations only, change share/joining.stet.
 
 ## Starting it
@@ -25,6 +26,7 @@ Open http://127.0.0.1:8081. The admin is also an adviser, invites others under P
     stet test            # add --scripts to load the built server, and open it in Chromium
     slow/flood.sh        # floods it from many accounts, which takes minutes
     slow/corrections.sh  # corrects a large agreement many times
+    slow/ready.sh        # clears the most requests that a student can make, in one go
     stet prove           # can take a few minutes after a change to the server
     stet accept          # records the saved types, after they change
 
@@ -46,12 +48,14 @@ These are proved for every mutation, including any that's added later. They're a
 
 These are proved of the calls that the page makes, for any saved data.
 - **The check.** A screening's report, and the check that a student sees before asking, have each item that counts once, and say whether it's cut. So a report has every item that the record puts in the film at the end of one of its days. An item is a gap exactly when no single permission covers it. A covered item names the latest permission in force that covers it, and a gap names all that are in force, with how each falls short. Each comes with its agreement's name.
-- **The list that the adviser saw.** The report on a screening to come has the film's current list, and that list's revision. Clearing and declining work only if the revision and the student's name that are sent back are still current, and change only the screening that's named. A report gives the names that its decision kept. The compiler checks that no other call makes a decision.
+- **The list that the adviser saw.** The report on a screening to come has the film's current list, and that list's revision. Clearing and declining work only if the revision and the student's name that are sent back are still current, and change only the screening that's named. A report gives the names that its decision kept. The compiler checks that no other call makes a decision, apart from the next.
+- **Clearing all that are ready.** It changes nothing in any film but the requests that it's sent. One of those is changed only if it's ready, and its film's list and title and its student's name are still the ones that were sent. It's then cleared, in the adviser's name and with their message. If the call succeeds, every such request is cleared, unless its student is disabled, and so is each that the answer doesn't give as left.
 - **The notes.** A student who tries to list, add or delete notes is refused, in the same words whatever notes there are. So is an adviser, on their own film. The reply to each query in src/privacy.stet is the same whatever notes there are. The compiler checks that no other query, mutation or job can read or count them.
 - **Agreements.** Applying, correcting and withdrawing work only if the revision that's sent back is the agreement's current one. The compiler checks that a call can read the agreements through just one function, which refuses every student.
 
 These are proved for the function that decides. That the routes and the page use its answer rightly is only tested.
 - A covered request that's still to come can be cleared, unless it's withdrawn or already cleared.
+- A request is ready exactly when it's waiting or reopened, isn't over, and has at least one item that counts and no gap.
 - A letter of clearance has every item in the report, with the permission that covers it, its agreement's name, and whether it's cut. There's no letter if an item falls short.
 - Correcting or withdrawing an agreement changes each of a film's permissions that's in force under it, and no other.
 - A film and its history open only for its student or an adviser. No other code can look inside those rows, apart from the rules above.
@@ -64,7 +68,8 @@ Where the proofs stop:
 - The rest of what the page does is only tested. That includes reading the dates that are typed, and sending back the revision of the report that's on the screen.
 - Also only tested: that valid requests are accepted and saved as they were typed, the date in "Cleared through", that a letter prints its report's names and date, which item a note is about, the desk's counts, that a disabled student is off the desk, mail, what the history says, and that no reply tells a student of someone else's film. So is that writing a note sends no mail, and doesn't show in a later id.
 - Of agreements, these are only tested: the list's order, the search, that applying reaches just the chosen items and refuses one that has changed, the screenings that are shown before a change and the refusal if they differ, that the same terms and other films are left alone, and that a student learns nothing of another film from one. So is when a cut item's permissions may be changed.
-- How long a reply takes is only tested for an agreement on 200 films. Nothing can check that a student's list is complete.
+- Of clearing all that are ready, these are only tested: what the dialog lists and that the page sends just those, that one request doesn't make the call fail for the rest, that a disabled student's is left, the count and the reasons that the adviser is given, and that the letter, history and mail match those from a request's own page. Both save through one function. An agreement's "Expired" label is only tested too.
+- How long a reply takes is only tested for an agreement on 200 films, and for clearing their requests. Nothing can check that a student's list is complete.
 
 ## Reading the code
 - share/coverage.stet decides whether one permission covers one screening.
@@ -75,7 +80,7 @@ Where the proofs stop:
 - src/access.stet says who may see and do what. The other files in src/ export what the page calls.
 - site/src/ is the page, which starts in app.stet.
 
-The page uses Stet's look, data tables, comboboxes, dialogs, menus, tabs and toasts. An agreement is chosen from a plain select, since a school has few. It leaves out uploads, since a permission is recorded by its terms, and the signed paper stays in the school's files.
+The page uses Stet's look, data tables, comboboxes, dialogs, menus, tabs and toasts. An agreement is chosen from a plain select, since a school has few. A dialog that asks for confirmation has a plain list, and not a data table, since a search or a page there would hide part of what's confirmed. It leaves out uploads, since a permission is recorded by its terms, and the signed paper stays in the school's files.
 
 ## Putting it online
 Stet's pages are experimental, and `stet doc KNOWN.pages` lists their known bugs.
