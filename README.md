@@ -13,7 +13,7 @@ NOTES.md has the rules, and the questions that are still open.
 - **We trust the server's clock.** An item that's listed while it's fast doesn't reopen a screening that seems to be over. That stays "Cleared" beside its gap, though it has no letter. If it's set back, a past screening can be to come again.
 - **We know no screening's hour.** A day is judged on the list at its end, so an item that plays in the afternoon and is cut that evening doesn't count for it.
 - **A change to an agreement rewrites each of its films,** which keep its earlier terms on every item, and other changes wait for it. On 2,000 items with the longest text, each correction adds about 18 MB, and the fifteenth took about two seconds. Such a change may use 2 GiB and a minute, and is refused whole beyond that.
-- **Clearing all that are ready is one change too,** and others wait for it. With the longest text, 202 requests took about half a second, and all that one student's allowance can hold took up to about eight seconds. It has the same memory and time, and its list may be 4 MB, which is about 2,000 requests with the longest titles and names, or 20,000 ordinary ones. Beyond that it's refused whole.
+- **Clearing all that are ready is one change too,** and others wait for it. With the longest text, 202 requests took about half a second, and all that one student's allowance can hold took up to about ten seconds. It has the same memory and time, and its list may be 4 MB, which is about 2,000 requests with the longest titles and names, or 20,000 ordinary ones. Beyond that it's refused whole.
 - **Anyone with an email address can join,** as a student. About five accounts that use their whole allowance on the longest text stop the desk from opening, until an adviser disables them under People. Nobody can remove their films, and nothing limits how fast an account makes changes, or the history that those add. For invitations only, change share/joining.stet.
 
 ## Starting it
