@@ -31,45 +31,55 @@ Open http://127.0.0.1:8081. The admin is also an adviser, invites others under P
     stet accept          # records the saved types, after they change
 
 ## What's proved, and what's only tested
+A film's *list* is its items and their permissions. An item *counts* for a screening if it's in the film, or was at the end of one of the screening's days.
+
 These are proved for every mutation, including any that's added later. They're also checked as each change is saved.
-- A screening is cleared only if each item that counts has one permission in force for its country, its kind and all its dates. An item counts if it's in the film, or was at the end of one of the screening's days.
-- When a work comes into a film, whether it's listed, brought back or edited into another, no screening to come stays cleared. No other change to the list leaves one cleared without its permissions. A clearance is reopened for no other reason.
-- A clearance names the current revision of the film's list, and each change to the list raises that. So a revision always stands for the same list.
+- A screening is cleared only if each item that counts has one permission in force for its country, its kind and all its dates.
+- Listing an item, or editing one into another work, leaves no screening to come cleared. No other change to the list leaves one cleared without its permissions. A clearance is reopened for no other reason.
+- Each change to a list gives it a new revision number, and a clearance is always made on the current one.
 - Only an adviser records a permission, clears or declines, and never on their own film. A decision keeps the adviser's name, the student's name and the film's title as they are at the time.
-- A film stays with its student. Only they delete it, change its list, or make, withdraw or renew a request. An adviser can't decide one that's withdrawn.
-- An item that has a permission is never edited, and nor is a screening's event, country, kind or dates. A screening that's over never changes, and nor does a line of history.
+- A film stays with its student. Only they delete it, change its items, or make, withdraw or renew a request. An adviser can't decide one that's withdrawn.
+- An item that has a permission is never edited, and nor is a screening's event, country, kind or dates.
 - An item that was in the film at the end of one of a screening's days isn't edited until that screening is over or withdrawn.
 - Each item records when it's listed or cut, and each permission when it's recorded, corrected or withdrawn. Those times never change.
 - No screening is asked for, or asked for again, once its first day is over in its country.
-- No change alters the items, wording, gaps or permissions that a past screening shows. They go by the record as it stood at the end of its last day.
+- A screening that's over keeps its status and its decision, and shows the items, gaps and permissions as they stood when its last day ended. Its letter is still headed by the film's present title.
+- A line of history is never changed or removed. It's shown with its author's present name.
 - A note is added or deleted only by the adviser who wrote it, and is never edited. Doing so changes no name, film, agreement or line of history.
-- Every item that has an agreement has its present terms and its name, and no item has one that's withdrawn. So a correction or a withdrawal leaves no film behind. On an item, an agreement is a permission for all of the rules above, so changing one alters nothing that a past screening lists, and an adviser can't correct or withdraw one that's on their own film.
-- Only an adviser records or changes an agreement. It's never removed or renamed, each change raises its revision, and a withdrawn one never changes.
+- Every item that has an agreement has its present terms and its name, and no item has one that's withdrawn. So a correction or a withdrawal leaves no film behind.
+- On an item, an agreement is a permission for all of the rules above. So changing one alters no past screening, and an adviser can't correct or withdraw one that's on their own film.
+- Only an adviser records or changes an agreement. It's never removed or renamed, each change gives it a new revision number, and a withdrawn one never changes.
 
 These are proved of the calls that the page makes, for any saved data.
-- **The check.** A screening's report, and the check that a student sees before asking, have each item that counts once, and say whether it's cut. So a report has every item that the record puts in the film at the end of one of its days. An item is a gap exactly when no single permission covers it. A covered item names the latest permission in force that covers it, and a gap names all that are in force, with how each falls short. Each comes with its agreement's name.
-- **The list that the adviser saw.** The report on a screening to come has the film's current list, and that list's revision. Clearing and declining work only if the revision and the student's name that are sent back are still current, and change only the screening that's named. A report gives the names that its decision kept. The compiler checks that no other call makes a decision, apart from the next.
-- **Clearing all that are ready.** It changes nothing in any film but the requests that it's sent. One of those is changed only if it's ready, and its film's list and title and its student's name are still the ones that were sent. It's then cleared, in the adviser's name and with their message. If the call succeeds, every such request is cleared, unless its student is disabled, and so is each that the answer doesn't give as left.
-- **The notes.** A student who tries to list, add or delete notes is refused, in the same words whatever notes there are. So is an adviser, on their own film. The reply to each query in src/privacy.stet is the same whatever notes there are. The compiler checks that no other query, mutation or job can read or count them.
-- **Agreements.** Applying, correcting and withdrawing work only if the revision that's sent back is the agreement's current one. The compiler checks that a call can read the agreements through just one function, which refuses every student.
+- **The check.** A screening's report, and the check that a student sees before asking, list each item that counts, once, and say whether it's cut. An item is a gap exactly when no single permission covers it. A covered item names the latest permission in force that covers it. A gap names all that are in force, and how each falls short. Each permission comes with its agreement's name.
+- **The list that the adviser saw.** The report on a screening to come has the film's current list, with its revision. Clearing or declining works only if that revision and the student's name are still current, and it changes no other screening. A report gives the names that its decision kept.
+- **Clearing all that are ready.** It changes nothing in any film but the requests that it's sent. It clears one of those only if it's ready, and its film's list and title and its student's name haven't changed. If the call succeeds, every such request is cleared, in the adviser's name and with their message, unless its student is disabled. Each request that the answer doesn't say was left is cleared. No call but these three makes a decision: clearing, declining and clearing all.
+- **The notes.** A student who tries to list, add or delete notes is refused, in the same words whatever notes there are. So is an adviser, on their own film. No other call or job can read or count the notes. The reply to each query in src/privacy.stet is the same whatever notes there are.
+- **Agreements.** Applying, correcting or withdrawing one works only if the revision that's sent back is its current one.
 
-These are proved for the function that decides. That the routes and the page use its answer rightly is only tested.
+These are proved for the function that decides. That the routes and the page tell it who is asking, and use its answer rightly, is only tested.
 - A covered request that's still to come can be cleared, unless it's withdrawn or already cleared.
 - A request is ready exactly when it's waiting or reopened, isn't over, and has at least one item that counts and no gap.
 - A letter of clearance has every item in the report, with the permission that covers it, its agreement's name, and whether it's cut. There's no letter if an item falls short.
 - Correcting or withdrawing an agreement changes each of a film's permissions that's in force under it, and no other.
-- A film and its history open only for its student or an adviser. No other code can look inside those rows, apart from the rules above.
+- A film and its history open only for its student or an adviser. No other code can look inside them, except to check the rules above, and to index films by their last day and their agreements.
+- The school's agreements open only for an adviser, and no call has another way to read them.
 
-Each student's allowance of records isn't proved, but is checked as each change is saved. So is that no two agreements in force share a name.
+Two rules aren't proved, but are checked as each change is saved: a student stays within their allowance of records, and no two agreements in force share a name.
 
 Where the proofs stop:
-- They take Stet's store and accounts on trust, including who the caller is. Who may give out roles is only tested. They say nothing of rows that an earlier release saved against these rules.
-- Working out the date in a country, which decides what's "to come", what's over and what has played, is only tested. A dozen of the offsets are tested against the tz database. Reading an earlier release's dates is only tested too.
-- The rest of what the page does is only tested. That includes reading the dates that are typed, and sending back the revision of the report that's on the screen.
-- Also only tested: that valid requests are accepted and saved as they were typed, the date in "Cleared through", that a letter prints its report's names and date, which item a note is about, the desk's counts, that a disabled student is off the desk, mail, what the history says, and that no reply tells a student of someone else's film. So is that writing a note sends no mail, and doesn't show in a later id.
-- Of agreements, these are only tested: the list's order, the search, that applying reaches just the chosen items and refuses one that has changed, the screenings that are shown before a change and the refusal if they differ, that the same terms and other films are left alone, and that a student learns nothing of another film from one. So is when a cut item's permissions may be changed.
-- Of clearing all that are ready, these are only tested: what the dialog lists and that the page sends just those, that one request doesn't make the call fail for the rest, that a disabled student's is left, the count and the reasons that the adviser is given, and that the letter, history and mail match those from a request's own page. Both save through one function. An agreement's "Expired" label is only tested too.
-- How long a reply takes is only tested for an agreement on 200 films, and for clearing their requests. Nothing can check that a student's list is complete.
+- They take Stet's store and accounts on trust, including who the caller is. They also trust the server's clock. They say nothing of rows that an earlier release saved against these rules, and nothing can check that a student's list is complete.
+- Working out the date in a country is only tested, and that decides what's to come, what's over and what has played. A dozen of the offsets are tested against the tz database.
+
+These are only tested:
+- **The page,** apart from the letter's items. That includes reading the dates that are typed, sending back the revision that's on the screen, showing a letter only for a cleared screening, and the names and date on it.
+- **Requests.** That a valid one is accepted and saved as it was typed, that a decision is refused if the screening's status has changed since the adviser saw it, the date in "Cleared through", and the desk's counts.
+- **People.** Who may give out roles, and telling that a student is disabled, which keeps their requests off the desk and out of clearing all.
+- **Privacy.** That no reply or agreement tells a student of someone else's film, and that writing a note sends no mail and doesn't show in a later id.
+- **Records.** Mail, what the history says, which item a note is about, when a cut item's permissions may be changed, and reading an earlier release's dates.
+- **Agreements.** Their order, the search and the "Expired" label. That applying one reaches just the chosen items, and is refused if one of those has changed. The screenings that are shown before a change, and the refusal if they differ by then. That saving the same terms changes nothing, and that other films are left alone.
+- **Clearing all that are ready.** What the dialog lists, and that the page sends just those. That one request doesn't make the call fail for the rest. The count and the reasons that the adviser is given. That the letter, history and mail match those from a request's own page, though both save through one function.
+- **Speed,** and only for an agreement on 200 films and for clearing their requests.
 
 ## Reading the code
 - share/coverage.stet decides whether one permission covers one screening.
