@@ -1,8 +1,9 @@
 // Rita corrects an agreement on its page, while Sam corrects it too.
-import test_tabs { BrowserTab, css }
+import test_tabs { BrowserTab, css, role }
 import server/scenarios { wait }
+import ../share/coverage { Scope, day }
 import ../share/details { Terms }
-import ./agreements { School, both_cleared, shown_agreement, tern_terms }
+import ./agreements { School, both_cleared, record_agreement, shown_agreement, tern_terms }
 import ./amendments { amend }
 import ./main { play }
 import ./ready { ready_requests }
@@ -24,19 +25,113 @@ test "a new grantor doesn't bring back a last day that was just shortened" with 
     School { rita, sam, kiln, tern, .. } = school
     tab = school.begin_correcting()
     tab.type("Granted by", "Tern Music")
-    sams = Terms { ..tern_terms(last_day: "2027-04-30"), grantor: each("Tern Library", "Tern Ltd") }
+    theirs = Terms {
+      ..tern_terms(last_day: "2027-04-30"),
+      grantor: each("Tern Library", "Tern Ltd"),
+    }
+
     is_after_review = each(false, true)
     if is_after_review { tab.click("Review") }
-    amend(sam, tern, :correct(sams))
+    amend(sam, tern, :correct(theirs))
     tab.click(if is_after_review { "Correct it" } else { "Review" })
-    expect is_told(tab) and shown_agreement(rita, tern).terms == sams
+    expect is_told(tab) and shown_agreement(rita, tern).terms == theirs
     expect tab.texts(css("dialog .terms h4"))
-      == ["Permission from {sams.grantor}", "Permission from Tern Music"]
+      == ["Permission from {theirs.grantor}", "Permission from Tern Music"]
     expect tab.texts(css("dialog .terms li:last-child"))
       == ["Jan 1 – Apr 30, 2027", "Jan 1 – Apr 30, 2027"]
 
     tab.click("Correct it")
-    expect shown_agreement(rita, tern).terms == Terms { ..sams, grantor: "Tern Music" }
+    expect shown_agreement(rita, tern).terms == Terms { ..theirs, grantor: "Tern Music" }
     expect gaps(rita, kiln) == ["Ember"] and ready_requests(rita) == []
+  })
+}
+
+type Field = grantor | countries | kinds | first_day | last_day | conditions
+
+fn change_on_page(tab: BrowserTab, field: Field) {
+  match field {
+    :grantor => tab.type("Granted by", "Tern Music")
+    :countries => {
+      tab.type("Countries", "Peru")
+      tab.click(role(:option, "Peru"))
+    }
+    :kinds => tab.click("Online")
+    :first_day => tab.type("First day", "2027-02-01")
+    :last_day => tab.type("Last day, if it ends", "")
+    :conditions => tab.type("Conditions, which the student sees", "Credit Tern.")
+  }
+}
+
+// What `change_on_page` makes of each of Tern 2027's fields.
+const ritas = Terms {
+  grantor: "Tern Music",
+  scope: Scope {
+    territories: [:worldwide, :peru],
+    showings: [:festival, :online],
+    first_day: day("2027-02-01"),
+    last_day: none,
+  },
+  conditions: "Credit Tern.",
+}
+
+const sams = Terms {
+  grantor: "Tern Ltd",
+  scope: Scope {
+    territories: [:japan],
+    showings: [:cinema],
+    first_day: day("2027-01-15"),
+    last_day: day("2027-04-30"),
+  },
+  conditions: "No tickets.",
+}
+
+fn with_field(terms: Terms, field: Field, source: Terms) -> Terms {
+  (own, other) = (terms.scope, source.scope)
+  match field {
+    :grantor => Terms { ..terms, grantor: source.grantor }
+    :countries => Terms { ..terms, scope: Scope { ..own, territories: other.territories } }
+    :kinds => Terms { ..terms, scope: Scope { ..own, showings: other.showings } }
+    :first_day => Terms { ..terms, scope: Scope { ..own, first_day: other.first_day } }
+    :last_day => Terms { ..terms, scope: Scope { ..own, last_day: other.last_day } }
+    :conditions => Terms { ..terms, conditions: source.conditions }
+  }
+}
+
+// When Sam's correction is saved.
+type Timing = before_review | after_review | before_going_back
+
+// Presses whatever takes Rita on, and says whether she was told of a change along the way.
+fn carry_on(tab: BrowserTab) -> Bool {
+  var was_told = false
+  for _ in 0..6 {
+    was_told = was_told or is_told(tab)
+    next = ["Correct it", "Keep mine", "Review"].first_where(it => tab.is_visible(it))
+    tab.click(next else break)
+  }
+
+  was_told
+}
+
+test "whenever Sam corrects an agreement, Rita is told, and saves just the field that she changed"
+    with test_tabs {
+  set_time_limit(10m)
+  play(() => {
+    (school, timing, page_catches_up) = (School(), each(Timing.all), each(false, true))
+    School { rita, sam, .. } = school
+    for field in Field.all {
+      // Sam changes every other field, and then hers too.
+      for theirs in [with_field(sams, field, tern_terms()), sams] {
+        tern = record_agreement(rita, "{field.name} {theirs == sams}")
+        tab = School { ..school, tern }.begin_correcting()
+        change_on_page(tab, field)
+        if timing is not :before_review { tab.click("Review") }
+        amend(sam, tern, :correct(theirs))
+        if page_catches_up { wait(5s) }
+        if timing is :before_going_back { tab.click("Go back") }
+        expect carry_on(tab)
+        expect shown_agreement(rita, tern).terms == with_field(theirs, field, ritas)
+        tab.close()
+      }
+    }
   })
 }
