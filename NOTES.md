@@ -27,6 +27,7 @@ Clearances:
 Agreements:
 - On an item, an agreement is one permission, recorded when it's applied, for every rule here.
 - Every item that has an agreement is judged on its present terms for every screening to come, and a withdrawn one covers none of those. Its terms can't be corrected for one item alone.
+- A correction changes no field of an agreement that its adviser didn't change.
 - Applying, correcting or withdrawing one reaches all of its films or none.
 - No change to an agreement alters a past screening's report or letter.
 - An agreement's name never changes. A withdrawn one stays on record, and can't be applied, corrected or brought back.
@@ -88,4 +89,5 @@ Agreements:
 - Correcting or withdrawing an agreement reaches every item that has it, including cut items and disabled students' films. Those films' lists have then changed, and no others. Saving the same terms changes nothing, whatever the order of their countries and kinds.
 - Each clearance to come that's left with a gap is reopened, with a reason that names the agreement, and the usual mail. Better terms never clear anything.
 - Before confirming, the adviser sees which screenings would be reopened. If that set or the agreement has changed by the time they confirm, it's refused, and they're shown it afresh.
+- An adviser is told if an agreement has changed since they began to correct it. What they confirm is its present terms, with just the fields that they changed. The fields are the grantor, the countries, the kinds, the first day, the last day and the conditions. If the last day would then be before the first, the correction is refused.
 - Applying, taking off, correcting and withdrawing each add one line to the history of each film that they reach, besides the lines for reopening.

@@ -2,6 +2,7 @@
 // confirms it.
 import server/backend { Now, Tx, User }
 import ../share/coverage { Occasion }
+import ../share/details { Terms }
 import ./access { OpenFilm }
 import ./account
 import ./agreements { ShownAgreement }
@@ -22,11 +23,35 @@ pub data Reopening {
   occasion: Occasion,
 }
 
-// The soonest screening comes first.
+// `amendment` is what there is to confirm. The soonest screening comes first.
 pub data Preview { agreement: ShownAgreement, amendment: Amendment, reopenings: List<Reopening> }
 
-export query preview(user: User, db: State, now: Now, id: Text, amendment: Amendment) -> Preview {
+// `seen` is the terms that the adviser was looking at, which someone else may have corrected since.
+export query preview(
+  user: User,
+  db: State,
+  now: Now,
+  id: Text,
+  seen: Terms,
+  wanted: Amendment,
+) -> Preview {
+  claim if succeeds and wanted is :correct(typed) {
+    db.agreement(id) is some(present)
+      and result.agreement.revision == present.revision
+      and result.amendment is :correct(terms)
+      and agreement.is_merge(terms, present.terms, seen, typed)
+  }
+
   saved = agreements.in_force(db, user.role, id)
+  amendment: Amendment = match wanted {
+    :correct(typed) => :correct(
+      agreement.merged(saved.terms, seen, typed) else fail agreements.out_of_date(
+        "The agreement has changed since you saw it, and its last day would now be before its first. Check its dates."
+      )
+    )
+    :withdraw => :withdraw
+  }
+
   Preview {
     agreement: ShownAgreement(id, saved, now),
     reopenings: reopenings(db, user.id, user.role, id, saved, amendment, now),
@@ -75,6 +100,9 @@ export mutation confirm(
   shown: List<ScreeningId>,
 ) {
   claim if succeeds { (old db).agreement(id)?.revision == revision }
+  claim if succeeds and amendment is :correct(terms) {
+    db.agreement(id)?.terms == terms or db.agreement(id)?.terms == (old db).agreement(id)?.terms
+  }
 
   saved = agreements.as_seen(db, tx, id, revision)
   current = reopenings(db, tx.user_id, tx.role, id, saved, amendment, tx.now)

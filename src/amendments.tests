@@ -26,7 +26,7 @@ with scenarios
 pub fn ending(last_day: Str) -> Amendment { :correct(tern_terms(last_day: last_day)) }
 
 fn previewed(adviser: TestClient, id: Str, amendment: Amendment) -> Preview {
-  adviser.send(Server.amendments.preview(id, amendment))
+  adviser.send(Server.amendments.preview(id, shown_agreement(adviser, id).terms, amendment))
 }
 
 fn Preview.events(self) -> List<Text> { @reopenings.map(it => Text(it.event)) }

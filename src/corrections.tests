@@ -4,7 +4,7 @@ import server/scenarios { wait }
 import ../share/coverage { Scope, day }
 import ../share/details { Terms }
 import ./agreements { School, both_cleared, record_agreement, shown_agreement, tern_terms }
-import ./amendments { amend }
+import ./amendments { amend, ending }
 import ./main { play }
 import ./ready { ready_requests }
 import ./runs { gaps }
@@ -133,5 +133,54 @@ test "whenever Sam corrects an agreement, Rita is told, and saves just the field
         tab.close()
       }
     }
+  })
+}
+
+test "dates that would run backward together are refused, and can then be put right"
+    with test_tabs {
+  play(() => {
+    school = School()
+    School { rita, sam, tern, .. } = school
+    tab = school.begin_correcting()
+    tab.type("First day", "2027-06-01")
+    is_after_review = each(false, true)
+    if is_after_review { tab.click("Review") }
+    amend(sam, tern, ending("2027-04-30"))
+    tab.click(if is_after_review { "Correct it" } else { "Review" })
+    expect tab.has_text(css("body"), "its last day would now be before its first")
+    expect shown_agreement(rita, tern).terms == tern_terms(last_day: "2027-04-30")
+
+    if is_after_review { tab.click("Go back") }
+    wait(5s)
+    tab.type("First day", "2027-02-01")
+    expect carry_on(tab)
+    expect shown_agreement(rita, tern).terms
+      == with_field(tern_terms(last_day: "2027-04-30"), :first_day, ritas)
+  })
+}
+
+test "ticking a kind off and on again doesn't undo someone else's kinds" with test_tabs {
+  play(() => {
+    school = School()
+    School { rita, sam, tern, .. } = school
+    amend(sam, tern, :correct(ritas))
+    tab = school.begin_correcting()
+    for _ in 0..2 { tab.click("Festival") }
+    tab.type("Granted by", "Gull")
+    amend(sam, tern, :correct(sams))
+    expect carry_on(tab)
+    expect shown_agreement(rita, tern).terms == Terms { ..sams, grantor: "Gull" }
+  })
+}
+
+test "an adviser is told of a change that came before they typed, and of none otherwise"
+    with test_tabs {
+  play(() => {
+    (school, is_changed) = (School(), each(false, true))
+    tab = school.begin_correcting()
+    if is_changed { amend(school.sam, school.tern, ending("")) }
+    wait(5s)
+    tab.type("Granted by", "Tern Music")
+    expect carry_on(tab) == is_changed
   })
 }

@@ -5,6 +5,7 @@ import error
 import server/backend { Now, Tx, User }
 import server/members { Members }
 import ../share/coverage { Occasion }
+import ../share/details { Terms }
 import ../share/text_limits { NoteText }
 import ./account
 import ./agreements { AgreementPage, Candidates, ShownAgreement }
@@ -61,7 +62,7 @@ pub type Query =
   | agreements
   | agreement(id: Text)
   | search(accounts: Members, id: Text, text: Text)
-  | preview(id: Text, amendment: Amendment)
+  | preview(id: Text, seen: Terms, wanted: Amendment)
   | desk(Members)
   | films
   | own_films
@@ -79,7 +80,7 @@ fn ask(db: State, user: User, now: Now, film_id: Text, query: Query) -> Reply {
     :agreements => :agreements(agreements.list(user, db, now))
     :agreement(id) => :agreement(agreements.one(user, db, now, id))
     :search(accounts, id, text) => :candidates(agreements.candidates(user, db, accounts, id, text))
-    :preview(id, amendment) => :preview(amendments.preview(user, db, now, id, amendment))
+    :preview(id, seen, wanted) => :preview(amendments.preview(user, db, now, id, seen, wanted))
     :desk(accounts) => :desk(desk.for_user(user, db, accounts, now))
     :films => :films(films.list(user, db, now))
     :own_films => :own_films(films.mine(user, db, now))

@@ -36,8 +36,9 @@ await play(async adviser => {
     return reply
   }
 
-  async function amend(id, amendment) {
-    const { agreement, reopenings } = await timed("amendments/preview", { id, amendment })
+  async function amend(id, wanted) {
+    const [{ terms: seen }] = await adviser("agreements/list")
+    const { agreement, amendment, reopenings } = await timed("amendments/preview", { id, seen, wanted })
     await timed("amendments/confirm", { id, revision: agreement.revision, amendment, shown: reopenings.map(it => it.id) })
     return reopenings.length
   }

@@ -11,54 +11,66 @@ import ./permission_forms { TermsFields }
 import ./permission_row { TermsFacts }
 import ./wording
 
+// What the adviser wants done to the terms that they saw.
+data Proposal { seen: Terms, wanted: Amendment }
+
 pub view AmendButtons(agreement: ShownAgreement) {
-  var is_editing = false
+  // While it's being corrected, the agreement's revision when that began.
+  var editing_since: Int? = none
 
   // This doesn't follow other people's changes, so what's confirmed is what was read.
-  var preview: Preview? = none
+  var reviewed: (Proposal, Preview)? = none
 
-  fn look_ahead(amendment: Amendment) {
-    @preview = await Server.amendments.preview(agreement.id, amendment)
+  fn look_ahead(proposal: Proposal) {
+    preview = await Server.amendments.preview(agreement.id, proposal.seen, proposal.wanted)
+    @reviewed = (proposal, preview)
   }
 
-  fn confirm(seen: Preview) {
-    ShownAgreement { id, revision, .. } = seen.agreement
-    shown = seen.reopenings.map(it => copy it.id)
-    await Server.amendments.confirm(id, revision, seen.amendment, shown) catch refusal {
-      if refusal.code == "changed_elsewhere" { await look_ahead(seen.amendment) }
+  fn confirm(proposal: Proposal, preview: Preview) {
+    ShownAgreement { id, revision, .. } = preview.agreement
+    shown = preview.reopenings.map(it => copy it.id)
+    await Server.amendments.confirm(id, revision, preview.amendment, shown) catch refusal {
+      if refusal.code == "changed_elsewhere" { await look_ahead(proposal) }
       fail refusal
     }
 
-    (@preview, @is_editing) = (none, false)
+    (@reviewed, @editing_since) = (none, none)
   }
 
   if not agreement.is_withdrawn {
     <div class="row">
-      <button on.click={@is_editing = true}>"Correct terms"</button>
-      <button on.click={await look_ahead(:withdraw)}>"Withdraw agreement"</button>
+      <button on.click={@editing_since = agreement.revision}>"Correct terms"</button>
+      <button on.click={await look_ahead(Proposal { seen: agreement.terms, wanted: :withdraw })}>
+        "Withdraw agreement"
+      </button>
     </div>
   }
-  if @is_editing {
+  if @editing_since is not none {
     <TermsEditor
       agreement={agreement}
-      on.review={await look_ahead(:correct(value))}
-      on.close={@is_editing = false}
+      on.review={await look_ahead(value)}
+      on.close={@editing_since = none}
     />
   }
-  if @preview is some(preview) {
+  if @reviewed is some((proposal, preview)) {
     <PreviewDialog
       preview={preview}
-      on.confirm={await confirm(preview)}
-      on.close={@preview = none}
+      has_changed={@editing_since is some(revision) and revision != preview.agreement.revision}
+      on.confirm={await confirm(proposal, preview)}
+      on.close={@reviewed = none}
     />
   }
 }
 
-view TermsEditor(agreement: ShownAgreement, on.review: Terms, on.close) {
+view TermsEditor(agreement: ShownAgreement, on.review: Proposal, on.close) {
   var draft = Draft.of(agreement.terms)
 
-  // Taking an Edit has the form point out what someone else has changed meanwhile.
-  fn review(change: Edit<Terms>) { await on.review(form_state.typed(change)) }
+  // Taking an Edit has the form point out what someone else has changed meanwhile, if the page has
+  // heard of that. If it hasn't, the preview does.
+  fn review(change: Edit<Terms>) {
+    late = form_state.for_later(change)
+    await on.review(Proposal { seen: late.was, wanted: :correct(late.now) })
+  }
 
   <FormDialog title="Correct {agreement.name}" on.close={on.close()}>
     <form edits={edit @draft} key={agreement.id} on.submit={await review(form)}>
@@ -71,12 +83,17 @@ view TermsEditor(agreement: ShownAgreement, on.review: Terms, on.close) {
   </FormDialog>
 }
 
-view PreviewDialog(preview: Preview, on.confirm, on.close) {
+view PreviewDialog(preview: Preview, has_changed: Bool, on.confirm, on.close) {
   live verb = if preview.amendment is :withdraw { "Withdraw" } else { "Correct" }
   live count = preview.reopenings.size
 
   <FormDialog title="{@verb} {preview.agreement.name}?" on.close={on.close()}>
     <form on.submit={await on.confirm()}>
+      if has_changed {
+        <p class="alert warning" role="alert">
+          "The agreement has changed since you began. This corrects just the fields that you changed."
+        </p>
+      }
       <div class="terms">
         <p class="eyebrow">"As it stands"</p><TermsFacts terms={preview.agreement.terms}/>
       </div>

@@ -1,6 +1,7 @@
 // A standing deal with a library or an archive, which is recorded once for all the items that rely
 // on it.
 import unicode
+import ../../share/coverage { Scope }
 import ../../share/details { Terms }
 import ../../share/text_limits { Name }
 import ./calendar { today }
@@ -19,6 +20,65 @@ pub fn Agreement.amended(self, amendment: Amendment, now: Moment) -> Agreement {
   match amendment {
     :correct(terms) => Agreement { ..self, terms, revision: @revision + 1 }
     :withdraw => Agreement { ..self, withdrawn_at: now, revision: @revision + 1 }
+  }
+}
+
+// Gives the `present` terms, with each field that an adviser changed from `seen` as they `typed`
+// it. It's none if the last day would then be before the first.
+pub fn merged(present: Terms, seen: Terms, typed: Terms) -> Terms? {
+  claim if result is some(terms) { is_merge(terms, present, seen, typed) }
+  claim if identical(present, seen) { result is not none }
+
+  (stands, was, wanted) = (present.scope, seen.scope, typed.scope)
+  first_day = if wanted.first_day == was.first_day { stands.first_day } else { wanted.first_day }
+  last_day = if wanted.last_day == was.last_day { stands.last_day } else { wanted.last_day }
+  if last_day is some(last) and last < first_day { return none }
+
+  same_territories = has_same_choices(wanted.territories, was.territories)
+  same_showings = has_same_choices(wanted.showings, was.showings)
+  Terms {
+    grantor: if typed.grantor == seen.grantor { present.grantor } else { typed.grantor },
+    scope: Scope {
+      territories: if same_territories { stands.territories } else { wanted.territories },
+      showings: if same_showings { stands.showings } else { wanted.showings },
+      first_day,
+      last_day,
+    },
+    conditions: if typed.conditions == seen.conditions {
+      present.conditions
+    } else {
+      typed.conditions
+    },
+  }
+}
+
+// The order in which countries and kinds were chosen means nothing.
+fn has_same_choices<T: Equal>(a: [T], b: [T]) -> Bool {
+  a.all(it => b.has(it)) and b.all(it => a.has(it))
+}
+
+// A field that the adviser left alone stays as it stands, and one that they changed is theirs.
+pub spec fn is_merge(terms: Terms, present: Terms, seen: Terms, typed: Terms) -> Bool {
+  (scope, stands, was, wanted) = (terms.scope, present.scope, seen.scope, typed.scope)
+  keeps_or_takes(terms.grantor, present.grantor, seen.grantor, typed.grantor)
+    and keeps_or_takes(terms.conditions, present.conditions, seen.conditions, typed.conditions)
+    and keeps_or_takes(scope.first_day, stands.first_day, was.first_day, wanted.first_day)
+    and keeps_or_takes(scope.last_day, stands.last_day, was.last_day, wanted.last_day)
+    and keeps_or_takes_set(
+      scope.territories, stands.territories, was.territories, wanted.territories,
+    )
+    and keeps_or_takes_set(scope.showings, stands.showings, was.showings, wanted.showings)
+}
+
+spec fn keeps_or_takes<T: Equal>(field: T, present: T, seen: T, typed: T) -> Bool {
+  if typed == seen { field == present } else { field == typed }
+}
+
+spec fn keeps_or_takes_set<T: Equal>(field: [T], present: [T], seen: [T], typed: [T]) -> Bool {
+  if every choice: T { typed.has(choice) == seen.has(choice) } {
+    field == present
+  } else {
+    field == typed
   }
 }
 
