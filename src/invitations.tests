@@ -1,9 +1,10 @@
 // What becomes of unaccepted invitations when an admin is disabled or demoted.
+import tasks
 import test_tabs { css }
 import server/scenarios { TestClient, anonymous, checkpoint, kill, start }
 import ./account { mailed_code, signed_in }
 import ./main { play }
-import ./people { id_of, invited }
+import ./people { Person, id_of, invited }
 import ./roles { Role }
 import ./reset
 
@@ -60,5 +61,73 @@ test "disabling or demoting an admin withdraws the invitations to advise, and sa
     _ = ada.send(Server.people.set_disabled(eve_id, false))
     expect [fay, hal, ivy, gus, ivy_again].map(accept) == [false, false, false, true, true]
     expect signed_in("ivy").send(Server.account.is_adviser())
+  })
+}
+
+type Who = eve | fay | gus | hal
+type Action = invite(Role) | give(Role) | disable | enable | accept
+type Steps = List<(Who, Action)> where it.size <= 12
+
+fn take_action(ada: TestClient, edit links: Map<Text, Text>, name: Str, action: Action) {
+  match action {
+    :invite(role) => links[name] = invite(ada, name, role)
+    :give(role) => _ = ada.send(Server.people.set_role(id_of(ada, name), role))
+    :disable | :enable =>
+      _ = ada.send(Server.people.set_disabled(id_of(ada, name), action is :disable))
+    :accept => _ = accept(links.get(name) else "")
+  }
+}
+
+// Whether someone who had joined as an admin has just been disabled or demoted.
+fn has_lost_power(was: Person, everyone: [Person]) -> Bool {
+  was.role is :admin and not was.is_invited and everyone.any(it => {
+    it.id == was.id and (it.role is not :admin or (it.is_disabled and not was.is_disabled))
+  })
+}
+
+test "just the invitations to advise go when an admin loses power, and none goes otherwise" (
+  steps: Steps,
+) {
+  set_time_limit(5m)
+  play(() => {
+    (ada, _) = (signed_in("admin"), invited("eve", :admin))
+    var links = Map<Text, Text>(), dead_links = List<Text>()
+    opening: List<(Who, Action)> = [(:fay, :invite(:admin)), (:gus, :invite(:student))]
+    for (who, action) in opening + steps + [(Who.eve, Action.disable)] {
+      before = ada.send(Server.people.list())
+      if action is not :invite(_) and not before.any(it => it.name == who.name) { continue }
+      take_action(ada, edit links, who.name, action) catch _ {}
+
+      after = ada.send(Server.people.list())
+      is_purge = before.any(it => has_lost_power(it, after))
+      for person in before {
+        goes = is_purge and person.is_invited and person.role is not :student
+        expect after.any(it => it.id == person.id) != goes
+        if goes {
+          dead_links.push(links.get(person.name) else panic("they were invited"))
+        }
+      }
+    }
+
+    expect not dead_links.any(accept)
+  })
+}
+
+test "an invitation that races its sender's disabling isn't left waiting" {
+  set_time_limit(2m)
+  play(() => {
+    simulate(only: [], () => {
+      (ada, (eve, eve_id)) = (signed_in("admin"), invited("eve", :admin))
+      fay = invite(eve, "fay", :admin)
+      racing = [
+        ada.new_call(Server.people.set_disabled(eve_id, true)),
+        eve.new_call(Server.people.invite("hal", "hal@example.com", :admin)),
+        anonymous().new_call(Server.reset.set_password(fay, "a-password")),
+      ]
+
+      worked = tasks.map_index(3, i => racing[i].send().status() == 200)
+      expect worked[0] and still_invited(ada) == []
+      expect ada.send(Server.people.list()).any(it => it.name == "fay") == worked[2]
+    })
   })
 }
