@@ -9,6 +9,7 @@ Who may see and do what:
 - A **student** adds their own films, lists what each one borrows, and asks about screenings. They see their films' permissions, gaps, decisions and history, and nothing of anyone else's film.
 - An **adviser** sees every film. They record permissions and agreements, clear or decline screenings, keep notes, and invite students. They don't change a student's list, take or delete their film, or ask or withdraw in a student's name.
 - An **admin** is an adviser who also gives out roles.
+- No invitation that was sent before an admin was disabled or demoted brings anyone in afterwards as an adviser or an admin, unless an admin has given it that role since.
 - Nobody advises on their own film. A student who becomes an adviser is still the student there.
 
 Clearances:
@@ -63,6 +64,7 @@ Privacy:
 - A student has an allowance of 2,000 records in all. Each film, item, screening and earlier wording is one. With none left, they can't add any, but can still cut, withdraw and ask again.
 - The same event, country, kind and dates can't be asked about twice, whatever the name's capitals or the spaces around it. A student can ask again about a screening that was declined or withdrawn, until its first day ends.
 - While a student is disabled, their screenings and items are off the desk. Their films are still listed, and open as before.
+- Disabling or demoting an admin who has joined withdraws every unaccepted invitation whose role is adviser or admin, whoever sent it. Whoever did it is shown which went, and can send each again. Students' invitations stay. Disabling an admin who's already disabled withdraws none.
 - Advisers read each other's notes. A note can't be edited, and only its author can delete it. A film with no items or screenings takes no notes.
 - A note on an item keeps the title that the item had when it was written, and says so if the student has since edited the item. A note from a release that didn't save the title shows the present one.
 - A student can rename a film. Its clearances stand, and their letters also give the title that was cleared.

@@ -120,6 +120,10 @@ form > hr { margin: 0 }
 .requests p { margin: 0 }
 .requests small { white-space: normal }
 
+/* Invitations that were withdrawn */
+.invitations { margin-block: 0; max-height: 40vh; overflow-y: auto; overflow-wrap: anywhere }
+.invitations small { white-space: normal }
+
 /* Notes look like a legal pad, so that nobody mistakes them for what the student sees. */
 .card.notes { background: var(--warning-soft) }
 .notes h2 { display: flex; align-items: center; gap: 0.4rem }

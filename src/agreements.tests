@@ -328,10 +328,10 @@ test "it leaves out what's cut or has the agreement, and the adviser's own and d
     (School { ann, bo, rita, tide, tern, .. }, admin) = (School(), signed_in("admin"))
     apply_to(rita, record_agreement(rita, "Gull"), [shown_item(rita, tide, 0)])
     each(cut(ann, tide, 1), apply_to(rita, tern, [shown_item(rita, tide, 1)]))
-    admin.send(Server.people.set_role(id_of(admin, "bo"), :adviser))
+    _ = admin.send(Server.people.set_role(id_of(admin, "bo"), :adviser))
     expect found_titles(rita, tern, "tern") == ["Ember", "Blue Hour"]
     expect found_titles(bo, tern, "tern") == ["Blue Hour"]
-    admin.send(Server.people.set_disabled(id_of(admin, "ann"), true))
+    _ = admin.send(Server.people.set_disabled(id_of(admin, "ann"), true))
     expect found_titles(rita, tern, "tern") == ["Ember"]
   })
 }

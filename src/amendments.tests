@@ -199,7 +199,7 @@ test "a change reaches a disabled student's film, but not a screening that's ove
   play(() => {
     (school, admin) = (both_cleared(), signed_in("admin"))
     School { ann, rita, tide, tern, .. } = school
-    admin.send(Server.people.set_disabled(id_of(admin, "bo"), true))
+    _ = admin.send(Server.people.set_disabled(id_of(admin, "bo"), true))
     amendment = each(Amendment.withdraw, ending("2027-03-03"))
     wait_until("04T22:59")
     expect previewed(rita, tern, amendment).events() == ["Nuit Courte", "Kyoto"]
@@ -240,7 +240,7 @@ test "an adviser can't change an agreement while it's on their own film" {
   play(() => {
     (school, admin) = (both_cleared(), signed_in("admin"))
     School { ann, bo, rita, tide, kiln, tern, .. } = school
-    admin.send(Server.people.set_role(id_of(admin, "bo"), :adviser))
+    _ = admin.send(Server.people.set_role(id_of(admin, "bo"), :adviser))
     for amendment in [ending(""), :withdraw] {
       expect previewed(bo, tern, amendment) fails e and e.message.contains("another adviser has to")
       expect bo.send(previewed(rita, tern, amendment).confirming()) fails e and e.kind is :forbidden
@@ -387,7 +387,7 @@ test "the page doesn't offer a change to an adviser whose own film has the agree
     with test_tabs {
   play(() => {
     (School { bo, kiln, tern, .. }, admin) = (both_cleared(), signed_in("admin"))
-    admin.send(Server.people.set_role(id_of(admin, "bo"), :adviser))
+    _ = admin.send(Server.people.set_role(id_of(admin, "bo"), :adviser))
     cut(bo, kiln)
     tab = bo.open_tab("/agreements/{tern}")
     expect tab.count(css("main > header button")) == 0

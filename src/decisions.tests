@@ -299,7 +299,7 @@ test "a student can't decide on their own film, even once they're an adviser" {
   play(() => {
     (ann, admin, film) = ready_to_clear()
     if each(false, true) {
-      admin.send(Server.people.set_role(id_of(admin, "ann"), :adviser))
+      _ = admin.send(Server.people.set_role(id_of(admin, "ann"), :adviser))
     }
 
     expect send_clear(ann, film) fails e and e.kind is :forbidden

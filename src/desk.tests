@@ -105,7 +105,7 @@ test "a student has no desk, and an adviser's own film isn't on theirs" {
   play(() => {
     (ann, _, admin) = busy_school()
     expect ann.send(Server.desk.overview()) is none
-    admin.send(Server.people.set_role(id_of(admin, "ann"), :adviser))
+    _ = admin.send(Server.people.set_role(id_of(admin, "ann"), :adviser))
     entries = ann.send(Server.desk.overview())?.entries else []
     expect entries.map(it => copy it.screening.event) == ["Oslo", "Bilbao", "Rome"]
   })
@@ -126,11 +126,11 @@ test "a student's screenings and items are off the desk while they're disabled" 
     (_, adviser, film) = film_with_run()
     (desk, id) = (adviser.open_tab("/"), id_of(adviser, "ann"))
     expect desk.texts(css(".stats dd")) == ["0", "1", "1", "0"]
-    adviser.send(Server.people.set_disabled(id, true))
+    _ = adviser.send(Server.people.set_disabled(id, true))
     expect becomes_true(5s, () => desk.texts(css(".stats dd")) == ["0", "0", "0", "0"])
     expect adviser.open_tab("/films/{film}").texts(css(".screenings a")) == ["Nuit Courte"]
 
-    adviser.send(Server.people.set_disabled(id, false))
+    _ = adviser.send(Server.people.set_disabled(id, false))
     expect becomes_true(5s, () => desk.texts(css(".row-link")) == ["Nuit Courte"])
   })
 }
@@ -143,7 +143,7 @@ test "whoever is disabled, the desk has just the others' work, and every film is
     choices: List<List<Text>> = [["ann"], ["ann", "bo"], ["bo"], []]
     for disabled in choices {
       for name in ["ann", "bo"] {
-        adviser.send(Server.people.set_disabled(id_of(adviser, name), disabled.has(name)))
+        _ = adviser.send(Server.people.set_disabled(id_of(adviser, name), disabled.has(name)))
       }
 
       kept = films.filter(it => not disabled.has(it.student)).map(it => copy it.id)

@@ -59,10 +59,9 @@ test "nothing that's done to anyone's account changes a word of a letter, even a
       for change in 0..3 {
         match change {
           0 => rename(user, "Not {name}")
-          1 => admin.send(
-            Server.people.set_role(id, if name == "ann" { :adviser } else { :student })
-          )
-          else => admin.send(Server.people.set_disabled(id, true))
+          1 => _ =
+            admin.send(Server.people.set_role(id, if name == "ann" { :adviser } else { :student }))
+          else => _ = admin.send(Server.people.set_disabled(id, true))
         }
 
         tab.reload()

@@ -49,7 +49,7 @@ test "a student can't read, add or delete a note, even once they're an adviser" 
     admin.send(Server.notes.add(film, blue_hour, "They want 400."))
     id = copy admin.send(Server.notes.list(film)).notes[0].id
     if each(false, true) {
-      admin.send(Server.people.set_role(id_of(admin, "ann"), :adviser))
+      _ = admin.send(Server.people.set_role(id_of(admin, "ann"), :adviser))
     }
 
     expect ann.send(Server.notes.list(film)) fails e and e.kind is :forbidden
@@ -68,7 +68,7 @@ test "a note stays with its film, and is closed to an adviser who's demoted" {
     ((ann, admin, film), (rita, rita_id)) = (ready_to_clear(), invited("rita", :adviser))
     rita.send(Server.notes.add(film, none, "They want 400."))
     expect rita.send(Server.notes.list(add_film(ann, "Salt"))).notes.is_empty()
-    admin.send(Server.people.set_role(rita_id, :student))
+    _ = admin.send(Server.people.set_role(rita_id, :student))
     expect rita.send(Server.notes.list(film)) fails e and e.kind is :not_found
   })
 }
@@ -182,7 +182,7 @@ test "a student who has become an adviser can't tell what notes their film has h
   set_time_limit(5m)
   two_worlds.run(play, worlds => {
     ((ann, admin, film), (rita, _)) = (ready_to_clear(), invited("rita", :adviser))
-    admin.send(Server.people.set_role(id_of(admin, "ann"), :adviser))
+    _ = admin.send(Server.people.set_role(id_of(admin, "ann"), :adviser))
     _ = worlds.secretly_either(
       owner: admin,
       outsiders: [ann],

@@ -5,7 +5,7 @@
 // Nothing here sets a password or an address, since whoever can do that can sign in as anyone, and
 // read what's private to them. People choose their own passwords, by a link that's mailed to them.
 import server/backend { After, Staff, Tx }
-import server/members
+import server/members { Member }
 import server/password_reset
 import ./account
 import ./account { UserName }
@@ -57,7 +57,7 @@ export mutation invite(_: Staff, name: UserName, email: Text, role: Role) -> Aft
   After(Invitation { name, email, role })
 }
 
-data Invitation { name: UserName, email: Text, role: Role }
+pub data Invitation { name: UserName, email: Text, role: Role }
 
 Invitation is backend.Change {
   fn save(self, staff: Staff, edit db: State, edit tx: Tx) {
@@ -74,22 +74,55 @@ export mutation withdraw(staff: Staff, edit db: State, edit tx: Tx, id: Text) {
   db.names.remove(id)
 }
 
-export mutation set_role(staff: Staff, edit _db: State, edit tx: Tx, id: Text, role: Role) {
+// Returns the invitations that this withdrew.
+export mutation set_role(
+  staff: Staff,
+  edit db: State,
+  edit tx: Tx,
+  id: Text,
+  role: Role,
+) -> List<Invitation> {
   roles.check_at_least(staff.role, :admin)
+  is_demotion =
+    role is not :admin and tx.members.get(id) is some(member) and has_joined_as_admin(member)
   members.set_role(edit tx, id, role.rank(), members.as_staff(staff), database)
+  if is_demotion { withdraw_invitations_to_advise(staff, edit db, edit tx) } else { [] }
 }
 
-// For someone who has left. They're signed out and can't sign in, and their rows stay.
+// For someone who has left. They're signed out and can't sign in, and their rows stay. Returns the
+// invitations that this withdrew.
 export mutation set_disabled(
   staff: Staff,
-  edit _db: State,
+  edit db: State,
   edit tx: Tx,
   id: Text,
   is_disabled: Bool,
-) {
-  if is_disabled {
-    members.disable(edit tx, id, members.as_staff(staff), database)
-  } else {
+) -> List<Invitation> {
+  if not is_disabled {
     members.enable(edit tx, id, members.as_staff(staff), database)
+    return []
   }
+
+  was_admin =
+    tx.members.get(id) is some(member) and has_joined_as_admin(member) and not member.disabled
+  members.disable(edit tx, id, members.as_staff(staff), database)
+  if was_admin { withdraw_invitations_to_advise(staff, edit db, edit tx) } else { [] }
+}
+
+fn has_joined_as_admin(member: Member) -> Bool {
+  member.role >= Role.admin.rank() and not member.invited
+}
+
+// Any of them could be a way back in for an admin who's being removed, whoever sent it, since an
+// admin can also give a role to someone else's invitee.
+fn withdraw_invitations_to_advise(staff: Staff, edit db: State, edit tx: Tx) -> List<Invitation> {
+  var withdrawn = List<Invitation>()
+  for member in tx.members.list().items {
+    if not member.invited or member.role < Role.adviser.rank() { continue }
+    name = db.names.get(member.id) else panic("every account is saved with a name")
+    withdrawn.push(Invitation { name, email: member.name, role: roles.with_rank(member.role) })
+    withdraw(staff, edit db, edit tx, member.id)
+  }
+
+  withdrawn
 }

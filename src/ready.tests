@@ -99,7 +99,7 @@ test "a request that has changed is left as it is, with the reason, and doesn't 
         (:waiting, "It now has a gap: “Ember”.")
       }
       :disabled => {
-        admin.send(Server.people.set_disabled(id_of(admin, "bo"), true))
+        _ = admin.send(Server.people.set_disabled(id_of(admin, "bo"), true))
         (:waiting, "Its student has been disabled.")
       }
       :new_list => {
@@ -179,7 +179,7 @@ test "a student is refused whatever they list, and so is an adviser who lists th
       expect school.ann.send(Server.ready.clear(sent, "")) fails e and e.kind is :forbidden
     }
 
-    admin.send(Server.people.set_role(id_of(admin, "bo"), :adviser))
+    _ = admin.send(Server.people.set_role(id_of(admin, "bo"), :adviser))
     expect ready_requests(school.bo) == listed[..1]
     expect school.bo.send(Server.ready.clear(listed, "")) fails e and e.kind is :forbidden
     expect school.statuses() == [:waiting, :waiting]

@@ -6,7 +6,7 @@ import extra/data_table
 import widgets/menus
 import widgets/toasts
 import ../../src/account
-import ../../src/people { Person }
+import ../../src/people { Invitation, Person }
 import ../../src/roles { Role }
 import ./layout { Field, FormButtons, FormDialog, Shell }
 
@@ -50,6 +50,7 @@ view PeopleScreen() at "/people" in Shell {
   ]
   live table = data_table.table(@lines, line => line.id, @columns, default_sort: "name")
   var is_inviting = false
+  var withdrawn: List<Invitation> = []
 
   <title>"People"</title>
   <header>
@@ -63,7 +64,12 @@ view PeopleScreen() at "/people" in Shell {
         if field != "actions" {
           "{@table.cell_text(line, field)}"
         } else if @everyone.first_where(it => it.id == line.id and it.may_change) is some(person) {
-          <PersonMenu person={person} is_admin={@is_admin}/>
+          <PersonMenu
+            person={person}
+            is_admin={@is_admin}
+            on.set_role={@withdrawn += await Server.people.set_role(person.id, value)}
+            on.set_disabled={@withdrawn += await Server.people.set_disabled(person.id, value)}
+          />
         }
       }
     </data_table.Table>
@@ -72,17 +78,18 @@ view PeopleScreen() at "/people" in Shell {
   if @is_inviting {
     <InviteDialog is_admin={@is_admin} on.close={@is_inviting = false}/>
   }
+  if not @withdrawn.is_empty() {
+    <WithdrawnDialog withdrawn={@withdrawn} on.close={@withdrawn = []}/>
+  }
 }
 
-view PersonMenu(person: Person, is_admin: Bool) {
+view PersonMenu(person: Person, is_admin: Bool, on.set_role: Role, on.set_disabled: Bool) {
   <menus.Menu class="ghost icon small" aria-label="Change {person.email}">
     view label() { <Icon name={icons.ellipsis}/> }
     for role in Role.all.filter(it => is_admin and it != person.role) key role {
-      <menus.MenuItem on.click={Server.people.set_role(person.id, role)}>
-        "Make {role.name}"
-      </menus.MenuItem>
+      <menus.MenuItem on.click={await on.set_role(role)}>"Make {role.name}"</menus.MenuItem>
     }
-    <menus.MenuItem on.click={Server.people.set_disabled(person.id, not person.is_disabled)}>
+    <menus.MenuItem on.click={await on.set_disabled(not person.is_disabled)}>
       if person.is_disabled { "Enable" } else { "Disable" }
     </menus.MenuItem>
     if person.is_invited {
@@ -120,4 +127,44 @@ view InviteDialog(is_admin: Bool, on.close) {
       <FormButtons label="Invite" on.cancel={on.close()}/>
     </form>
   </FormDialog>
+}
+
+view WithdrawnDialog(withdrawn: List<Invitation>, on.close) {
+  <FormDialog
+    title="{withdrawn.size.with_noun("invitation was", "invitations were")} withdrawn"
+    on.close={on.close()}
+  >
+    <form on.submit={on.close()}>
+      <p>
+        "An admin who is disabled or demoted could get back in by an invitation to be an adviser or an admin. Send again only those that you trust."
+      </p>
+      <ul class="list invitations" aria-label="Invitations that were withdrawn">
+        for i, invitation in withdrawn key i { <WithdrawnRow invitation={invitation}/> }
+      </ul>
+      <footer><button class="primary" autofocus>"Done"</button></footer>
+    </form>
+  </FormDialog>
+}
+
+view WithdrawnRow(invitation: Invitation) {
+  var is_sent = false
+
+  <li>
+    <div>"{invitation.name} " <small>"{invitation.email} · {title(invitation.role)}"</small></div>
+    if @is_sent {
+      <span class="badge success" role="status">"Invited"</span>
+    } else {
+      <button
+        type="button"
+        class="small"
+        aria-label="Invite {invitation.email} again"
+        on.click={
+          await Server.people.invite(invitation.name, invitation.email, invitation.role)
+          @is_sent = true
+        }
+      >
+        "Invite again"
+      </button>
+    }
+  </li>
 }
