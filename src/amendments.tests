@@ -45,7 +45,7 @@ pub fn amend(adviser: TestClient, id: Str, amendment: Amendment) {
 }
 
 // As `both_cleared`, once the mail about that has gone.
-fn settled() -> (School, Checkpoint) {
+pub fn settled() -> (School, Checkpoint) {
   school = both_cleared()
   wait(10s)
   (school, checkpoint())

@@ -1,16 +1,24 @@
-import server/scenarios { Checkpoint, checkpoint, set_peer, wait }
+import server/scenarios { Checkpoint, checkpoint, kill, set_peer, start, wait }
+import ./account { signed_in }
+import ./agreements { School }
+import ./amendments { amend, ending, settled }
 import ./decisions { ready_to_clear, send_clear, send_decline }
 import ./items { add_item }
 import ./main { play }
+import ./people { id_of }
 import ./screenings { request, spring_festival }
 import ./notes
 
 with scenarios
 
-// The first line of each mail that has been sent to Ann.
+// The first line of each mail that has been sent to someone.
+fn mail_to(name: Str, since: Checkpoint) -> List<Text> {
+  since.outgoing_calls("MAIL {name}@example.com").map(sent => Text(sent.body.lines()[0]))
+}
+
 fn anns_mail(since: Checkpoint) -> List<Text> {
   wait(10s)
-  since.outgoing_calls("MAIL ann@example.com").map(sent => Text(sent.body.lines()[0]))
+  mail_to("ann", since)
 }
 
 test "a student is mailed about each decision and reopening, and nothing else" {
@@ -51,5 +59,69 @@ test "a Cleared that was held up isn't sent once the screening has been reopened
     wait(30m)
     expect anns_mail(since)
       == ["Your film is no longer cleared for Nuit Courte, and needs a new decision."]
+  })
+}
+
+fn School.set_bo_disabled(self, is_disabled: Bool) {
+  _ = @rita.send(Server.people.set_disabled(id_of(@rita, "bo"), is_disabled))
+}
+
+const kyoto_reopened = "Your film is no longer cleared for Kyoto, and needs a new decision."
+const kyoto_cleared = "The rights adviser has cleared your screening at Kyoto."
+
+test "mail waits for a student who's disabled, and then goes once" {
+  play(() => {
+    (school, since) = settled()
+    School { rita, kiln, tern, .. } = school
+    school.set_bo_disabled(true)
+    amend(rita, tern, ending("2027-04-30"))
+    is_cleared_again = each(false, true)
+    if is_cleared_again {
+      amend(rita, tern, ending("2027-12-31"))
+      send_clear(rita, kiln)
+    }
+
+    wait(120h)
+    kill()
+    start([])
+    expect mail_to("bo", since) == []
+    for _ in 0..2 {
+      school.set_bo_disabled(false)
+      wait(1m)
+      expect mail_to("bo", since) == [if is_cleared_again { kyoto_cleared } else { kyoto_reopened }]
+      school.set_bo_disabled(true)
+    }
+  })
+}
+
+test "mail outlasts a relay that's down for 80 hours" {
+  play(() => {
+    (school, _) = settled()
+    set_peer("smtp", :down)
+    amend(school.rita, school.tern, ending("2027-04-30"))
+    wait(80h)
+    since = checkpoint()
+    set_peer("smtp", :ok)
+    wait(24h)
+    expect mail_to("bo", since) == [kyoto_reopened] and mail_to("ann", since) == []
+  })
+}
+
+test "mail that has waited until its screening is over isn't sent" {
+  play(() => {
+    (school, _) = settled()
+    is_disabled = each(true, false)
+    if is_disabled { school.set_bo_disabled(true) } else { set_peer("smtp", :down) }
+    amend(school.rita, school.tern, ending("2027-04-30"))
+    wait(24h * 105)  // It's now 14 June.
+    (rita, since) = (signed_in("rita"), checkpoint())
+    if is_disabled {
+      School { ..school, rita }.set_bo_disabled(false)
+    } else {
+      set_peer("smtp", :ok)
+    }
+
+    wait(24h)
+    expect mail_to("bo", since) == []
   })
 }
