@@ -1,3 +1,5 @@
+import calls { Seen }
+import tasks
 import server/scenarios { Checkpoint, checkpoint, kill, set_peer, start, wait }
 import ./account { signed_in }
 import ./agreements { School }
@@ -6,7 +8,7 @@ import ./decisions { ready_to_clear, send_clear, send_decline }
 import ./items { add_item }
 import ./main { play }
 import ./people { id_of }
-import ./screenings { request, spring_festival }
+import ./screenings { report, request, spring_festival }
 import ./notes
 
 with scenarios
@@ -123,5 +125,98 @@ test "mail that has waited until its screening is over isn't sent" {
 
     wait(24h)
     expect mail_to("bo", since) == []
+  })
+}
+
+type Step =
+  | clear
+  | decline
+  | reopen
+  | disable
+  | enable
+  | relay_down
+  | relay_up
+  | restart
+  | days_pass
+
+type Steps = List<Step> where it.size <= 12
+
+// The model holds the latest news of Kyoto until Bo can get it.
+fn compare_with_model(steps: [Step]) {
+  var (school, since) = settled()
+  var is_disabled = false, is_down = false, status = Status.cleared
+  var owed: Text? = none, delivered = List<Text>()
+  for step in steps + [Step.relay_up, :enable] {
+    match step {
+      :clear => if status is not :cleared {
+        send_clear(school.rita, school.kiln)
+        (status, owed) = (:cleared, kyoto_cleared)
+      }
+      :decline => if status is not :declined {
+        send_decline(school.rita, school.kiln, "Too soon.")
+        (status, owed) = (:declined, "The rights adviser has declined your screening at Kyoto.")
+      }
+      :reopen => if status is :cleared {
+        for last_day in ["2027-04-30", "2027-12-31"] {
+          amend(school.rita, school.tern, ending(last_day))
+        }
+
+        (status, owed) = (:reopened, kyoto_reopened)
+      }
+      :disable | :enable => {
+        is_disabled = step is :disable
+        school.set_bo_disabled(is_disabled)
+      }
+      :relay_down | :relay_up => {
+        is_down = step is :relay_down
+        set_peer("smtp", if is_down { :down } else { :ok }, optional: true)
+      }
+      :restart => {
+        kill()
+        start([])
+      }
+      :days_pass => {
+        wait(80h)
+        school.rita = signed_in("rita")
+      }
+    }
+
+    wait(if step is :relay_up { 1h } else { 1m })
+    if not is_disabled and not is_down and owed.take() is some(news) { delivered.push(news) }
+    expect mail_to("bo", since) == delivered
+  }
+}
+
+test "whatever holds it up, a student gets a screening's latest news, once" (steps: Steps) {
+  set_time_limit(5m)
+  play(() => compare_with_model([each(Step.disable, :relay_down), :reopen] + steps))
+}
+
+test "a status that comes back while mail is held up is mailed once" {
+  play(() => compare_with_model([
+    each(Step.disable, :relay_down),
+    :reopen,
+    :clear,
+    :reopen,
+    :clear,
+  ]))
+}
+
+test "mail that's queued just as its student is enabled goes once" {
+  set_time_limit(2m)
+  play(() => {
+    simulate(only: [], () => {
+      (school, since) = settled()
+      School { rita, sam, kiln, .. } = school
+      school.set_bo_disabled(true)
+      racing = [
+        sam.new_call(Server.decisions.decline(Seen.of(report(sam, kiln).review), "Too soon.")),
+        rita.new_call(Server.people.set_disabled(id_of(rita, "bo"), false)),
+      ]
+
+      expect tasks.map_index(2, i => racing[i].send().status()) == [200, 200]
+      wait(1m)
+      expect mail_to("bo", since).size == 1
+    })
   })
 }
