@@ -71,7 +71,7 @@ Privacy:
 - A letter gives the student's and the adviser's names as they were at the decision, and no others. A decision from a release that didn't save them shows the present ones.
 - A decision is refused if the film's title or the student's name has changed since the adviser saw it.
 - There's no letter while an item falls short, even if the screening is still cleared. A wrong clock can leave it so, and so could an earlier release, if the item was cut during the run.
-- A student is mailed when a screening is cleared, declined or reopened, unless its status has changed again before the mail can go.
+- A student is mailed when a screening is cleared, declined or reopened. While they're disabled, or the relay won't take it, the mail waits for as long as that screening is still to come and keeps that status. It then goes once: within a minute of their being enabled, or a day of the relay's return. If a status is lost and regained meanwhile, only the latest news goes.
 
 Clearing all that are ready:
 - A request is ready if it's on the desk's "To decide" tab, has no gaps, and has an item to judge. The table's page and search don't matter. With none, the button is disabled.

@@ -23,7 +23,7 @@ pub fn save(edit db: State, edit tx: Tx, open: OpenFilm, what: Str) {
   record(edit db, edit tx, open, what)
   for number, screening in open.film.screenings {
     if was.screenings.get(number)?.status == screening.status { continue }
-    status_mail.queue(edit tx, open, number, screening.status)
+    status_mail.queue(edit tx, open, number)
     if screening.status is :reopened {
       record(edit db, edit tx, open, "That reopened the clearance for {screening.request.event}.")
     }

@@ -13,6 +13,7 @@ import ./account_mail
 import ./roles
 import ./roles { Role }
 import ./state { database, State }
+import ./status_mail
 
 // If the role went to whoever joined first, a stranger could take over a new server. If no admin
 // can sign in, a new ADMIN_EMAIL adds another, who can then disable the old ones.
@@ -100,6 +101,7 @@ export mutation set_disabled(
 ) -> List<Invitation> {
   if not is_disabled {
     members.enable(edit tx, id, members.as_staff(staff), database)
+    status_mail.release_held(edit db, edit tx, id)
     return []
   }
 

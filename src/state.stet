@@ -8,6 +8,7 @@ import server/saved_state
 import server/store
 import ../share/coverage { Occasion }
 import ../share/details { ItemDetails }
+import ../share/status { Status }
 import ../share/text_limits { NoteText }
 import ./model/agreement { Agreement }
 import ./model/film { Film }
@@ -78,6 +79,9 @@ pub type State {
 
   // By id.
   agreements: Agreements = store.Table(),
+
+  // The news that's waiting for a disabled student. By student, film, screening and its revision.
+  pub held_mail: store.Table<(Text, Text, Int, Int), Status> = store.Table(),
 }
 
 pub State is store.Tables
@@ -212,7 +216,7 @@ pub State is saved_state.Stored {
   // This runs after every change, whichever mutation, job or sign-up made it. If a rule is broken,
   // nothing is saved. Each `proved require` has `stet prove` show that no change can break it.
   fn rules(before: State, after: State, edit tx: saved_state.Tx) {
-    State { names, films, notes, history, agreements } = after
+    State { names, films, notes, history, agreements, held_mail } = after
     is_adviser = tx.role >= Role.adviser.rank()
 
     only_own_name = names.all_changes(before.names, (member_id, _, _) => member_id == tx.user_id)
@@ -238,6 +242,7 @@ pub State is saved_state.Stored {
         and films.all_changes(before.films, (_, _, _) => false)
         and history.all_changes(before.history, (_, _, _) => false)
         and agreements.all_changes(before.agreements, (_, _, _) => false)
+        and held_mail.all_changes(before.held_mail, (_, _, _) => false)
     })
 
     kept_no_trace = tx.keeps_rule("a note leaves no trace in another table", no_trace)

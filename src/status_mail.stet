@@ -11,9 +11,10 @@ import ./access { OpenFilm }
 import ./mail_settings { Mailer }
 import ./model/screening { Screening }
 import ./roles { Role }
-import ./state { database }
+import ./state { database, State }
 
-data Notice { student_id: Text, film_id: Text, number: Int, status: Status }
+// `revision` is the screening's.
+data Notice { student_id: Text, film_id: Text, number: Int, status: Status, revision: Int = 0 }
 
 Notice is Json { is_saved = true }
 
@@ -25,27 +26,59 @@ Notices is jobs.Queue {
 }
 
 // Call this in the change that gives the screening its new status.
-pub fn queue(edit tx: Tx, open: OpenFilm, number: Int, status: Status) {
+pub fn queue(edit tx: Tx, open: OpenFilm, number: Int) {
+  Screening { status, revision, .. } = open.film.screenings[number]
   if status is :waiting | :withdrawn { return }  // The student did that themselves.
 
-  notice = Notice { student_id: open.student_id, film_id: open.id, number, status }
+  notice = Notice { student_id: open.student_id, film_id: open.id, number, status, revision }
   Notices {}.add(edit tx, open.student_id, notice)
+}
+
+// Call this in the change that enables someone.
+pub fn release_held(edit db: State, edit tx: Tx, student_id: Str) {
+  for (key, status) in db.held_mail.all().under(student_id).to_list() {
+    (_, film_id, number, revision) = key
+    Notices {}.add(edit tx, student_id, Notice { student_id, film_id, number, status, revision })
+    db.held_mail.remove(key)
+  }
 }
 
 // Runs until the server stops. `account_mail.send_links` logs what's wrong with the settings.
 pub fn send_queued() {
   (mailer, site_url) = (mail_settings.mailer(), mail_settings.site_url()) catch _ { return }
-  Notices {}.run_calls(database, :one_peer, job => send(mailer, site_url, job.value))
+
+  // `send` ends the tries, once the news is out of date.
+  options = jobs.Options { give_up: :not_ever }
+  Notices {}.run(
+    database,
+    :one_peer,
+    job => send(mailer, site_url, job.value),
+    finish,
+    options: options,
+  )
 }
 
-fn send(mailer: Mailer, site_url: Href, notice: Notice) {
-  Notice { student_id, film_id, number, status } = notice
-  student = database.members().get(student_id) else return
-  open = access.read_film(database.state(), student_id, Role.student.rank(), film_id) else return
-  screening = open.film.screenings.get(number) else return
+type Outcome = sent | out_of_date | student_disabled
+
+// A student who was disabled at the try may have been enabled since, too soon to release this.
+fn finish(edit db: State, edit tx: Tx, notice: Notice, outcome: Outcome) {
+  if outcome is not :student_disabled { return }
+  Notice { student_id, film_id, number, status, revision } = notice
+  db.held_mail.put((student_id, film_id, number, revision), status)
+  if not access.is_disabled(tx.members, student_id) { release_held(edit db, edit tx, student_id) }
+}
+
+fn send(mailer: Mailer, site_url: Href, notice: Notice) -> Outcome {
+  Notice { student_id, film_id, number, status, revision } = notice
+  student = database.members().get(student_id) else return :out_of_date
+  open = access.read_film(database.state(), student_id, Role.student.rank(), film_id)
+    else return :out_of_date
+  screening = open.film.screenings.get(number) else return :out_of_date
 
   // Mail can be held up and tried again in any order, and a late "Cleared" would mislead.
-  if screening.status != status or student.disabled { return }
+  is_latest = screening.status == status and screening.revision == revision
+  if not is_latest or screening.is_over(Clock.now()) { return :out_of_date }
+  if student.disabled { return :student_disabled }
 
   address = smtp.Address.parse_international(student.name)
     else fail jobs.give_up(error.other("a student's address can't be read"))
@@ -59,6 +92,7 @@ fn send(mailer: Mailer, site_url: Href, notice: Notice) {
   }
 
   with mail.Transport = mailer.relay { jobs.require_sent(mail.try_send("", message)) }
+  :sent
 }
 
 fn summary(screening: Screening) -> Text {

@@ -9,8 +9,9 @@ pub data Screening {
   request: Request,
   status: Status,
   since: Moment,
-  remark: Text = "",           // what the adviser told the student, or why it was reopened
+  remark: Text = "",  // what the adviser told the student, or why it was reopened
   decision: Decision? = none,  // while it's cleared or declined
+  revision: Int = 0,  // This goes up with each change of status, even one back to an earlier one.
 }
 
 // Who decided, and what they were looking at. The title and the names are kept so that nobody can
@@ -62,5 +63,5 @@ pub fn Screening.cleared_through(self, now: Moment) -> Date? {
 
 // Returns it with a new status, and nothing left of the old one.
 pub fn Screening.moved(self, status: Status, now: Moment, remark: Str = "") -> Screening {
-  Screening { request: @request, status, since: now, remark }
+  Screening { request: @request, status, since: now, remark, revision: @revision + 1 }
 }
