@@ -1,6 +1,7 @@
 import test_tabs { BrowserTab, css, role }
 import server/scenarios { TestClient, wait }
 import ../share/coverage { Scope, day, festival }
+import ./agreements { both_cleared }
 import ./items { add_item }
 import ./main { play }
 import ./permissions { film_with_song, permit, scope }
@@ -105,6 +106,27 @@ test "whatever dates are typed, the check answers for just those that would be a
         tab.close()
       }
     }
+  })
+}
+
+const choose_from_list = "Choose a country from the list."
+
+test "a country that's typed over takes its answer with it" with test_tabs {
+  play(() => {
+    school = both_cleared()
+    tab = school.ann.open_tab("/films/{school.tide}/check")
+    fill_in(tab, "France", "2027-06-01", "")
+    expect tab.is_visible("All 2 items are covered")
+    tab.type("Country", "Czech Republic")
+    expect tab.count(css(".tally")) == 0 and not tab.is_visible(choose_from_list)
+    tab.click("Event")
+    expect tab.count(css(".tally")) == 0 and tab.is_visible(choose_from_list)
+
+    tab.type("Country", "Czech")
+    tab.click(role(:option, "Czechia"))
+    expect tab.is_visible("Czechia · Festival · Jun 1, 2027")
+      and not tab.is_visible(choose_from_list)
+    expect tab.is_visible("All 2 items are covered")
   })
 }
 
