@@ -1,6 +1,7 @@
 import test_tabs { BrowserTab, css, role }
 import server/scenarios { TestClient, wait }
 import ../share/coverage { Scope, day, festival }
+import ../share/territory { Territory }
 import ./agreements { both_cleared }
 import ./items { add_item }
 import ./main { play }
@@ -127,6 +128,49 @@ test "a country that's typed over takes its answer with it" with test_tabs {
     expect tab.is_visible("Czechia · Festival · Jun 1, 2027")
       and not tab.is_visible(choose_from_list)
     expect tab.is_visible("All 2 items are covered")
+  })
+}
+
+// What's typed in the Country field, and what's done next.
+table Words  | text: Str {
+  whole_name | "Spain"
+  lowercase  | "france"
+  part       | "Fra"
+  unknown    | "Czech Republic"
+  nothing    | ""
+}
+
+type Then = stay | enter | escape | leave | reload
+
+test "whatever is done to the Country field, the check answers for just the country that it shows"
+    with test_tabs {
+  set_time_limit(5m)
+  play(() => {
+    (ann, _, film) = film_with_song()
+    for words in Words.all {
+      for then in Then.all {
+        tab = ann.open_tab("/films/{film}/check", browser: "{words.name} {then.name}")
+        fill_in(tab, "France", "2027-06-01", "")
+        tab.type("Country", words.text)
+        match then {
+          :stay => {}
+          :enter => tab.press("enter")
+          :escape => for _ in 0..2 { tab.press("escape") }
+          :leave => tab.press("tab")
+          :reload => tab.reload()
+        }
+
+        shown = tab.value("Country").lower_ascii()
+        named = Territory.all.filter(it => it.label.lower_ascii() == shown)
+        expect tab.texts(css(".stack > p.muted"))
+          == named.map(it => Text("{it.label} · Festival · Jun 1, 2027"))
+        if then is :leave {
+          expect tab.is_visible(choose_from_list) == (named.is_empty() and shown != "")
+        }
+
+        tab.close()
+      }
+    }
   })
 }
 
