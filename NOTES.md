@@ -44,6 +44,7 @@ Privacy:
 - Earlier releases dated a list's changes by the day alone. Such a day counts as that day in every country.
 - An item that an earlier release let a student edit in the middle of a run shows only the wording of the last day.
 - A run may be cleared once it has begun, for all of its dates.
+- The check has no answer while the Country field's text isn't the country that's chosen. Once the field is left like that, it says to choose from the list.
 - A student can ask for "Worldwide" in place of a country, as for an online screening. Only a worldwide permission covers that.
 - A film that lists nothing may be cleared, and the adviser is warned that the list is empty.
 - A permission's first and last days both count. It may have no last day.

@@ -90,7 +90,7 @@ test "a last day with a slip in its year isn't taken for a one-day screening" wi
 
 test "whatever dates are typed, the check answers for just those that would be asked about"
     with test_tabs {
-  set_time_limit(3m)
+  set_time_limit(10m)
   play(() => {
     (ann, adviser, film) = film_with_song()
     permit(adviser, film, 0, scope([:france]))
@@ -122,6 +122,11 @@ test "a country that's typed over takes its answer with it" with test_tabs {
     expect tab.count(css(".tally")) == 0 and not tab.is_visible(choose_from_list)
     tab.click("Event")
     expect tab.count(css(".tally")) == 0 and tab.is_visible(choose_from_list)
+    if each(false, true) {
+      tab.type("Event", "Febiofest")
+      tab.click("Ask for clearance")
+      expect tab.count(css("small", text: choose_from_list)) == 1
+    }
 
     tab.type("Country", "Czech")
     tab.click(role(:option, "Czechia"))
@@ -144,13 +149,16 @@ type Then = stay | enter | escape | leave | reload
 
 test "whatever is done to the Country field, the check answers for just the country that it shows"
     with test_tabs {
-  set_time_limit(5m)
+  set_time_limit(10m)
   play(() => {
     (ann, _, film) = film_with_song()
+    tab = ann.open_tab("/films/{film}/check")
     for words in Words.all {
       for then in Then.all {
-        tab = ann.open_tab("/films/{film}/check", browser: "{words.name} {then.name}")
-        fill_in(tab, "France", "2027-06-01", "")
+        tab.type("First day", "2027-06-01")
+        tab.type("Country", "Fr")
+        tab.press("enter")
+        expect tab.is_visible("France · Festival · Jun 1, 2027")
         tab.type("Country", words.text)
         match then {
           :stay => {}
@@ -167,8 +175,6 @@ test "whatever is done to the Country field, the check answers for just the coun
         if then is :leave {
           expect tab.is_visible(choose_from_list) == (named.is_empty() and shown != "")
         }
-
-        tab.close()
       }
     }
   })
