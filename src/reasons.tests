@@ -1,0 +1,32 @@
+// Why a clearance is said to be reopened, when it already had a gap.
+import server/scenarios { move_clock, wait }
+import ../share/details { Terms }
+import ./agreements { School, tern_terms }
+import ./amendments { amend, settled }
+import ./items { add_item }
+import ./main { play }
+import ./permissions { permit, scope }
+import ./screenings { report }
+
+with scenarios
+
+test "a reopening that finds an older gap names that, and not what was changed" {
+  play(() => {
+    (school, since) = settled()
+    School { ann, rita, tide, tern, .. } = school
+    move_clock(300h)  // Nuit Courte seems to be over, so it stays cleared.
+    add_item(ann, tide, "Harbor")
+    move_clock(-300h)
+    expect school.statuses() == [:cleared, :cleared]
+    each(
+      permit(rita, tide, 0, scope([:france])),
+      amend(rita, tern, :correct(Terms { ..tern_terms(), grantor: "Tern Music" })),
+    )
+
+    reason = "No permission covers “Harbor” for it."
+    expect school.statuses() == [:reopened, :cleared] and report(ann, tide).remark == reason
+    wait(10s)
+    expect since.outgoing_calls("MAIL ann@example.com").map(it => Text(it.body.lines()[2]))
+      == [reason]
+  })
+}
