@@ -256,8 +256,8 @@ fn terms(run: Run) -> Terms {
 
 fn Model.now(self) -> Moment { date(0).start_of_day() + 1h * @hour }
 
-fn take_step(edit film: Film, model: Model, step: Step) {
-  now = model.now()
+fn take_step(edit film: Film, model: Model, step: Step, ahead: Duration = 0s) {
+  now = model.now() + ahead
   decision = Decision("rita", "", film.list_revision, "Rita", "Ann")
   match step {
     :add_item => film.add_item(ItemDetails { title: model.new_title() }, now)
@@ -415,6 +415,66 @@ test "every order of decisions, withdrawals and list changes agrees with the mod
   ]
   for order in 0..7.pow(4) {
     compare_with_model(opening + List.filled_by(4, i => copy moves[order / 7.pow(i) % 7]))
+  }
+}
+
+// The positions of the items that fall short.
+fn gaps_in(film: Film, screening: Screening, now: Moment) -> List<Int> {
+  film.findings_for(screening, now).filter(it => it.verdict is :gap(_)).map(it => it.number)
+}
+
+// A step that's paired with true is taken while the clock is fast, which can leave a gap unnoticed.
+fn check_reasons(steps: [(Step, Bool)]) {
+  var film = Film { details: FilmDetails { title: "Low Tide" } }, model = Model {}
+  for (step, is_fast) in steps {
+    (was, now) = (copy film, model.now())
+    take_step(edit film, model, step, ahead: if is_fast { 300h } else { 0s }) catch _ {}
+    for i, screening in film.screenings {
+      if screening.status is not :reopened or was.screenings[i].status is :reopened { continue }
+      (gaps, older) = (gaps_in(film, screening, now), gaps_in(was, screening, now))
+      for number, listed in film.items {
+        is_named = screening.remark.contains("“{listed.details.title}”")
+        if not gaps.has(number) {
+          expect not is_named
+        } else if older.has(number) {
+          expect is_named
+        }
+      }
+
+      is_behind_gap = gaps.any(it => {
+        not older.has(it) and was.items.get(it)?.has_agreement(model.deal.tag().id) == true
+      })
+
+      is_amended = step is :correct_agreement(_) | :withdraw_agreement
+      expect screening.remark.contains("Deal") == (is_amended and is_behind_gap)
+    }
+
+    model.take_step(step)
+  }
+}
+
+// Tomorrow's screening is cleared, with one item that has its own permission and one under a deal.
+fn cleared_both_ways() -> List<(Step, Bool)> {
+  (opening + [Step.add_item, :apply([1]), :clear(0)]).map(it => (copy it, false))
+}
+
+test "a reason names each older gap, and no item or agreement that isn't behind a gap" (
+  steps: List<(Step, Bool)>,
+) {
+  check_reasons(cleared_both_ways() + steps)
+  check_reasons(cleared_both_ways() + [(Step.add_item, true)] + steps)
+}
+
+test "every change that follows any two under a fast clock gives a true reason" {
+  wide = Span { place: :home, start: 0, extra_days: 2 }
+  moves: List<Step> = [
+    :add_item, :edit_item(2), :cut_item(0), :cut_item(2), :permit(0, wide), :permit(2, tonight),
+    :correct(0, 0, wide), :correct(0, 0, tonight), :withdraw(0, 0), :withdraw(1, 0), :apply([0]),
+    :correct_agreement(wide), :correct_agreement(tonight), :withdraw_agreement,
+  ]
+  for order in 0..moves.size.pow(3) {
+    steps = List.filled_by(3, i => (copy moves[order / moves.size.pow(i) % moves.size], i < 2))
+    check_reasons(cleared_both_ways() + steps)
   }
 }
 
