@@ -16,6 +16,7 @@ Clearances:
 - A screening is cleared only when each item that it's judged on has one permission that covers its country, its kind and all of its dates. Two permissions are never added together.
 - No work that was in the film at the end of one of a screening's days is missing from its report or letter, unless the request was withdrawn.
 - Every item that falls short is named, and no other. The permission that's named for a covered item is in force, and covers it.
+- A reason for reopening names no item that's covered when it's given.
 - Adding an item reopens every clearance of that film that's still to come, however the item comes in.
 - No screening that's still to come stays cleared once a permission that it needs is gone.
 - An adviser can't clear a screening from an outdated list, whether alone or with others.
@@ -59,6 +60,7 @@ Privacy:
 - A screening that's over shows the list and the permissions as they stood when its last day ended. That includes an item that's edited or cut later.
 - A run that's reopened after its first day has ended, and is still so when it's over, reads "Cleared through DATE, then reopened", and has no letter. That's the day before it was reopened, or its last day if an earlier release reopened it later still. Any other that ends with no decision reads "Not cleared in time".
 - A film keeps up to 500 earlier wordings of its items for past screenings. After that, an item that a past screening shows as it reads now can't be edited, and the student cuts it and lists the new one.
+- A reason for reopening blames a change only if that made one of the gaps. It names the items that already fell short, as many as fit in 2,000 characters, and counts any more. It isn't reworded when a gap is mended.
 - Declining takes a reason, which the student sees. An adviser can decline a screening that was cleared, and clear one that was declined.
 - A film can be deleted only until it has an item or a screening.
 - A film lists up to 500 items, counting those that were cut, and 500 screenings.
@@ -90,7 +92,7 @@ Agreements:
 - Lists, reports and letters show an agreement's terms, with "under NAME".
 - An adviser can take an agreement off one item, as with withdrawing a permission, and apply it again later.
 - Correcting or withdrawing an agreement reaches every item that has it, including cut items and disabled students' films. Those films' lists have then changed, and no others. Saving the same terms changes nothing, whatever the order of their countries and kinds.
-- Each clearance to come that's left with a gap is reopened, with a reason that names the agreement, and the usual mail. Better terms never clear anything.
+- Each clearance to come that's left with a gap is reopened, with the usual mail. Its reason names the agreement if that made a gap. Better terms never clear anything.
 - Before confirming, the adviser sees which screenings would be reopened. If that set or the agreement has changed by the time they confirm, it's refused, and they're shown it afresh.
 - An adviser is told if an agreement has changed since they began to correct it. What they confirm is its present terms, with just the fields that they changed. The fields are the grantor, the countries, the kinds, the first day, the last day and the conditions. If the last day would then be before the first, the correction is refused.
 - Applying, taking off, correcting and withdrawing each add one line to the history of each film that they reach, besides the lines for reopening.

@@ -60,8 +60,7 @@ pub fn for_user(user: User, db: State, accounts: Members, now: Now) -> Desk? {
 fn chases(open: OpenFilm, undecided: [ScreeningSummary]) -> List<Chase> {
   var found = List<Chase>()
   for number, item in open.film.items {
-    held_up =
-      undecided.filter(it => item.counts_for(it.occasion) and not item.is_covered(it.occasion))
+    held_up = undecided.filter(it => item.falls_short(it.occasion))
     if held_up.is_empty() { continue }
     soonest = held_up[..min(held_up.size, max_needs)]
     found.push(Chase {

@@ -31,7 +31,11 @@ data RequestForm {
 // keeps that country until another is chosen, whatever the field says.
 fn territory_in(draft: Draft<RequestForm>, typed: Str) -> Territory? {
   chosen = try Territory.from_name(try draft.territory.value())
-  if typed == "" or unicode.name_key(typed) == unicode.name_key(chosen.label) { chosen } else { none }
+  if typed == "" or unicode.name_key(typed) == unicode.name_key(chosen.label) {
+    chosen
+  } else {
+    none
+  }
 }
 
 // Returns none until the form says where and when, whatever the rest of it holds.
@@ -49,7 +53,8 @@ view CheckScreen(id: Text) at "/films/{id}/check" in Shell {
   var typed = ""
 
   fn ask(filled: RequestForm) {
-    occasion = occasion_in(@draft, @typed) else fail calls.invalid("Check the country and the dates.")
+    occasion =
+      occasion_in(@draft, @typed) else fail calls.invalid("Check the country and the dates.")
     request = Request { event: filled.event, occasion, message: filled.message }
     number = await Server.screenings.ask(id, request)
     router.replace("/films/{id}/screenings/{number}")
@@ -108,7 +113,9 @@ view OccasionFields(edit occasion: Draft<RequestForm>, edit typed: Text) {
       on.search={(@typed, @has_left_country) = (value, false)}
       on.blur={@has_left_country = true}
     />
-    if @is_unlisted { <small class="danger unlisted" role="alert">{not_a_country}</small> }
+    if @is_unlisted {
+      <small class="danger unlisted" role="alert">{not_a_country}</small>
+    }
     <small class="muted">"For a stream that's open to everyone, choose Worldwide."</small>
   </div>
   <label>

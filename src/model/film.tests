@@ -478,6 +478,18 @@ test "every change that follows any two under a fast clock gives a true reason" 
   }
 }
 
+test "a reason names as many gaps as fit in a message, and counts the rest" {
+  var film = Film { details: FilmDetails { title: "Low Tide" } }, model = Model {}
+  for step in opening { take_step(edit film, model, step) }
+  for _ in 0..12 {
+    film.add_item(ItemDetails { title: "x".repeat(200) }, model.now() + 300h)
+  }
+
+  take_step(edit film, model, :permit(0, tonight))
+  names = List.filled(9, Text("“{"x".repeat(200)}”")).join(" or ")
+  expect film.screenings[0].remark == "No permission covers {names} or 3 more for it."
+}
+
 test "an item's earlier wording is kept only for a past screening, and a film keeps up to 500" {
   var film = Film { details: FilmDetails { title: "Low Tide" } }, model = Model {}
   for _ in 0..251 { take_step(edit film, model, :add_item) }

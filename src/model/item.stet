@@ -76,6 +76,10 @@ pub fn Item.is_covered(self, occasion: Occasion) -> Bool {
   @permissions.any(it => it.is_in_force() and it.terms.scope.covers(occasion))
 }
 
+pub fn Item.falls_short(self, occasion: Occasion) -> Bool {
+  @counts_for(occasion) and not @is_covered(occasion)
+}
+
 // Otherwise a student could get permission for one song, and then rename it to another.
 pub fn Item.is_locked(self) -> Bool { not @permissions.is_empty() }
 

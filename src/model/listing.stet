@@ -107,9 +107,8 @@ pub fn Film.apply_agreement(
     reached.push(listed.details)
   }
 
-  if not reached.is_empty() {
-    @revise_list(items, "An item has no permission that covers it.", now)
-  }
+  // One more permission never makes a gap, so this has no cause to give.
+  if not reached.is_empty() { @revise_list(items, "", now) }
 
   reached
 }
