@@ -319,6 +319,10 @@ pub State is saved_state.Stored {
     kept_on_record = tx.keeps_rule("a list's record is never backdated or rewritten", on_record)
     proved require kept_on_record
 
+    within_room = all_film_changes(before, after, tx, it => it.corrects_within_room())
+    kept_within_room = tx.keeps_rule("no correction makes a film too large to use", within_room)
+    proved require kept_within_room
+
     same_wording = all_film_changes(before, after, tx, it => it.keeps_past_wording())
     kept_same_wording = tx.keeps_rule("a past screening keeps its items' wording", same_wording)
     proved require kept_same_wording

@@ -1,7 +1,7 @@
 // These tests break each rule in `State.rules` on purpose. The mutations never do, so nothing else
 // would notice if a rule were weakened or removed.
 import ../share/coverage { Occasion, day, festival }
-import ../share/details { FilmDetails, ItemDetails, Request }
+import ../share/details { FilmDetails, ItemDetails, Request, Terms }
 import ../share/status { Status }
 import ./agreements { tern_terms }
 import ./model/agreement { Amendment }
@@ -307,6 +307,27 @@ test "whatever happens to a list is dated when it happens" {
     corrected.earlier.push(EarlierTerms { terms: corrected.terms, corrected_on: date })
     corrected.terms.grantor = "Gull Music"
   }) == is_wrong
+}
+
+test "no correction makes a film too large to use, but a full one can be licensed afresh" {
+  var large = lived_in()
+  wordy = Terms { ..new_permission().terms, conditions: "🎬".repeat(2_000) }
+  is_full = each(false, true)
+  large.items[dropped].permissions[0].earlier = List.filled(
+    if is_full { 6_100 } else { 5_900 },
+    EarlierTerms { terms: wordy, corrected_on: just_before },
+  )
+
+  rule = rule_against("rita", film => {
+    film.items[blue_hour].permissions[0] =
+      film.items[blue_hour].permissions[0].amended(:correct(wordy), evening)
+  }, start: large)
+
+  expect rule == if is_full { "no correction makes a film too large to use" } else { "" }
+  expect rule_against("rita", film => {
+    film.items[blue_hour].permissions[0].withdrawn_on = now
+    film.items[harbor].permissions.push(new_permission())
+  }, start: large) == ""
 }
 
 test "an item's record is never rewritten" {

@@ -195,6 +195,21 @@ pub fn keeps_permission(was: Permission, permission: Permission, now: Moment) ->
       or is_extended(was.earlier, permission.earlier, replaced))
 }
 
+// A correction keeps the earlier terms, so it needs room. Any other change always fits, so that a
+// film which is full can still be licensed afresh.
+pub fn Change.corrects_within_room(self) -> Bool {
+  not @corrects_terms() or item.permission_bytes(@after.items) <= item.max_permission_bytes
+}
+
+fn Change.corrects_terms(self) -> Bool {
+  any i in 0..min(@before.items.size, @after.items.size) {
+    (was, permissions) = (@before.items[i].permissions, @after.items[i].permissions)
+    any j in 0..min(was.size, permissions.size) {
+      permissions[j].earlier.size > was[j].earlier.size
+    }
+  }
+}
+
 // An item is edited without a trace only if no past screening shows what it said.
 pub fn Change.keeps_past_wording(self) -> Bool {
   @after.items.size >= @before.items.size
@@ -352,6 +367,7 @@ spec fn Change.keeps_all(self) -> Bool {
     and @leaves_no_unlicensed_clearance()
     and @keeps_screenings()
     and @keeps_record()
+    and @corrects_within_room()
     and @keeps_past_wording()
     and @keeps_playing_items()
     and @asks_in_time()
