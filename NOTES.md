@@ -29,6 +29,7 @@ Clearances:
 Agreements:
 - On an item, an agreement is one permission, recorded when it's applied, for every rule here.
 - Every item that has an agreement is judged on its present terms for every screening to come, and a withdrawn one covers none of those. Its terms can't be corrected for one item alone.
+- No accepted correction leaves a film unusable, or an agreement that can't be withdrawn. README.md gives the limits.
 - A correction changes no field of an agreement that its adviser didn't change.
 - Applying, correcting or withdrawing one reaches all of its films or none.
 - No change to an agreement alters a past screening's report or letter.
@@ -64,6 +65,7 @@ Privacy:
 - Declining takes a reason, which the student sees. An adviser can decline a screening that was cleared, and clear one that was declined.
 - A film can be deleted only until it has an item or a screening.
 - A film lists up to 500 items, counting those that were cut, and 500 screenings.
+- A correction that a film has no room for is refused whole, and the refusal names the film. Permissions and agreements can still be recorded, applied and withdrawn there.
 - A student has an allowance of 2,000 records in all. Each film, item, screening and earlier wording is one. With none left, they can't add any, but can still cut, withdraw and ask again.
 - The same event, country, kind and dates can't be asked about twice, whatever the name's capitals or the spaces around it. A student can ask again about a screening that was declined or withdrawn, until its first day ends.
 - While a student is disabled, their screenings and items are off the desk. Their films are still listed, and open as before.

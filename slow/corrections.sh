@@ -1,6 +1,7 @@
 #!/bin/sh
-# Corrects an agreement with the longest terms on 2,000 items until its films don't fit in an
-# ordinary request, and then withdraws it. That takes gigabytes, so the gate leaves it out.
+# Corrects an agreement with the longest terms until that's refused, and then withdraws it: first on
+# 200 films, and then on one with 500 items. That takes gigabytes, so the gate leaves it out.
 cd "$(dirname "$0")/.." && stet build || exit
-port=${PORT:-8099}
-CORRECTIONS=15 PROGRAM=tmp/main PORT=$port URL=http://127.0.0.1:$port node test/agreements.mjs
+export PROGRAM=tmp/main PORT=${PORT:-8099}
+export URL=http://127.0.0.1:$PORT
+CORRECTIONS=26 IS_FULL=1 node test/agreements.mjs && CORRECTIONS=25 node test/corrections.mjs

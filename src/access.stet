@@ -56,16 +56,18 @@ table only_for(side: Side) -> Str {
 }
 
 // An adviser sees every film, and a student sees their own. The newest comes first. They're
-// opened one at a time, since the whole school's could be too much for one request.
+// opened one at a time, since even one student's could be too much for one request.
 pub fn map_films<T: Owned>(db: State, user: User, summarize: fn(OpenFilm) -> T) -> List<T> {
-  if user.role < Role.adviser.rank() { return own_films(db, user).map(open => summarize(open)) }
+  if user.role < Role.adviser.rank() { return map_own_films(db, user, summarize) }
   db.films.all().reversed().keys().filter_map(id => {
     read_film(db, user.id, user.role, id).map(open => summarize(open))
   })
 }
 
-pub fn own_films(db: State, user: User) -> List<OpenFilm> {
-  open_each(db, user, db.films.all_with_key(it => it.student, user.id).reversed().keys())
+pub fn map_own_films<T: Owned>(db: State, user: User, summarize: fn(OpenFilm) -> T) -> List<T> {
+  db.films.all_with_key(it => it.student, user.id).reversed().keys().filter_map(id => {
+    read_film(db, user.id, user.role, id).map(open => summarize(open))
+  })
 }
 
 // The ids of other people's films that have a screening on `today` or later, apart from disabled
@@ -86,10 +88,6 @@ fn is_advisee(accounts: Members, user: User, student_id: Str) -> Bool {
 
 pub fn is_disabled(accounts: Members, user_id: Str) -> Bool {
   accounts.get(user_id)?.disabled == true
-}
-
-fn open_each(db: State, user: User, ids: [Text]) -> List<OpenFilm> {
-  ids.filter_map(id => read_film(db, user.id, user.role, id))
 }
 
 pub fn check_may_add_film(user: User) {

@@ -1,5 +1,6 @@
 // Correcting or withdrawing an agreement. The adviser is shown what that would reopen, and then
 // confirms it.
+import calls
 import server/backend { Now, Tx, User }
 import ../share/coverage { Occasion }
 import ../share/details { Terms }
@@ -59,6 +60,9 @@ export query preview(
   }
 }
 
+// A withdrawal rewrites all of an agreement's films in one request, so they have to fit in that.
+const max_bytes_in_all = 500_000_000
+
 // This makes the change itself, on a copy of each film, so it can't differ from the real one.
 fn reopenings(
   db: State,
@@ -69,12 +73,19 @@ fn reopenings(
   amendment: Amendment,
   now: Moment,
 ) -> List<Reopening> {
-  var found = List<Reopening>()
+  var found = List<Reopening>(), bytes = 0
   for film_id in db.films_under(id) {
     var open = access.film_to_amend(db, user_id, rank, film_id, id) else continue
     if saved.is_unchanged_by(amendment) { continue }
     statuses = open.film.screenings.map(it => it.status)
     open.film.amend_agreement(AgreementTag { id, name: saved.name }, amendment, now)
+    bytes += item.permission_bytes(open.film.items)
+    if amendment is :correct(_) and bytes > max_bytes_in_all {
+      fail calls.invalid(
+        "This agreement's films have no room to keep any more earlier terms, so nothing was corrected. Withdraw it, and record another."
+      )
+    }
+
     for number, screening in open.film.screenings {
       if screening.status == statuses[number] { continue }
       found.push(Reopening {

@@ -41,7 +41,7 @@ pub data OwnFilm {
 }
 
 export query mine(user: User, db: State, now: Now) -> List<OwnFilm> {
-  access.own_films(db, user).map(open => OwnFilm {
+  access.map_own_films(db, user, open => OwnFilm {
     id: open.id,
     details: open.film.details,
     counts: FilmCounts(open.film, now),

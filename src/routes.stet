@@ -30,6 +30,9 @@ pub fn config() -> http.Config {
 // These routes work on many films at once. An agreement's are sent up to 200 whole items.
 const many_films = http.Options { max_body: 4 << 20, memory: 2 << 30, cpu: 60s }
 
+// These hold several copies of a film, whose row may be up to 64 MiB.
+const whole_film = http.Options { memory: 1 << 30 }
+
 // A file's add_routes serves its queries and mutations.
 pub fn add(edit router: backend.Router) {
   account.add_routes(edit router)
@@ -39,17 +42,20 @@ pub fn add(edit router: backend.Router) {
     ready.add_routes(edit group)
   })
 
-  decisions.add_routes(edit router)
+  router.with(whole_film, group => {
+    decisions.add_routes(edit group)
+    films.add_routes(edit group)
+    history.add_routes(edit group)
+    items.add_routes(edit group)
+    notes.add_routes(edit group)
+    permissions.add_routes(edit group)
+    reach.add_routes(edit group)
+    screenings.add_routes(edit group)
+  })
+
   desk.add_routes(edit router)
-  films.add_routes(edit router)
-  history.add_routes(edit router)
-  items.add_routes(edit router)
-  notes.add_routes(edit router)
   people.add_routes(edit router)
-  permissions.add_routes(edit router)
-  reach.add_routes(edit router)
   reset.add_routes(edit router)
-  screenings.add_routes(edit router)
   backend.add_sign_out(edit router, database)
   router.background(() => account_mail.send_codes(database))
   router.background(() => account_mail.send_links(database))

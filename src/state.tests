@@ -314,7 +314,7 @@ test "no correction makes a film too large to use, but a full one can be license
   wordy = Terms { ..new_permission().terms, conditions: "🎬".repeat(2_000) }
   is_full = each(false, true)
   large.items[dropped].permissions[0].earlier = List.filled(
-    if is_full { 6_100 } else { 5_900 },
+    if is_full { 3_900 } else { 3_800 },
     EarlierTerms { terms: wordy, corrected_on: just_before },
   )
 

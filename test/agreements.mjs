@@ -6,7 +6,8 @@
 import assert from "node:assert/strict"
 import { invited, killAndRestart, longest, play } from "./support/server.mjs"
 
-const { CORRECTIONS = 2 } = process.env
+// IS_FULL says that there's no room for a correction after those.
+const { CORRECTIONS = 2, IS_FULL } = process.env
 const filmCount = 200
 const occasion = { territory: "japan", showing: "festival", first_day: "9999-06-10", last_day: "9999-06-12" }
 
@@ -61,6 +62,8 @@ await play(async adviser => {
   }
 
   for (let i = 1; i <= CORRECTIONS; i++) assert.equal(await amend(id, { correct: terms(i) }), 0)
+  if (IS_FULL) await assert.rejects(amend(id, { correct: terms(0) }), /films have no room/)
+  assert.equal((await ann("films/mine")).length, filmCount / 2)
   await timed("agreements/one", { id })
   assert.equal(await amend(id, "withdraw"), filmCount)
   await killAndRestart()

@@ -1,10 +1,11 @@
 #!/usr/bin/env node
-// A film has 500 items under an agreement with the longest conditions, which is corrected 25 times.
-// Whether a correction is saved or refused, the film must stay usable. A film of an ordinary size
-// must take 200 corrections.
+// A film has 500 items under an agreement with the longest conditions, which is corrected until
+// that's refused. Whether a correction is saved or refused, the film must stay usable. A film of an
+// ordinary size must take 200 corrections. slow/corrections.sh runs this with more.
 import assert from "node:assert/strict"
 import { invited, longest, play } from "./support/server.mjs"
 
+const { CORRECTIONS = 8 } = process.env
 const occasion = { territory: "japan", showing: "festival", first_day: "9000-06-10", last_day: "9000-06-12" }
 
 function terms(conditions, daysLater) {
@@ -40,7 +41,7 @@ await play(async adviser => {
 
   const [film_id, id] = await filmUnder("Large", 500, longest(2000))
   let saved = 0
-  for (let i = 1; i <= 25; i++) {
+  for (let i = 1; i <= CORRECTIONS; i++) {
     await amend(id, { correct: terms(longest(2000), i) }).then(
       () => saved++,
       refusal => assert.match(refusal.message, /“Large” has no room/),
@@ -48,7 +49,7 @@ await play(async adviser => {
     await askAndClear(film_id, `Festival ${i}`)
   }
 
-  assert.equal(saved, 11)
+  assert.equal(saved, 6)
   await student("items/cut", { seen: (await student("items/list", { film_id }))[0].item })
   await amend(id, "withdraw")
 

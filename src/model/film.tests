@@ -518,3 +518,16 @@ test "a film has room for 500 items and 500 screenings" {
     expect take_step(edit film, model, step) fails e and e.message.contains("up to 500")
   }
 }
+
+test "a permission of an item's own is corrected only while its film has room" {
+  var film = Film { details: FilmDetails { title: "Low Tide" } }, model = Model {}
+  for step in opening { take_step(edit film, model, step) }
+
+  // This counts as 8,000 bytes, so 4,000 of them just fit.
+  wordy = Terms { ..terms(model.run(tonight)), conditions: "🎬".repeat(1_921) }
+  permission = Permission { terms: wordy, recorded_on: :at(model.now()) }
+  film.items[0].permissions = List.filled(3_999, permission)
+  expect film.correct_permission(0, 0, wordy, model.now()) succeeds
+  expect film.correct_permission(0, 0, wordy, model.now()) fails e
+    and e.message.starts_with("“Low Tide” has no room")
+}

@@ -76,16 +76,20 @@ spec fn names_right_permissions(
 fn judge(item: Item, occasion: Occasion) -> Verdict {
   claim names_right_permissions(result, item.permissions, occasion)
 
-  in_force = item.permissions.filter(permission => permission.is_in_force())
-  if in_force.last_where(it => it.terms.scope.covers(occasion)) is some(covering) {
+  // A plain `filter` would copy each permission's earlier terms too, for every screening.
+  if item.permissions.last_where(it => it.is_in_force() and it.terms.scope.covers(occasion))
+      is some(covering) {
     return :covered(covering.terms, covering.under())
   }
 
-  :gap(in_force.map(it => Miss {
-    terms: it.terms,
-    under: it.under(),
-    shortfalls: it.terms.scope.shortfalls(occasion),
-  }))
+  var misses = List<Miss>()
+  for permission in item.permissions {
+    if not permission.is_in_force() { continue }
+    shortfalls = permission.terms.scope.shortfalls(occasion)
+    misses.push(Miss { terms: permission.terms, under: permission.under(), shortfalls })
+  }
+
+  :gap(misses)
 }
 
 // Two lists in which the same items count, in the same positions, get the same findings.

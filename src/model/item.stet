@@ -60,13 +60,16 @@ pub fn Permission.amended(self, amendment: Amendment, now: Moment) -> Permission
   changed
 }
 
-// Each change rewrites a film's whole row, so corrections mustn't be able to make it huge.
-pub const max_permission_bytes = 50_000_000
+// A film's row can't be over 64 MiB. Its items and screenings can take 19 MB of that, and this
+// leaves room after the last correction to license every item afresh.
+pub const max_permission_bytes = 32_000_000
 
 // About how much room the items' permissions take, with all of their earlier terms.
 pub fn permission_bytes(items: [Item]) -> Int {
   items.sum(item => item.permissions.sum(permission => {
-    bytes_of(permission.terms) + permission.earlier.sum(it => bytes_of(it.terms))
+    bytes_of(permission.terms)
+      + (permission.agreement?.name.size else 0)
+      + permission.earlier.sum(it => bytes_of(it.terms))
   }))
 }
 
@@ -132,9 +135,12 @@ pub fn permissions_on(
   day: Date,
   territory: Territory,
 ) -> List<Permission> {
-  permissions
-    .filter(it => it.recorded_on.day_in(territory) <= day)
-    .map(it => it.as_on(day, territory))
+  // A plain `filter` would copy each permission's earlier terms too, for every screening.
+  permissions.filter_map(it => if it.recorded_on.day_in(territory) <= day {
+    some(it.as_on(day, territory))
+  } else {
+    none
+  })
 }
 
 pub fn Permission.as_on(self, day: Date, territory: Territory) -> Permission {

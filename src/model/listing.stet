@@ -130,6 +130,7 @@ pub fn Film.correct_permission(
 
   changed.permissions[number] = permission.amended(:correct(terms), now)
   @put_item(item_number, changed, now)
+  @check_room("Withdraw the permission, and record another.")
 }
 
 pub fn Film.withdraw_permission(edit self, item_number: Int, number: Int, now: Moment) {
@@ -165,6 +166,19 @@ pub fn Film.amend_agreement(edit self, agreement: AgreementTag, amendment: Amend
     "The agreement “{agreement.name}” was {how}, and an item now falls short.",
     now,
   )
+
+  if amendment is :correct(_) {
+    @check_room("Take the agreement off that film's items, or withdraw it and record another.")
+  }
+}
+
+// Call this after a correction. If it fails, the film mustn't be saved.
+fn Film.check_room(self, advice: Str) {
+  if item.permission_bytes(@items) > item.max_permission_bytes {
+    fail calls.invalid(
+      "“{@details.title}” has no room to keep any more earlier terms, so nothing was corrected. {advice}"
+    )
+  }
 }
 
 // A permission in force under the agreement follows it, and any other stays just as it was.
