@@ -1,8 +1,8 @@
 # Notes
 
 ## Open questions
-- **Is a request cleared with the rest if it has changed since the dialog opened, but has no gaps?** The ticket clears every one that's "still ready", but an adviser can't clear from an outdated list. We leave it, as its own page would, if the film's list, its title or the student's name has changed. The adviser is told why, and pressing the button again lists it afresh.
-- **Should the desk's "Ready to clear" count a request with no items to judge?** It still does, since the ticket doesn't name it, so it can be more than "Clear all that are ready" lists.
+- **Should invitations that an earlier release left waiting be withdrawn?** If an admin was disabled or demoted before this release, nothing says which invitations are older than that, so we leave them. People lists them, and a link lasts a week.
+- **Should a reason for reopening change once its gap is mended?** We take it as a record of that moment, so it can name an item that has been covered since. The report beside it is always current.
 
 ## Rules that must always hold
 Who may see and do what:
@@ -80,6 +80,7 @@ Privacy:
 
 Clearing all that are ready:
 - A request is ready if it's on the desk's "To decide" tab, has no gaps, and has an item to judge. The table's page and search don't matter. With none, the button is disabled.
+- The desk's "Ready to clear" counts just those, and "Held up by gaps" just the requests to decide that have a gap. One with no items to judge is in neither.
 - The dialog lists them soonest first, as they were when the button was pressed. Its one message is optional, and goes to every student.
 - Confirming clears each one that's ready then, even if it was off for a while and has been asked again, unless its film's list or title or its student's name has changed. The others are left as they are, including any whose student has since been disabled.
 - The adviser is told how many were cleared, and which were left and why. For one that now has gaps, that's how many and the first of them, with a link to its page.

@@ -1,8 +1,9 @@
 import calls { Seen }
 import test_tabs { css }
 import server/scenarios { TestClient, becomes_true, wait }
-import ../share/coverage { festival }
+import ../share/coverage { Occasion, festival }
 import ./account { joined, signed_in }
+import ./agreements { School, both_cleared }
 import ./days { film_with_run }
 import ./decisions { ready_to_clear, send_clear, send_decline }
 import ./films { add_film }
@@ -67,6 +68,25 @@ test "a request is ready if it needs a decision, has no gaps, and has an item to
     expect entries.filter(it => it.ready is not none).map(it => copy it.screening.event)
       == ["Nuit Courte"]
     expect entries[0].ready == report(adviser, entries[0].screening.film_id).review
+  })
+}
+
+test "a request with no items to judge is counted as neither ready nor held up" with test_tabs {
+  play(() => {
+    School { ann, bo, rita, tide, .. } = both_cleared()
+    _ = request(ann, tide, "Cortos", festival(:spain, "2027-04-05", "2027-04-05"))
+    _ = request(ann, tide, "Stream", Occasion {
+      ..festival(:france, "2027-04-01", "2027-04-01"),
+      showing: :online,
+    })
+
+    _ = request(bo, add_film(bo, "Blank"), "Osaka", festival(:japan, "2027-05-01", "2027-05-01"))
+    tab = rita.open_tab("/")
+    expect tab.texts(css(".row-link")) == ["Stream", "Cortos", "Osaka"]
+    expect tab.texts(css(".stats dd"))[..2] == ["1", "1"]
+    tab.click("Clear all that are ready")
+    expect tab.texts(css(".requests li"))
+      == ["Cortos Low Tide, by ann · Spain · Festival · Apr 5, 2027"]
   })
 }
 

@@ -21,7 +21,8 @@ pub table Tray | label: Str {
 pub view DeskView(desk: Desk, edit tray: Tray) {
   live undecided = desk.entries.filter(it => it.screening.status.needs_decision())
   live settled = desk.entries.filter(it => not it.screening.status.needs_decision())
-  live ready = @undecided.count(it => it.screening.gap_count == 0)
+  live ready = @undecided.count(it => it.ready is not none)
+  live held_up = @undecided.count(it => it.screening.gap_count > 0)
 
   <title>"Rights desk"</title>
   <header>
@@ -31,7 +32,7 @@ pub view DeskView(desk: Desk, edit tray: Tray) {
   </header>
   <dl class="stats">
     <div><dt>"Ready to clear"</dt><dd>"{@ready}"</dd></div>
-    <div><dt>"Held up by gaps"</dt><dd>"{@undecided.size - @ready}"</dd></div>
+    <div><dt>"Held up by gaps"</dt><dd>"{@held_up}"</dd></div>
     <div><dt>"Items to chase"</dt><dd>"{desk.chases.size}"</dd></div>
     <div><dt>"Cleared"</dt><dd>"{@settled.count(it => it.screening.status is :cleared)}"</dd></div>
   </dl>
