@@ -184,3 +184,28 @@ test "an adviser is told of a change that came before they typed, and of none ot
     expect carry_on(tab) == is_changed
   })
 }
+
+type Pause = reload | cancel | save
+
+test "typing that's left on the device doesn't undo a later correction" with test_tabs {
+  play(() => {
+    school = School()
+    School { rita, sam, tern, .. } = school
+    tab = school.begin_correcting()
+    change_on_page(tab, :grantor)
+    pause = each(Pause.all)
+    match pause {
+      :reload => {}
+      :cancel => tab.click("Cancel")
+      :save => _ = carry_on(tab)
+    }
+
+    theirs = with_field(sams, :grantor, shown_agreement(rita, tern).terms)
+    amend(sam, tern, :correct(theirs))
+    if pause is :reload { tab.reload() } else { wait(5s) }
+    tab.click("Correct terms")
+    change_on_page(tab, :grantor)
+    _ = carry_on(tab)
+    expect shown_agreement(rita, tern).terms == with_field(sams, :grantor, ritas)
+  })
+}
