@@ -10,9 +10,12 @@ A film school's rights desk. Students list the music, footage and artwork that t
 NOTES.md has the rules, and the questions that are still open.
 
 ## Its limits
-- **We trust the server's clock.** An item that's listed while it's fast doesn't reopen a screening that seems to be over. That stays "Cleared" beside its gap, though it has no letter. If it's set back, a past screening can be to come again.
+- **We trust the server's clock.** An item that's listed while it's fast doesn't reopen a screening that seems to be over. That stays "Cleared" beside its gap, though it has no letter, until the film's list next changes. Mail that's waiting about such a screening is dropped. If the clock is set back, a past screening can be to come again.
 - **We know no screening's hour.** A day is judged on the list at its end, so an item that plays in the afternoon and is cut that evening doesn't count for it.
-- **A change to an agreement rewrites each of its films,** which keep its earlier terms on every item, and other changes wait for it. On 2,000 items with the longest text, each correction adds about 18 MB, and the fifteenth took about two seconds. Such a change may use 2 GiB and a minute, and is refused whole beyond that.
+- **A film has room for 32 MB of permissions,** counting the earlier terms that each correction keeps on every item. Each set of terms counts as its text in bytes, plus about 300. A correction that would take a film past that is refused whole, and so is one that would take all of an agreement's films past 500 MB. With conditions of 2,000 emoji, that allows 6 corrections on a film of 500 items. With 300 letters on 40 items, it allows over 1,000. The agreement can still be withdrawn, and another applied.
+- **A whole film can't be over 64 MiB,** which only corrections are kept clear of. A full film with the longest text has room for about three more of the longest agreements on 500 items. One that an earlier release let grow past 32 MB takes no more corrections, and may have less.
+- **A change to an agreement rewrites each of its films,** and other changes wait for it. On 2,000 items with the longest text, each correction adds about 18 MB, and the slowest of the 26 that fit took about eight seconds. Such a change may use 2 GiB and a minute, and is refused whole beyond that.
+- **A mail can arrive twice** if the server stops just as the relay takes it. Mail that an earlier release dropped or gave up on isn't sent now.
 - **Clearing all that are ready is one change too,** and others wait for it. With the longest text, 202 requests took about half a second, and all that one student's allowance can hold took up to about ten seconds. It has the same memory and time, and its list may be 4 MB, which is about 2,000 requests with the longest titles and names, or 20,000 ordinary ones. Beyond that it's refused whole.
 - **Anyone with an email address can join,** as a student. About five accounts that use their whole allowance on the longest text stop the desk from opening, until an adviser disables them under People. Nobody can remove their films, and nothing limits how fast an account makes changes, or the history that those add. For invitations only, change share/joining.stet.
 
@@ -21,11 +24,11 @@ It's written in Stet, and needs Node 22.15 or later. A few of the tests use Chro
 
     ADMIN_EMAIL=you@example.com ADMIN_PASSWORD=a-long-password stet run --watch
 
-Open http://127.0.0.1:8081. The admin is also an adviser, invites others under People, and can demote or disable another admin. Anyone else can join as a student, with a code that's mailed to them. `stet run` prints the mail.
+Open http://127.0.0.1:8081. The admin is also an adviser, invites others under People, and can demote or disable another admin, which withdraws every unaccepted invitation to be an adviser or an admin. Anyone else can join as a student, with a code that's mailed to them. `stet run` prints the mail.
 
     stet test            # add --scripts to load the built server, and open it in Chromium
     slow/flood.sh        # floods it from many accounts, which takes minutes
-    slow/corrections.sh  # corrects a large agreement many times
+    slow/corrections.sh  # corrects large agreements until that's refused
     slow/ready.sh        # clears the most requests that a student can make, in one go
     stet prove           # can take a few minutes after a change to the server
     stet accept          # records the saved types, after they change
@@ -41,6 +44,7 @@ These are proved for every mutation, including any that's added later. They're a
 - A film stays with its student. Only they delete it, change its items, or make, withdraw or renew a request. An adviser can't decide one that's withdrawn.
 - An item that has a permission is never edited, and nor is a screening's event, country, kind or dates.
 - An item that was in the film at the end of one of a screening's days isn't edited until that screening is over or withdrawn.
+- No correction leaves a film with over 32 MB of permissions, as they're counted above. That such a film is still usable is only tested.
 - Each item records when it's listed or cut, and each permission when it's recorded, corrected or withdrawn. Those times never change.
 - No screening is asked for, or asked for again, once its first day is over in its country.
 - A screening that's over keeps its status and its decision, and shows the items, gaps and permissions as they stood when its last day ended. Its letter is still headed by the film's present title.
@@ -56,6 +60,7 @@ These are proved of the calls that the page makes, for any saved data.
 - **Clearing all that are ready.** It changes nothing in any film but the requests that it's sent. It clears one of those only if it's ready, and its film's list and title and its student's name haven't changed. If the call succeeds, every such request is cleared, in the adviser's name and with their message, unless its student is disabled. Each request that the answer doesn't say was left is cleared. No call but these three makes a decision: clearing, declining and clearing all.
 - **The notes.** A student who tries to list, add or delete notes is refused, in the same words whatever notes there are. So is an adviser, on their own film. No other call or job can read or count the notes. The reply to each query in src/privacy.stet is the same whatever notes there are.
 - **Agreements.** Applying, correcting or withdrawing one works only if the revision that's sent back is its current one.
+- **Corrections.** What an adviser is offered to confirm is the agreement's present terms, with just the fields that differ between what they saw and what they typed. Confirming saves no terms but those that are sent.
 
 These are proved for the function that decides. That the routes and the page tell it who is asking, and use its answer rightly, is only tested.
 - A covered request that's still to come can be cleared, unless it's withdrawn or already cleared.
@@ -72,12 +77,12 @@ Where the proofs stop:
 - Working out the date in a country is only tested, and that decides what's to come, what's over and what has played. A dozen of the offsets are tested against the tz database.
 
 These are only tested:
-- **The page,** apart from the letter's items. That includes reading the dates that are typed, sending back the revision that's on the screen, showing a letter only for a cleared screening, and the names and date on it.
+- **The page,** apart from the letter's items. That includes reading the dates that are typed, sending back the revision and the terms that are on the screen, saying that an agreement has changed, answering only for the country that's shown, showing a letter only for a cleared screening, and the names and date on it.
 - **Requests.** That a valid one is accepted and saved as it was typed, that a decision is refused if the screening's status has changed since the adviser saw it, the date in "Cleared through", and the desk's counts.
-- **People.** Who may give out roles, and telling that a student is disabled, which keeps their requests off the desk and out of clearing all.
+- **People.** Who may give out roles, which invitations go when an admin is disabled or demoted, and telling that a student is disabled, which keeps their requests off the desk and out of clearing all.
 - **Privacy.** That no reply or agreement tells a student of someone else's film, and that writing a note sends no mail and doesn't show in a later id.
-- **Records.** Mail, what the history says, which item a note is about, when a cut item's permissions may be changed, and reading an earlier release's dates.
-- **Agreements.** Their order, the search and the "Expired" label. That applying one reaches just the chosen items, and is refused if one of those has changed. The screenings that are shown before a change, and the refusal if they differ by then. That saving the same terms changes nothing, and that other films are left alone.
+- **Records.** Mail and how long it waits, the reason for a reopening, what the history says, which item a note is about, when a cut item's permissions may be changed, and reading an earlier release's dates.
+- **Agreements.** Their order, the search and the "Expired" label. That applying one reaches just the chosen items, and is refused if one of those has changed. The screenings that are shown before a change, and the refusal if they differ by then. That saving the same terms changes nothing, and that other films are left alone. That a correction which fits is accepted, and the limit of 500 MB.
 - **Clearing all that are ready.** What the dialog lists, and that the page sends just those. That one request doesn't make the call fail for the rest. The count and the reasons that the adviser is given. That the letter, history and mail match those from a request's own page, though both save through one function.
 - **Speed,** and only for an agreement on 200 films and for clearing their requests.
 
@@ -86,6 +91,7 @@ These are only tested:
 - share/territory.stet has each country's offset from UTC.
 - src/model/ has a film and the changes to it. film_rules.stet there says what a change may do, and src/state.stet holds every change to that.
 - An agreement's terms are copied to each item's permission, so that a film is judged from its own row. src/amendments.stet changes the copies, and `State.is_in_step` says that they agree.
+- src/status_mail.stet mails a student about a screening, and holds that while they're disabled.
 - src/model/past.stet and src/privacy.stet are proofs, and never run. src/main.stet limits who may read private rows and make decisions.
 - src/access.stet says who may see and do what. The other files in src/ export what the page calls.
 - site/src/ is the page, which starts in app.stet.
