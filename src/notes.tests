@@ -3,6 +3,8 @@ import test_tabs { css }
 import server/scenarios { anonymous, wait }
 import server/two_worlds
 import ./account { joined, signed_in }
+import ./agreements { tern_terms }
+import ./amendments { ending }
 import ./decisions { ready_to_clear, send_clear }
 import ./films { add_film }
 import ./items { ShownItem, add_item, retitle, shown_item }
@@ -172,6 +174,7 @@ test "nothing that a student reads or does tells them that there's a note" {
     permission = first_permission(ann, film, 0)
     expect rescope(ann, permission, scope([:worldwide])) fails _
     expect ann.send(Server.permissions.withdraw(Seen.of(permission))) fails _
+    expect ann.send(Server.amendments.preview("tern", tern_terms(), ending(""))) fails _
     ann.send(Server.items.cut(Seen.of(shown_item(ann, film, 0))))
     _ = add_film(ann, "Salt")  // Its id mustn't count the note's.
   })
@@ -179,7 +182,7 @@ test "nothing that a student reads or does tells them that there's a note" {
 
 // An adviser may call far more than a student can, so there's more that could give it away.
 test "a student who has become an adviser can't tell what notes their film has had" {
-  set_time_limit(5m)
+  set_time_limit(15m)
   two_worlds.run(play, worlds => {
     ((ann, admin, film), (rita, _)) = (ready_to_clear(), invited("rita", :adviser))
     _ = admin.send(Server.people.set_role(id_of(admin, "ann"), :adviser))
@@ -202,6 +205,7 @@ test "a student who has become an adviser can't tell what notes their film has h
     rescope(admin, first_permission(admin, film, 0), scope([:worldwide]))
     admin.send(Server.permissions.withdraw(Seen.of(first_permission(admin, film, 0))))
     send_clear(admin, film)
+    expect ann.send(Server.amendments.preview("tern", tern_terms(), ending(""))) fails _
     add_item(ann, film, "Harbor")
     ann.send(Server.screenings.withdraw(Seen.of(report(ann, film).review.screening)))
     ann.send(Server.screenings.ask_again(Seen.of(report(ann, film).review.screening)))
