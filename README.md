@@ -7,7 +7,7 @@ A film school's rights desk. Students list the music, footage and artwork that t
 - **An agreement** with a library or an archive is recorded once, and applied to the items that rely on it. Correcting or withdrawing it reaches them all, after the adviser has seen what that reopens.
 - Each film has a history, and a screening keeps every item that was in the film at the end of any of its days, by its own country's clock.
 
-NOTES.md has the rules, and the questions that are still open.
+NOTES.md has the rules.
 
 ## Its limits
 - **We trust the server's clock.** An item that's listed while it's fast doesn't reopen a screening that seems to be over. That stays "Cleared" beside its gap, though it has no letter, until the film's list next changes. Mail that's waiting about such a screening is dropped. If the clock is set back, a past screening can be to come again.
@@ -105,6 +105,6 @@ For a hosting service, run `stet release --verify --target x86_64-linux-gnu` and
 - HOST=0.0.0.0 serves other machines, and PORT is 8080 by default. HOSTS lists the names that people call it by, separated by commas, such as notes.example.com or a router's nas.lan or nas.fritz.box. The server refuses any other, apart from an address or a local name such as localhost.
 - STET_BEHIND_PROXY=https says that a proxy in front of it handles TLS. With no proxy, as on a local network, set it to `none`. Passwords and cookies then travel unencrypted.
 - DATA is the folder that it saves in, which has to be on a disk that lasts. After the first start, set DATA_THERE=1, so that it won't start empty if that disk is missing. Back it up with `out/backup --from FOLDER --to NEW_FOLDER`, and never with cp.
-- Back up before you deploy a new release, since an earlier one may not open the data afterwards.
+- Back up before you deploy a new release, since an earlier one may not open the data afterwards. Then look through People, since an earlier release may have left an invitation from an admin who was disabled or demoted.
 - ADMIN_EMAIL and ADMIN_PASSWORD add an admin. Use an address that's yours, since its mail can reset the password. If no admin can sign in, a new address adds another.
 - SMTP is the mail relay's HOST:PORT, and SMTP_LOGIN is user:password@HOST if it needs a login. MAIL_FROM is the sender's address, and SITE_URL is where a mail's links lead.
