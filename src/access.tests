@@ -3,18 +3,18 @@ import server/access_test { Customer }
 import server/scenarios { TestClient, anonymous }
 import server/two_worlds
 import ../share/details { FilmDetails }
-import ./account { joined, signed_in }
 import ./agreements { apply_to, record_agreement }
 import ./amendments { amend, ending }
 import ./decisions { send_clear, send_decline }
 import ./films { add_film }
+import ./helpers/accounts { invited, joined, signed_in }
 import ./items { add_item, retitle, shown_item }
 import ./main { play }
-import ./people { invited }
-import ./permissions { first_permission, permit, rescope, scope }
-import ./screenings { report, request, spring_festival }
 import ./notes { subject }
+import ./people
+import ./permissions { first_permission, permit, rescope, scope }
 import ./ready
+import ./screenings { report, request, spring_festival }
 
 // This fails if a user can see or change what's another's, or use what's only for advisers. It
 // finds each export by itself.

@@ -1,23 +1,22 @@
-import calls { Seen }
 import test_tabs { BrowserTab, css, role }
 import time
 import server/scenarios { TestClient, move_clock, wait }
 import ../share/coverage { Scope, day, festival }
 import ../share/details { ItemDetails }
 import ../share/status { Status }
-import ./account { joined, signed_in }
 import ./amendments { amend, ending }
-import ./days { wait_until }
 import ./decisions { send_clear }
+import ./desk
 import ./films { add_film }
+import ./helpers/accounts { id_of, invited, joined, signed_in }
+import ./helpers/clock { wait_until }
 import ./history
 import ./items { add_item, retitle, shown_item }
 import ./main { play }
-import ./people { id_of, invited }
-import ./permissions { first_permission, permit, rescope, scope }
+import ./people
+import ./permissions { first_permission, rescope, scope }
 import ./runs { cut, gaps }
 import ./screenings { report, request, statuses }
-import ./desk
 
 with scenarios
 

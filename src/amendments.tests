@@ -5,21 +5,22 @@ import test_tabs { css }
 import server/scenarios { Checkpoint, TestClient, checkpoint, kill, start, wait }
 import ../share/coverage { Scope, day }
 import ../share/details { FilmDetails, Terms }
-import ./account { signed_in }
 import ./agreements {
   School, agreement_names, apply_to, both_cleared, history_lines, record_agreement, shown_agreement,
   tern_terms,
 }
-import ./days { wait_until }
 import ./decisions { send_clear }
+import ./desk
+import ./films
+import ./helpers/accounts { id_of, signed_in }
+import ./helpers/clock { wait_until }
+import ./helpers/mailbox { mail_counts }
 import ./items { add_item, retitle, shown_item }
 import ./main { play }
-import ./people { id_of }
+import ./people
 import ./permissions { first_permission, permit, rescope, scope }
 import ./runs { cut, gaps }
 import ./screenings { ScreeningReport, report }
-import ./films
-import ./desk
 
 with scenarios
 
@@ -49,15 +50,6 @@ pub fn settled() -> (School, Checkpoint) {
   school = both_cleared()
   wait(10s)
   (school, checkpoint())
-}
-
-// How many mails Ann and Bo have had.
-pub fn mail_counts(since: Checkpoint) -> (Int, Int) {
-  wait(10s)
-  (
-    since.outgoing_calls("MAIL ann@example.com").size,
-    since.outgoing_calls("MAIL bo@example.com").size,
-  )
 }
 
 // All that a report shows. The page never draws the list's revision.

@@ -1,26 +1,20 @@
 // When a screening's days end, as its student and the advisers see it. Times are UTC.
 import calls { Seen }
 import test_tabs { css }
-import time
 import server/scenarios { TestClient, checkpoint, wait }
 import ../share/coverage { festival }
 import ../share/status { Status }
 import ../share/territory { Territory }
 import ./decisions { send_clear, send_decline }
+import ./desk
+import ./films
+import ./helpers/clock { wait_until }
 import ./items { add_item }
 import ./main { play }
 import ./permissions { film_with_song, permit, scope }
 import ./screenings { report, request, statuses }
-import ./desk
-import ./films
 
 with scenarios
-
-// Waits for a day and a time in March 2027, such as "02T14:59".
-pub fn wait_until(when: Str) {
-  moment = time.parse("2027-03-{when}:00Z") else panic("that isn't a time")
-  wait(moment - Clock.now())
-}
 
 // As `film_with_song`, with a request for a French festival from 2 to 4 March.
 pub fn film_with_run() -> (TestClient, TestClient, Text) {

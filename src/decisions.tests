@@ -5,11 +5,11 @@ import server/scenarios { TestClient, becomes_true, kill, move_clock, start, wai
 import ../share/coverage { Occasion, festival }
 import ../share/details { FilmDetails, ItemDetails }
 import ../share/territory { Territory }
-import ./account { joined, signed_in }
 import ./films { add_film }
+import ./helpers/accounts { id_of, invited, joined, signed_in }
 import ./items { add_item, shown_item }
 import ./main { play }
-import ./people { id_of, invited }
+import ./people
 import ./permissions { film_with_song, first_permission, permit, rescope, scope }
 import ./screenings { report, request, spring_festival, statuses }
 

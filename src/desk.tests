@@ -2,14 +2,14 @@ import calls { Seen }
 import test_tabs { css }
 import server/scenarios { TestClient, becomes_true, wait }
 import ../share/coverage { Occasion, festival }
-import ./account { joined, signed_in }
 import ./agreements { School, both_cleared }
 import ./days { film_with_run }
 import ./decisions { ready_to_clear, send_clear, send_decline }
 import ./films { add_film }
+import ./helpers/accounts { id_of, joined, signed_in }
 import ./items { add_item, shown_item }
 import ./main { play }
-import ./people { id_of }
+import ./people
 import ./permissions { first_permission, permit, scope }
 import ./screenings { report, request }
 

@@ -2,11 +2,13 @@
 import tasks
 import test_tabs { css }
 import server/scenarios { TestClient, anonymous, checkpoint, kill, start }
-import ./account { mailed_code, signed_in }
+import ./account
+import ./helpers/accounts { id_of, invited, signed_in }
+import ./helpers/mailbox { mailed_code }
 import ./main { play }
-import ./people { Person, id_of, invited }
-import ./roles { Role }
+import ./people { Person }
 import ./reset
+import ./roles { Role }
 
 with scenarios
 

@@ -1,7 +1,7 @@
 import test_tabs { css }
 import server/scenarios { TestClient, wait }
-import ./account { joined, signed_in }
 import ./films { add_film }
+import ./helpers/accounts { joined, signed_in }
 import ./main { play }
 import ./screenings { report, request, spring_festival }
 

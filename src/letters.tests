@@ -3,10 +3,11 @@ import calls { Edit, Seen }
 import tasks
 import test_tabs { css }
 import server/scenarios { TestClient, wait }
-import ./account { signed_in }
+import ./account
 import ./decisions { ready_to_clear, send_clear }
+import ./helpers/accounts { id_of, invited, signed_in }
 import ./main { play }
-import ./people { id_of, invited }
+import ./people
 import ./screenings { report, statuses }
 
 with scenarios, test_tabs

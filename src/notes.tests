@@ -2,14 +2,14 @@ import calls { Seen }
 import test_tabs { css }
 import server/scenarios { anonymous, wait }
 import server/two_worlds
-import ./account { joined, signed_in }
 import ./agreements { tern_terms }
 import ./amendments { ending }
 import ./decisions { ready_to_clear, send_clear }
 import ./films { add_film }
+import ./helpers/accounts { id_of, invited, joined, signed_in }
 import ./items { ShownItem, add_item, retitle, shown_item }
 import ./main { play }
-import ./people { id_of, invited }
+import ./people
 import ./permissions { film_with_song, first_permission, permit, rescope, scope }
 import ./screenings { report }
 

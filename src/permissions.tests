@@ -2,8 +2,8 @@ import test_tabs { css, role }
 import server/scenarios { TestClient, becomes_true }
 import ../share/coverage { Scope, Showing, day }
 import ../share/territory { Territory }
-import ./account { joined, signed_in }
 import ./films { add_film }
+import ./helpers/accounts { joined, signed_in }
 import ./items { add_item, retitle, shown_item }
 import ./main { play }
 

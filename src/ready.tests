@@ -6,19 +6,21 @@ import server/scenarios { Checkpoint, TestClient, becomes_true, checkpoint, kill
 import ../share/coverage { Occasion, festival }
 import ../share/details { FilmDetails }
 import ../share/status { Status }
-import ./account { signed_in }
+import ./account
 import ./agreements { School, apply_to, history_lines }
-import ./amendments { amend, ending, mail_counts }
-import ./days { wait_until }
+import ./amendments { amend, ending }
 import ./decisions { send_clear, send_decline }
+import ./desk
 import ./films { add_film }
+import ./helpers/accounts { id_of, signed_in }
+import ./helpers/clock { wait_until }
+import ./helpers/mailbox { mail_counts }
 import ./items { add_item, shown_item }
 import ./main { play }
-import ./people { id_of }
+import ./people
 import ./permissions { first_permission }
 import ./runs { cut, gaps }
 import ./screenings { report, request, statuses }
-import ./desk
 
 with scenarios
 

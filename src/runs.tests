@@ -3,13 +3,14 @@ import calls { Seen }
 import test_tabs { css, role }
 import server/scenarios { TestClient }
 import ../share/coverage { festival }
-import ./days { cleared_run, film_with_run, wait_until }
+import ./days { cleared_run, film_with_run }
 import ./decisions { send_clear, send_decline }
+import ./desk
+import ./helpers/clock { wait_until }
 import ./items { add_item, retitle, shown_item }
 import ./main { play }
 import ./permissions { first_permission, permit, rescope, scope }
 import ./screenings { report, request, statuses }
-import ./desk
 
 with scenarios
 

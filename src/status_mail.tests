@@ -1,15 +1,15 @@
 import calls { Seen }
 import tasks
 import server/scenarios { Checkpoint, checkpoint, kill, set_peer, start, wait }
-import ./account { signed_in }
 import ./agreements { School }
 import ./amendments { amend, ending, settled }
 import ./decisions { ready_to_clear, send_clear, send_decline }
+import ./helpers/accounts { id_of, signed_in }
 import ./items { add_item }
 import ./main { play }
-import ./people { id_of }
-import ./screenings { report, request, spring_festival }
 import ./notes
+import ./people
+import ./screenings { report, request, spring_festival }
 
 with scenarios
 
