@@ -1,4 +1,4 @@
-pub fn day(text: Str) -> Date { Date.parse(text) else panic("that isn't a date") }
+import ../src/helpers/samples { day, festival }
 
 // Festivals in France and Spain, through June.
 fn june() -> Scope {
@@ -8,10 +8,6 @@ fn june() -> Scope {
     first_day: day("2027-06-01"),
     last_day: day("2027-06-30"),
   }
-}
-
-pub fn festival(territory: Territory, first: Str, last: Str) -> Occasion {
-  Occasion { territory, showing: :festival, first_day: day(first), last_day: day(last) }
 }
 
 test "a permission's first and last days both count" {

@@ -4,17 +4,20 @@ import server/scenarios { TestClient, anonymous }
 import server/two_worlds
 import ../share/details { FilmDetails }
 import ./agreements { apply_to, record_agreement }
-import ./amendments { amend, ending }
-import ./decisions { send_clear, send_decline }
-import ./films { add_film }
+import ./amendments { amend }
+import ./films
 import ./helpers/accounts { invited, joined, signed_in }
-import ./items { add_item, retitle, shown_item }
+import ./helpers/film_calls {
+  add_film, add_item, first_permission, permit, report, request, rescope, retitle, send_clear,
+  send_decline, shown_item, subject,
+}
+import ./helpers/samples { ending, scope, spring_festival }
 import ./main { play }
-import ./notes { subject }
+import ./notes
 import ./people
-import ./permissions { first_permission, permit, rescope, scope }
+import ./permissions
 import ./ready
-import ./screenings { report, request, spring_festival }
+import ./screenings
 
 // This fails if a user can see or change what's another's, or use what's only for advisers. It
 // finds each export by itself.

@@ -1,30 +1,22 @@
 import test_tabs { BrowserTab, css, role }
 import time
 import server/scenarios { TestClient, move_clock, wait }
-import ../share/coverage { Scope, day, festival }
 import ../share/details { ItemDetails }
 import ../share/status { Status }
-import ./amendments { amend, ending }
-import ./decisions { send_clear }
+import ./amendments { amend }
 import ./desk
-import ./films { add_film }
 import ./helpers/accounts { id_of, invited, joined, signed_in }
 import ./helpers/clock { wait_until }
-import ./history
-import ./items { add_item, retitle, shown_item }
+import ./helpers/film_calls {
+  add_film, add_item, cut, first_permission, gaps, history_lines, report, request, rescope, retitle,
+  send_clear, shown_item, statuses,
+}
+import ./helpers/samples { ending, festival, scope, tern_terms }
+import ./items
 import ./main { play }
 import ./people
-import ./permissions { first_permission, rescope, scope }
-import ./runs { cut, gaps }
-import ./screenings { report, request, statuses }
 
 with scenarios
-
-// Worldwide, at festivals, from 1 January 2027. With "", it has no last day.
-pub fn tern_terms(last_day: Str = "2027-12-31") -> Terms {
-  last = if last_day == "" { none } else { some(day(last_day)) }
-  Terms { grantor: "Tern Library", scope: Scope { ..scope([:worldwide]), last_day: last } }
-}
 
 // Returns its id.
 pub fn record_agreement(adviser: TestClient, name: Str, terms: Terms = tern_terms()) -> Text {
@@ -88,11 +80,6 @@ pub fn School.statuses(self) -> List<Status> { statuses(@rita, @tide) + statuses
 pub fn School.permission_counts(self) -> List<Int> {
   listed = @rita.send(Server.items.list(@tide)) + @rita.send(Server.items.list(@kiln))
   listed.map(it => Int(it.permissions.size))
-}
-
-// The newest comes first.
-pub fn history_lines(user: TestClient, film_id: Str) -> List<Text> {
-  user.send(Server.history.list(film_id, none)).entries.map(it => Text(it.text))
 }
 
 test "an adviser records an agreement, under a name that no other has" with test_tabs {

@@ -3,28 +3,29 @@ import calls { Edit, Seen }
 import tasks
 import test_tabs { css }
 import server/scenarios { Checkpoint, TestClient, checkpoint, kill, start, wait }
-import ../share/coverage { Scope, day }
+import ../share/coverage { Scope }
 import ../share/details { FilmDetails, Terms }
 import ./agreements {
-  School, agreement_names, apply_to, both_cleared, history_lines, record_agreement, shown_agreement,
-  tern_terms,
+  School, agreement_names, apply_to, both_cleared, record_agreement, shown_agreement,
 }
-import ./decisions { send_clear }
+import ./decisions
 import ./desk
 import ./films
 import ./helpers/accounts { id_of, signed_in }
 import ./helpers/clock { wait_until }
+import ./helpers/film_calls {
+  add_item, cut, first_permission, gaps, history_lines, permit, report, rescope, retitle,
+  send_clear, shown_item,
+}
 import ./helpers/mailbox { mail_counts }
-import ./items { add_item, retitle, shown_item }
+import ./helpers/samples { day, ending, scope, tern_terms }
+import ./items
 import ./main { play }
 import ./people
-import ./permissions { first_permission, permit, rescope, scope }
-import ./runs { cut, gaps }
-import ./screenings { ScreeningReport, report }
+import ./permissions
+import ./screenings { ScreeningReport }
 
 with scenarios
-
-pub fn ending(last_day: Str) -> Amendment { :correct(tern_terms(last_day: last_day)) }
 
 fn previewed(adviser: TestClient, id: Str, amendment: Amendment) -> Preview {
   adviser.send(Server.amendments.preview(id, shown_agreement(adviser, id).terms, amendment))

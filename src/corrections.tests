@@ -1,13 +1,13 @@
 // Rita corrects an agreement on its page, while Sam corrects it too.
 import test_tabs { BrowserTab, css, role }
 import server/scenarios { wait }
-import ../share/coverage { Scope, day }
+import ../share/coverage { Scope }
 import ../share/details { Terms }
-import ./agreements { School, both_cleared, record_agreement, shown_agreement, tern_terms }
-import ./amendments { amend, ending }
+import ./agreements { School, both_cleared, record_agreement, shown_agreement }
+import ./amendments { amend }
+import ./helpers/film_calls { gaps, ready_requests }
+import ./helpers/samples { day, ending, tern_terms }
 import ./main { play }
-import ./ready { ready_requests }
-import ./runs { gaps }
 
 with scenarios
 

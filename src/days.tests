@@ -2,17 +2,18 @@
 import calls { Seen }
 import test_tabs { css }
 import server/scenarios { TestClient, checkpoint, wait }
-import ../share/coverage { festival }
 import ../share/status { Status }
 import ../share/territory { Territory }
-import ./decisions { send_clear, send_decline }
 import ./desk
 import ./films
 import ./helpers/clock { wait_until }
-import ./items { add_item }
+import ./helpers/film_calls {
+  add_item, permit, report, request, send_clear, send_decline, statuses,
+}
+import ./helpers/samples { festival, scope }
 import ./main { play }
-import ./permissions { film_with_song, permit, scope }
-import ./screenings { report, request, statuses }
+import ./permissions { film_with_song }
+import ./screenings
 
 with scenarios
 

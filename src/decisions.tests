@@ -2,26 +2,23 @@ import calls { Edit }
 import tasks
 import test_tabs { css, role }
 import server/scenarios { TestClient, becomes_true, kill, move_clock, start, wait }
-import ../share/coverage { Occasion, festival }
+import ../share/coverage { Occasion }
 import ../share/details { FilmDetails, ItemDetails }
 import ../share/territory { Territory }
-import ./films { add_film }
+import ./films
 import ./helpers/accounts { id_of, invited, joined, signed_in }
-import ./items { add_item, shown_item }
+import ./helpers/film_calls {
+  add_film, add_item, first_permission, permit, report, request, rescope, send_clear, send_decline,
+  shown_item, statuses,
+}
+import ./helpers/samples { festival, scope, spring_festival }
+import ./items
 import ./main { play }
 import ./people
-import ./permissions { film_with_song, first_permission, permit, rescope, scope }
-import ./screenings { report, request, spring_festival, statuses }
+import ./permissions { film_with_song }
+import ./screenings
 
 with scenarios
-
-pub fn send_clear(adviser: TestClient, film_id: Str, number: Int = 0) {
-  adviser.send(Server.decisions.clear(Seen.of(report(adviser, film_id, number: number).review), ""))
-}
-
-pub fn send_decline(adviser: TestClient, film_id: Str, reason: Str) {
-  adviser.send(Server.decisions.decline(Seen.of(report(adviser, film_id).review), reason))
-}
 
 // As `film_with_song`, with a waiting request that the song's permission covers.
 pub fn ready_to_clear() -> (TestClient, TestClient, Text) {

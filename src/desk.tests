@@ -1,17 +1,21 @@
 import calls { Seen }
 import test_tabs { css }
 import server/scenarios { TestClient, becomes_true, wait }
-import ../share/coverage { Occasion, festival }
+import ../share/coverage { Occasion }
 import ./agreements { School, both_cleared }
 import ./days { film_with_run }
-import ./decisions { ready_to_clear, send_clear, send_decline }
-import ./films { add_film }
+import ./decisions { ready_to_clear }
+import ./films
 import ./helpers/accounts { id_of, joined, signed_in }
-import ./items { add_item, shown_item }
+import ./helpers/film_calls {
+  add_film, add_item, first_permission, permit, report, request, send_clear, send_decline,
+  shown_item,
+}
+import ./helpers/samples { festival, scope }
+import ./items
 import ./main { play }
 import ./people
-import ./permissions { first_permission, permit, scope }
-import ./screenings { report, request }
+import ./permissions
 
 with scenarios
 

@@ -1,13 +1,10 @@
 import test_tabs { css }
 import server/scenarios { TestClient, anonymous, kill, start }
 import ./helpers/accounts { joined, signed_in }
+import ./helpers/film_calls { add_film }
 import ./main { play }
 
 with scenarios
-
-pub fn add_film(student: TestClient, title: Str) -> Text {
-  student.send(Server.films.add(FilmDetails { title }))
-}
 
 fn titles(user: TestClient) -> List<Text> {
   user.send(Server.films.list()).map(listed => Text(listed.title))

@@ -1,14 +1,18 @@
 import calls { Edit, Seen }
 import test_tabs { css }
 import server/scenarios
-import ./decisions { ready_to_clear, send_clear, send_decline }
-import ./items { add_item, retitle, shown_item }
-import ./main { play }
-import ./permissions { film_with_song, first_permission, rescope, scope }
-import ./screenings { report }
-import ./notes
 import ../share/details { FilmDetails }
+import ./decisions { ready_to_clear }
 import ./films
+import ./helpers/film_calls {
+  add_item, first_permission, report, rescope, retitle, send_clear, send_decline, shown_item,
+}
+import ./helpers/samples { scope }
+import ./items
+import ./main { play }
+import ./notes
+import ./permissions { film_with_song }
+import ./screenings
 
 with scenarios
 

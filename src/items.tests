@@ -1,24 +1,12 @@
 import test_tabs { css }
-import server/scenarios { TestClient, wait }
-import ./films { add_film }
+import server/scenarios { wait }
+import ./films
 import ./helpers/accounts { joined, signed_in }
+import ./helpers/film_calls { add_film, add_item, report, request, retitle, shown_item }
+import ./helpers/samples { spring_festival }
 import ./main { play }
-import ./screenings { report, request, spring_festival }
 
 with scenarios
-
-pub fn add_item(student: TestClient, film_id: Str, title: Str) {
-  student.send(Server.items.add(film_id, ItemDetails { title }))
-}
-
-pub fn shown_item(user: TestClient, film_id: Str, number: Int) -> ShownItem {
-  copy user.send(Server.items.list(film_id))[number].item
-}
-
-pub fn retitle(student: TestClient, item: ShownItem, title: Str) {
-  change = Edit.of(item.details, ItemDetails { ..item.details, title })
-  _ = student.send(Server.items.update(item.film_id, item.number, change))
-}
 
 test "a student lists, corrects and cuts an item" with test_tabs {
   play(() => {

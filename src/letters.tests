@@ -4,11 +4,11 @@ import tasks
 import test_tabs { css }
 import server/scenarios { TestClient, wait }
 import ./account
-import ./decisions { ready_to_clear, send_clear }
+import ./decisions { ready_to_clear }
 import ./helpers/accounts { id_of, invited, signed_in }
+import ./helpers/film_calls { report, send_clear, statuses }
 import ./main { play }
 import ./people
-import ./screenings { report, statuses }
 
 with scenarios, test_tabs
 

@@ -2,24 +2,23 @@ import calls { Seen }
 import test_tabs { css }
 import server/scenarios { anonymous, wait }
 import server/two_worlds
-import ./agreements { tern_terms }
-import ./amendments { ending }
-import ./decisions { ready_to_clear, send_clear }
-import ./films { add_film }
+import ./amendments
+import ./decisions { ready_to_clear }
 import ./helpers/accounts { id_of, invited, joined, signed_in }
-import ./items { ShownItem, add_item, retitle, shown_item }
+import ./helpers/film_calls {
+  add_film, add_item, first_permission, permit, report, rescope, retitle, send_clear, shown_item,
+  subject,
+}
+import ./helpers/samples { ending, scope, tern_terms }
+import ./items
 import ./main { play }
 import ./people
-import ./permissions { film_with_song, first_permission, permit, rescope, scope }
-import ./screenings { report }
+import ./permissions { film_with_song }
+import ./screenings
 
 with scenarios
 
 const blue_hour = Subject { number: 0, details: ItemDetails { title: "Blue Hour" } }
-
-pub fn subject(shown: ShownItem) -> Subject {
-  Subject { number: shown.number, details: shown.details }
-}
 
 test "advisers share notes, newest first, and each deletes only their own" with test_tabs {
   play(() => {

@@ -1,33 +1,13 @@
 import test_tabs { css, role }
 import server/scenarios { TestClient, becomes_true }
-import ../share/coverage { Scope, Showing, day }
-import ../share/territory { Territory }
-import ./films { add_film }
 import ./helpers/accounts { joined, signed_in }
-import ./items { add_item, retitle, shown_item }
+import ./helpers/film_calls {
+  add_film, add_item, first_permission, permit, rescope, retitle, shown_item,
+}
+import ./helpers/samples { scope }
 import ./main { play }
 
 with scenarios
-
-// A scope for the whole of 2027.
-pub fn scope(territories: List<Territory>, showings: List<Showing> = [:festival]) -> Scope {
-  Scope { territories, showings, first_day: day("2027-01-01"), last_day: day("2027-12-31") }
-}
-
-pub fn permit(adviser: TestClient, film_id: Str, item_number: Int, allowed: Scope) {
-  seen = Seen.of(shown_item(adviser, film_id, item_number))
-  adviser.send(Server.permissions.record(seen, Terms { grantor: "Tern Records", scope: allowed }))
-}
-
-pub fn first_permission(user: TestClient, film_id: Str, item_number: Int) -> ShownPermission {
-  copy user.send(Server.items.list(film_id))[item_number].permissions[0]
-}
-
-pub fn rescope(adviser: TestClient, permission: ShownPermission, allowed: Scope) {
-  ShownPermission { film_id, item_number, number, terms, .. } = permission
-  change = Edit.of(terms, Terms { ..terms, scope: allowed })
-  _ = adviser.send(Server.permissions.correct(film_id, item_number, number, change))
-}
 
 // Returns Ann, an adviser, and the id of Ann's film, which borrows one song.
 pub fn film_with_song() -> (TestClient, TestClient, Text) {

@@ -2,13 +2,15 @@
 import calls { Seen }
 import server/scenarios { checkpoint, wait }
 import server/two_worlds
-import ./agreements { School, apply_to, both_cleared, history_lines, record_agreement, tern_terms }
-import ./amendments { amend, ending }
-import ./decisions { send_clear }
-import ./items { shown_item }
+import ./agreements { School, apply_to, both_cleared, record_agreement }
+import ./amendments { amend }
+import ./helpers/film_calls {
+  first_permission, history_lines, report, rescope, send_clear, shown_item,
+}
+import ./helpers/samples { ending, scope, tern_terms }
 import ./main { play }
-import ./permissions { first_permission, rescope, scope }
-import ./screenings { report }
+import ./permissions
+import ./screenings
 
 with scenarios
 

@@ -3,32 +3,29 @@ import calls { Edit, Seen }
 import tasks
 import test_tabs { BrowserTab, css }
 import server/scenarios { Checkpoint, TestClient, becomes_true, checkpoint, kill, start, wait }
-import ../share/coverage { Occasion, festival }
+import ../share/coverage { Occasion }
 import ../share/details { FilmDetails }
 import ../share/status { Status }
 import ./account
-import ./agreements { School, apply_to, history_lines }
-import ./amendments { amend, ending }
-import ./decisions { send_clear, send_decline }
-import ./desk
-import ./films { add_film }
+import ./agreements { School, apply_to }
+import ./amendments { amend }
+import ./decisions
+import ./films
 import ./helpers/accounts { id_of, signed_in }
 import ./helpers/clock { wait_until }
+import ./helpers/film_calls {
+  add_film, add_item, cut, first_permission, gaps, history_lines, ready_requests, report, request,
+  send_clear, send_decline, shown_item, statuses,
+}
 import ./helpers/mailbox { mail_counts }
-import ./items { add_item, shown_item }
+import ./helpers/samples { ending, festival }
+import ./items
 import ./main { play }
 import ./people
-import ./permissions { first_permission }
-import ./runs { cut, gaps }
-import ./screenings { report, request, statuses }
+import ./permissions
+import ./screenings
 
 with scenarios
-
-// What the dialog would list.
-pub fn ready_requests(adviser: TestClient) -> List<Review> {
-  entries = adviser.send(Server.desk.overview())?.entries else []
-  entries.filter_map(it => copy it.ready)
-}
 
 fn both_ready() -> School {
   school = School()

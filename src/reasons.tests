@@ -1,12 +1,11 @@
 // Why a clearance is said to be reopened, when it already had a gap.
 import server/scenarios { move_clock, wait }
 import ../share/details { Terms }
-import ./agreements { School, tern_terms }
+import ./agreements { School }
 import ./amendments { amend, settled }
-import ./items { add_item }
+import ./helpers/film_calls { add_item, permit, report }
+import ./helpers/samples { scope, tern_terms }
 import ./main { play }
-import ./permissions { permit, scope }
-import ./screenings { report }
 
 with scenarios
 

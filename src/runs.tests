@@ -1,27 +1,20 @@
 // A film that changes in the middle of a run, which is in France from 2 to 4 March. Times are UTC.
 import calls { Seen }
 import test_tabs { css, role }
-import server/scenarios { TestClient }
-import ../share/coverage { festival }
+import server/scenarios
 import ./days { cleared_run, film_with_run }
-import ./decisions { send_clear, send_decline }
 import ./desk
 import ./helpers/clock { wait_until }
-import ./items { add_item, retitle, shown_item }
+import ./helpers/film_calls {
+  add_item, cut, first_permission, gaps, permit, report, request, rescope, retitle, send_clear,
+  send_decline, shown_item, statuses,
+}
+import ./helpers/samples { festival, scope }
 import ./main { play }
-import ./permissions { first_permission, permit, rescope, scope }
-import ./screenings { report, request, statuses }
+import ./permissions
+import ./screenings
 
 with scenarios
-
-pub fn cut(student: TestClient, film_id: Str, number: Int = 0) {
-  student.send(Server.items.cut(Seen.of(shown_item(student, film_id, number))))
-}
-
-pub fn gaps(user: TestClient, film_id: Str) -> List<Text> {
-  found = report(user, film_id).findings.filter(it => it.verdict is :gap(_))
-  found.map(it => Text(it.details.title))
-}
 
 test "an unlicensed song that has played stops the run from being cleared, even once it's cut" {
   play(() => {

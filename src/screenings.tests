@@ -1,29 +1,14 @@
 import test_tabs { BrowserTab, css, role }
-import server/scenarios { TestClient, wait }
-import ../share/coverage { Scope, day, festival }
+import server/scenarios { wait }
+import ../share/coverage { Scope }
 import ../share/territory { Territory }
 import ./agreements { both_cleared }
-import ./items { add_item }
+import ./helpers/film_calls { add_item, permit, report, request, statuses }
+import ./helpers/samples { day, festival, scope, spring_festival }
 import ./main { play }
-import ./permissions { film_with_song, permit, scope }
+import ./permissions { film_with_song }
 
 with scenarios
-
-// A French festival, a week after a scene begins.
-pub fn spring_festival() -> Occasion { festival(:france, "2027-03-08", "2027-03-10") }
-
-// Returns the screening's number.
-pub fn request(student: TestClient, film_id: Str, event: Str, occasion: Occasion) -> Int {
-  student.send(Server.screenings.ask(film_id, Request { event, occasion }))
-}
-
-pub fn report(user: TestClient, film_id: Str, number: Int = 0) -> ScreeningReport {
-  user.send(Server.screenings.one(film_id, number))
-}
-
-pub fn statuses(user: TestClient, film_id: Str) -> List<Status> {
-  user.send(Server.screenings.list(film_id)).sorted_by(it => it.number).map(it => it.status)
-}
 
 fn fill_in(tab: BrowserTab, country: Str, first_day: Str, last_day: Str) {
   tab.type("Country", country)

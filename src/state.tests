@@ -1,15 +1,13 @@
 // These tests break each rule in `State.rules` on purpose. The mutations never do, so nothing else
 // would notice if a rule were weakened or removed.
-import ../share/coverage { Occasion, day, festival }
+import ../share/coverage { Occasion }
 import ../share/details { FilmDetails, ItemDetails, Request, Terms }
 import ../share/status { Status }
-import ./agreements { tern_terms }
+import ./helpers/samples { day, festival, permission, scope, song, tern_terms }
 import ./model/agreement { Amendment }
 import ./model/calendar { Stamp }
-import ./model/findings { permission, song }
 import ./model/item { AgreementTag, EarlierDetails, EarlierTerms, Item, Permission }
 import ./model/screening { Decision, Screening }
-import ./permissions { scope }
 
 fn screening(status: Status, occasion: Occasion) -> Screening {
   Screening { request: Request { event: "Shorts", occasion }, status, since: Moment.epoch() }

@@ -2,14 +2,14 @@ import calls { Seen }
 import tasks
 import server/scenarios { Checkpoint, checkpoint, kill, set_peer, start, wait }
 import ./agreements { School }
-import ./amendments { amend, ending, settled }
-import ./decisions { ready_to_clear, send_clear, send_decline }
+import ./amendments { amend, settled }
+import ./decisions { ready_to_clear }
 import ./helpers/accounts { id_of, signed_in }
-import ./items { add_item }
+import ./helpers/film_calls { add_item, report, request, send_clear, send_decline }
+import ./helpers/samples { ending, spring_festival }
 import ./main { play }
 import ./notes
 import ./people
-import ./screenings { report, request, spring_festival }
 
 with scenarios
 

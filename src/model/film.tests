@@ -1,8 +1,9 @@
 // Takes a film through random steps beside a plain model, which copies the list whenever it's
 // midnight somewhere.
 import time { Date }
-import ../../share/coverage { Scope, day }
+import ../../share/coverage { Scope }
 import ../../share/territory { Territory }
+import ../helpers/samples { day }
 
 // With so few places, days and positions, the steps often run into each other.
 type Few = Int where 0 <= it <= 2

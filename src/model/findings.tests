@@ -1,19 +1,5 @@
-import ../../share/coverage { Scope, day, festival }
-import ../permissions { scope }
-import ./item { Permission }
-
-pub fn permission(allowed: Scope) -> Permission {
-  terms = Terms { grantor: "Tern Records", scope: allowed }
-  Permission { terms, recorded_on: :on(day("2027-01-01")) }
-}
-
-pub fn song(title: Str, scopes: [Scope] = []) -> Item {
-  Item {
-    details: ItemDetails { title },
-    listed_on: :on(day("2027-01-01")),
-    permissions: scopes.map(permission),
-  }
-}
+import ../../share/coverage { Scope }
+import ../helpers/samples { day, festival, scope, song }
 
 // Returns how each permission falls short of a French festival, or none if the item is covered.
 fn misses(item: Item) -> List<List<Shortfall>>? {

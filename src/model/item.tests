@@ -1,5 +1,4 @@
-import ../../share/coverage { day }
-import ../permissions { scope }
+import ../helpers/samples { day, scope }
 
 test "a day that an earlier release saved counts as that day in every country" {
   (first, second) = (ItemDetails { title: "Harbor" }, ItemDetails { title: "Docks" })

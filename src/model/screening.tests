@@ -1,5 +1,5 @@
-import ../../share/coverage { day, festival }
 import ../../share/territory { Territory }
+import ../helpers/samples { day, festival }
 
 test "a screening that an earlier release reopened too late was cleared through its last day" {
   // In Tonga, that's 00:30 on the 4th.
