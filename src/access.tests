@@ -3,10 +3,9 @@ import server/access_test { Customer }
 import server/scenarios { TestClient, anonymous }
 import server/two_worlds
 import ../share/details { FilmDetails }
-import ./agreements { apply_to, record_agreement }
-import ./amendments { amend }
 import ./films
 import ./helpers/accounts { invited, joined, signed_in }
+import ./helpers/agreement_calls { amend, apply_to, record_agreement }
 import ./helpers/film_calls {
   add_film, add_item, first_permission, permit, report, request, rescope, retitle, send_clear,
   send_decline, shown_item, subject,

@@ -2,14 +2,14 @@ import test_tabs { BrowserTab, css, role }
 import time
 import server/scenarios { TestClient, move_clock, wait }
 import ../share/details { ItemDetails }
-import ../share/status { Status }
-import ./amendments { amend }
 import ./desk
-import ./helpers/accounts { id_of, invited, joined, signed_in }
+import ./helpers/accounts { id_of, joined, signed_in }
+import ./helpers/agreement_calls { agreement_names, amend, apply_to, record_agreement }
+import ./helpers/casts { School, both_cleared }
 import ./helpers/clock { wait_until }
 import ./helpers/film_calls {
   add_film, add_item, cut, first_permission, gaps, history_lines, report, request, rescope, retitle,
-  send_clear, shown_item, statuses,
+  send_clear, shown_item,
 }
 import ./helpers/samples { ending, festival, scope, tern_terms }
 import ./items
@@ -17,70 +17,6 @@ import ./main { play }
 import ./people
 
 with scenarios
-
-// Returns its id.
-pub fn record_agreement(adviser: TestClient, name: Str, terms: Terms = tern_terms()) -> Text {
-  adviser.send(Server.agreements.record(name, terms))
-}
-
-pub fn agreement_names(adviser: TestClient) -> List<Text> {
-  adviser.send(Server.agreements.list()).map(it => Text(it.name))
-}
-
-pub fn shown_agreement(adviser: TestClient, id: Str) -> ShownAgreement {
-  copy (adviser.send(Server.agreements.list()).first_where(it => it.id == id)
-    else panic("not listed"))
-}
-
-pub fn apply_to(adviser: TestClient, id: Str, chosen: List<ShownItem>) {
-  adviser.send(Server.agreements.apply(id, shown_agreement(adviser, id).revision, chosen))
-}
-
-// Ann's Low Tide has a festival in France from 2 to 4 March, and Bo's Kiln has one in Japan from 10
-// to 12 June. Rita has recorded Tern 2027. The last three fields are ids.
-pub data School {
-  ann: TestClient,
-  bo: TestClient,
-  rita: TestClient,
-  sam: TestClient,
-  tide: Text,
-  kiln: Text,
-  tern: Text,
-}
-
-pub fn School.new() -> School {
-  (ann, bo, rita, sam) =
-    (joined("ann"), joined("bo"), invited("rita", :adviser).0, invited("sam", :adviser).0)
-  (tide, kiln) = (add_film(ann, "Low Tide"), add_film(bo, "Kiln"))
-  for title in ["Blue Hour", "Slack Water"] {
-    ann.send(Server.items.add(tide, ItemDetails { title, holder: "Tern Library" }))
-  }
-
-  bo.send(Server.items.add(kiln, ItemDetails { title: "Ember", holder: "Tern Library" }))
-  _ = request(ann, tide, "Nuit Courte", festival(:france, "2027-03-02", "2027-03-04"))
-  _ = request(bo, kiln, "Kyoto", festival(:japan, "2027-06-10", "2027-06-12"))
-  School { tern: record_agreement(rita, "Tern 2027"), ann, bo, rita, sam, tide, kiln }
-}
-
-pub fn School.all_three(self) -> List<ShownItem> {
-  [shown_item(@rita, @tide, 0), shown_item(@rita, @tide, 1), shown_item(@rita, @kiln, 0)]
-}
-
-pub fn both_cleared() -> School {
-  school = School()
-  apply_to(school.rita, school.tern, school.all_three())
-  for film in [school.tide, school.kiln] { send_clear(school.rita, film) }
-  school
-}
-
-// Ann's, and then Bo's.
-pub fn School.statuses(self) -> List<Status> { statuses(@rita, @tide) + statuses(@rita, @kiln) }
-
-// How many permissions are in force on each of Ann's items, and then Bo's.
-pub fn School.permission_counts(self) -> List<Int> {
-  listed = @rita.send(Server.items.list(@tide)) + @rita.send(Server.items.list(@kiln))
-  listed.map(it => Int(it.permissions.size))
-}
 
 test "an adviser records an agreement, under a name that no other has" with test_tabs {
   play(() => {

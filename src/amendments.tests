@@ -2,16 +2,18 @@
 import calls { Edit, Seen }
 import tasks
 import test_tabs { css }
-import server/scenarios { Checkpoint, TestClient, checkpoint, kill, start, wait }
+import server/scenarios { TestClient, kill, start, wait }
 import ../share/coverage { Scope }
 import ../share/details { FilmDetails, Terms }
-import ./agreements {
-  School, agreement_names, apply_to, both_cleared, record_agreement, shown_agreement,
-}
+import ./agreements
 import ./decisions
 import ./desk
 import ./films
 import ./helpers/accounts { id_of, signed_in }
+import ./helpers/agreement_calls {
+  agreement_names, amend, apply_to, confirming, previewed, record_agreement, shown_agreement,
+}
+import ./helpers/casts { School, both_cleared, settled }
 import ./helpers/clock { wait_until }
 import ./helpers/film_calls {
   add_item, cut, first_permission, gaps, history_lines, permit, report, rescope, retitle,
@@ -27,31 +29,7 @@ import ./screenings { ScreeningReport }
 
 with scenarios
 
-fn previewed(adviser: TestClient, id: Str, amendment: Amendment) -> Preview {
-  adviser.send(Server.amendments.preview(id, shown_agreement(adviser, id).terms, amendment))
-}
-
 fn Preview.events(self) -> List<Text> { @reopenings.map(it => Text(it.event)) }
-
-fn Preview.confirming(self) -> calls.ExportCall<()> {
-  Server.amendments.confirm(
-    @agreement.id,
-    @agreement.revision,
-    @amendment,
-    @reopenings.map(it => copy it.id),
-  )
-}
-
-pub fn amend(adviser: TestClient, id: Str, amendment: Amendment) {
-  adviser.send(previewed(adviser, id, amendment).confirming())
-}
-
-// As `both_cleared`, once the mail about that has gone.
-pub fn settled() -> (School, Checkpoint) {
-  school = both_cleared()
-  wait(10s)
-  (school, checkpoint())
-}
 
 // All that a report shows. The page never draws the list's revision.
 fn drawn(user: TestClient, film_id: Str) -> ScreeningReport {
@@ -66,7 +44,7 @@ test "a correction reopens what it leaves with a gap, and better terms clear not
     School { rita, sam, tide, kiln, tern, .. } = school
     shorter = previewed(rita, tern, ending("2027-06-11"))
     expect shorter.events() == ["Kyoto"] and school.statuses() == [:cleared, :cleared]
-    rita.send(shorter.confirming())
+    rita.send(confirming(shorter))
     expect school.statuses() == [:cleared, :reopened] and gaps(rita, kiln) == ["Ember"]
     expect report(rita, kiln).remark.contains("“Tern 2027” was corrected")
     expect mail_counts(since) == (0, 1)
@@ -81,7 +59,7 @@ test "a correction reopens what it leaves with a gap, and better terms clear not
     (seen, longer) =
       (Seen.of(report(sam, kiln).review), previewed(rita, tern, ending("2027-06-12")))
     expect longer.events() == []
-    rita.send(longer.confirming())
+    rita.send(confirming(longer))
     expect school.statuses() == [:cleared, :reopened] and gaps(rita, kiln) == []
     expect sam.send(Server.decisions.clear(seen, "")) fails e
       and e.message.contains("list has changed")
@@ -104,12 +82,12 @@ test "a withdrawal is refused if it would now reopen more, and is final once it'
     sam.send(
       Server.permissions.withdraw(Seen.of(sam.send(Server.items.list(kiln))[0].permissions[1]))
     )
-    expect rita.send(first.confirming()) fails e and e.message.contains("would reopen have changed")
+    expect rita.send(confirming(first)) fails e and e.message.contains("would reopen have changed")
     expect school.statuses() == [:cleared, :cleared]
 
     second = previewed(rita, tern, :withdraw)
     expect second.events() == ["Nuit Courte", "Kyoto"]
-    rita.send(second.confirming())
+    rita.send(confirming(second))
     expect school.statuses() == [:reopened, :reopened] and mail_counts(since) == (1, 1)
     expect report(rita, kiln).remark.contains("“Tern 2027” was withdrawn")
 
@@ -131,7 +109,7 @@ test "a confirmation is refused if it would now reopen fewer, but not if a film 
     School { ann, rita, tide, kiln, tern, .. } = school
     first = previewed(rita, tern, :withdraw)
     permit(rita, kiln, 0, scope([:japan]))
-    expect rita.send(first.confirming()) fails e and e.code == "changed_elsewhere"
+    expect rita.send(confirming(first)) fails e and e.code == "changed_elsewhere"
 
     second = previewed(rita, tern, :withdraw)
     _ = ann.send(
@@ -140,7 +118,7 @@ test "a confirmation is refused if it would now reopen fewer, but not if a film 
         Edit.of(FilmDetails { title: "Low Tide" }, FilmDetails { title: "Ebb" }),
       )
     )
-    rita.send(second.confirming())
+    rita.send(confirming(second))
     expect school.statuses() == [:reopened, :cleared]
   })
 }
@@ -154,7 +132,7 @@ test "an agreement that has changed, even back again, isn't applied or amended u
       amend(sam, tern, ending(last_day))
       for call in [
         Server.agreements.apply(tern, seen.agreement.revision, school.all_three()),
-        seen.confirming(),
+        confirming(seen),
       ] {
         expect rita.send(call) fails e and e.message.starts_with("The agreement has changed")
       }
@@ -236,7 +214,7 @@ test "an adviser can't change an agreement while it's on their own film" {
     _ = admin.send(Server.people.set_role(id_of(admin, "bo"), :adviser))
     for amendment in [ending(""), :withdraw] {
       expect previewed(bo, tern, amendment) fails e and e.message.contains("another adviser has to")
-      expect bo.send(previewed(rita, tern, amendment).confirming()) fails e and e.kind is :forbidden
+      expect bo.send(confirming(previewed(rita, tern, amendment))) fails e and e.kind is :forbidden
     }
 
     taking_off = Server.permissions.withdraw(Seen.of(first_permission(bo, kiln, 0)))
@@ -277,7 +255,7 @@ test "when a withdrawal races an application and a Clear, nothing is left under 
       chosen = school.all_three()
       apply_to(rita, tern, chosen[..2])
       racing = [
-        rita.new_call(previewed(rita, tern, :withdraw).confirming()),
+        rita.new_call(confirming(previewed(rita, tern, :withdraw))),
         sam.new_call(Server.agreements.apply(tern, 0, chosen[2..])),
         sam.new_call(Server.decisions.clear(Seen.of(report(sam, tide).review), "")),
       ]
@@ -299,8 +277,8 @@ test "a withdrawal reaches every film or none, whatever fails" {
   set_time_limit(2m)
   play(() => {
     school = both_cleared()
-    confirming = previewed(school.rita, school.tern, :withdraw).confirming()
-    _ = simulate(() => school.rita.post_call(confirming))
+    withdrawing = confirming(previewed(school.rita, school.tern, :withdraw))
+    _ = simulate(() => school.rita.post_call(withdrawing))
     kill()
     start([])
     if shown_agreement(school.rita, school.tern).is_withdrawn {

@@ -3,8 +3,8 @@ import test_tabs { BrowserTab, css, role }
 import server/scenarios { wait }
 import ../share/coverage { Scope }
 import ../share/details { Terms }
-import ./agreements { School, both_cleared, record_agreement, shown_agreement }
-import ./amendments { amend }
+import ./helpers/agreement_calls { amend, record_agreement, shown_agreement }
+import ./helpers/casts { School, both_cleared }
 import ./helpers/film_calls { gaps, ready_requests }
 import ./helpers/samples { day, ending, tern_terms }
 import ./main { play }

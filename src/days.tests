@@ -6,30 +6,16 @@ import ../share/status { Status }
 import ../share/territory { Territory }
 import ./desk
 import ./films
+import ./helpers/casts { cleared_run, film_with_song }
 import ./helpers/clock { wait_until }
 import ./helpers/film_calls {
   add_item, permit, report, request, send_clear, send_decline, statuses,
 }
 import ./helpers/samples { festival, scope }
 import ./main { play }
-import ./permissions { film_with_song }
 import ./screenings
 
 with scenarios
-
-// As `film_with_song`, with a request for a French festival from 2 to 4 March.
-pub fn film_with_run() -> (TestClient, TestClient, Text) {
-  (ann, adviser, film) = film_with_song()
-  _ = request(ann, film, "Nuit Courte", festival(:france, "2027-03-02", "2027-03-04"))
-  (ann, adviser, film)
-}
-
-pub fn cleared_run() -> (TestClient, TestClient, Text) {
-  (ann, adviser, film) = film_with_run()
-  permit(adviser, film, 0, scope([:france]))
-  send_clear(adviser, film)
-  (ann, adviser, film)
-}
 
 // As `film_with_song`, with screenings on 2 March that are cleared for Japan, the United States and
 // the whole world.

@@ -1,12 +1,13 @@
 import calls { Edit }
 import tasks
 import test_tabs { css, role }
-import server/scenarios { TestClient, becomes_true, kill, move_clock, start, wait }
+import server/scenarios { becomes_true, kill, move_clock, start, wait }
 import ../share/coverage { Occasion }
 import ../share/details { FilmDetails, ItemDetails }
 import ../share/territory { Territory }
 import ./films
 import ./helpers/accounts { id_of, invited, joined, signed_in }
+import ./helpers/casts { film_with_song, ready_to_clear }
 import ./helpers/film_calls {
   add_film, add_item, first_permission, permit, report, request, rescope, send_clear, send_decline,
   shown_item, statuses,
@@ -15,18 +16,10 @@ import ./helpers/samples { festival, scope, spring_festival }
 import ./items
 import ./main { play }
 import ./people
-import ./permissions { film_with_song }
+import ./permissions
 import ./screenings
 
 with scenarios
-
-// As `film_with_song`, with a waiting request that the song's permission covers.
-pub fn ready_to_clear() -> (TestClient, TestClient, Text) {
-  (ann, adviser, film) = film_with_song()
-  permit(adviser, film, 0, scope([:france]))
-  _ = request(ann, film, "Nuit Courte", spring_festival())
-  (ann, adviser, film)
-}
 
 test "a screening with a gap can't be cleared, and the refusal names each gap" with test_tabs {
   play(() => {

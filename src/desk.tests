@@ -2,11 +2,9 @@ import calls { Seen }
 import test_tabs { css }
 import server/scenarios { TestClient, becomes_true, wait }
 import ../share/coverage { Occasion }
-import ./agreements { School, both_cleared }
-import ./days { film_with_run }
-import ./decisions { ready_to_clear }
 import ./films
 import ./helpers/accounts { id_of, joined, signed_in }
+import ./helpers/casts { School, both_cleared, film_with_run, ready_to_clear }
 import ./helpers/film_calls {
   add_film, add_item, first_permission, permit, report, request, send_clear, send_decline,
   shown_item,

@@ -2,8 +2,8 @@ import calls { Edit, Seen }
 import test_tabs { css }
 import server/scenarios
 import ../share/details { FilmDetails }
-import ./decisions { ready_to_clear }
 import ./films
+import ./helpers/casts { film_with_song, ready_to_clear }
 import ./helpers/film_calls {
   add_item, first_permission, report, rescope, retitle, send_clear, send_decline, shown_item,
 }
@@ -11,7 +11,7 @@ import ./helpers/samples { scope }
 import ./items
 import ./main { play }
 import ./notes
-import ./permissions { film_with_song }
+import ./permissions
 import ./screenings
 
 with scenarios

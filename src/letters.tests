@@ -4,8 +4,9 @@ import tasks
 import test_tabs { css }
 import server/scenarios { TestClient, wait }
 import ./account
-import ./decisions { ready_to_clear }
+import ./decisions
 import ./helpers/accounts { id_of, invited, signed_in }
+import ./helpers/casts { ready_to_clear }
 import ./helpers/film_calls { report, send_clear, statuses }
 import ./main { play }
 import ./people

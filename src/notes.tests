@@ -3,8 +3,8 @@ import test_tabs { css }
 import server/scenarios { anonymous, wait }
 import server/two_worlds
 import ./amendments
-import ./decisions { ready_to_clear }
 import ./helpers/accounts { id_of, invited, joined, signed_in }
+import ./helpers/casts { film_with_song, ready_to_clear }
 import ./helpers/film_calls {
   add_film, add_item, first_permission, permit, report, rescope, retitle, send_clear, shown_item,
   subject,
@@ -13,7 +13,7 @@ import ./helpers/samples { ending, scope, tern_terms }
 import ./items
 import ./main { play }
 import ./people
-import ./permissions { film_with_song }
+import ./permissions
 import ./screenings
 
 with scenarios

@@ -1,21 +1,11 @@
 import test_tabs { css, role }
-import server/scenarios { TestClient, becomes_true }
-import ./helpers/accounts { joined, signed_in }
-import ./helpers/film_calls {
-  add_film, add_item, first_permission, permit, rescope, retitle, shown_item,
-}
+import server/scenarios { becomes_true }
+import ./helpers/casts { film_with_song }
+import ./helpers/film_calls { first_permission, permit, rescope, retitle, shown_item }
 import ./helpers/samples { scope }
 import ./main { play }
 
 with scenarios
-
-// Returns Ann, an adviser, and the id of Ann's film, which borrows one song.
-pub fn film_with_song() -> (TestClient, TestClient, Text) {
-  ann = joined("ann")
-  film = add_film(ann, "Low Tide")
-  add_item(ann, film, "Blue Hour")
-  (ann, signed_in("admin"), film)
-}
 
 test "an adviser records, corrects and withdraws a permission, as the student watches"
     with test_tabs {

@@ -2,8 +2,9 @@
 import calls { Seen }
 import server/scenarios { checkpoint, wait }
 import server/two_worlds
-import ./agreements { School, apply_to, both_cleared, record_agreement }
-import ./amendments { amend }
+import ./agreements
+import ./helpers/agreement_calls { amend, apply_to, record_agreement }
+import ./helpers/casts { School, both_cleared }
 import ./helpers/film_calls {
   first_permission, history_lines, report, rescope, send_clear, shown_item,
 }

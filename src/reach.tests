@@ -2,11 +2,11 @@ import calls { Seen }
 import test_tabs { css }
 import server/scenarios { wait }
 import ../share/coverage { Scope }
+import ./helpers/casts { film_with_song }
 import ./helpers/film_calls { add_item, permit, shown_item }
 import ./helpers/samples { day, scope }
 import ./items
 import ./main { play }
-import ./permissions { film_with_song }
 
 test "a film is covered today only where all of its items are" with scenarios, test_tabs {
   play(() => {

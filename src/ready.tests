@@ -7,11 +7,11 @@ import ../share/coverage { Occasion }
 import ../share/details { FilmDetails }
 import ../share/status { Status }
 import ./account
-import ./agreements { School, apply_to }
-import ./amendments { amend }
 import ./decisions
 import ./films
 import ./helpers/accounts { id_of, signed_in }
+import ./helpers/agreement_calls { amend, apply_to }
+import ./helpers/casts { School, both_ready }
 import ./helpers/clock { wait_until }
 import ./helpers/film_calls {
   add_film, add_item, cut, first_permission, gaps, history_lines, ready_requests, report, request,
@@ -26,12 +26,6 @@ import ./permissions
 import ./screenings
 
 with scenarios
-
-fn both_ready() -> School {
-  school = School()
-  apply_to(school.rita, school.tern, school.all_three())
-  school
-}
 
 fn School.withdraw_kyoto(self) {
   @bo.send(Server.screenings.withdraw(Seen.of(report(@bo, @kiln).review.screening)))
@@ -214,8 +208,8 @@ test "whatever fails, the clearances are saved together, each with its line of h
   play(() => {
     school = both_ready()
     School { rita, tide, kiln, .. } = school
-    confirming = Server.ready.clear(ready_requests(rita), "")
-    reply = simulate(() => rita.post_call(confirming))
+    clearing = Server.ready.clear(ready_requests(rita), "")
+    reply = simulate(() => rita.post_call(clearing))
     kill()
     start([])
     lines =

@@ -1,8 +1,8 @@
 // Why a clearance is said to be reopened, when it already had a gap.
 import server/scenarios { move_clock, wait }
 import ../share/details { Terms }
-import ./agreements { School }
-import ./amendments { amend, settled }
+import ./helpers/agreement_calls { amend }
+import ./helpers/casts { School, settled }
 import ./helpers/film_calls { add_item, permit, report }
 import ./helpers/samples { scope, tern_terms }
 import ./main { play }

@@ -2,8 +2,8 @@
 import calls { Seen }
 import test_tabs { css, role }
 import server/scenarios
-import ./days { cleared_run, film_with_run }
 import ./desk
+import ./helpers/casts { cleared_run, film_with_run }
 import ./helpers/clock { wait_until }
 import ./helpers/film_calls {
   add_item, cut, first_permission, gaps, permit, report, request, rescope, retitle, send_clear,

@@ -2,11 +2,10 @@ import test_tabs { BrowserTab, css, role }
 import server/scenarios { wait }
 import ../share/coverage { Scope }
 import ../share/territory { Territory }
-import ./agreements { both_cleared }
+import ./helpers/casts { both_cleared, film_with_song }
 import ./helpers/film_calls { add_item, permit, report, request, statuses }
 import ./helpers/samples { day, festival, scope, spring_festival }
 import ./main { play }
-import ./permissions { film_with_song }
 
 with scenarios
 

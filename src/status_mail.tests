@@ -1,10 +1,10 @@
 import calls { Seen }
 import tasks
 import server/scenarios { Checkpoint, checkpoint, kill, set_peer, start, wait }
-import ./agreements { School }
-import ./amendments { amend, settled }
-import ./decisions { ready_to_clear }
+import ./decisions
 import ./helpers/accounts { id_of, signed_in }
+import ./helpers/agreement_calls { amend }
+import ./helpers/casts { School, ready_to_clear, settled }
 import ./helpers/film_calls { add_item, report, request, send_clear, send_decline }
 import ./helpers/samples { ending, spring_festival }
 import ./main { play }
