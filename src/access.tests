@@ -1,4 +1,3 @@
-import calls { Seen }
 import server/access_test { Customer }
 import server/scenarios { TestClient, anonymous }
 import server/two_worlds
@@ -7,16 +6,14 @@ import ./films
 import ./helpers/accounts { invited, joined, signed_in }
 import ./helpers/agreement_calls { amend, apply_to, record_agreement }
 import ./helpers/film_calls {
-  add_film, add_item, first_permission, permit, report, request, rescope, retitle, send_clear,
-  send_decline, shown_item, subject,
+  add_film, add_item, ask_again, first_permission, permit, report, request, rescope, retitle,
+  send_clear, send_decline, shown_item, subject, withdraw_permission, withdraw_request,
 }
 import ./helpers/samples { ending, scope, spring_festival }
 import ./main { play }
 import ./notes
 import ./people
-import ./permissions
 import ./ready
-import ./screenings
 
 // This fails if a user can see or change what's another's, or use what's only for advisers. It
 // finds each export by itself.
@@ -91,11 +88,11 @@ fn use_every_route(student: TestClient, adviser: TestClient, name: Str) {
   permit(adviser, film, 1, scope([:france]))
   rescope(adviser, first_permission(adviser, film, 1), scope([:worldwide]))
   permit(adviser, film, 1, scope([:worldwide]))
-  adviser.send(Server.permissions.withdraw(Seen.of(first_permission(adviser, film, 1))))
+  withdraw_permission(adviser, first_permission(adviser, film, 1))
 
   _ = request(student, film, "{name}'s festival", spring_festival())
-  student.send(Server.screenings.withdraw(Seen.of(report(student, film).review.screening)))
-  student.send(Server.screenings.ask_again(Seen.of(report(student, film).review.screening)))
+  withdraw_request(student, film)
+  ask_again(student, film)
   permit(adviser, film, 0, scope([:france]))
   _ = adviser.send(Server.ready.clear([report(adviser, film).review], "{name}'s luck"))
   send_decline(adviser, film, "{name}'s doubt")

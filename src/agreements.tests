@@ -2,19 +2,17 @@ import test_tabs { BrowserTab, css, role }
 import time
 import server/scenarios { TestClient, move_clock, wait }
 import ../share/details { ItemDetails }
-import ./desk
-import ./helpers/accounts { id_of, joined, signed_in }
+import ./helpers/accounts { disable, give_role, joined, signed_in }
 import ./helpers/agreement_calls { agreement_names, amend, apply_to, record_agreement }
 import ./helpers/casts { School, both_cleared }
 import ./helpers/clock { wait_until }
 import ./helpers/film_calls {
-  add_film, add_item, cut, first_permission, gaps, history_lines, report, request, rescope, retitle,
-  send_clear, shown_item,
+  add_film, add_item, cut, desk_of, first_permission, gaps, history_lines, report, request, rescope,
+  retitle, send_clear, shown_item,
 }
 import ./helpers/samples { ending, festival, scope, tern_terms }
 import ./items
 import ./main { play }
-import ./people
 
 with scenarios
 
@@ -128,7 +126,7 @@ test "an agreement is a permission on each item, with one line in each film's hi
     earlier = history_lines(ann, tide)
     apply_to(rita, tern, school.all_three())
     expect school.statuses() == [:waiting, :waiting] and gaps(rita, tide) + gaps(rita, kiln) == []
-    expect rita.send(Server.desk.overview())?.chases.size == 0
+    expect desk_of(rita).chases.size == 0
     expect retitle(ann, shown_item(ann, tide, 0), "Red Hour") fails e
       and e.message.contains("Cut it")
     expect history_lines(ann, tide)
@@ -250,10 +248,10 @@ test "it leaves out what's cut or has the agreement, and the adviser's own and d
     (School { ann, bo, rita, tide, tern, .. }, admin) = (School(), signed_in("admin"))
     apply_to(rita, record_agreement(rita, "Gull"), [shown_item(rita, tide, 0)])
     each(cut(ann, tide, 1), apply_to(rita, tern, [shown_item(rita, tide, 1)]))
-    _ = admin.send(Server.people.set_role(id_of(admin, "bo"), :adviser))
+    give_role(admin, "bo", :adviser)
     expect found_titles(rita, tern, "tern") == ["Ember", "Blue Hour"]
     expect found_titles(bo, tern, "tern") == ["Blue Hour"]
-    _ = admin.send(Server.people.set_disabled(id_of(admin, "ann"), true))
+    disable(admin, "ann")
     expect found_titles(rita, tern, "tern") == ["Ember"]
   })
 }

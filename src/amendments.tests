@@ -1,30 +1,26 @@
 // Times are UTC. `School` has the cast.
-import calls { Edit, Seen }
+import calls { Seen }
 import tasks
 import test_tabs { css }
 import server/scenarios { TestClient, kill, start, wait }
 import ../share/coverage { Scope }
-import ../share/details { FilmDetails, Terms }
+import ../share/details { Terms }
 import ./agreements
 import ./decisions
-import ./desk
-import ./films
-import ./helpers/accounts { id_of, signed_in }
+import ./helpers/accounts { disable, give_role, signed_in }
 import ./helpers/agreement_calls {
   agreement_names, amend, apply_to, confirming, previewed, record_agreement, shown_agreement,
 }
 import ./helpers/casts { School, both_cleared, settled }
 import ./helpers/clock { wait_until }
 import ./helpers/film_calls {
-  add_item, cut, first_permission, gaps, history_lines, permit, report, rescope, retitle,
-  send_clear, shown_item,
+  add_item, cut, desk_of, first_permission, gaps, history_lines, permit, rename_film, report,
+  rescope, retitle, send_clear, shown_item, withdraw_permission,
 }
 import ./helpers/mailbox { mail_counts }
 import ./helpers/samples { day, ending, scope, tern_terms }
 import ./items
 import ./main { play }
-import ./people
-import ./permissions
 import ./screenings { ScreeningReport }
 
 with scenarios
@@ -79,9 +75,7 @@ test "a withdrawal is refused if it would now reopen more, and is final once it'
 
     first = previewed(rita, tern, :withdraw)
     expect first.events() == ["Nuit Courte"]
-    sam.send(
-      Server.permissions.withdraw(Seen.of(sam.send(Server.items.list(kiln))[0].permissions[1]))
-    )
+    withdraw_permission(sam, sam.send(Server.items.list(kiln))[0].permissions[1])
     expect rita.send(confirming(first)) fails e and e.message.contains("would reopen have changed")
     expect school.statuses() == [:cleared, :cleared]
 
@@ -112,12 +106,7 @@ test "a confirmation is refused if it would now reopen fewer, but not if a film 
     expect rita.send(confirming(first)) fails e and e.code == "changed_elsewhere"
 
     second = previewed(rita, tern, :withdraw)
-    _ = ann.send(
-      Server.films.update(
-        tide,
-        Edit.of(FilmDetails { title: "Low Tide" }, FilmDetails { title: "Ebb" }),
-      )
-    )
+    rename_film(ann, tide, "Ebb")
     rita.send(confirming(second))
     expect school.statuses() == [:reopened, :cleared]
   })
@@ -146,7 +135,7 @@ test "the same terms change nothing, and new ones change just the films that hav
   play(() => {
     school = both_cleared()
     School { rita, tide, kiln, tern, .. } = school
-    rita.send(Server.permissions.withdraw(Seen.of(first_permission(rita, kiln, 0))))
+    withdraw_permission(rita, first_permission(rita, kiln, 0))
     in_kiln = (report(rita, kiln), history_lines(rita, kiln))
     wide = Terms { ..tern_terms(), scope: scope([:france, :japan], showings: [:festival, :online]) }
     amend(rita, tern, :correct(wide))
@@ -170,7 +159,7 @@ test "a change reaches a disabled student's film, but not a screening that's ove
   play(() => {
     (school, admin) = (both_cleared(), signed_in("admin"))
     School { ann, rita, tide, tern, .. } = school
-    _ = admin.send(Server.people.set_disabled(id_of(admin, "bo"), true))
+    disable(admin, "bo")
     amendment = each(Amendment.withdraw, ending("2027-03-03"))
     wait_until("04T22:59")
     expect previewed(rita, tern, amendment).events() == ["Nuit Courte", "Kyoto"]
@@ -192,7 +181,7 @@ test "a withdrawal reaches items that were cut in a run, which can then be licen
     amend(rita, tern, :withdraw)
     expect school.statuses() == [:reopened, :reopened]
     expect report(ann, tide).findings.count(it => it.is_cut and it.verdict is :gap(_)) == 2
-    chases = rita.send(Server.desk.overview())?.chases else []
+    chases = desk_of(rita).chases
     expect chases.map(it => Text(it.item.details.title)) == ["Blue Hour", "Slack Water", "Ember"]
 
     march = Scope { ..scope([:france]), first_day: day("2027-03-01"), last_day: day("2027-03-31") }
@@ -202,8 +191,7 @@ test "a withdrawal reaches items that were cut in a run, which can then be licen
     wait_until("05T09:00")
     permission = first_permission(rita, tide, each(0, 1))
     expect rescope(rita, permission, scope([:spain])) fails e and e.message.contains("been cut")
-    expect rita.send(Server.permissions.withdraw(Seen.of(permission))) fails e
-      and e.message.contains("been cut")
+    expect withdraw_permission(rita, permission) fails e and e.message.contains("been cut")
   })
 }
 
@@ -211,19 +199,19 @@ test "an adviser can't change an agreement while it's on their own film" {
   play(() => {
     (school, admin) = (both_cleared(), signed_in("admin"))
     School { ann, bo, rita, tide, kiln, tern, .. } = school
-    _ = admin.send(Server.people.set_role(id_of(admin, "bo"), :adviser))
+    give_role(admin, "bo", :adviser)
     for amendment in [ending(""), :withdraw] {
       expect previewed(bo, tern, amendment) fails e and e.message.contains("another adviser has to")
       expect bo.send(confirming(previewed(rita, tern, amendment))) fails e and e.kind is :forbidden
     }
 
-    taking_off = Server.permissions.withdraw(Seen.of(first_permission(bo, kiln, 0)))
-    expect bo.send(taking_off) fails e and e.kind is :forbidden
+    on_own_film = first_permission(bo, kiln, 0)
+    expect withdraw_permission(bo, on_own_film) fails e and e.kind is :forbidden
     add_item(ann, tide, "Harbor")
     apply_to(bo, tern, [shown_item(bo, tide, 2)])
 
     in_tide = (report(ann, tide), history_lines(ann, tide))
-    rita.send(taking_off)
+    withdraw_permission(rita, on_own_film)
     expect school.statuses()[1] is :reopened
       and (report(ann, tide), history_lines(ann, tide)) == in_tide
     amend(bo, tern, ending(""))
@@ -292,7 +280,7 @@ test "a withdrawal reaches every film or none, whatever fails" {
 test "a withdrawn agreement shows the items that had it until then" {
   play(() => {
     School { rita, kiln, tern, .. } = both_cleared()
-    rita.send(Server.permissions.withdraw(Seen.of(first_permission(rita, kiln, 0))))
+    withdraw_permission(rita, first_permission(rita, kiln, 0))
     films = rita.send(Server.agreements.one(tern)).films
     expect films.map(it => (Text(it.title), Int(it.items.size))) == [("Low Tide", 2)]
     wait(1s)
@@ -340,9 +328,7 @@ test "the page shows what a withdrawal would reopen, and afresh if that changes"
     tab.click("Withdraw agreement")
     expect tab.texts(css(".reopenings li")) == [anns_line]
 
-    sam.send(
-      Server.permissions.withdraw(Seen.of(sam.send(Server.items.list(kiln))[0].permissions[1]))
-    )
+    withdraw_permission(sam, sam.send(Server.items.list(kiln))[0].permissions[1])
     wait(10s)
     tab.click("Withdraw it")
     expect tab.is_visible("The screenings that this would reopen have changed since you saw them.")
@@ -358,7 +344,7 @@ test "the page doesn't offer a change to an adviser whose own film has the agree
     with test_tabs {
   play(() => {
     (School { bo, kiln, tern, .. }, admin) = (both_cleared(), signed_in("admin"))
-    _ = admin.send(Server.people.set_role(id_of(admin, "bo"), :adviser))
+    give_role(admin, "bo", :adviser)
     cut(bo, kiln)
     tab = bo.open_tab("/agreements/{tern}")
     expect tab.count(css("main > header button")) == 0

@@ -1,19 +1,16 @@
 // When a screening's days end, as its student and the advisers see it. Times are UTC.
-import calls { Seen }
 import test_tabs { css }
 import server/scenarios { TestClient, checkpoint, wait }
 import ../share/status { Status }
 import ../share/territory { Territory }
-import ./desk
 import ./films
 import ./helpers/casts { cleared_run, film_with_song }
 import ./helpers/clock { wait_until }
 import ./helpers/film_calls {
-  add_item, permit, report, request, send_clear, send_decline, statuses,
+  add_item, desk_of, permit, request, send_clear, send_decline, statuses, withdraw_request,
 }
 import ./helpers/samples { festival, scope }
 import ./main { play }
-import ./screenings
 
 with scenarios
 
@@ -69,10 +66,10 @@ test "once it's midnight in Tokyo, that day's screening is final, and keeps its 
       and e.message == "That day has already passed."
     expect send_decline(adviser, film, "Too late") fails e
       and e.message == "That screening's dates have passed."
-    expect ann.send(Server.screenings.withdraw(Seen.of(report(ann, film).review.screening))) fails e
+    expect withdraw_request(ann, film) fails e
       and e.message == "That screening's dates have passed."
 
-    expect adviser.send(Server.desk.overview())?.entries.map(it => copy it.screening.event)
+    expect desk_of(adviser).entries.map(it => copy it.screening.event)
       == ["United States", "Worldwide"]
     expect ann.send(Server.films.mine())[0].counts.upcoming == 2
   })

@@ -1,22 +1,18 @@
-import calls { Edit }
 import tasks
 import test_tabs { css, role }
 import server/scenarios { becomes_true, kill, move_clock, start, wait }
 import ../share/coverage { Occasion }
-import ../share/details { FilmDetails, ItemDetails }
+import ../share/details { ItemDetails }
 import ../share/territory { Territory }
-import ./films
-import ./helpers/accounts { id_of, invited, joined, signed_in }
+import ./helpers/accounts { give_role, invited, joined, signed_in }
 import ./helpers/casts { film_with_song, ready_to_clear }
 import ./helpers/film_calls {
-  add_film, add_item, first_permission, permit, report, request, rescope, send_clear, send_decline,
-  shown_item, statuses,
+  add_film, add_item, cut, first_permission, permit, rename_film, report, request, rescope,
+  send_clear, send_decline, statuses, withdraw_permission,
 }
 import ./helpers/samples { festival, scope, spring_festival }
 import ./items
 import ./main { play }
-import ./people
-import ./permissions
 import ./screenings
 
 with scenarios
@@ -124,9 +120,9 @@ test "losing a permission reopens just the clearances that nothing else covers" 
 
     rescope(adviser, first_permission(adviser, film, 0), scope([:spain, :italy]))
     expect statuses(ann, film) == [:reopened, :cleared, :cleared]
-    adviser.send(Server.permissions.withdraw(Seen.of(first_permission(adviser, film, 0))))
+    withdraw_permission(adviser, first_permission(adviser, film, 0))
     expect statuses(ann, film) == [:reopened, :reopened, :cleared]
-    ann.send(Server.items.cut(Seen.of(shown_item(ann, film, 0))))
+    cut(ann, film)
     expect statuses(ann, film) == [:reopened, :reopened, :cleared]
   })
 }
@@ -166,8 +162,7 @@ test "the letter lists the permissions behind a clearance, and goes when that's 
     expect tab.texts(css(".letter h3")) == ["Music: Blue Hour, by permission of Tern Records"]
     expect tab.texts(css(".letter li")) == ["France", "Festival", "Jan 1 – Dec 31, 2027"]
 
-    renaming = Edit.of(FilmDetails { title: "Low Tide" }, FilmDetails { title: "Ebb" })
-    _ = ann.send(Server.films.update(film, renaming))
+    rename_film(ann, film, "Ebb")
     expect becomes_true(5s, () => tab.texts(css(".letter h1")) == ["Ebb"])
     expect tab.is_visible("Cleared under the title")
       and tab.texts(css(".letter dd"))[4] == "Low Tide"
@@ -202,7 +197,7 @@ test "an adviser can't clear from an outdated list, even if the new one is cover
         add_item(ann, film, "Harbor")
         permit(adviser, film, 1, scope([:worldwide]))
       }
-      1 => ann.send(Server.items.cut(Seen.of(shown_item(ann, film, 0))))
+      1 => cut(ann, film)
       else => rescope(adviser, first_permission(adviser, film, 0), scope([:worldwide]))
     }
 
@@ -231,7 +226,7 @@ test "a list that changes under the adviser's eyes stops their next Clear, once"
   play(() => {
     (ann, adviser, film) = ready_to_clear()
     desk = adviser.open_tab("/films/{film}/screenings/0")
-    ann.send(Server.items.cut(Seen.of(shown_item(ann, film, 0))))
+    cut(ann, film)
     expect becomes_true(5s, () => desk.is_visible("This film lists nothing borrowed"))
     desk.click("Clear screening")
     expect desk.has_text(css("body"), "has changed since") and statuses(ann, film) == [:waiting]
@@ -288,9 +283,7 @@ test "a request that was withdrawn can't be decided" {
 test "a student can't decide on their own film, even once they're an adviser" {
   play(() => {
     (ann, admin, film) = ready_to_clear()
-    if each(false, true) {
-      _ = admin.send(Server.people.set_role(id_of(admin, "ann"), :adviser))
-    }
+    if each(false, true) { give_role(admin, "ann", :adviser) }
 
     expect send_clear(ann, film) fails e and e.kind is :forbidden
     expect send_decline(ann, film, "No") fails e and e.kind is :forbidden
@@ -316,7 +309,7 @@ test "a past screening keeps the list and the permissions of its last day" with 
     for title in ["Harbor", "Dropped"] { add_item(ann, film, title) }
     permit(adviser, film, 1, scope([:spain]))
     wait(180h)  // It's now the evening of the festival's first day.
-    ann.send(Server.items.cut(Seen.of(shown_item(ann, film, 2))))
+    cut(ann, film, 2)
     wait(48h)  // And now of its last.
     rescope(adviser, first_permission(adviser, film, 1), scope([:worldwide]))
     send_clear(adviser, film)
@@ -324,8 +317,8 @@ test "a past screening keeps the list and the permissions of its last day" with 
     wait(24h)
     rescope(adviser, first_permission(adviser, film, 1), scope([:japan]))
     permit(adviser, film, 1, scope([:france]))
-    adviser.send(Server.permissions.withdraw(Seen.of(first_permission(adviser, film, 0))))
-    ann.send(Server.items.cut(Seen.of(shown_item(ann, film, 0))))
+    withdraw_permission(adviser, first_permission(adviser, film, 0))
+    cut(ann, film)
     add_item(ann, film, "Later")
 
     tab = ann.open_tab("/films/{film}/screenings/0")

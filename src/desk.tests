@@ -1,19 +1,15 @@
-import calls { Seen }
 import test_tabs { css }
 import server/scenarios { TestClient, becomes_true, wait }
 import ../share/coverage { Occasion }
 import ./films
-import ./helpers/accounts { id_of, joined, signed_in }
+import ./helpers/accounts { disable, enable, give_role, joined, set_disabled, signed_in }
 import ./helpers/casts { School, both_cleared, film_with_run, ready_to_clear }
 import ./helpers/film_calls {
-  add_film, add_item, first_permission, permit, report, request, send_clear, send_decline,
-  shown_item,
+  add_film, add_item, cut, desk_of, first_permission, permit, report, request, send_clear,
+  send_decline, withdraw_permission,
 }
 import ./helpers/samples { festival, scope }
-import ./items
 import ./main { play }
-import ./people
-import ./permissions
 
 with scenarios
 
@@ -28,10 +24,10 @@ fn busy_school() -> (TestClient, TestClient, TestClient) {
   bo = joined("bo")
   salt = add_film(bo, "Salt")
   for title in ["Mural", "Newsreel", "Dropped", "Jingle"] { add_item(bo, salt, title) }
-  bo.send(Server.items.cut(Seen.of(shown_item(bo, salt, 2))))
+  cut(bo, salt, 2)
   permit(adviser, salt, 0, scope([:spain]))
   permit(adviser, salt, 1, scope([:worldwide]))
-  adviser.send(Server.permissions.withdraw(Seen.of(first_permission(adviser, salt, 1))))
+  withdraw_permission(adviser, first_permission(adviser, salt, 1))
   permit(adviser, salt, 3, scope([:worldwide]))
   _ = request(bo, salt, "Oslo", festival(:norway, "2027-04-01", "2027-04-01"))
   _ = request(bo, salt, "Rome", festival(:italy, "2027-08-01", "2027-08-01"))
@@ -61,12 +57,12 @@ test "a request is ready if it needs a decision, has no gaps, and has an item to
     (_, bo, adviser) = busy_school()
     (blank, all_cut) = (add_film(bo, "Blank"), add_film(bo, "All Cut"))
     add_item(bo, all_cut, "Dropped")
-    bo.send(Server.items.cut(Seen.of(shown_item(bo, all_cut, 0))))
+    cut(bo, all_cut)
     for film in [blank, all_cut] {
       _ = request(bo, film, "Osaka", festival(:japan, "2027-05-01", "2027-05-01"))
     }
 
-    entries = adviser.send(Server.desk.overview())?.entries else []
+    entries = desk_of(adviser).entries
     expect entries.filter(it => it.ready is not none).map(it => copy it.screening.event)
       == ["Nuit Courte"]
     expect entries[0].ready == report(adviser, entries[0].screening.film_id).review
@@ -127,8 +123,8 @@ test "a student has no desk, and an adviser's own film isn't on theirs" {
   play(() => {
     (ann, _, admin) = busy_school()
     expect ann.send(Server.desk.overview()) is none
-    _ = admin.send(Server.people.set_role(id_of(admin, "ann"), :adviser))
-    entries = ann.send(Server.desk.overview())?.entries else []
+    give_role(admin, "ann", :adviser)
+    entries = desk_of(ann).entries
     expect entries.map(it => copy it.screening.event) == ["Oslo", "Bilbao", "Rome"]
   })
 }
@@ -137,22 +133,22 @@ test "a screening stays on the desk until its last day is over in its country" {
   play(() => {
     (_, adviser, _) = ready_to_clear()
     wait(229h)  // It's now 23:00 in France on its last day.
-    expect adviser.send(Server.desk.overview())?.entries.size == 1
+    expect desk_of(adviser).entries.size == 1
     wait(1h)
-    expect adviser.send(Server.desk.overview())?.entries.size == 0
+    expect desk_of(adviser).entries.size == 0
   })
 }
 
 test "a student's screenings and items are off the desk while they're disabled" with test_tabs {
   play(() => {
     (_, adviser, film) = film_with_run()
-    (desk, id) = (adviser.open_tab("/"), id_of(adviser, "ann"))
+    desk = adviser.open_tab("/")
     expect desk.texts(css(".stats dd")) == ["0", "1", "1", "0"]
-    _ = adviser.send(Server.people.set_disabled(id, true))
+    disable(adviser, "ann")
     expect becomes_true(5s, () => desk.texts(css(".stats dd")) == ["0", "0", "0", "0"])
     expect adviser.open_tab("/films/{film}").texts(css(".screenings a")) == ["Nuit Courte"]
 
-    _ = adviser.send(Server.people.set_disabled(id, false))
+    enable(adviser, "ann")
     expect becomes_true(5s, () => desk.texts(css(".row-link")) == ["Nuit Courte"])
   })
 }
@@ -160,16 +156,14 @@ test "a student's screenings and items are off the desk while they're disabled" 
 test "whoever is disabled, the desk has just the others' work, and every film is still listed" {
   play(() => {
     adviser = busy_school().2
-    whole = adviser.send(Server.desk.overview()) else panic("an adviser has a desk")
+    whole = desk_of(adviser)
     films = adviser.send(Server.films.list())
     choices: List<List<Text>> = [["ann"], ["ann", "bo"], ["bo"], []]
     for disabled in choices {
-      for name in ["ann", "bo"] {
-        _ = adviser.send(Server.people.set_disabled(id_of(adviser, name), disabled.has(name)))
-      }
+      for name in ["ann", "bo"] { set_disabled(adviser, name, disabled.has(name)) }
 
       kept = films.filter(it => not disabled.has(it.student)).map(it => copy it.id)
-      expect adviser.send(Server.desk.overview()) == Desk {
+      expect desk_of(adviser) == Desk {
         entries: whole.entries.filter(it => kept.has(it.screening.film_id)),
         chases: whole.chases.filter(it => kept.has(it.item.film_id)),
       }

@@ -1,18 +1,13 @@
-import calls { Edit, Seen }
 import test_tabs { css }
 import server/scenarios
-import ../share/details { FilmDetails }
-import ./films
 import ./helpers/casts { film_with_song, ready_to_clear }
 import ./helpers/film_calls {
-  add_item, first_permission, report, rescope, retitle, send_clear, send_decline, shown_item,
+  add_item, ask_again, cut, first_permission, rename_film, rescope, retitle, send_clear,
+  send_decline, shown_item, withdraw_permission, withdraw_request,
 }
 import ./helpers/samples { scope }
-import ./items
 import ./main { play }
 import ./notes
-import ./permissions
-import ./screenings
 
 with scenarios
 
@@ -20,17 +15,16 @@ test "the history says who did what, newest first, and has nothing of the notes"
   play(() => {
     (ann, adviser, film) = ready_to_clear()
     send_decline(adviser, film, "Too soon.")
-    ann.send(Server.screenings.ask_again(Seen.of(report(ann, film).review.screening)))
+    ask_again(ann, film)
     send_clear(adviser, film)
     adviser.send(Server.notes.add(film, none, "They want 400."))
     add_item(ann, film, "Harbor")
     retitle(ann, shown_item(ann, film, 1), "Docks")
-    ann.send(Server.items.cut(Seen.of(shown_item(ann, film, 1))))
+    cut(ann, film, 1)
     rescope(adviser, first_permission(adviser, film, 0), scope([:spain]))
-    adviser.send(Server.permissions.withdraw(Seen.of(first_permission(adviser, film, 0))))
-    ann.send(Server.screenings.withdraw(Seen.of(report(ann, film).review.screening)))
-    renaming = Edit.of(FilmDetails { title: "Low Tide" }, FilmDetails { title: "Ebb" })
-    _ = ann.send(Server.films.update(film, renaming))
+    withdraw_permission(adviser, first_permission(adviser, film, 0))
+    withdraw_request(ann, film)
+    rename_film(ann, film, "Ebb")
 
     tab = ann.open_tab("/films/{film}")
     tab.click("History")

@@ -3,7 +3,7 @@ import tasks
 import test_tabs { css }
 import server/scenarios { TestClient, anonymous, checkpoint, kill, start }
 import ./account
-import ./helpers/accounts { id_of, invited, signed_in }
+import ./helpers/accounts { disable, enable, give_role, invited, signed_in }
 import ./helpers/mailbox { mailed_code }
 import ./main { play }
 import ./people { Person }
@@ -31,10 +31,10 @@ fn still_invited(staff: TestClient) -> List<Text> {
 test "disabling or demoting an admin withdraws the invitations to advise, and says which"
     with test_tabs {
   play(() => {
-    (ada, (eve, eve_id), _) = (signed_in("admin"), invited("eve", :admin), invited("sam", :adviser))
+    (ada, (eve, _), _) = (signed_in("admin"), invited("eve", :admin), invited("sam", :adviser))
     (fay, gus, hal) =
       (invite(eve, "fay", :admin), invite(eve, "gus", :student), invite(eve, "hal", :student))
-    _ = eve.send(Server.people.set_role(id_of(eve, "hal"), :admin))
+    give_role(eve, "hal", :admin)
     ivy = invite(ada, "ivy", :adviser)
 
     tab = ada.open_tab("/people")
@@ -60,7 +60,7 @@ test "disabling or demoting an admin withdraws the invitations to advise, and sa
 
     kill()
     start([])
-    _ = ada.send(Server.people.set_disabled(eve_id, false))
+    enable(ada, "eve")
     expect [fay, hal, ivy, gus, ivy_again].map(accept) == [false, false, false, true, true]
     expect signed_in("ivy").send(Server.account.is_adviser())
   })
@@ -73,9 +73,9 @@ type Steps = List<(Who, Action)> where it.size <= 12
 fn take_action(ada: TestClient, edit links: Map<Text, Text>, name: Str, action: Action) {
   match action {
     :invite(role) => links[name] = invite(ada, name, role)
-    :give(role) => _ = ada.send(Server.people.set_role(id_of(ada, name), role))
-    :disable | :enable =>
-      _ = ada.send(Server.people.set_disabled(id_of(ada, name), action is :disable))
+    :give(role) => give_role(ada, name, role)
+    :disable => disable(ada, name)
+    :enable => enable(ada, name)
     :accept => _ = accept(links.get(name) else "")
   }
 }

@@ -2,7 +2,9 @@ import test_tabs { css }
 import server/scenarios { wait }
 import ./films
 import ./helpers/accounts { joined, signed_in }
-import ./helpers/film_calls { add_film, add_item, report, request, retitle, shown_item }
+import ./helpers/film_calls {
+  add_film, add_item, cut_as_seen, report, request, retitle, shown_item,
+}
 import ./helpers/samples { spring_festival }
 import ./main { play }
 
@@ -43,7 +45,7 @@ test "only its student changes a film's list, and a stranger can't tell that it 
     ] {
       expect add_item(other, film, "Theirs") fails e and e.kind == kind
       expect retitle(other, item, "Theirs") fails e and e.kind == kind
-      expect other.send(Server.items.cut(Seen.of(item))) fails e and e.kind == kind
+      expect cut_as_seen(other, item) fails e and e.kind == kind
     }
   })
 }
@@ -55,11 +57,11 @@ test "an item isn't cut or edited from a screen that's behind" {
     add_item(ann, film, "Blue Hour")
     old_item = shown_item(ann, film, 0)
     retitle(ann, old_item, "Red Hour")
-    expect ann.send(Server.items.cut(Seen.of(old_item))) fails e and e.code == "changed_elsewhere"
+    expect cut_as_seen(ann, old_item) fails e and e.code == "changed_elsewhere"
     expect retitle(ann, old_item, "Green Hour") fails e and e.code == "changed_elsewhere"
 
     item = shown_item(ann, film, 0)
-    ann.send(Server.items.cut(Seen.of(item)))
+    cut_as_seen(ann, item)
     expect retitle(ann, item, "Green Hour") fails e
       and e.message == "That item has been cut from the film."
     expect retitle(ann, ShownItem { ..item, number: each(-1, 1) }, "X") fails e

@@ -5,17 +5,12 @@ import test_tabs { css }
 import server/scenarios { TestClient, wait }
 import ./account
 import ./decisions
-import ./helpers/accounts { id_of, invited, signed_in }
+import ./helpers/accounts { disable, give_role, invited, rename, signed_in }
 import ./helpers/casts { ready_to_clear }
 import ./helpers/film_calls { report, send_clear, statuses }
 import ./main { play }
-import ./people
 
 with scenarios, test_tabs
-
-fn rename(user: TestClient, name: account.UserName) {
-  _ = user.send(Server.account.rename(Edit.of(user.send(Server.account.my_name()), name)))
-}
 
 // As `ready_to_clear`, with Rita as the adviser.
 fn ann_and_rita() -> (TestClient, TestClient, Text) {
@@ -57,13 +52,11 @@ test "nothing that's done to anyone's account changes a word of a letter, even a
     tab = admin.open_tab("/films/{film}/screenings/0/letter")
     [letter] = tab.texts(css(".letter")) else panic("there's no letter")
     for (user, name) in [(ann, "ann"), (rita, "rita")] {
-      id = id_of(admin, name)
       for change in 0..3 {
         match change {
           0 => rename(user, "Not {name}")
-          1 => _ =
-            admin.send(Server.people.set_role(id, if name == "ann" { :adviser } else { :student }))
-          else => _ = admin.send(Server.people.set_disabled(id, true))
+          1 => give_role(admin, name, if name == "ann" { :adviser } else { :student })
+          else => disable(admin, name)
         }
 
         tab.reload()

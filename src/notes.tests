@@ -1,20 +1,16 @@
-import calls { Seen }
 import test_tabs { css }
 import server/scenarios { anonymous, wait }
 import server/two_worlds
 import ./amendments
-import ./helpers/accounts { id_of, invited, joined, signed_in }
+import ./helpers/accounts { give_role, invited, joined, signed_in }
 import ./helpers/casts { film_with_song, ready_to_clear }
 import ./helpers/film_calls {
-  add_film, add_item, first_permission, permit, report, rescope, retitle, send_clear, shown_item,
-  subject,
+  add_film, add_item, ask_again, cut, cut_as_seen, first_permission, permit, rescope, retitle,
+  send_clear, shown_item, subject, withdraw_permission, withdraw_request,
 }
 import ./helpers/samples { ending, scope, tern_terms }
 import ./items
 import ./main { play }
-import ./people
-import ./permissions
-import ./screenings
 
 with scenarios
 
@@ -49,9 +45,7 @@ test "a student can't read, add or delete a note, even once they're an adviser" 
     (ann, admin, film) = ready_to_clear()
     admin.send(Server.notes.add(film, blue_hour, "They want 400."))
     id = copy admin.send(Server.notes.list(film)).notes[0].id
-    if each(false, true) {
-      _ = admin.send(Server.people.set_role(id_of(admin, "ann"), :adviser))
-    }
+    if each(false, true) { give_role(admin, "ann", :adviser) }
 
     expect ann.send(Server.notes.list(film)) fails e and e.kind is :forbidden
     expect ann.send(Server.notes.add(film, none, "Hello")) fails e and e.kind is :forbidden
@@ -66,10 +60,10 @@ test "a student can't read, add or delete a note, even once they're an adviser" 
 
 test "a note stays with its film, and is closed to an adviser who's demoted" {
   play(() => {
-    ((ann, admin, film), (rita, rita_id)) = (ready_to_clear(), invited("rita", :adviser))
+    ((ann, admin, film), (rita, _)) = (ready_to_clear(), invited("rita", :adviser))
     rita.send(Server.notes.add(film, none, "They want 400."))
     expect rita.send(Server.notes.list(add_film(ann, "Salt"))).notes.is_empty()
-    _ = admin.send(Server.people.set_role(rita_id, :student))
+    give_role(admin, "rita", :student)
     expect rita.send(Server.notes.list(film)) fails e and e.kind is :not_found
   })
 }
@@ -142,7 +136,7 @@ test "whatever a student does to the list, each note reads as it did when it was
         match (move, target) {
           (:add_item, _) | (_, none) => add_item(ann, film, words)
           (:retitle, some(item)) => retitle(ann, item, words)
-          (:cut_item, some(item)) => ann.send(Server.items.cut(Seen.of(item)))
+          (:cut_item, some(item)) => cut_as_seen(ann, item)
           (:write_note, some(item)) => {
             adviser.send(Server.notes.add(film, subject(item), words))
             written.insert(0, (item.details.title, words))
@@ -168,13 +162,13 @@ test "nothing that a student reads or does tells them that there's a note" {
       () => adviser.post_call(Server.notes.add(film, blue_hour, "They want 400.")),
     )
 
-    ann.send(Server.screenings.withdraw(Seen.of(report(ann, film).review.screening)))
-    ann.send(Server.screenings.ask_again(Seen.of(report(ann, film).review.screening)))
+    withdraw_request(ann, film)
+    ask_again(ann, film)
     permission = first_permission(ann, film, 0)
     expect rescope(ann, permission, scope([:worldwide])) fails _
-    expect ann.send(Server.permissions.withdraw(Seen.of(permission))) fails _
+    expect withdraw_permission(ann, permission) fails _
     expect ann.send(Server.amendments.preview("tern", tern_terms(), ending(""))) fails _
-    ann.send(Server.items.cut(Seen.of(shown_item(ann, film, 0))))
+    cut(ann, film)
     _ = add_film(ann, "Salt")  // Its id mustn't count the note's.
   })
 }
@@ -184,7 +178,7 @@ test "a student who has become an adviser can't tell what notes their film has h
   set_time_limit(15m)
   two_worlds.run(play, worlds => {
     ((ann, admin, film), (rita, _)) = (ready_to_clear(), invited("rita", :adviser))
-    _ = admin.send(Server.people.set_role(id_of(admin, "ann"), :adviser))
+    give_role(admin, "ann", :adviser)
     _ = worlds.secretly_either(
       owner: admin,
       outsiders: [ann],
@@ -202,11 +196,11 @@ test "a student who has become an adviser can't tell what notes their film has h
     // The outsider copies these calls, and then reads all that they wrote.
     permit(admin, film, 0, scope([:france]))
     rescope(admin, first_permission(admin, film, 0), scope([:worldwide]))
-    admin.send(Server.permissions.withdraw(Seen.of(first_permission(admin, film, 0))))
+    withdraw_permission(admin, first_permission(admin, film, 0))
     send_clear(admin, film)
     expect ann.send(Server.amendments.preview("tern", tern_terms(), ending(""))) fails _
     add_item(ann, film, "Harbor")
-    ann.send(Server.screenings.withdraw(Seen.of(report(ann, film).review.screening)))
-    ann.send(Server.screenings.ask_again(Seen.of(report(ann, film).review.screening)))
+    withdraw_request(ann, film)
+    ask_again(ann, film)
   })
 }

@@ -1,6 +1,6 @@
 import test_tabs { css, open_tab }
 import server/scenarios { anonymous, checkpoint }
-import ./helpers/accounts { id_of, invited, signed_in }
+import ./helpers/accounts { disable, invited, signed_in }
 import ./helpers/mailbox { mailed_code }
 import ./main { play }
 import ./people
@@ -44,7 +44,7 @@ test "advisers can't give a role, or change their equals or an admin" with scena
 test "an admin can disable another, even the first, but not themselves" with scenarios {
   play(() => {
     ((ann, ann_id), first) = (invited("ann", :admin), signed_in("admin"))
-    _ = ann.send(Server.people.set_disabled(id_of(ann, "admin"), true))
+    disable(ann, "admin")
     expect first.send(Server.people.list()) fails e and e.kind is :signed_out
     expect ann.send(Server.people.set_disabled(ann_id, true)) fails e and e.kind is :forbidden
   })

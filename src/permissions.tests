@@ -1,7 +1,9 @@
 import test_tabs { css, role }
 import server/scenarios { becomes_true }
 import ./helpers/casts { film_with_song }
-import ./helpers/film_calls { first_permission, permit, rescope, retitle, shown_item }
+import ./helpers/film_calls {
+  first_permission, permit, rescope, retitle, shown_item, withdraw_permission,
+}
 import ./helpers/samples { scope }
 import ./main { play }
 
@@ -82,8 +84,7 @@ test "a student can't record, correct or withdraw a permission" {
     permission = first_permission(ann, film, 0)
     expect permit(ann, film, 0, scope([:worldwide])) fails e and e.kind is :forbidden
     expect rescope(ann, permission, scope([:worldwide])) fails e and e.kind is :forbidden
-    expect ann.send(Server.permissions.withdraw(Seen.of(permission))) fails e
-      and e.kind is :forbidden
+    expect withdraw_permission(ann, permission) fails e and e.kind is :forbidden
   })
 }
 
@@ -109,7 +110,6 @@ test "a permission isn't corrected or withdrawn from a screen that's behind" {
     seen = first_permission(adviser, film, 0)
     rescope(adviser, seen, scope([:spain]))
     expect rescope(adviser, seen, scope([:japan])) fails e and e.code == "changed_elsewhere"
-    expect adviser.send(Server.permissions.withdraw(Seen.of(seen))) fails e
-      and e.code == "changed_elsewhere"
+    expect withdraw_permission(adviser, seen) fails e and e.code == "changed_elsewhere"
   })
 }

@@ -1,17 +1,15 @@
 // What a student can learn through an agreement that their film shares with another's.
-import calls { Seen }
 import server/scenarios { checkpoint, wait }
 import server/two_worlds
 import ./agreements
 import ./helpers/agreement_calls { amend, apply_to, record_agreement }
 import ./helpers/casts { School, both_cleared }
 import ./helpers/film_calls {
-  first_permission, history_lines, report, rescope, send_clear, shown_item,
+  ask_again, first_permission, history_lines, report, rescope, send_clear, shown_item,
+  withdraw_permission, withdraw_request,
 }
 import ./helpers/samples { ending, scope, tern_terms }
 import ./main { play }
-import ./permissions
-import ./screenings
 
 with scenarios
 
@@ -40,9 +38,9 @@ test "nothing that a student gets shows an agreement's other uses, or other agre
     // The outsider copies these calls, since it can't guess the numbers in them.
     permission = first_permission(ann, tide, 0)
     expect rescope(ann, permission, scope([:worldwide])) fails _
-    expect ann.send(Server.permissions.withdraw(Seen.of(permission))) fails _
-    ann.send(Server.screenings.withdraw(Seen.of(report(ann, tide).review.screening)))
-    ann.send(Server.screenings.ask_again(Seen.of(report(ann, tide).review.screening)))
+    expect withdraw_permission(ann, permission) fails _
+    withdraw_request(ann, tide)
+    ask_again(ann, tide)
   })
 }
 

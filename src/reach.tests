@@ -1,11 +1,9 @@
-import calls { Seen }
 import test_tabs { css }
 import server/scenarios { wait }
 import ../share/coverage { Scope }
 import ./helpers/casts { film_with_song }
-import ./helpers/film_calls { add_item, permit, shown_item }
+import ./helpers/film_calls { add_item, cut, permit }
 import ./helpers/samples { day, scope }
-import ./items
 import ./main { play }
 
 test "a film is covered today only where all of its items are" with scenarios, test_tabs {
@@ -32,7 +30,7 @@ test "an item that's been cut doesn't limit that, even where the day is already 
     (ann, adviser, film) = film_with_song()
     add_item(ann, film, "Harbor")
     wait(7h)  // It's now 16:00 UTC, and past midnight in Japan.
-    ann.send(Server.items.cut(Seen.of(shown_item(ann, film, 0))))
+    cut(ann, film)
     permit(adviser, film, 1, scope([:japan]))
     expect ann.send(Server.reach.for_today(film)).kinds[0].territories == [:japan]
   })

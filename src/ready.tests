@@ -1,38 +1,30 @@
 // Times are UTC. `School` has the cast.
-import calls { Edit, Seen }
+import calls { Seen }
 import tasks
 import test_tabs { BrowserTab, css }
 import server/scenarios { Checkpoint, TestClient, becomes_true, checkpoint, kill, start, wait }
 import ../share/coverage { Occasion }
-import ../share/details { FilmDetails }
 import ../share/status { Status }
-import ./account
 import ./decisions
-import ./films
-import ./helpers/accounts { id_of, signed_in }
+import ./helpers/accounts { disable, give_role, rename, signed_in }
 import ./helpers/agreement_calls { amend, apply_to }
 import ./helpers/casts { School, both_ready }
 import ./helpers/clock { wait_until }
 import ./helpers/film_calls {
-  add_film, add_item, cut, first_permission, gaps, history_lines, ready_requests, report, request,
-  send_clear, send_decline, shown_item, statuses,
+  add_film, add_item, ask_again, cut, first_permission, gaps, history_lines, ready_requests,
+  rename_film, report, request, send_clear, send_decline, shown_item, statuses, withdraw_permission,
+  withdraw_request,
 }
 import ./helpers/mailbox { mail_counts }
 import ./helpers/samples { ending, festival }
 import ./items
 import ./main { play }
-import ./people
-import ./permissions
 import ./screenings
 
 with scenarios
 
-fn School.withdraw_kyoto(self) {
-  @bo.send(Server.screenings.withdraw(Seen.of(report(@bo, @kiln).review.screening)))
-}
-
 fn School.take_agreement_off(self, film_id: Str, item_number: Int) {
-  @sam.send(Server.permissions.withdraw(Seen.of(first_permission(@sam, film_id, item_number))))
+  withdraw_permission(@sam, first_permission(@sam, film_id, item_number))
 }
 
 // Ann's mail, with one film's id taken out of the links.
@@ -76,7 +68,7 @@ test "a request that has changed is left as it is, with the reason, and doesn't 
     listed = ready_requests(rita).reversed()
     (status, reason): (Status, Str) = match each(Meanwhile.all) {
       :withdrawn => {
-        school.withdraw_kyoto()
+        withdraw_request(bo, kiln)
         (:withdrawn, "It's withdrawn.")
       }
       :declined => {
@@ -92,7 +84,7 @@ test "a request that has changed is left as it is, with the reason, and doesn't 
         (:waiting, "It now has a gap: “Ember”.")
       }
       :disabled => {
-        _ = admin.send(Server.people.set_disabled(id_of(admin, "bo"), true))
+        disable(admin, "bo")
         (:waiting, "Its student has been disabled.")
       }
       :new_list => {
@@ -101,16 +93,11 @@ test "a request that has changed is left as it is, with the reason, and doesn't 
         (:waiting, "The film's list has changed since you saw it.")
       }
       :new_title => {
-        _ = bo.send(
-          Server.films.update(
-            kiln,
-            Edit.of(FilmDetails { title: "Kiln" }, FilmDetails { title: "Oven" }),
-          )
-        )
+        rename_film(bo, kiln, "Oven")
         (:waiting, "The film's title has changed since you saw it.")
       }
       :new_name => {
-        _ = bo.send(Server.account.rename(Edit.of("bo", "Cy")))
+        rename(bo, "Cy")
         (:waiting, "The student's name has changed since you saw it.")
       }
     }
@@ -129,8 +116,8 @@ test "a request that was off for a while, and has been asked again, is still rea
     school = both_ready()
     School { bo, rita, sam, kiln, .. } = school
     listed = ready_requests(rita)
-    each(school.withdraw_kyoto(), send_decline(sam, kiln, "Too soon."))
-    bo.send(Server.screenings.ask_again(Seen.of(report(bo, kiln).review.screening)))
+    each(withdraw_request(bo, kiln), send_decline(sam, kiln, "Too soon."))
+    ask_again(bo, kiln)
     expect rita.send(Server.ready.clear(listed, "")) == Outcome { cleared: 2, left: [] }
     expect school.statuses() == [:cleared, :cleared]
   })
@@ -172,7 +159,7 @@ test "a student is refused whatever they list, and so is an adviser who lists th
       expect school.ann.send(Server.ready.clear(sent, "")) fails e and e.kind is :forbidden
     }
 
-    _ = admin.send(Server.people.set_role(id_of(admin, "bo"), :adviser))
+    give_role(admin, "bo", :adviser)
     expect ready_requests(school.bo) == listed[..1]
     expect school.bo.send(Server.ready.clear(listed, "")) fails e and e.kind is :forbidden
     expect school.statuses() == [:waiting, :waiting]
@@ -334,7 +321,7 @@ test "the adviser is told which request was left, and why" with test_tabs {
     (tab, status) = (open_dialog(rita), each(Status.withdrawn, :declined, :waiting))
     reason: Str = match status {
       :withdrawn => {
-        school.withdraw_kyoto()
+        withdraw_request(bo, kiln)
         "It's withdrawn."
       }
       :declined => {
@@ -396,7 +383,7 @@ test "there's no going back from a slow confirmation, and the adviser is still t
   play(() => {
     school = both_ready()
     tab = open_dialog(school.rita)
-    school.withdraw_kyoto()
+    withdraw_request(school.bo, school.kiln)
     tab.set_network(:late_request(5s))
     tab.click("Clear 2 requests")
     tab.click("Go back")

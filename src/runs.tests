@@ -1,18 +1,14 @@
 // A film that changes in the middle of a run, which is in France from 2 to 4 March. Times are UTC.
-import calls { Seen }
 import test_tabs { css, role }
 import server/scenarios
-import ./desk
 import ./helpers/casts { cleared_run, film_with_run }
 import ./helpers/clock { wait_until }
 import ./helpers/film_calls {
-  add_item, cut, first_permission, gaps, permit, report, request, rescope, retitle, send_clear,
-  send_decline, shown_item, statuses,
+  add_item, ask_again, cut, desk_of, first_permission, gaps, permit, report, request, rescope,
+  retitle, send_clear, send_decline, shown_item, statuses, withdraw_permission, withdraw_request,
 }
 import ./helpers/samples { festival, scope }
 import ./main { play }
-import ./permissions
-import ./screenings
 
 with scenarios
 
@@ -66,7 +62,7 @@ test "a cut item is chased only for the runs that it counts for" {
     wait_until("04T09:00")
     cut(ann, film)
     _ = request(ann, film, "Kyoto", festival(:japan, "2027-09-01", "2027-09-03"))
-    chases = adviser.send(Server.desk.overview())?.chases else []
+    chases = desk_of(adviser).chases
     expect chases.size == 1 and chases[0].needs.map(it => Text(it.event)) == ["Nuit Courte"]
   })
 }
@@ -108,18 +104,14 @@ test "a cut item's permissions are fixed once its run is over or withdrawn" {
     wait_until("04T22:59")
     cut(ann, film)
     rescope(adviser, first_permission(adviser, film, 0), scope([:worldwide]))
-    each(
-      wait_until("04T23:00"),
-      ann.send(Server.screenings.withdraw(Seen.of(report(ann, film).review.screening))),
-    )
+    each(wait_until("04T23:00"), withdraw_request(ann, film))
 
     (permission, refusal) =
       (first_permission(adviser, film, 0), "That item has been cut from the film.")
     expect report(adviser, film).cut_items.is_empty()
     expect permit(adviser, film, 0, scope([:spain])) fails e and e.message == refusal
     expect rescope(adviser, permission, scope([:spain])) fails e and e.message == refusal
-    expect adviser.send(Server.permissions.withdraw(Seen.of(permission))) fails e
-      and e.message == refusal
+    expect withdraw_permission(adviser, permission) fails e and e.message == refusal
   })
 }
 
@@ -195,19 +187,17 @@ test "a song that has played can't be edited into another until the run is over"
 test "a run that's withdrawn frees its items, and can't be asked about again after its first day" {
   play(() => {
     (ann, _, film) = film_with_run()
-    ann.send(Server.screenings.withdraw(Seen.of(report(ann, film).review.screening)))
+    withdraw_request(ann, film)
     wait_until("02T23:00")
     retitle(ann, shown_item(ann, film, 0), "Red Hour")
-    expect ann.send(
-      Server.screenings.ask_again(Seen.of(report(ann, film).review.screening))
-    ) fails e and e.message.contains("first day")
+    expect ask_again(ann, film) fails e and e.message.contains("first day")
   })
 }
 
 test "the page offers Ask again until the first day ends" with test_tabs {
   play(() => {
     (ann, _, film) = film_with_run()
-    ann.send(Server.screenings.withdraw(Seen.of(report(ann, film).review.screening)))
+    withdraw_request(ann, film)
     wait_until("02T22:59")
     tab = ann.open_tab("/films/{film}/screenings/0")
     tab.click("Ask again")

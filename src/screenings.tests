@@ -3,7 +3,7 @@ import server/scenarios { wait }
 import ../share/coverage { Scope }
 import ../share/territory { Territory }
 import ./helpers/casts { both_cleared, film_with_song }
-import ./helpers/film_calls { add_item, permit, report, request, statuses }
+import ./helpers/film_calls { add_item, permit, report, request, statuses, withdraw_request }
 import ./helpers/samples { day, festival, scope, spring_festival }
 import ./main { play }
 
@@ -202,9 +202,8 @@ test "a film lists its screenings by date, with their gaps, and sets past ones a
     expect tab.texts(css("section > .screenings .status")) == ["No gaps", "1 gap"]
     tab.click("Past screenings (1)")
     expect tab.texts(css("details .badge")) == ["Not cleared in time"]
-    expect ann.send(
-      Server.screenings.withdraw(Seen.of(report(ann, film, 2).review.screening))
-    ) fails e and e.message == "That screening's dates have passed."
+    expect withdraw_request(ann, film, 2) fails e
+      and e.message == "That screening's dates have passed."
   })
 }
 

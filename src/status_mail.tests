@@ -2,7 +2,7 @@ import calls { Seen }
 import tasks
 import server/scenarios { Checkpoint, checkpoint, kill, set_peer, start, wait }
 import ./decisions
-import ./helpers/accounts { id_of, signed_in }
+import ./helpers/accounts { disable, enable, id_of, set_disabled, signed_in }
 import ./helpers/agreement_calls { amend }
 import ./helpers/casts { School, ready_to_clear, settled }
 import ./helpers/film_calls { add_item, report, request, send_clear, send_decline }
@@ -64,10 +64,6 @@ test "a Cleared that was held up isn't sent once the screening has been reopened
   })
 }
 
-fn School.set_bo_disabled(self, is_disabled: Bool) {
-  _ = @rita.send(Server.people.set_disabled(id_of(@rita, "bo"), is_disabled))
-}
-
 const kyoto_reopened = "Your film is no longer cleared for Kyoto, and needs a new decision."
 const kyoto_cleared = "The rights adviser has cleared your screening at Kyoto."
 
@@ -75,7 +71,7 @@ test "mail waits for a student who's disabled, and then goes once" {
   play(() => {
     (school, since) = settled()
     School { rita, kiln, tern, .. } = school
-    school.set_bo_disabled(true)
+    disable(rita, "bo")
     amend(rita, tern, ending("2027-04-30"))
     is_cleared_again = each(false, true)
     if is_cleared_again {
@@ -88,10 +84,10 @@ test "mail waits for a student who's disabled, and then goes once" {
     start([])
     expect mail_to("bo", since) == []
     for _ in 0..2 {
-      school.set_bo_disabled(false)
+      enable(rita, "bo")
       wait(1m)
       expect mail_to("bo", since) == [if is_cleared_again { kyoto_cleared } else { kyoto_reopened }]
-      school.set_bo_disabled(true)
+      disable(rita, "bo")
     }
   })
 }
@@ -113,16 +109,11 @@ test "mail that has waited until its screening is over isn't sent" {
   play(() => {
     (school, _) = settled()
     is_disabled = each(true, false)
-    if is_disabled { school.set_bo_disabled(true) } else { set_peer("smtp", :down) }
+    if is_disabled { disable(school.rita, "bo") } else { set_peer("smtp", :down) }
     amend(school.rita, school.tern, ending("2027-04-30"))
     wait(24h * 105)  // It's now 14 June.
     (rita, since) = (signed_in("rita"), checkpoint())
-    if is_disabled {
-      School { ..school, rita }.set_bo_disabled(false)
-    } else {
-      set_peer("smtp", :ok)
-    }
-
+    if is_disabled { enable(rita, "bo") } else { set_peer("smtp", :ok) }
     wait(24h)
     expect mail_to("bo", since) == []
   })
@@ -165,7 +156,7 @@ fn compare_with_model(steps: [Step]) {
       }
       :disable | :enable => {
         is_disabled = step is :disable
-        school.set_bo_disabled(is_disabled)
+        set_disabled(school.rita, "bo", is_disabled)
       }
       :relay_down | :relay_up => {
         is_down = step is :relay_down
@@ -208,7 +199,7 @@ test "mail that's queued just as its student is enabled goes once" {
     simulate(only: [], () => {
       (school, since) = settled()
       School { rita, sam, kiln, .. } = school
-      school.set_bo_disabled(true)
+      disable(rita, "bo")
       racing = [
         sam.new_call(Server.decisions.decline(Seen.of(report(sam, kiln).review), "Too soon.")),
         rita.new_call(Server.people.set_disabled(id_of(rita, "bo"), false)),

@@ -1,8 +1,9 @@
 // The people in a scene. Each one's address is their name at example.com.
+import calls { Edit }
 import test_tabs { BrowserTab }
 import server/scenarios { Reply, TestClient, anonymous, as_user, checkpoint }
 import ../../share/joining { anyone_may_join }
-import ../account
+import ../account { UserName }
 import ../people
 import ../reset
 import ../roles { Role }
@@ -38,6 +39,22 @@ pub fn invited(name: Str, role: Role = :student) -> (TestClient, Text) {
 pub fn id_of(staff: TestClient, name: Str) -> Text {
   everyone = staff.send(Server.people.list())
   copy (everyone.first_where(it => it.email == "{name}@example.com") else panic("not listed")).id
+}
+
+pub fn give_role(admin: TestClient, name: Str, role: Role) {
+  _ = admin.send(Server.people.set_role(id_of(admin, name), role))
+}
+
+pub fn set_disabled(staff: TestClient, name: Str, is_disabled: Bool) {
+  _ = staff.send(Server.people.set_disabled(id_of(staff, name), is_disabled))
+}
+
+pub fn disable(staff: TestClient, name: Str) { set_disabled(staff, name, true) }
+pub fn enable(staff: TestClient, name: Str) { set_disabled(staff, name, false) }
+
+// This changes the name that others see. The helpers still know them by their address.
+pub fn rename(user: TestClient, name: UserName) {
+  _ = user.send(Server.account.rename(Edit.of(user.send(Server.account.my_name()), name)))
 }
 
 pub fn join_by_form(tab: BrowserTab, name: Str) {

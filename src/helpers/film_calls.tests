@@ -5,7 +5,7 @@ import ../../share/coverage { Occasion, Scope }
 import ../../share/details { FilmDetails, ItemDetails, Request, Terms }
 import ../../share/status { Status }
 import ../decisions
-import ../desk
+import ../desk { Desk }
 import ../films
 import ../history
 import ../items { ShownItem, ShownPermission }
@@ -15,6 +15,11 @@ import ../screenings { Review, ScreeningReport }
 
 pub fn add_film(student: TestClient, title: Str) -> Text {
   student.send(Server.films.add(FilmDetails { title }))
+}
+
+pub fn rename_film(student: TestClient, film_id: Str, title: Str) {
+  saved = student.send(Server.films.one(film_id)).details
+  _ = student.send(Server.films.update(film_id, Edit.of(saved, FilmDetails { ..saved, title })))
 }
 
 // The newest comes first.
@@ -38,7 +43,11 @@ pub fn retitle(student: TestClient, item: ShownItem, title: Str) {
 }
 
 pub fn cut(student: TestClient, film_id: Str, number: Int = 0) {
-  student.send(Server.items.cut(Seen.of(shown_item(student, film_id, number))))
+  cut_as_seen(student, shown_item(student, film_id, number))
+}
+
+pub fn cut_as_seen(student: TestClient, item: ShownItem) {
+  student.send(Server.items.cut(Seen.of(item)))
 }
 
 pub fn subject(shown: ShownItem) -> Subject {
@@ -62,11 +71,25 @@ pub fn rescope(adviser: TestClient, permission: ShownPermission, allowed: Scope)
   _ = adviser.send(Server.permissions.correct(film_id, item_number, number, change))
 }
 
+// This also takes an agreement off one item.
+pub fn withdraw_permission(adviser: TestClient, permission: ShownPermission) {
+  adviser.send(Server.permissions.withdraw(Seen.of(permission)))
+}
+
 // ## Screenings
 
 // Returns the screening's number.
 pub fn request(student: TestClient, film_id: Str, event: Str, occasion: Occasion) -> Int {
   student.send(Server.screenings.ask(film_id, Request { event, occasion }))
+}
+
+pub fn withdraw_request(student: TestClient, film_id: Str, number: Int = 0) {
+  seen = Seen.of(report(student, film_id, number).review.screening)
+  student.send(Server.screenings.withdraw(seen))
+}
+
+pub fn ask_again(student: TestClient, film_id: Str) {
+  student.send(Server.screenings.ask_again(Seen.of(report(student, film_id).review.screening)))
 }
 
 pub fn report(user: TestClient, film_id: Str, number: Int = 0) -> ScreeningReport {
@@ -92,8 +115,11 @@ pub fn send_decline(adviser: TestClient, film_id: Str, reason: Str) {
   adviser.send(Server.decisions.decline(Seen.of(report(adviser, film_id).review), reason))
 }
 
+pub fn desk_of(adviser: TestClient) -> Desk {
+  adviser.send(Server.desk.overview()) else panic("an adviser has a desk")
+}
+
 // What "Clear all that are ready" would list.
 pub fn ready_requests(adviser: TestClient) -> List<Review> {
-  entries = adviser.send(Server.desk.overview())?.entries else []
-  entries.filter_map(it => copy it.ready)
+  desk_of(adviser).entries.filter_map(it => copy it.ready)
 }
