@@ -1,6 +1,6 @@
 // When a screening's days end, as its student and the advisers see it. Times are UTC.
 import test_tabs { css }
-import server/scenarios { TestClient, checkpoint, wait }
+import server/scenarios { TestClient, checkpoint }
 import ../share/status { Status }
 import ../share/territory { Territory }
 import ./films
@@ -9,6 +9,7 @@ import ./helpers/clock { wait_until }
 import ./helpers/film_calls {
   add_item, desk_of, permit, request, send_clear, send_decline, statuses, withdraw_request,
 }
+import ./helpers/mailbox { news_to, wait_for_mail }
 import ./helpers/samples { festival, scope }
 import ./main { play }
 
@@ -53,12 +54,11 @@ test "once it's midnight in Tokyo, that day's screening is final, and keeps its 
     wait_until("02T15:00")
     since = checkpoint()
     add_item(ann, film, "Harbor")
-    wait(10s)
-    expect since.outgoing_calls("MAIL ann@example.com").map(it => Text(it.body.lines()[0])).sorted()
-      == [
-        "Your film is no longer cleared for United States, and needs a new decision.",
-        "Your film is no longer cleared for Worldwide, and needs a new decision.",
-      ]
+    wait_for_mail()
+    expect news_to("ann", since).sorted() == [
+      "Your film is no longer cleared for United States, and needs a new decision.",
+      "Your film is no longer cleared for Worldwide, and needs a new decision.",
+    ]
 
     expect ann.open_tab("/films/{film}/screenings/0/letter").texts(css(".letter h3"))
       == ["Music: Blue Hour, by permission of Tern Records"]

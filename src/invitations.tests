@@ -3,7 +3,7 @@ import tasks
 import test_tabs { css }
 import server/scenarios { TestClient, anonymous, checkpoint, kill, start }
 import ./account
-import ./helpers/accounts { disable, enable, give_role, invited, signed_in }
+import ./helpers/accounts { disable, enable, give_role, invite, invited, signed_in }
 import ./helpers/mailbox { mailed_code }
 import ./main { play }
 import ./people { Person }
@@ -11,13 +11,6 @@ import ./reset
 import ./roles { Role }
 
 with scenarios
-
-// Returns the code in their link.
-fn invite(staff: TestClient, name: Str, role: Role) -> Text {
-  since = checkpoint()
-  staff.send(Server.people.invite(name, "{name}@example.com", role))
-  mailed_code(name, since)
-}
 
 // Says whether the link worked.
 fn accept(code: Str) -> Bool {

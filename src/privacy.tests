@@ -1,5 +1,5 @@
 // What a student can learn through an agreement that their film shares with another's.
-import server/scenarios { checkpoint, wait }
+import server/scenarios { checkpoint }
 import server/two_worlds
 import ./agreements
 import ./helpers/agreement_calls { amend, apply_to, record_agreement }
@@ -8,6 +8,7 @@ import ./helpers/film_calls {
   ask_again, first_permission, history_lines, report, rescope, send_clear, shown_item,
   withdraw_permission, withdraw_request,
 }
+import ./helpers/mailbox { mail_to, wait_for_mail }
 import ./helpers/samples { ending, scope, tern_terms }
 import ./main { play }
 
@@ -48,10 +49,10 @@ test "a student's history, reasons and mail name nothing of another film" {
   play(() => {
     since = checkpoint()
     School { ann, rita, tide, tern, .. } = both_cleared()
-    wait(10s)
+    wait_for_mail()
     amend(rita, tern, each(ending("2027-03-03"), :withdraw))
-    wait(10s)
-    mail = since.outgoing_calls("MAIL ann@example.com").map(it => copy it.body)
+    wait_for_mail()
+    mail = mail_to("ann", since).map(it => copy it.body)
     expect mail.count(it => it.contains("Tern 2027")) == 1
     for text in history_lines(ann, tide) + mail + [report(ann, tide).remark] {
       for secret in ["Kiln", "Ember", "Kyoto"] { expect not text.contains(secret) }

@@ -2,7 +2,7 @@
 import calls { Seen }
 import tasks
 import test_tabs { BrowserTab, css }
-import server/scenarios { Checkpoint, TestClient, becomes_true, checkpoint, kill, start, wait }
+import server/scenarios { TestClient, becomes_true, checkpoint, kill, start, wait }
 import ../share/coverage { Occasion }
 import ../share/status { Status }
 import ./decisions
@@ -15,7 +15,7 @@ import ./helpers/film_calls {
   rename_film, report, request, send_clear, send_decline, shown_item, statuses, withdraw_permission,
   withdraw_request,
 }
-import ./helpers/mailbox { mail_counts }
+import ./helpers/mailbox { mail_counts, mail_to, wait_for_mail }
 import ./helpers/samples { ending, festival }
 import ./items
 import ./main { play }
@@ -25,13 +25,6 @@ with scenarios
 
 fn School.take_agreement_off(self, film_id: Str, item_number: Int) {
   withdraw_permission(@sam, first_permission(@sam, film_id, item_number))
-}
-
-// Ann's mail, with one film's id taken out of the links.
-fn mail_about(since: Checkpoint, film_id: Str) -> List<Text> {
-  wait(10s)
-  mail = since.outgoing_calls("MAIL ann@example.com").filter(it => it.body.contains(film_id))
-  mail.map(it => it.body.replace(film_id, ""))
 }
 
 test "a request gets the same report, line of history and mail as from its own page" {
@@ -55,7 +48,12 @@ test "a request gets the same report, line of history and mail as from its own p
     alone.review.screening.since = together.review.screening.since
     expect together == alone and together.decided_by == "rita" and together.remark == remark
     expect history_lines(ann, tide) == [copy history_lines(ann, twin)[0]] + earlier
-    expect mail_about(since, tide).size == 1 and mail_about(since, tide) == mail_about(since, twin)
+
+    // The two mails differ only by the film's id, which is in the link.
+    wait_for_mail()
+    mail = mail_to("ann", since).map(it => copy it.body)
+    [about_tide] = mail.filter(it => it.contains(tide)) else panic("there should be one")
+    expect mail.filter(it => it.contains(twin)) == [about_tide.replace(tide, twin)]
   })
 }
 
@@ -102,7 +100,7 @@ test "a request that has changed is left as it is, with the reason, and doesn't 
       }
     }
 
-    wait(10s)
+    wait_for_mail()
     (seen, lines, since) = (report(rita, kiln), history_lines(rita, kiln), checkpoint())
     outcome = rita.send(Server.ready.clear(listed, "Good luck"))
     expect outcome == Outcome { cleared: 1, left: [Left { position: 0, reason }] }
@@ -258,7 +256,8 @@ test "an adviser sees what's ready, goes back, and then clears it with a message
     screens = ["/", "/films/{tide}/screenings/0", "/films/{tide}/screenings/0/letter"].map(
       address => ann.open_tab(address).screen()
     )
-    for text in screens + history_lines(ann, tide) + mail_about(since, tide) {
+    mail = mail_to("ann", since).map(it => copy it.body)
+    for text in screens + history_lines(ann, tide) + mail {
       for secret in ["Kiln", "Kyoto"] { expect not text.contains(secret) }
       expect not text.words().list().has("bo")
     }

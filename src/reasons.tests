@@ -1,9 +1,10 @@
 // Why a clearance is said to be reopened, when it already had a gap.
-import server/scenarios { move_clock, wait }
+import server/scenarios { move_clock }
 import ../share/details { Terms }
 import ./helpers/agreement_calls { amend }
 import ./helpers/casts { School, settled }
 import ./helpers/film_calls { add_item, permit, report }
+import ./helpers/mailbox { mail_to, wait_for_mail }
 import ./helpers/samples { scope, tern_terms }
 import ./main { play }
 
@@ -24,8 +25,7 @@ test "a reopening that finds an older gap names that, and not what was changed" 
 
     reason = "No permission covers “Harbor” for it."
     expect school.statuses() == [:reopened, :cleared] and report(ann, tide).remark == reason
-    wait(10s)
-    expect since.outgoing_calls("MAIL ann@example.com").map(it => Text(it.body.lines()[2]))
-      == [reason]
+    wait_for_mail()
+    expect mail_to("ann", since).map(it => Text(it.body.lines()[2])) == [reason]
   })
 }

@@ -1,11 +1,12 @@
 import calls { Seen }
 import tasks
-import server/scenarios { Checkpoint, checkpoint, kill, set_peer, start, wait }
+import server/scenarios { checkpoint, kill, set_peer, start, wait }
 import ./decisions
 import ./helpers/accounts { disable, enable, id_of, set_disabled, signed_in }
 import ./helpers/agreement_calls { amend }
 import ./helpers/casts { School, ready_to_clear, settled }
 import ./helpers/film_calls { add_item, report, request, send_clear, send_decline }
+import ./helpers/mailbox { news_to, wait_for_mail }
 import ./helpers/samples { ending, spring_festival }
 import ./main { play }
 import ./notes
@@ -13,26 +14,17 @@ import ./people
 
 with scenarios
 
-// The first line of each mail that has been sent to someone.
-fn mail_to(name: Str, since: Checkpoint) -> List<Text> {
-  since.outgoing_calls("MAIL {name}@example.com").map(sent => Text(sent.body.lines()[0]))
-}
-
-fn anns_mail(since: Checkpoint) -> List<Text> {
-  wait(10s)
-  mail_to("ann", since)
-}
-
 test "a student is mailed about each decision and reopening, and nothing else" {
   play(() => {
     ((ann, adviser, film), since) = (ready_to_clear(), checkpoint())
     send_decline(adviser, film, "Too soon.")
-    wait(10s)
+    wait_for_mail()
     send_clear(adviser, film)
-    wait(10s)
+    wait_for_mail()
     adviser.send(Server.notes.add(film, none, "They want 400."))
     for title in ["Harbor", "Poster"] { add_item(ann, film, title) }
-    expect anns_mail(since) == [
+    wait_for_mail()
+    expect news_to("ann", since) == [
       "The rights adviser has declined your screening at Nuit Courte.",
       "The rights adviser has cleared your screening at Nuit Courte.",
       "Your film is no longer cleared for Nuit Courte, and needs a new decision.",
@@ -45,7 +37,8 @@ test "a line break in an event's name doesn't stop the mail" {
     ((ann, adviser, film), since) = (ready_to_clear(), checkpoint())
     number = request(ann, film, "Nuit\r\nBcc: eve@example.com", spring_festival())
     send_clear(adviser, film, number: number)
-    expect anns_mail(since).size == 1
+    wait_for_mail()
+    expect news_to("ann", since).size == 1
   })
 }
 
@@ -59,7 +52,7 @@ test "a Cleared that was held up isn't sent once the screening has been reopened
     since = checkpoint()
     set_peer("smtp", :ok)
     wait(30m)
-    expect anns_mail(since)
+    expect news_to("ann", since)
       == ["Your film is no longer cleared for Nuit Courte, and needs a new decision."]
   })
 }
@@ -82,11 +75,11 @@ test "mail waits for a student who's disabled, and then goes once" {
     wait(120h)
     kill()
     start([])
-    expect mail_to("bo", since) == []
+    expect news_to("bo", since) == []
     for _ in 0..2 {
       enable(rita, "bo")
       wait(1m)
-      expect mail_to("bo", since) == [if is_cleared_again { kyoto_cleared } else { kyoto_reopened }]
+      expect news_to("bo", since) == [if is_cleared_again { kyoto_cleared } else { kyoto_reopened }]
       disable(rita, "bo")
     }
   })
@@ -101,7 +94,7 @@ test "mail outlasts a relay that's down for 80 hours" {
     since = checkpoint()
     set_peer("smtp", :ok)
     wait(24h)
-    expect mail_to("bo", since) == [kyoto_reopened] and mail_to("ann", since) == []
+    expect news_to("bo", since) == [kyoto_reopened] and news_to("ann", since) == []
   })
 }
 
@@ -115,7 +108,7 @@ test "mail that has waited until its screening is over isn't sent" {
     (rita, since) = (signed_in("rita"), checkpoint())
     if is_disabled { enable(rita, "bo") } else { set_peer("smtp", :ok) }
     wait(24h)
-    expect mail_to("bo", since) == []
+    expect news_to("bo", since) == []
   })
 }
 
@@ -174,7 +167,7 @@ fn compare_with_model(steps: [Step]) {
 
     wait(if step is :relay_up { 1h } else { 1m })
     if not is_disabled and not is_down and owed.take() is some(news) { delivered.push(news) }
-    expect mail_to("bo", since) == delivered
+    expect news_to("bo", since) == delivered
   }
 }
 
@@ -207,7 +200,7 @@ test "mail that's queued just as its student is enabled goes once" {
 
       expect tasks.map_index(2, i => racing[i].send().status()) == [200, 200]
       wait(1m)
-      expect mail_to("bo", since).size == 1
+      expect news_to("bo", since).size == 1
     })
   })
 }

@@ -1,11 +1,12 @@
 // The people and films that scenes start from.
-import server/scenarios { Checkpoint, TestClient, checkpoint, wait }
+import server/scenarios { Checkpoint, TestClient, checkpoint }
 import ../../share/details { ItemDetails }
 import ../../share/status { Status }
 import ../items { ShownItem }
 import ./accounts { invited, joined, signed_in }
 import ./agreement_calls { apply_to, record_agreement }
 import ./film_calls { add_film, add_item, permit, request, send_clear, shown_item, statuses }
+import ./mailbox { wait_for_mail }
 import ./samples { festival, scope, spring_festival }
 
 // ## One film
@@ -97,6 +98,6 @@ pub fn both_cleared() -> School {
 // As `both_cleared`, once the mail about that has gone.
 pub fn settled() -> (School, Checkpoint) {
   school = both_cleared()
-  wait(10s)
+  wait_for_mail()
   (school, checkpoint())
 }
