@@ -1,11 +1,10 @@
 import test_tabs { BrowserTab, css, role }
-import time
-import server/scenarios { TestClient, move_clock, wait }
+import server/scenarios { TestClient, wait }
 import ../share/details { ItemDetails }
 import ./helpers/accounts { disable, give_role, joined, signed_in }
 import ./helpers/agreement_calls { agreement_names, amend, apply_to, record_agreement }
 import ./helpers/casts { School, both_cleared }
-import ./helpers/clock { wait_until }
+import ./helpers/clock { jump_to, wait_until }
 import ./helpers/film_calls {
   add_film, add_item, cut, desk_of, first_permission, gaps, history_lines, report, request, rescope,
   retitle, send_clear, shown_item,
@@ -83,11 +82,11 @@ test "an agreement reads Expired once its last day is over everywhere, and only 
     with test_tabs {
   play(() => {
     School { tide, tern, .. } = School()
-    move_clock((time.parse("2028-01-01T11:59:00Z") else never) - Clock.now())
+    jump_to("2028-01-01 11:59")
     rita = signed_in("rita")
     expect badges(rita, tern) == List.filled(2, (Text("In force"), true))
 
-    wait((time.parse("2028-01-01T12:00:00Z") else never) - Clock.now())
+    wait_until("2028-01-01 12:00")
     expect badges(rita, tern) == List.filled(2, (Text("Expired"), false))
     _ = record_agreement(rita, "Auk", terms: tern_terms(last_day: ""))
     expect agreement_names(rita) == ["Tern 2027", "Auk"]
@@ -163,7 +162,7 @@ test "nothing is applied if an item has been edited or cut, and the refusal name
     edited = "“Ember”, in Kiln, has been edited since you saw it."
     expect apply_to(rita, tern, chosen) fails e and e.message == "Nothing was applied. {edited}"
 
-    wait_until("03T09:00")  // Slack Water still counts for the run.
+    wait_until("2027-03-03 09:00")  // Slack Water still counts for the run.
     cut(ann, tide, 1)
     expect apply_to(rita, tern, chosen) fails e
       and e.message
@@ -219,7 +218,7 @@ test "an agreement is taken off one item and applied again, but not corrected fo
 test "an agreement that's applied after a screening is over doesn't cover it" {
   play(() => {
     school = School()
-    wait_until("04T23:00")
+    wait_until("2027-03-04 23:00")
     apply_to(school.rita, school.tern, school.all_three())
     expect gaps(school.ann, school.tide) == ["Blue Hour", "Slack Water"]
   })
@@ -327,7 +326,7 @@ test "an agreement can be chosen wherever a permission can be recorded" with tes
   play(() => {
     school = School()
     School { ann, rita, tide, tern, .. } = school
-    wait_until("03T09:00")
+    wait_until("2027-03-03 09:00")
     cut(ann, tide, 1)
     for (address, title) in [
       (Text("/films/{tide}"), "Blue Hour"),

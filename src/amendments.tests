@@ -161,10 +161,10 @@ test "a change reaches a disabled student's film, but not a screening that's ove
     School { ann, rita, tide, tern, .. } = school
     disable(admin, "bo")
     amendment = each(Amendment.withdraw, ending("2027-03-03"))
-    wait_until("04T22:59")
+    wait_until("2027-03-04 22:59")
     expect previewed(rita, tern, amendment).events() == ["Nuit Courte", "Kyoto"]
 
-    wait_until("04T23:00")
+    wait_until("2027-03-04 23:00")
     letter = drawn(ann, tide)
     amend(rita, tern, amendment)
     expect school.statuses() == [:cleared, :reopened] and drawn(ann, tide) == letter
@@ -176,7 +176,7 @@ test "a withdrawal reaches items that were cut in a run, which can then be licen
   play(() => {
     school = both_cleared()
     School { ann, rita, tide, tern, .. } = school
-    wait_until("03T09:00")
+    wait_until("2027-03-03 09:00")
     for number in 0..2 { cut(ann, tide, number) }
     amend(rita, tern, :withdraw)
     expect school.statuses() == [:reopened, :reopened]
@@ -188,7 +188,7 @@ test "a withdrawal reaches items that were cut in a run, which can then be licen
     for number in 0..2 { permit(rita, tide, number, march) }
     send_clear(rita, tide)
 
-    wait_until("05T09:00")
+    wait_until("2027-03-05 09:00")
     permission = first_permission(rita, tide, each(0, 1))
     expect rescope(rita, permission, scope([:spain])) fails e and e.message.contains("been cut")
     expect withdraw_permission(rita, permission) fails e and e.message.contains("been cut")

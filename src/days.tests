@@ -30,12 +30,12 @@ fn cleared_in_three_places() -> (TestClient, TestClient, Text) {
 
 test "an item reopens a screening until its last day is over in its own country" {
   cases: List<(Text, List<Status>)> = [
-    ("02T14:59", [:reopened, :reopened, :reopened]),
-    ("02T15:00", [:cleared, :reopened, :reopened]),
-    ("03T09:59", [:cleared, :reopened, :reopened]),
-    ("03T10:00", [:cleared, :cleared, :reopened]),
-    ("03T11:59", [:cleared, :cleared, :reopened]),
-    ("03T12:00", [:cleared, :cleared, :cleared]),
+    ("2027-03-02 14:59", [:reopened, :reopened, :reopened]),
+    ("2027-03-02 15:00", [:cleared, :reopened, :reopened]),
+    ("2027-03-03 09:59", [:cleared, :reopened, :reopened]),
+    ("2027-03-03 10:00", [:cleared, :cleared, :reopened]),
+    ("2027-03-03 11:59", [:cleared, :cleared, :reopened]),
+    ("2027-03-03 12:00", [:cleared, :cleared, :cleared]),
   ]
 
   play(() => {
@@ -51,7 +51,7 @@ test "once it's midnight in Tokyo, that day's screening is final, and keeps its 
     with test_tabs {
   play(() => {
     (ann, adviser, film) = cleared_in_three_places()
-    wait_until("02T15:00")
+    wait_until("2027-03-02 15:00")
     since = checkpoint()
     add_item(ann, film, "Harbor")
     wait_for_mail()
@@ -79,19 +79,19 @@ test "a run that ends up reopened says which days it was cleared for, and has no
     with test_tabs {
   play(() => {
     (when, verdict) = each(
-      ("02T09:00", "Not cleared in time"),
-      ("02T22:59", "Not cleared in time"),
-      ("02T23:00", "Cleared through Mar 2, 2027, then reopened"),
-      ("04T09:00", "Cleared through Mar 3, 2027, then reopened"),
+      ("2027-03-02 09:00", "Not cleared in time"),
+      ("2027-03-02 22:59", "Not cleared in time"),
+      ("2027-03-02 23:00", "Cleared through Mar 2, 2027, then reopened"),
+      ("2027-03-04 09:00", "Cleared through Mar 3, 2027, then reopened"),
     )
     (ann, _, film) = cleared_run()
     wait_until(when)
     add_item(ann, film, "Harbor")
-    wait_until("04T22:59")
+    wait_until("2027-03-04 22:59")
     tab = ann.open_tab("/films/{film}/screenings/0")
     expect tab.texts(css(".standing .badge")) == ["Reopened"]
 
-    wait_until("05T09:00")
+    wait_until("2027-03-05 09:00")
     tab.reload()
     expect tab.texts(css(".standing .badge")) == [verdict]
       and not tab.is_visible("Letter of clearance")

@@ -1,11 +1,12 @@
 import tasks
 import test_tabs { css, role }
-import server/scenarios { becomes_true, kill, move_clock, start, wait }
+import server/scenarios { becomes_true, kill, start, wait }
 import ../share/coverage { Occasion }
 import ../share/details { ItemDetails }
 import ../share/territory { Territory }
 import ./helpers/accounts { give_role, invited, joined, signed_in }
 import ./helpers/casts { film_with_song, ready_to_clear }
+import ./helpers/clock { wait_until, with_fast_clock }
 import ./helpers/film_calls {
   add_film, add_item, cut, first_permission, permit, rename_film, report, request, rescope,
   send_clear, send_decline, statuses, withdraw_permission,
@@ -136,14 +137,14 @@ test "a run is reopened until its last day is over in its country, and is then f
       send_clear(adviser, film, number: number)
     }
 
-    wait(48h)  // It's now 09:00 UTC on the 3rd, which is the evening of the 2nd there.
+    wait_until("2027-03-03 09:00")  // That's the evening of the 2nd there.
     add_item(ann, film, "Harbor")
     expect statuses(ann, film) == [:cleared, :reopened]
     expect send_decline(adviser, film, "Too late") fails e
       and e.message == "That screening's dates have passed."
 
     permit(adviser, film, 1, scope([:worldwide]))
-    wait(4h)
+    wait_until("2027-03-03 13:00")
     expect send_clear(adviser, film, number: 1) fails e
       and e.message == "That screening's dates have passed."
   })
@@ -178,9 +179,7 @@ test "no letter leaves out an item that was listed while the server's clock was 
   play(() => {
     (ann, adviser, film) = ready_to_clear()
     send_clear(adviser, film)
-    move_clock(300h)  // The festival seems to be over, so its clearance isn't reopened.
-    add_item(ann, film, "Harbor")
-    move_clock(-300h)
+    with_fast_clock(() => add_item(ann, film, "Harbor"))
     tab = ann.open_tab("/films/{film}/screenings/0/letter")
     expect tab.count(css(".letter")) == 0 and not tab.is_visible("Print or save as PDF")
   })
@@ -308,13 +307,13 @@ test "a past screening keeps the list and the permissions of its last day" with 
     (ann, adviser, film) = ready_to_clear()
     for title in ["Harbor", "Dropped"] { add_item(ann, film, title) }
     permit(adviser, film, 1, scope([:spain]))
-    wait(180h)  // It's now the evening of the festival's first day.
+    wait_until("2027-03-08 21:00")
     cut(ann, film, 2)
-    wait(48h)  // And now of its last.
+    wait_until("2027-03-10 21:00")
     rescope(adviser, first_permission(adviser, film, 1), scope([:worldwide]))
     send_clear(adviser, film)
 
-    wait(24h)
+    wait_until("2027-03-11 21:00")
     rescope(adviser, first_permission(adviser, film, 1), scope([:japan]))
     permit(adviser, film, 1, scope([:france]))
     withdraw_permission(adviser, first_permission(adviser, film, 0))

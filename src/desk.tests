@@ -1,9 +1,10 @@
 import test_tabs { css }
-import server/scenarios { TestClient, becomes_true, wait }
+import server/scenarios { TestClient, becomes_true }
 import ../share/coverage { Occasion }
 import ./films
 import ./helpers/accounts { disable, enable, give_role, joined, set_disabled, signed_in }
 import ./helpers/casts { School, both_cleared, film_with_run, ready_to_clear }
+import ./helpers/clock { wait_until }
 import ./helpers/film_calls {
   add_film, add_item, cut, desk_of, first_permission, permit, report, request, send_clear,
   send_decline, withdraw_permission,
@@ -33,7 +34,7 @@ fn busy_school() -> (TestClient, TestClient, TestClient) {
   _ = request(bo, salt, "Rome", festival(:italy, "2027-08-01", "2027-08-01"))
   _ = request(bo, salt, "Bilbao", festival(:spain, "2027-06-01", "2027-06-01"))
   send_decline(adviser, salt, "Too soon")
-  wait(48h)
+  wait_until("2027-03-03 09:00")
   (ann, bo, adviser)
 }
 
@@ -132,9 +133,9 @@ test "a student has no desk, and an adviser's own film isn't on theirs" {
 test "a screening stays on the desk until its last day is over in its country" {
   play(() => {
     (_, adviser, _) = ready_to_clear()
-    wait(229h)  // It's now 23:00 in France on its last day.
+    wait_until("2027-03-10 22:00")
     expect desk_of(adviser).entries.size == 1
-    wait(1h)
+    wait_until("2027-03-10 23:00")
     expect desk_of(adviser).entries.size == 0
   })
 }

@@ -1,7 +1,8 @@
 import test_tabs { css }
-import server/scenarios { wait }
+import server/scenarios
 import ./films
 import ./helpers/accounts { joined, signed_in }
+import ./helpers/clock { wait_until }
 import ./helpers/film_calls {
   add_film, add_item, cut_as_seen, report, request, retitle, shown_item,
 }
@@ -75,7 +76,7 @@ test "a past screening names an item as it was listed then, though it's edited l
     film = add_film(ann, "Low Tide")
     add_item(ann, film, "Blue Hour")
     _ = request(ann, film, "Nuit Courte", spring_festival())
-    wait(252h)  // The festival's last day is now over.
+    wait_until("2027-03-11 21:00")
     for title in ["Another Song", "A Third Song"] {
       retitle(ann, shown_item(ann, film, 0), title)
       expect shown_item(ann, film, 0).details.title == title

@@ -2,11 +2,12 @@
 import calls { Edit, Seen }
 import tasks
 import test_tabs { css }
-import server/scenarios { TestClient, wait }
+import server/scenarios { TestClient }
 import ./account
 import ./decisions
 import ./helpers/accounts { disable, give_role, invited, rename, signed_in }
 import ./helpers/casts { ready_to_clear }
+import ./helpers/clock { wait_until }
 import ./helpers/film_calls { report, send_clear, statuses }
 import ./main { play }
 
@@ -48,7 +49,7 @@ test "nothing that's done to anyone's account changes a word of a letter, even a
   play(() => {
     ((ann, rita, film), admin) = (ann_and_rita(), signed_in("admin"))
     send_clear(rita, film)
-    if each(false, true) { wait(300h) }
+    if each(false, true) { wait_until("2027-03-13 21:00") }
     tab = admin.open_tab("/films/{film}/screenings/0/letter")
     [letter] = tab.texts(css(".letter")) else panic("there's no letter")
     for (user, name) in [(ann, "ann"), (rita, "rita")] {

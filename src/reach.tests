@@ -1,7 +1,8 @@
 import test_tabs { css }
-import server/scenarios { wait }
+import server/scenarios
 import ../share/coverage { Scope }
 import ./helpers/casts { film_with_song }
+import ./helpers/clock { wait_until }
 import ./helpers/film_calls { add_item, cut, permit }
 import ./helpers/samples { day, scope }
 import ./main { play }
@@ -29,7 +30,7 @@ test "an item that's been cut doesn't limit that, even where the day is already 
   play(() => {
     (ann, adviser, film) = film_with_song()
     add_item(ann, film, "Harbor")
-    wait(7h)  // It's now 16:00 UTC, and past midnight in Japan.
+    wait_until("2027-03-01 16:00")  // That's past midnight in Japan.
     cut(ann, film)
     permit(adviser, film, 1, scope([:japan]))
     expect ann.send(Server.reach.for_today(film)).kinds[0].territories == [:japan]

@@ -129,7 +129,7 @@ test "one that's over, has nothing to judge or has several gaps is left too" {
     listed = ready_requests(rita)
     for number in 0..2 { school.take_agreement_off(tide, number) }
     cut(bo, kiln)
-    wait_until("04T23:00")
+    wait_until("2027-03-04 23:00")
     outcome = rita.send(Server.ready.clear(listed + [report(rita, kiln).review], ""))
     expect outcome.cleared == 0 and school.statuses() == [:waiting, :waiting, :waiting]
     expect outcome.left.map(it => copy it.reason) == [

@@ -1,8 +1,9 @@
 // Why a clearance is said to be reopened, when it already had a gap.
-import server/scenarios { move_clock }
+import server/scenarios
 import ../share/details { Terms }
 import ./helpers/agreement_calls { amend }
 import ./helpers/casts { School, settled }
+import ./helpers/clock { with_fast_clock }
 import ./helpers/film_calls { add_item, permit, report }
 import ./helpers/mailbox { mail_to, wait_for_mail }
 import ./helpers/samples { scope, tern_terms }
@@ -14,9 +15,7 @@ test "a reopening that finds an older gap names that, and not what was changed" 
   play(() => {
     (school, since) = settled()
     School { ann, rita, tide, tern, .. } = school
-    move_clock(300h)  // Nuit Courte seems to be over, so it stays cleared.
-    add_item(ann, tide, "Harbor")
-    move_clock(-300h)
+    with_fast_clock(() => add_item(ann, tide, "Harbor"))
     expect school.statuses() == [:cleared, :cleared]
     each(
       permit(rita, tide, 0, scope([:france])),

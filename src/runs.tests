@@ -15,7 +15,7 @@ with scenarios
 test "an unlicensed song that has played stops the run from being cleared, even once it's cut" {
   play(() => {
     (ann, adviser, film) = film_with_run()
-    wait_until("04T09:00")
+    wait_until("2027-03-04 09:00")
     cut(ann, film)
     expect gaps(ann, film) == ["Blue Hour"]
     expect send_clear(adviser, film) fails e and e.message.contains("covers “Blue Hour”")
@@ -30,7 +30,7 @@ test "an unlicensed song that has played stops the run from being cleared, even 
 test "a gap that was cut is marked, counted and chased" with test_tabs {
   play(() => {
     (ann, adviser, film) = film_with_run()
-    wait_until("04T09:00")
+    wait_until("2027-03-04 09:00")
     cut(ann, film)
     desk = adviser.open_tab("/")
     expect desk.texts(css("td .status")) == ["1 gap"]
@@ -49,7 +49,7 @@ test "a gap that was cut is marked, counted and chased" with test_tabs {
 
     desk.close()
     tab.close()
-    wait_until("11T09:00")
+    wait_until("2027-03-11 09:00")
     later = ann.open_tab("/films/{film}/screenings/0")
     expect later.texts(css(".gap .badge")) == ["Cut", "Falls short"]
     expect later.count(css(".remedy")) == 0
@@ -59,7 +59,7 @@ test "a gap that was cut is marked, counted and chased" with test_tabs {
 test "a cut item is chased only for the runs that it counts for" {
   play(() => {
     (ann, adviser, film) = film_with_run()
-    wait_until("04T09:00")
+    wait_until("2027-03-04 09:00")
     cut(ann, film)
     _ = request(ann, film, "Kyoto", festival(:japan, "2027-09-01", "2027-09-03"))
     chases = desk_of(adviser).chases
@@ -71,7 +71,7 @@ test "an adviser changes a cut item's permissions from the run's page, and not t
     with test_tabs {
   play(() => {
     (ann, adviser, film) = cleared_run()
-    wait_until("03T09:00")
+    wait_until("2027-03-03 09:00")
     cut(ann, film)
     expect adviser.open_tab("/films/{film}").count(css(".item button")) == 0
     expect ann.open_tab("/films/{film}/screenings/0").count(css(".item button")) == 0
@@ -101,10 +101,10 @@ test "an adviser changes a cut item's permissions from the run's page, and not t
 test "a cut item's permissions are fixed once its run is over or withdrawn" {
   play(() => {
     (ann, adviser, film) = cleared_run()
-    wait_until("04T22:59")
+    wait_until("2027-03-04 22:59")
     cut(ann, film)
     rescope(adviser, first_permission(adviser, film, 0), scope([:worldwide]))
-    each(wait_until("04T23:00"), withdraw_request(ann, film))
+    each(wait_until("2027-03-04 23:00"), withdraw_request(ann, film))
 
     (permission, refusal) =
       (first_permission(adviser, film, 0), "That item has been cut from the film.")
@@ -118,9 +118,9 @@ test "a cut item's permissions are fixed once its run is over or withdrawn" {
 test "a covered song that's cut during the run stays in its letter, for good" with test_tabs {
   play(() => {
     (ann, _, film) = cleared_run()
-    wait_until("04T09:00")
+    wait_until("2027-03-04 09:00")
     cut(ann, film)
-    for when in ["04T09:01", "11T09:00"] {
+    for when in ["2027-03-04 09:01", "2027-03-11 09:00"] {
       wait_until(when)
       expect statuses(ann, film) == [:cleared]
       tab = ann.open_tab("/films/{film}/screenings/0/letter")
@@ -134,7 +134,7 @@ test "a covered song that's cut during the run stays in its letter, for good" wi
 test "a song that's cut once the run is over isn't marked in its letter" with test_tabs {
   play(() => {
     (ann, _, film) = cleared_run()
-    wait_until("04T23:00")
+    wait_until("2027-03-04 23:00")
     cut(ann, film)
     tab = ann.open_tab("/films/{film}/screenings/0/letter")
     expect tab.count(css(".letter h3")) == 1 and not tab.has_text(css(".letter"), "Cut from")
@@ -145,7 +145,7 @@ test "a song counts if it's still in the film when the first day ends" {
   play(() => {
     (ann, adviser, film) = film_with_run()
     is_in_time = each(true, false)
-    wait_until(if is_in_time { "02T22:59" } else { "02T23:00" })
+    wait_until(if is_in_time { "2027-03-02 22:59" } else { "2027-03-02 23:00" })
     cut(ann, film)
     if is_in_time {
       expect gaps(ann, film) == [] and send_clear(adviser, film) succeeds
@@ -158,9 +158,9 @@ test "a song counts if it's still in the film when the first day ends" {
 test "an item that's cut on the day it's listed never counts" {
   play(() => {
     (ann, adviser, film) = cleared_run()
-    wait_until("02T23:00")
+    wait_until("2027-03-02 23:00")
     add_item(ann, film, "Harbor")
-    wait_until("03T22:59")
+    wait_until("2027-03-03 22:59")
     cut(ann, film, 1)
     expect report(ann, film).findings.size == 1 and send_clear(adviser, film) succeeds
   })
@@ -169,16 +169,16 @@ test "an item that's cut on the day it's listed never counts" {
 test "a song that has played can't be edited into another until the run is over" {
   play(() => {
     (ann, adviser, film) = film_with_run()
-    wait_until("02T22:59")
+    wait_until("2027-03-02 22:59")
     retitle(ann, shown_item(ann, film, 0), "Red Hour")
     if each(false, true) { send_decline(adviser, film, "It needs a permission.") }
-    for when in ["02T23:00", "04T09:00", "04T22:59"] {
+    for when in ["2027-03-02 23:00", "2027-03-04 09:00", "2027-03-04 22:59"] {
       wait_until(when)
       expect retitle(ann, shown_item(ann, film, 0), "Green Hour") fails e
         and e.message.contains("Nuit Courte")
     }
 
-    wait_until("04T23:00")
+    wait_until("2027-03-04 23:00")
     retitle(ann, shown_item(ann, film, 0), "Green Hour")
     expect gaps(ann, film) == ["Red Hour"]
   })
@@ -188,7 +188,7 @@ test "a run that's withdrawn frees its items, and can't be asked about again aft
   play(() => {
     (ann, _, film) = film_with_run()
     withdraw_request(ann, film)
-    wait_until("02T23:00")
+    wait_until("2027-03-02 23:00")
     retitle(ann, shown_item(ann, film, 0), "Red Hour")
     expect ask_again(ann, film) fails e and e.message.contains("first day")
   })
@@ -198,12 +198,12 @@ test "the page offers Ask again until the first day ends" with test_tabs {
   play(() => {
     (ann, _, film) = film_with_run()
     withdraw_request(ann, film)
-    wait_until("02T22:59")
+    wait_until("2027-03-02 22:59")
     tab = ann.open_tab("/films/{film}/screenings/0")
     tab.click("Ask again")
     expect statuses(ann, film) == [:waiting]
 
-    wait_until("02T23:00")
+    wait_until("2027-03-02 23:00")
     tab.reload()
     tab.click("Withdraw request")
     expect tab.has_text(css("body"), "you won't be able to ask about these dates again")

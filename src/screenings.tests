@@ -3,6 +3,7 @@ import server/scenarios { wait }
 import ../share/coverage { Scope }
 import ../share/territory { Territory }
 import ./helpers/casts { both_cleared, film_with_song }
+import ./helpers/clock { wait_until }
 import ./helpers/film_calls { add_item, permit, report, request, statuses, withdraw_request }
 import ./helpers/samples { day, festival, scope, spring_festival }
 import ./main { play }
@@ -196,7 +197,7 @@ test "a film lists its screenings by date, with their gaps, and sets past ones a
     _ = request(ann, film, "Kyoto Shorts", festival(:japan, "2027-09-01", "2027-09-01"))
     _ = request(ann, film, "Nuit Courte", spring_festival())
     _ = request(ann, film, "Tonight", festival(:france, "2027-03-01", "2027-03-01"))
-    wait(48h)
+    wait_until("2027-03-03 09:00")
     tab = ann.open_tab("/films/{film}")
     expect tab.texts(css("section > .screenings a")) == ["Nuit Courte", "Kyoto Shorts"]
     expect tab.texts(css("section > .screenings .status")) == ["No gaps", "1 gap"]

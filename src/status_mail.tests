@@ -5,6 +5,7 @@ import ./decisions
 import ./helpers/accounts { disable, enable, id_of, set_disabled, signed_in }
 import ./helpers/agreement_calls { amend }
 import ./helpers/casts { School, ready_to_clear, settled }
+import ./helpers/clock { wait_until }
 import ./helpers/film_calls { add_item, report, request, send_clear, send_decline }
 import ./helpers/mailbox { news_to, wait_for_mail }
 import ./helpers/samples { ending, spring_festival }
@@ -104,7 +105,7 @@ test "mail that has waited until its screening is over isn't sent" {
     is_disabled = each(true, false)
     if is_disabled { disable(school.rita, "bo") } else { set_peer("smtp", :down) }
     amend(school.rita, school.tern, ending("2027-04-30"))
-    wait(24h * 105)  // It's now 14 June.
+    wait_until("2027-06-14 09:00")
     (rita, since) = (signed_in("rita"), checkpoint())
     if is_disabled { enable(rita, "bo") } else { set_peer("smtp", :ok) }
     wait(24h)

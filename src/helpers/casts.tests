@@ -19,7 +19,8 @@ pub fn film_with_song() -> (TestClient, TestClient, Text) {
   (ann, signed_in("admin"), film)
 }
 
-// As `film_with_song`, with a waiting request that the song's permission covers.
+// As `film_with_song`, with a waiting request for a French festival from 8 to 10 March, which the
+// song's permission covers.
 pub fn ready_to_clear() -> (TestClient, TestClient, Text) {
   (ann, adviser, film) = film_with_song()
   permit(adviser, film, 0, scope([:france]))

@@ -1,9 +1,21 @@
-// A scene starts just after 09:00 on 1 March 2027. Times are UTC.
+// A scene starts just after 09:00 on 1 March 2027. Times are UTC, and read "2027-03-02 14:59".
 import time
-import server/scenarios { wait }
+import server/scenarios { move_clock, wait }
 
-// Waits for a day and a time in March 2027, such as "02T14:59".
-pub fn wait_until(when: Str) {
-  moment = time.parse("2027-03-{when}:00Z") else panic("that isn't a time")
-  wait(moment - Clock.now())
+pub fn wait_until(when: Str) { wait(time_until(when)) }
+
+// Sets the server's clock, without running the time between.
+pub fn jump_to(when: Str) { move_clock(time_until(when)) }
+
+// Does something with the server's clock 300 hours ahead, and then puts it right. Early in a scene,
+// the screenings of the next eleven days seem to be over meanwhile.
+pub fn with_fast_clock(act: fn()) {
+  move_clock(300h)
+  act()
+  move_clock(-300h)
+}
+
+fn time_until(when: Str) -> Duration {
+  moment = time.parse("{when.replace(" ", "T")}:00Z") else panic("that isn't a time")
+  moment - Clock.now()
 }

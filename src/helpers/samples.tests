@@ -12,7 +12,7 @@ pub fn festival(territory: Territory, first: Str, last: Str) -> Occasion {
   Occasion { territory, showing: :festival, first_day: day(first), last_day: day(last) }
 }
 
-// A French festival, a week after a scene begins.
+// It begins a week after a scene does.
 pub fn spring_festival() -> Occasion { festival(:france, "2027-03-08", "2027-03-10") }
 
 // A scope for the whole of 2027.
