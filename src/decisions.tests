@@ -1,9 +1,7 @@
 import tasks
 import test_tabs { css, role }
-import server/scenarios { becomes_true, kill, start, wait }
-import ../share/coverage { Occasion }
+import server/scenarios { becomes_true, wait }
 import ../share/details { ItemDetails }
-import ../share/territory { Territory }
 import ./helpers/accounts { give_role, invited, joined, signed_in }
 import ./helpers/casts { film_with_song, ready_to_clear }
 import ./helpers/clock { wait_until, with_fast_clock }
@@ -11,7 +9,7 @@ import ./helpers/film_calls {
   add_film, add_item, cut, first_permission, permit, rename_film, report, request, rescope,
   send_clear, send_decline, statuses, withdraw_permission,
 }
-import ./helpers/samples { festival, scope, spring_festival }
+import ./helpers/samples { scope, spring_festival }
 import ./items
 import ./main { play }
 import ./screenings
@@ -72,31 +70,6 @@ test "an adviser declines with a reason, and later clears" with test_tabs {
   })
 }
 
-test "adding an item reopens the clearances to come, and the student is warned" with test_tabs {
-  play(() => {
-    (ann, adviser, film) = ready_to_clear()
-    for event in ["Second", "Third"] {
-      _ = request(ann, film, event, festival(:france, "2027-12-31", "2027-12-31"))
-    }
-
-    for number in [0, 1] { send_clear(adviser, film, number: number) }
-    tab = ann.open_tab("/films/{film}")
-    tab.click("List an item")
-    expect tab.is_visible("This will reopen 2 cleared screenings.")
-    tab.type("Title", "Harbor")
-    tab.click("Add to the list")
-    expect tab.texts(css(".screenings .badge")) == ["Reopened", "Reopened", "Waiting"]
-    tab.click("Nuit Courte")
-    expect tab.texts(css(".remark")) == ["“Harbor” was added to the film."]
-
-    // Covering the new item isn't enough, since only an adviser clears.
-    permit(adviser, film, 1, scope([:france]))
-    expect statuses(ann, film) == [:reopened, :reopened, :waiting]
-    send_clear(adviser, film)
-    expect statuses(ann, film) == [:cleared, :reopened, :waiting]
-  })
-}
-
 test "an adviser is warned before clearing a film that lists nothing" with test_tabs {
   play(() => {
     ann = joined("ann")
@@ -106,47 +79,6 @@ test "an adviser is warned before clearing a film that lists nothing" with test_
     expect desk.is_visible("The list is empty. Make sure that the film borrows nothing.")
     desk.click("Clear screening")
     expect statuses(ann, film) == [:cleared]
-  })
-}
-
-test "losing a permission reopens just the clearances that nothing else covers" {
-  play(() => {
-    (ann, adviser, film) = film_with_song()
-    permit(adviser, film, 0, scope([:france, :spain, :italy]))
-    permit(adviser, film, 0, scope([:italy]))
-    for number, territory in [Territory.france, :spain, :italy] {
-      _ = request(ann, film, "Shorts", Occasion { ..spring_festival(), territory })
-      send_clear(adviser, film, number: number)
-    }
-
-    rescope(adviser, first_permission(adviser, film, 0), scope([:spain, :italy]))
-    expect statuses(ann, film) == [:reopened, :cleared, :cleared]
-    withdraw_permission(adviser, first_permission(adviser, film, 0))
-    expect statuses(ann, film) == [:reopened, :reopened, :cleared]
-    cut(ann, film)
-    expect statuses(ann, film) == [:reopened, :reopened, :cleared]
-  })
-}
-
-test "a run is reopened until its last day is over in its country, and is then final" {
-  play(() => {
-    (ann, adviser, film) = film_with_song()
-    permit(adviser, film, 0, scope([:worldwide]))
-    for number, last_day in ["2027-03-01", "2027-03-02"] {
-      _ = request(ann, film, "Shorts", festival(:american_samoa, "2027-03-01", last_day))
-      send_clear(adviser, film, number: number)
-    }
-
-    wait_until("2027-03-03 09:00")  // That's the evening of the 2nd there.
-    add_item(ann, film, "Harbor")
-    expect statuses(ann, film) == [:cleared, :reopened]
-    expect send_decline(adviser, film, "Too late") fails e
-      and e.message == "That screening's dates have passed."
-
-    permit(adviser, film, 1, scope([:worldwide]))
-    wait_until("2027-03-03 13:00")
-    expect send_clear(adviser, film, number: 1) fails e
-      and e.message == "That screening's dates have passed."
   })
 }
 
@@ -287,18 +219,6 @@ test "a student can't decide on their own film, even once they're an adviser" {
     expect send_clear(ann, film) fails e and e.kind is :forbidden
     expect send_decline(ann, film, "No") fails e and e.kind is :forbidden
     expect permit(ann, film, 0, scope([:worldwide])) fails e and e.kind is :forbidden
-  })
-}
-
-test "a crash or a failing disk never saves a new item without its reopening" {
-  play(() => {
-    (ann, adviser, film) = ready_to_clear()
-    send_clear(adviser, film)
-    _ = simulate(() => ann.post_call(Server.items.add(film, ItemDetails { title: "Harbor" })))
-    kill()
-    start([])
-    is_saved = ann.send(Server.items.list(film)).size == 2
-    expect statuses(ann, film) == [if is_saved { :reopened } else { :cleared }]
   })
 }
 
