@@ -4,15 +4,13 @@
 // that's allowed, and the agreement is corrected first, which makes each film's row longer still.
 // slow/corrections.sh runs this with more corrections.
 import assert from "node:assert/strict"
-import { invited, killAndRestart, longest, play } from "./support/server.mjs"
+import { amend, clear, escaped, longest, printSlowest, withDeadline } from "./support/calls.mjs"
+import { invited, killAndRestart, play } from "./support/server.mjs"
 
 // IS_FULL says that there's no room for a correction after those.
 const { CORRECTIONS = 2, IS_FULL } = process.env
 const filmCount = 200
 const occasion = { territory: "japan", showing: "festival", first_day: "9999-06-10", last_day: "9999-06-12" }
-
-// JSON takes six bytes for this character, which is the most for any.
-const escaped = count => "\u0001".repeat(count)
 
 function terms(version) {
   const scope = { territories: ["worldwide"], showings: ["festival"], first_day: "2027-01-01", last_day: null }
@@ -29,20 +27,7 @@ async function addFilms(student, count, text) {
 }
 
 await play(async adviser => {
-  const slowest = {}
-  async function timed(name, input) {
-    const began = performance.now(), reply = await adviser(name, input)
-    slowest[name] = Math.max(slowest[name] ?? 0, Math.round(performance.now() - began))
-    assert.ok(slowest[name] < 10_000, `${name} took ${slowest[name]} ms`)
-    return reply
-  }
-
-  async function amend(id, wanted) {
-    const [{ terms: seen }] = await adviser("agreements/list")
-    const { agreement, amendment, reopenings } = await timed("amendments/preview", { id, seen, wanted })
-    await timed("amendments/confirm", { id, revision: agreement.revision, amendment, shown: reopenings.map(it => it.id) })
-    return reopenings.length
-  }
+  const timed = withDeadline(adviser)
 
   // One student's allowance wouldn't hold them all.
   const [ann, bo] = [await invited(adviser, "Ann", "ann@example.com"), await invited(adviser, "Bo", "bo@example.com")]
@@ -56,16 +41,13 @@ await play(async adviser => {
 
   const { films } = await timed("agreements/one", { id })
   assert.deepEqual(films.map(film => film.items.length), Array(filmCount).fill(10))
-  for (const film of films) {
-    const { review } = await adviser("screenings/one", { film_id: film.id, number: 0 })
-    await adviser("decisions/clear", { seen: review, remark: "" })
-  }
+  for (const film of films) await clear(adviser, film.id, 0)
 
-  for (let i = 1; i <= CORRECTIONS; i++) assert.equal(await amend(id, { correct: terms(i) }), 0)
-  if (IS_FULL) await assert.rejects(amend(id, { correct: terms(0) }), /films have no room/)
+  for (let i = 1; i <= CORRECTIONS; i++) assert.equal(await amend(timed, id, { correct: terms(i) }), 0)
+  if (IS_FULL) await assert.rejects(amend(timed, id, { correct: terms(0) }), /films have no room/)
   assert.equal((await ann("films/mine")).length, filmCount / 2)
   await timed("agreements/one", { id })
-  assert.equal(await amend(id, "withdraw"), filmCount)
+  assert.equal(await amend(timed, id, "withdraw"), filmCount)
   await killAndRestart()
   for (const film of films) {
     const [screening] = await adviser("screenings/list", { film_id: film.id })
@@ -79,5 +61,5 @@ await play(async adviser => {
   const next = await adviser("agreements/record", { name: "Next", terms: terms(0) })
   const { found } = await timed("agreements/search", { id: next, text: "tern" })
   await timed("agreements/apply", { id: next, revision: 0, chosen: found.map(it => it.item) })
-  console.log("The slowest replies, in ms:", slowest)
+  printSlowest()
 })

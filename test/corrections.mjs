@@ -3,7 +3,8 @@
 // that's refused. Whether a correction is saved or refused, the film must stay usable. A film of an
 // ordinary size must take 200 corrections. slow/corrections.sh runs this with more.
 import assert from "node:assert/strict"
-import { invited, longest, play } from "./support/server.mjs"
+import { amend, clear, longest } from "./support/calls.mjs"
+import { invited, play } from "./support/server.mjs"
 
 const { CORRECTIONS = 8 } = process.env
 const occasion = { territory: "japan", showing: "festival", first_day: "9000-06-10", last_day: "9000-06-12" }
@@ -27,22 +28,15 @@ await play(async adviser => {
     return [film_id, id]
   }
 
-  async function amend(id, wanted) {
-    const { terms: seen } = (await adviser("agreements/one", { id })).agreement
-    const { agreement, amendment, reopenings } = await adviser("amendments/preview", { id, seen, wanted })
-    await adviser("amendments/confirm", { id, revision: agreement.revision, amendment, shown: reopenings.map(it => it.id) })
-  }
-
   async function askAndClear(film_id, event) {
     const number = await student("screenings/ask", { film_id, request: { event, occasion } })
-    const { review } = await adviser("screenings/one", { film_id, number })
-    await adviser("decisions/clear", { seen: review, remark: "" })
+    await clear(adviser, film_id, number)
   }
 
   const [film_id, id] = await filmUnder("Large", 500, longest(2000))
   let saved = 0
   for (let i = 1; i <= CORRECTIONS; i++) {
-    await amend(id, { correct: terms(longest(2000), i) }).then(
+    await amend(adviser, id, { correct: terms(longest(2000), i) }).then(
       () => saved++,
       refusal => assert.match(refusal.message, /“Large” has no room/),
     )
@@ -51,7 +45,7 @@ await play(async adviser => {
 
   assert.equal(saved, 6)
   await student("items/cut", { seen: (await student("items/list", { film_id }))[0].item })
-  await amend(id, "withdraw")
+  await amend(adviser, id, "withdraw")
 
   // The film can still be licensed afresh.
   const next = await adviser("agreements/record", { name: "Next", terms: terms(longest(2000), 0) })
@@ -60,5 +54,5 @@ await play(async adviser => {
   await askAndClear(film_id, "Encore")
 
   const [, ordinary] = await filmUnder("Ordinary", 40, "x".repeat(300))
-  for (let i = 1; i <= 200; i++) await amend(ordinary, { correct: terms("x".repeat(300), i) })
+  for (let i = 1; i <= 200; i++) await amend(adviser, ordinary, { correct: terms("x".repeat(300), i) })
 })

@@ -3,7 +3,8 @@
 // one has, the advisers' desk and their list of films must still open. However many have, disabling
 // them must be enough. slow/flood.sh runs this with more.
 import assert from "node:assert/strict"
-import { invited, longest, play } from "./support/server.mjs"
+import { longest } from "./support/calls.mjs"
+import { invited, play } from "./support/server.mjs"
 
 const { STRANGERS = 1 } = process.env
 const occasion = { territory: "france", showing: "festival", first_day: "9999-12-31", last_day: "9999-12-31" }

@@ -3,17 +3,15 @@
 // one go and stay so after a restart, and each call must answer within ten seconds. Every text is
 // the longest that's allowed. slow/ready.sh runs this with larger films.
 import assert from "node:assert/strict"
-import { invited, killAndRestart, longest, play } from "./support/server.mjs"
+import { escaped, longest, printSlowest, withDeadline } from "./support/calls.mjs"
+import { invited, killAndRestart, play } from "./support/server.mjs"
 
 // Each shape is one student's films.
-const { SHAPES, SECONDS_ALLOWED = 10 } = process.env
+const { SHAPES } = process.env
 const shapes = SHAPES ? JSON.parse(SHAPES) : Array(2).fill({ films: 101, items: 10, requests: 1 })
 
 const occasion = { territory: "japan", showing: "festival", first_day: "9999-06-10", last_day: "9999-06-12" }
 const scope = { territories: ["worldwide"], showings: ["festival"], first_day: "2027-01-01", last_day: null }
-
-// JSON takes six bytes for this character, which is the most for any.
-const escaped = count => "\u0001".repeat(count)
 
 async function addFilms(student, { films, items, requests }) {
   const details = { medium: "music", title: longest(200), holder: longest(200), usage: longest(2000) }
@@ -28,14 +26,7 @@ async function addFilms(student, { films, items, requests }) {
 }
 
 await play(async adviser => {
-  async function timed(name, input) {
-    const began = performance.now(), reply = await adviser(name, input)
-    const took = Math.round(performance.now() - began)
-    console.log(`${name} took ${took} ms`)
-    assert.ok(took < SECONDS_ALLOWED * 1000)
-    return reply
-  }
-
+  const timed = withDeadline(adviser)
   const students = []
   for (const i of shapes.keys()) students.push(await invited(adviser, escaped(100), `student${i}@example.com`))
   await Promise.all(students.map((student, i) => addFilms(student, shapes[i])))
@@ -57,4 +48,5 @@ await play(async adviser => {
   assert.deepEqual(entries.map(entry => entry.screening.status), Array(count).fill("cleared"))
   const again = await timed("ready/clear", { listed, remark: "" })
   assert.deepEqual([again.cleared, again.left.length], [0, count])
+  printSlowest()
 })

@@ -12,8 +12,6 @@ const folder = mkdtempSync(join(tmpdir(), "screen-it-"))
 const settings = { DATA: folder, SMTP: "log", ADMIN_EMAIL: "admin@example.com", ADMIN_PASSWORD: password }
 let server, exited, log = ""
 
-export const longest = count => "🎬".repeat(count)
-
 async function eventually(find) {
   for (let tries = 0; tries < 300; tries++) {
     const found = await find()
