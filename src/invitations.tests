@@ -1,4 +1,4 @@
-// What becomes of unaccepted invitations when an admin is disabled or demoted.
+// Withdrawing unaccepted invitations, by hand or when an admin is disabled or demoted.
 import tasks
 import test_tabs { css }
 import server/scenarios { TestClient, anonymous, checkpoint, kill, start }
@@ -19,6 +19,23 @@ fn accept(code: Str) -> Bool {
 
 fn still_invited(staff: TestClient) -> List<Text> {
   staff.send(Server.people.list()).filter(it => it.is_invited).map(it => Text(it.name))
+}
+
+test "a withdrawn invitation's link is refused, and the address can be invited again"
+    with test_tabs {
+  play(() => {
+    (rita, _) = invited("rita", :adviser)
+    first_link = invite(rita, "gus", :student)
+    tab = rita.open_tab("/people")
+    expect tab.texts(css("td:first-child")) == ["Admin", "gus", "rita"]
+    tab.click("Change gus@example.com")
+    tab.click("Withdraw invitation")
+    expect tab.texts(css("td:first-child")) == ["Admin", "rita"] and not accept(first_link)
+
+    second_link = invite(rita, "gus", :student)
+    expect [first_link, second_link].map(accept) == [false, true]
+    expect signed_in("gus").send(Server.account.my_name()) == "gus"
+  })
 }
 
 test "disabling or demoting an admin withdraws the invitations to advise, and says which"

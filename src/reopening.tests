@@ -5,7 +5,7 @@ import ../share/coverage { Occasion }
 import ../share/details { ItemDetails, Terms }
 import ../share/territory { Territory }
 import ./helpers/agreement_calls { amend }
-import ./helpers/casts { School, film_with_song, ready_to_clear, settled }
+import ./helpers/casts { School, both_cleared, film_with_song, ready_to_clear, settled }
 import ./helpers/clock { wait_until, with_fast_clock }
 import ./helpers/film_calls {
   add_item, cut, first_permission, permit, report, request, rescope, send_clear, send_decline,
@@ -113,5 +113,16 @@ test "a reopening that finds an older gap names that, and not what was changed" 
     expect school.statuses() == [:reopened, :cleared] and report(ann, tide).remark == reason
     wait_for_mail()
     expect mail_to("ann", since).map(it => Text(it.body.lines()[2])) == [reason]
+  })
+}
+
+test "a change that makes a gap and finds an older one gives both" {
+  play(() => {
+    School { ann, bo, rita, tide, kiln, tern, .. } = both_cleared()
+    with_fast_clock(() => add_item(ann, tide, "Harbor"))
+    amend(rita, tern, :withdraw)
+    cause = "The agreement “Tern 2027” was withdrawn, and an item now falls short."
+    expect report(bo, kiln).remark == cause
+    expect report(ann, tide).remark == "{cause} No permission covers “Harbor” for it."
   })
 }

@@ -2,9 +2,11 @@ import test_tabs { BrowserTab, css, role }
 import server/scenarios { wait }
 import ../share/coverage { Scope }
 import ../share/territory { Territory }
-import ./helpers/casts { both_cleared, film_with_song }
+import ./helpers/casts { School, both_cleared, film_with_song }
 import ./helpers/clock { wait_until }
-import ./helpers/film_calls { add_item, permit, report, request, statuses, withdraw_request }
+import ./helpers/film_calls {
+  add_item, history_lines, permit, report, request, statuses, withdraw_request,
+}
 import ./helpers/samples { day, festival, scope, spring_festival }
 import ./main { play }
 
@@ -50,6 +52,20 @@ test "the check names each item that falls short, and how" with test_tabs {
 
     fill_in(tab, "Spain", "2026-12-31", "2028-01-01")
     expect tab.texts(css(".unmet"))[0] == "Only Jan 1 – Dec 31, 2027"
+  })
+}
+
+test "an adviser can check an event, but not ask about it" with test_tabs {
+  play(() => {
+    School { rita, tide, .. } = both_cleared()
+    (tab, earlier) = (rita.open_tab("/films/{tide}"), history_lines(rita, tide))
+    tab.click("Check an event")
+    fill_in(tab, "Japan", "2027-06-01", "")
+    tab.type("Kind of showing", "online")
+    expect tab.texts(css(".tally h2")) == ["2 of 2 items fall short"]
+    expect tab.texts(css(".unmet")) == ["Only Festival", "Only Festival"]
+    expect not tab.is_visible("Event") and not tab.is_visible("Ask for clearance")
+    expect history_lines(rita, tide) == earlier
   })
 }
 

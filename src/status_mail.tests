@@ -7,7 +7,7 @@ import ./helpers/agreement_calls { amend }
 import ./helpers/casts { School, ready_to_clear, settled }
 import ./helpers/clock { wait_until }
 import ./helpers/film_calls { add_item, report, request, send_clear, send_decline }
-import ./helpers/mailbox { news_to, wait_for_mail }
+import ./helpers/mailbox { mail_counts, mail_to, news_to, wait_for_mail }
 import ./helpers/samples { ending, spring_festival }
 import ./main { play }
 import ./notes
@@ -203,5 +203,17 @@ test "mail that's queued just as its student is enabled goes once" {
       wait(1m)
       expect news_to("bo", since).size == 1
     })
+  })
+}
+
+test "a mail's subject has the status, the film and the event, and it ends with a link" {
+  play(() => {
+    (School { ann, tide, .. }, since) = settled()
+    add_item(ann, tide, "Harbor")
+    expect mail_counts(since) == (1, 0)
+    mail = copy mail_to("ann", since)[0]
+    expect mail.header("Subject") == "Reopened: Low Tide at Nuit Courte"
+    expect mail.body.lines().has("“Harbor” was added to the film.")
+    expect mail.body.lines().last() == "https://app.example/films/{tide}/screenings/0"
   })
 }
