@@ -1,5 +1,11 @@
 // What the server saves, and the rules that it follows. Rows are held in memory, and each change is
-// synced to a log on disk before the reply is sent.
+// synced to a log on disk before the reply is sent. Each part has one subject.
+part state/films
+part state/notes
+part state/agreements
+part state/agreement_proofs
+part state/allowance
+
 import system
 import time { Date }
 import server/members
@@ -18,51 +24,6 @@ import ./roles { Role }
 
 pub type UserName = Text
   where not it.is_blank() and it.char_count() <= 100, "Enter a name of up to 100 characters."
-
-// An adviser's note on a film, or on one of its items. The student may edit that into another work,
-// so `item_details` is what it said at the time. The first releases didn't save that.
-pub data Note {
-  item_number: Int?,
-  item_details: ItemDetails? = none,
-  text: NoteText,
-  written_at: Moment,
-}
-
-// A line of a film's history.
-pub data Entry { text: Text, user_id: Text, at: Moment }
-
-// `last_day` is that of a film's last screening, so that the desk can skip earlier years' films.
-// `agreement` has the id of each one that has ever been applied in the film.
-pub data FilmIndexes {
-  student: store.Index<Text>,
-  last_day: store.Index<Date>,
-  agreement: store.Index<Text>,
-}
-
-pub FilmIndexes is store.Indexes<Text, Private<Film>> {
-  fn add_keys(edit self, _id: Text, stored: Private<Film>) {
-    claim every id: Text { not inside(stored).has_agreement(id) or @agreement.has(id) }
-
-    @student.add(stored.owner)
-    days = stored.read_for_index(@last_day).screenings.map(it => it.request.occasion.last_day)
-    if days.max() is some(day) { @last_day.add(day) }
-    ids = stored.read_for_index(@agreement).agreement_ids()
-    for done, id in ids {
-      invariant every i in 0..done { @agreement.has(ids[i]) }
-
-      @agreement.add(id)
-    }
-  }
-}
-
-// A withdrawn agreement gives up its name.
-pub data AgreementIndexes { name: store.Index<Text> }
-
-pub AgreementIndexes is store.Indexes<Text, Agreement> {
-  fn add_keys(edit self, _id: Text, agreement: Agreement) {
-    if agreement.is_in_force() { @name.add_unique(agreement.name_key()) }
-  }
-}
 
 pub type State {
   // By user id. Show these to others, and not email addresses.
@@ -85,114 +46,6 @@ pub type State {
 }
 
 pub State is store.Tables
-
-pub type Notes = store.Table<(Text, Text), Private<Note>>
-
-// Even a count of the notes is secret, so this is the only way to read their table, and main.stet
-// says who may call it.
-pub fn State.secret_notes(self) -> read Notes { @notes }
-
-pub fn State.add_note(edit self, key: (Text, Text), take note: Private<Note>) {
-  @notes.insert(key, note)
-}
-
-pub fn State.remove_note(edit self, key: (Text, Text)) { @notes.remove(key) }
-
-pub type Agreements = store.Table<Text, Agreement, store.InMemory, AgreementIndexes>
-
-// Only advisers may know what agreements there are, so main.stet says who may call this too.
-pub fn State.secret_agreements(self) -> read Agreements { @agreements }
-
-pub fn State.add_agreement(edit self, id: Str, take agreement: Agreement) {
-  @agreements.insert(id, agreement)
-}
-
-pub fn State.put_agreement(edit self, id: Str, take agreement: Agreement) {
-  @agreements.put(id, agreement)
-}
-
-// The ids of the films in which an agreement has ever been applied, oldest first.
-pub fn State.films_under(self, agreement_id: Str) -> List<Text> {
-  claim every i in 0..result.size {
-    every j in 0..i { result[i] != result[j] }
-  }
-
-  claim every id: Text {
-    @film(id)?.has_agreement(agreement_id) != true or result.has(id)
-  }
-
-  @films.all_with_key(it => it.agreement, agreement_id).keys()
-}
-
-// This is for the proofs in privacy.stet.
-pub fn State.replace_notes(edit self, take notes: Notes) { @notes = notes }
-
-// This is for claims. Code gets a film from access.stet.
-pub spec fn State.film(self, id: Str) -> Film? {
-  stored = try @films.row(id)
-  stored.read(private_rows.read_as(stored.owner))
-}
-
-pub spec fn State.agreement(self, id: Str) -> Agreement? { @agreements.row(id).map(it => copy it) }
-
-// What a loop over films keeps true: each is as it was, or has had one change that an adviser may
-// make.
-pub spec fn State.is_advised_since(self, before: State, now: Moment) -> Bool {
-  every id: Text {
-    match (before.films.row(id), @films.row(id)) {
-      (some(was), some(row)) => identical(row, was)
-        or (row.owner == was.owner and film_rules.adviser_may(inside(was), inside(row), now))
-      (none, none) => true
-      else => false
-    }
-  }
-}
-
-pub proof fn advises_one_more(before: State, so_far: State, after: State, id: Text, now: Moment) {
-  require so_far.is_advised_since(before, now) and after.films.differs_only_at(so_far.films, id)
-  require after.films.row(id)?.owner == before.films.row(id)?.owner
-  require before.film(id) is some(was)
-    and after.film(id) is some(film)
-    and film_rules.adviser_may(was, film, now)
-
-  claim after.is_advised_since(before, now)
-}
-
-// Every item that has an agreement has its present terms, and none has one that's withdrawn.
-pub spec fn State.is_in_step(self) -> Bool {
-  every id: Text { @is_film_in_step(id) }
-}
-
-pub spec fn State.is_film_in_step(self, id: Str) -> Bool {
-  @film(id) is not some(film) or follows_agreements(film, @agreements)
-}
-
-// An earlier release's data has no agreements either.
-pub proof fn starts_in_step(db: State) {
-  require every id: Text {
-    db.film(id) is not some(film)
-      or film.items.all(item => item.permissions.all(it => it.agreement is none))
-  }
-
-  claim db.is_in_step()
-}
-
-// No report on a screening to come relies on a deal that has ended, or on terms that it has lost.
-pub proof fn no_item_outlives_its_deal(db: State, film_id: Text, i: Int, occasion: Occasion) {
-  require db.is_in_step()
-
-  claim if db.film(film_id) is some(film)
-      and findings.check(film.items, occasion) returns found
-      and found.get(i)?.verdict is some(:covered(terms, some(name))) {
-    any id: Text {
-      db.agreement(id) is some(deal)
-        and deal.name == name
-        and deal.terms == terms
-        and deal.withdrawn_at is none
-        and deal.terms.scope.covers(occasion)
-    }
-  }
-}
 
 pub const database = saved_state.Database<State>.new()
 
@@ -388,72 +241,3 @@ pub State is saved_state.Stored {
     )
   }
 }
-
-// Whether each permission in force that's under an agreement says just what that says now.
-fn follows_agreements(film: Film, agreements: Agreements) -> Bool {
-  film.items.all(item => item.permissions.all(permission => {
-    permission.withdrawn_on is not none
-      or permission.agreement is not some(tag)
-      or (agreements.get(tag.id) is some(agreement)
-        and agreement.withdrawn_at is none
-        and agreement.name == tag.name
-        and agreement.terms == permission.terms)
-  }))
-}
-
-// The desk reads everyone's films at once, so one student mustn't be able to swamp it. This leaves
-// room for a film that has reached all of its own limits.
-const max_records_per_student = 2_000
-
-// A change that adds nothing always fits, so a student who has no room can still cut and withdraw.
-fn fits_allowance(after: State, old_row: Private<Film>?, new_row: Private<Film>?) -> Bool {
-  row = new_row else return true
-  if old_row is some(was) and inside(row).record_count() <= inside(was).record_count() {
-    return true
-  }
-
-  own_films = after.films.all_with_key(it => it.student, row.owner)
-  own_films.map(it => inside(it.value()).record_count()).sum() <= max_records_per_student
-}
-
-// Tests each film that changed. One counts as empty before it's added and after it's removed.
-fn all_film_changes(
-  before: State,
-  after: State,
-  tx: saved_state.Tx,
-  rule: fn(Change) -> Bool,
-) -> Bool {
-  after.films.all_changes(before.films, (_, old_row, new_row) => match (old_row, new_row) {
-    (some(was), some(row)) => rule(change(after, tx, was.owner, inside(was), inside(row)))
-    (none, some(row)) => rule(change(after, tx, row.owner, emptied(inside(row)), inside(row)))
-    (some(was), none) => rule(change(after, tx, was.owner, inside(was), emptied(inside(was))))
-    (none, none) => true
-  })
-}
-
-fn change(
-  db: State,
-  tx: saved_state.Tx,
-  student_id: Str,
-  take before: Film,
-  take after: Film,
-) -> Change {
-  Change {
-    before,
-    after,
-    now: tx.now,
-    people: People {
-      user_id: tx.user_id,
-      user_name: db.names.get(tx.user_id) else "",
-      student_name: db.names.get(student_id) else "",
-    },
-    is_by_student: tx.user_id == student_id,
-    is_by_adviser: tx.user_id != student_id and tx.role >= Role.adviser.rank(),
-  }
-}
-
-fn inside(stored: Private<Film>) -> Film {
-  stored.read(private_rows.read_as(stored.owner)) else panic("its owner can read it")
-}
-
-fn emptied(film: Film) -> Film { Film { ..film, items: [], screenings: [] } }

@@ -1,0 +1,51 @@
+// The school's agreements, as they're saved.
+part of state
+
+pub type Agreements = store.Table<Text, Agreement, store.InMemory, AgreementIndexes>
+
+// A withdrawn agreement gives up its name.
+pub data AgreementIndexes { name: store.Index<Text> }
+
+pub AgreementIndexes is store.Indexes<Text, Agreement> {
+  fn add_keys(edit self, _id: Text, agreement: Agreement) {
+    if agreement.is_in_force() { @name.add_unique(agreement.name_key()) }
+  }
+}
+
+// Only advisers may know what agreements there are, so main.stet says who may call this too.
+pub fn State.secret_agreements(self) -> read Agreements { @agreements }
+
+pub fn State.add_agreement(edit self, id: Str, take agreement: Agreement) {
+  @agreements.insert(id, agreement)
+}
+
+pub fn State.put_agreement(edit self, id: Str, take agreement: Agreement) {
+  @agreements.put(id, agreement)
+}
+
+// The ids of the films in which an agreement has ever been applied, oldest first.
+pub fn State.films_under(self, agreement_id: Str) -> List<Text> {
+  claim every i in 0..result.size {
+    every j in 0..i { result[i] != result[j] }
+  }
+
+  claim every id: Text {
+    @film(id)?.has_agreement(agreement_id) != true or result.has(id)
+  }
+
+  @films.all_with_key(it => it.agreement, agreement_id).keys()
+}
+
+pub spec fn State.agreement(self, id: Str) -> Agreement? { @agreements.row(id).map(it => copy it) }
+
+// Whether each permission in force that's under an agreement says just what that says now.
+fn follows_agreements(film: Film, agreements: Agreements) -> Bool {
+  film.items.all(item => item.permissions.all(permission => {
+    permission.withdrawn_on is not none
+      or permission.agreement is not some(tag)
+      or (agreements.get(tag.id) is some(agreement)
+        and agreement.withdrawn_at is none
+        and agreement.name == tag.name
+        and agreement.terms == permission.terms)
+  }))
+}
