@@ -34,44 +34,33 @@ pub spec fn State.film(self, id: Str) -> Film? {
   stored.read(private_rows.read_as(stored.owner))
 }
 
-// Tests each film that changed. One counts as empty before it's added and after it's removed.
-fn all_film_changes(
-  before: State,
-  after: State,
-  tx: saved_state.Tx,
-  rule: fn(Change) -> Bool,
-) -> Bool {
-  after.films.all_changes(before.films, (_, old_row, new_row) => match (old_row, new_row) {
-    (some(was), some(row)) => rule(change(after, tx, was.owner, inside(was), inside(row)))
-    (none, some(row)) => rule(change(after, tx, row.owner, emptied(inside(row)), inside(row)))
-    (some(was), none) => rule(change(after, tx, was.owner, inside(was), emptied(inside(was))))
-    (none, none) => true
-  })
-}
-
-fn change(
-  db: State,
-  tx: saved_state.Tx,
-  student_id: Str,
-  take before: Film,
-  take after: Film,
-) -> Change {
-  Change {
-    before,
-    after,
-    now: tx.now,
-    people: People {
-      user_id: tx.user_id,
-      user_name: db.names.get(tx.user_id) else "",
-      student_name: db.names.get(student_id) else "",
-    },
-    is_by_student: tx.user_id == student_id,
-    is_by_adviser: tx.user_id != student_id and tx.role >= Role.adviser.rank(),
-  }
-}
-
 fn inside(stored: Private<Film>) -> Film {
   stored.read(private_rows.read_as(stored.owner)) else panic("its owner can read it")
 }
 
-fn emptied(film: Film) -> Film { Film { ..film, items: [], screenings: [] } }
+fn keep_history_rules(before: State, after: State, edit tx: saved_state.Tx) {
+  history_is_fixed = after.history.all_old_rows(before.history, _ => false)
+  kept_history_is_fixed = tx.keeps_rule("a film's history is never rewritten", history_is_fixed)
+  proved require kept_history_is_fixed
+}
+
+fn keep_owner_rules(before: State, after: State, edit tx: saved_state.Tx) {
+  State { films, .. } = after
+  is_adviser = tx.role >= Role.adviser.rank()
+
+  in_own_name = films.all_new_values(before.films, row => row.owner, id => id == tx.user_id)
+  kept_in_own_name = tx.keeps_rule("nobody puts a film in someone else's name", in_own_name)
+  proved require kept_in_own_name
+
+  only_own_films = films.all_old_rows(before.films, row => row.owner == tx.user_id or is_adviser)
+  kept_only_own_films = tx.keeps_rule("a student changes only their own films", only_own_films)
+  proved require kept_only_own_films
+
+  same_student = films.all_changes(before.films, (_, old_row, new_row) => {
+    old_row is not some(was) or was.owner == (new_row?.owner else tx.user_id)
+  })
+
+  kept_same_student =
+    tx.keeps_rule("a film stays with its student, and nobody else deletes it", same_student)
+  proved require kept_same_student
+}
