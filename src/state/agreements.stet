@@ -72,9 +72,9 @@ fn keep_agreement_rules(before: State, after: State, edit tx: saved_state.Tx) {
     })
 
   tx.guard_rule("every item that has an agreement has its present terms", in_step)
-  if not tx.skips_proof {
-    proved require if before.is_in_step() { after.is_in_step() }
-  }
+
+  // The proof goes from one change to the next, and `starts_in_step` begins it.
+  proved require if before.is_in_step() { after.is_in_step() }
 }
 
 // Whether each permission in force that's under an agreement says just what that says now.
