@@ -6,7 +6,9 @@ part state/notes
 part state/agreements
 part state/agreement_proofs
 part state/allowance
+part state/held_mail
 
+import json { Json }
 import system
 import time { Date }
 import server/members
@@ -42,8 +44,8 @@ pub type State {
   // By id.
   agreements: Agreements = store.Table(),
 
-  // The news that's waiting for a disabled student. By student, film, screening and its revision.
-  pub held_mail: store.Table<(Text, Text, Int, Int), Status> = store.Table(),
+  // The news that's waiting for a disabled student.
+  held_mail: HeldMail = store.Table(),
 }
 
 pub State is store.Tables

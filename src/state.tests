@@ -119,7 +119,7 @@ test "a note leaves no trace in another table" {
       db.history.put(("1", 1), listing(text: "Wrote a note.")),
       db.films.put("1", Private("ann", Film { ..low_tide(), list_revision: 1 })),
       db.names.put("rita", "Rita (1 note)"),
-      db.held_mail.put(("ann", "1", 0, 0), :cleared),
+      db.hold_mail(Notice { student_id: "ann", film_id: "1", number: 0, status: :cleared }),
       db.agreements.put("tern", Agreement { ..tern(), revision: 1 }),
     )
   }).contains("no trace")

@@ -1,22 +1,15 @@
 // Mails a student when one of their screenings is cleared, declined or reopened. Without this, they
 // might show a film on the strength of a clearance that has since been taken back.
 import error
-import json { Json }
 import smtp
 import server/backend { Tx }
 import server/jobs
 import server/mail
-import ../share/status { Status }
 import ./access { OpenFilm }
 import ./mail_settings { Mailer }
 import ./model/screening { Screening }
 import ./roles { Role }
-import ./state { database, State }
-
-// `revision` is the screening's.
-data Notice { student_id: Text, film_id: Text, number: Int, status: Status, revision: Int = 0 }
-
-Notice is Json { is_saved = true }
+import ./state { database, Notice, State }
 
 data Notices {}
 
@@ -36,11 +29,7 @@ pub fn queue(edit tx: Tx, open: OpenFilm, number: Int) {
 
 // Call this in the change that enables someone.
 pub fn release_held(edit db: State, edit tx: Tx, student_id: Str) {
-  for (key, status) in db.held_mail.all().under(student_id).to_list() {
-    (_, film_id, number, revision) = key
-    Notices {}.add(edit tx, student_id, Notice { student_id, film_id, number, status, revision })
-    db.held_mail.remove(key)
-  }
+  for notice in db.take_held_mail(student_id) { Notices {}.add(edit tx, student_id, notice) }
 }
 
 // Runs until the server stops. `account_mail.send_links` logs what's wrong with the settings.
@@ -63,9 +52,10 @@ type Outcome = sent | out_of_date | student_disabled
 // A student who was disabled at the try may have been enabled since, too soon to release this.
 fn finish(edit db: State, edit tx: Tx, notice: Notice, outcome: Outcome) {
   if outcome is not :student_disabled { return }
-  Notice { student_id, film_id, number, status, revision } = notice
-  db.held_mail.put((student_id, film_id, number, revision), status)
-  if not access.is_disabled(tx.members, student_id) { release_held(edit db, edit tx, student_id) }
+  db.hold_mail(notice)
+  if not access.is_disabled(tx.members, notice.student_id) {
+    release_held(edit db, edit tx, notice.student_id)
+  }
 }
 
 fn send(mailer: Mailer, site_url: Href, notice: Notice) -> Outcome {

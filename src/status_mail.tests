@@ -2,6 +2,7 @@ import calls { Seen }
 import tasks
 import server/scenarios { checkpoint, kill, set_peer, start, wait }
 import ./decisions
+import ../share/status { Status }
 import ./helpers/accounts { disable, enable, id_of, set_disabled, signed_in }
 import ./helpers/agreement_calls { amend }
 import ./helpers/casts { School, ready_to_clear, settled }
