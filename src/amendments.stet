@@ -4,6 +4,7 @@ import calls
 import server/backend { Now, Tx, User }
 import ../share/coverage { Occasion }
 import ../share/details { Terms }
+import ../share/status { Status }
 import ./access { OpenFilm }
 import ./account
 import ./agreements { ShownAgreement }
@@ -11,6 +12,7 @@ import ./filing
 import ./model/agreement { Agreement, Amendment }
 import ./model/film_rules
 import ./model/item { AgreementTag }
+import ./model/room
 import ./state { State }
 
 pub data ScreeningId { film_id: Text, number: Int }
@@ -55,16 +57,15 @@ export query preview(
 
   Preview {
     agreement: ShownAgreement(id, saved, now),
-    reopenings: reopenings(db, user.id, user.role, id, saved, amendment, now),
+    reopenings: rehearse_or_refuse(db, user.id, user.role, id, saved, amendment, now),
     amendment,
   }
 }
 
-// A withdrawal rewrites all of an agreement's films in one request, so they have to fit in that.
-const max_bytes_in_all = 500_000_000
-
-// This makes the change itself, on a copy of each film, so it can't differ from the real one.
-fn reopenings(
+// Makes the change on a copy of each film, so that what's foretold can't differ from the real one.
+// It refuses an adviser whose own film has the agreement, and a correction that has no room.
+// Otherwise it returns the clearances that would be reopened, soonest first.
+fn rehearse_or_refuse(
   db: State,
   user_id: Str,
   rank: Int,
@@ -73,32 +74,41 @@ fn reopenings(
   amendment: Amendment,
   now: Moment,
 ) -> List<Reopening> {
+  changes_nothing = saved.is_unchanged_by(amendment)
   var found = List<Reopening>(), bytes = 0
   for film_id in db.films_under(id) {
+    // Each film is opened even if nothing changes, since that's what refuses the adviser's own.
     var open = access.film_to_amend(db, user_id, rank, film_id, id) else continue
-    if saved.is_unchanged_by(amendment) { continue }
+    if changes_nothing { continue }
+
     statuses = open.film.screenings.map(it => it.status)
     open.film.amend_agreement(AgreementTag { id, name: saved.name }, amendment, now)
-    bytes += item.permission_bytes(open.film.items)
-    if amendment is :correct(_) and bytes > max_bytes_in_all {
-      fail calls.invalid(
-        "This agreement's films have no room to keep any more earlier terms, so nothing was corrected. Withdraw it, and record another."
-      )
+    if amendment is :correct(_) {
+      bytes += room.permission_bytes(open.film.items)
+      room.check_agreement(bytes)
     }
 
-    for number, screening in open.film.screenings {
-      if screening.status == statuses[number] { continue }
-      found.push(Reopening {
-        id: ScreeningId { film_id, number },
-        film_title: open.film.details.title,
-        student: account.name_of(db, open.student_id),
-        event: screening.request.event,
-        occasion: screening.request.occasion,
-      })
-    }
+    found.append(reopenings(db, open, statuses))
   }
 
   found.sorted_by(it => it.occasion.first_day)
+}
+
+// `statuses` are those that the film's screenings had before it was amended.
+fn reopenings(db: State, amended: OpenFilm, statuses: [Status]) -> List<Reopening> {
+  var found = List<Reopening>()
+  for number, screening in amended.film.screenings {
+    if screening.status == statuses[number] { continue }
+    found.push(Reopening {
+      id: ScreeningId { film_id: amended.id, number },
+      film_title: amended.film.details.title,
+      student: account.name_of(db, amended.student_id),
+      event: screening.request.event,
+      occasion: screening.request.occasion,
+    })
+  }
+
+  found
 }
 
 // `revision` and `shown` are from the preview. It's one change, so it reaches every film or none.
@@ -116,7 +126,9 @@ export mutation confirm(
   }
 
   saved = agreements.as_seen(db, tx, id, revision)
-  current = reopenings(db, tx.user_id, tx.role, id, saved, amendment, tx.now)
+
+  // The films may have changed since the preview, so this asks again whether there's room, too.
+  current = rehearse_or_refuse(db, tx.user_id, tx.role, id, saved, amendment, tx.now)
   if Set.of(current.map(it => copy it.id)) != Set.of(shown) {
     fail agreements.out_of_date(
       "The screenings that this would reopen have changed since you saw them."

@@ -200,7 +200,7 @@ test "an adviser can't change an agreement while it's on their own film" {
     (school, admin) = (both_cleared(), signed_in("admin"))
     School { ann, bo, rita, tide, kiln, tern, .. } = school
     give_role(admin, "bo", :adviser)
-    for amendment in [ending(""), :withdraw] {
+    for amendment in [ending(""), :correct(tern_terms()), :withdraw] {
       expect previewed(bo, tern, amendment) fails e and e.message.contains("another adviser has to")
       expect bo.send(confirming(previewed(rita, tern, amendment))) fails e and e.kind is :forbidden
     }

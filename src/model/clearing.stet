@@ -123,10 +123,10 @@ fn reason_to_reopen(was: [Item], items: [Item], occasion: Occasion, cause: Str) 
 const room_for_titles = 2_000
 
 fn joined_to_fit(titles: [Text]) -> Text {
-  var room = room_for_titles, count = 0
+  var left = room_for_titles, count = 0
   for title in titles {
-    room -= title.char_count() + " or ".size
-    if room < 0 { break }
+    left -= title.char_count() + " or ".size
+    if left < 0 { break }
     count += 1
   }
 

@@ -14,6 +14,7 @@ import ./calendar { today }
 import ./film_rules
 import ./findings { Finding }
 import ./item { AgreementTag, EarlierDetails, Item, Permission }
+import ./room
 import ./screening { Decision, Screening }
 
 // Nothing is ever taken out of a film's lists, so a position in one serves as an id.

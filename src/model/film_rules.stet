@@ -5,6 +5,7 @@ import ../../share/coverage { Occasion }
 import ./calendar { Stamp, today }
 import ./film { Film }
 import ./item { EarlierDetails, EarlierTerms, Item, Permission }
+import ./room
 import ./screening { Screening }
 
 // `is_by_adviser` is false on an adviser's own film.
@@ -198,7 +199,7 @@ pub fn keeps_permission(was: Permission, permission: Permission, now: Moment) ->
 // A correction keeps the earlier terms, so it needs room. Any other change always fits, so that a
 // film which is full can still be licensed afresh.
 pub fn Change.corrects_within_room(self) -> Bool {
-  not @corrects_terms() or item.permission_bytes(@after.items) <= item.max_permission_bytes
+  not @corrects_terms() or room.permission_bytes(@after.items) <= room.max_bytes_in_film
 }
 
 fn Change.corrects_terms(self) -> Bool {

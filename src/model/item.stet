@@ -60,24 +60,6 @@ pub fn Permission.amended(self, amendment: Amendment, now: Moment) -> Permission
   changed
 }
 
-// A film's row can't be over 64 MiB. Its items and screenings can take 19 MB of that, and this
-// leaves room after the last correction to license every item afresh.
-pub const max_permission_bytes = 32_000_000
-
-// About how much room the items' permissions take, with all of their earlier terms.
-pub fn permission_bytes(items: [Item]) -> Int {
-  items.sum(item => item.permissions.sum(permission => {
-    bytes_of(permission.terms)
-      + (permission.agreement?.name.size else 0)
-      + permission.earlier.sum(it => bytes_of(it.terms))
-  }))
-}
-
-// The 300 is for the dates and the kinds, and what it costs to keep terms at all.
-fn bytes_of(terms: Terms) -> Int {
-  300 + terms.grantor.size + terms.conditions.size + 4 * terms.scope.territories.size
-}
-
 // A screening is judged on the items in the film, and on those that were cut after they had played.
 pub fn Item.counts_for(self, occasion: Occasion) -> Bool {
   @cut_on is not some(cut) or @played_before(cut.day_in(occasion.territory), occasion)

@@ -130,7 +130,7 @@ pub fn Film.correct_permission(
 
   changed.permissions[number] = permission.amended(:correct(terms), now)
   @put_item(item_number, changed, now)
-  @check_room("Withdraw the permission, and record another.")
+  room.check_film(@details.title, @items, "Withdraw the permission, and record another.")
 }
 
 pub fn Film.withdraw_permission(edit self, item_number: Int, number: Int, now: Moment) {
@@ -168,16 +168,8 @@ pub fn Film.amend_agreement(edit self, agreement: AgreementTag, amendment: Amend
   )
 
   if amendment is :correct(_) {
-    @check_room("Take the agreement off that film's items, or withdraw it and record another.")
-  }
-}
-
-// Call this after a correction. If it fails, the film mustn't be saved.
-fn Film.check_room(self, advice: Str) {
-  if item.permission_bytes(@items) > item.max_permission_bytes {
-    fail calls.invalid(
-      "“{@details.title}” has no room to keep any more earlier terms, so nothing was corrected. {advice}"
-    )
+    advice = "Take the agreement off that film's items, or withdraw it and record another."
+    room.check_film(@details.title, @items, advice)
   }
 }
 
