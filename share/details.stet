@@ -21,15 +21,19 @@ pub data ItemDetails {
 // What a permission says. The student sees all of it, so a fee belongs in the adviser's notes.
 pub data Terms { grantor: Name, scope: Scope, conditions: Remark = "" }
 
-// The order in which countries and kinds were chosen means nothing.
 pub fn Terms.says_same(self, other: Terms) -> Bool {
   (own, theirs) = (@scope, other.scope)
   Terms {
     ..self,
     scope: Scope { ..own, territories: theirs.territories, showings: theirs.showings },
   } == other
-    and Set.of(own.territories) == Set.of(theirs.territories)
-    and Set.of(own.showings) == Set.of(theirs.showings)
+    and has_same_choices(own.territories, theirs.territories)
+    and has_same_choices(own.showings, theirs.showings)
+}
+
+// The order in which countries and kinds were chosen means nothing.
+pub fn has_same_choices<T: Equal>(a: [T], b: [T]) -> Bool {
+  a.all(it => b.has(it)) and b.all(it => a.has(it))
 }
 
 pub data Request { event: Name, occasion: Occasion, message: Remark = "" }

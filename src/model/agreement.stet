@@ -2,7 +2,7 @@
 // on it.
 import unicode
 import ../../share/coverage { Scope }
-import ../../share/details { Terms }
+import ../../share/details { Terms, has_same_choices }
 import ../../share/text_limits { Name }
 import ./calendar { today }
 
@@ -50,11 +50,6 @@ pub fn merged(present: Terms, seen: Terms, typed: Terms) -> Terms? {
       typed.conditions
     },
   }
-}
-
-// The order in which countries and kinds were chosen means nothing.
-fn has_same_choices<T: Equal>(a: [T], b: [T]) -> Bool {
-  a.all(it => b.has(it)) and b.all(it => a.has(it))
 }
 
 // A field that the adviser left alone stays as it stands, and one that they changed is theirs.
