@@ -59,6 +59,9 @@ test "losing a permission reopens just the clearances that nothing else covers" 
     expect statuses(ann, film) == [:reopened, :reopened, :cleared]
     cut(ann, film)
     expect statuses(ann, film) == [:reopened, :reopened, :cleared]
+    for number in [0, 1] {
+      expect report(ann, film, number).remark == "No permission covers “Blue Hour” for it any more."
+    }
   })
 }
 

@@ -1,4 +1,5 @@
-// Changes to a film's list: its items, and their permissions.
+// Changes to a film's list, which is its items and their permissions, and the clearances that
+// those reopen.
 part of film
 
 // Returns an item that's still in the film.
@@ -28,7 +29,7 @@ pub fn Film.add_item(edit self, details: ItemDetails, now: Moment) {
 
   var items = @items
   items.push(Item { details, listed_on: :at(now) })
-  @revise_list(items, "“{details.title}” was added to the film.", now)
+  @revise_list(items, :new_item(details.title), now)
 }
 
 pub fn Film.edit_item(edit self, number: Int, details: ItemDetails, now: Moment) {
@@ -58,7 +59,8 @@ pub fn Film.edit_item(edit self, number: Int, details: ItemDetails, now: Moment)
     changed.earlier.push(EarlierDetails { details: saved.details, edited_on: :at(now) })
   }
 
-  @put_item(number, changed, now)
+  // It has no permission, so it already fell short.
+  @put_item(number, changed, :no_new_gap, now)
 }
 
 // A run that's under way is judged on what it has played, so that can't become another work.
@@ -78,7 +80,7 @@ fn Film.is_shown_in_past(self, shown: Item, now: Moment) -> Bool {
 pub fn Film.cut_item(edit self, number: Int, now: Moment) {
   claim if succeeds { film_rules.student_may(old self, self, now) }
 
-  @put_item(number, Item { ..@item(number), cut_on: :at(now) }, now)
+  @put_item(number, Item { ..@item(number), cut_on: :at(now) }, :no_new_gap, now)
 }
 
 pub fn Film.record_permission(edit self, item_number: Int, terms: Terms, now: Moment) {
@@ -86,7 +88,7 @@ pub fn Film.record_permission(edit self, item_number: Int, terms: Terms, now: Mo
 
   var changed = @item_to_license(item_number, now)
   changed.permissions.push(Permission { terms, recorded_on: :at(now) })
-  @put_item(item_number, changed, now)
+  @put_item(item_number, changed, :no_new_gap, now)
 }
 
 // Returns the items that didn't have it already. If there are none, nothing changes.
@@ -107,9 +109,7 @@ pub fn Film.apply_agreement(
     reached.push(listed.details)
   }
 
-  // One more permission never makes a gap, so this has no cause to give.
-  if not reached.is_empty() { @revise_list(items, "", now) }
-
+  if not reached.is_empty() { @revise_list(items, :no_new_gap, now) }
   reached
 }
 
@@ -129,7 +129,7 @@ pub fn Film.correct_permission(
   }
 
   changed.permissions[number] = permission.amended(:correct(terms), now)
-  @put_item(item_number, changed, now)
+  @put_item(item_number, changed, :lost_permission(changed.details.title), now)
   room.check_film(@details.title, @items, "Withdraw the permission, and record another.")
 }
 
@@ -139,7 +139,7 @@ pub fn Film.withdraw_permission(edit self, item_number: Int, number: Int, now: M
   var changed = @item_to_license(item_number, now)
   permission = changed.permission(number)
   changed.permissions[number] = permission.amended(:withdraw, now)
-  @put_item(item_number, changed, now)
+  @put_item(item_number, changed, :lost_permission(changed.details.title), now)
 }
 
 // Reaches every item that has the agreement, even one that's cut.
@@ -160,13 +160,7 @@ pub fn Film.amend_agreement(edit self, agreement: AgreementTag, amendment: Amend
     }),
   })
 
-  how = if amendment is :withdraw { "withdrawn" } else { "corrected" }
-  @revise_list(
-    items,
-    "The agreement “{agreement.name}” was {how}, and an item now falls short.",
-    now,
-  )
-
+  @revise_list(items, :amended_agreement(agreement.name, amendment), now)
   if amendment is :correct(_) {
     advice = "Take the agreement off that film's items, or withdraw it and record another."
     room.check_film(@details.title, @items, advice)
@@ -182,8 +176,103 @@ spec fn is_amended(was: Permission, permission: Permission, id: Str, amendment: 
   }
 }
 
-fn Film.put_item(edit self, number: Int, changed: Item, now: Moment) {
+// ## After each change
+
+// How a change to the list can leave a screening with a gap that it didn't have.
+type Cause =
+  | no_new_gap
+  | new_item(title: Text)
+  | lost_permission(title: Text)
+  | amended_agreement(name: Text, amendment: Amendment)
+
+fn Cause.sentence(self) -> Text? {
+  match self {
+    :no_new_gap => none
+    :new_item(title) => "“{title}” was added to the film."
+    :lost_permission(title) => "No permission covers “{title}” for it any more."
+    :amended_agreement(name, amendment) => {
+      how = if amendment is :withdraw { "withdrawn" } else { "corrected" }
+      "The agreement “{name}” was {how}, and an item now falls short."
+    }
+  }
+}
+
+fn Film.put_item(edit self, number: Int, changed: Item, cause: Cause, now: Moment) {
   var items = @items
   items[number] = changed
-  @revise_list(items, "No permission covers “{changed.details.title}” for it any more.", now)
+  @revise_list(items, cause, now)
+}
+
+// Every change to the list ends with this. It puts the screens that show the list out of date, and
+// reopens each clearance to come that the list no longer supports. A new item has no permission, so
+// adding one reopens them all.
+fn Film.revise_list(edit self, take items: List<Item>, cause: Cause, now: Moment) {
+  claim identical(@items, old items) and identical(@details, old @details)
+  claim @list_revision == old @list_revision + 1 and @screenings.size == old @screenings.size
+  claim every i in 0..@screenings.size {
+    was = old @screenings[i]
+    if was.status is :cleared
+        and not film_rules.has_ended(was.request.occasion, now)
+        and not film_rules.is_licensed(@items, was.request.occasion) {
+      @screenings[i].status is :reopened and identical(@screenings[i].request, was.request)
+    } else {
+      identical(@screenings[i], was)
+    }
+  }
+
+  @screenings = @screenings.map(screening => rechecked(screening, @items, items, cause, now))
+  @items = items
+  @list_revision += 1
+}
+
+fn rechecked(
+  screening: Screening,
+  was: [Item],
+  items: [Item],
+  cause: Cause,
+  now: Moment,
+) -> Screening {
+  occasion = screening.request.occasion
+  is_in_use = screening.status is :cleared and not screening.is_over(now)
+  if not is_in_use or covers(items, occasion) { return screening }
+  screening.moved(:reopened, now, remark: reason_to_reopen(was, items, occasion, cause))
+}
+
+// The cause accounts for the gaps that are new, and any others are named. A wrong clock or an
+// earlier release can leave a clearance beside one of those, until the next change finds it.
+fn reason_to_reopen(was: [Item], items: [Item], occasion: Occasion, cause: Cause) -> Text {
+  var is_to_blame = false, other_gaps = List<Text>()
+  for number, listed in items {
+    if not listed.falls_short(occasion) { continue }
+    is_new = was.get(number)?.falls_short(occasion) != true
+    if is_new and cause is not :no_new_gap {
+      is_to_blame = true
+    } else {
+      other_gaps.push("“{listed.details.title}”")
+    }
+  }
+
+  var sentences = List<Text>()
+  if is_to_blame and cause.sentence() is some(sentence) { sentences.push(sentence) }
+  if not other_gaps.is_empty() {
+    sentences.push("No permission covers {joined_to_fit(other_gaps)} for it.")
+  }
+
+  sentences.join(" ")
+}
+
+// Each of a film's screenings keeps its reason, so that can't be much longer than an adviser's
+// message. The report has the rest.
+const room_for_titles = 2_000
+
+fn joined_to_fit(titles: [Text]) -> Text {
+  var left = room_for_titles, count = 0
+  for title in titles {
+    left -= title.char_count() + " or ".size
+    if left < 0 { break }
+    count += 1
+  }
+
+  named = titles[..count].join(" or ")
+  if count == titles.size { named } else { "{named} or {titles.size - count} more" }
 }
