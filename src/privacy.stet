@@ -7,6 +7,7 @@ import server/members { Members }
 import ../share/coverage { Occasion }
 import ../share/details { Terms }
 import ../share/text_limits { NoteText }
+import ../share/verdicts { Finding }
 import ./account
 import ./agreements { AgreementPage, Candidates, ShownAgreement }
 import ./amendments { Preview }
@@ -15,7 +16,6 @@ import ./films { FilmPage, FilmSummary, OwnFilm }
 import ./history { HistoryPage }
 import ./items { ListedItem }
 import ./model/agreement { Amendment }
-import ./model/findings { Finding }
 import ./notes { Notebook, Subject }
 import ./reach { Reach }
 import ./roles { Role }

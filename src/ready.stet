@@ -1,6 +1,7 @@
 // Clearing every request that's ready in one go.
 import server/backend { Staff, Tx }
 import ../share/text_limits { Remark }
+import ../share/verdicts { gap_titles }
 import ./access { OpenFilm }
 import ./decisions
 import ./model/film_rules { People }
@@ -126,11 +127,11 @@ fn reason_to_leave(db: State, tx: Tx, open: OpenFilm, seen: Review) -> Text? {
   if screening.is_over(tx.now) { return "Its dates have passed." }
   if access.is_disabled(tx.members, open.student_id) { return "Its student has been disabled." }
   if not open.film.is_ready(screening, tx.now) {
-    gaps = open.film.findings_for(screening, tx.now).filter(it => it.verdict is :gap(_))
+    gaps = gap_titles(open.film.findings_for(screening, tx.now))
     return match gaps {
       [] => "It has no items to judge, so it needs a closer look."
-      [only] => "It now has a gap: “{only.details.title}”."
-      [first, ..] => "It now has {gaps.size} gaps, starting with “{first.details.title}”."
+      [only] => "It now has a gap: “{only}”."
+      [first, ..] => "It now has {gaps.size} gaps, starting with “{first}”."
     }
   }
 

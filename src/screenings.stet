@@ -5,13 +5,14 @@ import server/backend { Now, Tx, User }
 import ../share/coverage { Occasion }
 import ../share/details { Request }
 import ../share/status { Status }
+import ../share/verdicts { Finding, gap_count }
 import ./access { OpenFilm, Side }
 import ./account
 import ./filing
 import ./items { ListedItem }
 import ./model/calendar { today }
 import ./model/film { Film }
-import ./model/findings { Finding }
+import ./model/findings
 import ./model/item
 import ./state { State }
 
@@ -124,7 +125,7 @@ pub fn summaries(open: OpenFilm, now: Moment) -> List<ScreeningSummary> {
       status: screening.status,
       is_over: screening.is_over(now),
       cleared_through: screening.cleared_through(now),
-      gap_count: open.film.findings_for(screening, now).count(it => it.verdict is :gap(_)),
+      gap_count: gap_count(open.film.findings_for(screening, now)),
     })
   }
 

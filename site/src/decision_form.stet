@@ -2,9 +2,9 @@
 // it, so that an adviser who's told that the list has changed can see how.
 import calls
 import ../../share/text_limits { Remark }
+import ../../share/verdicts { gap_count }
 import ../../src/decisions
 import ../../src/screenings { ScreeningReport }
-import ./findings_list { gap_count }
 import ./layout { LongField }
 
 type Choice = clear | decline

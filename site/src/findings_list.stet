@@ -3,18 +3,16 @@ import icons { Icon }
 import locale
 import ../../share/coverage { Occasion, Scope, Shortfall }
 import ../../share/details { Terms }
-import ../../src/model/findings { Finding, Miss }
+import ../../share/verdicts { Finding, Miss, gap_count }
 import ./item_list { ItemHeading }
 import ./permission_row { Conditions }
 import ./wording
-
-pub fn gap_count(findings: [Finding]) -> Int { findings.count(it => it.verdict is :gap(_)) }
 
 // `actions` draws what can be done about an item.
 pub view FindingsList(findings: List<Finding>, occasion: Occasion, actions: view(Finding)) {
   <Tally gaps={gap_count(findings)} total={findings.size}/>
   for finding in findings.sorted_by(it => it.verdict is :covered(_, _)) {
-    <article class="card item" class.gap={finding.verdict is :gap(_)}>
+    <article class="card item" class.gap={finding.is_gap()}>
       <ItemHeading details={finding.details}>
         if finding.is_cut { <span class="badge">"Cut"</span> }
         match finding.verdict {

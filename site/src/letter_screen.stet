@@ -2,7 +2,7 @@
 import icons { Icon }
 import locale
 import ../../share/details { ItemDetails, Terms }
-import ../../src/model/findings { Finding }
+import ../../share/verdicts { Finding }
 import ../../src/screenings { ScreeningReport }
 import ./layout { BackLink, Shell }
 import ./permission_row { Conditions, ScopeFacts }

@@ -3,9 +3,9 @@ import calls
 import icons { Icon }
 import widgets/dialog
 import widgets/relative_time { RelativeTime }
+import ../../share/verdicts { Finding }
 import ../../src/access { Side }
 import ../../src/items { ListedItem, ShownItem }
-import ../../src/model/findings { Finding }
 import ../../src/screenings { ScreeningReport }
 import ./decision_form { DecisionForm }
 import ./findings_list { FindingsList }
@@ -33,7 +33,7 @@ view ScreeningScreen(id: Text, number: Int) at "/films/{id}/screenings/{number}"
         view actions(finding) {
           if @report.cut_items.first_where(it => it.item.number == finding.number) is some(cut) {
             <CutPermissions listed={cut}/>
-          } else if finding.verdict is :gap(_) and not @report.is_over {
+          } else if finding.is_gap() and not @report.is_over {
             <Remedy film_id={id} side={@report.side} gap={finding}/>
           }
         }

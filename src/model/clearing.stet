@@ -49,8 +49,8 @@ fn Film.to_decide(self, number: Int, outcome: Status, now: Moment) -> Screening 
 }
 
 fn Film.name_gaps(self, screening: Screening) -> Text {
-  gaps = findings.check(@items, screening.request.occasion).filter(it => it.verdict is :gap(_))
-  gaps.map(gap => Text("“{gap.details.title}”")).join(" or ")
+  titles = gap_titles(findings.check(@items, screening.request.occasion))
+  titles.map(title => Text("“{title}”")).join(" or ")
 }
 
 fn covers(items: [Item], occasion: Occasion) -> Bool {

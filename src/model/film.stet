@@ -9,10 +9,11 @@ import unicode
 import ../../share/coverage { Occasion }
 import ../../share/details { FilmDetails, ItemDetails, Request, Terms }
 import ../../share/status { Status }
+import ../../share/verdicts { Finding, gap_titles }
 import ./agreement { Amendment }
 import ./calendar { today }
 import ./film_rules
-import ./findings { Finding }
+import ./findings
 import ./item { AgreementTag, EarlierDetails, Item, Permission }
 import ./room
 import ./screening { Decision, Screening }

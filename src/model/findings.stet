@@ -1,16 +1,8 @@
 // Lays a screening against each of a film's items, and says what falls short.
-import ../../share/coverage { Occasion, Shortfall }
-import ../../share/details { ItemDetails, Terms }
+import ../../share/coverage { Occasion }
+import ../../share/verdicts { Finding, Miss, Verdict }
 import ./film_rules
 import ./item { Item, Permission }
-
-// A permission that doesn't cover the screening, and why not. `under` is its agreement's name.
-pub data Miss { terms: Terms, under: Text?, shortfalls: List<Shortfall> }
-
-// A gap has each of the item's permissions that's in force, so it's empty if there are none.
-pub type Verdict = covered(terms: Terms, under: Text?) | gap(List<Miss>)
-
-pub data Finding { key number: Int, details: ItemDetails, is_cut: Bool, verdict: Verdict }
 
 // Gives a finding for each item that counts for the occasion.
 pub fn check(items: [Item], occasion: Occasion) -> List<Finding> {

@@ -1,4 +1,4 @@
-import ../../share/coverage { Scope }
+import ../../share/coverage { Scope, Shortfall }
 import ../helpers/samples { day, festival, scope, song }
 
 // Returns how each permission falls short of a French festival, or none if the item is covered.
