@@ -1,5 +1,5 @@
 // Who may see and do what. Queries and mutations get their rows from these functions, and don't
-// test the user themselves.
+// test the user themselves. The claims spell out the ranks, so that they also check `is_adviser`.
 import calls
 import time { Date }
 import server/backend { Tx, User }
@@ -21,7 +21,7 @@ fn side_of(user_id: Str, rank: Int, student_id: Str) -> Side? {
   claim (result == some(:adviser)) == (user_id != student_id and rank >= Role.adviser.rank())
 
   if user_id == student_id { return :student }
-  if rank >= Role.adviser.rank() { :adviser } else { none }
+  if roles.is_adviser(rank) { :adviser } else { none }
 }
 
 // A film, as opened by someone who may see it.
@@ -55,35 +55,46 @@ table only_for(side: Side) -> Str {
   :adviser => "Only a rights adviser can do that, and not on their own film."
 }
 
-// An adviser sees every film, and a student sees their own. The newest comes first. They're
-// opened one at a time, since even one student's could be too much for one request.
+// An adviser sees every film, and a student sees their own. The newest comes first.
 pub fn map_films<T: Owned>(db: State, user: User, summarize: fn(OpenFilm) -> T) -> List<T> {
-  if user.role < Role.adviser.rank() { return map_own_films(db, user, summarize) }
-  db.films.all().reversed().keys().filter_map(id => {
-    read_film(db, user.id, user.role, id).map(open => summarize(open))
-  })
+  if not roles.is_adviser(user.role) { return map_own_films(db, user, summarize) }
+  open_each(db, user, db.films.all().reversed().keys(), summarize)
 }
 
 pub fn map_own_films<T: Owned>(db: State, user: User, summarize: fn(OpenFilm) -> T) -> List<T> {
-  db.films.all_with_key(it => it.student, user.id).reversed().keys().filter_map(id => {
-    read_film(db, user.id, user.role, id).map(open => summarize(open))
-  })
+  open_each(db, user, db.films.all_with_key(it => it.student, user.id).reversed().keys(), summarize)
 }
 
-// The ids of other people's films that have a screening on `today` or later, apart from disabled
-// students'. It's none for a student. Open them one at a time, since all could be too much at once.
+// They're opened one at a time, since even one student's could be too much for one request.
+fn open_each<T: Owned>(
+  db: State,
+  user: User,
+  ids: [Text],
+  summarize: fn(OpenFilm) -> T,
+) -> List<T> {
+  ids.filter_map(id => read_film(db, user.id, user.role, id).map(open => summarize(open)))
+}
+
+// The ids of the advisees' films that have a screening on `today` or later. It's none for a
+// student. Open them one at a time, as `open_each` does.
 pub fn films_to_advise(db: State, accounts: Members, user: User, today: Date) -> List<Text>? {
-  if user.role < Role.adviser.rank() { return none }
-  var ids = List<Text>()
-  for row in db.films.all_by(it => it.last_day).from(today) {
-    if is_advisee(accounts, user, row.value().owner) { ids.push(row.key()) }
-  }
-
-  ids
+  if not roles.is_adviser(user.role) { return none }
+  db.films
+    .all_by(it => it.last_day)
+    .from(today)
+    .filter_map(row => advisees_film(accounts, user, row.key(), row.value().owner))
 }
 
-fn is_advisee(accounts: Members, user: User, student_id: Str) -> Bool {
-  student_id != user.id and not is_disabled(accounts, student_id)
+// The ids of all of the advisees' films, newest first.
+pub fn films_to_search(db: State, accounts: Members, user: User) -> List<Text> {
+  db.films.all()
+    .reversed()
+    .filter_map(row => advisees_film(accounts, user, row.key(), row.value().owner))
+}
+
+// Gives back the film's id if it's an advisee's. Those are everyone else who isn't disabled.
+fn advisees_film(accounts: Members, user: User, take film_id: Text, student_id: Str) -> Text? {
+  if student_id == user.id or is_disabled(accounts, student_id) { none } else { film_id }
 }
 
 pub fn is_disabled(accounts: Members, user_id: Str) -> Bool {
@@ -91,7 +102,7 @@ pub fn is_disabled(accounts: Members, user_id: Str) -> Bool {
 }
 
 pub fn check_may_add_film(user: User) {
-  if user.role >= Role.adviser.rank() { fail calls.forbidden("Only a student can add a film.") }
+  if roles.is_adviser(user.role) { fail calls.forbidden("Only a student can add a film.") }
 }
 
 // Gives a page of a film's history, newest first.
@@ -122,22 +133,12 @@ pub fn agreements(db: State, rank: Int) -> read Agreements {
 
   claim succeeds == (rank >= Role.adviser.rank())
 
-  if rank < Role.adviser.rank() { fail calls.forbidden("Only a rights adviser can do that.") }
+  if not roles.is_adviser(rank) { fail calls.forbidden("Only a rights adviser can do that.") }
   db.secret_agreements()
 }
 
 pub fn agreement(db: State, rank: Int, id: Str) -> Agreement {
   agreements(db, rank).get(id) else fail calls.not_found()
-}
-
-// The ids of other people's films, newest first, apart from disabled students'.
-pub fn films_to_search(db: State, accounts: Members, user: User) -> List<Text> {
-  var ids = List<Text>()
-  for row in db.films.all().reversed() {
-    if is_advisee(accounts, user, row.value().owner) { ids.push(row.key()) }
-  }
-
-  ids
 }
 
 // Opens a film for a change to a whole agreement. It's none if no item there has the agreement.

@@ -22,7 +22,7 @@ export mutation rename(user: User, edit db: State, change: Edit<UserName>) -> Us
   name
 }
 
-export query is_adviser(user: User) -> Bool { user.role >= Role.adviser.rank() }
+export query is_adviser(user: User) -> Bool { roles.is_adviser(user.role) }
 export query is_admin(user: User) -> Bool { user.role >= Role.admin.rank() }
 
 // The page calls this twice: the first call mails a code, and the second brings it. Without that, a

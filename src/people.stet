@@ -120,7 +120,7 @@ fn has_joined_as_admin(member: Member) -> Bool {
 fn withdraw_invitations_to_advise(staff: Staff, edit db: State, edit tx: Tx) -> List<Invitation> {
   var withdrawn = List<Invitation>()
   for member in tx.members.list().items {
-    if not member.invited or member.role < Role.adviser.rank() { continue }
+    if not member.invited or not roles.is_adviser(member.role) { continue }
     name = db.names.get(member.id) else panic("every account is saved with a name")
     withdrawn.push(Invitation { name, email: member.name, role: roles.with_rank(member.role) })
     withdraw(staff, edit db, edit tx, member.id)

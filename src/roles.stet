@@ -4,7 +4,7 @@ import calls
 
 pub type Role = student | adviser | admin
 
-// The gap is for roles that you add later, since a saved rank can't change its meaning.
+// Ranks are saved, so these numbers mustn't change.
 pub table Role.rank(self) -> Int {
   :student => 0
   :adviser => 1
@@ -14,6 +14,9 @@ pub table Role.rank(self) -> Int {
 pub fn with_rank(rank: Int) -> Role {
   Role.all.filter(role => role.rank() <= rank).max_by(role => role.rank()) else :student
 }
+
+// An admin is an adviser too.
+pub fn is_adviser(rank: Int) -> Bool { rank >= Role.adviser.rank() }
 
 pub fn check_at_least(rank: Int, least: Role) {
   if rank < least.rank() { fail calls.forbidden("You aren't allowed to do that.") }
