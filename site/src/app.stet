@@ -17,7 +17,7 @@ import ./reset_screens
 import ./screening_screen
 import ./welcome { Welcome }
 
-// The page's settings, which an ordinary app leaves as they are.
+// The page has Stet's usual settings.
 const config = site.Config {}
 
 // This takes a screen's place if there's no such address, or if a query that the screen awaits is

@@ -1,4 +1,5 @@
 // The calls that a page makes about one film. Each returns the answer, or fails as it would there.
+// Those that take a number look at the film afresh, and those that take a shown row send just that.
 import calls { Edit, Seen }
 import server/scenarios { TestClient }
 import ../../share/coverage { Occasion, Scope }
