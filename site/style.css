@@ -112,18 +112,16 @@ form > hr { margin: 0 }
 .terms h4 { font: inherit; font-weight: 600; overflow-wrap: anywhere }
 .agreement-choice { margin-block-end: 1rem }
 .search-form > button { align-self: end }
-.reopenings { margin-block: 0; max-height: 35vh; overflow-y: auto; overflow-wrap: anywhere }
 .search-form { display: grid; grid-template-columns: minmax(0, 28rem) auto; gap: 0.5rem; align-items: end; justify-content: start }
 
 /* Clearing all that are ready */
 .table-tools { justify-content: space-between }
-.requests { margin-block: 0; max-height: 40vh; overflow-y: auto; overflow-wrap: anywhere }
-.requests p { margin: 0 }
-.requests small { white-space: normal }
 
-/* Invitations that were withdrawn */
-.invitations { margin-block: 0; max-height: 40vh; overflow-y: auto; overflow-wrap: anywhere }
-.invitations small { white-space: normal }
+/* A list in a dialog. A compact one leaves room for more above it, and keeps its details to a line. */
+.dialog-list { margin-block: 0; max-height: 40vh; overflow-y: auto; overflow-wrap: anywhere }
+.dialog-list p { margin: 0 }
+.dialog-list:not(.compact) small { white-space: normal }
+.dialog-list.compact { max-height: 35vh }
 
 /* Notes look like a legal pad, so that nobody mistakes them for what the student sees. */
 .card.notes { background: var(--warning-soft) }

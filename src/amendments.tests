@@ -303,7 +303,7 @@ test "the page shows what a correction would reopen, and afresh if the agreement
     tab.click("Go back")
     tab.type("Last day, if it ends", "2027-06-11")
     tab.click("Review")
-    expect tab.texts(css(".reopenings li")) == [bos_line]
+    expect tab.texts(css(".dialog-list li")) == [bos_line]
 
     amend(school.sam, school.tern, ending("2027-11-30"))
     wait(10s)
@@ -326,13 +326,13 @@ test "the page shows what a withdrawal would reopen, and afresh if that changes"
     permit(rita, kiln, 0, scope([:japan]))
     tab = rita.open_tab("/agreements/{tern}")
     tab.click("Withdraw agreement")
-    expect tab.texts(css(".reopenings li")) == [anns_line]
+    expect tab.texts(css(".dialog-list li")) == [anns_line]
 
     withdraw_permission(sam, sam.send(Server.items.list(kiln))[0].permissions[1])
     wait(10s)
     tab.click("Withdraw it")
     expect tab.is_visible("The screenings that this would reopen have changed since you saw them.")
-    expect tab.texts(css(".reopenings li")) == [anns_line, bos_line]
+    expect tab.texts(css(".dialog-list li")) == [anns_line, bos_line]
     tab.click("Withdraw it")
     expect school.statuses() == [:reopened, :reopened]
     expect tab.texts(css(".badge")) == ["Withdrawn"]

@@ -84,7 +84,7 @@ test "a request with no items to judge is counted as neither ready nor held up" 
     expect tab.texts(css(".row-link")) == ["Stream", "Cortos", "Osaka"]
     expect tab.texts(css(".stats dd"))[..2] == ["1", "1"]
     tab.click("Clear all that are ready")
-    expect tab.texts(css(".requests li"))
+    expect tab.texts(css(".dialog-list li"))
       == ["Cortos Low Tide, by ann · Spain · Festival · Apr 5, 2027"]
   })
 }

@@ -7,6 +7,7 @@ import ../../src/agreements { ShownAgreement }
 import ../../src/amendments { Preview }
 import ../../src/model/agreement { Amendment }
 import ./layout { FormButtons, FormDialog }
+import ./list_dialogs { ConfirmButtons, DialogList }
 import ./permission_forms { TermsFields }
 import ./permission_row { TermsFacts }
 import ./wording
@@ -109,7 +110,7 @@ view PreviewDialog(preview: Preview, has_changed: Bool, on.confirm, on.close) {
         <p class="alert warning">
           "{@count.with_noun("cleared screening", "cleared screenings")} would be reopened."
         </p>
-        <ul class="list reopenings" tabindex="0" aria-label="Screenings that would be reopened">
+        <DialogList class="compact" tabindex="0" aria-label="Screenings that would be reopened">
           for it in preview.reopenings key "{it.id.film_id}/{it.id.number}" {
             <li>
               <div>
@@ -118,14 +119,13 @@ view PreviewDialog(preview: Preview, has_changed: Bool, on.confirm, on.close) {
               </div>
             </li>
           }
-        </ul>
+        </DialogList>
       }
-      <footer>
-        <button type="button" on.click={on.close()}>"Go back"</button>
-        <button class={if preview.amendment is :withdraw { "danger" } else { "primary" }}>
-          "{@verb} it"
-        </button>
-      </footer>
+      <ConfirmButtons
+        label="{@verb} it"
+        is_destructive={preview.amendment is :withdraw}
+        on.back={on.close()}
+      />
     </form>
   </FormDialog>
 }

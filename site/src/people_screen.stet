@@ -9,6 +9,7 @@ import ../../src/account
 import ../../src/people { Invitation, Person }
 import ../../src/roles { Role }
 import ./layout { Field, FormButtons, FormDialog, Shell }
+import ./list_dialogs { DialogList, ReportDialog }
 
 // A table sorts and searches by these fields.
 data Line { id: Text, name: Text, email: Text, role: Text, account: Text }
@@ -130,20 +131,18 @@ view InviteDialog(is_admin: Bool, on.close) {
 }
 
 view WithdrawnDialog(withdrawn: List<Invitation>, on.close) {
-  <FormDialog
+  <ReportDialog
     title="{withdrawn.size.with_noun("invitation was", "invitations were")} withdrawn"
+    starts_on_done={true}
     on.close={on.close()}
   >
-    <form on.submit={on.close()}>
-      <p>
-        "An admin who is disabled or demoted could get back in by an invitation to be an adviser or an admin. Send again only those that you trust."
-      </p>
-      <ul class="list invitations" aria-label="Invitations that were withdrawn">
-        for i, invitation in withdrawn key i { <WithdrawnRow invitation={invitation}/> }
-      </ul>
-      <footer><button class="primary" autofocus>"Done"</button></footer>
-    </form>
-  </FormDialog>
+    <p>
+      "An admin who is disabled or demoted could get back in by an invitation to be an adviser or an admin. Send again only those that you trust."
+    </p>
+    <DialogList aria-label="Invitations that were withdrawn">
+      for i, invitation in withdrawn key i { <WithdrawnRow invitation={invitation}/> }
+    </DialogList>
+  </ReportDialog>
 }
 
 view WithdrawnRow(invitation: Invitation) {

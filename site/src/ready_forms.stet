@@ -3,6 +3,7 @@ import ../../share/text_limits { Remark }
 import ../../src/desk { DeskEntry }
 import ../../src/ready { Outcome }
 import ./layout { FormDialog, LongField }
+import ./list_dialogs { ConfirmButtons, DialogList, ReportDialog }
 import ./wording
 
 pub view ClearAllButton(entries: List<DeskEntry>) {
@@ -36,51 +37,45 @@ view ReadyDialog(listed: List<DeskEntry>, on.confirm: Remark, on.close) {
 
   <FormDialog title="Clear all that are ready?" on.close={on.close()}>
     <form on.submit={await on.confirm(form)}>
-      <ul class="list requests" tabindex="0" aria-label="Requests that would be cleared">
+      <DialogList tabindex="0" aria-label="Requests that would be cleared">
         for i, entry in listed key i {
           <li><div>"{entry.screening.event} " <small>{facts(entry)}</small></div></li>
         }
-      </ul>
+      </DialogList>
       <LongField label="Message to every student, if any" name="value"/>
-      <footer>
-        <button type="button" on.click={on.close()}>"Go back"</button>
-        <button class="primary">"Clear {@requests}"</button>
-      </footer>
+      <ConfirmButtons label="Clear {@requests}" on.back={on.close()}/>
     </form>
   </FormDialog>
 }
 
 view OutcomeDialog(listed: List<DeskEntry>, outcome: Outcome, on.close) {
-  <FormDialog
+  <ReportDialog
     title="{outcome.cleared.with_noun("request was", "requests were")} cleared"
     on.close={on.close()}
   >
-    <form on.submit={on.close()}>
-      if outcome.left.is_empty() {
-        <p>"None was left."</p>
-      } else {
-        <p class="alert warning">
-          "{outcome.left.size.with_noun("was left as it is", "were left as they are")}."
-        </p>
-        <ul class="list requests" tabindex="0" aria-label="Requests that were left">
-          for left in outcome.left {
-            entry = listed[left.position]
-            <li>
-              <div>
-                <a href="/films/{entry.screening.film_id}/screenings/{entry.screening.number}">
-                  {entry.screening.event}
-                </a>
-                " "
-                <small>"{facts(entry)} "</small>
-                <p>{left.reason}</p>
-              </div>
-            </li>
-          }
-        </ul>
-      }
-      <footer><button class="primary">"Done"</button></footer>
-    </form>
-  </FormDialog>
+    if outcome.left.is_empty() {
+      <p>"None was left."</p>
+    } else {
+      <p class="alert warning">
+        "{outcome.left.size.with_noun("was left as it is", "were left as they are")}."
+      </p>
+      <DialogList tabindex="0" aria-label="Requests that were left">
+        for left in outcome.left {
+          entry = listed[left.position]
+          <li>
+            <div>
+              <a href="/films/{entry.screening.film_id}/screenings/{entry.screening.number}">
+                {entry.screening.event}
+              </a>
+              " "
+              <small>"{facts(entry)} "</small>
+              <p>{left.reason}</p>
+            </div>
+          </li>
+        }
+      </DialogList>
+    }
+  </ReportDialog>
 }
 
 fn facts(entry: DeskEntry) -> Text {
