@@ -3,7 +3,7 @@ import widgets/toasts
 import ../../src/agreements { ShownAgreement }
 import ../../src/items { ShownItem }
 import ./layout { FormButtons }
-import ./permission_row { TermsFacts }
+import ./terms_facts { TermsFacts }
 
 // `children` are drawn while none is chosen.
 pub view AgreementChoice(item: ShownItem, on.close, children: view()) {

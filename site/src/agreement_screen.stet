@@ -6,7 +6,7 @@ import ./agreement_search { ItemSearch }
 import ./agreements_screen { AgreementBadge }
 import ./amendment_forms { AmendButtons }
 import ./layout { BackLink, Shell }
-import ./permission_row { TermsFacts }
+import ./terms_facts { TermsFacts }
 
 view AgreementScreen(id: Text) at "/agreements/{id}" in Shell {
   live page = await Server.agreements.one(id)

@@ -9,7 +9,7 @@ import ../../src/model/agreement { Amendment }
 import ./layout { FormButtons, FormDialog }
 import ./list_dialogs { ConfirmButtons, DialogList }
 import ./permission_forms { TermsFields }
-import ./permission_row { TermsFacts }
+import ./terms_facts { TermsFacts }
 import ./wording
 
 // What the adviser wants done to the terms that they saw.

@@ -5,7 +5,7 @@ import ../../share/coverage { Occasion, Scope, Shortfall }
 import ../../share/details { Terms }
 import ../../share/verdicts { Finding, Miss, gap_count }
 import ./item_list { ItemHeading }
-import ./permission_row { Conditions }
+import ./terms_facts { Conditions }
 import ./wording
 
 // `actions` draws what can be done about an item.

@@ -5,7 +5,7 @@ import ../../share/details { ItemDetails, Terms }
 import ../../share/verdicts { Finding }
 import ../../src/screenings { ScreeningReport }
 import ./layout { BackLink, Shell }
-import ./permission_row { Conditions, ScopeFacts }
+import ./terms_facts { Conditions, ScopeFacts }
 import ./wording
 
 data Credit { details: ItemDetails, is_cut: Bool, terms: Terms, under: Text? }

@@ -1,12 +1,10 @@
 // One permission, under its item.
 import calls
-import icons { Icon }
 import widgets/dialog
-import ../../share/coverage { Scope }
-import ../../share/details { Terms }
 import ../../src/items { ShownPermission }
 import ../../src/permissions
 import ./permission_forms { PermissionEditor }
+import ./terms_facts { Conditions, ScopeFacts }
 import ./wording
 
 pub view PermissionRow(permission: ShownPermission, may_change: Bool) {
@@ -59,23 +57,4 @@ pub view PermissionRow(permission: ShownPermission, may_change: Bool) {
   if @is_editing {
     <PermissionEditor permission={permission} on.close={@is_editing = false}/>
   }
-}
-
-// An agreement's terms, apart from any item.
-pub view TermsFacts(terms: Terms) {
-  <h4>"Permission from {terms.grantor}"</h4>
-  <ScopeFacts scope={terms.scope}/>
-  <Conditions text={terms.conditions}/>
-}
-
-pub view ScopeFacts(scope: Scope) {
-  <ul class="facts">
-    <li><Icon name={icons.globe}/>{wording.territories(scope.territories)}</li>
-    <li><Icon name={icons.projector}/>{wording.showings(scope.showings)}</li>
-    <li><Icon name={icons.calendar}/>{wording.period(scope)}</li>
-  </ul>
-}
-
-pub view Conditions(text: Str) {
-  if not text.is_blank() { <p class="conditions typed">"Conditions: {text}"</p> }
 }
