@@ -67,7 +67,6 @@ fieldset[name=code] { display: contents }
 .choices { display: grid; grid-template-columns: repeat(auto-fit, minmax(9rem, 1fr)); gap: 0.5rem }
 .labeled { display: grid; gap: 0.375rem }
 #territory { width: 100% }
-.labeled:has(.field-error) .unlisted { display: none } /* The form says the same when it's sent. */
 form > hr { margin: 0 }
 
 @media (width > 40rem) {

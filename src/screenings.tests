@@ -127,6 +127,8 @@ test "a country that's typed over takes its answer with it" with test_tabs {
       tab.type("Event", "Febiofest")
       tab.click("Ask for clearance")
       expect tab.count(css("small", text: choose_from_list)) == 1
+      tab.click("Event")
+      expect tab.count(css("small", text: choose_from_list)) == 1
     }
 
     tab.type("Country", "Czech")

@@ -4,17 +4,15 @@ import editing { Draft }
 import icons { Icon }
 import router
 import time { Date }
-import unicode
-import widgets/combobox
 import ../../share/coverage { Occasion, Showing }
 import ../../share/details { Request }
 import ../../share/territory { Territory }
 import ../../share/text_limits { Name, Remark }
 import ../../src/films
 import ../../src/screenings
+import ./country_field { CountryField, country_entry }
 import ./findings_list { FindingsList }
 import ./layout { BackLink, Field, LongField, Shell }
-import ./territory_options
 import ./wording
 
 // With no last day, the screening is on its first day alone.
@@ -27,20 +25,9 @@ data RequestForm {
   message: Remark = "",
 }
 
-// `typed` is what has been typed in the field since a country was chosen, if anything. The draft
-// keeps that country until another is chosen, whatever the field says.
-fn territory_in(draft: Draft<RequestForm>, typed: Str) -> Territory? {
-  chosen = try Territory.from_name(try draft.territory.value())
-  if typed == "" or unicode.name_key(typed) == unicode.name_key(chosen.label) {
-    chosen
-  } else {
-    none
-  }
-}
-
 // Returns none until the form says where and when, whatever the rest of it holds.
-fn occasion_in(draft: Draft<RequestForm>, typed: Str) -> Occasion? {
-  territory = try territory_in(draft, typed)
+fn occasion_in(draft: Draft<RequestForm>, country: Territory?) -> Occasion? {
+  territory = try country
   first_day = try draft.first_day.value()
   last_day = if draft.last_day.text().is_blank() { first_day } else { try draft.last_day.value() }
   if last_day < first_day { return none }
@@ -50,11 +37,11 @@ fn occasion_in(draft: Draft<RequestForm>, typed: Str) -> Occasion? {
 view CheckScreen(id: Text) at "/films/{id}/check" in Shell {
   live film = await Server.films.one(id)
   var draft = Draft<RequestForm>.blank()
-  var typed = ""
+  live country = country_entry(@draft.territory.value())
 
   fn ask(filled: RequestForm) {
-    occasion =
-      occasion_in(@draft, @typed) else fail calls.invalid("Check the country and the dates.")
+    occasion = occasion_in(@draft, @country.shown)
+      else fail calls.invalid("Check the country and the dates.")
     request = Request { event: filled.event, occasion, message: filled.message }
     number = await Server.screenings.ask(id, request)
     router.replace("/films/{id}/screenings/{number}")
@@ -68,8 +55,17 @@ view CheckScreen(id: Text) at "/films/{id}/check" in Shell {
     </hgroup>
   </header>
   <div class="with-aside aside-first">
-    <form class="card" edits={edit @draft} key={id} on.submit={await ask(form)}>
-      <OccasionFields occasion={edit @draft} typed={edit @typed}/>
+    <form
+      class="card"
+      edits={edit @draft}
+      key={id}
+      on.submit={
+        @country.send()
+        await ask(form)
+      }
+    >
+      <CountryField chosen={edit @draft.territory} entry={@country}/>
+      <KindAndDays occasion={edit @draft}/>
       if @film.side is :student {
         <hr/>
         <Field label="Event" value={edit @draft.event} required autocomplete="off"/>
@@ -79,7 +75,7 @@ view CheckScreen(id: Text) at "/films/{id}/check" in Shell {
       }
     </form>
     <div class="stack">
-      if occasion_in(@draft, @typed) is some(occasion) {
+      if occasion_in(@draft, @country.shown) is some(occasion) {
         <Answer film_id={id} occasion={occasion}/>
       } else {
         <div class="empty">
@@ -92,32 +88,11 @@ view CheckScreen(id: Text) at "/films/{id}/check" in Shell {
   </div>
 }
 
-const not_a_country = "Choose a country from the list."
-
-view OccasionFields(edit occasion: Draft<RequestForm>, edit typed: Text) {
-  var has_left_country = false
-  live is_unlisted = @has_left_country and @typed != "" and territory_in(@occasion, @typed) is none
+view KindAndDays(edit occasion: Draft<RequestForm>) {
   live is_backward = @occasion.first_day.value() is some(first)
     and @occasion.last_day.value() is some(last)
     and last < first
 
-  <div class="labeled">
-    <label for="territory">"Country"</label>
-    <combobox.SelectField
-      id="territory"
-      required
-      mode={:auto_highlight}
-      not_an_option={not_a_country}
-      value={edit @occasion.territory}
-      options={territory_options.matching(@typed)}
-      on.search={(@typed, @has_left_country) = (value, false)}
-      on.blur={@has_left_country = true}
-    />
-    if @is_unlisted {
-      <small class="danger unlisted" role="alert">{not_a_country}</small>
-    }
-    <small class="muted">"For a stream that's open to everyone, choose Worldwide."</small>
-  </div>
   <label>
     "Kind of showing"
     <select value={edit @occasion.showing}>
