@@ -121,6 +121,7 @@ export mutation confirm(
   shown: List<ScreeningId>,
 ) {
   claim if succeeds { (old db).agreement(id)?.revision == revision }
+  claim if succeeds and (old db).is_in_step() { db.is_in_step() }
   claim if succeeds and amendment is :correct(terms) {
     db.agreement(id)?.terms == terms or db.agreement(id)?.terms == (old db).agreement(id)?.terms
   }
