@@ -17,7 +17,7 @@ That adds an admin, who is also an adviser and can invite others under People. A
 
 Open http://127.0.0.1:8081 in two windows, one of them private, so that you can be two people. In the first, you're a student:
 
-1. Press **Create an account**. Enter the email `ann@example.com`, the name `Ann` and the password `another-long-password`, and press **Join**. Copy the code from the terminal, and press **Join** again.
+1. Press **Create an account**. Enter the email `ann@example.com`, the name `Ann` and the password `another-long-password`, and press **Join**. Copy the code from the terminal, where it follows "Your code to join", and press **Join** again.
 2. Press **Add a film**, enter the title `Low Tide`, and press **Add film**.
 3. Press **List an item**, enter the title `Blue Hour`, and press **Add to the list**.
 4. Press **Can I screen it there?** Choose France as the country, and 10 June 2030 as the first day. The page says "1 of 1 item falls short", since Blue Hour has "No permission on record".
