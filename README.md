@@ -106,7 +106,7 @@ The page:
 Size and speed:
 - **Corrections need room,** since each keeps the earlier terms on every item. One is refused whole, naming the film, if it would take a film's permissions past 32 MB. So is one that would take an agreement's films past 500 MB in all. A set of terms counts as its text in bytes plus about 300, which allows over 1,000 ordinary corrections on 40 items, but only 6 with the longest conditions on 500. Permissions and agreements can still be recorded, applied and withdrawn there.
 - **A whole film can't be over 64 MiB,** and only corrections are kept clear of that. A full film with the longest text has room for about three more of the longest agreements on 500 items.
-- **Changing an agreement makes other changes wait,** since it rewrites each of its films. How long depends on the machine. On 2,000 items with the longest text, the slowest correction in slow/corrections.sh has taken from 8 to 12 seconds, so it can miss that script's limit of ten. A change that needs over 2 GiB or a minute is refused whole.
+- **Changing an agreement makes other changes wait,** since it rewrites each of its films. How long depends on the machine. On 2,000 items with the longest text, the slowest correction in slow/corrections.sh took 11 to 12 seconds on one machine, which is past that script's limit of ten, and 4 to 9 on another. A change that needs over 2 GiB or a minute is refused whole.
 - **So does clearing all that are ready,** which has the same limits. It took about half a second for 202 requests with the longest text, and about ten for all that one student can make. It's refused whole, as too large, past about 20,000 ordinary requests, or 2,000 with the longest titles and names.
 - **Anyone with an email address can join,** unless you change share/joining.stet. About five accounts that fill their allowance with the longest text stop the desk from opening, until an adviser disables them under People. Nobody can remove their films, and nothing limits how fast an account makes changes, or the history that those add.
 
